@@ -1,0 +1,35 @@
+// A grouping puts each row in one group. Groups are numbered from 0 in order of first appearance,
+// so that the arithmetic never has to look at a key.
+
+pub type Grouping {
+  pub readonly group_of: List<Size> = [],  // For each row, its group.
+  pub readonly sizes: List<Size> = [],     // For each group, how many rows it has.
+}
+
+// A grouping, with the key of each of its groups.
+pub data Keyed<K: Key + Owned + Copy> { grouping: Grouping, keys: List<K> }
+
+// Puts the items that have equal keys in the same group.
+pub fn by_key<T: Any, K: Key + Owned + Copy>(items: [T], key_of: fn(T) -> K) -> Keyed<K> {
+  var numbers = Map<K, Size>(), group_of = List<Size>(), sizes = List<Size>()
+  for item in items {
+    group = numbers.get_or_insert(key_of(item), sizes.size)
+    if group == sizes.size { sizes.push(0) }
+    sizes[group] += 1
+    group_of.push(group)
+  }
+
+  Keyed { grouping: Grouping { group_of, sizes }, keys: numbers.keys() }
+}
+
+// Groups rows by their labels, which are numbers.
+pub fn by_label(labels: [Size]) -> Grouping { by_key(labels, label => label).grouping }
+
+pub fn Grouping.row_count(self) -> Size { @group_of.size }
+pub fn Grouping.group_count(self) -> Size { @sizes.size }
+
+// Keeps only the given rows. A group that has none of them is left out.
+pub fn Keyed.select(self, rows: [Size]) -> Keyed<K> {
+  kept = by_key(rows, row => @grouping.group_of[row])
+  Keyed { grouping: kept.grouping, keys: kept.keys.map(group => @keys[group]) }
+}
