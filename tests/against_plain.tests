@@ -1,0 +1,66 @@
+// Compares the package with the plain version, on small random data sets.
+
+import random
+import within { Model }
+import ./plain { Row, Term }
+
+// Sparse enough that lone rows, disconnected sets and confounded groups are all common.
+fn draw_rows(seed: Int) -> List<Row> {
+  var rng = random.new(seed)
+  spans = List.filled_by(rng.between(1, 4), _ => rng.between(1, 4))
+  islands = rng.between(1, 3)
+  is_nested = rng.chance(0.3)
+  List.filled_by(rng.below(45), _ => {
+    island = rng.below(islands)
+    var groups = spans.map(span => 10 * island + rng.below(span))
+    if is_nested { groups[0] = groups[groups.size - 1] / 2 }
+
+    free = F64(rng.below(9))
+    by_groups = F64(groups[0] % 3 - groups[groups.size - 1] % 4)
+    predictors: List<F64> = [by_groups, free, F64(rng.below(3)) + free, 2.0 * free - by_groups]
+    Row { groups, predictors, outcome: free + by_groups + rng.normal() }
+  })
+}
+
+fn model_of(rows: [Row]) -> Model<Row, Int> {
+  var model = Model<Row, Int>.new(rows, row => row.outcome)
+  for at in 0..4 { model.add_predictor("x{at}", row => row.predictors[at]) }
+  for at in groupings_of(rows) { model.add_grouping("g{at}", row => row.groups[at]) }
+  model
+}
+
+fn groupings_of(rows: [Row]) -> List<Int> {
+  List.filled_by(rows.first()?.groups.size else 1, at => at)
+}
+
+fn regress(rows: [Row]) -> plain.Regression {
+  predictors = List.filled_by(4, at => Term.predictor(at))
+  plain.regress(rows, plain.group_terms(rows, groupings_of(rows)) + predictors)
+}
+
+test "rows, slopes and residuals match" {
+  rows = draw_rows(each(0..300))
+  informative = plain.informative_rows(rows)
+  if informative.is_empty() {
+    expect model_of(rows).fit() fails :no_rows_left
+    return
+  }
+
+  fit = model_of(rows).fit()
+  expect fit.used_rows == informative
+  expect (fit.used_rows + fit.removed_rows).sorted() == List.filled_by(rows.size, row => Size(row))
+
+  used = informative.map(row => rows[row])
+  expected = regress(used)
+  for at, residual in expected.residuals { expect fit.residuals[at].is_near(residual, 1e-8) }
+  expect fit.slopes.size + fit.dropped.size == 4
+  for at in 0..4 {
+    if expected.terms.find(:predictor(at)) is some(column) {
+      expect (try fit.slope("x{at}")).estimate.is_near(expected.coefficients[column], 1e-8)
+    } else {
+      alone = plain.regress(used, plain.group_terms(used, groupings_of(used)) + [:predictor(at)])
+      reason = (try fit.dropped.first_where(each => each.name == "x{at}")).reason
+      expect (reason is :explained_by_predictors) == alone.terms.has(:predictor(at))
+    }
+  }
+}

@@ -1,0 +1,91 @@
+data Sale { store: Text, product: Text, price: F64, units: F64 }
+
+fn sale(store: Str, product: Str, price: F64, units: F64) -> Sale {
+  Sale { store, product, price, units }
+}
+
+// Row 9 is the only sale of figs, and without it row 8 is the only sale at the pier.
+fn sales() -> List<Sale> {
+  [
+    sale("mill", "tea", 2.0, 31.0),
+    sale("mill", "tea", 3.0, 26.0),
+    sale("mill", "jam", 5.0, 12.0),
+    sale("park", "tea", 2.0, 40.0),
+    sale("park", "jam", 4.0, 27.0),
+    sale("park", "jam", 6.0, 15.0),
+    sale("quay", "tea", 4.0, 14.0),
+    sale("quay", "jam", 5.0, 7.0),
+    sale("pier", "tea", 3.0, 50.0),
+    sale("pier", "figs", 9.0, 2.0),
+  ]
+}
+
+fn model_of(records: [Sale]) -> Model<Sale, Text> {
+  var model = Model<Sale, Text>.new(records, each => each.units)
+  model.add_predictor("price", each => each.price)
+  model.add_grouping("store", each => each.store)
+  model.add_grouping("product", each => each.product)
+  model
+}
+
+test "lone rows are removed, and have no say in the slope" {
+  var records = sales()
+  records[9].price = each(9.0, 1e300)
+  fit = model_of(records).fit()
+  expect fit.used_rows == [0, 1, 2, 3, 4, 5, 6, 7] and fit.removed_rows == [8, 9]
+  expect fit.slopes == model_of(records[..8]).fit().slopes
+}
+
+test "dropped predictors are named, and don't change the other slopes" {
+  records = sales()
+  var model = model_of(records)
+  model.add_predictor("floor area", each => if each.store == "mill" { 80.5 } else { 120.1 })
+  model.add_predictor("price in cents", each => each.price * 100.0)
+  fit = model.fit()
+  expect fit.dropped == [
+    Dropped { name: "floor area", reason: :explained_by_groups },
+    Dropped { name: "price in cents", reason: :explained_by_predictors },
+  ]
+
+  expect fit.slope("floor area") is none
+  expect fit.slopes == model_of(records).fit().slopes
+}
+
+test "the units don't matter, however large or small" {
+  plain = model_of(sales()).fit().slopes[0]
+  factor = each(1e-300, 1e300)
+  records =
+    sales().map(each => Sale { ..each, price: each.price * factor, units: each.units * factor })
+  expect model_of(records).fit().slopes[0].estimate.is_near(plain.estimate, 1e-10)
+}
+
+test "a slope that's too large for an F64 is refused" {
+  records =
+    sales().map(each => Sale { ..each, price: each.price / 1e300, units: each.units * 1e300 })
+  expect model_of(records).fit() fails :overflow
+}
+
+test "a number that isn't finite is refused, with its row" {
+  bad = each(F64.nan(), F64.infinity(), -F64.infinity())
+  var records = sales()
+  records[9].price = bad
+  expect model_of(records).fit() fails :predictor_not_finite("price", 9)
+  records[2].units = bad
+  expect model_of(records).fit() fails :outcome_not_finite(2)
+}
+
+test "a model needs a grouping, distinct names and some rows" {
+  records = sales()
+  expect Model<Sale, Text>.new(records, each => each.units).fit() fails :no_groupings
+  expect model_of(records[8..each(8, 9, 10)]).fit() fails :no_rows_left
+
+  var model = model_of(records)
+  model.add_grouping("store", each => each.product)
+  expect model.fit() fails :duplicate_name("store")
+  model.add_predictor("price", each => each.units)
+  expect model.fit() fails :duplicate_name("price")
+}
+
+test "an unfinished fit is refused" {
+  expect model_of(sales()).fit(max_sweeps: 1) fails :not_converged(1)
+}
