@@ -5,6 +5,8 @@
   more it isn't: if each store lies in one region, the data can't tell a region's effect from its
   stores' effects, however well the products connect them. SPEC.md only rules out disconnected
   sets. We refuse these confounded comparisons too.
+- **Are the groups of a model with one grouping disconnected?** No record has two of them, but the
+  data does fix every difference between their effects. We treat them as one set.
 - **Which small-sample correction?** SPEC.md names none. We use the usual one for absorbed effects,
   which doesn't count a grouping whose groups each lie inside one cluster.
 

@@ -28,6 +28,16 @@ pub fn by_label(labels: [Size]) -> Grouping { by_key(labels, label => label).gro
 pub fn Grouping.row_count(self) -> Size { @group_of.size }
 pub fn Grouping.group_count(self) -> Size { @sizes.size }
 
+// For each group, the first row that it has.
+pub fn Grouping.first_rows(self) -> List<Size> {
+  var rows = List<Size>()
+  for row, group in @group_of {
+    if group == rows.size { rows.push(row) }
+  }
+
+  rows
+}
+
 // Keeps only the given rows. A group that has none of them is left out.
 pub fn Keyed.select(self, rows: [Size]) -> Keyed<K> {
   kept = by_key(rows, row => @grouping.group_of[row])

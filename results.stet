@@ -12,6 +12,8 @@ pub type Fit<K: Key + Owned + Copy> {
   pub readonly removed_rows: List<Size>,
   // The outcome less its fitted value, for each of `used_rows`.
   pub readonly residuals: List<F64>,
+  // In order of their first rows. A model with one grouping has one set.
+  pub readonly sets: List<ConnectedSet<K>>,
 }
 
 pub data Slope { name: Text, estimate: F64 }
@@ -21,5 +23,29 @@ pub data Dropped { name: Text, reason: DropReason }
 // Either :explained_by_groups, or :explained_by_predictors if it took earlier predictors too.
 pub type DropReason = least_squares.Reason
 
+// Groups that are linked to each other by shared rows, and to no others. Only used rows count.
+pub data ConnectedSet<K: Key + Owned + Copy> { rows: List<Size>, groups: List<Group<K>> }
+
+pub data Group<K: Key + Owned + Copy> { grouping: Text, key: K }
+
 // Returns none if the predictor was dropped, or the model had none of that name.
 pub fn Fit.slope(self, name: Str) -> Slope? { @slopes.first_where(slope => slope.name == name) }
+
+fn list_sets<K: Key + Owned + Copy>(
+  sets: Grouping,
+  groupings: [NamedGrouping<K>],
+  used_rows: [Size],
+) -> List<ConnectedSet<K>> {
+  var listed = sets.sizes.map(_ => ConnectedSet<K> { rows: [], groups: [] })
+  for at, set in sets.group_of { listed[set].rows.push(used_rows[at]) }
+  for each in groupings {
+    for group, at in each.keyed.grouping.first_rows() {
+      listed[sets.group_of[at]].groups.push(Group {
+        grouping: each.name,
+        key: each.keyed.keys[group],
+      })
+    }
+  }
+
+  listed
+}

@@ -10,6 +10,7 @@ pub module
 
 part results
 
+import ./connections
 import ./demeaning
 import ./grouping { Grouping, Keyed }
 import ./least_squares
@@ -99,12 +100,14 @@ pub fn Model.fit(self, max_sweeps: Int = 10_000) -> Fit<K> fails FitError {
     }
   }
 
+  sets = connections.connected_sets(groupings)
   Fit {
     slopes,
     dropped,
     used_rows: rows.used,
     removed_rows: rows.removed,
     residuals: solution.residuals.map(residual => unscale(residual, outcome.exponent)),
+    sets: list_sets(sets, named, rows.used),
   }
 }
 

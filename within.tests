@@ -89,3 +89,24 @@ test "a model needs a grouping, distinct names and some rows" {
 test "an unfinished fit is refused" {
   expect model_of(sales()).fit(max_sweeps: 1) fails :not_converged(1)
 }
+
+// Two more stores share two products with each other, and none with the rest.
+fn sales_in_two_towns() -> List<Sale> {
+  sales() + [
+    sale("hill", "oats", 1.0, 70.0),
+    sale("hill", "rice", 2.0, 61.0),
+    sale("vale", "oats", 2.0, 55.0),
+    sale("vale", "rice", 2.0, 52.0),
+  ]
+}
+
+test "the connected sets list their rows and groups" {
+  fit = model_of(sales_in_two_towns()).fit()
+  expect fit.sets.map(set => set.rows) == [[0, 1, 2, 3, 4, 5, 6, 7], [10, 11, 12, 13]]
+  expect fit.sets[1].groups.map(group => "{group.grouping} {group.key}")
+    == ["store hill", "store vale", "product oats", "product rice"]
+}
+
+test "one store that sells in both towns connects them" {
+  expect model_of(sales_in_two_towns() + [sale("pier", "oats", 3.0, 9.0)]).fit().sets.size == 1
+}

@@ -1,7 +1,7 @@
 // Compares the package with the plain version, on small random data sets.
 
 import random
-import within { Model }
+import within { Group, Model }
 import ./plain { Row, Term }
 
 // Sparse enough that lone rows, disconnected sets and confounded groups are all common.
@@ -61,6 +61,26 @@ test "rows, slopes and residuals match" {
       alone = plain.regress(used, plain.group_terms(used, groupings_of(used)) + [:predictor(at)])
       reason = (try fit.dropped.first_where(each => each.name == "x{at}")).reason
       expect (reason is :explained_by_predictors) == alone.terms.has(:predictor(at))
+    }
+  }
+}
+
+test "connected sets match" {
+  rows = draw_rows(each(0..300))
+  fit = model_of(rows).fit() catch :no_rows_left { return }
+  used = fit.used_rows.map(row => rows[row])
+  expect fit.sets.flat_map(set => set.rows).sorted() == fit.used_rows
+  for set in fit.sets {
+    first = try fit.used_rows.find(set.rows[0])
+    for at, row in fit.used_rows {
+      expect set.rows.has(row)
+        == (groupings_of(rows).size == 1 or plain.are_connected(used, first, at))
+    }
+
+    terms = plain.group_terms(set.rows.map(row => rows[row]), groupings_of(rows))
+    expect set.groups.size == terms.size
+    for term in terms {
+      expect term is :group(at, key) and set.groups.has(Group { grouping: "g{at}", key })
     }
   }
 }

@@ -20,6 +20,23 @@ fn is_alone(row: Row, rows: [Row]) -> Bool {
   false
 }
 
+// Whether a chain of shared groups leads from one row to another.
+pub fn are_connected(rows: [Row], from: Int, to: Int) -> Bool {
+  var reached: List<Int> = [from], done = 0
+  while done < reached.size {
+    groups = rows[reached[done]].groups
+    for other, row in rows {
+      for at, group in groups {
+        if row.groups[at] == group { _ = reached.push_unique(other) }
+      }
+    }
+
+    done += 1
+  }
+
+  reached.has(to)
+}
+
 // A column is a group's, by its grouping and key, or a predictor's.
 pub type Term = group(Int, Int) | predictor(Int)
 
