@@ -11,3 +11,13 @@ test "a third grouping can join two sets" {
 }
 
 test "one grouping makes one set" { expect connected_sets([by_label([0, 0, 1, 1])]).sizes == [4] }
+
+test "redundant effects aren't counted, whatever the groupings' order" {
+  stores = by_label([0, 0, 1, 1, 2, 2, 3, 3])
+  regions = by_label([0, 0, 0, 0, 1, 1, 1, 1])
+  products = by_label([0, 1, 0, 1, 0, 1, 0, 1])
+  expect count_effects([]) == 0 and count_effects([stores]) == 4
+  expect count_effects([stores, regions]) == 4 and count_effects([stores, products]) == 5
+  expect count_effects([stores, regions, products]) == 5
+  expect count_effects([products, regions, stores]) == 5
+}

@@ -38,8 +38,28 @@ pub fn Grouping.first_rows(self) -> List<Size> {
   rows
 }
 
+// Puts two rows together if both groupings do.
+pub fn Grouping.crossed_with(self, other: Grouping) -> Grouping {
+  pairs = List.filled_by(@row_count(), row => (@group_of[row], other.group_of[row]))
+  by_key(pairs, pair => pair).grouping
+}
+
+// Whether each group lies inside one group of `outer`.
+pub fn Grouping.is_nested_in(self, outer: Grouping) -> Bool {
+  homes = @first_rows().map(row => outer.group_of[row])
+  for row, group in @group_of {
+    if outer.group_of[row] != homes[group] { return false }
+  }
+
+  true
+}
+
 // Keeps only the given rows. A group that has none of them is left out.
 pub fn Keyed.select(self, rows: [Size]) -> Keyed<K> {
   kept = by_key(rows, row => @grouping.group_of[row])
   Keyed { grouping: kept.grouping, keys: kept.keys.map(group => @keys[group]) }
+}
+
+pub fn Grouping.select(self, rows: [Size]) -> Grouping {
+  by_key(rows, row => @group_of[row]).grouping
 }

@@ -6,6 +6,8 @@ pub type Fit<K: Key + Owned + Copy> {
   // Each predictor is in one of these two, in the order that it was added.
   pub readonly slopes: List<Slope>,
   pub readonly dropped: List<Dropped>,
+  // For the t distribution of a slope over its standard error.
+  pub readonly degrees_of_freedom: Size,
   // Each row is in one of these two, in increasing order. A row is removed if it's alone in a
   // group, or comes to be as others are removed.
   pub readonly used_rows: List<Size>,
@@ -16,7 +18,9 @@ pub type Fit<K: Key + Owned + Copy> {
   pub readonly sets: List<ConnectedSet<K>>,
 }
 
-pub data Slope { name: Text, estimate: F64 }
+// The standard error is none if the data can't give one: there are no rows to spare, there's one
+// cluster, only one bears on the slope, or several clusterings give a negative variance.
+pub data Slope { name: Text, estimate: F64, standard_error: F64? }
 
 pub data Dropped { name: Text, reason: DropReason }
 

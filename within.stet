@@ -15,6 +15,7 @@ import ./demeaning
 import ./grouping { Grouping, Keyed }
 import ./least_squares
 import ./singletons
+import ./standard_errors { Estimator }
 
 // A regression to be fitted. It borrows the records, and a row is a record's position among them.
 // K is the type of the group keys. If they have several types, use Text or a variant.
@@ -23,6 +24,7 @@ pub type Model<Record: Any, K: Key + Owned + Copy> {
   outcome: List<F64>,
   predictors: List<Predictor> = [],
   groupings: List<NamedGrouping<K>> = [],
+  clusterings: List<Grouping> = [],
 }
 
 type Predictor { name: Text, values: List<F64> }
@@ -68,6 +70,15 @@ pub fn Model.add_grouping(edit self, name: Str, key: fn(Record) -> K) {
   @groupings.push(NamedGrouping { name, keyed: grouping.by_key(@records, key) })
 }
 
+// Makes the standard errors allow for rows with equal keys being related. Call it again for rows
+// that are related in another way too. If it's never called, rows are taken to be unrelated.
+pub fn Model.cluster_by<Record: Any, K: Key + Owned + Copy, C: Key + Owned + Copy>(
+  edit self,
+  key: fn(Record) -> C,
+) {
+  @clusterings.push(grouping.by_key(@records, key).grouping)
+}
+
 // Fits the model. A sweep subtracts each grouping's means from one variable. Tens of sweeps are
 // usually enough, but groups that are linked only by long chains need about one for each link.
 pub fn Model.fit(self, max_sweeps: Int = 10_000) -> Fit<K> fails FitError {
@@ -90,13 +101,24 @@ pub fn Model.fit(self, max_sweeps: Int = 10_000) -> Fit<K> fails FitError {
     fail :not_converged(max_sweeps)
   }
 
+  estimator = Estimator.new(
+    groupings,
+    @clusterings.map(each => each.select(rows.used)),
+    solution.verdicts.count(verdict => verdict is :slope(_)),
+  )
+
   var slopes = List<Slope>(), dropped = List<Dropped>()
   for at, verdict in solution.verdicts {
     name = @predictors[at].name
     exponent = outcome.exponent - predictors[at].exponent
     match verdict {
       :dropped(reason) => dropped.push(Dropped { name, reason })
-      :slope(slope) => slopes.push(Slope { name, estimate: unscale(slope, exponent) })
+      :slope(slope) => slopes.push(Slope {
+        name,
+        estimate: unscale(slope, exponent),
+        standard_error: estimator.standard_error(solution.influences(at))
+          .map(error => unscale(error, exponent)),
+      })
     }
   }
 
@@ -104,6 +126,7 @@ pub fn Model.fit(self, max_sweeps: Int = 10_000) -> Fit<K> fails FitError {
   Fit {
     slopes,
     dropped,
+    degrees_of_freedom: estimator.degrees_of_freedom,
     used_rows: rows.used,
     removed_rows: rows.removed,
     residuals: solution.residuals.map(residual => unscale(residual, outcome.exponent)),

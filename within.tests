@@ -110,3 +110,38 @@ test "the connected sets list their rows and groups" {
 test "one store that sells in both towns connects them" {
   expect model_of(sales_in_two_towns() + [sale("pier", "oats", 3.0, 9.0)]).fit().sets.size == 1
 }
+
+fn clustered_slope(records: [Sale]) -> Slope {
+  var model = model_of(records)
+  model.cluster_by(each => each.store)
+  model.fit().slopes[0]
+}
+
+test "copies of the same sales don't make a clustered slope more certain" {
+  once = sales()[..8]
+  copies = List.filled(100, copy once).flatten()
+
+  // Only the small-sample correction differs: (rows - 1) / (rows - 3).
+  ratio = (try clustered_slope(copies).standard_error) / (try clustered_slope(once).standard_error)
+  expect ratio.is_near((799.0 / 797.0 / (7.0 / 5.0)).sqrt(), 1e-10)
+}
+
+test "a predictor that varies in only one cluster has no standard error" {
+  records = sales()
+  var model = Model<Sale, Text>.new(records, each => each.units)
+  model.add_predictor("price at the mill", each => if each.store == "mill" {
+    each.price
+  } else {
+    0.0
+  })
+
+  model.add_grouping("store", each => each.store)
+  expect model.fit().slopes[0].standard_error is not none
+  model.cluster_by(each => each.store)
+  expect model.fit().slopes[0].standard_error is none
+}
+
+test "a fit with no rows to spare has a slope, but no standard error" {
+  slope = model_of(sales_in_two_towns()[10..]).fit().slopes[0]
+  expect slope.estimate.is_near(-6.0, 1e-10) and slope.standard_error is none
+}

@@ -18,7 +18,8 @@ fn draw_rows(seed: Int) -> List<Row> {
     free = F64(rng.below(9))
     by_groups = F64(groups[0] % 3 - groups[groups.size - 1] % 4)
     predictors: List<F64> = [by_groups, free, F64(rng.below(3)) + free, 2.0 * free - by_groups]
-    Row { groups, predictors, outcome: free + by_groups + rng.normal() }
+    clusters = [groups[0], rng.below(5), rng.below(7)]
+    Row { groups, predictors, clusters, outcome: free + by_groups + rng.normal() }
   })
 }
 
@@ -81,6 +82,66 @@ test "connected sets match" {
     expect set.groups.size == terms.size
     for term in terms {
       expect term is :group(at, key) and set.groups.has(Group { grouping: "g{at}", key })
+    }
+  }
+}
+
+// The count that README.md describes, by trying every order: each grouping adds what it would add
+// to the best single one before it.
+fn counted_effects(rows: [Row], groupings: [Int]) -> Int {
+  if groupings.size <= 2 { return plain.rank(rows, groupings) }
+  counts = groupings.flat_map(last => {
+    others = groupings.filter(other => other != last)
+    before = counted_effects(rows, others)
+    others.map(other => before + plain.rank(rows, [other, last]) - plain.rank(rows, [other]))
+  })
+
+  counts.min() else panic("there are groupings")
+}
+
+fn is_inside_clusters(rows: [Row], grouping: Int, way: Int) -> Bool {
+  rows.all(
+    a => rows.all(
+      b => a.groups[grouping] != b.groups[grouping] or a.clusters[way] == b.clusters[way]
+    )
+  )
+}
+
+test "standard errors match, with up to three ways of clustering" {
+  rows = draw_rows(each(0..100))
+  ways = List.filled_by(each(0..4), way => way)
+  var model = model_of(rows)
+  for way in ways { model.cluster_by(row => row.clusters[way]) }
+  fit = model.fit() catch :no_rows_left { return }
+
+  used = fit.used_rows.map(row => rows[row])
+  groupings = groupings_of(used)
+  effects = counted_effects(used, groupings)
+  expect effects >= plain.rank(used, groupings)
+
+  clusters = ways.map(way => Set.of(used.map(row => row.clusters[way])).size).min() else used.size
+  spare = used.size - fit.slopes.size - effects
+  if spare <= 0 or clusters == 1 {
+    expect fit.degrees_of_freedom == 0 and fit.slopes.all(slope => slope.standard_error is none)
+    return
+  }
+
+  expect fit.degrees_of_freedom == if ways.is_empty() { spare } else { clusters - 1 }
+  crossing = groupings.filter(at => not ways.any(way => is_inside_clusters(used, at, way)))
+  parameters = fit.slopes.size + max(1, min(effects, counted_effects(used, crossing)))
+  correction = F64(clusters * (used.size - 1)) / F64((clusters - 1) * (used.size - parameters))
+  expected = regress(used)
+  for column, term in expected.terms {
+    :predictor(at) = term else continue
+    variance = expected.variance(used, column, (a, b) => {
+      a == b or ways.any(way => used[a].clusters[way] == used[b].clusters[way])
+    })
+
+    error = (try fit.slope("x{at}")).standard_error
+    if variance < 1e-12 {
+      expect error is none
+    } else {
+      expect (try error).is_near((correction * variance).sqrt(), 1e-8)
     }
   }
 }

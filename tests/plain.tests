@@ -1,6 +1,6 @@
 // The textbook way, in which every group has its own column. It calls nothing in the package.
 
-pub data Row { groups: List<Int>, predictors: List<F64>, outcome: F64 }
+pub data Row { groups: List<Int>, predictors: List<F64>, clusters: [Int; 3], outcome: F64 }
 
 // Removes one lone row at a time.
 pub fn informative_rows(rows: [Row]) -> List<Size> {
@@ -91,6 +91,32 @@ fn pivoted(matrix: [List<F64>], at: Int) -> List<List<F64>> {
     (false, true) => -matrix[i][at] / pivot
     (false, false) => matrix[i][j] - matrix[i][at] * matrix[at][j] / pivot
   }))
+}
+
+// The variance of one coefficient, with no correction: a sum over each pair of related rows.
+pub fn Regression.variance(
+  self,
+  rows: [Row],
+  column: Int,
+  are_related: fn(Int, Int) -> Bool,
+) -> F64 {
+  pulls = List.filled_by(rows.size, at => {
+    dot(@inverse[column], @terms.map(term => value_of(term, rows[at]))) * @residuals[at]
+  })
+
+  var sum = 0.0
+  for a, first in pulls {
+    for b, second in pulls {
+      if are_related(a, b) { sum += first * second }
+    }
+  }
+
+  sum
+}
+
+// How many of the groups' columns the others don't explain.
+pub fn rank(rows: [Row], groupings: [Int]) -> Int {
+  regress(rows, group_terms(rows, groupings)).terms.size
 }
 
 fn total(rows: [Row], value: fn(Row) -> F64) -> F64 {
