@@ -1,0 +1,56 @@
+// Works out which effects may be compared.
+//
+// Many choices of effects fit equally well: add 5 to each store in a connected set and take 5 from
+// each product, and no row changes. A difference between two effects only means something if every
+// such shift moves both alike. With two groupings that's so exactly within a connected set. With
+// more there can be other shifts, such as between a region and its stores.
+
+import parallel
+import random
+import ./demeaning { Effects, NotConverged, Split }
+import ./grouping { Grouping, by_key, by_label }
+
+// One random shift can move two groups alike by chance, but three hardly can.
+const shift_count = 3
+
+// Shifts are about 1 in size, and are accurate to far better than this.
+const same_move = 1e-9
+
+// Sorts each grouping's groups into blocks, within which effects may be compared. In the result,
+// groups take the place of rows. `sets` has each row's connected set.
+pub fn blocks(groupings: [Grouping], sets: Grouping, max_sweeps: Int) -> List<Grouping>
+    fails NotConverged {
+  shifts = parallel.filled_by(if groupings.size > 2 { shift_count } else { 0 }, seed => {
+    random_shift(groupings, seed, max_sweeps)
+  })
+
+  List.filled_by(groupings.size, at => {
+    var found = by_label(groupings[at].first_rows().map(row => sets.group_of[row]))
+    for shift in shifts { found = divided(found, shift[at]) }
+    found
+  })
+}
+
+// Makes up some effects, and recovers others from their sums. The difference changes no row.
+fn random_shift(groupings: [Grouping], seed: Int, max_sweeps: Int) -> Effects fails NotConverged {
+  var rng = random.new(seed)
+  made_up = groupings.map(each => each.sizes.map(_ => rng.float()))
+  var split = Split.new(demeaning.by_row(groupings, made_up), groupings)
+  split.demean(groupings, max_sweeps)
+  demeaning.add_effects(edit split.effects, -1.0, made_up)
+  split.effects
+}
+
+// Divides each block wherever there's a gap between its groups' moves.
+fn divided(blocks: Grouping, moves: [F64]) -> Grouping {
+  var order = List.filled_by(moves.size, group => group), labels = List.filled(moves.size, Size(0))
+  order.sort_by(group => (blocks.group_of[group], moves[group]))
+  for at in 1..order.size {
+    (previous, group) = (order[at - 1], order[at])
+    is_apart = blocks.group_of[group] != blocks.group_of[previous]
+      or moves[group] - moves[previous] > same_move
+    labels[group] = labels[previous] + Int(is_apart)
+  }
+
+  by_label(labels)
+}
