@@ -16,6 +16,7 @@ pub type Fit<K: Key + Owned + Copy> {
   pub readonly residuals: List<F64>,
   // In order of their first rows. A model with one grouping has one set.
   pub readonly sets: List<ConnectedSet<K>>,
+  standings: Map<Text, Map<K, Standing>>,  // By grouping and key.
 }
 
 // The standard error is none if the data can't give one: there are no rows to spare, there's one
@@ -28,7 +29,13 @@ pub data Dropped { name: Text, reason: DropReason }
 pub type DropReason = least_squares.Reason
 
 // Groups that are linked to each other by shared rows, and to no others. Only used rows count.
-pub data ConnectedSet<K: Key + Owned + Copy> { rows: List<Size>, groups: List<Group<K>> }
+// The baseline is the set's average outcome, less what the slopes explain. It stands in for an
+// intercept, and isn't an effect of any one grouping.
+pub data ConnectedSet<K: Key + Owned + Copy> {
+  rows: List<Size>,
+  groups: List<Group<K>>,
+  baseline: F64,
+}
 
 pub data Group<K: Key + Owned + Copy> { grouping: Text, key: K }
 
@@ -39,8 +46,9 @@ fn list_sets<K: Key + Owned + Copy>(
   sets: Grouping,
   groupings: [NamedGrouping<K>],
   used_rows: [Size],
+  baselines: [F64],
 ) -> List<ConnectedSet<K>> {
-  var listed = sets.sizes.map(_ => ConnectedSet<K> { rows: [], groups: [] })
+  var listed = baselines.map(baseline => ConnectedSet<K> { rows: [], groups: [], baseline })
   for at, set in sets.group_of { listed[set].rows.push(used_rows[at]) }
   for each in groupings {
     for group, at in each.keyed.grouping.first_rows() {

@@ -8,11 +8,12 @@
 
 pub module
 
-part results
+part effects, results
 
+import ./comparability
 import ./connections
 import ./demeaning
-import ./grouping { Grouping, Keyed }
+import ./grouping { Grouping, Keyed, by_label }
 import ./least_squares
 import ./singletons
 import ./standard_errors { Estimator }
@@ -123,6 +124,17 @@ pub fn Model.fit(self, max_sweeps: Int = 10_000) -> Fit<K> fails FitError {
   }
 
   sets = connections.connected_sets(groupings)
+  blocks = comparability.blocks(groupings, sets, max_sweeps) catch _ {
+    fail :not_converged(max_sweeps)
+  }
+
+  var standings = Map<Text, Map<K, Standing>>()
+  for at, each in named {
+    standings[each.name] =
+      recover(each.keyed, solution.effects[at], blocks[at], sets, outcome.exponent)
+  }
+
+  baselines = demeaning.group_means(sets, demeaning.by_row(groupings, solution.effects))
   Fit {
     slopes,
     dropped,
@@ -130,7 +142,8 @@ pub fn Model.fit(self, max_sweeps: Int = 10_000) -> Fit<K> fails FitError {
     used_rows: rows.used,
     removed_rows: rows.removed,
     residuals: solution.residuals.map(residual => unscale(residual, outcome.exponent)),
-    sets: list_sets(sets, named, rows.used),
+    sets: list_sets(sets, named, rows.used, baselines.map(each => unscale(each, outcome.exponent))),
+    standings,
   }
 }
 

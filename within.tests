@@ -145,3 +145,55 @@ test "a fit with no rows to spare has a slope, but no standard error" {
   slope = model_of(sales_in_two_towns()[10..]).fit().slopes[0]
   expect slope.estimate.is_near(-6.0, 1e-10) and slope.standard_error is none
 }
+
+test "groups are compared only within a connected set" {
+  fit = model_of(sales_in_two_towns()).fit()
+  expect fit.compare("store", "park", "mill") > 0.0 and fit.compare("store", "mill", "mill") == 0.0
+  expect fit.compare("store", "hill", "vale") == -fit.compare("store", "vale", "hill")
+  expect fit.compare("store", "mill", "hill") fails :disconnected
+  expect fit.compare("product", "rice", "tea") fails :disconnected
+  expect fit.set_of("store", "mill") == 0 and fit.set_of("product", "rice") == 1
+  expect fit.effects("store").map(block => (block.set, block.groups.size)) == [(0, 3), (1, 2)]
+}
+
+test "a removed or unknown group has no effect" {
+  fit = model_of(sales()).fit()
+  expect fit.compare("store", "mill", each("pier", "tea")) fails :unknown_group
+  expect fit.compare("shop", "mill", "park") fails :unknown_grouping
+  expect fit.effects("shop") fails :unknown_grouping
+}
+
+test "stores in different regions are connected, but confounded" {
+  records = sales()
+  var model = model_of(records)
+  model.add_grouping("region", each => if each.store == "quay" { "coast" } else { "inland" })
+  fit = model.fit()
+  expect fit.sets.size == 1
+  expect fit.compare("store", "mill", "quay") fails :confounded
+  expect fit.compare("region", "coast", "inland") fails :confounded
+
+  without = model_of(records).fit().compare("store", "mill", "park")
+  expect fit.compare("store", "mill", "park").is_near(without, 1e-9)
+}
+
+test "baseline, slopes, effects and residual add up to the outcome" {
+  records = sales_in_two_towns()
+  fit = model_of(records).fit()
+  for at, row in fit.used_rows {
+    record = records[row]
+    var total = fit.sets[fit.set_of("store", record.store)].baseline
+    total += fit.slopes[0].estimate * record.price + fit.residuals[at]
+    for (name, key) in [("store", record.store), ("product", record.product)] {
+      groups = fit.effects(name).flat_map(block => block.groups)
+      total += (try groups.first_where(group => group.key == key)).effect
+    }
+
+    expect total.is_near(record.units, 1e-9)
+  }
+}
+
+test "effects whose difference would overflow are refused" {
+  records =
+    sales().map(each => Sale { ..each, units: if each.store == "mill" { 1e308 } else { -1e308 } })
+  expect model_of(records).fit() fails :overflow
+}

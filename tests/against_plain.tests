@@ -1,5 +1,6 @@
 // Compares the package with the plain version, on small random data sets.
 
+import math
 import random
 import within { Group, Model }
 import ./plain { Row, Term }
@@ -142,6 +143,45 @@ test "standard errors match, with up to three ways of clustering" {
       expect error is none
     } else {
       expect (try error).is_near((correction * variance).sqrt(), 1e-8)
+    }
+  }
+}
+
+test "exactly the differences that the data fixes are given, and they match" {
+  rows = draw_rows(each(0..150))
+  fit = model_of(rows).fit() catch :no_rows_left { return }
+  used = fit.used_rows.map(row => rows[row])
+  groupings = groupings_of(used)
+  expected = regress(used)
+  for at in groupings {
+    name = "g{at}"
+    blocks = fit.effects(name)
+    keys = Set.of(used.map(row => row.groups[at])).keys()
+    expect blocks.flat_map(block => block.groups.map(group => group.key)).sorted() == keys.sorted()
+    for block in blocks {
+      expect math.sum_of(block.groups, group => F64(group.row_count) * group.effect).abs() < 1e-8
+
+      a = block.groups[0]
+      row_of_a = try used.find_where(row => row.groups[at] == a.key)
+      expect fit.sets[block.set].rows.has(fit.used_rows[row_of_a])
+      for key in keys {
+        listed = block.groups.first_where(group => group.key == key)
+        expect (listed is not none) == plain.is_estimable(used, groupings, at, a.key, key)
+        if listed is some(b) {
+          difference =
+            expected.coefficient(:group(at, a.key)) - expected.coefficient(:group(at, key))
+          expect fit.compare(name, a.key, key).is_near(difference, 1e-8)
+          expect (a.effect - b.effect).is_near(difference, 1e-8)
+        } else if plain.are_connected(
+          used,
+          row_of_a,
+          try used.find_where(row => row.groups[at] == key),
+        ) {
+          expect fit.compare(name, a.key, key) fails :confounded
+        } else {
+          expect fit.compare(name, a.key, key) fails :disconnected
+        }
+      }
     }
   }
 }

@@ -114,6 +114,19 @@ pub fn Regression.variance(
   sum
 }
 
+// A term that was skipped has a coefficient of 0.
+pub fn Regression.coefficient(self, term: Term) -> F64 {
+  if @terms.find(term) is some(column) { @coefficients[column] } else { 0.0 }
+}
+
+// The data fixes the difference between two groups exactly if it already predicts what would happen
+// to a row that moved from one to the other, so that such a row adds nothing to the rank.
+pub fn is_estimable(rows: [Row], groupings: [Int], grouping: Int, a: Int, b: Int) -> Bool {
+  var moved = rows.first_where(row => row.groups[grouping] == a) else panic("the group has a row")
+  moved.groups[grouping] = b
+  rank(rows + [moved], groupings) == rank(rows, groupings)
+}
+
 // How many of the groups' columns the others don't explain.
 pub fn rank(rows: [Row], groupings: [Int]) -> Int {
   regress(rows, group_terms(rows, groupings)).terms.size
