@@ -1,0 +1,60 @@
+// Fits a million made-up sales, and checks that the planted slopes and effects come back.
+
+import random
+import within { Model }
+
+const store_count = 5_000
+const product_count = 20_000
+const week_count = 104
+
+data Sale { store: Int, product: Int, week: Int, price: F64, is_promoted: F64, units: F64 }
+
+fn store_effect(store: Int) -> F64 { F64(store % 17) }
+
+// Prices follow the group effects, and each store has its own slope, which relates its rows.
+fn draw_sales(count: Size) -> List<Sale> {
+  var rng = random.new(1)
+  List.filled_by(count, row => {
+    store = rng.below(store_count)
+    product = if row % 1000 == 0 { product_count + row } else { rng.below(product_count) }
+    week = row * week_count / count
+    effects = store_effect(store) + F64(product % 11) + F64(week) / 10.0
+    price = effects / 2.0 + rng.normal()
+    is_promoted = if rng.chance(0.1) { 1.0 } else { 0.0 }
+    lift = if store % 2 == 0 { 2.0 } else { 4.0 }
+    units = effects - 2.0 * price + lift * is_promoted + rng.normal()
+    Sale { store, product, week, price, is_promoted, units }
+  })
+}
+
+fn verify(what: Str, holds: Bool) {
+  if not holds { panic("wrong {what}") }
+}
+
+fn main() {
+  sales = draw_sales(1_000_000)
+  start = Clock.monotonic()
+  var model = Model<Sale, Int>.new(sales, sale => sale.units)
+  model.add_predictor("price", sale => sale.price)
+  model.add_predictor("promotion", sale => sale.is_promoted)
+  model.add_predictor("age", sale => F64(sale.week) / 52.0 + F64(sale.store % 30))
+  model.add_grouping("store", sale => sale.store)
+  model.add_grouping("product", sale => sale.product)
+  model.add_grouping("week", sale => sale.week)
+  model.cluster_by(sale => sale.store)
+  fit = model.fit()
+  Console.print("fitted {fit.used_rows.size} rows in {Clock.monotonic() - start}")
+
+  verify("rows", fit.used_rows.size == 999_000 and fit.removed_rows.size == 1000)
+  verify("dropped predictors", fit.dropped.map(each => each.name) == ["age"])
+  verify("sets", fit.sets.size == 1 and fit.effects("product").size == 1)
+  verify("price slope", fit.slopes[0].estimate.is_near(-2.0, 0.005))
+  verify("promotion slope", fit.slopes[1].estimate.is_near(3.0, 0.06))
+
+  // The stores' own slopes add 1 / sqrt(5000) to this error. Unclustered, it would be 0.005.
+  verify(
+    "clustered error",
+    fit.slopes[1].standard_error is some(error) and error.is_near(0.0149, 0.001),
+  )
+  verify("store effect", fit.compare("store", 16, 0).is_near(store_effect(16), 0.5))
+}
