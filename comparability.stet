@@ -7,8 +7,9 @@
 
 import parallel
 import random
-import ./demeaning { Effects, NotConverged, Split }
-import ./grouping { Grouping, by_key, by_label }
+import ./cells { Cells, Effects }
+import ./demeaning { NotConverged, Split }
+import ./grouping { Grouping, by_label }
 
 // One random shift can move two groups alike by chance, but three hardly can.
 const shift_count = 3
@@ -18,10 +19,14 @@ const same_move = 1e-9
 
 // Sorts each grouping's groups into blocks, within which effects may be compared. In the result,
 // groups take the place of rows. `sets` has each row's connected set.
-pub fn blocks(groupings: [Grouping], sets: Grouping, max_sweeps: Int) -> List<Grouping>
-    fails NotConverged {
+pub fn blocks(
+  groupings: [Grouping],
+  cells: Cells,
+  sets: Grouping,
+  max_sweeps: Int,
+) -> List<Grouping> fails NotConverged {
   shifts = parallel.filled_by(if groupings.size > 2 { shift_count } else { 0 }, seed => {
-    random_shift(groupings, seed, max_sweeps)
+    random_shift(cells, seed, max_sweeps)
   })
 
   List.filled_by(groupings.size, at => {
@@ -32,11 +37,11 @@ pub fn blocks(groupings: [Grouping], sets: Grouping, max_sweeps: Int) -> List<Gr
 }
 
 // Makes up some effects, and recovers others from their sums. The difference changes no row.
-fn random_shift(groupings: [Grouping], seed: Int, max_sweeps: Int) -> Effects fails NotConverged {
+fn random_shift(cells: Cells, seed: Int, max_sweeps: Int) -> Effects fails NotConverged {
   var rng = random.new(seed)
-  made_up = groupings.map(each => each.sizes.map(_ => rng.float()))
-  var split = Split.new(demeaning.by_row(groupings, made_up), groupings)
-  split.demean(groupings, max_sweeps)
+  made_up = cells.no_effects().map(each => each.map(_ => rng.float()))
+  var split = Split.new(cells.by_row(made_up), cells)
+  split.demean(cells, max_sweeps)
   demeaning.add_effects(edit split.effects, -1.0, made_up)
   split.effects
 }

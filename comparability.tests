@@ -1,7 +1,8 @@
 import ./connections { connected_sets }
 
 fn blocks_of(groupings: [Grouping]) -> List<List<Size>> {
-  blocks(groupings, connected_sets(groupings), 10_000).map(each => each.group_of)
+  blocks(groupings, Cells.new(groupings), connected_sets(groupings), 10_000)
+    .map(each => each.group_of)
 }
 
 fn grouped(rows: Size, label: fn(Int) -> Int) -> Grouping {

@@ -1,14 +1,10 @@
 // Splits a column of numbers into what the groups explain and what they don't, by subtracting each
 // grouping's means in turn until they all vanish.
 
-import math
-import ./grouping { Grouping }
+import ./cells { Cells, Effects, group_means }
 
 // A mean has vanished once it's this small beside the largest number that's left.
 const tolerance = 1e-12
-
-// A number for each group of each grouping.
-pub type Effects = List<List<F64>>
 
 // In each row, `rest` plus the effects of the row's groups makes the original number.
 pub data Split { rest: List<F64>, effects: Effects }
@@ -16,93 +12,77 @@ pub data Split { rest: List<F64>, effects: Effects }
 pub data NotConverged {}
 
 // Starts with nothing explained. The values have to be small enough to square.
-pub fn Split.new(take values: List<F64>, groupings: [Grouping]) -> Split {
-  Split { rest: values, effects: groupings.map(each => List.filled(each.group_count(), 0.0)) }
+pub fn Split.new(take values: List<F64>, cells: Cells) -> Split {
+  Split { rest: values, effects: cells.no_effects() }
 }
 
 // Moves all that the groups explain from `rest` to `effects`.
-//
-// Plain sweeps crawl when few rows link the groups. So after the first, each sweep only proposes a
-// step, and the method of conjugate gradients bends it so that it doesn't undo the earlier ones.
-pub fn Split.demean(edit self, groupings: [Grouping], max_sweeps: Int) fails NotConverged {
+pub fn Split.demean(edit self, cells: Cells, max_sweeps: Int) fails NotConverged {
   // If the groups explain everything, the means shrink no faster than the rest does. Then we stop
   // when only rounding error is left.
   rounding = 4.0 * F64.epsilon() * largest(@rest)
 
-  @sweep(groupings)
+  // The groups can only explain the cells' means. Taking them twice gets what rounding left behind.
+  var between = Split.new(@take_cell_means(cells), cells)
+  add_multiple(edit between.rest, 1.0, @take_cell_means(cells))
+  between.converge(cells, largest(@rest), rounding, max_sweeps)
+
+  for row, cell in cells.rows.group_of { @rest[row] += between.rest[cell] }
+  add_effects(edit @effects, 1.0, between.effects)
+}
+
+fn Split.take_cell_means(edit self, cells: Cells) -> List<F64> {
+  means = group_means(cells.rows, @rest)
+  for row, cell in cells.rows.group_of { @rest[row] -= means[cell] }
+  means
+}
+
+// From here on, `rest` has a number for each cell. `spread` is the farthest that a row is from its
+// cell's mean.
+//
+// Plain sweeps crawl when few rows link the groups. So after the first, each sweep only proposes a
+// step, and the method of conjugate gradients bends it so that it doesn't undo the earlier ones.
+fn Split.converge(edit self, cells: Cells, spread: F64, rounding: F64, max_sweeps: Int)
+    fails NotConverged {
+  @sweep(cells)
   var sweeps = 1, direction = Effects(), last_gain = 0.0
   loop {
-    size = largest(@rest)
-    means = groupings.map(each => group_means(each, @rest))
+    size = spread + largest(@rest)
+    means = List.filled_by(cells.grouping_count(), at => cells.means(at, @rest))
     if size <= rounding or means.all(each => largest(each) <= tolerance * size) { return }
     if sweeps >= max_sweeps { fail NotConverged {} }
 
-    var trial = Split.new(copy @rest, groupings)
-    trial.sweep(groupings)
-    gain = dot_over_rows(groupings, trial.effects, means)
+    var trial = Split.new(copy @rest, cells)
+    trial.sweep(cells)
+    gain = cells.dot(trial.effects, means)
     if sweeps > 1 { add_effects(edit trial.effects, gain / last_gain, direction) }
     direction = take trial.effects
     last_gain = gain
 
-    @step_along(groupings, direction, means)
+    @step_along(cells, direction, means)
     sweeps += 1
   }
 }
 
 // Subtracts each grouping's means, from the first to the last and back. Conjugate gradients need
 // that symmetry.
-fn Split.sweep(edit self, groupings: [Grouping]) {
-  for at, each in groupings { @subtract_means(at, each) }
-  for at in reverse 0..groupings.size - 1 { @subtract_means(at, groupings[at]) }
+fn Split.sweep(edit self, cells: Cells) {
+  for at in 0..cells.grouping_count() { @subtract_means(cells, at) }
+  for at in reverse 0..cells.grouping_count() - 1 { @subtract_means(cells, at) }
 }
 
-fn Split.subtract_means(edit self, at: Size, grouping: Grouping) {
-  means = group_means(grouping, @rest)
-  for row, group in grouping.group_of { @rest[row] -= means[group] }
-  add_multiple(edit @effects[at], 1.0, means)
+fn Split.subtract_means(edit self, cells: Cells, grouping: Size) {
+  means = cells.means(grouping, @rest)
+  cells.subtract(grouping, means, edit @rest)
+  add_multiple(edit @effects[grouping], 1.0, means)
 }
 
 // Moves the effects along `direction`, as far as makes the rest smallest. `means` are the rest's.
-fn Split.step_along(edit self, groupings: [Grouping], direction: Effects, means: Effects) {
-  change = by_row(groupings, direction)
-  length = dot_over_rows(groupings, direction, means) / math.dot(change, change)
+fn Split.step_along(edit self, cells: Cells, direction: Effects, means: Effects) {
+  change = cells.by_cell(direction)
+  length = cells.dot(direction, means) / cells.sum_of_squares(change)
   add_multiple(edit @rest, -length, change)
   add_effects(edit @effects, length, direction)
-}
-
-// For each row, the sum of its groups' effects.
-pub fn by_row(groupings: [Grouping], effects: Effects) -> List<F64> {
-  var sums = List.filled(groupings[0].row_count(), 0.0)
-  for at, each in groupings {
-    of_group = effects[at]
-    for row, group in each.group_of { sums[row] += of_group[group] }
-  }
-
-  sums
-}
-
-// Each sum keeps its own rounding error (Knuth's two-sum). In a group of a million rows, a plain
-// sum's error can be above the tolerance, and then the mean would never vanish.
-pub fn group_means(grouping: Grouping, values: [F64]) -> List<F64> {
-  var totals = List.filled(grouping.group_count(), (0.0, 0.0))
-  for row, group in grouping.group_of {
-    (before, error) = totals[group]
-    after = before + values[row]
-    added = after - before
-    totals[group] = (after, error + ((before - (after - added)) + (values[row] - added)))
-  }
-
-  List.filled_by(totals.size, at => (totals[at].0 + totals[at].1) / F64(grouping.sizes[at]))
-}
-
-// The dot product in which each group counts once for each of its rows.
-fn dot_over_rows(groupings: [Grouping], a: Effects, b: Effects) -> F64 {
-  var total = 0.0
-  for at, each in groupings {
-    for group, size in each.sizes { total += F64(size) * a[at][group] * b[at][group] }
-  }
-
-  total
 }
 
 pub fn add_effects(edit effects: Effects, factor: F64, other: Effects) {

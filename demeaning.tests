@@ -1,9 +1,10 @@
 import random
-import ./grouping { by_label }
+import ./grouping { Grouping, by_label }
 
 fn demeaned(values: [F64], groupings: [Grouping], max_sweeps: Int) -> Split {
-  var split = Split.new(copy values, groupings)
-  split.demean(groupings, max_sweeps)
+  cells = Cells.new(groupings)
+  var split = Split.new(copy values, cells)
+  split.demean(cells, max_sweeps)
   split
 }
 
@@ -33,13 +34,14 @@ test "a ring converges in fewer sweeps than it has groups" {
 test "a column that the groups explain leaves only rounding error" {
   var rng = random.new(1)
   groupings = ring(400)
-  values = by_row(groupings, groupings.map(each => each.sizes.map(_ => rng.normal())))
+  values = Cells.new(groupings).by_row(groupings.map(each => each.sizes.map(_ => rng.normal())))
   expect largest(demeaned(values, groupings, 400).rest) < 1e-13
 }
 
-test "a long sorted group's mean keeps its digits" {
-  values = List.filled_by(200_000, row => if row < 100_000 { 0.1 } else { -0.1 })
-  expect group_means(by_label(values.map(_ => Size(0))), values)[0].abs() < 1e-20
+test "means vanish even beside a large offset" {
+  values = [0.1, 0.2, 0.7, 0.3, 0.9, 0.4].map(value => 1e9 + value)
+  rest = demeaned(values, [by_label([0, 0, 0, 1, 1, 1]), by_label([0, 0, 1, 0, 1, 1])], 10).rest
+  expect (rest[0] + rest[1] + rest[2]).abs() < 1e-12 and (rest[0] + rest[1] + rest[3]).abs() < 1e-12
 }
 
 type Label = Int where 0 <= it < 6

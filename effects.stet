@@ -69,7 +69,7 @@ fn recover<K: Key + Owned + Copy>(
   sets: Grouping,
   exponent: Int,
 ) -> Map<K, Standing> fails FitError {
-  averages = demeaning.group_means(
+  averages = group_means(
     by_label(keyed.grouping.group_of.map(group => blocks.group_of[group])),
     keyed.grouping.group_of.map(group => effects[group]),
   )

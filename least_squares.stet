@@ -4,8 +4,8 @@
 // If nothing is left, it's dropped. Clearing the outcome in the same way leaves the residuals.
 
 import math
-import ./demeaning { Effects, NotConverged, Split, add_effects, add_multiple, largest }
-import ./grouping { Grouping }
+import ./cells { Cells, Effects }
+import ./demeaning { NotConverged, Split, add_effects, add_multiple, largest }
 
 // What's left of a predictor counts as nothing if it's within these shares of the predictor's range
 // or of its largest value. The second allows for rounding in numbers that are far from zero.
@@ -31,19 +31,19 @@ type Column { split: Split, mix: List<F64> }
 pub fn solve(
   take outcome: List<F64>,
   take predictors: List<List<F64>>,
-  groupings: [Grouping],
+  cells: Cells,
   max_sweeps: Int,
 ) -> Solution fails NotConverged {
   noises = predictors.map(values => noise_level(values))
-  var columns = demean_all(outcome, predictors, groupings, max_sweeps)
+  var columns = demean_all(outcome, predictors, cells, max_sweeps)
   var residual = columns.pop() else panic("the outcome is the last column")
 
   var basis = List<Column>(), reasons = List<Reason?>()
   for column in take columns {
-    reasons.push(try_to_keep(column, edit basis, noises, groupings, max_sweeps))
+    reasons.push(try_to_keep(column, edit basis, noises, cells, max_sweeps))
   }
 
-  residual.clear(basis, groupings, max_sweeps)
+  residual.clear(basis, cells, max_sweeps)
   verdicts = List.filled_by(reasons.size, at => {
     if reasons[at] is some(reason) { Verdict.dropped(reason) } else { :slope(-residual.mix[at]) }
   })
@@ -55,7 +55,7 @@ pub fn solve(
 fn demean_all(
   take outcome: List<F64>,
   take predictors: List<List<F64>>,
-  groupings: [Grouping],
+  cells: Cells,
   max_sweeps: Int,
 ) -> List<Column> {
   count = predictors.size
@@ -63,10 +63,10 @@ fn demean_all(
   variables.push(outcome)
   for values in take variables {
     mix = List.filled_by(count, at => if at == columns.size { 1.0 } else { 0.0 })
-    columns.push(Column { split: Split.new(values, groupings), mix })
+    columns.push(Column { split: Split.new(values, cells), mix })
   }
 
-  columns.parallel_each((_, edit column) => column.split.demean(groupings, max_sweeps))
+  columns.parallel_each((_, edit column) => column.split.demean(cells, max_sweeps))
   columns
 }
 
@@ -75,11 +75,11 @@ fn try_to_keep(
   take column: Column,
   edit basis: List<Column>,
   noises: [F64],
-  groupings: [Grouping],
+  cells: Cells,
   max_sweeps: Int,
 ) -> Reason? {
   if column.is_noise(noises) { return :explained_by_groups }
-  column.clear(basis, groupings, max_sweeps)
+  column.clear(basis, cells, max_sweeps)
   if column.is_noise(noises) { return :explained_by_predictors }
   basis.push(column)
   none
@@ -98,11 +98,11 @@ fn Column.is_noise(self, noises: [F64]) -> Bool {
 
 // Takes out all that the basis explains. If that's most of the column, then the errors of the
 // earlier steps are large beside what's left, so both steps are done again.
-fn Column.clear(edit self, basis: [Column], groupings: [Grouping], max_sweeps: Int) {
+fn Column.clear(edit self, basis: [Column], cells: Cells, max_sweeps: Int) {
   before = @sum_of_squares()
   @subtract_projections(basis)
   if @sum_of_squares() < before / 4.0 {
-    @split.demean(groupings, max_sweeps)
+    @split.demean(cells, max_sweeps)
     @subtract_projections(basis)
   }
 }

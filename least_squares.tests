@@ -1,6 +1,5 @@
 import random
-import ./demeaning { by_row }
-import ./grouping { by_label }
+import ./grouping { Grouping, by_label }
 
 const rows = 600
 
@@ -15,7 +14,7 @@ fn layout(is_ring: Bool) -> List<Grouping> {
 fn draw(edit rng: random.Rng) -> List<F64> { List.filled_by(rows, _ => rng.normal()) }
 
 fn draw_by_groups(edit rng: random.Rng, groupings: [Grouping]) -> List<F64> {
-  by_row(groupings, groupings.map(each => each.sizes.map(_ => rng.normal())))
+  Cells.new(groupings).by_row(groupings.map(each => each.sizes.map(_ => rng.normal())))
 }
 
 fn plus(a: [F64], factor: F64, b: [F64]) -> List<F64> {
@@ -28,7 +27,7 @@ test "an exact outcome gives back its slopes" {
   a = draw(edit rng)
   b = plus(draw(edit rng), 5.0, a)
   outcome = plus(plus(draw_by_groups(edit rng, groupings), 2.0, a), -3.0, b)
-  solution = solve(outcome, [a, b], groupings, 1000)
+  solution = solve(outcome, [a, b], Cells.new(groupings), 1000)
   expect solution.verdicts[0] is :slope(first) and first.is_near(2.0, 1e-10)
   expect solution.verdicts[1] is :slope(second) and second.is_near(-3.0, 1e-10)
   expect largest(solution.residuals) < 1e-10
@@ -39,7 +38,7 @@ test "a predictor that the groups explain is dropped" {
   groupings = layout(each(false, true))
   constant = List.filled(rows, each(0.0, 0.1, 1e9))
   explained = plus(constant, each(0.0, 1e-6, 1.0, 1e6), draw_by_groups(edit rng, groupings))
-  solution = solve(draw(edit rng), [explained, draw(edit rng)], groupings, 1000)
+  solution = solve(draw(edit rng), [explained, draw(edit rng)], Cells.new(groupings), 1000)
   expect solution.verdicts[0] == :dropped(:explained_by_groups)
   expect solution.verdicts[1] is :slope(_)
 }
@@ -49,7 +48,7 @@ test "a predictor that the groups nearly explain is kept" {
   groupings = layout(each(false, true))
   small = draw(edit rng)
   predictor = plus(small, 1e7, draw_by_groups(edit rng, groupings))
-  solution = solve(small, [predictor], groupings, 1000)
+  solution = solve(small, [predictor], Cells.new(groupings), 1000)
   expect solution.verdicts[0] is :slope(slope) and slope.is_near(1.0, 1e-7)
 }
 
@@ -59,7 +58,7 @@ test "a mix of earlier predictors and groups is dropped" {
   a = draw(edit rng)
   b = draw(edit rng)
   mixed = plus(plus(draw_by_groups(edit rng, groupings), 0.3, a), 7.0, b)
-  solution = solve(draw(edit rng), [a, b, mixed], groupings, 1000)
+  solution = solve(draw(edit rng), [a, b, mixed], Cells.new(groupings), 1000)
   expect solution.verdicts[..2].all(verdict => verdict is :slope(_))
   expect solution.verdicts[2] == :dropped(:explained_by_predictors)
 }
@@ -69,7 +68,8 @@ test "a duration is dropped after its start and end, despite their rounding" {
   start = plus(List.filled(rows, 1.8e9), 1e4, draw(edit rng))
   duration = draw(edit rng)
   end = plus(start, 1.0, duration)
-  solution = solve(draw(edit rng), [start, end, duration], layout(each(false, true)), 1000)
+  solution =
+    solve(draw(edit rng), [start, end, duration], Cells.new(layout(each(false, true))), 1000)
   expect solution.verdicts[..2].all(verdict => verdict is :slope(_))
   expect solution.verdicts[2] == :dropped(:explained_by_predictors)
 }
@@ -78,6 +78,7 @@ test "a year, its square and its cube are all kept" {
   var rng = random.new(7)
   years = List.filled_by(rows, _ => F64(rng.between(2000, 2020)))
   powers = [1, 2, 3].map(power => years.map(year => year.powi(power)))
-  solution = solve(years.map(year => (year - 2010.0).powi(3)), powers, layout(false), 1000)
+  solution =
+    solve(years.map(year => (year - 2010.0).powi(3)), powers, Cells.new(layout(false)), 1000)
   expect solution.verdicts[2] is :slope(slope) and slope.is_near(1.0, 1e-6)
 }

@@ -10,6 +10,7 @@ pub module
 
 part effects, results
 
+import ./cells { Cells, group_means }
 import ./comparability
 import ./connections
 import ./demeaning
@@ -91,12 +92,13 @@ pub fn Model.fit(self, max_sweeps: Int = 10_000) -> Fit<K> fails FitError {
 
   named = @groupings.map(each => NamedGrouping { ..each, keyed: each.keyed.select(rows.used) })
   groupings = named.map(each => each.keyed.grouping)
+  cells = Cells.new(groupings)
   outcome = Scaled.new(@outcome, rows.used)
   predictors = @predictors.map(each => Scaled.new(each.values, rows.used))
   solution = least_squares.solve(
     outcome.values,
     predictors.map(each => each.values),
-    groupings,
+    cells,
     max_sweeps,
   ) catch _ {
     fail :not_converged(max_sweeps)
@@ -124,7 +126,7 @@ pub fn Model.fit(self, max_sweeps: Int = 10_000) -> Fit<K> fails FitError {
   }
 
   sets = connections.connected_sets(groupings)
-  blocks = comparability.blocks(groupings, sets, max_sweeps) catch _ {
+  blocks = comparability.blocks(groupings, cells, sets, max_sweeps) catch _ {
     fail :not_converged(max_sweeps)
   }
 
@@ -134,7 +136,7 @@ pub fn Model.fit(self, max_sweeps: Int = 10_000) -> Fit<K> fails FitError {
       recover(each.keyed, solution.effects[at], blocks[at], sets, outcome.exponent)
   }
 
-  baselines = demeaning.group_means(sets, demeaning.by_row(groupings, solution.effects))
+  baselines = group_means(sets, cells.by_row(solution.effects))
   Fit {
     slopes,
     dropped,

@@ -32,6 +32,11 @@ fn verify(what: Str, holds: Bool) {
 }
 
 fn main() {
+  fit_well_linked_sales()
+  fit_a_chain_of_stores()
+}
+
+fn fit_well_linked_sales() {
   sales = draw_sales(1_000_000)
   start = Clock.monotonic()
   var model = Model<Sale, Int>.new(sales, sale => sale.units)
@@ -57,4 +62,26 @@ fn main() {
     fit.slopes[1].standard_error is some(error) and error.is_near(0.0149, 0.001),
   )
   verify("store effect", fit.compare("store", 16, 0).is_near(store_effect(16), 0.5))
+}
+
+// Each store shares products only with its neighbors, so this takes thousands of sweeps.
+fn fit_a_chain_of_stores() {
+  var rng = random.new(2)
+  sales = draw_sales(1_000_000).map(sale => {
+    price = store_effect(sale.store) + rng.normal()
+    units = store_effect(sale.store) - 2.0 * price
+    Sale { ..sale, product: sale.store + rng.below(3), price, units }
+  })
+
+  start = Clock.monotonic()
+  var model = Model<Sale, Int>.new(sales, sale => sale.units)
+  model.add_predictor("price", sale => sale.price)
+  model.add_grouping("store", sale => sale.store)
+  model.add_grouping("product", sale => sale.product)
+  fit = model.fit()
+  Console.print("fitted the chain in {Clock.monotonic() - start}")
+
+  verify("slope in the chain", fit.slopes[0].estimate.is_near(-2.0, 1e-9))
+  last = store_count - 1
+  verify("effect across the chain", fit.compare("store", last, 0).is_near(store_effect(last), 1e-6))
 }
