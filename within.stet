@@ -13,10 +13,10 @@ part effects, results
 import ./cells { Cells, group_means }
 import ./comparability
 import ./connections
-import ./demeaning
+import ./demeaning { NotConverged }
 import ./grouping { Grouping, Keyed, by_label }
-import ./least_squares
-import ./singletons
+import ./least_squares { Solution }
+import ./singletons { Selection }
 import ./standard_errors { Estimator }
 
 // A regression to be fitted. It borrows the records, and a row is a record's position among them.
@@ -89,20 +89,17 @@ pub fn Model.fit(self, max_sweeps: Int = 10_000) -> Fit<K> fails FitError {
   @check_input()
   rows = singletons.remove(@records.size, @groupings.map(each => each.keyed.grouping))
   if rows.used.is_empty() { fail :no_rows_left }
+  @fit_rows(rows, max_sweeps) catch NotConverged(_) { fail :not_converged(max_sweeps) }
+}
 
+fn Model.fit_rows(self, rows: Selection, max_sweeps: Int) -> Fit<K> fails FitError | NotConverged {
   named = @groupings.map(each => NamedGrouping { ..each, keyed: each.keyed.select(rows.used) })
   groupings = named.map(each => each.keyed.grouping)
   cells = Cells.new(groupings)
   outcome = Scaled.new(@outcome, rows.used)
   predictors = @predictors.map(each => Scaled.new(each.values, rows.used))
-  solution = least_squares.solve(
-    outcome.values,
-    predictors.map(each => each.values),
-    cells,
-    max_sweeps,
-  ) catch _ {
-    fail :not_converged(max_sweeps)
-  }
+  solution =
+    least_squares.solve(outcome.values, predictors.map(each => each.values), cells, max_sweeps)
 
   estimator = Estimator.new(
     groupings,
@@ -110,26 +107,11 @@ pub fn Model.fit(self, max_sweeps: Int = 10_000) -> Fit<K> fails FitError {
     solution.verdicts.count(verdict => verdict is :slope(_)),
   )
 
-  var slopes = List<Slope>(), dropped = List<Dropped>()
-  for at, verdict in solution.verdicts {
-    name = @predictors[at].name
-    exponent = outcome.exponent - predictors[at].exponent
-    match verdict {
-      :dropped(reason) => dropped.push(Dropped { name, reason })
-      :slope(slope) => slopes.push(Slope {
-        name,
-        estimate: unscale(slope, exponent),
-        standard_error: estimator.standard_error(solution.influences(at))
-          .map(error => unscale(error, exponent)),
-      })
-    }
-  }
+  exponents = predictors.map(each => outcome.exponent - each.exponent)
+  (slopes, dropped) = sort_out(@predictors, exponents, solution, estimator)
 
   sets = connections.connected_sets(groupings)
-  blocks = comparability.blocks(groupings, cells, sets, max_sweeps) catch _ {
-    fail :not_converged(max_sweeps)
-  }
-
+  blocks = comparability.blocks(groupings, cells, sets, max_sweeps)
   var standings = Map<Text, Map<K, Standing>>()
   for at, each in named {
     standings[each.name] =
@@ -147,6 +129,29 @@ pub fn Model.fit(self, max_sweeps: Int = 10_000) -> Fit<K> fails FitError {
     sets: list_sets(sets, named, rows.used, baselines.map(each => unscale(each, outcome.exponent))),
     standings,
   }
+}
+
+// Names each predictor's slope, in the user's units, or its reason for having none.
+fn sort_out(
+  predictors: [Predictor],
+  exponents: [Int],
+  solution: Solution,
+  estimator: Estimator,
+) -> (List<Slope>, List<Dropped>) fails FitError {
+  var slopes = List<Slope>(), dropped = List<Dropped>()
+  for at, predictor in predictors {
+    match solution.verdicts[at] {
+      :dropped(reason) => dropped.push(Dropped { name: predictor.name, reason })
+      :slope(slope) => slopes.push(Slope {
+        name: predictor.name,
+        estimate: unscale(slope, exponents[at]),
+        standard_error: estimator.standard_error(solution.influences(at))
+          .map(error => unscale(error, exponents[at])),
+      })
+    }
+  }
+
+  (slopes, dropped)
 }
 
 fn Model.check_input(self) fails FitError {
