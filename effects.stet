@@ -28,6 +28,11 @@ type Standing { set: Size, block: Size, row_count: Size, effect: F64 }
 
 // How much higher the outcome is in group `a` than in group `b`, with all else equal.
 pub fn Fit.compare(self, grouping: Str, a: K, b: K) -> F64 fails LookupError {
+  claim if succeeds { @set_of(grouping, a) == @set_of(grouping, b) }
+  claim if @set_of(grouping, a) returns one and @set_of(grouping, b) returns other {
+    (fails :disconnected) == (one != other)
+  }
+
   first = @standing(grouping, a)
   second = @standing(grouping, b)
   if first.set != second.set { fail :disconnected }

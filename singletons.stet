@@ -8,6 +8,9 @@ pub data Selection { used: List<Size>, removed: List<Size> }
 
 // Takes time in proportion to the rows, however long the chain of removals is.
 pub fn remove(row_count: Size, groupings: [Grouping]) -> Selection {
+  claim result.used.size + result.removed.size == row_count
+  claim every row in 0..row_count { result.used.has(row) != result.removed.has(row) }
+
   is_used = survivors(row_count, groupings)
   var used = List<Size>(), removed = List<Size>()
   for row in 0..row_count {

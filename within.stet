@@ -86,6 +86,18 @@ pub fn Model.cluster_by<Record: Any, K: Key + Owned + Copy, C: Key + Owned + Cop
 pub fn Model.fit(self, max_sweeps: Int = 10_000) -> Fit<K> fails FitError {
   require max_sweeps >= 1
 
+  // Each row is used or removed, and never both.
+  claim if succeeds {
+    result.used_rows.size + result.removed_rows.size == @records.size
+  }
+
+  claim if succeeds {
+    every row in 0..@records.size { result.used_rows.has(row) != result.removed_rows.has(row) }
+  }
+
+  // No predictor goes missing.
+  claim if succeeds { accounts_for(@predictors, result.slopes, result.dropped) }
+
   @check_input()
   rows = singletons.remove(@records.size, @groupings.map(each => each.keyed.grouping))
   if rows.used.is_empty() { fail :no_rows_left }
@@ -93,6 +105,12 @@ pub fn Model.fit(self, max_sweeps: Int = 10_000) -> Fit<K> fails FitError {
 }
 
 fn Model.fit_rows(self, rows: Selection, max_sweeps: Int) -> Fit<K> fails FitError | NotConverged {
+  claim if succeeds {
+    result.used_rows == rows.used and result.removed_rows == rows.removed
+  }
+
+  claim if succeeds { accounts_for(@predictors, result.slopes, result.dropped) }
+
   named = @groupings.map(each => NamedGrouping { ..each, keyed: each.keyed.select(rows.used) })
   groupings = named.map(each => each.keyed.grouping)
   cells = Cells.new(groupings)
@@ -138,8 +156,12 @@ fn sort_out(
   solution: Solution,
   estimator: Estimator,
 ) -> (List<Slope>, List<Dropped>) fails FitError {
+  claim if succeeds { accounts_for(predictors, result.0, result.1) }
+
   var slopes = List<Slope>(), dropped = List<Dropped>()
   for at, predictor in predictors {
+    invariant accounts_for(predictors[..at], slopes, dropped)
+
     match solution.verdicts[at] {
       :dropped(reason) => dropped.push(Dropped { name: predictor.name, reason })
       :slope(slope) => slopes.push(Slope {
@@ -152,6 +174,14 @@ fn sort_out(
   }
 
   (slopes, dropped)
+}
+
+// Each predictor has a slope or is named as dropped, and there's nothing else in those lists.
+spec fn accounts_for(predictors: [Predictor], slopes: [Slope], dropped: [Dropped]) -> Bool {
+  slopes.size + dropped.size == predictors.size and every predictor in predictors {
+    (any each in slopes { each.name == predictor.name })
+      or any each in dropped { each.name == predictor.name }
+  }
 }
 
 fn Model.check_input(self) fails FitError {
