@@ -5,6 +5,8 @@ pub type Grouping {
   pub readonly group_of: List<Size> = [],  // For each row, its group.
   pub readonly sizes: List<Size> = [],     // For each group, how many rows it has.
 }
+  claim every group in @group_of { group < @sizes.size }
+  claim every group, size in @sizes { size == @group_of.count(each => each == group) }
 
 // A grouping, with the key of each of its groups.
 pub data Keyed<K: Key + Owned + Copy> { grouping: Grouping, keys: List<K> }
@@ -13,6 +15,10 @@ pub data Keyed<K: Key + Owned + Copy> { grouping: Grouping, keys: List<K> }
 pub fn by_key<T: Any, K: Key + Owned + Copy>(items: [T], key_of: fn(T) -> K) -> Keyed<K> {
   var numbers = Map<K, Size>(), group_of = List<Size>(), sizes = List<Size>()
   for item in items {
+    invariant every _, number in numbers { number < sizes.size }
+    invariant every each in group_of { each < sizes.size }
+    invariant every at, size in sizes { size == group_of.count(each => each == at) }
+
     group = numbers.get_or_insert(key_of(item), sizes.size)
     if group == sizes.size { sizes.push(0) }
     sizes[group] += 1

@@ -1,19 +1,49 @@
 // Removes singletons, the rows that are alone in a group. Such a row's group effect fits it
 // exactly, so it says nothing about the slopes. Removing one can leave another row alone.
 
+part proofs/singletons
+
 import ./grouping { Grouping }
 
 // Row numbers, each list in increasing order.
 pub data Selection { used: List<Size>, removed: List<Size> }
 
+// Whether each of the rows shares each of its groups with another of them.
+pub spec fn none_alone(rows: [Size], groupings: [Grouping]) -> Bool {
+  every grouping in groupings {
+    every row in rows {
+      row < grouping.group_of.size and any other in rows {
+        other != row and grouping.group_of.get(other) == grouping.group_of[row]
+      }
+    }
+  }
+}
+
 // Takes time in proportion to the rows, however long the chain of removals is.
 pub fn remove(row_count: Size, groupings: [Grouping]) -> Selection {
+  require not groupings.is_empty(), groupings.all(each => each.row_count() == row_count)
+
   claim result.used.size + result.removed.size == row_count
   claim every row in 0..row_count { result.used.has(row) != result.removed.has(row) }
+  claim none_alone(result.used, groupings)
+
+  // No row is removed that could have stayed.
+  claim every rows: List<Size> {
+    if none_alone(rows, groupings) {
+      every row in rows { result.used.has(row) }
+    }
+  }
 
   is_used = survivors(row_count, groupings)
   var used = List<Size>(), removed = List<Size>()
   for row in 0..row_count {
+    invariant used.size + removed.size == row
+    invariant every each in used { each < row and is_used[each] }
+    invariant every each in removed { each < row and not is_used[each] }
+    invariant every each in 0..row {
+      if is_used[each] { used.has(each) } else { removed.has(each) }
+    }
+
     if is_used[row] { used.push(row) } else { removed.push(row) }
   }
 
@@ -21,13 +51,45 @@ pub fn remove(row_count: Size, groupings: [Grouping]) -> Selection {
 }
 
 fn survivors(row_count: Size, groupings: [Grouping]) -> List<Bool> {
+  proved require every each in groupings { each.group_of.size == row_count }
+  claim result.size == row_count
+  claim every each in groupings { all_listed(each.group_of, result, []) }
+  claim keeps_all_it_can(groupings, result)
+
   var is_used = List.filled(row_count, true), alone = List<Size>(), tallies = List<Tally>()
-  for grouping in groupings { tallies.push(Tally.new(grouping, edit alone)) }
+  for at, grouping in groupings {
+    invariant tallies.size == at
+    invariant every i in 0..at { tallies[i].is_of(groupings[i], is_used) }
+    invariant every i in 0..at { all_listed(groupings[i].group_of, is_used, alone) }
+    invariant all_alone(groupings, is_used, alone)
+
+    tallies.push(Tally.new(grouping, proof_only(is_used), edit alone))
+  }
 
   while alone.pop() is some(row) {
+    invariant is_used.size == row_count and tallies.size == groupings.size
+    invariant every i in 0..groupings.size { tallies[i].is_of(groupings[i], is_used) }
+    invariant every i in 0..groupings.size { all_listed(groupings[i].group_of, is_used, alone) }
+    invariant all_alone(groupings, is_used, alone)
+    invariant keeps_all_it_can(groupings, is_used)
+
     if not is_used[row] { continue }
+    spec before = is_used
+    proof removal_is_needed(groupings, before, row)
     is_used[row] = false
-    for at, grouping in groupings { tallies[at].remove(grouping, row, edit alone) }
+    for at, grouping in groupings {
+      invariant tallies.size == groupings.size
+      invariant every i in 0..at { tallies[i].is_of(groupings[i], is_used) }
+      invariant every i in at..groupings.size { tallies[i].is_of(groupings[i], before) }
+      invariant every i in 0..at { all_listed(groupings[i].group_of, is_used, alone) }
+      invariant every i in at..groupings.size {
+        all_listed(groupings[i].group_of, before, alone + [row])
+      }
+
+      invariant all_alone(groupings, is_used, alone)
+
+      tallies[at].remove(grouping, row, proof_only(before), edit alone)
+    }
   }
 
   is_used
@@ -38,9 +100,26 @@ fn survivors(row_count: Size, groupings: [Grouping]) -> List<Bool> {
 type Tally { counts: List<Int>, row_sums: List<Int> }
 
 // Counts every row, and adds those that start out alone to `alone`.
-fn Tally.new(grouping: Grouping, edit alone: List<Size>) -> Tally {
+fn Tally.new(grouping: Grouping, is_used: ProofOnly<List<Bool>>, edit alone: List<Size>) -> Tally {
+  proved require is_used.size == grouping.group_of.size, every each in is_used { each }
+  claim result.is_of(grouping, is_used)
+  claim adds_lone_rows(grouping.group_of, is_used, old alone, alone)
+
+  proof counts_at_first(grouping, is_used)
   var row_sums = List.filled(grouping.group_count(), 0)
   for row, group in grouping.group_of {
+    invariant row_sums.size == grouping.sizes.size
+    invariant every at, sum in row_sums { sum == sum_left(grouping.group_of, is_used, at, row) }
+    invariant every each in old alone { alone.has(each) }
+    invariant every each in alone {
+      (old alone).has(each) or is_alone(grouping.group_of, is_used, each)
+    }
+
+    invariant every each in 0..row {
+      if is_alone(grouping.group_of, is_used, each) { alone.has(each) }
+    }
+
+    proof alone_by_count(grouping.group_of, is_used, row)
     row_sums[group] += row
     if grouping.sizes[group] == 1 { alone.push(row) }
   }
@@ -49,8 +128,22 @@ fn Tally.new(grouping: Grouping, edit alone: List<Size>) -> Tally {
 }
 
 // Takes a row out of its group. If that leaves one row there, it's added to `alone`.
-fn Tally.remove(edit self, grouping: Grouping, row: Size, edit alone: List<Size>) {
+fn Tally.remove(
+  edit self,
+  grouping: Grouping,
+  row: Size,
+  was_used: ProofOnly<List<Bool>>,
+  edit alone: List<Size>,
+) {
+  proved require @is_of(grouping, was_used), row < was_used.size, was_used[row]
+  proved require all_listed(grouping.group_of, was_used, alone + [row])
+  spec is_used = was_used.with_item_at(row, false)
+  claim @is_of(grouping, is_used)
+  claim adds_lone_rows(grouping.group_of, is_used, old alone, alone)
+
   group = grouping.group_of[row]
+  proof one_less_in_its_group(grouping, was_used, row)
+  proof few_left(grouping.group_of, is_used, group, is_used.size)
   @counts[group] -= 1
   @row_sums[group] -= row
   if @counts[group] == 1 { alone.push(@row_sums[group]) }

@@ -16,7 +16,7 @@ import ./connections
 import ./demeaning { NotConverged }
 import ./grouping { Grouping, Keyed, by_label }
 import ./least_squares { Solution }
-import ./singletons { Selection }
+import ./singletons { Selection, none_alone }
 import ./standard_errors { Estimator }
 
 // A regression to be fitted. It borrows the records, and a row is a record's position among them.
@@ -95,13 +95,22 @@ pub fn Model.fit(self, max_sweeps: Int = 10_000) -> Fit<K> fails FitError {
     every row in 0..@records.size { result.used_rows.has(row) != result.removed_rows.has(row) }
   }
 
+  // No used row is alone in a group, and no row is removed that could have stayed.
+  spec groupings = @groupings.map(each => each.keyed.grouping)
+  claim if succeeds { none_alone(result.used_rows, groupings) }
+  claim every rows: List<Size> {
+    if none_alone(rows, groupings) and succeeds {
+      every row in rows { result.used_rows.has(row) }
+    }
+  }
+
   // No predictor goes missing.
   claim if succeeds { accounts_for(@predictors, result.slopes, result.dropped) }
 
   @check_input()
-  rows = singletons.remove(@records.size, @groupings.map(each => each.keyed.grouping))
-  if rows.used.is_empty() { fail :no_rows_left }
-  @fit_rows(rows, max_sweeps) catch NotConverged(_) { fail :not_converged(max_sweeps) }
+  selection = singletons.remove(@records.size, @groupings.map(each => each.keyed.grouping))
+  if selection.used.is_empty() { fail :no_rows_left }
+  @fit_rows(selection, max_sweeps) catch NotConverged(_) { fail :not_converged(max_sweeps) }
 }
 
 fn Model.fit_rows(self, rows: Selection, max_sweeps: Int) -> Fit<K> fails FitError | NotConverged {
