@@ -13,8 +13,21 @@ pub data Keyed<K: Key + Owned + Copy> { grouping: Grouping, keys: List<K> }
 
 // Puts the items that have equal keys in the same group.
 pub fn by_key<T: Any, K: Key + Owned + Copy>(items: [T], key_of: fn(T) -> K) -> Keyed<K> {
+  claim result.grouping.group_of.size == items.size
+    and result.keys.size == result.grouping.sizes.size
+  claim every row, group in result.grouping.group_of { result.keys[group] == key_of(items[row]) }
+  claim every a, key in result.keys {
+    every b in 0..a { result.keys[b] != key }
+  }
+
   var numbers = Map<K, Size>(), group_of = List<Size>(), sizes = List<Size>()
-  for item in items {
+  for row, item in items {
+    invariant group_of.size == row and numbers.size == sizes.size
+    invariant every at, entry in numbers.entry_list() { entry.value == at }
+    invariant every at, each in group_of {
+      each < numbers.size and numbers.entry_list()[each].key == key_of(items[at])
+    }
+
     invariant every _, number in numbers { number < sizes.size }
     invariant every each in group_of { each < sizes.size }
     invariant every at, size in sizes { size == group_of.count(each => each == at) }

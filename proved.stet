@@ -3,7 +3,7 @@
 
 import ./within { Fit, Model }
 
-pub data Record { numbers: List<F64>, id: Int, name: Text }
+pub data Record { outcome: F64, id: Int, name: Text }
 
 pub fn fit_by_id(model: Model<Record, Int>, max_sweeps: Int) -> Fit<Int> { model.fit(max_sweeps) }
 
@@ -17,4 +17,16 @@ pub fn compare_ids(fit: Fit<Int>, grouping: Str, a: Int, b: Int) -> F64 {
 
 pub fn compare_names(fit: Fit<Text>, grouping: Str, a: Text, b: Text) -> F64 {
   fit.compare(grouping, a, b)
+}
+
+pub fn model_by_id(records: [Record]) -> Model<Record, Int> {
+  var model = Model<Record, Int>.new(records, record => record.outcome)
+  model.add_grouping("id", record => record.id)
+  model
+}
+
+pub fn model_by_name(records: [Record]) -> Model<Record, Text> {
+  var model = Model<Record, Text>.new(records, record => record.outcome)
+  model.add_grouping("name", record => record.name)
+  model
 }
