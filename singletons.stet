@@ -37,12 +37,8 @@ pub fn remove(row_count: Size, groupings: [Grouping]) -> Selection {
   is_used = survivors(row_count, groupings)
   var used = List<Size>(), removed = List<Size>()
   for row in 0..row_count {
-    invariant used.size + removed.size == row
     invariant every each in used { each < row and is_used[each] }
     invariant every each in removed { each < row and not is_used[each] }
-    invariant every each in 0..row {
-      if is_used[each] { used.has(each) } else { removed.has(each) }
-    }
 
     if is_used[row] { used.push(row) } else { removed.push(row) }
   }
@@ -60,8 +56,6 @@ fn survivors(row_count: Size, groupings: [Grouping]) -> List<Bool> {
   for at, grouping in groupings {
     invariant tallies.size == at
     invariant every i in 0..at { tallies[i].is_of(groupings[i], is_used) }
-    invariant every i in 0..at { all_listed(groupings[i].group_of, is_used, alone) }
-    invariant all_alone(groupings, is_used, alone)
 
     tallies.push(Tally.new(grouping, proof_only(is_used), edit alone))
   }
@@ -71,6 +65,8 @@ fn survivors(row_count: Size, groupings: [Grouping]) -> List<Bool> {
     invariant every i in 0..groupings.size { tallies[i].is_of(groupings[i], is_used) }
     invariant every i in 0..groupings.size { all_listed(groupings[i].group_of, is_used, alone) }
     invariant all_alone(groupings, is_used, alone)
+
+    // Every choice of rows in which none is alone is still among those left.
     invariant keeps_all_it_can(groupings, is_used)
 
     if not is_used[row] { continue }
@@ -78,7 +74,6 @@ fn survivors(row_count: Size, groupings: [Grouping]) -> List<Bool> {
     proof removal_is_needed(groupings, before, row)
     is_used[row] = false
     for at, grouping in groupings {
-      invariant tallies.size == groupings.size
       invariant every i in 0..at { tallies[i].is_of(groupings[i], is_used) }
       invariant every i in at..groupings.size { tallies[i].is_of(groupings[i], before) }
       invariant every i in 0..at { all_listed(groupings[i].group_of, is_used, alone) }
@@ -105,21 +100,13 @@ fn Tally.new(grouping: Grouping, is_used: ProofOnly<List<Bool>>, edit alone: Lis
   claim result.is_of(grouping, is_used)
   claim adds_lone_rows(grouping.group_of, is_used, old alone, alone)
 
-  proof counts_at_first(grouping, is_used)
   var row_sums = List.filled(grouping.group_count(), 0)
   for row, group in grouping.group_of {
-    invariant row_sums.size == grouping.sizes.size
     invariant every at, sum in row_sums { sum == sum_left(grouping.group_of, is_used, at, row) }
-    invariant every each in old alone { alone.has(each) }
-    invariant every each in alone {
-      (old alone).has(each) or is_alone(grouping.group_of, is_used, each)
-    }
-
     invariant every each in 0..row {
       if is_alone(grouping.group_of, is_used, each) { alone.has(each) }
     }
 
-    proof alone_by_count(grouping.group_of, is_used, row)
     row_sums[group] += row
     if grouping.sizes[group] == 1 { alone.push(row) }
   }

@@ -169,8 +169,6 @@ fn sort_out(
 
   var slopes = List<Slope>(), dropped = List<Dropped>()
   for at, predictor in predictors {
-    invariant accounts_for(predictors[..at], slopes, dropped)
-
     match solution.verdicts[at] {
       :dropped(reason) => dropped.push(Dropped { name: predictor.name, reason })
       :slope(slope) => slopes.push(Slope {

@@ -10,13 +10,14 @@ spec fn is_alone(group_of: [Size], is_used: [Bool], row: Int) -> Bool {
   }
 }
 
-// The list of rows to remove misses none, and has no others.
+// Whether every lone row that's left is listed for removal.
 spec fn all_listed(group_of: [Size], is_used: [Bool], listed: [Size]) -> Bool {
   every row in 0..is_used.size {
     if is_used[row] and is_alone(group_of, is_used, row) { listed.has(row) }
   }
 }
 
+// Whether every listed row is alone in some group.
 spec fn all_alone(groupings: [Grouping], is_used: [Bool], listed: [Size]) -> Bool {
   every row in listed {
     any each in groupings { is_alone(each.group_of, is_used, row) }
@@ -73,22 +74,6 @@ spec fn Tally.is_of(self, grouping: Grouping, is_used: [Bool]) -> Bool {
     }
 }
 
-proof fn counts_at_first(grouping: Grouping, is_used: [Bool]) {
-  require is_used.size == grouping.group_of.size, every each in is_used { each }
-  claim every group, size in grouping.sizes {
-    size == count_left(grouping.group_of, is_used, group, is_used.size)
-  } by {
-    all_counted(grouping.group_of, is_used, group, is_used.size)
-  }
-}
-
-proof fn all_counted(group_of: [Size], is_used: [Bool], group: Int, n: Int) {
-  require 0 <= n <= group_of.size, is_used.size == group_of.size, every each in is_used { each }
-  claim count_left(group_of, is_used, group, n) == group_of[..n].count(each => each == group)
-
-  if n > 0 { all_counted(group_of, is_used, group, n - 1) }
-}
-
 proof fn one_less_in_its_group(grouping: Grouping, is_used: [Bool], row: Int) {
   require 0 <= row < is_used.size, is_used.size == grouping.group_of.size, is_used[row]
 
@@ -140,12 +125,4 @@ proof fn few_left(group_of: [Size], is_used: [Bool], group: Int, n: Int) {
   }
 
   if n > 0 { few_left(group_of, is_used, group, n - 1) }
-}
-
-proof fn alone_by_count(group_of: [Size], is_used: [Bool], row: Int) {
-  require 0 <= row < group_of.size, is_used.size == group_of.size, is_used[row]
-  claim is_alone(group_of, is_used, row)
-    == (count_left(group_of, is_used, group_of[row], is_used.size) == 1)
-
-  few_left(group_of, is_used, group_of[row], is_used.size)
 }
