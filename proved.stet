@@ -21,6 +21,7 @@ pub fn compare_names(fit: Fit<Text>, grouping: Str, a: Text, b: Text) -> F64 {
 
 pub fn model_by_id(records: [Record]) -> Model<Record, Int> {
   var model = Model<Record, Int>.new(records, record => record.outcome)
+  model.add_predictor("id", record => F64(record.id))
   model.add_grouping("id", record => record.id)
   model
 }

@@ -64,11 +64,21 @@ pub fn Model.new(records: [Record], outcome: fn(Record) -> F64) -> Model<Record,
 
 // Adds a number that gets a slope. Of predictors that explain each other, the last is dropped.
 pub fn Model.add_predictor(edit self, name: Str, value: fn(Record) -> F64) {
+  claim @predictors.map(each => each.name) == (old @predictors).map(each => each.name) + [name]
+
   @predictors.push(Predictor { name, values: @records.map(value) })
 }
 
 // Adds a set of group effects, with one effect for each different key.
 pub fn Model.add_grouping(edit self, name: Str, key: fn(Record) -> K) {
+  claim @groupings.size == (old @groupings).size + 1 and (old @groupings).is_prefix_of(@groupings)
+  claim @groupings.last() is some(added) and every a, one in @records {
+    every b, other in @records {
+      (added.keyed.grouping.group_of[a] == added.keyed.grouping.group_of[b])
+        == (key(one) == key(other))
+    }
+  }
+
   @groupings.push(NamedGrouping { name, keyed: grouping.by_key(@records, key) })
 }
 
