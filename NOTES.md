@@ -18,3 +18,18 @@
 5. I'm never given a comparison of effects from disconnected sets.
 6. My standard errors allow for the rows that I said are related.
 7. I'm never handed an unfinished or non-finite answer. The fit fails and says why.
+
+## Other rules that a user would notice
+- A model needs at least one grouping. Two predictors can't share a name, and nor can two groupings.
+- A number that isn't finite is refused with its row, even if that row would have been removed.
+- If every row is removed, or there were none, the fit fails.
+- Clusters don't remove rows: a row may be alone in its cluster.
+- A predictor counts as explained if what's left of it is within 1e-9 of its range, or 1e-13 of its
+  largest value. So its units don't matter.
+- Of predictors that explain each other, the one added last is dropped.
+- A dropped predictor's influence stays in the group effects and in the other slopes.
+- A group whose rows were all removed has no effect, and asking for one fails as an unknown group.
+- A mean has vanished once it's about 1e-12 of the largest number left. A fit that needs more than
+  `max_sweeps`, which is 10,000 unless it's given, fails.
+- With three or more groupings, confounded groups are found numerically, from seeded random shifts
+  of the effects. The same records always give the same answer.
