@@ -14,7 +14,7 @@ pub type Cells {
 }
 
 // For each cell its group, and for each group how many rows it has.
-type Way { group_of: List<Size>, weights: List<F64> }
+type Way { group_of: List<u32>, weights: List<F64> }
 
 pub fn Cells.new(groupings: [Grouping]) -> Cells {
   var rows = copy groupings[0]
@@ -50,7 +50,7 @@ pub fn group_means(grouping: Grouping, values: [F64]) -> List<F64> {
 
 // Each sum keeps its own rounding error (Knuth's two-sum). In a group of a million rows, a plain
 // sum's error can be so large that the group's mean would never vanish.
-fn group_totals(group_of: [Size], group_count: Size, value_at: fn(Size) -> F64) -> List<F64> {
+fn group_totals(group_of: [u32], group_count: Size, value_at: fn(Size) -> F64) -> List<F64> {
   var totals = List.filled(group_count, (0.0, 0.0))
   for at, group in group_of {
     (before, error) = totals[group]

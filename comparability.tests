@@ -1,6 +1,6 @@
 import ./connections { connected_sets }
 
-fn blocks_of(groupings: [Grouping]) -> List<List<Size>> {
+fn blocks_of(groupings: [Grouping]) -> List<List<u32>> {
   blocks(groupings, Cells.new(groupings), connected_sets(groupings), 10_000)
     .map(each => each.group_of)
 }

@@ -1,44 +1,113 @@
 // A grouping puts each row in one group. Groups are numbered from 0 in order of first appearance,
 // so that the arithmetic never has to look at a key.
 
+// How many records to fetch ahead. Reading a field of each is otherwise mostly a wait for memory.
+pub const lookahead = 24
+
+// A Map has fewer than 2^32 keys, so a u32 can number any groups that it has told apart.
 pub type Grouping {
-  pub readonly group_of: List<Size> = [],  // For each row, its group.
-  pub readonly sizes: List<Size> = [],     // For each group, how many rows it has.
+  pub readonly group_of: List<u32> = [],  // For each row, its group.
+  pub readonly sizes: List<Size> = [],    // For each group, how many rows it has.
 }
-  claim every group in @group_of { group < @sizes.size }
-  claim every group, size in @sizes { size == @group_of.count(each => each == group) }
+  tested claim every group in @group_of { group < @sizes.size }
+  tested claim every group, size in @sizes { size == @group_of.count(each => each == group) }
 
 // A grouping, with the key of each of its groups.
 pub data Keyed<K: Key + Owned + Copy> { grouping: Grouping, keys: List<K> }
 
 // Puts the items that have equal keys in the same group.
 pub fn by_key<T: Any, K: Key + Owned + Copy>(items: [T], key_of: fn(T) -> K) -> Keyed<K> {
-  claim result.grouping.group_of.size == items.size
+  tested claim result.grouping.group_of.size == items.size
     and result.keys.size == result.grouping.sizes.size
-  claim every row, group in result.grouping.group_of { result.keys[group] == key_of(items[row]) }
-  claim every a, key in result.keys {
+  tested claim every row, group in result.grouping.group_of {
+    result.keys[group] == key_of(items[row])
+  }
+
+  tested claim every a, key in result.keys {
     every b in 0..a { result.keys[b] != key }
   }
 
-  var numbers = Map<K, Size>(), group_of = List<Size>(), sizes = List<Size>()
-  for row, item in items {
-    invariant group_of.size == row and numbers.size == sizes.size
-    invariant every at, entry in numbers.entry_list() { entry.value == at }
-    invariant every at, each in group_of {
-      each < numbers.size and numbers.entry_list()[each].key == key_of(items[at])
+  var keys = Map<K, ()>(), group_of = List<u32>()
+  number_the_rest(items, key_of, edit keys, edit group_of)
+  Keyed { grouping: counted(group_of, keys.size), keys: keys.keys() }
+}
+
+// Adds the groups of the items that have none yet. A key's position in `keys` is its group.
+fn number_the_rest<T: Any, K: Key + Owned + Copy>(
+  items: [T],
+  key_of: fn(T) -> K,
+  edit keys: Map<K, ()>,
+  edit group_of: List<u32>,
+) {
+  group_of.reserve_exact(items.size - group_of.size)
+
+  // Sorted records repeat a key many times, and comparing with the last is cheaper than a lookup.
+  var group = -1, is_repeating = false
+  for row in group_of.size..items.size {
+    items.prefetch(row + lookahead)
+    key = key_of(items[row])
+    if not (is_repeating and key == keys.key_at(group)) {
+      found = keys.position_or_insert(key, ())
+      (group, is_repeating) = (found, found == group)
     }
 
-    invariant every _, number in numbers { number < sizes.size }
-    invariant every each in group_of { each < sizes.size }
-    invariant every at, size in sizes { size == group_of.count(each => each == at) }
+    group_of.push(u32(group))
+  }
+}
 
-    group = numbers.get_or_insert(key_of(item), sizes.size)
-    if group == sizes.size { sizes.push(0) }
-    sizes[group] += 1
-    group_of.push(group)
+fn counted(take group_of: List<u32>, group_count: Size) -> Grouping {
+  var sizes = List.filled(group_count, Size(0))
+  for group in group_of { sizes[group] += 1 }
+  Grouping { group_of, sizes }
+}
+
+// A way to group rows: the same as a known one, which is given by its position, or a new one.
+pub type Matched = same_as(Size) | new(Grouping)
+
+// Like `by_key`, for keys that are likely to give one of the `known` groupings again. For as long
+// as they do, each key is only compared with the one that's expected, and nothing is stored.
+pub fn match_by_key<T: Any, K: Key + Owned + Copy>(
+  items: [T],
+  key_of: fn(T) -> K,
+  known: [[u32]],
+) -> Matched {
+  var keys = Map<K, ()>(), group_of = List<u32>(), candidate = 0, row = 0
+  while candidate < known.size {
+    expected = known[candidate]
+    (odd_row, group) =
+      find_mismatch(items, key_of, edit keys, expected, row) else return :same_as(candidate)
+
+    row = odd_row + 1
+    candidate = known.find_where(other => {
+      other[odd_row] == group and other[..odd_row] == expected[..odd_row]
+    }) else {
+      group_of.extend(expected[..odd_row])
+      group_of.push(group)
+      break
+    }
   }
 
-  Keyed { grouping: Grouping { group_of, sizes }, keys: numbers.keys() }
+  number_the_rest(items, key_of, edit keys, edit group_of)
+  :new(counted(group_of, keys.size))
+}
+
+// Returns the first row, from `start` on, whose group isn't the expected one, and that group.
+fn find_mismatch<T: Any, K: Key + Owned + Copy>(
+  items: [T],
+  key_of: fn(T) -> K,
+  edit keys: Map<K, ()>,
+  expected: [u32],
+  start: Size,
+) -> (Size, u32)? {
+  for row in start..items.size {
+    items.prefetch(row + lookahead)
+    key = key_of(items[row])
+    if expected[row] < keys.size and key == keys.key_at(expected[row]) { continue }
+    group = u32(keys.position_or_insert(key, ()))
+    if group != expected[row] { return (row, group) }
+  }
+
+  none
 }
 
 // Groups rows by their labels, which are numbers.

@@ -14,7 +14,7 @@ import ./cells { Cells, group_means }
 import ./comparability
 import ./connections
 import ./demeaning { NotConverged }
-import ./grouping { Grouping, Keyed, by_label }
+import ./grouping { Grouping, Keyed, Matched, by_label, lookahead }
 import ./least_squares { Solution }
 import ./singletons { Selection, none_alone }
 import ./standard_errors { Estimator }
@@ -26,7 +26,7 @@ pub type Model<Record: Any, K: Key + Owned + Copy> {
   outcome: List<F64>,
   predictors: List<Predictor> = [],
   groupings: List<NamedGrouping<K>> = [],
-  clusterings: List<Grouping> = [],
+  clusterings: List<Matched> = [],
 }
 
 type Predictor { name: Text, values: List<F64> }
@@ -59,20 +59,35 @@ FitError is Shown {
 // Starts a model that explains `outcome`. Each function that's given to a model is called right
 // away, once for each record.
 pub fn Model.new(records: [Record], outcome: fn(Record) -> F64) -> Model<Record, K> {
-  Model { records, outcome: records.map(outcome) }
+  Model { records, outcome: column_of(records, outcome) }
+}
+
+fn column_of<Record: Any>(records: [Record], value: fn(Record) -> F64) -> List<F64> {
+  // A write to each page, on all cores, gets the memory sooner than filling it in order would.
+  var values = List.filled(records.size, 0.0)
+  values.parallel_chunks(1 << 18, (_, edit chunk) => {
+    for at in 0..chunk.size by 512 { chunk[at] = 1.0 }
+  })
+
+  for row, edit slot in values {
+    records.prefetch(row + lookahead)
+    slot = value(records[row])
+  }
+
+  values
 }
 
 // Adds a number that gets a slope. Of predictors that explain each other, the last is dropped.
 pub fn Model.add_predictor(edit self, name: Str, value: fn(Record) -> F64) {
   claim @predictors.map(each => each.name) == (old @predictors).map(each => each.name) + [name]
 
-  @predictors.push(Predictor { name, values: @records.map(value) })
+  @predictors.push(Predictor { name, values: column_of(@records, value) })
 }
 
 // Adds a set of group effects, with one effect for each different key.
 pub fn Model.add_grouping(edit self, name: Str, key: fn(Record) -> K) {
   claim @groupings.size == (old @groupings).size + 1 and (old @groupings).is_prefix_of(@groupings)
-  claim @groupings.last() is some(added) and every a, one in @records {
+  tested claim @groupings.last() is some(added) and every a, one in @records {
     every b, other in @records {
       (added.keyed.grouping.group_of[a] == added.keyed.grouping.group_of[b])
         == (key(one) == key(other))
@@ -88,7 +103,8 @@ pub fn Model.cluster_by<Record: Any, K: Key + Owned + Copy, C: Key + Owned + Cop
   edit self,
   key: fn(Record) -> C,
 ) {
-  @clusterings.push(grouping.by_key(@records, key).grouping)
+  known = @groupings.map(each => each.keyed.grouping.group_of[..])
+  @clusterings.push(grouping.match_by_key(@records, key, known))
 }
 
 // Fits the model. A sweep subtracts each grouping's means from one variable. Tens of sweeps are
@@ -140,7 +156,10 @@ fn Model.fit_rows(self, rows: Selection, max_sweeps: Int) -> Fit<K> fails FitErr
 
   estimator = Estimator.new(
     groupings,
-    @clusterings.map(each => each.select(rows.used)),
+    @clusterings.map(each => match each {
+      :same_as(at) => groupings[at]
+      :new(clusters) => clusters.select(rows.used)
+    }),
     solution.verdicts.count(verdict => verdict is :slope(_)),
   )
 

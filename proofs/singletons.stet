@@ -4,14 +4,14 @@
 part of singletons
 
 // Whether no other row that's left is in this row's group.
-spec fn is_alone(group_of: [Size], is_used: [Bool], row: Int) -> Bool {
+spec fn is_alone(group_of: [u32], is_used: [Bool], row: Int) -> Bool {
   0 <= row < group_of.size and group_of.size == is_used.size and every other in 0..group_of.size {
     if is_used[other] and group_of[other] == group_of[row] { other == row }
   }
 }
 
 // Whether every lone row that's left is listed for removal.
-spec fn all_listed(group_of: [Size], is_used: [Bool], listed: [Size]) -> Bool {
+spec fn all_listed(group_of: [u32], is_used: [Bool], listed: [Size]) -> Bool {
   every row in 0..is_used.size {
     if is_used[row] and is_alone(group_of, is_used, row) { listed.has(row) }
   }
@@ -24,7 +24,7 @@ spec fn all_alone(groupings: [Grouping], is_used: [Bool], listed: [Size]) -> Boo
   }
 }
 
-spec fn adds_lone_rows(group_of: [Size], is_used: [Bool], before: [Size], after: [Size]) -> Bool {
+spec fn adds_lone_rows(group_of: [u32], is_used: [Bool], before: [Size], after: [Size]) -> Bool {
   all_listed(group_of, is_used, after)
     and (every row in before { after.has(row) })
     and every row in after { before.has(row) or is_alone(group_of, is_used, row) }
@@ -48,18 +48,18 @@ proof fn removal_is_needed(groupings: [Grouping], is_used: [Bool], row: Size) {
 }
 
 // These two go over a group's rows that are left, among the first `n`.
-spec fn count_left(group_of: [Size], is_used: [Bool], group: Int, n: Int) -> Int {
+spec fn count_left(group_of: [u32], is_used: [Bool], group: Int, n: Int) -> Int {
   if n <= 0 { return 0 }
   count_left(group_of, is_used, group, n - 1) + Int(is_left(group_of, is_used, group, n - 1))
 }
 
-spec fn sum_left(group_of: [Size], is_used: [Bool], group: Int, n: Int) -> Int {
+spec fn sum_left(group_of: [u32], is_used: [Bool], group: Int, n: Int) -> Int {
   if n <= 0 { return 0 }
   sum_left(group_of, is_used, group, n - 1)
     + if is_left(group_of, is_used, group, n - 1) { n - 1 } else { 0 }
 }
 
-spec fn is_left(group_of: [Size], is_used: [Bool], group: Int, row: Int) -> Bool {
+spec fn is_left(group_of: [u32], is_used: [Bool], group: Int, row: Int) -> Bool {
   0 <= row < group_of.size and row < is_used.size and is_used[row] and group_of[row] == group
 }
 
@@ -90,7 +90,7 @@ proof fn one_less_in_its_group(grouping: Grouping, is_used: [Bool], row: Int) {
   }
 }
 
-proof fn one_less(group_of: [Size], is_used: [Bool], row: Int, group: Int, n: Int) {
+proof fn one_less(group_of: [u32], is_used: [Bool], row: Int, group: Int, n: Int) {
   require 0 <= row < is_used.size
 
   after = is_used.with_item_at(row, false)
@@ -103,7 +103,7 @@ proof fn one_less(group_of: [Size], is_used: [Bool], row: Int, group: Int, n: In
 }
 
 // What a count says about the rows. If it's 1, the sum is the only row.
-proof fn few_left(group_of: [Size], is_used: [Bool], group: Int, n: Int) {
+proof fn few_left(group_of: [u32], is_used: [Bool], group: Int, n: Int) {
   count = count_left(group_of, is_used, group, n)
   sum = sum_left(group_of, is_used, group, n)
   claim count >= 0
