@@ -8,8 +8,10 @@
 import parallel
 import random
 import ./cells { Cells, Effects }
+import ./connections { Sets }
 import ./demeaning { NotConverged, Split }
 import ./grouping { Grouping, by_label }
+import ./layout { Layout }
 
 // One random shift can move two groups alike by chance, but three hardly can.
 const shift_count = 3
@@ -17,22 +19,22 @@ const shift_count = 3
 // Shifts are about 1 in size, and are accurate to far better than this.
 const same_move = 1e-9
 
-// Sorts each grouping's groups into blocks, within which effects may be compared. In the result,
-// groups take the place of rows. `sets` has each row's connected set.
-pub fn blocks(
-  groupings: [Grouping],
-  cells: Cells,
-  sets: Grouping,
-  max_sweeps: Int,
-) -> List<Grouping> fails NotConverged {
-  shifts = parallel.filled_by(if groupings.size > 2 { shift_count } else { 0 }, seed => {
+// For each group of each grouping, its block, within which effects may be compared. Blocks are
+// numbered in order of their first rows.
+pub fn blocks(layout: Layout, sets: Sets, cells: Cells, max_sweeps: Int) -> List<List<u32>>
+    fails NotConverged {
+  shifts = parallel.filled_by(if layout.groupings.size > 2 { shift_count } else { 0 }, seed => {
     random_shift(cells, seed, max_sweeps)
   })
 
-  List.filled_by(groupings.size, at => {
-    var found = by_label(groupings[at].first_rows().map(row => sets.group_of[row]))
+  List.filled_by(layout.groupings.size, at => {
+    groups = layout.groupings[at]
+    var found = by_label(groups.first_rows.map(row => Size(sets.of_row(layout, row))))
     for shift in shifts { found = divided(found, shift[at]) }
-    found
+
+    var blocks = List.filled(groups.sizes.size, u32(0))
+    for number, row in groups.first_rows { blocks[groups.group_of[row]] = found.group_of[number] }
+    blocks
   })
 }
 

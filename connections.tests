@@ -1,23 +1,35 @@
+import ./tests/samples { Sample }
+
+fn sets_of(labels: [List<Size>]) -> List<u32> {
+  sample = Sample.new(labels)
+  layout = sample.layout()
+  sets = Connections.new(layout).sets
+  of_rows = layout.rows.map(row => sets.of_row(layout, row))
+  expect sets.count == Set.of(of_rows).size
+  of_rows
+}
+
 test "a chain of shared groups connects rows" {
-  stores = by_label([0, 1, 2, 3, 1, 3])
-  products = by_label([0, 1, 2, 0, 2, 3])
-  expect connected_sets([stores, products]).group_of == [0, 1, 1, 0, 1, 0]
+  expect sets_of([[0, 1, 2, 3, 1, 3], [0, 1, 2, 0, 2, 3]]) == [0, 1, 1, 0, 1, 0]
 }
 
 test "a third grouping can join two sets" {
-  stores = by_label([0, 0, 1, 1])
-  expect connected_sets([stores, stores]).group_count() == 2
-  expect connected_sets([stores, stores, by_label([0, 1, 1, 2])]).group_count() == 1
+  stores: List<Size> = [0, 0, 1, 1]
+  expect sets_of([stores, stores]) == [0, 0, 1, 1]
+  expect sets_of([stores, stores, [0, 1, 1, 2]]) == [0, 0, 0, 0]
 }
 
-test "one grouping makes one set" { expect connected_sets([by_label([0, 0, 1, 1])]).sizes == [4] }
+test "one grouping makes one set" { expect sets_of([[0, 0, 1, 1]]) == [0, 0, 0, 0] }
 
 test "redundant effects aren't counted, whatever the groupings' order" {
-  stores = by_label([0, 0, 1, 1, 2, 2, 3, 3])
-  regions = by_label([0, 0, 0, 0, 1, 1, 1, 1])
-  products = by_label([0, 1, 0, 1, 0, 1, 0, 1])
-  expect count_effects([]) == 0 and count_effects([stores]) == 4
-  expect count_effects([stores, regions]) == 4 and count_effects([stores, products]) == 5
-  expect count_effects([stores, regions, products]) == 5
-  expect count_effects([products, regions, stores]) == 5
+  sample =
+    Sample.new([[0, 0, 1, 1, 2, 2, 3, 3], [0, 0, 0, 0, 1, 1, 1, 1], [0, 1, 0, 1, 0, 1, 0, 1]])
+  (stores, regions, products) = (0, 1, 2)
+  layout = sample.layout()
+  found = Connections.new(layout)
+  expect found.count_effects(layout, []) == 0 and found.count_effects(layout, [stores]) == 4
+  expect found.count_effects(layout, [stores, regions]) == 4
+  expect found.count_effects(layout, [stores, products]) == 5
+  expect found.count_effects(layout, [stores, regions, products]) == 5
+  expect found.count_effects(layout, [products, regions, stores]) == 5
 }

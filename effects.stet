@@ -24,7 +24,14 @@ LookupError is Shown {
   }
 }
 
-type Standing { set: Size, block: Size, row_count: Size, effect: F64 }
+// One grouping's results. A key's position in `keys` is its group's position in `groups`.
+type Standings<K: Key + Owned + Copy> {
+  keys: Frozen<Map<K, ()>>,
+  groups: List<Standing>,
+  order: List<u32>,  // The groups that have used rows, in order of first appearance.
+}
+
+type Standing { set: u32 = 0, block: u32 = 0, row_count: Size = 0, effect: F64 = 0.0 }
 
 // How much higher the outcome is in group `a` than in group `b`, with all else equal.
 pub fn Fit.compare(self, grouping: Str, a: K, b: K) -> F64 fails LookupError {
@@ -47,12 +54,13 @@ pub fn Fit.set_of(self, grouping: Str, key: K) -> Size fails LookupError {
 
 // All of a grouping's effects. Blocks and their groups are in order of first appearance.
 pub fn Fit.effects(self, grouping: Str) -> List<Block<K>> fails LookupError {
-  groups = @standings.get(grouping) else fail :unknown_grouping
+  standings = @standings.get(grouping) else fail :unknown_grouping
   var blocks = List<Block<K>>()
-  for key, group in groups {
+  for number in standings.order {
+    group = standings.groups[number]
     if group.block == blocks.size { blocks.push(Block { set: group.set, groups: [] }) }
     blocks[group.block].groups.push(GroupEffect {
-      key,
+      key: standings.keys.key_at(number),
       row_count: group.row_count,
       effect: group.effect,
     })
@@ -62,36 +70,34 @@ pub fn Fit.effects(self, grouping: Str) -> List<Block<K>> fails LookupError {
 }
 
 fn Fit.standing(self, grouping: Str, key: K) -> Standing fails LookupError {
-  groups = @standings.get(grouping) else fail :unknown_grouping
-  groups.get(key) else fail :unknown_group
+  standings = @standings.get(grouping) else fail :unknown_grouping
+  number = standings.keys.position(key) else fail :unknown_group
+  if standings.groups[number].row_count == 0 { fail :unknown_group }
+  standings.groups[number]
 }
 
 // Centers the solver's effects on their blocks, which takes out all that was arbitrary in them.
-fn recover<K: Key + Owned + Copy>(
-  keyed: Keyed<K>,
+// Each list has an item for each group.
+fn recover(
+  groups: Groups,
   effects: [F64],
-  blocks: Grouping,
-  sets: Grouping,
+  blocks: [u32],
+  sets: [u32],
   exponent: Int,
-) -> Map<K, Standing> fails FitError {
-  averages = group_means(
-    by_label(keyed.grouping.group_of.map(group => blocks.group_of[group])),
-    keyed.grouping.group_of.map(group => effects[group]),
-  )
-
-  var standings = Map<K, Standing>()
-  for group, row in keyed.grouping.first_rows() {
-    block = blocks.group_of[group]
-
-    // Twice the effect has to be finite, so that no comparison overflows.
-    effect = unscale(effects[group] - averages[block], exponent + 1) / 2.0
-    standings[keyed.keys[group]] = Standing {
-      set: sets.group_of[row],
-      block,
-      row_count: keyed.grouping.sizes[group],
-      effect,
-    }
+) -> List<Standing> fails FitError {
+  block_count = Int(blocks.max() else 0) + 1
+  var totals = List.filled(block_count, 0.0), row_counts = List.filled(block_count, 0.0)
+  for group, size in groups.sizes {
+    totals[blocks[group]] += F64(size) * effects[group]
+    row_counts[blocks[group]] += F64(size)
   }
 
-  standings
+  List.filled_by(groups.sizes.size, group => {
+    (block, row_count) = (blocks[group], groups.sizes[group])
+    if row_count == 0 { return Standing {} }
+
+    // Twice the effect has to be finite, so that no comparison overflows.
+    effect = unscale(effects[group] - totals[block] / row_counts[block], exponent + 1) / 2.0
+    Standing { set: sets[group], block, row_count, effect }
+  })
 }

@@ -12,27 +12,23 @@ pub type Grouping {
   tested claim every group in @group_of { group < @sizes.size }
   tested claim every group, size in @sizes { size == @group_of.count(each => each == group) }
 
-// A grouping, with the key of each of its groups.
-pub data Keyed<K: Key + Owned + Copy> { grouping: Grouping, keys: List<K> }
+// A grouping, with its keys. A key's position in the Map is its group.
+pub data Keyed<K: Key + Owned + Copy> { grouping: Grouping, keys: Map<K, ()> }
 
 // Puts the items that have equal keys in the same group.
 pub fn by_key<T: Any, K: Key + Owned + Copy>(items: [T], key_of: fn(T) -> K) -> Keyed<K> {
   tested claim result.grouping.group_of.size == items.size
     and result.keys.size == result.grouping.sizes.size
   tested claim every row, group in result.grouping.group_of {
-    result.keys[group] == key_of(items[row])
-  }
-
-  tested claim every a, key in result.keys {
-    every b in 0..a { result.keys[b] != key }
+    result.keys.key_at(group) == key_of(items[row])
   }
 
   var keys = Map<K, ()>(), group_of = List<u32>()
   number_the_rest(items, key_of, edit keys, edit group_of)
-  Keyed { grouping: counted(group_of, keys.size), keys: keys.keys() }
+  Keyed { grouping: counted(group_of, keys.size), keys }
 }
 
-// Adds the groups of the items that have none yet. A key's position in `keys` is its group.
+// Adds the groups of the items that have none yet.
 fn number_the_rest<T: Any, K: Key + Owned + Copy>(
   items: [T],
   key_of: fn(T) -> K,
@@ -132,22 +128,7 @@ pub fn Grouping.crossed_with(self, other: Grouping) -> Grouping {
   by_key(pairs, pair => pair).grouping
 }
 
-// Whether each group lies inside one group of `outer`.
-pub fn Grouping.is_nested_in(self, outer: Grouping) -> Bool {
-  homes = @first_rows().map(row => outer.group_of[row])
-  for row, group in @group_of {
-    if outer.group_of[row] != homes[group] { return false }
-  }
-
-  true
-}
-
 // Keeps only the given rows. A group that has none of them is left out.
-pub fn Keyed.select(self, rows: [Size]) -> Keyed<K> {
-  kept = by_key(rows, row => @grouping.group_of[row])
-  Keyed { grouping: kept.grouping, keys: kept.keys.map(group => @keys[group]) }
-}
-
 pub fn Grouping.select(self, rows: [Size]) -> Grouping {
   by_key(rows, row => @group_of[row]).grouping
 }

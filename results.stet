@@ -16,7 +16,7 @@ pub type Fit<K: Key + Owned + Copy> {
   pub readonly residuals: List<F64>,
   // In order of their first rows. A model with one grouping has one set.
   pub readonly sets: List<ConnectedSet<K>>,
-  standings: Map<Text, Map<K, Standing>>,  // By grouping and key.
+  standings: Map<Text, Standings<K>>,  // By grouping.
 }
 
 // The standard error is none if the data can't give one: there are no rows to spare, there's one
@@ -42,22 +42,43 @@ pub data Group<K: Key + Owned + Copy> { grouping: Text, key: K }
 // Returns none if the predictor was dropped, or the model had none of that name.
 pub fn Fit.slope(self, name: Str) -> Slope? { @slopes.first_where(slope => slope.name == name) }
 
+// `effects` has one for each group of each grouping.
 fn list_sets<K: Key + Owned + Copy>(
-  sets: Grouping,
-  groupings: [NamedGrouping<K>],
-  used_rows: [Size],
-  baselines: [F64],
-) -> List<ConnectedSet<K>> {
-  var listed = baselines.map(baseline => ConnectedSet<K> { rows: [], groups: [], baseline })
-  for at, set in sets.group_of { listed[set].rows.push(used_rows[at]) }
-  for each in groupings {
-    for group, at in each.keyed.grouping.first_rows() {
-      listed[sets.group_of[at]].groups.push(Group {
-        grouping: each.name,
-        key: each.keyed.keys[group],
-      })
+  layout: Layout,
+  sets: Sets,
+  labels: [Labels<K>],
+  effects: [List<F64>],
+  exponent: Int,
+) -> List<ConnectedSet<K>> fails FitError {
+  var listed = List<ConnectedSet<K>>()
+  for rows in take rows_by_set(layout, sets) {
+    listed.push(ConnectedSet { rows, groups: [], baseline: 0.0 })
+  }
+
+  // One set is usual, and its list is long.
+  if sets.count == 1 {
+    listed[0].groups.reserve_exact(layout.groupings.sum(each => each.count()))
+  }
+
+  for at, groups in layout.groupings {
+    for row in groups.first_rows {
+      group = groups.group_of[row]
+      edit set = listed[sets.of_row(layout, row)]
+      set.groups.push(Group { grouping: labels[at].name, key: labels[at].keys.key_at(group) })
+      set.baseline += F64(groups.sizes[group]) * effects[at][group]
     }
   }
 
+  for edit set in listed {
+    set.baseline = unscale(set.baseline / F64(set.rows.size), exponent)
+  }
+
   listed
+}
+
+fn rows_by_set(layout: Layout, sets: Sets) -> List<List<Size>> {
+  if sets.count == 1 { return [copy layout.rows] }
+  var rows = List.filled(sets.count, List<Size>())
+  for row in layout.rows { rows[sets.of_row(layout, row)].push(row) }
+  rows
 }

@@ -1,8 +1,9 @@
 // Standard errors by the sandwich formula, which lets rows in a cluster be related in any way.
 
 import math
-import ./connections { count_effects }
-import ./grouping { Grouping }
+import ./connections { Connections }
+import ./grouping { Grouping, by_key }
+import ./layout { Groups, Layout }
 
 // A variance this small beside that of unrelated rows means that the clusters' totals canceled.
 const canceled = 1e-12
@@ -19,18 +20,20 @@ pub type Estimator {
 type Term { sign: F64, clusters: Grouping }
 
 pub fn Estimator.new(
-  groupings: [Grouping],
-  clusterings: [Grouping],
+  layout: Layout,
+  connections: Connections,
+  clusterings: [Groups],
   slope_count: Size,
 ) -> Estimator {
-  rows = groupings[0].row_count()
-  effects = count_effects(groupings)
+  rows = layout.rows.size
+  groupings = List.filled_by(layout.groupings.size, at => Size(at))
+  effects = connections.count_effects(layout, groupings)
   spare_rows = rows - slope_count - effects
   if spare_rows <= 0 {
     return Estimator { degrees_of_freedom: 0, correction: 1.0, terms: [] }
   }
 
-  cluster_count = clusterings.map(each => each.group_count()).min() else return Estimator {
+  cluster_count = clusterings.map(each => each.count()).min() else return Estimator {
     degrees_of_freedom: spare_rows,
     correction: F64(rows) / F64(spare_rows),
     terms: [],
@@ -38,13 +41,18 @@ pub fn Estimator.new(
 
   // Clustering already allows for the effects of groups that each lie inside a cluster. The overall
   // mean always counts. Both counts of effects are upper bounds, and either can be the lower one.
-  crossing = groupings.filter(each => not clusterings.any(clusters => each.is_nested_in(clusters)))
-  parameters = slope_count + count_effects(crossing).clamp(1, effects)
+  crossing = groupings.filter(at => {
+    not clusterings.any(clusters => layout.groupings[at].is_nested_in(clusters, layout.rows))
+  })
+
+  parameters = slope_count + connections.count_effects(layout, crossing).clamp(1, effects)
   Estimator {
     degrees_of_freedom: cluster_count - 1,
     correction: F64(cluster_count) / F64(cluster_count - 1) * F64(rows - 1)
       / F64(rows - parameters),
-    terms: terms_of(clusterings),
+    terms: terms_of(
+      clusterings.map(each => by_key(layout.rows, row => each.group_of[row]).grouping)
+    ),
   }
 }
 

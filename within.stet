@@ -10,11 +10,13 @@ pub module
 
 part effects, results
 
-import ./cells { Cells, group_means }
+import parallel
+import ./cells { Cells }
 import ./comparability
-import ./connections
+import ./connections { Connections, Sets }
 import ./demeaning { NotConverged }
-import ./grouping { Grouping, Keyed, Matched, by_label, lookahead }
+import ./grouping { Grouping, Keyed, Matched, lookahead }
+import ./layout { Groups, Layout }
 import ./least_squares { Solution }
 import ./singletons { Selection, none_alone }
 import ./standard_errors { Estimator }
@@ -25,12 +27,15 @@ pub type Model<Record: Any, K: Key + Owned + Copy> {
   records: [Record],
   outcome: List<F64>,
   predictors: List<Predictor> = [],
-  groupings: List<NamedGrouping<K>> = [],
+  groupings: List<Grouping> = [],
+  labels: List<Labels<K>> = [],  // One for each grouping.
   clusterings: List<Matched> = [],
 }
 
 type Predictor { name: Text, values: List<F64> }
-type NamedGrouping<K: Key + Owned + Copy> { name: Text, keyed: Keyed<K> }
+
+// A key's position in the Map is its group. Each fit shares the Map, to look up its groups.
+type Labels<K: Key + Owned + Copy> { name: Text, keys: Frozen<Map<K, ()>> }
 
 // Why a model couldn't be fitted.
 pub type FitError =
@@ -89,12 +94,13 @@ pub fn Model.add_grouping(edit self, name: Str, key: fn(Record) -> K) {
   claim @groupings.size == (old @groupings).size + 1 and (old @groupings).is_prefix_of(@groupings)
   tested claim @groupings.last() is some(added) and every a, one in @records {
     every b, other in @records {
-      (added.keyed.grouping.group_of[a] == added.keyed.grouping.group_of[b])
-        == (key(one) == key(other))
+      (added.group_of[a] == added.group_of[b]) == (key(one) == key(other))
     }
   }
 
-  @groupings.push(NamedGrouping { name, keyed: grouping.by_key(@records, key) })
+  Keyed { grouping: found, keys } = grouping.by_key(@records, key)
+  @groupings.push(found)
+  @labels.push(Labels { name, keys: Frozen.of(keys) })
 }
 
 // Makes the standard errors allow for rows with equal keys being related. Call it again for rows
@@ -103,7 +109,7 @@ pub fn Model.cluster_by<Record: Any, K: Key + Owned + Copy, C: Key + Owned + Cop
   edit self,
   key: fn(Record) -> C,
 ) {
-  known = @groupings.map(each => each.keyed.grouping.group_of[..])
+  known = @groupings.map(each => each.group_of[..])
   @clusterings.push(grouping.match_by_key(@records, key, known))
 }
 
@@ -122,10 +128,9 @@ pub fn Model.fit(self, max_sweeps: Int = 10_000) -> Fit<K> fails FitError {
   }
 
   // No used row is alone in a group, and no row is removed that could have stayed.
-  spec groupings = @groupings.map(each => each.keyed.grouping)
-  claim if succeeds { none_alone(result.used_rows, groupings) }
+  claim if succeeds { none_alone(result.used_rows, @groupings) }
   claim every rows: List<Size> {
-    if none_alone(rows, groupings) and succeeds {
+    if none_alone(rows, @groupings) and succeeds {
       every row in rows { result.used_rows.has(row) }
     }
   }
@@ -134,20 +139,22 @@ pub fn Model.fit(self, max_sweeps: Int = 10_000) -> Fit<K> fails FitError {
   claim if succeeds { accounts_for(@predictors, result.slopes, result.dropped) }
 
   @check_input()
-  selection = singletons.remove(@records.size, @groupings.map(each => each.keyed.grouping))
+  selection = singletons.remove(@records.size, @groupings)
   if selection.used.is_empty() { fail :no_rows_left }
   @fit_rows(selection, max_sweeps) catch NotConverged(_) { fail :not_converged(max_sweeps) }
 }
 
-fn Model.fit_rows(self, rows: Selection, max_sweeps: Int) -> Fit<K> fails FitError | NotConverged {
+fn Model.fit_rows(self, take rows: Selection, max_sweeps: Int) -> Fit<K>
+    fails FitError | NotConverged {
   claim if succeeds {
-    result.used_rows == rows.used and result.removed_rows == rows.removed
+    result.used_rows == (old rows).used and result.removed_rows == (old rows).removed
   }
 
   claim if succeeds { accounts_for(@predictors, result.slopes, result.dropped) }
 
-  named = @groupings.map(each => NamedGrouping { ..each, keyed: each.keyed.select(rows.used) })
-  groupings = named.map(each => each.keyed.grouping)
+  layout = Layout.new(@groupings, rows.used, rows.removed)
+  connected = Connections.new(layout)
+  groupings = @groupings.map(each => each.select(rows.used))
   cells = Cells.new(groupings)
   outcome = Scaled.new(@outcome, rows.used)
   predictors = @predictors.map(each => Scaled.new(each.values, rows.used))
@@ -155,10 +162,11 @@ fn Model.fit_rows(self, rows: Selection, max_sweeps: Int) -> Fit<K> fails FitErr
     least_squares.solve(outcome.values, predictors.map(each => each.values), cells, max_sweeps)
 
   estimator = Estimator.new(
-    groupings,
+    layout,
+    connected,
     @clusterings.map(each => match each {
-      :same_as(at) => groupings[at]
-      :new(clusters) => clusters.select(rows.used)
+      :same_as(at) => layout.groupings[at]
+      :new(clusters) => Groups.new(clusters, rows.used, rows.removed)
     }),
     solution.verdicts.count(verdict => verdict is :slope(_)),
   )
@@ -166,15 +174,34 @@ fn Model.fit_rows(self, rows: Selection, max_sweeps: Int) -> Fit<K> fails FitErr
   exponents = predictors.map(each => outcome.exponent - each.exponent)
   (slopes, dropped) = sort_out(@predictors, exponents, solution, estimator)
 
-  sets = connections.connected_sets(groupings)
-  blocks = comparability.blocks(groupings, cells, sets, max_sweeps)
-  var standings = Map<Text, Map<K, Standing>>()
-  for at, each in named {
-    standings[each.name] =
-      recover(each.keyed, solution.effects[at], blocks[at], sets, outcome.exponent)
+  blocks = comparability.blocks(layout, connected.sets, cells, max_sweeps)
+  effects = List.filled_by(@groupings.size, at => {
+    groups = layout.groupings[at]
+    var by_group = List.filled(groups.sizes.size, 0.0)
+    for number, row in groups.first_rows {
+      by_group[groups.group_of[row]] = solution.effects[at][number]
+    }
+
+    by_group
+  })
+
+  var standings = Map<Text, Standings<K>>()
+  for at, each in @labels {
+    groups = layout.groupings[at]
+    standings[each.name] = Standings {
+      keys: each.keys,
+      groups: recover(
+        groups,
+        effects[at],
+        blocks[at],
+        connected.sets.of_groups(layout, at),
+        outcome.exponent,
+      ),
+      order: groups.first_rows.map(row => groups.group_of[row]),
+    }
   }
 
-  baselines = group_means(sets, cells.by_row(solution.effects))
+  sets = list_sets(layout, connected.sets, @labels, effects, outcome.exponent)
   Fit {
     slopes,
     dropped,
@@ -182,7 +209,7 @@ fn Model.fit_rows(self, rows: Selection, max_sweeps: Int) -> Fit<K> fails FitErr
     used_rows: rows.used,
     removed_rows: rows.removed,
     residuals: solution.residuals.map(residual => unscale(residual, outcome.exponent)),
-    sets: list_sets(sets, named, rows.used, baselines.map(each => unscale(each, outcome.exponent))),
+    sets,
     standings,
   }
 }
@@ -223,7 +250,7 @@ spec fn accounts_for(predictors: [Predictor], slopes: [Slope], dropped: [Dropped
 fn Model.check_input(self) fails FitError {
   if @groupings.is_empty() { fail :no_groupings }
   check_names(@predictors.map(each => each.name))
-  check_names(@groupings.map(each => each.name))
+  check_names(@labels.map(each => each.name))
   if find_not_finite(@outcome) is some(row) { fail :outcome_not_finite(row) }
   for each in @predictors {
     if find_not_finite(each.values) is some(row) { fail :predictor_not_finite(each.name, row) }

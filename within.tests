@@ -197,3 +197,15 @@ test "effects whose difference would overflow are refused" {
     sales().map(each => Sale { ..each, units: if each.store == "mill" { 1e308 } else { -1e308 } })
   expect model_of(records).fit() fails :overflow
 }
+
+test "groups are listed in order of their first used rows" {
+  records = [sale("quay", "figs", 9.0, 2.0)] + sales()[..8]
+  fit = model_of(records).fit()
+  expect fit.effects("store")[0].groups.map(group => group.key) == ["mill", "park", "quay"]
+  expect fit.sets[0].groups.map(group => group.key) == ["mill", "park", "quay", "tea", "jam"]
+}
+
+test "a fit outlives its model, and can be made on another core" {
+  fits = parallel.filled_by(2, _ => model_of(sales()).fit())
+  expect fits[0].compare("store", "park", "mill") == fits[1].compare("store", "park", "mill")
+}
