@@ -1,0 +1,48 @@
+// Eight variables side by side, one in each lane of a vector. Finding a row's groups costs more than
+// the arithmetic does, so a pass over the rows takes about as long for eight variables as for one.
+// No lane ever affects another.
+
+pub const width = 8
+
+pub data Lanes { of: [F64; width] }
+
+pub Lanes is vector
+
+pub const zero = Lanes { of: [0.0; width] }
+
+pub inline fn Lanes.new(value_in: fn(Int) -> F64) -> Lanes {
+  var lanes = zero
+  for lane in 0..width { lanes.of[lane] = value_in(lane) }
+  lanes
+}
+
+pub inline fn Lanes.times(self, other: Lanes) -> Lanes {
+  Lanes(lane => @of[lane] * other.of[lane])
+}
+
+// In each lane, the larger of this number and the size of the other. A NaN in `other` is ignored.
+pub inline fn Lanes.or_larger(self, other: Lanes) -> Lanes {
+  Lanes(lane => if other.of[lane].abs() > @of[lane] { other.of[lane].abs() } else { @of[lane] })
+}
+
+pub fn zeros(count: Size) -> List<Lanes> { List.filled(count, zero) }
+
+pub simd fn dot(a: [Lanes], b: [Lanes]) -> Lanes {
+  require a.size == b.size
+
+  var total = zero
+  for at, each in a { total += each * b[at] }
+  total
+}
+
+pub simd fn add(edit values: [Lanes], other: [Lanes]) {
+  require values.size == other.size
+
+  for at, each in other { values[at] += each }
+}
+
+pub simd fn add_multiple(edit values: [Lanes], factor: Lanes, other: [Lanes]) {
+  require values.size == other.size
+
+  for at, each in other { values[at] += factor * each }
+}

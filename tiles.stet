@@ -1,0 +1,83 @@
+// How a pass over the rows is divided. Each core gets a part, and works through it a tile at a
+// time, so that what it works out for those rows stays in its fastest cache.
+
+import parallel
+import ./lanes { Lanes, zeros }
+import ./layout { Groups }
+
+pub const tile_size = 128
+
+// It depends only on the data, so that sums round alike on any machine. Each part has its own
+// totals, so more parts would cost memory.
+pub fn part_count(row_count: Size) -> Size {
+  if row_count < 8192 { 1 } else { 4 }
+}
+
+// Where each part of the rows starts, and then where the last one ends.
+pub fn part_bounds(row_count: Size) -> List<Int> {
+  count = part_count(row_count)
+  List.filled_by(count + 1, part => part * row_count / count)
+}
+
+pub fn map_parts<T>(rows: [Size], work: pure fn([Size]) -> T) -> List<T> {
+  bounds = part_bounds(rows.size)
+  parallel.filled_by(bounds.size - 1, part => work(rows[bounds[part]..bounds[part + 1]]))
+}
+
+// One part's total for each group. It has only the range of groups that the part's rows are in,
+// which is short if the rows are sorted.
+pub type Totals { first: Size, sums: List<Lanes>, errors: List<Lanes> }
+
+// `rows` are in increasing order. An exact sum keeps its own rounding error (Knuth's two-sum). In a
+// group of a million rows, a plain sum's error can be so large that the mean would never vanish.
+pub fn Totals.new(groups: Groups, rows: [Size], is_exact: Bool = false) -> Totals {
+  require not rows.is_empty()
+
+  (first, last) = range_of(groups.group_of[rows[0]..=rows[rows.size - 1]])
+  count = last - first + 1
+  Totals { first, sums: zeros(count), errors: zeros(if is_exact { count } else { 0 }) }
+}
+
+simd fn range_of(groups: [u32]) -> (Size, Size) {
+  var first = u32.max_value(), last = u32(0)
+  for group in groups { (first, last) = (min(first, group), max(last, group)) }
+  (first, last)
+}
+
+pub simd fn Totals.add(edit self, group_of: [u32], rows: [Size], values: [Lanes]) {
+  require values.size == rows.size
+
+  first = @first
+  edit sums = @sums[..]
+  if @errors.is_empty() {
+    for at, row in rows { sums[group_of[row] - first] += values[at] }
+    return
+  }
+
+  for at, row in rows {
+    group = group_of[row] - first
+    before = sums[group]
+    after = before + values[at]
+    added = after - before
+    sums[group] = after
+    @errors[group] += (before - (after - added)) + (values[at] - added)
+  }
+}
+
+// Adds up the parts' totals.
+pub fn merged(groups: Groups, parts: [read Totals]) -> List<Lanes> {
+  var totals = zeros(groups.sizes.size)
+  totals.parallel_chunks(4096, (start, edit chunk) => {
+    for part in parts { add_overlap(edit chunk, part.first - start, part.sums) }
+    for part in parts { add_overlap(edit chunk, part.first - start, part.errors) }
+  })
+
+  totals
+}
+
+fn add_overlap(edit totals: [Lanes], offset: Int, sums: [Lanes]) {
+  (start, end) = (max(offset, 0), min(offset + sums.size, totals.size))
+  if start < end {
+    lanes.add(edit totals[start..end], sums[start - offset..end - offset])
+  }
+}
