@@ -1,0 +1,174 @@
+// The grouping with the most groups is the lead. Its means are subtracted again whenever another
+// grouping's are, so they're always zero, and a sweep has to keep track only of the other groups.
+// Those are numbered in one sequence here, a grouping at a time.
+
+import parallel
+import ./connections { Connections }
+import ./lanes { Lanes, zero, zeros }
+import ./layout { Layout }
+import ./runs { Runs }
+
+pub type Others {
+  pub readonly lead: Size,
+  pub readonly groupings: List<Size>,  // Their positions in the layout.
+  pub readonly starts: List<Size>,     // Where each one's groups start, and then where the last's end.
+  pub readonly sizes: List<F64>,       // For each group, how many rows it has,
+  pub readonly shares: List<F64>,      // and one over that, or 0 if it's empty.
+  pub readonly parts: List<Runs>,
+  set_of: List<Size>,  // For each group, the set that its grouping and the lead alone would give it.
+  set_shares: List<F64>,
+}
+
+pub fn Others.new(layout: Layout, connections: Connections) -> Others {
+  lead = layout.groupings.find_max_by(each => each.count()) else panic("there are groupings")
+  groupings = List.filled_by(layout.groupings.size, at => Size(at)).filter(at => at != lead)
+  var starts: List<Size> = [0], sizes = List<F64>(), set_of = List<Size>(), set_sizes = List<F64>()
+  for at in groupings {
+    sets = connections.between(lead, at)
+    first_set = set_sizes.size
+    set_sizes.grow_by(sets.count, 0.0)
+    for group, set in sets.of_groups(layout, at) {
+      size = F64(layout.groupings[at].sizes[group])
+      sizes.push(size)
+      set_of.push(first_set + set)
+      set_sizes[first_set + set] += size
+    }
+
+    starts.push(sizes.size)
+  }
+
+  members = groupings.map(at => layout.groupings[at].group_of)
+  Others {
+    lead,
+    groupings,
+    starts,
+    shares: sizes.map(share_of),
+    sizes,
+    parts: runs.sort(layout.rows, layout.groupings[lead], members),
+    set_of,
+    set_shares: set_sizes.map(share_of),
+  }
+}
+
+pub inline fn share_of(size: F64) -> F64 { if size == 0.0 { 0.0 } else { 1.0 / size } }
+
+// Turns the lead's totals into its means, and takes those out of the other groups' totals. Returns
+// how much of the sum of squares they explain.
+pub fn Others.take_lead_means(self, edit lead: [Lanes], edit totals: [Lanes]) -> Lanes {
+  found = parallel.map_parts(edit lead, @bounds(), (part, edit means) => {
+    var changes = zeros(@sizes.size)
+    explained = subtract_means(@parts[part], @starts, edit means, edit changes)
+    (explained, changes)
+  })
+
+  var explained = zero
+  for (squares, changes) in found {
+    explained += squares
+    lanes.add(edit totals, changes)
+  }
+
+  explained
+}
+
+simd fn subtract_means(runs: Runs, starts: [Size], edit lead: [Lanes], edit totals: [Lanes]) -> Lanes {
+  var explained = zero, at = 0
+  for run, size in runs.sizes {
+    mean = lead[run] * share_of(F64(size))
+    explained += mean * lead[run]
+    lead[run] = mean
+    members = runs.members[at..at + runs.width * size]
+    for way in 0..runs.width {
+      edit of_way = totals[starts[way]..]
+      for row in 0..size { of_way[members[runs.width * row + way]] -= mean }
+    }
+
+    at += members.size
+  }
+
+  explained
+}
+
+// Finds each group's total of what these effects add to the rows, once the lead's means are out.
+// `totals` has a list for each part, and the answer is left in the first.
+pub fn Others.find_totals(self, effects: [Lanes], edit totals: [List<Lanes>]) {
+  totals.parallel_each((part, edit sums) => {
+    sums.fill(zero)
+    add_totals(@parts[part], @starts, effects, edit sums)
+  })
+
+  for part in 1..totals.size { totals.edit_two(0, part, (edit sum, edit more) => lanes.add(edit sum, more)) }
+}
+
+// Nearly all of a sweep's time is spent here, so the usual widths get loops of their own.
+simd fn add_totals(runs: Runs, starts: [Size], effects: [Lanes], edit totals: [Lanes]) {
+  require totals.size == effects.size
+
+  match runs.width {
+    1 => add_totals_of_width(runs, 1, [0], effects, edit totals)
+    2 => add_totals_of_width(runs, 2, [0, starts[1]], effects, edit totals)
+    else => add_totals_of_width(runs, runs.width, starts, effects, edit totals)
+  }
+}
+
+inline fn add_totals_of_width(
+  runs: Runs,
+  width: Size,
+  starts: [Size],
+  effects: [Lanes],
+  edit totals: [Lanes],
+) {
+  var at = 0
+  for size in runs.sizes {
+    members = runs.members[at..at + width * size]
+    at += members.size
+
+    var sum = zero
+    for row in 0..size { sum += effects_of(members, row, width, starts, effects) }
+    mean = sum * share_of(F64(size))
+    for row in 0..size {
+      rest = effects_of(members, row, width, starts, effects) - mean
+      for way in 0..width { totals[starts[way] + members[width * row + way]] += rest }
+    }
+  }
+}
+
+inline fn effects_of(members: [u32], row: Size, width: Size, starts: [Size], effects: [Lanes]) -> Lanes {
+  var sum = effects[members[width * row]]
+  for way in 1..width { sum += effects[starts[way] + members[width * row + way]] }
+  sum
+}
+
+// Turns the lead's means into its effects, by taking out what the other effects add to them.
+pub fn Others.adjust_lead(self, edit lead: [Lanes], effects: [Lanes]) {
+  parallel.parts(edit lead, @bounds(), (part, edit means) => {
+    subtract_effects(@parts[part], @starts, effects, edit means)
+  })
+}
+
+simd fn subtract_effects(runs: Runs, starts: [Size], effects: [Lanes], edit lead: [Lanes]) {
+  var at = 0
+  for run, size in runs.sizes {
+    members = runs.members[at..at + runs.width * size]
+    var sum = zero
+    for way in 0..runs.width {
+      of_way = effects[starts[way]..]
+      for row in 0..size { sum += of_way[members[runs.width * row + way]] }
+    }
+
+    lead[run] -= sum * share_of(F64(size))
+    at += members.size
+  }
+}
+
+fn Others.bounds(self) -> List<Int> {
+  [0] + @parts.map(part => part.first + part.sizes.size)
+}
+
+// With the lead's means out, a set's totals add up to zero. No effects can remove the rounding error
+// in that sum, and a sweep that tried would run wild, so it's taken out here.
+pub simd fn Others.drop_rounding(self, edit totals: [Lanes]) {
+  var sums = zeros(@set_shares.size)
+  for group, set in @set_of { sums[set] += totals[group] }
+  for set, share in @set_shares { sums[set] *= share }
+  for group, set in @set_of { totals[group] -= sums[set] * @sizes[group] }
+}

@@ -1,0 +1,162 @@
+// Subtracts group means until they vanish, from eight variables at once.
+//
+// What's subtracted from the rows changes the groups' totals in a way that doesn't depend on the
+// variables. So the sweeps start from the totals, and never read a variable themselves.
+//
+// Plain sweeps crawl when few rows link the groups. So after the first step, the means only propose
+// a step, and the method of conjugate gradients bends it so that it doesn't undo the earlier ones.
+
+import ./connections { Connections }
+import ./lanes { Lanes, add_multiple, dot, width, zero, zeros }
+import ./layout { Layout }
+import ./others { Others }
+
+// The sweeps go on until each mean is this small beside a typical number that's left,
+const aim = 1e-13
+
+// or until it's lost in the rounding of the largest number that they started with.
+const rounding = 2e-15
+
+// A direction that changes the rows this little, in squares, is only rounding error.
+const no_change = 1e-14
+
+// A number for each group of each grouping.
+pub type ByGroup = List<List<Lanes>>
+
+// What the sweeps need to know about the rows.
+pub data Summary { totals: ByGroup, squares: Lanes, largest: Lanes }
+
+pub type Sweeper { others: Others }
+
+pub fn Sweeper.new(layout: Layout, connections: Connections) -> Sweeper {
+  Sweeper { others: Others.new(layout, connections) }
+}
+
+// Returns the effects that were subtracted, and how many steps that took. A step subtracts the
+// other groupings' means, and then the lead's. The means may not have vanished, so the caller has
+// to check.
+pub fn Sweeper.sweep(
+  edit self,
+  layout: Layout,
+  take summary: Summary,
+  max_steps: Int,
+) -> (ByGroup, Int) {
+  var by_group = take summary.totals
+  var totals = @others.groupings.flat_map(at => by_group[at])
+  explained = @others.take_lead_means(edit by_group[@others.lead], edit totals)
+
+  var search = Search.new(totals, summary.squares - explained, summary.largest, @others.parts.size)
+  while search.steps < max_steps and search.take_means(@others, layout.rows.size) {
+    search.step(@others)
+  }
+
+  @others.adjust_lead(edit by_group[@others.lead], search.effects)
+  for way, at in @others.groupings {
+    by_group[at].copy_from(search.effects[@others.starts[way]..@others.starts[way + 1]])
+  }
+
+  (by_group, search.steps)
+}
+
+// The sweeps so far. Each list has an item for each of the other groups.
+type Search {
+  steps: Int = 0,
+  effects: List<Lanes>,
+  totals: List<Lanes>,  // Of what's left of the rows.
+  squares: Lanes,       // Likewise.
+  largest: Lanes,       // At the start.
+  is_open: [Bool; width] = [true; width],
+  means: List<Lanes>,
+  best: Lanes,  // The smallest that the largest mean has been.
+  direction: List<Lanes>,
+  changes: List<List<Lanes>>,  // The first is what `direction` does to the totals.
+  curvature: Lanes = zero,     // The sum of squares of what it does to the rows.
+}
+
+fn Search.new(
+  take totals: List<Lanes>,
+  squares: Lanes,
+  largest: Lanes,
+  part_count: Size,
+) -> Search {
+  count = totals.size
+  Search {
+    effects: zeros(count),
+    totals,
+    squares,
+    largest,
+    means: zeros(count),
+    best: largest,
+    direction: zeros(count),
+    changes: List.filled_by(part_count, _ => zeros(count)),
+  }
+}
+
+// Closes the lanes that are done, and returns whether any is still open.
+fn Search.take_means(edit self, others: Others, row_count: Size) -> Bool {
+  others.drop_rounding(edit @totals)
+  worst = divide(@totals, others.shares, edit @means)
+  for lane in 0..width {
+    (mean, largest) = (worst.of[lane], @largest.of[lane])
+    typical = (max(@squares.of[lane], 0.0) / F64(row_count)).sqrt()
+    @best.of[lane] = min(@best.of[lane], mean)
+
+    // Means that were nearly gone only grow again if the steps are chasing rounding error.
+    is_lost = @best.of[lane] < 1e-10 * largest and mean > 1e3 * @best.of[lane]
+    if is_lost or mean <= max(aim * typical, rounding * largest) { @is_open[lane] = false }
+  }
+
+  @is_open.has(true)
+}
+
+// Returns the size of the largest mean.
+simd fn divide(totals: [Lanes], shares: [F64], edit means: [Lanes]) -> Lanes {
+  var largest = zero
+  for group, share in shares {
+    means[group] = totals[group] * share
+    largest = largest.or_larger(means[group])
+  }
+
+  largest
+}
+
+fn Search.step(edit self, others: Others) {
+  // The new direction mustn't undo the last, unless that was the plain step.
+  overlap = dot(@means, @changes[0])
+  bend = @where_open(lane => if @steps > 1 { -overlap.of[lane] / @curvature.of[lane] } else { 0.0 })
+  size = aim_at(@means, @where_open(_ => 1.0), bend, others.sizes, edit @direction)
+
+  others.find_totals(@direction, edit @changes)
+  @curvature = dot(@direction, @changes[0])
+  slope = dot(@direction, @totals)
+  for lane in 0..width {
+    if not (@curvature.of[lane] > no_change * size.of[lane]) { @is_open[lane] = false }
+  }
+
+  length = @where_open(lane => if @steps > 0 { slope.of[lane] / @curvature.of[lane] } else { 1.0 })
+  add_multiple(edit @effects, length, @direction)
+  add_multiple(edit @totals, -length, @changes[0])
+  @squares -= length * (slope * 2.0 - length * @curvature)
+  @steps += 1
+}
+
+fn Search.where_open(self, value_in: fn(Int) -> F64) -> Lanes {
+  Lanes(lane => if @is_open[lane] { value_in(lane) } else { 0.0 })
+}
+
+// Returns the direction's sum of squares, in which each group counts once for each of its rows.
+simd fn aim_at(
+  means: [Lanes],
+  share: Lanes,
+  bend: Lanes,
+  sizes: [F64],
+  edit direction: [Lanes],
+) -> Lanes {
+  var squares = zero
+  for group, size in sizes {
+    direction[group] = share * means[group] + bend * direction[group]
+    squares += direction[group] * direction[group] * size
+  }
+
+  squares
+}
