@@ -9,7 +9,7 @@
 import ./connections { Connections }
 import ./lanes { Lanes, add_multiple, dot, width, zero, zeros }
 import ./layout { Layout }
-import ./others { Others }
+import ./others { Others, share_of }
 
 // The sweeps go on until each mean is this small beside a typical number that's left,
 const aim = 1e-13
@@ -25,6 +25,24 @@ pub type ByGroup = List<List<Lanes>>
 
 // What the sweeps need to know about the rows.
 pub data Summary { totals: ByGroup, squares: Lanes, largest: Lanes }
+
+// A NaN in a total is also in `squares`, so it's ignored here.
+pub simd fn Summary.largest_mean(self, layout: Layout) -> Lanes {
+  var largest = zero
+  for at, groups in layout.groupings {
+    totals = @totals[at]
+    for group, size in groups.sizes { largest = largest.or_larger(totals[group] * share_of(F64(size))) }
+  }
+
+  largest
+}
+
+// Hides the lanes in which `mask` is 0, so that the sweeps leave them alone.
+pub simd fn Summary.keep_only(edit self, mask: Lanes) {
+  for edit totals in @totals {
+    for edit total in totals { total *= mask }
+  }
+}
 
 pub type Sweeper { others: Others }
 

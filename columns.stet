@@ -1,0 +1,198 @@
+// The variables of a fit, less what the groups explain. What's left of a row is worked out from the
+// model's own number whenever it's needed, which is faster than storing it as well as smaller.
+
+part surveys
+
+import parallel
+import ./lanes { Lanes, width, zero, zeros }
+import ./layout { Layout }
+import ./sweeps { ByGroup, Summary, Sweeper }
+import ./tiles { Totals, tile_size }
+
+// A mean has vanished once it's this small beside the largest number that's left.
+const tolerance = 1e-12
+
+pub data NotConverged {}
+
+// A number for each group of each grouping.
+pub type Effects = List<List<F64>>
+
+// `values` has a number for each row, used or not, and the variable is `scale` times that. It has
+// to be small enough to square. Nobody needs what's left of it, once that has a norm of
+// `negligible`.
+pub data Variable { values: [F64], scale: F64, low: F64, high: F64, negligible: F64 }
+
+// Columns are numbered in the order that they're given. A batch is eight that share their lanes.
+pub type Columns {
+  layout: read Layout,
+  max_steps: Int,
+  columns: List<Column>,
+  effects: List<ByGroup> = [],  // For each batch, what's been subtracted from its values.
+  pub readonly largest: List<F64>,  // For each column, the size of the largest number left.
+  pub readonly products: List<List<F64>>,  // For each two columns, their dot product.
+}
+
+// A column starts as its variable less `center`, and can be replaced by numbers of its own.
+type Column { variable: Variable, center: F64, replacement: Replacement? = none }
+
+// `effects` are what had been subtracted to leave these values.
+type Replacement { values: List<F64>, effects: Effects }
+
+// Subtracts group means from each variable until they vanish.
+pub fn Columns.new(
+  layout: Layout,
+  variables: [Variable],
+  edit sweeper: Sweeper,
+  max_sweeps: Int,
+) -> Columns fails NotConverged {
+  from layout, variables
+
+  count = variables.size
+  var columns = Columns {
+    layout,
+    // A sweep goes through the groupings and back, which is two steps. The first is a plain one.
+    max_steps: max_sweeps.saturating_mul(2) - 1,
+    // The center of numbers that are far from zero comes off exactly, and leaves them more digits.
+    columns: variables.map(variable => Column {
+      variable,
+      center: 0.0.clamp(variable.low, variable.high),
+    }),
+    largest: List.filled(count, 0.0),
+    products: List.filled(count, List.filled(count, 0.0)),
+  }
+
+  for batch in 0..count.ceil_div(width) {
+    columns.effects.push([])
+    columns.demean(batch, edit sweeper)
+  }
+
+  columns
+}
+
+pub fn Columns.count(self) -> Size { @columns.size }
+pub fn Columns.batch_count(self) -> Size { @effects.size }
+
+// Replaces a column with a sum of multiples of the columns, and demeans that afresh.
+pub fn Columns.replace(edit self, at: Size, multiples: [F64], edit sweeper: Sweeper)
+    fails NotConverged {
+  @store(at, multiples)
+  @demean(at / width, edit sweeper)
+}
+
+// The sweeps only see totals, whose rounding is large beside a column that they nearly explain. So
+// the rows are looked at again afterward. If a mean hasn't vanished, what's left is stored, and
+// swept as a variable of its own.
+fn Columns.demean(edit self, batch: Size, edit sweeper: Sweeper) fails NotConverged {
+  var steps_left = @max_steps, round = 0
+  loop {
+    is_swept = not @effects[batch].is_empty()
+    var summary = @survey(batch, with_products: is_swept, is_exact: round >= 2)
+    open = @open_lanes(batch, summary)
+    if is_swept and open.is_empty() { return }
+    if steps_left < 0 { fail NotConverged {} }
+
+    if round > 0 {
+      for lane in open {
+        at = batch * width + lane
+        @store(at, List.filled_by(@count(), other => F64(Int(other == at))))
+      }
+    }
+
+    if is_swept { summary.keep_only(Lanes(lane => F64(Int(open.has(lane))))) }
+    (effects, steps) = sweeper.sweep(@layout, summary, steps_left)
+    @add_effects(batch, effects)
+
+    // Three rounds are all that rounding can call for, and any more have to count as steps.
+    steps_left -= max(steps, Int(round >= 3))
+    round += 1
+  }
+}
+
+// The lanes whose means haven't vanished.
+fn Columns.open_lanes(self, batch: Size, summary: Summary) -> List<Size> {
+  worst = summary.largest_mean(@layout)
+  var open = List<Size>()
+  for lane, column in @columns.chunk_up_to(batch, width) {
+    (variable, largest) = (column.variable, summary.largest.of[lane])
+    squares = summary.squares.of[lane]
+
+    // If the groups explain everything, the means shrink no faster than the rest does. Then we stop
+    // when only rounding error is left.
+    is_gone = largest <= 4.0 * F64.epsilon() * (variable.high - variable.low)
+      or squares.sqrt() <= variable.negligible
+    if not (squares.is_finite() and (is_gone or worst.of[lane] <= tolerance * largest)) {
+      open.push(lane)
+    }
+  }
+
+  open
+}
+
+fn Columns.add_effects(edit self, batch: Size, take effects: ByGroup) {
+  if @effects[batch].is_empty() {
+    @effects[batch] = effects
+  } else {
+    for at, each in effects { lanes.add(edit @effects[batch][at], each) }
+  }
+}
+
+fn Columns.store(edit self, at: Size, multiples: [F64]) {
+  replacement = Replacement { values: @sum_by_row(multiples), effects: @effects_of(multiples) }
+  @columns[at].replacement = replacement
+  for edit by_group in @effects[at / width] {
+    for edit effect in by_group { effect.of[at % width] = 0.0 }
+  }
+}
+
+// A sum of multiples of the columns, for each row. A row that isn't used gets 0.
+fn Columns.sum_by_row(self, multiples: [F64]) -> List<F64> {
+  (rows, row_count) = (@layout.rows, @layout.groupings[0].group_of.size)
+  bounds = tiles.part_bounds(rows.size)
+  starts = bounds.map(at => Int(rows.get(at) else row_count))
+  var sums = List.filled(row_count, 0.0)
+  parallel.parts(edit sums, starts, (part, edit of_part) => {
+    var tile = zeros(tile_size)
+    for some_rows in rows[bounds[part]..bounds[part + 1]].chunks(tile_size) {
+      for batch in 0..@batch_count() {
+        factors = multiples.chunk_up_to(batch, width)
+        if factors.all(factor => factor == 0.0) { continue }
+        @fill(batch, some_rows, edit tile[..some_rows.size])
+        for at, row in some_rows {
+          of_part[row - starts[part]] = add_lanes(of_part[row - starts[part]], factors, tile[at])
+        }
+      }
+    }
+  })
+
+  sums
+}
+
+// The effects that were subtracted to leave a sum of multiples of the columns.
+pub fn Columns.effects_of(self, multiples: [F64]) -> Effects {
+  List.filled_by(@layout.groupings.size, grouping => {
+    var sums = List.filled(@layout.groupings[grouping].sizes.size, 0.0)
+    for batch, effects in @effects {
+      factors = multiples.chunk_up_to(batch, width)
+      for group, effect in effects[grouping] {
+        sums[group] = add_lanes(sums[group], factors, effect)
+      }
+    }
+
+    for at, column in @columns {
+      if multiples[at] == 0.0 { continue }
+      if column.replacement is some(stored) {
+        for group, effect in stored.effects[grouping] { sums[group] += multiples[at] * effect }
+      } else if grouping == 0 and column.center != 0.0 {
+        for edit sum in sums { sum += multiples[at] * column.center }
+      }
+    }
+
+    sums
+  })
+}
+
+inline fn add_lanes(start: F64, factors: [F64], values: Lanes) -> F64 {
+  var sum = start
+  for lane, factor in factors { sum += factor * values.of[lane] }
+  sum
+}

@@ -1,0 +1,112 @@
+import random
+import ./connections { Connections }
+import ./tests/samples { Sample, labeled }
+
+// In each row, `rest` plus the effects of the row's groups makes the original number.
+data Split { rest: List<F64>, effects: Effects }
+
+fn variable_of(values: [F64]) -> Variable {
+  Variable {
+    values,
+    scale: 1.0,
+    low: values.min() else 0.0,
+    high: values.max() else 0.0,
+    negligible: 0.0,
+  }
+}
+
+fn demeaned(values: [F64], labels: [List<Size>], max_sweeps: Int) -> Split {
+  sample = Sample.new(labels)
+  layout = sample.layout()
+  var sweeper = Sweeper.new(layout, Connections.new(layout))
+  columns = Columns.new(layout, [variable_of(values)], edit sweeper, max_sweeps)
+  Split { rest: columns.sum_by_row([1.0]), effects: columns.effects_of([1.0]) }
+}
+
+// Stores and products alternate around a ring, which is the worst case for plain sweeps.
+fn ring(rows: Size) -> List<List<Size>> {
+  [labeled(rows, row => row / 2), labeled(rows, row => (row + 1) % rows / 2)]
+}
+
+test "one grouping takes one sweep" {
+  split = demeaned([1.0, 3.0, 10.0, 20.0], [[0, 0, 1, 1]], 1)
+  expect split.rest == [-1.0, 1.0, -5.0, 5.0] and split.effects == [[2.0, 15.0]]
+}
+
+test "a ring converges in fewer sweeps than it has groups" {
+  // All that a ring's groups can't explain is a pattern of alternating signs.
+  values = List.filled_by(1000, row => if row == 0 { 1000.0 } else { 0.0 })
+  for row, value in demeaned(values, ring(1000), 500).rest {
+    expect value.is_near(if row % 2 == 0 { 1.0 } else { -1.0 }, 1e-9)
+  }
+
+  expect demeaned(values, ring(1000), 20) fails NotConverged {}
+}
+
+test "a column that the groups explain leaves only rounding error" {
+  var rng = random.new(1)
+  labels = ring(400)
+  effects = labels.map(_ => List.filled_by(200, _ => rng.normal()))
+  values = List.filled_by(400, row => effects[0][labels[0][row]] + effects[1][labels[1][row]])
+  expect demeaned(values, labels, 400).rest.all(value => value.abs() < 1e-13)
+}
+
+test "means vanish even beside a large offset" {
+  values = [0.1, 0.2, 0.7, 0.3, 0.9, 0.4].map(value => 1e9 + value)
+  rest = demeaned(values, [[0, 0, 0, 1, 1, 1], [0, 0, 1, 0, 1, 1]], 10).rest
+  expect (rest[0] + rest[1] + rest[2]).abs() < 1e-12 and (rest[0] + rest[1] + rest[3]).abs() < 1e-12
+}
+
+test "means vanish even beside one group's large effect" {
+  values = [0.1, 0.2, 0.7, 1e9 + 0.3, 1e9 + 0.9, 1e9 + 0.4]
+  rest = demeaned(values, [[0, 0, 0, 1, 1, 1], [0, 0, 1, 0, 1, 1]], 10).rest
+  expect (rest[0] + rest[1] + rest[2]).abs() < 1e-12 and (rest[0] + rest[1] + rest[3]).abs() < 1e-12
+}
+
+test "a long sorted group's mean vanishes" {
+  values = List.filled_by(800_000, row => if row < 300_000 { 0.1 } else { -0.06 })
+  rest = demeaned(values, [labeled(values.size, _ => 0)], 1).rest
+  expect rest[0].is_near(0.1, 1e-13)
+}
+
+type Label = Int where 0 <= it < 6
+
+test "the means vanish, and the parts add up" (rows: List<([Label; 3], i16)>) {
+  if rows.is_empty() { return }
+  labels = List.filled_by(each(1, 2, 3), at => rows.map(row => Size(row.0[at])))
+  split = demeaned(rows.map(row => F64(row.1)), labels, 100)
+  sample = Sample.new(labels)
+  for row, (keys, value) in rows {
+    var total = split.rest[row]
+    for at, groups in sample.layout().groupings {
+      total += split.effects[at][groups.group_of[row]]
+
+      var in_group = 0.0
+      for other, (other_keys, _) in rows {
+        if other_keys[at] == keys[at] { in_group += split.rest[other] }
+      }
+
+      expect in_group.abs() < 1e-5
+    }
+
+    expect total.is_near(F64(value), 1e-8)
+  }
+}
+
+test "a replaced column has its products with those of every batch" {
+  var rng = random.new(2)
+  sample = Sample.new([labeled(40, row => row / 5), labeled(40, row => row % 3)])
+  layout = sample.layout()
+  values = List.filled_by(11, _ => List.filled_by(40, _ => rng.normal()))
+  var sweeper = Sweeper.new(layout, Connections.new(layout))
+  var columns = Columns.new(layout, values.map(each => variable_of(each)), edit sweeper, 100)
+  before = copy columns.products
+  columns.replace(
+    1,
+    List.filled_by(11, at => if at == 1 or at == 9 { 2.0 } else { 0.0 }),
+    edit sweeper,
+  )
+  for other in [0, 10] {
+    expect columns.products[other][1].is_near(2.0 * (before[1][other] + before[9][other]), 1e-12)
+  }
+}

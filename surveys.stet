@@ -1,0 +1,133 @@
+// Passes over what's left of the rows.
+
+part of columns
+
+// Works out what's left of a batch in some rows. A lane with no column gets 0.
+pub fn Columns.fill(self, batch: Size, rows: [Size], edit tile: [Lanes]) {
+  columns = @columns.chunk_up_to(batch, width)
+  var sources = [columns[0].variable.values; width], scales = zero, centers = zero
+  for lane, column in columns {
+    if column.replacement is some(stored) {
+      (sources[lane], scales.of[lane]) = (stored.values[..], 1.0)
+    } else {
+      (sources[lane], scales.of[lane]) = (column.variable.values, column.variable.scale)
+      centers.of[lane] = column.center
+    }
+  }
+
+  load(sources, scales, centers, rows, edit tile)
+  for at, effects in @effects[batch] {
+    subtract(effects, @layout.groupings[at].group_of, rows, edit tile)
+  }
+}
+
+simd fn load(
+  sources: [[F64]; width],
+  scales: Lanes,
+  centers: Lanes,
+  rows: [Size],
+  edit tile: [Lanes],
+) {
+  require tile.size == rows.size
+
+  // With their sizes known to be equal, one test of a row covers all eight.
+  size = sources[0].size
+  (a, b, c, d) = (sources[0], sources[1][..size], sources[2][..size], sources[3][..size])
+  (e, f, g, h) = (sources[4][..size], sources[5][..size], sources[6][..size], sources[7][..size])
+  for at, row in rows {
+    values = Lanes { of: [a[row], b[row], c[row], d[row], e[row], f[row], g[row], h[row]] }
+    tile[at] = values * scales - centers
+  }
+}
+
+simd fn subtract(effects: [Lanes], group_of: [u32], rows: [Size], edit tile: [Lanes]) {
+  require tile.size == rows.size
+
+  for at, row in rows { tile[at] -= effects[group_of[row]] }
+}
+
+// What one part of the rows adds up to. `products` has a vector for each column.
+type Survey {
+  totals: List<Totals>,
+  squares: Lanes = zero,
+  largest: Lanes = zero,
+  products: List<Lanes>,
+}
+
+// Sums up a batch, and notes its largest numbers, and if asked its products with all the columns.
+fn Columns.survey(edit self, batch: Size, with_products: Bool, is_exact: Bool) -> Summary {
+  partners = if with_products { @batch_count() } else { 0 }
+  parts = tiles.map_parts(@layout.rows, rows => @survey_part(batch, rows, partners, is_exact))
+
+  var squares = zero, largest = zero, products = zeros(partners * width)
+  for part in parts {
+    squares += part.squares
+    largest = largest.or_larger(part.largest)
+    lanes.add(edit products, part.products)
+  }
+
+  for at in batch * width..min(batch * width + width, @count()) {
+    @largest[at] = largest.of[at % width]
+    for other, product in products.first_items(@count()) {
+      @products[at][other] = product.of[at % width]
+      @products[other][at] = product.of[at % width]
+    }
+  }
+
+  totals = List.filled_by(@layout.groupings.size, at => {
+    tiles.merged(@layout.groupings[at], parts.map(part => part.totals[at]))
+  })
+
+  Summary { totals, squares, largest }
+}
+
+fn Columns.survey_part(self, batch: Size, rows: [Size], partners: Size, is_exact: Bool) -> Survey {
+  var survey = Survey {
+    totals: @layout.groupings.map(groups => Totals.new(groups, rows, is_exact)),
+    products: zeros(partners * width),
+  }
+
+  var tiles = zeros(2 * min(tile_size, rows.size))
+  for some_rows in rows.chunks(tile_size) {
+    count = some_rows.size
+    @fill(batch, some_rows, edit tiles[..count])
+    survey.measure(tiles[..count])
+    for at, groups in @layout.groupings {
+      survey.totals[at].add(groups.group_of, some_rows, tiles[..count])
+    }
+
+    for partner in 0..partners {
+      start = if partner == batch { 0 } else { count }
+      if partner != batch { @fill(partner, some_rows, edit tiles[count..2 * count]) }
+      add_products(
+        tiles[..count],
+        tiles[start..start + count],
+        edit survey.products.chunk(partner, width),
+      )
+    }
+  }
+
+  survey
+}
+
+simd fn Survey.measure(edit self, tile: [Lanes]) {
+  var squares = zero, largest = @largest
+  for values in tile {
+    squares += values * values
+    largest = largest.or_larger(values)
+  }
+
+  @squares += squares
+  @largest = largest
+}
+
+simd fn add_products(tile: [Lanes], partner: [Lanes], edit products: [Lanes]) {
+  require partner.size == tile.size, products.size == width
+
+  var sums = [zero; width]
+  for at, values in tile {
+    for lane in 0..width { sums[lane] += values * partner[at].of[lane] }
+  }
+
+  for lane in 0..width { products[lane] += sums[lane] }
+}
