@@ -20,7 +20,23 @@ pub type Effects = List<List<F64>>
 // `values` has a number for each row, used or not, and the variable is `scale` times that. It has
 // to be small enough to square. Nobody needs what's left of it, once that has a norm of
 // `negligible`.
-pub data Variable { values: [F64], scale: F64, low: F64, high: F64, negligible: F64 }
+pub data Variable { values: [F64], scale: F64, low: F64, high: F64, negligible: F64 = 0.0 }
+
+// Scales the used rows by 2^-exponent, so that they're below 2 in size. That keeps their squares in
+// range whatever the units are. Returns the exponent too.
+pub fn Variable.scaled(values: [F64], rows: [Size]) -> (Variable, Int) {
+  from values
+
+  var low = F64.infinity(), high = -F64.infinity()
+  for row in rows {
+    (low, high) = (min(low, values[row]), max(high, values[row]))
+  }
+
+  // Both 2^exponent and its inverse have to be F64s.
+  exponent = max(low.abs(), high.abs()).frexp().1.clamp(-1022, 1023)
+  scale = 1.0.ldexp(-exponent)
+  (Variable { values, scale, low: low * scale, high: high * scale }, exponent)
+}
 
 // Columns are numbered in the order that they're given. A batch is eight that share their lanes.
 pub type Columns {
@@ -70,6 +86,7 @@ pub fn Columns.new(
 }
 
 pub fn Columns.count(self) -> Size { @columns.size }
+pub fn Columns.row_count(self) -> Size { @layout.rows.size }
 pub fn Columns.batch_count(self) -> Size { @effects.size }
 
 // Replaces a column with a sum of multiples of the columns, and demeans that afresh.
@@ -145,7 +162,7 @@ fn Columns.store(edit self, at: Size, multiples: [F64]) {
 }
 
 // A sum of multiples of the columns, for each row. A row that isn't used gets 0.
-fn Columns.sum_by_row(self, multiples: [F64]) -> List<F64> {
+pub fn Columns.sum_by_row(self, multiples: [F64]) -> List<F64> {
   (rows, row_count) = (@layout.rows, @layout.groupings[0].group_of.size)
   bounds = tiles.part_bounds(rows.size)
   starts = bounds.map(at => Int(rows.get(at) else row_count))

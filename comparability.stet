@@ -5,13 +5,12 @@
 // such shift moves both alike. With two groupings that's so exactly within a connected set. With
 // more there can be other shifts, such as between a region and its stores.
 
-import parallel
 import random
-import ./cells { Cells, Effects }
+import ./columns { Columns, Effects, NotConverged, Variable }
 import ./connections { Sets }
-import ./demeaning { NotConverged, Split }
 import ./grouping { Grouping, by_label }
 import ./layout { Layout }
+import ./sweeps { Sweeper }
 
 // One random shift can move two groups alike by chance, but three hardly can.
 const shift_count = 3
@@ -21,16 +20,20 @@ const same_move = 1e-9
 
 // For each group of each grouping, its block, within which effects may be compared. Blocks are
 // numbered in order of their first rows.
-pub fn blocks(layout: Layout, sets: Sets, cells: Cells, max_sweeps: Int) -> List<List<u32>>
+pub fn blocks(layout: Layout, sets: Sets, edit sweeper: Sweeper, max_sweeps: Int) -> List<List<u32>>
     fails NotConverged {
-  shifts = parallel.filled_by(if layout.groupings.size > 2 { shift_count } else { 0 }, seed => {
-    random_shift(cells, seed, max_sweeps)
-  })
+  shifts = if layout.groupings.size > 2 {
+    random_shifts(layout, edit sweeper, max_sweeps)
+  } else {
+    []
+  }
 
   List.filled_by(layout.groupings.size, at => {
     groups = layout.groupings[at]
     var found = by_label(groups.first_rows.map(row => Size(sets.of_row(layout, row))))
-    for shift in shifts { found = divided(found, shift[at]) }
+    for shift in shifts {
+      found = divided(found, groups.first_rows.map(row => shift[at][groups.group_of[row]]))
+    }
 
     var blocks = List.filled(groups.sizes.size, u32(0))
     for number, row in groups.first_rows { blocks[groups.group_of[row]] = found.group_of[number] }
@@ -39,13 +42,32 @@ pub fn blocks(layout: Layout, sets: Sets, cells: Cells, max_sweeps: Int) -> List
 }
 
 // Makes up some effects, and recovers others from their sums. The difference changes no row.
-fn random_shift(cells: Cells, seed: Int, max_sweeps: Int) -> Effects fails NotConverged {
-  var rng = random.new(seed)
-  made_up = cells.no_effects().map(each => each.map(_ => rng.float()))
-  var split = Split.new(cells.by_row(made_up), cells)
-  split.demean(cells, max_sweeps)
-  demeaning.add_effects(edit split.effects, -1.0, made_up)
-  split.effects
+fn random_shifts(layout: Layout, edit sweeper: Sweeper, max_sweeps: Int) -> List<Effects>
+    fails NotConverged {
+  var rng = random.new(0)
+  var shifts =
+    List.filled_by(shift_count, _ => layout.groupings.map(each => each.sizes.map(_ => rng.float())))
+  sums = shifts.map(made_up => {
+    var by_row = List.filled(layout.groupings[0].group_of.size, 0.0)
+    for at, groups in layout.groupings {
+      for row, group in groups.group_of { by_row[row] += made_up[at][group] }
+    }
+
+    by_row
+  })
+
+  high = F64(layout.groupings.size)
+  variables = sums.map(values => Variable { values, scale: 1.0, low: 0.0, high })
+  columns = Columns.new(layout, variables, edit sweeper, max_sweeps)
+  for number, edit shift in shifts {
+    for at, recovered in columns.effects_of(
+      List.filled_by(shift_count, k => F64(Int(k == number)))
+    ) {
+      for group, effect in recovered { shift[at][group] -= effect }
+    }
+  }
+
+  shifts
 }
 
 // Divides each block wherever there's a gap between its groups' moves.

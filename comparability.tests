@@ -4,12 +4,9 @@ import ./tests/samples { Sample, labeled }
 fn blocks_of(labels: [List<Size>]) -> List<List<u32>> {
   sample = Sample.new(labels)
   layout = sample.layout()
-  blocks(
-    layout,
-    Connections.new(layout).sets,
-    Cells.new(labels.map(each => by_label(each))),
-    10_000,
-  )
+  connections = Connections.new(layout)
+  var sweeper = Sweeper.new(layout, connections)
+  blocks(layout, connections.sets, edit sweeper, 10_000)
 }
 
 test "with two groupings, the blocks are the connected sets" {

@@ -112,23 +112,7 @@ pub fn by_label(labels: [Size]) -> Grouping { by_key(labels, label => label).gro
 pub fn Grouping.row_count(self) -> Size { @group_of.size }
 pub fn Grouping.group_count(self) -> Size { @sizes.size }
 
-// For each group, the first row that it has.
-pub fn Grouping.first_rows(self) -> List<Size> {
-  var rows = List<Size>()
-  for row, group in @group_of {
-    if group == rows.size { rows.push(row) }
-  }
-
-  rows
-}
-
-// Puts two rows together if both groupings do.
-pub fn Grouping.crossed_with(self, other: Grouping) -> Grouping {
-  pairs = List.filled_by(@row_count(), row => (@group_of[row], other.group_of[row]))
-  by_key(pairs, pair => pair).grouping
-}
-
-// Keeps only the given rows. A group that has none of them is left out.
-pub fn Grouping.select(self, rows: [Size]) -> Grouping {
-  by_key(rows, row => @group_of[row]).grouping
+// Takes each row's group in two groupings, and puts two rows together if both do.
+pub fn crossed(one: [u32], other: [u32]) -> Grouping {
+  by_key(List.filled_by(one.size, row => (one[row], other[row])), pair => pair).grouping
 }

@@ -1,6 +1,6 @@
-// Eight variables side by side, one in each lane of a vector. Finding a row's groups costs more than
-// the arithmetic does, so a pass over the rows takes about as long for eight variables as for one.
-// No lane ever affects another.
+// Eight variables side by side, one in each lane of a vector. Finding a row's groups costs more
+// than the arithmetic does, so a pass over the rows takes about as long for eight variables as for
+// one. No lane ever affects another.
 
 pub const width = 8
 
@@ -16,9 +16,7 @@ pub inline fn Lanes.new(value_in: fn(Int) -> F64) -> Lanes {
   lanes
 }
 
-pub inline fn Lanes.times(self, other: Lanes) -> Lanes {
-  Lanes(lane => @of[lane] * other.of[lane])
-}
+pub inline fn Lanes.times(self, other: Lanes) -> Lanes { Lanes(lane => @of[lane] * other.of[lane]) }
 
 // In each lane, the larger of this number and the size of the other. A NaN in `other` is ignored.
 pub inline fn Lanes.or_larger(self, other: Lanes) -> Lanes {

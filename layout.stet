@@ -4,7 +4,7 @@
 import parallel
 import ./grouping { Grouping }
 
-pub data Layout { rows: [Size], groupings: List<Groups> }
+pub data Layout { rows: [Size], removed: [Size], groupings: List<Groups> }
 
 // A grouping, as far as the used rows go. A group whose rows were all removed is empty.
 pub type Groups {
@@ -14,9 +14,13 @@ pub type Groups {
 }
 
 pub fn Layout.new(groupings: [Grouping], used: [Size], removed: [Size]) -> Layout {
-  from groupings, used
+  from groupings, used, removed
 
-  Layout { rows: used, groupings: parallel.map(groupings, each => Groups.new(each, used, removed)) }
+  Layout {
+    rows: used,
+    removed,
+    groupings: parallel.map(groupings, each => Groups.new(each, used, removed)),
+  }
 }
 
 pub fn Groups.new(grouping: Grouping, used: [Size], removed: [Size]) -> Groups {

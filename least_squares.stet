@@ -1,131 +1,130 @@
 // Fits the slopes to what the groups leave unexplained.
 //
-// Each predictor in turn is cleared of the groups and of the predictors before it (Gram-Schmidt).
-// If nothing is left, it's dropped. Clearing the outcome in the same way leaves the residuals.
+// Each predictor in turn is cleared of the predictors before it (Gram-Schmidt). If nothing is left,
+// it's dropped. Clearing the outcome in the same way leaves the residuals. The columns' dot
+// products are usually enough to do that, so the rows aren't read.
 
-import math
-import ./cells { Cells, Effects }
-import ./demeaning { NotConverged, Split, add_effects, add_multiple, largest }
+import ./columns { Columns, NotConverged, Variable }
+import ./sweeps { Sweeper }
 
 // What's left of a predictor counts as nothing if it's within these shares of the predictor's range
 // or of its largest value. The second allows for rounding in numbers that are far from zero.
 const noise_in_range = 1e-9
 const noise_in_size = 1e-13
 
+// Dot products are trusted until the squares of a sum's terms are this many times its own.
+const most_cancellation = 256.0
+
 // Why a predictor has no slope. The second means the groups and the earlier predictors together.
 pub type Reason = explained_by_groups | explained_by_predictors
 
 pub type Verdict = slope(F64) | dropped(Reason)
 
-pub type Solution {
-  pub readonly verdicts: List<Verdict>,  // One for each predictor.
-  pub readonly residuals: List<F64>,
-  pub readonly effects: Effects,  // One of the many choices that fit equally well.
-  basis: List<Column>,  // The cleared predictors that were kept, which are at right angles.
+// The residuals and weights are sums of multiples of the columns, and these are the multiples.
+pub data Solution {
+  verdicts: List<Verdict>,  // One for each predictor.
+  residuals: List<F64>,
+  weights: List<List<F64>>,  // For each predictor, how much each row counts toward its slope.
 }
 
-// A variable, less some multiples of predictors. `mix` says how much of each predictor it holds.
-type Column { split: Split, mix: List<F64> }
+// A sum of multiples of the columns. `mix` says how much of each predictor it holds.
+type Sum { multiples: List<F64>, mix: List<F64>, squares: F64 }
 
-// The values have to be small enough to square.
-pub fn solve(
-  take outcome: List<F64>,
-  take predictors: List<List<F64>>,
-  cells: Cells,
-  max_sweeps: Int,
-) -> Solution fails NotConverged {
-  noises = predictors.map(values => noise_level(values))
-  var columns = demean_all(outcome, predictors, cells, max_sweeps)
-  var residual = columns.pop() else panic("the outcome is the last column")
+pub fn noise_level(variable: Variable) -> F64 {
+  (low, high) = (variable.low, variable.high)
+  max(noise_in_range * (high - low), noise_in_size * max(low.abs(), high.abs()))
+}
 
-  var basis = List<Column>(), reasons = List<Reason?>()
-  for column in take columns {
-    reasons.push(try_to_keep(column, edit basis, noises, cells, max_sweeps))
+// The columns are the predictors and then the outcome. `noises` has each predictor's noise level.
+pub fn solve(edit columns: Columns, noises: [F64], edit sweeper: Sweeper) -> Solution
+    fails NotConverged {
+  require columns.count() == noises.size + 1
+
+  // The cleared predictors that were kept, which are at right angles.
+  var basis = List<Sum>(), reasons = List<Reason?>()
+  for at in 0..noises.size {
+    reasons.push(try_to_keep(edit columns, at, edit basis, noises, edit sweeper))
   }
 
-  residual.clear(basis, cells, max_sweeps)
+  var residual = cleared(columns, noises.size, noises.map(_ => 0.0), basis)
+  if residual.has_canceled(columns) {
+    columns.replace(noises.size, residual.multiples, edit sweeper)
+    residual = cleared(columns, noises.size, residual.mix, basis)
+  }
+
   verdicts = List.filled_by(reasons.size, at => {
     if reasons[at] is some(reason) { Verdict.dropped(reason) } else { :slope(-residual.mix[at]) }
   })
 
-  Solution { verdicts, residuals: residual.split.rest, effects: residual.split.effects, basis }
+  weights = List.filled_by(reasons.size, at => {
+    var multiples = List.filled(columns.count(), 0.0)
+    for sum in basis {
+      add_multiple(edit multiples, sum.mix[at] / sum.squares, sum.multiples)
+    }
+
+    multiples
+  })
+
+  Solution { verdicts, residuals: residual.multiples, weights }
 }
 
-// Returns a column for each predictor, and then one for the outcome.
-fn demean_all(
-  take outcome: List<F64>,
-  take predictors: List<List<F64>>,
-  cells: Cells,
-  max_sweeps: Int,
-) -> List<Column> {
-  count = predictors.size
-  var variables = take predictors, columns = List<Column>()
-  variables.push(outcome)
-  for values in take variables {
-    mix = List.filled_by(count, at => if at == columns.size { 1.0 } else { 0.0 })
-    columns.push(Column { split: Split.new(values, cells), mix })
+// Adds a predictor to the basis, or returns why it has nothing to add.
+fn try_to_keep(
+  edit columns: Columns,
+  at: Size,
+  edit basis: List<Sum>,
+  noises: [F64],
+  edit sweeper: Sweeper,
+) -> Reason? {
+  if columns.largest[at] <= noises[at] { return :explained_by_groups }
+  var sum = cleared(columns, at, unit(noises.size, at), basis)
+
+  // The largest number that's left is at least a typical one, so only a close call needs the rows.
+  typical = (sum.squares / F64(columns.row_count())).sqrt()
+  if sum.has_canceled(columns) or typical <= sum.noise(noises) {
+    columns.replace(at, sum.multiples, edit sweeper)
+    if columns.largest[at] <= sum.noise(noises) { return :explained_by_predictors }
+    sum = cleared(columns, at, sum.mix, basis)
   }
 
-  columns.parallel_each((_, edit column) => column.split.demean(cells, max_sweeps))
-  columns
-}
-
-// Adds a demeaned predictor to the basis, or returns why it has nothing to add.
-fn try_to_keep(
-  take column: Column,
-  edit basis: List<Column>,
-  noises: [F64],
-  cells: Cells,
-  max_sweeps: Int,
-) -> Reason? {
-  if column.is_noise(noises) { return :explained_by_groups }
-  column.clear(basis, cells, max_sweeps)
-  if column.is_noise(noises) { return :explained_by_predictors }
-  basis.push(column)
+  basis.push(sum)
   none
 }
 
-fn noise_level(values: [F64]) -> F64 {
-  range = (values.max() else 0.0) - (values.min() else 0.0)
-  max(noise_in_range * range, noise_in_size * largest(values))
-}
-
-// A column inherits the noise of each predictor in it. A duration that's worked out from two
-// timestamps, say, is only as exact as they are.
-fn Column.is_noise(self, noises: [F64]) -> Bool {
-  largest(@split.rest) <= math.sum_of_pairs(@mix, noises, (amount, noise) => amount.abs() * noise)
-}
-
-// Takes out all that the basis explains. If that's most of the column, then the errors of the
-// earlier steps are large beside what's left, so both steps are done again.
-fn Column.clear(edit self, basis: [Column], cells: Cells, max_sweeps: Int) {
-  before = @sum_of_squares()
-  @subtract_projections(basis)
-  if @sum_of_squares() < before / 4.0 {
-    @split.demean(cells, max_sweeps)
-    @subtract_projections(basis)
-  }
-}
-
-fn Column.subtract_projections(edit self, basis: [Column]) {
+// Takes out of a column all that the basis explains. `mix` is the column's.
+fn cleared(columns: Columns, at: Size, take mix: List<F64>, basis: [Sum]) -> Sum {
+  var multiples = unit(columns.count(), at)
   for other in basis {
-    factor = -math.dot(@split.rest, other.split.rest) / other.sum_of_squares()
-    add_multiple(edit @split.rest, factor, other.split.rest)
-    add_effects(edit @split.effects, factor, other.split.effects)
-    add_multiple(edit @mix, factor, other.mix)
+    factor = -dot(columns.products[at], other.multiples) / other.squares
+    add_multiple(edit multiples, factor, other.multiples)
+    add_multiple(edit mix, factor, other.mix)
   }
+
+  squares = dot(multiples, columns.products.map(products => dot(products, multiples)))
+  Sum { multiples, mix, squares }
 }
 
-fn Column.sum_of_squares(self) -> F64 { math.dot(@split.rest, @split.rest) }
+// If so, the errors of the earlier steps are large beside what's left, and it has to be worked out
+// row by row, and demeaned and cleared again.
+fn Sum.has_canceled(self, columns: Columns) -> Bool {
+  var of_terms = 0.0
+  for at, multiple in @multiples { of_terms += multiple * multiple * columns.products[at][at] }
+  of_terms > most_cancellation * @squares
+}
 
-// For each row, how far its residual pulls a predictor's slope. These add up to zero, and their
-// spread gives the slope's standard error.
-pub fn Solution.influences(self, predictor: Size) -> List<F64> {
-  var weights = List.filled(@residuals.size, 0.0)
-  for column in @basis {
-    add_multiple(edit weights, column.mix[predictor] / column.sum_of_squares(), column.split.rest)
-  }
+// A sum inherits the noise of each predictor in it. A duration that's worked out from two
+// timestamps, say, is only as exact as they are.
+fn Sum.noise(self, noises: [F64]) -> F64 { dot(@mix.map(amount => amount.abs()), noises) }
 
-  for row, residual in @residuals { weights[row] *= residual }
-  weights
+fn unit(size: Size, at: Size) -> List<F64> { List.filled_by(size, other => F64(Int(other == at))) }
+
+// This adds in order, so that a dropped predictor's zero can't change how the others round.
+fn dot(a: [F64], b: [F64]) -> F64 {
+  var total = 0.0
+  for at, value in a { total += value * b[at] }
+  total
+}
+
+fn add_multiple(edit values: [F64], factor: F64, other: [F64]) {
+  for at, value in other { values[at] += factor * value }
 }

@@ -11,11 +11,12 @@ import ./runs { Runs }
 pub type Others {
   pub readonly lead: Size,
   pub readonly groupings: List<Size>,  // Their positions in the layout.
-  pub readonly starts: List<Size>,     // Where each one's groups start, and then where the last's end.
-  pub readonly sizes: List<F64>,       // For each group, how many rows it has,
-  pub readonly shares: List<F64>,      // and one over that, or 0 if it's empty.
+  pub readonly starts: List<Size>,  // Where each one's groups start, and then where the last's end.
+  pub readonly sizes: List<F64>,  // For each group, how many rows it has,
+  pub readonly shares: List<F64>,  // and one over that, or 0 if it's empty.
   pub readonly parts: List<Runs>,
-  set_of: List<Size>,  // For each group, the set that its grouping and the lead alone would give it.
+  // For each group, the set that its grouping and the lead alone would give it.
+  set_of: List<Size>,
   set_shares: List<F64>,
 }
 
@@ -50,7 +51,9 @@ pub fn Others.new(layout: Layout, connections: Connections) -> Others {
   }
 }
 
-pub inline fn share_of(size: F64) -> F64 { if size == 0.0 { 0.0 } else { 1.0 / size } }
+pub inline fn share_of(size: F64) -> F64 {
+  if size == 0.0 { 0.0 } else { 1.0 / size }
+}
 
 // Turns the lead's totals into its means, and takes those out of the other groups' totals. Returns
 // how much of the sum of squares they explain.
@@ -70,7 +73,12 @@ pub fn Others.take_lead_means(self, edit lead: [Lanes], edit totals: [Lanes]) ->
   explained
 }
 
-simd fn subtract_means(runs: Runs, starts: [Size], edit lead: [Lanes], edit totals: [Lanes]) -> Lanes {
+simd fn subtract_means(
+  runs: Runs,
+  starts: [Size],
+  edit lead: [Lanes],
+  edit totals: [Lanes],
+) -> Lanes {
   var explained = zero, at = 0
   for run, size in runs.sizes {
     mean = lead[run] * share_of(F64(size))
@@ -96,7 +104,9 @@ pub fn Others.find_totals(self, effects: [Lanes], edit totals: [List<Lanes>]) {
     add_totals(@parts[part], @starts, effects, edit sums)
   })
 
-  for part in 1..totals.size { totals.edit_two(0, part, (edit sum, edit more) => lanes.add(edit sum, more)) }
+  for part in 1..totals.size {
+    totals.edit_two(0, part, (edit sum, edit more) => lanes.add(edit sum, more))
+  }
 }
 
 // Nearly all of a sweep's time is spent here, so the usual widths get loops of their own.
@@ -132,7 +142,13 @@ inline fn add_totals_of_width(
   }
 }
 
-inline fn effects_of(members: [u32], row: Size, width: Size, starts: [Size], effects: [Lanes]) -> Lanes {
+inline fn effects_of(
+  members: [u32],
+  row: Size,
+  width: Size,
+  starts: [Size],
+  effects: [Lanes],
+) -> Lanes {
   var sum = effects[members[width * row]]
   for way in 1..width { sum += effects[starts[way] + members[width * row + way]] }
   sum
@@ -160,12 +176,10 @@ simd fn subtract_effects(runs: Runs, starts: [Size], effects: [Lanes], edit lead
   }
 }
 
-fn Others.bounds(self) -> List<Int> {
-  [0] + @parts.map(part => part.first + part.sizes.size)
-}
+fn Others.bounds(self) -> List<Int> { [0] + @parts.map(part => part.first + part.sizes.size) }
 
-// With the lead's means out, a set's totals add up to zero. No effects can remove the rounding error
-// in that sum, and a sweep that tried would run wild, so it's taken out here.
+// With the lead's means out, a set's totals add up to zero. No effects can remove the rounding
+// error in that sum, and a sweep that tried would run wild, so it's taken out here.
 pub simd fn Others.drop_rounding(self, edit totals: [Lanes]) {
   var sums = zeros(@set_shares.size)
   for group, set in @set_of { sums[set] += totals[group] }

@@ -1,8 +1,9 @@
 // Standard errors by the sandwich formula, which lets rows in a cluster be related in any way.
 
-import math
 import ./connections { Connections }
-import ./grouping { Grouping, by_key }
+import ./grouping
+import ./influences { ByPredictor, Influences, Spread }
+import ./lanes { Lanes, add_multiple, width }
 import ./layout { Groups, Layout }
 
 // A variance this small beside that of unrelated rows means that the clusters' totals canceled.
@@ -11,13 +12,8 @@ const canceled = 1e-12
 pub type Estimator {
   // For a t distribution. It's 0 if the data leaves nothing to estimate an error from.
   pub readonly degrees_of_freedom: Size,
-  correction: F64,    // For a small sample.
-  terms: List<Term>,  // Empty if the rows are unrelated.
+  correction: F64,  // For a small sample.
 }
-
-// With several clusterings, a pair of rows that's related in two ways mustn't count twice. So the
-// clusterings' overlaps are subtracted and added in turn (Cameron, Gelbach and Miller, 2011).
-type Term { sign: F64, clusters: Grouping }
 
 pub fn Estimator.new(
   layout: Layout,
@@ -29,14 +25,11 @@ pub fn Estimator.new(
   groupings = List.filled_by(layout.groupings.size, at => Size(at))
   effects = connections.count_effects(layout, groupings)
   spare_rows = rows - slope_count - effects
-  if spare_rows <= 0 {
-    return Estimator { degrees_of_freedom: 0, correction: 1.0, terms: [] }
-  }
+  if spare_rows <= 0 { return Estimator { degrees_of_freedom: 0, correction: 1.0 } }
 
   cluster_count = clusterings.map(each => each.count()).min() else return Estimator {
     degrees_of_freedom: spare_rows,
     correction: F64(rows) / F64(spare_rows),
-    terms: [],
   }
 
   // Clustering already allows for the effects of groups that each lie inside a cluster. The overall
@@ -50,41 +43,58 @@ pub fn Estimator.new(
     degrees_of_freedom: cluster_count - 1,
     correction: F64(cluster_count) / F64(cluster_count - 1) * F64(rows - 1)
       / F64(rows - parameters),
-    terms: terms_of(
-      clusterings.map(each => by_key(layout.rows, row => each.group_of[row]).grouping)
-    ),
   }
 }
 
-fn terms_of(clusterings: [Grouping]) -> List<Term> {
-  var terms = List<Term>()
-  for clusters in clusterings {
-    overlaps =
-      terms.map(term => Term { sign: -term.sign, clusters: term.clusters.crossed_with(clusters) })
-    terms.append(overlaps)
-    terms.push(Term { sign: 1.0, clusters })
+// Returns one for each predictor. It's none where a number would claim a certainty that the data
+// doesn't give, as when only one cluster has any influence.
+pub fn Estimator.standard_errors(
+  self,
+  layout: Layout,
+  clusterings: [Groups],
+  influences: Influences,
+  spread: Spread,
+  predictor_count: Size,
+) -> List<F64?> {
+  if @degrees_of_freedom == 0 { return List.filled(predictor_count, none) }
+
+  // Each clustering's spread counts each row's own square, which has to be counted once.
+  var variances = copy (spread.of_clusters.first() else spread.of_rows)
+  for way, clusters in clusterings {
+    if way > 0 {
+      add_pairs(edit variances, 1.0, spread.of_clusters[way])
+      add_pairs(edit variances, -1.0, spread.of_rows)
+    }
+
+    add_overlaps(edit variances, -1.0, layout, influences, clusters, clusterings[way + 1..])
   }
 
-  terms
+  List.filled_by(predictor_count, at => {
+    variance = variances[at / width].of[at % width]
+    unrelated = spread.of_rows[at / width].of[at % width]
+    if variance < canceled * unrelated { none } else { (@correction * variance).sqrt() }
+  })
 }
 
-// Takes each row's influence on a slope. Returns none where a number would claim a certainty that
-// the data doesn't give, as when only one cluster has any influence.
-pub fn Estimator.standard_error(self, influences: [F64]) -> F64? {
-  if @degrees_of_freedom == 0 { return none }
-
-  unrelated = math.dot(influences, influences)
-  variance = if @terms.is_empty() {
-    unrelated
-  } else {
-    math.sum_of(@terms, term => term.sign * sum_of_squared_totals(term.clusters, influences))
+// With several clusterings, a pair of rows that's related in two ways mustn't count twice. So the
+// clusterings' overlaps are subtracted and added in turn (Cameron, Gelbach and Miller, 2011).
+fn add_overlaps(
+  edit variances: ByPredictor,
+  sign: F64,
+  layout: Layout,
+  influences: Influences,
+  clusters: Groups,
+  later: [Groups],
+) {
+  for at, other in later {
+    add_pairs(edit variances, sign, influences.overlap(clusters, other))
+    if at + 1 == later.size { break }
+    both = grouping.crossed(clusters.group_of, other.group_of)
+    cells = Groups.new(both, layout.rows, layout.removed)
+    add_overlaps(edit variances, -sign, layout, influences, cells, later[at + 1..])
   }
-
-  if variance < canceled * unrelated { none } else { (@correction * variance).sqrt() }
 }
 
-fn sum_of_squared_totals(clusters: Grouping, values: [F64]) -> F64 {
-  var totals = List.filled(clusters.group_count(), 0.0)
-  for row, cluster in clusters.group_of { totals[cluster] += values[row] }
-  math.dot(totals, totals)
+fn add_pairs(edit variances: ByPredictor, sign: F64, products: ByPredictor) {
+  add_multiple(edit variances, Lanes(_ => sign), products)
 }

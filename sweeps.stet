@@ -31,7 +31,9 @@ pub simd fn Summary.largest_mean(self, layout: Layout) -> Lanes {
   var largest = zero
   for at, groups in layout.groupings {
     totals = @totals[at]
-    for group, size in groups.sizes { largest = largest.or_larger(totals[group] * share_of(F64(size))) }
+    for group, size in groups.sizes {
+      largest = largest.or_larger(totals[group] * share_of(F64(size)))
+    }
   }
 
   largest

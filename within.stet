@@ -11,15 +11,16 @@ pub module
 part effects, results
 
 import parallel
-import ./cells { Cells }
+import ./columns { Columns, NotConverged, Variable }
 import ./comparability
 import ./connections { Connections, Sets }
-import ./demeaning { NotConverged }
 import ./grouping { Grouping, Keyed, Matched, lookahead }
+import ./influences { Influences }
 import ./layout { Groups, Layout }
-import ./least_squares { Solution }
+import ./least_squares { Verdict, noise_level }
 import ./singletons { Selection, none_alone }
 import ./standard_errors { Estimator }
+import ./sweeps { Sweeper }
 
 // A regression to be fitted. It borrows the records, and a row is a record's position among them.
 // K is the type of the group keys. If they have several types, use Text or a variant.
@@ -154,36 +155,35 @@ fn Model.fit_rows(self, take rows: Selection, max_sweeps: Int) -> Fit<K>
 
   layout = Layout.new(@groupings, rows.used, rows.removed)
   connected = Connections.new(layout)
-  groupings = @groupings.map(each => each.select(rows.used))
-  cells = Cells.new(groupings)
-  outcome = Scaled.new(@outcome, rows.used)
-  predictors = @predictors.map(each => Scaled.new(each.values, rows.used))
-  solution =
-    least_squares.solve(outcome.values, predictors.map(each => each.values), cells, max_sweeps)
+  var sweeper = Sweeper.new(layout, connected)
+  blocks = comparability.blocks(layout, connected.sets, edit sweeper, max_sweeps)
 
-  estimator = Estimator.new(
-    layout,
-    connected,
-    @clusterings.map(each => match each {
-      :same_as(at) => layout.groupings[at]
-      :new(clusters) => Groups.new(clusters, rows.used, rows.removed)
-    }),
-    solution.verdicts.count(verdict => verdict is :slope(_)),
-  )
-
-  exponents = predictors.map(each => outcome.exponent - each.exponent)
-  (slopes, dropped) = sort_out(@predictors, exponents, solution, estimator)
-
-  blocks = comparability.blocks(layout, connected.sets, cells, max_sweeps)
-  effects = List.filled_by(@groupings.size, at => {
-    groups = layout.groupings[at]
-    var by_group = List.filled(groups.sizes.size, 0.0)
-    for number, row in groups.first_rows {
-      by_group[groups.group_of[row]] = solution.effects[at][number]
-    }
-
-    by_group
+  scaled = parallel.map(@predictors.map(each => each.values[..]) + [@outcome[..]], values => {
+    Variable.scaled(values, rows.used)
   })
+
+  var variables = scaled.map(each => each.0)
+  noises = variables[..@predictors.size].map(variable => noise_level(variable))
+  for at, noise in noises { variables[at].negligible = noise }
+  exponent = scaled[@predictors.size].1
+
+  var columns = Columns.new(layout, variables, edit sweeper, max_sweeps)
+  solution = least_squares.solve(edit columns, noises, edit sweeper)
+  effects = columns.effects_of(solution.residuals)
+
+  clusterings = @clusterings.map(each => match each {
+    :same_as(at) => layout.groupings[at]
+    :new(clusters) => Groups.new(clusters, rows.used, rows.removed)
+  })
+
+  slope_count = solution.verdicts.count(verdict => verdict is :slope(_))
+  estimator = Estimator.new(layout, connected, clusterings, slope_count)
+  influences = Influences.new(layout, columns, solution)
+  spread = influences.spread(clusterings, 1.0.ldexp(exponent))
+  if find_not_finite(spread.residuals) is not none { fail :overflow }
+  errors = estimator.standard_errors(layout, clusterings, influences, spread, @predictors.size)
+  (slopes, dropped) =
+    sort_out(@predictors, scaled.map(each => exponent - each.1), solution.verdicts, errors)
 
   var standings = Map<Text, Standings<K>>()
   for at, each in @labels {
@@ -195,20 +195,20 @@ fn Model.fit_rows(self, take rows: Selection, max_sweeps: Int) -> Fit<K>
         effects[at],
         blocks[at],
         connected.sets.of_groups(layout, at),
-        outcome.exponent,
+        exponent,
       ),
       order: groups.first_rows.map(row => groups.group_of[row]),
     }
   }
 
-  sets = list_sets(layout, connected.sets, @labels, effects, outcome.exponent)
+  sets = list_sets(layout, connected.sets, @labels, effects, exponent)
   Fit {
     slopes,
     dropped,
     degrees_of_freedom: estimator.degrees_of_freedom,
     used_rows: rows.used,
     removed_rows: rows.removed,
-    residuals: solution.residuals.map(residual => unscale(residual, outcome.exponent)),
+    residuals: spread.residuals,
     sets,
     standings,
   }
@@ -218,20 +218,19 @@ fn Model.fit_rows(self, take rows: Selection, max_sweeps: Int) -> Fit<K>
 fn sort_out(
   predictors: [Predictor],
   exponents: [Int],
-  solution: Solution,
-  estimator: Estimator,
+  verdicts: [Verdict],
+  errors: [F64?],
 ) -> (List<Slope>, List<Dropped>) fails FitError {
   claim if succeeds { accounts_for(predictors, result.0, result.1) }
 
   var slopes = List<Slope>(), dropped = List<Dropped>()
   for at, predictor in predictors {
-    match solution.verdicts[at] {
+    match verdicts[at] {
       :dropped(reason) => dropped.push(Dropped { name: predictor.name, reason })
       :slope(slope) => slopes.push(Slope {
         name: predictor.name,
         estimate: unscale(slope, exponents[at]),
-        standard_error: estimator.standard_error(solution.influences(at))
-          .map(error => unscale(error, exponents[at])),
+        standard_error: errors[at].map(error => unscale(error, exponents[at])),
       })
     }
   }
@@ -265,18 +264,7 @@ fn check_names(names: [Text]) fails FitError {
 
 fn find_not_finite(values: [F64]) -> Size? { values.find_where(value => not value.is_finite()) }
 
-// A variable's used rows, divided by 2^exponent so that they're below 1 in size. That keeps their
-// squares in range whatever the units are.
-type Scaled { values: List<F64>, exponent: Int }
-
-fn Scaled.new(all: [F64], rows: [Size]) -> Scaled {
-  var values = rows.map(row => all[row])
-  (_, exponent) = demeaning.largest(values).frexp()
-  for edit value in values { value = value.ldexp(-exponent) }
-  Scaled { values, exponent }
-}
-
-// Every number in a Fit comes through here.
+// Every number in a Fit comes through here, apart from the residuals.
 fn unscale(value: F64, exponent: Int) -> F64 fails FitError {
   unscaled = value.ldexp(exponent)
   if not unscaled.is_finite() { fail :overflow }
