@@ -5,11 +5,13 @@
 // such shift moves both alike. With two groupings that's so exactly within a connected set. With
 // more there can be other shifts, such as between a region and its stores.
 
+import graph { UnionFind }
 import random
 import ./columns { Columns, Effects, NotConverged, Variable }
-import ./connections { Sets }
+import ./connections { Connections, Sets }
 import ./grouping { Grouping, by_label }
 import ./layout { Layout }
+import ./others { Others }
 import ./sweeps { Sweeper }
 
 // One random shift can move two groups alike by chance, but three hardly can.
@@ -20,25 +22,85 @@ const same_move = 1e-9
 
 // For each group of each grouping, its block, within which effects may be compared. Blocks are
 // numbered in order of their first rows.
-pub fn blocks(layout: Layout, sets: Sets, edit sweeper: Sweeper, max_sweeps: Int) -> List<List<u32>>
-    fails NotConverged {
-  shifts = if layout.groupings.size > 2 {
-    random_shifts(layout, edit sweeper, max_sweeps)
-  } else {
-    []
+pub fn blocks(
+  layout: Layout,
+  connections: Connections,
+  edit sweeper: Sweeper,
+  max_sweeps: Int,
+) -> List<List<u32>> fails NotConverged {
+  free = free_groupings(layout, sweeper.others, connections.sets.count)
+  if free.size > 2 {
+    shifts = random_shifts(layout, edit sweeper, max_sweeps)
+    return List.filled_by(
+      layout.groupings.size,
+      at => blocks_by_shifts(layout, at, connections.sets, shifts),
+    )
   }
 
   List.filled_by(layout.groupings.size, at => {
-    groups = layout.groupings[at]
-    var found = by_label(groups.first_rows.map(row => Size(sets.of_row(layout, row))))
-    for shift in shifts {
-      found = divided(found, groups.first_rows.map(row => shift[at][groups.group_of[row]]))
+    if free.size == 2 and free.has(at) {
+      connections.between(free[0], free[1]).of_groups(layout, at)
+    } else {
+      connections.sets.of_groups(layout, at)
     }
-
-    var blocks = List.filled(groups.sizes.size, u32(0))
-    for number, row in groups.first_rows { blocks[groups.group_of[row]] = found.group_of[number] }
-    blocks
   })
+}
+
+// If two rows differ in only one grouping, every shift moves their two groups alike, and those are
+// tied. A grouping whose groups are tied throughout each set has no part in any other shift. This
+// leaves such groupings out, which usually leaves two, and then no shifts have to be tried.
+fn free_groupings(layout: Layout, others: Others, set_count: Size) -> List<Size> {
+  var ways = List.filled_by(others.groupings.size, way => Size(way))
+  ways.sort_by(way => layout.groupings[others.groupings[way]].count())
+  while ways.size > 1 {
+    tied = ways.find_where(way => {
+      are_tied(layout, others, way, ways.filter(other => other != way), set_count)
+    }) else break
+
+    _ = ways.remove(tied)
+  }
+
+  [others.lead] + ways.map(way => others.groupings[way])
+}
+
+// A way is a position among the other groupings. This compares each row with the last in its run
+// that shared its group in the last of the `fixed` ways, so it may miss ties, but it can't add any.
+fn are_tied(layout: Layout, others: Others, way: Size, fixed: [Size], set_count: Size) -> Bool {
+  key = fixed[fixed.size - 1]
+  var tied = UnionFind.new(), count = layout.groupings[others.groupings[way]].count()
+  for runs in others.parts {
+    var last_seen = List.filled(layout.groupings[others.groupings[key]].sizes.size, -1), start = 0
+    for size in runs.sizes {
+      for at in start..start + size {
+        row = runs.members.chunk(at, runs.width)
+        before = replace(edit last_seen[row[key]], at)
+        if before < start { continue }
+        earlier = runs.members.chunk(before, runs.width)
+        if fixed.all(other => row[other] == earlier[other]) and tied.union(row[way], earlier[way]) {
+          count -= 1
+        }
+
+        if count == set_count { return true }
+      }
+
+      start += size
+    }
+  }
+
+  count == set_count
+}
+
+fn blocks_by_shifts(layout: Layout, grouping: Size, sets: Sets, shifts: [Effects]) -> List<u32> {
+  groups = layout.groupings[grouping]
+  order = groups.first_rows.map(row => groups.group_of[row])
+  var found = by_label(groups.first_rows.map(row => Size(sets.of_row(layout, row))))
+  for shift in shifts {
+    found = divided(found, order.map(group => shift[grouping][group]))
+  }
+
+  var blocks = List.filled(groups.sizes.size, u32(0))
+  for at, group in order { blocks[group] = found.group_of[at] }
+  blocks
 }
 
 // Makes up some effects, and recovers others from their sums. The difference changes no row.

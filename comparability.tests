@@ -6,7 +6,7 @@ fn blocks_of(labels: [List<Size>]) -> List<List<u32>> {
   layout = sample.layout()
   connections = Connections.new(layout)
   var sweeper = Sweeper.new(layout, connections)
-  blocks(layout, connections.sets, edit sweeper, 10_000)
+  blocks(layout, connections, edit sweeper, 10_000)
 }
 
 test "with two groupings, the blocks are the connected sets" {
@@ -30,4 +30,26 @@ test "groups that only a long ring connects stay comparable" {
   products = labeled(2000, row => (row + 2) % 2000 / 4)
   days = labeled(2000, row => row % 2)
   expect blocks_of([stores, products, days]).all(labels => labels.all(label => label == 0))
+}
+
+type Label = Int where 0 <= it < 4
+
+test "ties give the blocks that random shifts do" (rows: List<[Label; 4]>) {
+  if rows.is_empty() { return }
+  sample = Sample.new(List.filled_by(each(3, 4), at => rows.map(row => Size(row[at]))))
+  layout = sample.layout()
+  connections = Connections.new(layout)
+  var sweeper = Sweeper.new(layout, connections)
+  shifts = random_shifts(layout, edit sweeper, 10_000)
+  for at, found in blocks(layout, connections, edit sweeper, 10_000) {
+    expect found == blocks_by_shifts(layout, at, connections.sets, shifts)
+  }
+}
+
+test "years are tied by workers who stay, but don't make unlinked firms comparable" {
+  labels = [labeled(12, row => row / 3), labeled(12, row => row / 6), labeled(12, row => row % 3)]
+  sample = Sample.new(labels)
+  layout = sample.layout()
+  expect free_groupings(layout, Others.new(layout, Connections.new(layout)), 1) == [0, 1]
+  expect blocks_of(labels) == [[0, 0, 1, 1], [0, 1], [0, 0, 0]]
 }

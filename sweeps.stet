@@ -46,7 +46,7 @@ pub simd fn Summary.keep_only(edit self, mask: Lanes) {
   }
 }
 
-pub type Sweeper { others: Others }
+pub type Sweeper { pub readonly others: Others }
 
 pub fn Sweeper.new(layout: Layout, connections: Connections) -> Sweeper {
   Sweeper { others: Others.new(layout, connections) }

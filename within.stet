@@ -156,7 +156,7 @@ fn Model.fit_rows(self, take rows: Selection, max_sweeps: Int) -> Fit<K>
   layout = Layout.new(@groupings, rows.used, rows.removed)
   connected = Connections.new(layout)
   var sweeper = Sweeper.new(layout, connected)
-  blocks = comparability.blocks(layout, connected.sets, edit sweeper, max_sweeps)
+  blocks = comparability.blocks(layout, connected, edit sweeper, max_sweeps)
 
   scaled = parallel.map(@predictors.map(each => each.values[..]) + [@outcome[..]], values => {
     Variable.scaled(values, rows.used)
