@@ -33,14 +33,14 @@ test "one grouping takes one sweep" {
   expect split.rest == [-1.0, 1.0, -5.0, 5.0] and split.effects == [[2.0, 15.0]]
 }
 
-test "a ring converges in fewer sweeps than it has groups" {
+test "a ring converges in far fewer sweeps than it has groups" {
   // All that a ring's groups can't explain is a pattern of alternating signs.
   values = List.filled_by(1000, row => if row == 0 { 1000.0 } else { 0.0 })
-  for row, value in demeaned(values, ring(1000), 500).rest {
+  for row, value in demeaned(values, ring(1000), 20).rest {
     expect value.is_near(if row % 2 == 0 { 1.0 } else { -1.0 }, 1e-9)
   }
 
-  expect demeaned(values, ring(1000), 20) fails NotConverged {}
+  expect demeaned(values, ring(1000), 2) fails NotConverged {}
 }
 
 test "a column that the groups explain leaves only rounding error" {

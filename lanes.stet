@@ -44,3 +44,7 @@ pub simd fn add_multiple(edit values: [Lanes], factor: Lanes, other: [Lanes]) {
 
   for at, each in other { values[at] += factor * each }
 }
+
+pub simd fn scale(edit values: [Lanes], factor: Lanes) {
+  for edit value in values { value *= factor }
+}

@@ -51,6 +51,8 @@ pub fn Others.new(layout: Layout, connections: Connections) -> Others {
   }
 }
 
+pub fn Others.group_count(self, way: Size) -> Size { @starts[way + 1] - @starts[way] }
+
 pub inline fn share_of(size: F64) -> F64 {
   if size == 0.0 { 0.0 } else { 1.0 / size }
 }

@@ -10,6 +10,7 @@ import ./connections { Connections }
 import ./lanes { Lanes, add_multiple, dot, width, zero, zeros }
 import ./layout { Layout }
 import ./others { Others, share_of }
+import ./weak_links { Shortcut }
 
 // The sweeps go on until each mean is this small beside a typical number that's left,
 const aim = 1e-13
@@ -19,6 +20,9 @@ const rounding = 2e-15
 
 // A direction that changes the rows this little, in squares, is only rounding error.
 const no_change = 1e-14
+
+// A step that leaves more than this share of the largest mean is slow.
+const slow = 0.35
 
 // A number for each group of each grouping.
 pub type ByGroup = List<List<Lanes>>
@@ -46,7 +50,7 @@ pub simd fn Summary.keep_only(edit self, mask: Lanes) {
   }
 }
 
-pub type Sweeper { pub readonly others: Others }
+pub type Sweeper { pub readonly others: Others, shortcuts: List<Shortcut> = [] }
 
 pub fn Sweeper.new(layout: Layout, connections: Connections) -> Sweeper {
   Sweeper { others: Others.new(layout, connections) }
@@ -66,7 +70,18 @@ pub fn Sweeper.sweep(
   explained = @others.take_lead_means(edit by_group[@others.lead], edit totals)
 
   var search = Search.new(totals, summary.squares - explained, summary.largest, @others.parts.size)
+  var next_look = 2
   while search.steps < max_steps and search.take_means(@others, layout.rows.size) {
+    // Looking takes a while, so it's done less and less often.
+    if search.is_slow and search.steps >= next_look {
+      @add_shortcuts(layout, search.direction)
+      next_look = 2 * search.steps
+    }
+
+    if search.steps > 0 {
+      weak_links.propose(@shortcuts, @others, search.totals, edit search.means)
+    }
+
     search.step(@others)
   }
 
@@ -78,6 +93,14 @@ pub fn Sweeper.sweep(
   (by_group, search.steps)
 }
 
+fn Sweeper.add_shortcuts(edit self, layout: Layout, direction: [Lanes]) {
+  for pair in weak_links.find_pairs(@others, direction) {
+    if not @shortcuts.any(each => each.pair == pair) {
+      @shortcuts.push(Shortcut.new(layout, @others, pair))
+    }
+  }
+}
+
 // The sweeps so far. Each list has an item for each of the other groups.
 type Search {
   steps: Int = 0,
@@ -87,7 +110,8 @@ type Search {
   largest: Lanes,       // At the start.
   is_open: [Bool; width] = [true; width],
   means: List<Lanes>,
-  best: Lanes,  // The smallest that the largest mean has been.
+  best: Lanes,            // The smallest that the largest mean has been.
+  is_slow: Bool = false,  // Whether the last step took little off a lane's means.
   direction: List<Lanes>,
   changes: List<List<Lanes>>,  // The first is what `direction` does to the totals.
   curvature: Lanes = zero,     // The sum of squares of what it does to the rows.
@@ -116,14 +140,17 @@ fn Search.new(
 fn Search.take_means(edit self, others: Others, row_count: Size) -> Bool {
   others.drop_rounding(edit @totals)
   worst = divide(@totals, others.shares, edit @means)
+  @is_slow = false
   for lane in 0..width {
     (mean, largest) = (worst.of[lane], @largest.of[lane])
     typical = (max(@squares.of[lane], 0.0) / F64(row_count)).sqrt()
+    is_slow = mean > slow * @best.of[lane]
     @best.of[lane] = min(@best.of[lane], mean)
 
     // Means that were nearly gone only grow again if the steps are chasing rounding error.
     is_lost = @best.of[lane] < 1e-10 * largest and mean > 1e3 * @best.of[lane]
     if is_lost or mean <= max(aim * typical, rounding * largest) { @is_open[lane] = false }
+    if @is_open[lane] and is_slow { @is_slow = true }
   }
 
   @is_open.has(true)

@@ -67,3 +67,13 @@ test "a lane isn't affected by the others" {
   expect all.map(value => value.of[2]) == only.map(value => value.of[2])
   expect only.all(value => value.of[0] == 0.0)
 }
+
+test "a long chain takes few steps, whichever two groupings it links" {
+  var rng = random.new(3)
+  stores = labeled(12_000, _ => rng.below(400))
+  products = stores.map(store => Size(store + rng.below(3)))
+  span = each(5, 1000)
+  labels = [stores, products, labeled(12_000, _ => rng.below(span))]
+  (rest, steps) = swept(labels, noise(12_000), 1000)
+  expect steps < 45 and largest_total(labels, rest) < 1e-9
+}

@@ -1,0 +1,111 @@
+// Finds the two groupings whose weak links are slowing the sweeps, and gives them neighborhoods.
+
+import ./lanes { Lanes, zero }
+import ./layout { Layout }
+import ./neighborhoods { Neighborhoods }
+import ./networks
+import ./others { Others }
+import ./runs
+
+// A way is a position among the other groupings. A partner of none is the lead.
+pub data Pair { way: Size, partner: Size? }
+
+pub type Shortcut { pub readonly pair: Pair, neighborhoods: Neighborhoods }
+
+// Conjugate gradients take at most a step for each group, so this many are no trouble.
+const few_groups = 32
+
+// Two groupings are weakly linked if their effects cancel until less than this share is left.
+const weak = 0.25
+
+// `direction` is one that the sweeps are slow to follow. It's slow because its effects nearly
+// cancel in each row, so this returns the pairs that are to blame for that.
+pub fn find_pairs(others: Others, direction: [Lanes]) -> List<Pair> {
+  var pairs = List<Pair>()
+  for way in 0..others.groupings.size {
+    if others.group_count(way) <= few_groups { continue }
+    pairs.push(Pair { way, partner: none })
+    for partner in 0..way {
+      if others.group_count(partner) > few_groups { pairs.push(Pair { way, partner }) }
+    }
+  }
+
+  pairs.filter(pair => is_weak(others, pair, direction))
+}
+
+// A sample of the runs is enough to tell.
+simd fn is_weak(others: Others, pair: Pair, direction: [Lanes]) -> Bool {
+  own = direction[others.starts[pair.way]..others.starts[pair.way + 1]]
+  var apart = zero, together = zero
+  for part in others.parts {
+    var start = 0
+    for run, size in part.sizes {
+      members = part.members[part.width * start..part.width * (start + size)]
+      start += size
+      if size == 0 or (part.sizes.size > 1000 and run % 13 != 0) { continue }
+
+      var mean = zero
+      for row in 0..size { mean += own[members[part.width * row + pair.way]] }
+      mean /= F64(size)
+      for row in 0..size {
+        effect = own[members[part.width * row + pair.way]]
+        other = if pair.partner is some(way) {
+          direction[others.starts[way] + members[part.width * row + way]]
+        } else {
+          -mean
+        }
+
+        apart += effect * effect + other * other
+        together += (effect + other) * (effect + other)
+      }
+    }
+  }
+
+  together.of.sum() < weak * apart.of.sum()
+}
+
+pub fn Shortcut.new(layout: Layout, others: Others, pair: Pair) -> Shortcut {
+  count = others.group_count(pair.way)
+  network = if pair.partner is some(way) {
+    group_of = layout.groupings[others.groupings[pair.way]].group_of
+    parts = runs.sort(layout.rows, layout.groupings[others.groupings[way]], [group_of])
+    networks.between_groups(parts, 0, count, keeps_runs: true)
+  } else {
+    networks.between_groups(others.parts, pair.way, count, keeps_runs: false)
+  }
+
+  Shortcut { pair, neighborhoods: Neighborhoods.new(network) }
+}
+
+// Replaces the means of the groupings that have shortcuts with the effects that those propose.
+pub fn propose(shortcuts: [Shortcut], others: Others, totals: [Lanes], edit means: [Lanes]) {
+  for Shortcut { pair, .. } in shortcuts {
+    means[others.starts[pair.way]..others.starts[pair.way + 1]].fill(zero)
+    if pair.partner is some(way) { means[others.starts[way]..others.starts[way + 1]].fill(zero) }
+  }
+
+  // A partner's effects cancel the others, so its nodes have the opposite sign.
+  minus = Lanes(_ => -1.0)
+  for Shortcut { pair, neighborhoods } in shortcuts {
+    count = others.group_count(pair.way)
+    var of_nodes = copy totals[others.starts[pair.way]..others.starts[pair.way + 1]]
+    of_nodes.grow_to(neighborhoods.node_count(), zero)
+    if pair.partner is some(way) {
+      lanes.add_multiple(
+        edit of_nodes[count..],
+        minus,
+        totals[others.starts[way]..others.starts[way + 1]],
+      )
+    }
+
+    effects = neighborhoods.effects_for(of_nodes)
+    lanes.add(edit means[others.starts[pair.way]..others.starts[pair.way + 1]], effects[..count])
+    if pair.partner is some(way) {
+      lanes.add_multiple(
+        edit means[others.starts[way]..others.starts[way + 1]],
+        minus,
+        effects[count..],
+      )
+    }
+  }
+}
