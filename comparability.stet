@@ -5,10 +5,10 @@
 // such shift moves both alike. With two groupings that's so exactly within a connected set. With
 // more there can be other shifts, such as between a region and its stores.
 
-import graph { UnionFind }
 import random
 import ./columns { Columns, Effects, NotConverged, Variable }
 import ./connections { Connections, Sets }
+import ./forests { Forest }
 import ./grouping { Grouping, by_label }
 import ./layout { Layout }
 import ./others { Others }
@@ -67,7 +67,8 @@ fn free_groupings(layout: Layout, others: Others, set_count: Size) -> List<Size>
 // that shared its group in the last of the `fixed` ways, so it may miss ties, but it can't add any.
 fn are_tied(layout: Layout, others: Others, way: Size, fixed: [Size], set_count: Size) -> Bool {
   key = fixed[fixed.size - 1]
-  var tied = UnionFind.new(), count = layout.groupings[others.groupings[way]].count()
+  var tied = Forest.new(others.group_count(way))
+  var count = layout.groupings[others.groupings[way]].count()
   for runs in others.parts {
     var last_seen = List.filled(layout.groupings[others.groupings[key]].sizes.size, -1), start = 0
     for size in runs.sizes {
@@ -76,7 +77,7 @@ fn are_tied(layout: Layout, others: Others, way: Size, fixed: [Size], set_count:
         before = replace(edit last_seen[row[key]], at)
         if before < start { continue }
         earlier = runs.members.chunk(before, runs.width)
-        if fixed.all(other => row[other] == earlier[other]) and tied.union(row[way], earlier[way]) {
+        if fixed.all(other => row[other] == earlier[other]) and tied.join(row[way], earlier[way]) {
           count -= 1
         }
 

@@ -1,8 +1,8 @@
 // Finds the connected sets. Two groups are connected if they share a row, or a chain of such groups
 // leads from one to the other.
 
-import graph { UnionFind }
 import parallel
+import ./forests { Forest }
 import ./layout { Layout }
 
 // Sets of rows, numbered in order of their first rows. Each group of `base` lies inside one.
@@ -46,22 +46,21 @@ pub fn Connections.between(self, a: Size, b: Size) -> read Sets {
 fn connect(layout: Layout, groupings: [Size]) -> Sets {
   base = groupings.min_by(at => layout.groupings[at].count()) else panic("there are groupings")
   groups = layout.groupings[base]
-  var joined = UnionFind.new(), count = groups.count()
+  var joined = Forest.new(groups.sizes.size), count = groups.count()
   for at in groupings {
     if at == base or count == 1 { continue }
     other = layout.groupings[at]
     anchors = other.labels(row => groups.group_of[row])
     for row in layout.rows {
-      (anchor, group) = (anchors[other.group_of[row]], groups.group_of[row])
-      if anchor != group and joined.union(anchor, group) {
+      if joined.join(anchors[other.group_of[row]], groups.group_of[row]) {
         count -= 1
         if count == 1 { break }
       }
     }
   }
 
-  roots = joined.labels(groups.sizes.size)
-  var numbers = Map<Size, ()>()
+  roots = List.filled_by(groups.sizes.size, group => joined.root(u32(group)))
+  var numbers = Map<u32, ()>()
   of_group = groups.labels(row => u32(numbers.position_or_insert(roots[groups.group_of[row]], ())))
   Sets { count, base, of_group }
 }

@@ -131,12 +131,12 @@ pub fn Influences.overlap(self, one: Groups, other: Groups) -> ByPredictor {
 
 // Does that for the clusters of `lead` that are in `first..end`.
 fn Influences.overlap_in(self, lead: Groups, other: Groups, first: Size, end: Size) -> ByPredictor {
-  sorted = Runs.new(@layout.rows, lead, first, end, [other.group_of])
+  sorted = Runs.new(@layout, lead, first, end, [other.group_of])
   (cell_of, cell_count) = number_cells(sorted, other.sizes.size)
   var next = runs.starts_of(sorted.sizes), totals = @factors.map(_ => zeros(cell_count))
   var products = zeros(@factors.size), tile = @new_tile()
   var rows = [Size(0); tile_size], cells = [u32(0); tile_size], count = 0
-  runs.visit_rows(@layout.rows, lead.group_of, first, end, found => {
+  runs.visit_rows(@layout, lead.group_of, first, end, found => {
     for row in found {
       run = lead.group_of[row] - first
       (rows[count], cells[count]) = (row, cell_of[next[run]])

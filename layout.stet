@@ -4,7 +4,12 @@
 import parallel
 import ./grouping { Grouping }
 
-pub data Layout { rows: [Size], removed: [Size], groupings: List<Groups> }
+pub data Layout {
+  rows: [Size],
+  removed: [Size],
+  used_bits: List<u64>,  // A bit for each row, which is set if it's used.
+  groupings: List<Groups>,
+}
 
 // A grouping, as far as the used rows go. A group whose rows were all removed is empty.
 pub type Groups {
@@ -16,7 +21,13 @@ pub type Groups {
 pub fn Layout.new(groupings: [Grouping], used: [Size], removed: [Size]) -> Layout {
   from groupings, used, removed
 
+  row_count = used.size + removed.size
+  var used_bits = List.filled(row_count / 64, u64.max_value())
+  if row_count % 64 > 0 { used_bits.push((u64(1) << (row_count % 64)) - 1) }
+  for row in removed { used_bits[row / 64] &= ~(u64(1) << (row % 64)) }
+
   Layout {
+    used_bits,
     rows: used,
     removed,
     groupings: parallel.map(groupings, each => Groups.new(each, used, removed)),

@@ -4,7 +4,7 @@ import ./tests/samples { Sample, labeled }
 fn network_of(labels: [List<Size>], keeps_runs: Bool) -> Network {
   sample = Sample.new(labels)
   layout = sample.layout()
-  parts = runs.sort(layout.rows, layout.groupings[0], [layout.groupings[1].group_of])
+  parts = runs.sort(layout, layout.groupings[0], [layout.groupings[1].group_of])
   between_groups(parts, 0, layout.groupings[1].count(), keeps_runs)
 }
 

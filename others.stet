@@ -45,7 +45,7 @@ pub fn Others.new(layout: Layout, connections: Connections) -> Others {
     starts,
     shares: sizes.map(share_of),
     sizes,
-    parts: runs.sort(layout.rows, layout.groupings[lead], members),
+    parts: runs.sort(layout, layout.groupings[lead], members),
     set_of,
     set_shares: set_sizes.map(share_of),
   }

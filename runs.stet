@@ -2,7 +2,7 @@
 // groups. With each run in one place, its mean can be taken and subtracted with no table of totals.
 
 import parallel
-import ./layout { Groups }
+import ./layout { Groups, Layout }
 import ./tiles { part_count }
 
 // The runs of a range of the lead's groups, from `first` on. Within a run, rows keep their order.
@@ -14,10 +14,10 @@ pub type Runs {
 }
 
 // Returns parts that have about the same number of rows.
-pub fn sort(rows: [Size], lead: Groups, others: [[u32]]) -> List<Runs> {
-  bounds = ranges_of(lead.sizes, rows.size)
+pub fn sort(layout: Layout, lead: Groups, others: [[u32]]) -> List<Runs> {
+  bounds = ranges_of(lead.sizes, layout.rows.size)
   parallel.filled_by(bounds.size - 1, part => {
-    Runs.new(rows, lead, bounds[part], bounds[part + 1], others)
+    Runs.new(layout, lead, bounds[part], bounds[part + 1], others)
   })
 }
 
@@ -37,12 +37,12 @@ pub fn ranges_of(sizes: [Size], row_count: Size) -> List<Int> {
   bounds
 }
 
-pub fn Runs.new(rows: [Size], lead: Groups, first: Size, end: Size, others: [[u32]]) -> Runs {
+pub fn Runs.new(layout: Layout, lead: Groups, first: Size, end: Size, others: [[u32]]) -> Runs {
   sizes = lead.sizes[first..end]
   width = others.size
   var members = List.filled(width * sizes.sum(), u32(0)), next = starts_of(sizes)
   var places = [Size(0); batch_size]
-  visit_rows(rows, lead.group_of, first, end, found => {
+  visit_rows(layout, lead.group_of, first, end, found => {
     for at, row in found {
       run = lead.group_of[row] - first
       places[at] = width * next[run]
@@ -68,17 +68,54 @@ pub fn starts_of(sizes: [Size]) -> List<Size> {
 
 const batch_size = 512
 
-// Passes the rows whose groups are in `first..end` to `visit`, in order and in batches.
-pub inline fn visit_rows(rows: [Size], group_of: [u32], first: Size, end: Size, visit: fn([Size])) {
+// Passes the used rows whose groups are in `first..end` to `visit`, in order and in batches.
+pub fn visit_rows(layout: Layout, group_of: [u32], first: Size, end: Size, visit: fn([Size])) {
   var found = [Size(0); batch_size]
-  for batch in rows.chunks(batch_size) {
-    // A branch here would go either way at random.
-    var count = 0
-    for row in batch {
-      found[count] = row
-      count += Int((first <= group_of[row]) & (group_of[row] < end))
-    }
-
+  for start in 0..group_of.size by batch_size {
+    count = find_rows(layout.used_bits, group_of, start, u32(first), u32(end - first), edit found)
     visit(found[..count])
   }
+}
+
+// Looks at one batch of rows, 64 at a time, and returns how many it found.
+simd fn find_rows(
+  used_bits: [u64],
+  group_of: [u32],
+  start: Size,
+  first: u32,
+  span: u32,
+  edit found: [Size],
+) -> Size {
+  var count = 0
+  for base in start..min(start + batch_size, group_of.size) by 64 {
+    groups = group_of[base..].first_items(64)
+    var bits: u64 = 0
+    if groups.size == 64 {
+      bits = u64(bits_in_range(groups[..32], first, span))
+        | (u64(bits_in_range(groups[32..], first, span)) << 32)
+    } else {
+      for at, group in groups { bits |= u64(Int(group -% first < span)) << at }
+    }
+
+    bits &= used_bits[base / 64]
+    while bits != 0 {
+      found[count] = base + bits.trailing_zeros()
+      count += 1
+      bits &= bits - 1
+    }
+  }
+
+  count
+}
+
+// A group before `first` wraps around to beyond the span, so one comparison tests both ends.
+inline fn bits_in_range(groups: [u32], first: u32, span: u32) -> u32 {
+  require groups.size == 32
+
+  var bits: u32 = 0
+  for at in 0..32 {
+    bits |= if groups[at] -% first < span { u32(1) << at } else { 0 }
+  }
+
+  bits
 }

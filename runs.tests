@@ -13,7 +13,7 @@ test "the runs hold each used row's other groups, in order" {
   others = groupings[1..each(1, 2, 3)].map(each => each.group_of[..])
 
   lead = layout.groupings[0]
-  parts = sort(layout.rows, lead, others)
+  parts = sort(layout, lead, others)
   sorted = layout.rows.sorted_by(row => lead.group_of[row])
   expect parts.flat_map(part => part.sizes) == lead.sizes
   expect parts.map(part => part.first) == starts_of(parts.map(part => Size(part.sizes.size)))

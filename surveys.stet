@@ -15,19 +15,14 @@ pub fn Columns.fill(self, batch: Size, rows: [Size], edit tile: [Lanes]) {
     }
   }
 
-  load(sources, scales, centers, rows, edit tile)
+  load(sources, rows, edit tile)
+  rescale(scales, centers, edit tile)
   for at, effects in @effects[batch] {
     subtract(effects, @layout.groupings[at].group_of, rows, edit tile)
   }
 }
 
-simd fn load(
-  sources: [[F64]; width],
-  scales: Lanes,
-  centers: Lanes,
-  rows: [Size],
-  edit tile: [Lanes],
-) {
+fn load(sources: [[F64]; width], rows: [Size], edit tile: [Lanes]) {
   require tile.size == rows.size
 
   // With their sizes known to be equal, one test of a row covers all eight.
@@ -35,9 +30,15 @@ simd fn load(
   (a, b, c, d) = (sources[0], sources[1][..size], sources[2][..size], sources[3][..size])
   (e, f, g, h) = (sources[4][..size], sources[5][..size], sources[6][..size], sources[7][..size])
   for at, row in rows {
-    values = Lanes { of: [a[row], b[row], c[row], d[row], e[row], f[row], g[row], h[row]] }
-    tile[at] = values * scales - centers
+    edit values = tile[at].of
+    (values[0], values[1], values[2], values[3]) = (a[row], b[row], c[row], d[row])
+    (values[4], values[5], values[6], values[7]) = (e[row], f[row], g[row], h[row])
   }
+}
+
+// Reading a vector right after its lanes were written would stall, so this isn't part of `load`.
+simd fn rescale(scales: Lanes, centers: Lanes, edit tile: [Lanes]) {
+  for at in 0..tile.size { tile[at] = tile[at] * scales - centers }
 }
 
 simd fn subtract(effects: [Lanes], group_of: [u32], rows: [Size], edit tile: [Lanes]) {

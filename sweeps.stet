@@ -13,7 +13,7 @@ import ./others { Others, share_of }
 import ./weak_links { Shortcut }
 
 // The sweeps go on until each mean is this small beside a typical number that's left,
-const aim = 1e-13
+const aim = 4e-13
 
 // or until it's lost in the rounding of the largest number that they started with.
 const rounding = 2e-15

@@ -2,10 +2,10 @@
 // time, so that what it works out for those rows stays in its fastest cache.
 
 import parallel
-import ./lanes { Lanes, zeros }
+import ./lanes { Lanes, zero, zeros }
 import ./layout { Groups }
 
-pub const tile_size = 128
+pub const tile_size = 512
 
 // It depends only on the data, so that sums round alike on any machine. Each part has its own
 // totals, so more parts would cost memory.
@@ -45,12 +45,23 @@ simd fn range_of(groups: [u32]) -> (Size, Size) {
 }
 
 pub simd fn Totals.add(edit self, group_of: [u32], rows: [Size], values: [Lanes]) {
-  require values.size == rows.size
+  require values.size == rows.size, not rows.is_empty()
 
   first = @first
   edit sums = @sums[..]
   if @errors.is_empty() {
-    for at, row in rows { sums[group_of[row] - first] += values[at] }
+    // Sorted rows would each wait for the last one's store, so a streak is added up apart.
+    var group = group_of[rows[0]], streak = zero
+    for at, row in rows {
+      if group_of[row] != group {
+        sums[group - first] += streak
+        (group, streak) = (group_of[row], zero)
+      }
+
+      streak += values[at]
+    }
+
+    sums[group - first] += streak
     return
   }
 

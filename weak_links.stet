@@ -68,7 +68,7 @@ pub fn Shortcut.new(layout: Layout, others: Others, pair: Pair) -> Shortcut {
   count = others.group_count(pair.way)
   network = if pair.partner is some(way) {
     group_of = layout.groupings[others.groupings[pair.way]].group_of
-    parts = runs.sort(layout.rows, layout.groupings[others.groupings[way]], [group_of])
+    parts = runs.sort(layout, layout.groupings[others.groupings[way]], [group_of])
     networks.between_groups(parts, 0, count, keeps_runs: true)
   } else {
     networks.between_groups(others.parts, pair.way, count, keeps_runs: false)
