@@ -50,8 +50,7 @@ pub fn blocks(
 // tied. A grouping whose groups are tied throughout each set has no part in any other shift. This
 // leaves such groupings out, which usually leaves two, and then no shifts have to be tried.
 fn free_groupings(layout: Layout, others: Others, set_count: Size) -> List<Size> {
-  var ways = List.filled_by(others.groupings.size, way => Size(way))
-  ways.sort_by(way => layout.groupings[others.groupings[way]].count())
+  var ways = List.filled_by(others.groupings.size, way => Size(way)).reversed()
   while ways.size > 1 {
     tied = ways.find_where(way => {
       are_tied(layout, others, way, ways.filter(other => other != way), set_count)

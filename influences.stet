@@ -118,10 +118,11 @@ pub fn Influences.spread(self, clusterings: [Groups], unit: F64) -> Spread {
 // A cell is the rows that share a cluster in both ways. Returns the sum of the products of the
 // influences of each two different rows in a cell. A row that's alone in its cell isn't even read.
 pub fn Influences.overlap(self, one: Groups, other: Groups) -> ByPredictor {
-  if one.count() < other.count() { return @overlap(other, one) }
-  bounds = runs.ranges_of(one.sizes, @layout.rows.size)
+  both: [read Groups; 2] = [one, other]
+  lead = Int(one.count() < other.count())
+  bounds = runs.ranges_of(both[lead].sizes, @layout.rows.size)
   parts = parallel.filled_by(bounds.size - 1, part => {
-    @overlap_in(one, other, bounds[part], bounds[part + 1])
+    @overlap_in(both[lead], both[1 - lead], bounds[part], bounds[part + 1])
   })
 
   var products = zeros(@factors.size)

@@ -3,86 +3,89 @@
 // Subtracting the means of each level in turn carries the news the whole way at once (aggregation
 // multigrid).
 
-import ./lanes { Lanes, add_multiple, dot, zero, zeros }
+import ./lanes { Lanes, add_multiple, dot, zeros }
 import ./networks { Link, Network }
+import ./others { share_of }
 
-pub type Neighborhoods { levels: List<Level> }
+// `scales` are the first level's.
+pub type Neighborhoods { levels: List<Level>, scales: List<F64> }
 
+// Within a level, effects and totals are scaled so that each node's links weigh 1 together.
 type Level {
-  nodes: List<Node>,
-  earlier: List<Link>,  // Each node's links to the nodes before it,
-  later: List<Link>,    // and to those after it.
-  parent_count: Size,
-  steps: Int,  // How many this level takes each time that it's asked.
+  edges: List<Edge>,  // In order of `low`. A loop for each node's would often be mispredicted.
+  // For each node, its neighborhood in the next level, and the change of scale.
+  parents: List<Link>,
+  takes_two_steps: Bool,
 }
 
-type Node {
-  earlier_count: Size,
-  later_count: Size,
-  weight: F64,   // Of all its links.
-  parent: Size,  // Its neighborhood, which is a node of the next level.
-}
+type Edge { low: u32, high: u32, weight: F64 }
 
 pub fn Neighborhoods.new(take first: Network) -> Neighborhoods {
-  var network = first
-  var levels = List<Level>()
-  var budget = 3 * (network.links.size + network.node_count())
+  require first.node_count() <= u32.max_value()
+
+  first_scales = scales_of(first)
+  var network = first, scales = first_scales, levels = List<Level>(), budget = Int.max_value()
   while not network.links.is_empty() {
     (pair_of, pairs) = network.paired()
     (parent_of, parents) = pairs.paired()
+    parent_scales = scales_of(parents)
 
-    // A second step doubles the work of all the later levels, so it has to wait until they're
-    // small.
+    // A second step doubles the work of all the later levels, so it waits until they're small.
     size = network.links.size + network.node_count()
-    steps = if 3 * size <= budget { 2 } else { 1 }
-    if steps == 2 { budget = size }
+    takes_two_steps = 3 * size <= budget
+    if takes_two_steps { budget = size }
 
-    levels.push(
-      Level.new(network, pair_of.map(pair => parent_of[pair]), parents.node_count(), steps)
-    )
-    network = parents
+    levels.push(Level {
+      edges: edges_of(network, scales),
+      parents: List.filled_by(pair_of.size, node => {
+        to = parent_of[pair_of[node]]
+        Link { to, weight: parent_scales[to] * share_of(scales[node]) }
+      }),
+      takes_two_steps,
+    })
+
+    (network, scales) = (parents, parent_scales)
   }
 
-  Neighborhoods { levels }
+  Neighborhoods { levels, scales: first_scales }
 }
 
-fn Level.new(network: Network, parent_of: [Size], parent_count: Size, steps: Int) -> Level {
-  var level = Level { nodes: [], earlier: [], later: [], parent_count, steps }
-  level.earlier.reserve_exact(network.links.size / 2)
-  level.later.reserve_exact(network.links.size / 2)
-  for number, parent in parent_of {
-    var node = Node { earlier_count: 0, later_count: 0, weight: 0.0, parent }
-    for link in network.links_of(number) {
-      node.weight += link.weight
-      if link.to < number {
-        level.earlier.push(link)
-        node.earlier_count += 1
-      } else {
-        level.later.push(link)
-        node.later_count += 1
+// For each node, one over the root of its links' weight, or 0 if it has none.
+fn scales_of(network: Network) -> List<F64> {
+  List.filled_by(network.node_count(), node => {
+    share_of(network.links_of(node).sum(link => link.weight).sqrt())
+  })
+}
+
+fn edges_of(network: Network, scales: [F64]) -> List<Edge> {
+  var edges = List<Edge>()
+  edges.reserve_exact(network.links.size / 2)
+  for low, scale in scales {
+    for Link { to, weight } in network.links_of(low) {
+      if low < to {
+        edges.push(Edge { low: u32(low), high: u32(to), weight: weight * scale * scales[to] })
       }
     }
-
-    level.nodes.push(node)
   }
 
-  level
+  edges
 }
 
-pub fn Neighborhoods.node_count(self) -> Size { @levels.first()?.nodes.size else 0 }
-
-// Returns effects that would take out most of each node's total.
-pub fn Neighborhoods.effects_for(self, take totals: List<Lanes>) -> List<Lanes> {
-  effects_for(@levels, totals)
+// Takes each node's total from `total_of`, and gives `use` effects that would take out most of
+// them.
+pub inline fn Neighborhoods.propose(self, total_of: fn(Size) -> Lanes, use: fn(Size, Lanes)) {
+  if @levels.is_empty() { return }
+  totals = List.filled_by(@scales.size, node => total_of(node) * @scales[node])
+  for node, effect in effects_for(@levels, totals) { use(node, effect * @scales[node]) }
 }
 
 // Takes a step or two of conjugate gradients.
+// allow(may-not-terminate): each call has one level fewer, and each level is much smaller.
 fn effects_for(levels: [Level], take totals: List<Lanes>) -> List<Lanes> {
-  if levels.is_empty() { return zeros(totals.size) }
   var (effects, changes) = sweep(levels, totals)
   curvature = dot(effects, changes)
-  var length = ratio(dot(effects, totals), curvature)
-  if levels[0].steps == 1 {
+  length = ratio(dot(effects, totals), curvature)
+  if not levels[0].takes_two_steps {
     lanes.scale(edit effects, length)
     return effects
   }
@@ -106,69 +109,26 @@ fn ratio(above: Lanes, below: Lanes) -> Lanes {
 
 // Subtracts each node's mean in order, then the neighborhoods', and then each node's in reverse.
 // Returns the effects, and what they take out of the totals.
-fn sweep(levels: [Level], totals: [Lanes]) -> (List<Lanes>, List<Lanes>) {
+simd fn sweep(levels: [Level], totals: [Lanes]) -> (List<Lanes>, List<Lanes>) {
   level = levels[0]
-  var effects = zeros(totals.size), changes = zeros(totals.size)
-  var of_parents = zeros(level.parent_count)
-  level.sweep_forward(totals, edit effects, edit of_parents)
-  level.sweep_back(totals, effects_for(levels[1..], of_parents), edit effects, edit changes)
+  var effects = copy totals
+  for edge in level.edges { effects[edge.high] += effects[edge.low] * edge.weight }
+
+  // What's left of the totals, and then what the neighborhoods add to the effects.
+  var scratch = zeros(totals.size)
+  if levels.size > 1 {
+    for edge in level.edges { scratch[edge.low] += effects[edge.high] * edge.weight }
+    var of_parents = zeros(levels[1].parents.size)
+    for node, parent in level.parents { of_parents[parent.to] += scratch[node] * parent.weight }
+    of_parents = effects_for(levels[1..], of_parents)
+    for node, parent in level.parents { scratch[node] = of_parents[parent.to] * parent.weight }
+    for edge in level.edges { effects[edge.high] += scratch[edge.low] * edge.weight }
+  }
+
+  // Each node's total is all gone when it's had its turn, until the earlier nodes have theirs.
+  var changes = take scratch
+  changes.copy_from(effects)
+  for edge in reverse level.edges { effects[edge.low] += effects[edge.high] * edge.weight }
+  for edge in level.edges { changes[edge.high] -= effects[edge.low] * edge.weight }
   (effects, changes)
-}
-
-// Also adds up what's left of the totals in each neighborhood.
-simd fn Level.sweep_forward(
-  self,
-  totals: [Lanes],
-  edit effects: [Lanes],
-  edit of_parents: [Lanes],
-) {
-  var at = 0
-  for number, node in @nodes {
-    effects[number] =
-      (totals[number] + pull(@earlier[at..at + node.earlier_count], effects)) * node.share()
-    at += node.earlier_count
-  }
-
-  at = 0
-  for node in @nodes {
-    of_parents[node.parent] += pull(@later[at..at + node.later_count], effects)
-    at += node.later_count
-  }
-}
-
-simd fn Level.sweep_back(
-  self,
-  totals: [Lanes],
-  of_parents: [Lanes],
-  edit effects: [Lanes],
-  edit changes: [Lanes],
-) {
-  for number, node in @nodes { effects[number] += of_parents[node.parent] }
-
-  var earlier_end = @earlier.size, later_end = @later.size
-  for number, node in reverse @nodes {
-    from_earlier = pull(@earlier[earlier_end - node.earlier_count..earlier_end], effects)
-    from_later = pull(@later[later_end - node.later_count..later_end], effects)
-    changes[number] = totals[number] + from_earlier
-    effects[number] = (changes[number] + from_later) * node.share()
-    earlier_end -= node.earlier_count
-    later_end -= node.later_count
-  }
-
-  // Each node's total was all gone, until the earlier nodes moved.
-  var at = 0
-  for number, node in @nodes {
-    changes[number] -= pull(@earlier[at..at + node.earlier_count], effects)
-    at += node.earlier_count
-  }
-}
-
-inline fn Node.share(self) -> F64 {
-  if @weight > 0.0 { 1.0 / @weight } else { 0.0 }
-}
-
-inline fn pull(links: [Link], effects: [Lanes]) -> Lanes {
-  var sum = zero
-  for link in links { sum += effects[link.to] * link.weight }
-  sum
 }

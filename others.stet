@@ -1,12 +1,12 @@
 // The grouping with the most groups is the lead. Its means are subtracted again whenever another
 // grouping's are, so they're always zero, and a sweep has to keep track only of the other groups.
-// Those are numbered in one sequence here, a grouping at a time.
+// Those are numbered in one sequence here, a grouping at a time, from the largest down.
 
 import parallel
 import ./connections { Connections }
 import ./lanes { Lanes, zero, zeros }
 import ./layout { Layout }
-import ./runs { Runs }
+import ./runs { Folded, Runs }
 
 pub type Others {
   pub readonly lead: Size,
@@ -15,14 +15,16 @@ pub type Others {
   pub readonly sizes: List<F64>,  // For each group, how many rows it has,
   pub readonly shares: List<F64>,  // and one over that, or 0 if it's empty.
   pub readonly parts: List<Runs>,
+  folded: List<Folded?>,  // For each part.
   // For each group, the set that its grouping and the lead alone would give it.
   set_of: List<Size>,
   set_shares: List<F64>,
 }
 
 pub fn Others.new(layout: Layout, connections: Connections) -> Others {
-  lead = layout.groupings.find_max_by(each => each.count()) else panic("there are groupings")
-  groupings = List.filled_by(layout.groupings.size, at => Size(at)).filter(at => at != lead)
+  var groupings = List.filled_by(layout.groupings.size, at => Size(at))
+  groupings.sort_by(at => -layout.groupings[at].count())
+  lead = groupings.remove(0)
   var starts: List<Size> = [0], sizes = List<F64>(), set_of = List<Size>(), set_sizes = List<F64>()
   for at in groupings {
     sets = connections.between(lead, at)
@@ -39,13 +41,15 @@ pub fn Others.new(layout: Layout, connections: Connections) -> Others {
   }
 
   members = groupings.map(at => layout.groupings[at].group_of)
+  parts = runs.sort(layout, layout.groupings[lead], members)
   Others {
     lead,
     groupings,
     starts,
     shares: sizes.map(share_of),
     sizes,
-    parts: runs.sort(layout, layout.groupings[lead], members),
+    folded: parallel.map(parts, part => part.folded()),
+    parts,
     set_of,
     set_shares: set_sizes.map(share_of),
   }
@@ -102,8 +106,18 @@ simd fn subtract_means(
 // `totals` has a list for each part, and the answer is left in the first.
 pub fn Others.find_totals(self, effects: [Lanes], edit totals: [List<Lanes>]) {
   totals.parallel_each((part, edit sums) => {
-    sums.fill(zero)
-    add_totals(@parts[part], @starts, effects, edit sums)
+    // Another core wrote the effects, and they come over much faster in order than at random.
+    for group, edit sum in sums {
+      effects.prefetch(group)
+      sum = zero
+    }
+
+    if @folded[part] is some(folded) {
+      add_totals(folded.movers, @starts, effects, edit sums)
+      add_stayers_totals(folded, @starts[1..], effects, edit sums)
+    } else {
+      add_totals(@parts[part], @starts, effects, edit sums)
+    }
   })
 
   for part in 1..totals.size {
@@ -116,10 +130,22 @@ simd fn add_totals(runs: Runs, starts: [Size], effects: [Lanes], edit totals: [L
   require totals.size == effects.size
 
   match runs.width {
-    1 => add_totals_of_width(runs, 1, [0], effects, edit totals)
-    2 => add_totals_of_width(runs, 2, [0, starts[1]], effects, edit totals)
-    else => add_totals_of_width(runs, runs.width, starts, effects, edit totals)
+    1 => add_totals_of_width(runs, 1, [0], effects, edit totals, (_, rest) => rest)
+    2 => add_totals_of_width(runs, 2, [0, starts[1]], effects, edit totals, (_, rest) => rest)
+    else => add_totals_of_width(runs, runs.width, starts, effects, edit totals, (_, rest) => rest)
   }
+}
+
+simd fn add_stayers_totals(folded: Folded, starts: [Size], effects: [Lanes], edit totals: [Lanes]) {
+  runs = folded.stayers
+  add_totals_of_width(
+    runs,
+    runs.width,
+    starts,
+    effects,
+    edit totals,
+    (run, rest) => rest * folded.counts[run],
+  )
 }
 
 inline fn add_totals_of_width(
@@ -128,9 +154,10 @@ inline fn add_totals_of_width(
   starts: [Size],
   effects: [Lanes],
   edit totals: [Lanes],
+  weighted: fn(Size, Lanes) -> Lanes,
 ) {
   var at = 0
-  for size in runs.sizes {
+  for run, size in runs.sizes {
     members = runs.members[at..at + width * size]
     at += members.size
 
@@ -138,7 +165,7 @@ inline fn add_totals_of_width(
     for row in 0..size { sum += effects_of(members, row, width, starts, effects) }
     mean = sum * share_of(F64(size))
     for row in 0..size {
-      rest = effects_of(members, row, width, starts, effects) - mean
+      rest = weighted(run, effects_of(members, row, width, starts, effects) - mean)
       for way in 0..width { totals[starts[way] + members[width * row + way]] += rest }
     }
   }
@@ -151,7 +178,7 @@ inline fn effects_of(
   starts: [Size],
   effects: [Lanes],
 ) -> Lanes {
-  var sum = effects[members[width * row]]
+  var sum = effects[starts[0] + members[width * row]]
   for way in 1..width { sum += effects[starts[way] + members[width * row + way]] }
   sum
 }

@@ -119,3 +119,58 @@ inline fn bits_in_range(groups: [u32], first: u32, span: u32) -> u32 {
 
   bits
 }
+
+// A stayer is a run whose rows all have the same first member, such as a worker who never leaves
+// a firm. That member's effect is all in the run's mean, so the sweeps can leave it out. Many
+// stayers are then alike, and `stayers` has each just once. `counts` says how many it stands for.
+pub data Folded { movers: Runs, stayers: Runs, counts: List<F64> }
+
+// Returns none if too few rows are stayers' for it to be worth a copy.
+pub fn Runs.folded(self) -> Folded? {
+  var staying = 0
+  @visit(members => {
+    if is_stayer(members, @width) { staying += members.size }
+  })
+
+  if 3 * staying <= @members.size { return none }
+
+  var movers = Runs { first: 0, sizes: [], width: @width, members: [] }
+  var counts = Map<List<u32>, F64>(), pattern = List<u32>()
+  movers.members.reserve_exact(@members.size - staying)
+  @visit(members => {
+    if not is_stayer(members, @width) {
+      movers.sizes.push(members.size / @width)
+      movers.members.extend(members)
+    } else if @width > 1 {
+      pattern.clear()
+      for at in 0..members.size by @width {
+        for way in 1..@width { pattern.push(members[at + way]) }
+      }
+
+      counts.get_or_insert(pattern, 0.0) += 1.0
+    }
+  })
+
+  patterns = counts.keys()
+  sizes = patterns.map(each => Size(each.size / (@width - 1)))
+  stayers = Runs { first: 0, sizes, width: @width - 1, members: patterns.flatten() }
+  Folded { movers, stayers, counts: counts.values() }
+}
+
+// Passes the members of each run that has any.
+inline fn Runs.visit(self, visit: fn([u32])) {
+  var at = 0
+  for size in @sizes {
+    members = @members[at..at + @width * size]
+    if not members.is_empty() { visit(members) }
+    at += members.size
+  }
+}
+
+inline fn is_stayer(members: [u32], width: Size) -> Bool {
+  for at in width..members.size by width {
+    if members[at] != members[0] { return false }
+  }
+
+  true
+}

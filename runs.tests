@@ -20,3 +20,12 @@ test "the runs hold each used row's other groups, in order" {
   expect parts.flat_map(part => part.members)
     == sorted.flat_map(row => others.map(group_of => group_of[row]))
 }
+
+test "stayers that are alike but for their first member are folded into one" {
+  members: List<u32> = [5, 0, 5, 1, 6, 0, 6, 1, 5, 0, 6, 1, 7, 1, 7, 2, 7, 3]
+  folded = try Runs { first: 0, sizes: [2, 2, 0, 2, 3], width: 2, members }.folded()
+  expect folded.movers.sizes == [2] and folded.movers.members == [5, 0, 6, 1]
+  expect folded.stayers.sizes == [2, 3] and folded.stayers.members == [0, 1, 1, 2, 3]
+  expect folded.counts == [2.0, 1.0]
+  expect Runs { first: 0, sizes: [2, 7], width: 2, members }.folded() is none
+}

@@ -78,6 +78,7 @@ pub fn Estimator.standard_errors(
 
 // With several clusterings, a pair of rows that's related in two ways mustn't count twice. So the
 // clusterings' overlaps are subtracted and added in turn (Cameron, Gelbach and Miller, 2011).
+// allow(may-not-terminate): each call has fewer of the later clusterings.
 fn add_overlaps(
   edit variances: ByPredictor,
   sign: F64,

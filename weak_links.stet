@@ -16,11 +16,14 @@ pub type Shortcut { pub readonly pair: Pair, neighborhoods: Neighborhoods }
 const few_groups = 32
 
 // Two groupings are weakly linked if their effects cancel until less than this share is left.
-const weak = 0.25
+const weak = 0.4
 
 // `direction` is one that the sweeps are slow to follow. It's slow because its effects nearly
 // cancel in each row, so this returns the pairs that are to blame for that.
 pub fn find_pairs(others: Others, direction: [Lanes]) -> List<Pair> {
+  // Neighborhoods number their nodes with u32s. More groups than that are swept without them.
+  if others.sizes.size + others.parts.sum(part => part.sizes.size) > u32.max_value() { return [] }
+
   var pairs = List<Pair>()
   for way in 0..others.groupings.size {
     if others.group_count(way) <= few_groups { continue }
@@ -78,34 +81,33 @@ pub fn Shortcut.new(layout: Layout, others: Others, pair: Pair) -> Shortcut {
 }
 
 // Replaces the means of the groupings that have shortcuts with the effects that those propose.
-pub fn propose(shortcuts: [Shortcut], others: Others, totals: [Lanes], edit means: [Lanes]) {
+pub simd fn propose(shortcuts: [Shortcut], others: Others, totals: [Lanes], edit means: [Lanes]) {
   for Shortcut { pair, .. } in shortcuts {
     means[others.starts[pair.way]..others.starts[pair.way + 1]].fill(zero)
     if pair.partner is some(way) { means[others.starts[way]..others.starts[way + 1]].fill(zero) }
   }
 
-  // A partner's effects cancel the others, so its nodes have the opposite sign.
-  minus = Lanes(_ => -1.0)
   for Shortcut { pair, neighborhoods } in shortcuts {
-    count = others.group_count(pair.way)
-    var of_nodes = copy totals[others.starts[pair.way]..others.starts[pair.way + 1]]
-    of_nodes.grow_to(neighborhoods.node_count(), zero)
-    if pair.partner is some(way) {
-      lanes.add_multiple(
-        edit of_nodes[count..],
-        minus,
-        totals[others.starts[way]..others.starts[way + 1]],
-      )
-    }
-
-    effects = neighborhoods.effects_for(of_nodes)
-    lanes.add(edit means[others.starts[pair.way]..others.starts[pair.way + 1]], effects[..count])
-    if pair.partner is some(way) {
-      lanes.add_multiple(
-        edit means[others.starts[way]..others.starts[way + 1]],
-        minus,
-        effects[count..],
-      )
-    }
+    // The nodes after the way's own are its partner's, whose effects cancel and so change sign.
+    (start, count) = (others.starts[pair.way], others.group_count(pair.way))
+    offset = pair.partner.map(way => others.starts[way] - count)
+    neighborhoods.propose(
+      node => {
+        if node < count {
+          totals[start + node]
+        } else if offset is some(shift) {
+          -totals[shift + node]
+        } else {
+          zero
+        }
+      },
+      (node, effect) => {
+        if node < count {
+          means[start + node] += effect
+        } else if offset is some(shift) {
+          means[shift + node] -= effect
+        }
+      },
+    )
   }
 }
