@@ -8,6 +8,7 @@ import ./lanes { Lanes, width, zero, zeros }
 import ./layout { Layout }
 import ./sweeps { ByGroup, Summary, Sweeper }
 import ./tiles { Totals, tile_size }
+import ./variables { Variable }
 
 // A mean has vanished once it's this small beside the largest number that's left.
 const tolerance = 1e-12
@@ -16,27 +17,6 @@ pub data NotConverged {}
 
 // A number for each group of each grouping.
 pub type Effects = List<List<F64>>
-
-// `values` has a number for each row, used or not, and the variable is `scale` times that. It has
-// to be small enough to square. Nobody needs what's left of it, once that has a norm of
-// `negligible`.
-pub data Variable { values: [F64], scale: F64, low: F64, high: F64, negligible: F64 = 0.0 }
-
-// Scales the used rows by 2^-exponent, so that they're below 2 in size. That keeps their squares in
-// range whatever the units are. Returns the exponent too.
-pub fn Variable.scaled(values: [F64], rows: [Size]) -> (Variable, Int) {
-  from values
-
-  var low = F64.infinity(), high = -F64.infinity()
-  for row in rows {
-    (low, high) = (min(low, values[row]), max(high, values[row]))
-  }
-
-  // Both 2^exponent and its inverse have to be F64s.
-  exponent = max(low.abs(), high.abs()).frexp().1.clamp(-1022, 1023)
-  scale = 1.0.ldexp(-exponent)
-  (Variable { values, scale, low: low * scale, high: high * scale }, exponent)
-}
 
 // Columns are numbered in the order that they're given. A batch is eight that share their lanes.
 pub type Columns {
@@ -57,7 +37,7 @@ type Replacement { values: List<F64>, effects: Effects }
 // Subtracts group means from each variable until they vanish.
 pub fn Columns.new(
   layout: Layout,
-  variables: [Variable],
+  take variables: List<Variable>,
   edit sweeper: Sweeper,
   max_sweeps: Int,
 ) -> Columns fails NotConverged {

@@ -6,13 +6,14 @@
 // more there can be other shifts, such as between a region and its stores.
 
 import random
-import ./columns { Columns, Effects, NotConverged, Variable }
+import ./columns { Columns, Effects, NotConverged }
 import ./connections { Connections, Sets }
 import ./forests { Forest }
 import ./grouping { Grouping, by_label }
 import ./layout { Layout }
 import ./others { Others }
 import ./sweeps { Sweeper }
+import ./variables { Variable }
 
 // One random shift can move two groups alike by chance, but three hardly can.
 const shift_count = 3

@@ -76,6 +76,25 @@ fn Fit.standing(self, grouping: Str, key: K) -> Standing fails LookupError {
   standings.groups[number]
 }
 
+fn list_standings<K: Key + Owned + Copy>(
+  layout: Layout,
+  sets: Sets,
+  labels: [Labels<K>],
+  found: Regression,
+) -> Map<Text, Standings<K>> fails FitError {
+  var standings = Map<Text, Standings<K>>()
+  for at, groups in layout.groupings {
+    set_of = sets.of_groups(layout, at)
+    standings[labels[at].name] = Standings {
+      keys: labels[at].keys,
+      groups: recover(groups, found.effects[at], found.blocks[at], set_of, found.effect_exponent),
+      order: groups.first_rows.map(row => groups.group_of[row]),
+    }
+  }
+
+  standings
+}
+
 // Centers the solver's effects on their blocks, which takes out all that was arbitrary in them.
 // Each list has an item for each group.
 fn recover(

@@ -1,8 +1,10 @@
 // A grouping puts each row in one group. Groups are numbered from 0 in order of first appearance,
 // so that the arithmetic never has to look at a key.
 
+import ./memory { room_for }
+
 // How many records to fetch ahead. Reading a field of each is otherwise mostly a wait for memory.
-pub const lookahead = 24
+const lookahead = 24
 
 // A Map has fewer than 2^32 keys, so a u32 can number any groups that it has told apart.
 pub type Grouping {
@@ -23,7 +25,7 @@ pub fn by_key<T: Any, K: Key + Owned + Copy>(items: [T], key_of: fn(T) -> K) -> 
     result.keys.key_at(group) == key_of(items[row])
   }
 
-  var keys = Map<K, ()>(), group_of = List<u32>()
+  var keys = Map<K, ()>(), group_of = room_for(items.size, u32(0))
   number_the_rest(items, key_of, edit keys, edit group_of)
   Keyed { grouping: counted(group_of, keys.size), keys }
 }
@@ -35,8 +37,6 @@ fn number_the_rest<T: Any, K: Key + Owned + Copy>(
   edit keys: Map<K, ()>,
   edit group_of: List<u32>,
 ) {
-  group_of.reserve_exact(items.size - group_of.size)
-
   // Sorted records repeat a key many times, and comparing with the last is cheaper than a lookup.
   var group = -1, is_repeating = false
   for row in group_of.size..items.size {
@@ -77,6 +77,7 @@ pub fn match_by_key<T: Any, K: Key + Owned + Copy>(
     candidate = known.find_where(other => {
       other[odd_row] == group and other[..odd_row] == expected[..odd_row]
     }) else {
+      group_of = room_for(items.size, u32(0))
       group_of.extend(expected[..odd_row])
       group_of.push(group)
       break

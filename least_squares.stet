@@ -4,8 +4,9 @@
 // it's dropped. Clearing the outcome in the same way leaves the residuals. The columns' dot
 // products are usually enough to do that, so the rows aren't read.
 
-import ./columns { Columns, NotConverged, Variable }
+import ./columns { Columns, NotConverged }
 import ./sweeps { Sweeper }
+import ./variables { Variable }
 
 // What's left of a predictor counts as nothing if it's within these shares of the predictor's range
 // or of its largest value. The second allows for rounding in numbers that are far from zero.

@@ -42,13 +42,11 @@ pub data Group<K: Key + Owned + Copy> { grouping: Text, key: K }
 // Returns none if the predictor was dropped, or the model had none of that name.
 pub fn Fit.slope(self, name: Str) -> Slope? { @slopes.first_where(slope => slope.name == name) }
 
-// `effects` has one for each group of each grouping.
 fn list_sets<K: Key + Owned + Copy>(
   layout: Layout,
   sets: Sets,
   labels: [Labels<K>],
-  effects: [List<F64>],
-  exponent: Int,
+  found: Regression,
 ) -> List<ConnectedSet<K>> fails FitError {
   var listed = List<ConnectedSet<K>>()
   for rows in take rows_by_set(layout, sets) {
@@ -65,19 +63,24 @@ fn list_sets<K: Key + Owned + Copy>(
       group = groups.group_of[row]
       edit set = listed[sets.of_row(layout, row)]
       set.groups.push(Group { grouping: labels[at].name, key: labels[at].keys.key_at(group) })
-      set.baseline += F64(groups.sizes[group]) * effects[at][group]
+      set.baseline += F64(groups.sizes[group]) * found.effects[at][group]
     }
   }
 
   for edit set in listed {
-    set.baseline = unscale(set.baseline / F64(set.rows.size), exponent)
+    set.baseline = unscale(set.baseline / F64(set.rows.size), found.effect_exponent)
   }
 
   listed
 }
 
 fn rows_by_set(layout: Layout, sets: Sets) -> List<List<Size>> {
-  if sets.count == 1 { return [copy layout.rows] }
+  if sets.count == 1 {
+    var all = room_for(layout.rows.size, Size(0))
+    all.extend(layout.rows)
+    return [all]
+  }
+
   var rows = List.filled(sets.count, List<Size>())
   for row in layout.rows { rows[sets.of_row(layout, row)].push(row) }
   rows

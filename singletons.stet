@@ -4,6 +4,7 @@
 part proofs/singletons
 
 import ./grouping { Grouping }
+import ./memory { room_for }
 
 // Row numbers, each list in increasing order.
 pub data Selection { used: List<Size>, removed: List<Size> }
@@ -35,7 +36,7 @@ pub fn remove(row_count: Size, groupings: [Grouping]) -> Selection {
   }
 
   is_used = survivors(row_count, groupings)
-  var used = List<Size>(), removed = List<Size>()
+  var used = room_for(row_count, Size(0)), removed = List<Size>()
   for row in 0..row_count {
     invariant every each in used { each < row and is_used[each] }
     invariant every each in removed { each < row and not is_used[each] }
@@ -53,6 +54,8 @@ fn survivors(row_count: Size, groupings: [Grouping]) -> List<Bool> {
   claim keeps_all_it_can(groupings, result)
 
   var is_used = List.filled(row_count, true), alone = List<Size>(), tallies = List<Tally>()
+  if not groupings.any(each => each.sizes.has(1)) { return is_used }
+
   for at, grouping in groupings {
     invariant tallies.size == at
     invariant every i in 0..at { tallies[i].is_of(groupings[i], is_used) }

@@ -11,29 +11,28 @@ pub module
 part effects, results
 
 import parallel
-import ./columns { Columns, NotConverged, Variable }
-import ./comparability
+import ./columns { NotConverged }
 import ./connections { Connections, Sets }
-import ./grouping { Grouping, Keyed, Matched, lookahead }
-import ./influences { Influences }
+import ./grouping { Grouping, Keyed, Matched }
 import ./layout { Groups, Layout }
-import ./least_squares { Verdict, noise_level }
+import ./least_squares
+import ./memory { room_for }
+import ./regression { Regression }
 import ./singletons { Selection, none_alone }
-import ./standard_errors { Estimator }
-import ./sweeps { Sweeper }
+import ./variables { Values }
 
 // A regression to be fitted. It borrows the records, and a row is a record's position among them.
 // K is the type of the group keys. If they have several types, use Text or a variant.
 pub type Model<Record: Any, K: Key + Owned + Copy> {
   records: [Record],
-  outcome: List<F64>,
+  outcome: Values,
   predictors: List<Predictor> = [],
   groupings: List<Grouping> = [],
   labels: List<Labels<K>> = [],  // One for each grouping.
   clusterings: List<Matched> = [],
 }
 
-type Predictor { name: Text, values: List<F64> }
+type Predictor { name: Text, values: Values }
 
 // A key's position in the Map is its group. Each fit shares the Map, to look up its groups.
 type Labels<K: Key + Owned + Copy> { name: Text, keys: Frozen<Map<K, ()>> }
@@ -65,29 +64,14 @@ FitError is Shown {
 // Starts a model that explains `outcome`. Each function that's given to a model is called right
 // away, once for each record.
 pub fn Model.new(records: [Record], outcome: fn(Record) -> F64) -> Model<Record, K> {
-  Model { records, outcome: column_of(records, outcome) }
-}
-
-fn column_of<Record: Any>(records: [Record], value: fn(Record) -> F64) -> List<F64> {
-  // A write to each page, on all cores, gets the memory sooner than filling it in order would.
-  var values = List.filled(records.size, 0.0)
-  values.parallel_chunks(1 << 18, (_, edit chunk) => {
-    for at in 0..chunk.size by 512 { chunk[at] = 1.0 }
-  })
-
-  for row, edit slot in values {
-    records.prefetch(row + lookahead)
-    slot = value(records[row])
-  }
-
-  values
+  Model { records, outcome: Values.read(records, outcome) }
 }
 
 // Adds a number that gets a slope. Of predictors that explain each other, the last is dropped.
 pub fn Model.add_predictor(edit self, name: Str, value: fn(Record) -> F64) {
   claim @predictors.map(each => each.name) == (old @predictors).map(each => each.name) + [name]
 
-  @predictors.push(Predictor { name, values: column_of(@records, value) })
+  @predictors.push(Predictor { name, values: Values.read(@records, value) })
 }
 
 // Adds a set of group effects, with one effect for each different key.
@@ -155,82 +139,46 @@ fn Model.fit_rows(self, take rows: Selection, max_sweeps: Int) -> Fit<K>
 
   layout = Layout.new(@groupings, rows.used, rows.removed)
   connected = Connections.new(layout)
-  var sweeper = Sweeper.new(layout, connected)
-  blocks = comparability.blocks(layout, connected, edit sweeper, max_sweeps)
-
-  scaled = parallel.map(@predictors.map(each => each.values[..]) + [@outcome[..]], values => {
-    Variable.scaled(values, rows.used)
-  })
-
-  var variables = scaled.map(each => each.0)
-  noises = variables[..@predictors.size].map(variable => noise_level(variable))
-  for at, noise in noises { variables[at].negligible = noise }
-  exponent = scaled[@predictors.size].1
-
-  var columns = Columns.new(layout, variables, edit sweeper, max_sweeps)
-  solution = least_squares.solve(edit columns, noises, edit sweeper)
-  effects = columns.effects_of(solution.residuals)
-
   clusterings = @clusterings.map(each => match each {
     :same_as(at) => layout.groupings[at]
     :new(clusters) => Groups.new(clusters, rows.used, rows.removed)
   })
 
-  slope_count = solution.verdicts.count(verdict => verdict is :slope(_))
-  estimator = Estimator.new(layout, connected, clusterings, slope_count)
-  influences = Influences.new(layout, columns, solution)
-  spread = influences.spread(clusterings, 1.0.ldexp(exponent))
-  if find_not_finite(spread.residuals) is not none { fail :overflow }
-  errors = estimator.standard_errors(layout, clusterings, influences, spread, @predictors.size)
-  (slopes, dropped) =
-    sort_out(@predictors, scaled.map(each => exponent - each.1), solution.verdicts, errors)
+  var values: List<read Values> = @predictors.map(each => each.values)
+  values.push(@outcome)
+  found = regression.regress(layout, connected, values, clusterings, max_sweeps)
+  if found.residuals.any(residual => not residual.is_finite()) { fail :overflow }
+  (slopes, dropped) = sort_out(@predictors, found)
+  (standings, sets) = parallel.both_complete(
+    () => list_standings(layout, connected.sets, @labels, found),
+    () => list_sets(layout, connected.sets, @labels, found),
+  )
 
-  var standings = Map<Text, Standings<K>>()
-  for at, each in @labels {
-    groups = layout.groupings[at]
-    standings[each.name] = Standings {
-      keys: each.keys,
-      groups: recover(
-        groups,
-        effects[at],
-        blocks[at],
-        connected.sets.of_groups(layout, at),
-        exponent,
-      ),
-      order: groups.first_rows.map(row => groups.group_of[row]),
-    }
-  }
-
-  sets = list_sets(layout, connected.sets, @labels, effects, exponent)
   Fit {
     slopes,
     dropped,
-    degrees_of_freedom: estimator.degrees_of_freedom,
+    degrees_of_freedom: found.degrees_of_freedom,
     used_rows: rows.used,
     removed_rows: rows.removed,
-    residuals: spread.residuals,
+    residuals: found.residuals,
     sets,
     standings,
   }
 }
 
 // Names each predictor's slope, in the user's units, or its reason for having none.
-fn sort_out(
-  predictors: [Predictor],
-  exponents: [Int],
-  verdicts: [Verdict],
-  errors: [F64?],
-) -> (List<Slope>, List<Dropped>) fails FitError {
+fn sort_out(predictors: [Predictor], found: Regression) -> (List<Slope>, List<Dropped>)
+    fails FitError {
   claim if succeeds { accounts_for(predictors, result.0, result.1) }
 
   var slopes = List<Slope>(), dropped = List<Dropped>()
   for at, predictor in predictors {
-    match verdicts[at] {
+    match found.verdicts[at] {
       :dropped(reason) => dropped.push(Dropped { name: predictor.name, reason })
       :slope(slope) => slopes.push(Slope {
         name: predictor.name,
-        estimate: unscale(slope, exponents[at]),
-        standard_error: errors[at].map(error => unscale(error, exponents[at])),
+        estimate: unscale(slope, found.slope_exponents[at]),
+        standard_error: found.errors[at].map(error => unscale(error, found.slope_exponents[at])),
       })
     }
   }
@@ -250,9 +198,9 @@ fn Model.check_input(self) fails FitError {
   if @groupings.is_empty() { fail :no_groupings }
   check_names(@predictors.map(each => each.name))
   check_names(@labels.map(each => each.name))
-  if find_not_finite(@outcome) is some(row) { fail :outcome_not_finite(row) }
+  if @outcome.first_not_finite() is some(row) { fail :outcome_not_finite(row) }
   for each in @predictors {
-    if find_not_finite(each.values) is some(row) { fail :predictor_not_finite(each.name, row) }
+    if each.values.first_not_finite() is some(row) { fail :predictor_not_finite(each.name, row) }
   }
 }
 
@@ -261,8 +209,6 @@ fn check_names(names: [Text]) fails FitError {
     if names[..at].has(name) { fail :duplicate_name(name) }
   }
 }
-
-fn find_not_finite(values: [F64]) -> Size? { values.find_where(value => not value.is_finite()) }
 
 // Every number in a Fit comes through here, apart from the residuals.
 fn unscale(value: F64, exponent: Int) -> F64 fails FitError {

@@ -1,0 +1,72 @@
+// All of a fit's arithmetic, in which groups and predictors are only numbers.
+
+import parallel
+import ./columns { Columns, Effects, NotConverged }
+import ./comparability
+import ./connections { Connections }
+import ./influences { Influences }
+import ./layout { Groups, Layout }
+import ./least_squares { Solution, Verdict, noise_level }
+import ./standard_errors { Estimator }
+import ./sweeps { Sweeper }
+import ./variables { Values, Variable }
+
+// A number is in the user's units once it's multiplied by 2 to the power of its exponent.
+pub data Regression {
+  // One of each for each predictor.
+  verdicts: List<Verdict>,
+  errors: List<F64?>,
+  slope_exponents: List<Int>,
+  // One of each for each group of each grouping.
+  effects: Effects,
+  blocks: List<List<u32>>,
+  effect_exponent: Int,
+  residuals: List<F64>,  // These are already in the user's units, and may have overflowed.
+  degrees_of_freedom: Size,
+}
+
+// `values` has the predictors and then the outcome.
+pub fn regress(
+  layout: Layout,
+  connections: Connections,
+  values: [read Values],
+  clusterings: [Groups],
+  max_sweeps: Int,
+) -> Regression fails NotConverged {
+  count = values.size - 1
+  scaled = parallel.map(values, each => each.scaled(layout.rows, layout.removed))
+  exponent = scaled[count].1
+  (columns, solution, blocks) = solve(layout, connections, scaled.map(each => each.0), max_sweeps)
+
+  slope_count = solution.verdicts.count(verdict => verdict is :slope(_))
+  estimator = Estimator.new(layout, connections, clusterings, slope_count)
+  influences = Influences.new(layout, columns, solution)
+  spread = influences.spread(clusterings, 1.0.ldexp(exponent))
+  Regression {
+    errors: estimator.standard_errors(layout, clusterings, influences, spread, count),
+    slope_exponents: scaled[..count].map(each => exponent - each.1),
+    effects: columns.effects_of(solution.residuals),
+    verdicts: solution.verdicts,
+    blocks,
+    effect_exponent: exponent,
+    residuals: spread.residuals,
+    degrees_of_freedom: estimator.degrees_of_freedom,
+  }
+}
+
+// Does all that needs sweeps, so that their sorted rows are freed before the errors are found.
+fn solve(
+  layout: Layout,
+  connections: Connections,
+  take variables: List<Variable>,
+  max_sweeps: Int,
+) -> (Columns, Solution, List<List<u32>>) {
+  noises = variables[..variables.size - 1].map(variable => noise_level(variable))
+  for at, noise in noises { variables[at].negligible = noise }
+
+  var sweeper = Sweeper.new(layout, connections)
+  blocks = comparability.blocks(layout, connections, edit sweeper, max_sweeps)
+  var columns = Columns.new(layout, variables, edit sweeper, max_sweeps)
+  solution = least_squares.solve(edit columns, noises, edit sweeper)
+  (columns, solution, blocks)
+}

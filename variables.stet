@@ -1,0 +1,66 @@
+// The outcome and the predictors, as they're read from the records.
+
+import ./memory
+
+// A number for each row. The bounds only mean something if the numbers are all finite.
+pub type Values { all: List<F64>, low: F64, high: F64, are_finite: Bool }
+
+pub fn Values.read<Record: Any>(records: [Record], value_of: fn(Record) -> F64) -> Values {
+  // This loop only waits for memory, and the shorter it is, the more records are fetched at once.
+  var all = memory.ready(records.size, 0.0)
+  for row, edit value in all { value = value_of(records[row]) }
+
+  (low, high) = bounds_of(all)
+  Values { all, low, high, are_finite: low.is_finite() and high.is_finite() }
+}
+
+// Both are NaN if any value isn't finite.
+simd fn bounds_of(values: [F64]) -> (F64, F64) {
+  var lows = [F64.infinity(); 16], highs = [-F64.infinity(); 16], flaws = [0.0; 16]
+  whole = values.size / 16 * 16
+  for start in 0..whole by 16 {
+    chunk = values[start..start + 16]
+    for at in 0..16 {
+      lows[at] = if chunk[at] < lows[at] { chunk[at] } else { lows[at] }
+      highs[at] = if chunk[at] > highs[at] { chunk[at] } else { highs[at] }
+      flaws[at] += chunk[at] * 0.0
+    }
+  }
+
+  var low = lows.min() else 0.0, high = highs.max() else 0.0, flaw = flaws.sum()
+  for value in values[whole..] {
+    (low, high, flaw) = (min(low, value), max(high, value), flaw + value * 0.0)
+  }
+
+  (low + flaw, high + flaw)
+}
+
+pub fn Values.first_not_finite(self) -> Size? {
+  if @are_finite { none } else { @all.find_where(value => not value.is_finite()) }
+}
+
+// The variable is `scale` times `values`, which has a number for each row, used or not. In the used
+// rows it's between `low` and `high`, and small enough to square. Nobody needs what's left of it,
+// once that has a norm of `negligible`.
+pub data Variable { values: [F64], scale: F64, low: F64, high: F64, negligible: F64 = 0.0 }
+
+// Scales the used rows by 2^-exponent, so that they're below 2 in size. That keeps their squares in
+// range whatever the units are. Returns the exponent too.
+pub fn Values.scaled(self, used: [Size], removed: [Size]) -> (Variable, Int) {
+  from self
+
+  var low = @low, high = @high
+  if removed.any(row => @all[row] == low or @all[row] == high) {
+    (low, high) = (@all[used[0]], @all[used[0]])
+    for row in used {
+      if not (low <= @all[row] <= high) {
+        (low, high) = (min(low, @all[row]), max(high, @all[row]))
+      }
+    }
+  }
+
+  // Both 2^exponent and its inverse have to be F64s.
+  exponent = max(low.abs(), high.abs()).frexp().1.clamp(-1022, 1023)
+  scale = 1.0.ldexp(-exponent)
+  (Variable { values: @all, scale, low: low * scale, high: high * scale }, exponent)
+}
