@@ -99,8 +99,13 @@ fn Columns.demean(edit self, batch: Size, edit sweeper: Sweeper) fails NotConver
     (effects, steps) = sweeper.sweep(@layout, summary, steps_left)
     @add_effects(batch, effects)
 
-    // Three rounds are all that rounding can call for, and any more have to count as steps.
-    steps_left -= max(steps, Int(round >= 3))
+    // Rounding can call for three rounds, and each gets all the steps. Any more have to share them.
+    if steps == steps_left {
+      steps_left = -1
+    } else if round >= 2 {
+      steps_left -= max(steps, Int(round >= 3))
+    }
+
     round += 1
   }
 }

@@ -24,6 +24,11 @@ const no_change = 1e-14
 // A step that leaves more than this share of the largest mean is slow.
 const slow = 0.35
 
+// Shortcuts are given up unless they take the means down by this much in each trial of so many
+// steps.
+const trial_gain = 1e3
+const trial_steps = 30
+
 // A number for each group of each grouping.
 pub type ByGroup = List<List<Lanes>>
 
@@ -50,7 +55,11 @@ pub simd fn Summary.keep_only(edit self, mask: Lanes) {
   }
 }
 
-pub type Sweeper { pub readonly others: Others, shortcuts: List<Shortcut> = [] }
+pub type Sweeper {
+  pub readonly others: Others,
+  shortcuts: List<Shortcut> = [],
+  trusts_shortcuts: Bool = true,
+}
 
 pub fn Sweeper.new(layout: Layout, connections: Connections) -> Sweeper {
   Sweeper { others: Others.new(layout, connections) }
@@ -70,12 +79,23 @@ pub fn Sweeper.sweep(
   explained = @others.take_lead_means(edit by_group[@others.lead], edit totals)
 
   var search = Search.new(totals, summary.squares - explained, summary.largest, @others.parts.size)
-  var next_look = 2
+  var next_look = 2, trial = search.start_trial()
   while search.steps < max_steps and search.take_means(@others, layout.rows.size) {
     // Looking takes a while, so it's done less and less often.
-    if search.is_slow and search.steps >= next_look {
-      @add_shortcuts(layout, search.direction)
+    if @trusts_shortcuts and search.is_slow and search.steps >= next_look {
+      if @add_shortcuts(layout, search.direction) { trial = search.start_trial() }
       next_look = 2 * search.steps
+    }
+
+    // Where three groupings are to blame together, shortcuts only keep conjugate gradients from
+    // learning, since what they propose isn't quite in proportion to the means.
+    if not @shortcuts.is_empty() and search.steps >= trial.end {
+      if not search.has_passed(trial) {
+        (@shortcuts, @trusts_shortcuts) = ([], false)
+        search.forget_direction()
+      }
+
+      trial = search.start_trial()
     }
 
     if search.steps > 0 {
@@ -93,12 +113,27 @@ pub fn Sweeper.sweep(
   (by_group, search.steps)
 }
 
-fn Sweeper.add_shortcuts(edit self, layout: Layout, direction: [Lanes]) {
+// Returns whether it found any.
+fn Sweeper.add_shortcuts(edit self, layout: Layout, direction: [Lanes]) -> Bool {
+  before = @shortcuts.size
   for pair in weak_links.find_pairs(@others, direction) {
     if not @shortcuts.any(each => each.pair == pair) {
       @shortcuts.push(Shortcut.new(layout, @others, pair))
     }
   }
+
+  @shortcuts.size > before
+}
+
+// By the step `end`, each lane's largest mean has to have reached its `goal`.
+type Trial { end: Int, goal: Lanes }
+
+fn Search.start_trial(self) -> Trial {
+  Trial { end: @steps + trial_steps, goal: @best / trial_gain }
+}
+
+fn Search.has_passed(self, trial: Trial) -> Bool {
+  @where_open(lane => @best.of[lane] - trial.goal.of[lane]).of.all(excess => excess <= 0.0)
 }
 
 // The sweeps so far. Each list has an item for each of the other groups.
@@ -113,8 +148,8 @@ type Search {
   best: Lanes,            // The smallest that the largest mean has been.
   is_slow: Bool = false,  // Whether the last step took little off a lane's means.
   direction: List<Lanes>,
-  changes: List<List<Lanes>>,  // The first is what `direction` does to the totals.
-  curvature: Lanes = zero,     // The sum of squares of what it does to the rows.
+  changes: List<List<Lanes>>,     // The first is what `direction` does to the totals.
+  curvature: Lanes = zero + 1.0,  // The sum of squares of what it does to the rows.
 }
 
 fn Search.new(
@@ -168,9 +203,9 @@ simd fn divide(totals: [Lanes], shares: [F64], edit means: [Lanes]) -> Lanes {
 }
 
 fn Search.step(edit self, others: Others) {
-  // The new direction mustn't undo the last, unless that was the plain step.
+  // The new direction mustn't undo the last.
   overlap = dot(@means, @changes[0])
-  bend = @where_open(lane => if @steps > 1 { -overlap.of[lane] / @curvature.of[lane] } else { 0.0 })
+  bend = @where_open(lane => -overlap.of[lane] / @curvature.of[lane])
   size = aim_at(@means, @where_open(_ => 1.0), bend, others.sizes, edit @direction)
 
   others.find_totals(@direction, edit @changes)
@@ -184,8 +219,12 @@ fn Search.step(edit self, others: Others) {
   add_multiple(edit @effects, length, @direction)
   add_multiple(edit @totals, -length, @changes[0])
   @squares -= length * (slope * 2.0 - length * @curvature)
+  if @steps == 0 { @forget_direction() }
   @steps += 1
 }
+
+// The next step will go straight along the means.
+fn Search.forget_direction(edit self) { @changes[0].fill(zero) }
 
 fn Search.where_open(self, value_in: fn(Int) -> F64) -> Lanes {
   Lanes(lane => if @is_open[lane] { value_in(lane) } else { 0.0 })

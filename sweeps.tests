@@ -77,3 +77,13 @@ test "a long chain takes few steps, whichever two groupings it links" {
   (rest, steps) = swept(labels, noise(12_000), 1000)
   expect steps < 45 and largest_total(labels, rest) < 1e-9
 }
+
+// No two of these are to blame, since each group of the third is a sum of the other two.
+test "shortcuts that don't help are given up" {
+  var rng = random.new(4)
+  ages = labeled(1900, _ => rng.below(160))
+  years = ages.map(age => Size(age + rng.below(6)))
+  labels = [ages, years, labeled(1900, row => ages[row] + years[row])]
+  (rest, steps) = swept(labels, noise(1900), 5000)
+  expect steps < 2000 and largest_total(labels, rest) < 1e-9
+}
