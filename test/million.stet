@@ -33,7 +33,9 @@ fn verify(what: Str, holds: Bool) {
 
 fn main() {
   fit_well_linked_sales()
-  fit_a_chain_of_stores()
+  fit_a_chain_of_stores(has_weeks: false)
+  fit_a_chain_of_stores(has_weeks: true)
+  fit_workers_who_seldom_move()
 }
 
 fn fit_well_linked_sales() {
@@ -64,8 +66,8 @@ fn fit_well_linked_sales() {
   verify("store effect", fit.compare("store", 16, 0).is_near(store_effect(16), 0.5))
 }
 
-// Each store shares products only with its neighbors, so this takes thousands of sweeps.
-fn fit_a_chain_of_stores() {
+// Each store shares products only with its neighbors, so plain sweeps would take thousands.
+fn fit_a_chain_of_stores(has_weeks: Bool) {
   var rng = random.new(2)
   sales = draw_sales(1_000_000).map(sale => {
     price = store_effect(sale.store) + rng.normal()
@@ -78,10 +80,42 @@ fn fit_a_chain_of_stores() {
   model.add_predictor("price", sale => sale.price)
   model.add_grouping("store", sale => sale.store)
   model.add_grouping("product", sale => sale.product)
-  fit = model.fit()
+  if has_weeks { model.add_grouping("week", sale => sale.week) }
+  fit = model.fit(max_sweeps: 50)
   Console.print("fitted the chain in {Clock.monotonic() - start}")
 
   verify("slope in the chain", fit.slopes[0].estimate.is_near(-2.0, 1e-9))
   last = store_count - 1
   verify("effect across the chain", fit.compare("store", last, 0).is_near(store_effect(last), 1e-6))
+}
+
+data Wage { worker: Text, firm: Text, year: Text, tenure: F64, pay: F64 }
+
+// Workers move only to a nearby firm, and never between odd and even ones. The years connect those
+// two halves, but can't make them comparable.
+fn fit_workers_who_seldom_move() {
+  var rng = random.new(3), wages = List<Wage>()
+  for worker in 0..100_000 {
+    var firm = worker % 2_000
+    for year in 0..10 {
+      if rng.chance(0.03) { firm = (firm + 2 * rng.between(-20, 20)).floor_mod(2_000) }
+      tenure = F64(firm % 3) + rng.normal()
+      pay = F64(worker % 7) + store_effect(firm) + F64(year) + 0.5 * tenure
+      wages.push(Wage { worker: "{worker}", firm: "{firm}", year: "{year}", tenure, pay })
+    }
+  }
+
+  start = Clock.monotonic()
+  var model = Model<Wage, Text>.new(wages, wage => wage.pay)
+  model.add_predictor("tenure", wage => wage.tenure)
+  model.add_grouping("worker", wage => wage.worker)
+  model.add_grouping("firm", wage => wage.firm)
+  model.add_grouping("year", wage => wage.year)
+  fit = model.fit(max_sweeps: 50)
+  Console.print("fitted the wages in {Clock.monotonic() - start}")
+
+  verify("slope of tenure", fit.slopes[0].estimate.is_near(0.5, 1e-9))
+  verify("blocks of firms", fit.sets.size == 1 and fit.effects("firm").size == 2)
+  verify("firm effect", fit.compare("firm", "1000", "0").is_near(store_effect(1000), 1e-8))
+  verify("year effect", fit.compare("year", "9", "0").is_near(9.0, 1e-9))
 }
