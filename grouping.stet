@@ -11,17 +11,17 @@ pub type Grouping {
   pub readonly group_of: List<u32> = [],  // For each row, its group.
   pub readonly sizes: List<Size> = [],    // For each group, how many rows it has.
 }
-  tested claim every group in @group_of { group < @sizes.size }
-  tested claim every group, size in @sizes { size == @group_of.count(each => each == group) }
+  claim every group in @group_of { group < @sizes.size }
+  claim every group, size in @sizes { size == @group_of.count(each => each == group) }
 
 // A grouping, with its keys. A key's position in the Map is its group.
 pub data Keyed<K: Key + Owned + Copy> { grouping: Grouping, keys: Map<K, ()> }
 
 // Puts the items that have equal keys in the same group.
 pub fn by_key<T: Any, K: Key + Owned + Copy>(items: [T], key_of: fn(T) -> K) -> Keyed<K> {
-  tested claim result.grouping.group_of.size == items.size
+  claim result.grouping.group_of.size == items.size
     and result.keys.size == result.grouping.sizes.size
-  tested claim every row, group in result.grouping.group_of {
+  claim every row, group in result.grouping.group_of {
     result.keys.key_at(group) == key_of(items[row])
   }
 
@@ -37,9 +37,20 @@ fn number_the_rest<T: Any, K: Key + Owned + Copy>(
   edit keys: Map<K, ()>,
   edit group_of: List<u32>,
 ) {
+  spec start = (old group_of).size
+  claim if start <= items.size { group_of.size == items.size }
+  claim every row in start..items.size {
+    group_of[row] < keys.size and keys.key_at(group_of[row]) == key_of(items[row])
+  }
+
   // Sorted records repeat a key many times, and comparing with the last is cheaper than a lookup.
   var group = -1, is_repeating = false
   for row in group_of.size..items.size {
+    invariant group_of.size == row
+    invariant every at in start..row {
+      group_of[at] < keys.size and keys.key_at(group_of[at]) == key_of(items[at])
+    }
+
     items.prefetch(row + lookahead)
     key = key_of(items[row])
     if not (is_repeating and key == keys.key_at(group)) {
@@ -52,8 +63,16 @@ fn number_the_rest<T: Any, K: Key + Owned + Copy>(
 }
 
 fn counted(take group_of: List<u32>, group_count: Size) -> Grouping {
+  claim result.group_of == old group_of and result.sizes.size == group_count
+
   var sizes = List.filled(group_count, Size(0))
-  for group in group_of { sizes[group] += 1 }
+  for row, group in group_of {
+    invariant every at in 0..row { group_of[at] < sizes.size }
+    invariant every at, size in sizes { size == group_of[..row].count(each => each == at) }
+
+    sizes[group] += 1
+  }
+
   Grouping { group_of, sizes }
 }
 

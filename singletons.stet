@@ -35,7 +35,13 @@ pub fn remove(row_count: Size, groupings: [Grouping]) -> Selection {
     }
   }
 
-  is_used = survivors(row_count, groupings)
+  has_lone_rows = groupings.any(each => each.sizes.has(1))
+  is_used = if has_lone_rows {
+    survivors(row_count, groupings)
+  } else {
+    all_rows(row_count, groupings)
+  }
+
   var used = room_for(row_count, Size(0)), removed = List<Size>()
   for row in 0..row_count {
     invariant every each in used { each < row and is_used[each] }
@@ -47,6 +53,19 @@ pub fn remove(row_count: Size, groupings: [Grouping]) -> Selection {
   Selection { used, removed }
 }
 
+fn all_rows(row_count: Size, groupings: [Grouping]) -> List<Bool> {
+  proved require every each in groupings {
+    each.group_of.size == row_count and not each.sizes.has(1)
+  }
+
+  claim result.size == row_count and every each in result { each }
+  claim every each in groupings { all_listed(each.group_of, result, []) } by {
+    none_starts_alone(each, result)
+  }
+
+  List.filled(row_count, true)
+}
+
 fn survivors(row_count: Size, groupings: [Grouping]) -> List<Bool> {
   proved require every each in groupings { each.group_of.size == row_count }
   claim result.size == row_count
@@ -54,8 +73,6 @@ fn survivors(row_count: Size, groupings: [Grouping]) -> List<Bool> {
   claim keeps_all_it_can(groupings, result)
 
   var is_used = List.filled(row_count, true), alone = List<Size>(), tallies = List<Tally>()
-  if not groupings.any(each => each.sizes.has(1)) { return is_used }
-
   for at, grouping in groupings {
     invariant tallies.size == at
     invariant every i in 0..at { tallies[i].is_of(groupings[i], is_used) }

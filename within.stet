@@ -77,7 +77,7 @@ pub fn Model.add_predictor(edit self, name: Str, value: fn(Record) -> F64) {
 // Adds a set of group effects, with one effect for each different key.
 pub fn Model.add_grouping(edit self, name: Str, key: fn(Record) -> K) {
   claim @groupings.size == (old @groupings).size + 1 and (old @groupings).is_prefix_of(@groupings)
-  tested claim @groupings.last() is some(added) and every a, one in @records {
+  claim @groupings.last() is some(added) and every a, one in @records {
     every b, other in @records {
       (added.group_of[a] == added.group_of[b]) == (key(one) == key(other))
     }

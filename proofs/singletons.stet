@@ -126,3 +126,23 @@ proof fn few_left(group_of: [u32], is_used: [Bool], group: Int, n: Int) {
 
   if n > 0 { few_left(group_of, is_used, group, n - 1) }
 }
+
+// If no group has just one row, then every row has company.
+proof fn none_starts_alone(grouping: Grouping, is_used: [Bool]) {
+  require not grouping.sizes.has(1), is_used.size == grouping.group_of.size
+  require every each in is_used { each }
+
+  group_of = grouping.group_of
+  claim all_listed(group_of, is_used, [])
+  prove every row, group in group_of { not is_alone(group_of, is_used, row) } by {
+    all_are_left(group_of, is_used, group, is_used.size)
+    few_left(group_of, is_used, group, is_used.size)
+  }
+}
+
+proof fn all_are_left(group_of: [u32], is_used: [Bool], group: Int, n: Int) {
+  require 0 <= n <= group_of.size, is_used.size == group_of.size, every each in is_used { each }
+  claim count_left(group_of, is_used, group, n) == group_of[..n].count(each => each == group)
+
+  if n > 0 { all_are_left(group_of, is_used, group, n - 1) }
+}
