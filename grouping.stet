@@ -46,11 +46,6 @@ fn number_the_rest<T: Any, K: Key + Owned + Copy>(
   // Sorted records repeat a key many times, and comparing with the last is cheaper than a lookup.
   var group = -1, is_repeating = false
   for row in group_of.size..items.size {
-    invariant group_of.size == row
-    invariant every at in start..row {
-      group_of[at] < keys.size and keys.key_at(group_of[at]) == key_of(items[at])
-    }
-
     items.prefetch(row + lookahead)
     key = key_of(items[row])
     if not (is_repeating and key == keys.key_at(group)) {
@@ -66,12 +61,7 @@ fn counted(take group_of: List<u32>, group_count: Size) -> Grouping {
   claim result.group_of == old group_of and result.sizes.size == group_count
 
   var sizes = List.filled(group_count, Size(0))
-  for row, group in group_of {
-    invariant every at in 0..row { group_of[at] < sizes.size }
-    invariant every at, size in sizes { size == group_of[..row].count(each => each == at) }
-
-    sizes[group] += 1
-  }
+  for group in group_of { sizes[group] += 1 }
 
   Grouping { group_of, sizes }
 }

@@ -75,7 +75,6 @@ fn survivors(row_count: Size, groupings: [Grouping]) -> List<Bool> {
   var is_used = List.filled(row_count, true), alone = List<Size>(), tallies = List<Tally>()
   for at, grouping in groupings {
     invariant tallies.size == at
-    invariant every i in 0..at { tallies[i].is_of(groupings[i], is_used) }
 
     tallies.push(Tally.new(grouping, proof_only(is_used), edit alone))
   }

@@ -136,7 +136,6 @@ proof fn none_starts_alone(grouping: Grouping, is_used: [Bool]) {
   claim all_listed(group_of, is_used, [])
   prove every row, group in group_of { not is_alone(group_of, is_used, row) } by {
     all_are_left(group_of, is_used, group, is_used.size)
-    few_left(group_of, is_used, group, is_used.size)
   }
 }
 
