@@ -16,7 +16,7 @@ pub type Shortcut { pub readonly pair: Pair, neighborhoods: Neighborhoods }
 const few_groups = 32
 
 // Two groupings are weakly linked if their effects cancel until less than this share is left.
-const weak = 0.4
+const weak = 0.25
 
 // `direction` is one that the sweeps are slow to follow. It's slow because its effects nearly
 // cancel in each row, so this returns the pairs that are to blame for that.

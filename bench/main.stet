@@ -4,7 +4,6 @@
 //
 // The times go to standard error, so that the answers of two builds can be compared.
 
-import arrays
 import random
 import within { Model }
 
@@ -77,7 +76,7 @@ fn fit_wages() {
       }
 
       effects = F64(worker % 13) / 4.0 + F64(firm % 17) / 8.0 + F64(year) / 10.0
-      predictors = arrays.map([0.1, 0.2, 0.3, 0.4], share => share * effects + rng.normal())
+      predictors = draw_predictors(edit rng, [0.1, 0.2, 0.3, 0.4], effects)
       wages.push(Wage {
         worker: "worker {worker}",
         firm: "firm {firm}",
@@ -141,7 +140,7 @@ fn week_of(row: Int) -> Int { row * week_count / row_count }
 
 fn draw_sale(edit rng: random.Rng, store: Int, product: Int, week: Int) -> Sale {
   effects = F64(store % 17) / 4.0 + F64(product % 11) / 2.0 + F64(week) / 50.0
-  predictors = arrays.map([0.0, 0.1, 0.2, 0.3, 0.4, 0.5], share => share * effects + rng.normal())
+  predictors = draw_predictors(edit rng, [0.0, 0.1, 0.2, 0.3, 0.4, 0.5], effects)
   Sale {
     store: "store {store}",
     product: "product {product}",
@@ -149,6 +148,13 @@ fn draw_sale(edit rng: random.Rng, store: Int, product: Int, week: Int) -> Sale 
     predictors,
     units: effects - 2.0 * predictors[0] + predictors[1] + 0.5 * predictors[5] + rng.normal(),
   }
+}
+
+// Each predictor follows a share of the row's effects.
+fn draw_predictors<n>(edit rng: random.Rng, shares: [F64; n], effects: F64) -> [F64; n] {
+  var predictors = shares
+  for edit each in predictors { each = each * effects + rng.normal() }
+  predictors
 }
 
 fn model_of(sales: [Sale]) -> Model<Sale, Text> {
