@@ -9,6 +9,9 @@
   data does fix every difference between their effects. We treat them as one set.
 - **Which small-sample correction?** SPEC.md names none. We use the usual one for absorbed effects,
   which doesn't count a grouping whose groups each lie inside one cluster.
+- **How far may "repeatedly subtracts group means" be sped up?** We take it to allow steps that are
+  bent by conjugate gradients, and subtracting the means of merged groups too. No system of equations
+  is solved directly for the effects, and a fit ends only once the rows' group means have vanished.
 
 ## Rules that must always hold
 1. I get the slopes and residuals that I'd get by giving every group its own column.
@@ -30,6 +33,9 @@
 - A dropped predictor's influence stays in the group effects and in the other slopes.
 - A group whose rows were all removed has no effect, and asking for one fails as an unknown group.
 - A mean has vanished once it's about 1e-12 of the largest number left. A fit that needs more than
-  `max_sweeps`, which is 10,000 unless it's given, fails.
-- With three or more groupings, confounded groups are found numerically, from seeded random shifts
-  of the effects. The same records always give the same answer.
+  `max_sweeps`, which is 10,000 unless it's given, fails. The first sweep subtracts the groupings'
+  means once, and each later one twice. A variable that's nearly explained is swept again, with a
+  new allowance.
+- With three or more groupings, rows that differ in only one grouping usually settle which groups
+  are confounded. Otherwise they're found numerically, from seeded random shifts of the effects.
+- The same records always give the same answer, on any number of cores.

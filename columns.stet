@@ -48,7 +48,7 @@ pub fn Columns.new(
     layout,
     // A sweep goes through the groupings and back, which is two steps. The first is a plain one.
     max_steps: max_sweeps.saturating_mul(2) - 1,
-    // The center of numbers that are far from zero comes off exactly, and leaves them more digits.
+    // Numbers that are far from zero are moved to it, which leaves more digits for their effects.
     columns: variables.map(variable => Column {
       variable,
       center: 0.0.clamp(variable.low, variable.high),

@@ -1,6 +1,6 @@
 // Eight variables side by side, one in each lane of a vector. Finding a row's groups costs more
 // than the arithmetic does, so a pass over the rows takes about as long for eight variables as for
-// one. No lane ever affects another.
+// one. No arithmetic mixes the lanes.
 
 pub const width = 8
 

@@ -60,7 +60,7 @@ test "the sweeps stop at their limit" {
   expect steps == 3 and largest_total(ring, rest) > 1e-3
 }
 
-test "a lane isn't affected by the others" {
+test "a lane's arithmetic isn't affected by the others" {
   labels = [labeled(90, row => row / 4), labeled(90, row => row * row % 7)]
   alone = noise(90).map(value => Lanes(lane => if lane == 2 { value.of[2] } else { 0.0 }))
   (all, only) = (swept(labels, noise(90), 100).0, swept(labels, alone, 100).0)

@@ -98,8 +98,8 @@ pub fn Model.cluster_by<Record: Any, K: Key + Owned + Copy, C: Key + Owned + Cop
   @clusterings.push(grouping.match_by_key(@records, key, known))
 }
 
-// Fits the model. A sweep subtracts each grouping's means from one variable. Tens of sweeps are
-// usually enough, but groups that are linked only by long chains need about one for each link.
+// Fits the model. A sweep subtracts each grouping's means from the variables. Tens of sweeps are
+// usually enough, but three groupings that are weakly linked only together can need thousands.
 pub fn Model.fit(self, max_sweeps: Int = 10_000) -> Fit<K> fails FitError {
   require max_sweeps >= 1
 
