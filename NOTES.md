@@ -37,5 +37,7 @@
   means once, and each later one twice. A variable that's nearly explained is swept again, with a
   new allowance.
 - With three or more groupings, rows that differ in only one grouping usually settle which groups
-  are confounded. Otherwise they're found numerically, from seeded random shifts of the effects.
+  are confounded. Otherwise they're found numerically, from seeded random shifts of the effects
+  that change no row. Two groups count as comparable if shifts of about 1 move them apart by at most
+  1e-9.
 - The same records always give the same answer, on any number of cores.

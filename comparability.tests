@@ -53,3 +53,45 @@ test "years are tied by workers who stay, but don't make unlinked firms comparab
   expect free_groupings(layout, Others.new(layout, Connections.new(layout)), 1) == [0, 1]
   expect blocks_of(labels) == [[0, 0, 1, 1], [0, 1], [0, 0, 0]]
 }
+
+// An age and a year add up to a birth year, so a trend can move between the three. Here each is 0
+// or a power of two, and the trend moves the first two groups only 2^-doublings as far as the last.
+fn doubling_ages(doublings: Size) -> List<List<Size>> {
+  var pairs: List<(Size, Size)> = [(0, 0), (1, 0), (0, 1)]
+  for step in 0..doublings {
+    age = Size(1 << step)
+    pairs.extend([(age, age), (2 * age, 0), (0, 2 * age)])
+  }
+
+  [pairs.map(pair => pair.0), pairs.map(pair => pair.1), pairs.map(pair => Size(pair.0 + pair.1))]
+}
+
+test "groups that a shift moves apart only slightly aren't comparable" {
+  for labels in blocks_of(doubling_ages(each(1..=27))) { expect Set.of(labels).size == labels.size }
+}
+
+test "the shifts' own error doesn't divide groups that only a long ring connects" {
+  stores = labeled(20_000, row => row / 4)
+  products = labeled(20_000, row => (row + 2) % 20_000 / 4)
+  sample = Sample.new([stores, products, labeled(20_000, row => row % 2)])
+  layout = sample.layout()
+  connections = Connections.new(layout)
+  var sweeper = Sweeper.new(layout, connections)
+  shifts = random_shifts(layout, edit sweeper, 10_000)
+  for at in 0..3 {
+    expect blocks_by_shifts(layout, at, connections.sets, shifts).all(block => block == 0)
+  }
+}
+
+// With this many, some two of one shift's moves are the same by chance.
+test "no two of a great many confounded groups are comparable by chance" {
+  set_time_limit(120s)
+  count = 100_000
+  stores = labeled(2 * count, row => row / 2)
+  sample = Sample.new([stores, stores, labeled(2 * count, row => row % 2)])
+  layout = sample.layout()
+  connections = Connections.new(layout)
+  var sweeper = Sweeper.new(layout, connections)
+  shifts = random_shifts(layout, edit sweeper, 10_000)
+  expect Set.of(blocks_by_shifts(layout, 0, connections.sets, shifts)).size == count
+}
