@@ -16,10 +16,11 @@ fn draw_rows(seed: Int) -> List<Row> {
     var groups = spans.map(span => 10 * island + rng.below(span))
     if is_nested { groups[0] = groups[groups.size - 1] / 2 }
 
-    free = F64(rng.below(9))
+    free_number = rng.below(9)
+    free = F64(free_number)
     by_groups = F64(groups[0] % 3 - groups[groups.size - 1] % 4)
     predictors: List<F64> = [by_groups, free, F64(rng.below(3)) + free, 2.0 * free - by_groups]
-    clusters = [groups[0], rng.below(5), rng.below(7)]
+    clusters = [groups[0], rng.below(5), rng.below(7), (groups[0] + free_number) % 8]
     Row { groups, predictors, clusters, outcome: free + by_groups + rng.normal() }
   })
 }
@@ -108,9 +109,9 @@ fn is_inside_clusters(rows: [Row], grouping: Int, way: Int) -> Bool {
   )
 }
 
-test "standard errors match, with up to three ways of clustering" {
+test "standard errors match, with up to four ways of clustering" {
   rows = draw_rows(each(0..100))
-  ways = List.filled_by(each(0..4), way => way)
+  ways = List.filled_by(each(0..=4), way => way)
   var model = model_of(rows)
   for way in ways { model.cluster_by(row => row.clusters[way]) }
   fit = model.fit() catch :no_rows_left { return }

@@ -33,22 +33,23 @@ fn draw_rows(shape: Shape, predictor_count: Size) -> List<Row> {
     by_groups = F64(groups.sum(group => group % 7))
     predictors = List.filled_by(predictor_count, at => F64(at) * by_groups / 9.0 + rng.normal())
     outcome = by_groups + predictors.sum() + rng.normal()
-    rows.push(Row { groups, predictors, clusters: [groups[1], row % 40, 0], outcome })
+    clusters = [groups[1], row % 40, row / 150, row * row % 101]
+    rows.push(Row { groups, predictors, clusters, outcome })
   }
 
   rows
 }
 
-fn fit_of(rows: [Row]) -> Fit<Int> {
+fn fit_of(rows: [Row], ways: Size = 2) -> Fit<Int> {
   var model = Model<Row, Int>.new(rows, row => row.outcome)
   for at in 0..rows[0].predictors.size { model.add_predictor("x{at}", row => row.predictors[at]) }
   for at in 0..rows[0].groups.size { model.add_grouping("g{at}", row => row.groups[at]) }
-  for way in 0..2 { model.cluster_by(row => row.clusters[way]) }
+  for way in 0..ways { model.cluster_by(row => row.clusters[way]) }
   model.fit()
 }
 
-fn expect_a_match(rows: [Row]) {
-  fit = fit_of(rows)
+fn expect_a_match(rows: [Row], ways: Size = 2) {
+  fit = fit_of(rows, ways)
   expect fit.used_rows == plain_sweeps.informative_rows(rows)
 
   used = fit.used_rows.map(row => rows[row])
@@ -75,7 +76,7 @@ fn expect_a_match(rows: [Row]) {
     })
 
     error = fit.slopes[at].standard_error else panic("there are clusters to spare")
-    corrections.push(error * error / plain_sweeps.two_way_variance(used, pulls))
+    corrections.push(error * error / plain_sweeps.variance(used, ways, pulls))
   }
 
   expect corrections.all(each => 1.0 < each < 1.3 and each.is_near(corrections[0], 1e-8))
@@ -108,6 +109,11 @@ test "they match with many predictors" {
   expect_a_match(draw_rows(:skewed, each(7, 8, 17)))
 }
 
+test "they match with one, three and four ways of clustering" {
+  set_time_limit(120s)
+  expect_a_match(draw_rows(each(:skewed, :wages), each(2, 9)), ways: each(1, 3, 4))
+}
+
 test "groups that many links connect are all comparable" {
   fit = fit_of(draw_rows(each(:skewed, :line, :line_beside_customers), 1))
   expect fit.sets.size == 1 and ["g0", "g1", "g2"].all(name => fit.effects(name).size == 1)
@@ -116,4 +122,11 @@ test "groups that many links connect are all comparable" {
 test "stores are comparable only within their region" {
   fit = fit_of(draw_rows(:regions, 1))
   expect fit.effects("g1").map(block => block.groups.size).sorted() == [30, 30, 30, 30, 30]
+}
+
+// Rows and groups are taken 64, 512 or 8,192 at a time, so these counts end just around an edge.
+test "they match at each edge of a batch of rows" {
+  set_time_limit(120s)
+  rows = draw_rows(:wages, 2)[..each(8191, 8192, 8193, 8194, 8256, 8703, 8704, 8705)]
+  expect_a_match(rows, ways: 3)
 }

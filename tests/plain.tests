@@ -1,6 +1,6 @@
 // The textbook way, in which every group has its own column. It calls nothing in the package.
 
-pub data Row { groups: List<Int>, predictors: List<F64>, clusters: [Int; 3], outcome: F64 }
+pub data Row { groups: List<Int>, predictors: List<F64>, clusters: [Int; 4], outcome: F64 }
 
 // Removes one lone row at a time.
 pub fn informative_rows(rows: [Row]) -> List<Size> {

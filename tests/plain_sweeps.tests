@@ -60,16 +60,20 @@ pub fn Groups.demean(self, values: [F64]) -> (List<F64>, List<F64>) {
   }
 }
 
-// The variance of a sum of `pulls`, where two rows are related if they share either of their first
-// two clusters.
-pub fn two_way_variance(rows: [Row], pulls: [F64]) -> F64 {
-  squared_totals(pulls, at => (rows[at].clusters[0], 0))
-    + squared_totals(pulls, at => (0, rows[at].clusters[1]))
-    - squared_totals(pulls, at => (rows[at].clusters[0], rows[at].clusters[1]))
-}
+// The variance of a sum of `pulls`, where two rows are related if they share any of their first
+// `ways` clusters. Each choice of ways adds or subtracts the pairs that share all of those.
+pub fn variance(rows: [Row], ways: Size, pulls: [F64]) -> F64 {
+  var sum = 0.0
+  for choice in 1..(1 << ways) {
+    chosen = List.filled_by(ways, way => way).filter(way => ((choice >> way) & 1) == 1)
+    var totals = Map<List<Int>, F64>()
+    for at, pull in pulls {
+      totals.get_or_insert(chosen.map(way => rows[at].clusters[way]), 0.0) += pull
+    }
 
-fn squared_totals(pulls: [F64], cluster_of: fn(Int) -> (Int, Int)) -> F64 {
-  var totals = Map<(Int, Int), F64>()
-  for at, pull in pulls { totals.get_or_insert(cluster_of(at), 0.0) += pull }
-  totals.values().sum(total => total * total)
+    sign = if chosen.size % 2 == 1 { 1.0 } else { -1.0 }
+    sum += sign * totals.values().sum(total => total * total)
+  }
+
+  sum
 }
