@@ -1,0 +1,87 @@
+// Fits the same records beside other fits, and then on fewer and fewer cores, and checks that no
+// bit of an answer changes.
+
+import cores
+import parallel
+import random
+import within { Model }
+
+// Each takes another path through the work that's divided among cores.
+type Shape = well_linked | chain | stayers | islands | confounded
+
+data Row { groups: [Int; 3], clusters: [Int; 3], predictors: List<F64>, outcome: F64 }
+
+const row_count = 50_000
+const predictor_count = 10
+
+fn main() {
+  records = Shape.all.map(draw_rows)
+  expected = records.map(rows => answers(rows))
+  if parallel.map(records, rows => answers(rows)) != expected { panic("fits made at once differ") }
+  for count in [3, 2, 1] {
+    cores.at_most(count)
+    for at, shape in Shape.all {
+      if answers(records[at]) != expected[at] { panic("{shape.name} differs on {count} cores") }
+    }
+  }
+}
+
+fn draw_groups(edit rng: random.Rng, shape: Shape, row: Int) -> [Int; 3] {
+  store = rng.below(6_000)
+  match shape {
+    :well_linked => [store, rng.below(1 << rng.below(17)), row / 3_000]
+    :chain => [store, 2 * store + rng.below(8), rng.below(12)]
+    :stayers => [row / 6, (row / 6 + Int(rng.chance(0.03)) * rng.below(9)) % 6_000, row % 6]
+    :islands => [store, store % 7 + 7 * rng.below(900), store % 7 + 7 * rng.below(5)]
+    :confounded => [store % 60, store / 60, store % 60 + store / 60]
+  }
+}
+
+// One predictor is nearly the sum of two others, and the groups explain another.
+fn draw_rows(shape: Shape) -> List<Row> {
+  var rng = random.new(Int(shape))
+  List.filled_by(row_count, row => {
+    groups = draw_groups(edit rng, shape, row)
+    effects = F64(groups.sum(group => group % 7))
+    var predictors = List.filled_by(predictor_count, _ => effects / 3.0 + rng.normal())
+    predictors[2] = predictors[0] + predictors[1] + 1e-4 * rng.normal()
+    predictors[9] = effects
+    outcome = effects + predictors.sum() + rng.normal()
+    Row { groups, clusters: [groups[1], row % 40, rng.below(500)], predictors, outcome }
+  })
+}
+
+// The bits of every number that a fit gives.
+fn answers(rows: [Row]) -> List<u64> {
+  var model = Model<Row, Int>.new(rows, row => row.outcome)
+  for at in 0..predictor_count { model.add_predictor("x{at}", row => row.predictors[at]) }
+  for at in 0..3 {
+    model.add_grouping("g{at}", row => row.groups[at])
+    model.cluster_by(row => row.clusters[at])
+  }
+
+  fit = model.fit()
+  var numbers = copy fit.residuals, counts: List<Int> = [fit.degrees_of_freedom, fit.dropped.size]
+  for row in fit.used_rows { counts.push(row) }
+  for slope in fit.slopes {
+    numbers.extend([slope.estimate, slope.standard_error else -1.0])
+  }
+
+  for set in fit.sets {
+    numbers.push(set.baseline)
+    for row in set.rows { counts.push(row) }
+    for group in set.groups { counts.push(group.key) }
+  }
+
+  for at in 0..3 {
+    for block in fit.effects("g{at}") {
+      counts.extend([block.set, block.groups.size])
+      for group in block.groups {
+        numbers.push(group.effect)
+        counts.extend([group.key, group.row_count])
+      }
+    }
+  }
+
+  numbers.map(number => number.bits()) + counts.map(count => u64(count))
+}
