@@ -32,10 +32,13 @@
 - Of predictors that explain each other, the one added last is dropped.
 - A dropped predictor's influence stays in the group effects and in the other slopes.
 - A group whose rows were all removed has no effect, and asking for one fails as an unknown group.
-- A mean has vanished once it's about 1e-12 of the largest number left. A fit that needs more than
-  `max_sweeps`, which is 10,000 unless it's given, fails. The first sweep subtracts the groupings'
-  means once, and each later one twice. A variable that's nearly explained is swept again, with a
-  new allowance.
+- A mean has vanished once it's about 1e-12 of the largest number left. In a group of a million
+  sorted rows, the rounding of its sum can hide a few times that.
+- A clustered standard error is none if it would be under 1e-6 of the unclustered one, before the
+  small-sample correction.
+- A fit that needs more than `max_sweeps`, which is 10,000 unless it's given, fails. The first
+  sweep subtracts the groupings' means once, and each later one twice. A variable that's nearly
+  explained is swept again, with a new allowance.
 - With three or more groupings, rows that differ in only one grouping usually settle which groups
   are confounded. Otherwise they're found numerically, from seeded random shifts of the effects
   that change no row. Two groups count as comparable if shifts of about 1 move them apart by at most

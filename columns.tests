@@ -110,3 +110,22 @@ test "a replaced column has its products with those of every batch" {
     expect columns.products[other][1].is_near(2.0 * (before[1][other] + before[9][other]), 1e-12)
   }
 }
+
+test "a column of a later batch can be summed without the earlier ones" {
+  sample = Sample.new([[0, 0]])
+  layout = sample.layout()
+  values = List.filled_by(9, at => [F64(at), 0.0])
+  var sweeper = Sweeper.new(layout, Connections.new(layout))
+  columns = Columns.new(layout, values.map(each => variable_of(each)), edit sweeper, 1)
+  expect columns.sum_by_row(List.filled_by(9, at => F64(Int(at == 8)))) == [4.0, -4.0]
+}
+
+// A plain sum's rounding keeps the first of these from ever vanishing, so it takes exact sums. For
+// the second, that rounding hides a mean that's a little over the limit.
+test "the means of two long groups that take turns vanish" {
+  set_time_limit(120s)
+  (size, error) = each((3.0 / 41.0, 1e-13), (0.7, 2e-12))
+  values = List.filled_by(2_000_000, row => if row < 750_000 { size } else { -0.6 * size })
+  rest = demeaned(values, [labeled(values.size, row => row % 2)], 1).rest
+  expect rest[0].is_near(size, error * size)
+}

@@ -14,3 +14,9 @@ test "a removed row doesn't keep one grouping from nesting in another" {
   expect stores.is_nested_in(regions, used) and not regions.is_nested_in(stores, used)
   expect not Groups.new(groupings[0], all, []).is_nested_in(Groups.new(groupings[1], all, []), all)
 }
+
+test "groups of the same sizes needn't nest" {
+  groupings = [by_label([0, 0, 1, 1]), by_label([0, 1, 0, 1])]
+  layout = Layout.new(groupings, [0, 1, 2, 3], [])
+  expect not layout.groupings[0].is_nested_in(layout.groupings[1], layout.rows)
+}

@@ -1,0 +1,166 @@
+// Cases just inside and just outside each limit that NOTES.md gives.
+
+import random
+import within { Fit, Model }
+
+// Two stores of four rows each. In a store, `up`, `across` and their product are at right angles.
+data Cell { store: Int, up: F64, across: F64 }
+
+fn cells() -> List<Cell> {
+  List.filled_by(8, row => Cell {
+    store: row / 4,
+    up: if row % 2 == 0 { 1.0 } else { -1.0 },
+    across: if row % 4 < 2 { 1.0 } else { -1.0 },
+  })
+}
+
+fn by_store(records: [Cell], outcome: fn(Cell) -> F64) -> Model<Cell, Int> {
+  var model = Model<Cell, Int>.new(records, outcome)
+  model.add_grouping("store", cell => cell.store)
+  model
+}
+
+fn fit_with(predictor: fn(Cell) -> F64) -> Fit<Int> {
+  records = cells()
+  var model = by_store(records, cell => cell.up + cell.across)
+  model.add_predictor("x", predictor)
+  model.fit()
+}
+
+test "a predictor is explained if what's left is within 1e-9 of its range" {
+  unit = each(1e-200, 1.0, -3.0, 1e200)
+  expect fit_with(cell => unit * (F64(cell.store) + 0.9e-9 * cell.up)).dropped.size == 1
+  kept = fit_with(cell => unit * (F64(cell.store) + 1.1e-9 * cell.up)).slopes[0]
+  expect (kept.estimate * unit * 1.1e-9).is_near(1.0, 1e-6)
+}
+
+test "a predictor is explained if what's left is within 1e-13 of its largest value" {
+  unit = each(1e-200, 1.0, -3.0, 1e200)
+  expect fit_with(cell => unit * (1.0 + 0.9e-13 * cell.up)).dropped.size == 1
+  expect fit_with(cell => unit * (1.0 + 1.1e-13 * cell.up)).slopes.size == 1
+}
+
+test "the same limit holds for what the earlier predictors leave" {
+  (left, is_dropped) = each((0.9e-9, true), (1.1e-9, false))
+  records = cells()
+  var model = by_store(records, cell => cell.across)
+  model.add_predictor("up", cell => cell.up)
+  model.add_predictor("x", cell => F64(cell.store) + 2e-9 * cell.up + left * cell.across)
+  reasons = model.fit().dropped.map(each => each.reason)
+  expect reasons == if is_dropped { [:explained_by_predictors] } else { [] }
+}
+
+test "predictors that nearly explain each other keep their slopes' digits" {
+  var rng = random.new(1)
+  gap = each(1e-2, 1e-3, 1e-4, 1e-5)
+  records = List.filled_by(200, row => {
+    up = rng.normal()
+    Cell { store: row % 7, up, across: up + gap * rng.normal() }
+  })
+
+  var model = by_store(records, cell => 3.0 * cell.up - 2.0 * cell.across + F64(cell.store))
+  model.add_predictor("up", cell => cell.up)
+  model.add_predictor("across", cell => cell.across)
+  expect model.fit().slopes[1].estimate.is_near(-2.0, 1e-14 / gap)
+}
+
+test "they keep their standard errors' digits too" {
+  var rng = random.new(2)
+  gap = each(1e-2, 1e-3, 1e-4, 1e-5)
+  records = List.filled_by(200, row => {
+    up = rng.normal()
+    Cell { store: row % 7, up, across: up + gap * rng.normal() }
+  })
+
+  // Taking one predictor out of the other doesn't change the second's slope or its error.
+  errors = [0.0, 1.0].map(share => {
+    var model = by_store(records, cell => (9.0 * cell.up).sin())
+    model.add_predictor("up", cell => cell.up)
+    model.add_predictor("across", cell => cell.across - share * cell.up)
+    model.fit().slopes[1].standard_error else panic("there are rows to spare")
+  })
+
+  expect (errors[0] / errors[1]).is_near(1.0, 1e-14 / gap)
+}
+
+test "the residuals' means vanish beside a predictor that's only just kept" {
+  var rng = random.new(3)
+  records =
+    List.filled_by(60, row => Cell { store: row % 6, up: rng.normal(), across: rng.normal() })
+  var model = by_store(records, cell => cell.up + cell.across)
+  model.add_predictor("x", cell => F64(cell.store).sqrt() + 1e-8 * cell.up)
+  fit = model.fit()
+  for store in 0..6 {
+    expect List.filled_by(10, at => fit.residuals[6 * at + store]).sum().abs() < 1e-10
+  }
+}
+
+// The stores' own slopes are `gap` and `-gap`, so the clustered variance is gap^2 of the other.
+test "clusters that nearly cancel give a standard error, until it's 1e-6 of the unclustered one" {
+  gap = each(0.4e-6, 0.6e-6)
+  records = cells()
+  var model = by_store(records, cell => cell.across + F64(2 * cell.store - 1) * gap * cell.up)
+  model.add_predictor("up", cell => cell.up)
+  model.cluster_by(cell => cell.store)
+  expect (model.fit().slopes[0].standard_error is none) == (gap < 0.5e-6)
+}
+
+test "a residual that's too large for an F64 is refused" {
+  size = each(1e308, 1.7e308)
+  records = cells()
+  fit = by_store(records, cell => if cell.up + cell.across > 0.0 { size } else { -size })
+      .fit() catch e {
+    expect e is :overflow and size > 1e308
+    return
+  }
+
+  expect size == 1e308 and (fit.residuals[0] / size).is_near(1.5, 1e-12)
+}
+
+test "a standard error that's too large for an F64 is refused, though its slope isn't" {
+  records = cells()
+  var model = by_store(records, cell => 1e300 * cell.across)
+  model.add_predictor("up", cell => 1e-300 * cell.up)
+  expect model.fit() fails :overflow
+}
+
+test "a baseline that's too large for an F64 is refused, though the slope and effects aren't" {
+  records = cells()
+  var model = by_store(records, cell => 1e305 * cell.up)
+  model.add_predictor("up", cell => 1e6 + cell.up)
+  expect model.fit() fails :overflow
+}
+
+data Link { store: Int, product: Int, outcome: F64 }
+
+// The groups nearly explain the outcome, so it's swept again with a new allowance.
+test "whatever the limit on sweeps, a fit is refused or its means have vanished" {
+  var rng = random.new(each(0..4))
+  noise = each(1.0, 1e-6, 1e-10)
+  records = List.filled_by(300, row => {
+    (store, product) = (row / 3, (row + 1) % 300 / 3)
+    Link { store, product, outcome: F64(store + product % 2) / 100.0 + noise * rng.normal() }
+  })
+
+  var model = Model<Link, Int>.new(records, link => link.outcome)
+  model.add_grouping("store", link => link.store)
+  model.add_grouping("product", link => link.product)
+  var fitted = 0
+  for limit in 1..=25 {
+    fit = model.fit(max_sweeps: limit) catch e {
+      expect e == :not_converged(limit)
+      continue
+    }
+
+    fitted += 1
+    largest = try fit.residuals.map(each => each.abs()).max()
+    rest = fit.residuals
+    for start in 0..300 by 3 {
+      expect rest[start..start + 3].sum().abs() / 3.0 <= 1e-12 * largest
+      expect (rest[start] + rest[start + 1] + rest[(start + 299) % 300]).abs() / 3.0
+        <= 1e-12 * largest
+    }
+  }
+
+  expect 0 < fitted < 25
+}
