@@ -39,6 +39,8 @@ fn number_the_rest<T: Any, K: Key + Owned + Copy>(
 ) {
   spec start = (old group_of).size
   claim if start <= items.size { group_of.size == items.size }
+  claim keys.size >= (old keys).size and (old group_of).is_prefix_of(group_of)
+  claim every at in 0..(old keys).size { keys.key_at(at) == (old keys).key_at(at) }
   claim every row in start..items.size {
     group_of[row] < keys.size and keys.key_at(group_of[row]) == key_of(items[row])
   }
@@ -69,6 +71,19 @@ fn counted(take group_of: List<u32>, group_count: Size) -> Grouping {
 // A way to group rows: the same as a known one, which is given by its position, or a new one.
 pub type Matched = same_as(Size) | new(Grouping)
 
+// Whether there's a group for each item, and two share one exactly if their keys are equal.
+pub spec fn follows_keys<T: Any, K: Key + Owned + Copy>(
+  group_of: [u32],
+  items: [T],
+  key_of: fn(T) -> K,
+) -> Bool {
+  group_of.size == items.size and every a, one in items {
+    every b, other in items {
+      (group_of[a] == group_of[b]) == (key_of(one) == key_of(other))
+    }
+  }
+}
+
 // Like `by_key`, for keys that are likely to give one of the `known` groupings again. For as long
 // as they do, each key is only compared with the one that's expected, and nothing is stored.
 pub fn match_by_key<T: Any, K: Key + Owned + Copy>(
@@ -76,8 +91,19 @@ pub fn match_by_key<T: Any, K: Key + Owned + Copy>(
   key_of: fn(T) -> K,
   known: [[u32]],
 ) -> Matched {
+  proved require every each in known { each.size == items.size }
+  claim match result {
+    :same_as(at) => at < known.size and follows_keys(known[at], items, key_of)
+    :new(found) => follows_keys(found.group_of, items, key_of)
+  }
+
   var keys = Map<K, ()>(), group_of = List<u32>(), candidate = 0, row = 0
   while candidate < known.size {
+    invariant 0 <= candidate and 0 <= row <= items.size and group_of.is_empty()
+    invariant every at in 0..row {
+      known[candidate][at] < keys.size and keys.key_at(known[candidate][at]) == key_of(items[at])
+    }
+
     expected = known[candidate]
     (odd_row, group) =
       find_mismatch(items, key_of, edit keys, expected, row) else return :same_as(candidate)
@@ -105,6 +131,18 @@ fn find_mismatch<T: Any, K: Key + Owned + Copy>(
   expected: [u32],
   start: Size,
 ) -> (Size, u32)? {
+  proved require expected.size == items.size, start <= items.size
+  spec end = if result is some((row, _)) { Int(row) } else { items.size }
+  claim keys.size >= (old keys).size
+  claim every at in 0..(old keys).size { keys.key_at(at) == (old keys).key_at(at) }
+  claim if result is some((row, group)) {
+    start <= row < items.size and group < keys.size and keys.key_at(group) == key_of(items[row])
+  }
+
+  claim every row in start..end {
+    expected[row] < keys.size and keys.key_at(expected[row]) == key_of(items[row])
+  }
+
   for row in start..items.size {
     items.prefetch(row + lookahead)
     key = key_of(items[row])

@@ -23,11 +23,13 @@ pub fn model_by_id(records: [Record]) -> Model<Record, Int> {
   var model = Model<Record, Int>.new(records, record => record.outcome)
   model.add_predictor("id", record => F64(record.id))
   model.add_grouping("id", record => record.id)
+  model.cluster_by(record => record.name)
   model
 }
 
 pub fn model_by_name(records: [Record]) -> Model<Record, Text> {
   var model = Model<Record, Text>.new(records, record => record.outcome)
   model.add_grouping("name", record => record.name)
+  model.cluster_by(record => record.id)
   model
 }

@@ -3,9 +3,12 @@
 import ./memory
 
 // A number for each row. The bounds only mean something if the numbers are all finite.
-pub type Values { all: List<F64>, low: F64, high: F64, are_finite: Bool }
+pub type Values { pub readonly all: List<F64>, low: F64, high: F64, are_finite: Bool }
 
 pub fn Values.read<Record: Any>(records: [Record], value_of: fn(Record) -> F64) -> Values {
+  claim result.all.size == records.size
+  claim every row, record in records { identical(result.all[row], value_of(record)) }
+
   // This loop only waits for memory, and the shorter it is, the more records are fetched at once.
   var all = memory.ready(records.size, 0.0)
   for row, edit value in all { value = value_of(records[row]) }

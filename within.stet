@@ -31,6 +31,36 @@ pub type Model<Record: Any, K: Key + Owned + Copy> {
   labels: List<Labels<K>> = [],  // One for each grouping.
   clusterings: List<Matched> = [],
 }
+  // Each variable, grouping and clustering has an item for each record.
+  claim @outcome.all.size == @records.size
+  claim every each in @predictors { each.values.all.size == @records.size }
+  claim every each in @groupings { each.group_of.size == @records.size }
+  claim every each in @clusterings {
+    match each {
+      :same_as(at) => at < @groupings.size
+      :new(clusters) => clusters.group_of.size == @records.size
+    }
+  }
+  // Each grouping has its name, and a key for each of its groups.
+  claim @labels.size == @groupings.size
+    and every at, each in @labels { each.keys.size == @groupings[at].sizes.size }
+
+// The key that a row has in a grouping.
+spec fn Model.key_of(self, at: Int, row: Int) -> K {
+  require 0 <= at < @groupings.size, 0 <= row < @records.size
+
+  @labels[at].keys.key_at(@groupings[at].group_of[row])
+}
+
+// Each row's cluster in one of the clusterings.
+spec fn Model.clusters(self, way: Int) -> [u32] {
+  require 0 <= way < @clusterings.size
+
+  match @clusterings[way] {
+    :same_as(at) => @groupings[at].group_of
+    :new(clusters) => clusters.group_of
+  }
+}
 
 type Predictor { name: Text, values: Values }
 
@@ -64,12 +94,23 @@ FitError is Shown {
 // Starts a model that explains `outcome`. Each function that's given to a model is called right
 // away, once for each record.
 pub fn Model.new(records: [Record], outcome: fn(Record) -> F64) -> Model<Record, K> {
+  claim identical(result.records, records)
+  claim every row, record in records { identical(result.outcome.all[row], outcome(record)) }
+  claim result.predictors.is_empty()
+    and result.groupings.is_empty()
+    and result.clusterings.is_empty()
+
   Model { records, outcome: Values.read(records, outcome) }
 }
 
 // Adds a number that gets a slope. Of predictors that explain each other, the last is dropped.
 pub fn Model.add_predictor(edit self, name: Str, value: fn(Record) -> F64) {
   claim @predictors.map(each => each.name) == (old @predictors).map(each => each.name) + [name]
+  claim @predictors.last() is some(added)
+    and every row, record in @records { identical(added.values.all[row], value(record)) }
+
+  claim identical(@predictors[..@predictors.size - 1], old @predictors)
+  claim identical(self, Model { ..old self, predictors: @predictors })
 
   @predictors.push(Predictor { name, values: Values.read(@records, value) })
 }
@@ -83,6 +124,12 @@ pub fn Model.add_grouping(edit self, name: Str, key: fn(Record) -> K) {
     }
   }
 
+  // It goes by this name and these keys, and the rest of the model stays as it was.
+  spec at = (old @groupings).size
+  claim @labels[at].name == name and identical(@labels[..at], old @labels)
+  claim every row, record in @records { @key_of(at, row) == key(record) }
+  claim identical(self, Model { ..old self, groupings: @groupings, labels: @labels })
+
   Keyed { grouping: found, keys } = grouping.by_key(@records, key)
   @groupings.push(found)
   @labels.push(Labels { name, keys: Frozen.of(keys) })
@@ -94,6 +141,16 @@ pub fn Model.cluster_by<Record: Any, K: Key + Owned + Copy, C: Key + Owned + Cop
   edit self,
   key: fn(Record) -> C,
 ) {
+  spec way = (old @clusterings).size
+  claim @clusterings.size == way + 1 and identical(@clusterings[..way], old @clusterings)
+  claim every a, one in @records {
+    every b, other in @records {
+      (@clusters(way)[a] == @clusters(way)[b]) == (key(one) == key(other))
+    }
+  }
+
+  claim identical(self, Model { ..old self, clusterings: @clusterings })
+
   known = @groupings.map(each => each.group_of[..])
   @clusterings.push(grouping.match_by_key(@records, key, known))
 }
