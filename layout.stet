@@ -1,25 +1,52 @@
 // Which rows a fit uses, and which groups they're in. Rows and groups keep the numbers that the
 // model gave them, so nothing that has an item for each row is copied.
 
+part proofs/layout
+
 import parallel
 import ./grouping { Grouping }
+import ./singletons { is_split }
 
-pub data Layout {
-  rows: [Size],
-  removed: [Size],
-  used_bits: List<u64>,  // A bit for each row, which is set if it's used.
-  groupings: List<Groups>,
+pub type Layout {
+  pub readonly rows: [Size],
+  pub readonly removed: [Size],
+  pub readonly used_bits: List<u64>,  // A bit for each row, which is set if it's used.
+  pub readonly groupings: List<Groups>,
 }
+  claim is_split(@rows, @removed, @rows.size + @removed.size)
+  claim every groups in @groupings {
+    groups.rows == @rows and groups.group_of.size == @rows.size + @removed.size
+  }
 
 // A grouping, as far as the used rows go. A group whose rows were all removed is empty.
 pub type Groups {
-  pub readonly group_of: [u32],         // For each row, whether it's used or not.
-  pub readonly sizes: List<Size>,       // For each group, how many used rows it has.
+  pub readonly group_of: [u32],  // For each row, whether it's used or not.
+  pub readonly sizes: List<Size>,  // For each group, how many used rows it has.
   pub readonly first_rows: List<Size>,  // One for each group that isn't empty, in increasing order.
+  pub readonly rows: ProofOnly<List<Size>>,  // The used ones.
 }
+  claim every group in @group_of { group < @sizes.size }
+  claim every row in @rows { row < @group_of.size }
+  claim every group, size in @sizes { size == @rows.count(row => @group_of[row] == group) }
+  // Each used row's group has one of `first_rows`, and just one.
+  claim every first in @first_rows { @rows.has(first) }
+  claim every row in @rows {
+    any first in @first_rows { @group_of[first] == @group_of[row] }
+  }
+  claim every a in @first_rows {
+    every b in @first_rows {
+      if @group_of[a] == @group_of[b] { a == b }
+    }
+  }
 
 pub fn Layout.new(groupings: [Grouping], used: [Size], removed: [Size]) -> Layout {
   from groupings, used, removed
+  proved require is_split(used, removed, used.size + removed.size)
+  proved require every each in groupings { each.group_of.size == used.size + removed.size }
+  claim result.rows == used and result.removed == removed
+  claim result.groupings.size == groupings.size and every at, groups in result.groupings {
+    groups.group_of == groupings[at].group_of and groups.sizes.size == groupings[at].sizes.size
+  }
 
   row_count = used.size + removed.size
   var used_bits = List.filled(row_count / 64, u64.max_value())
@@ -36,23 +63,52 @@ pub fn Layout.new(groupings: [Grouping], used: [Size], removed: [Size]) -> Layou
 
 pub fn Groups.new(grouping: Grouping, used: [Size], removed: [Size]) -> Groups {
   from grouping
+  proved require is_split(used, removed, grouping.group_of.size)
+  claim result.rows == used and result.group_of == grouping.group_of
+  claim result.sizes.size == grouping.sizes.size
 
   group_of = grouping.group_of[..]
   var sizes = copy grouping.sizes
-  for row in removed { sizes[group_of[row]] -= 1 }
+  for at, row in removed {
+    invariant sizes.size == grouping.sizes.size and every group, size in sizes {
+      size == grouping.sizes[group] - removed[..at].count(each => group_of[each] == group)
+    }
+
+    sizes[group_of[row]] -= 1
+  }
+
+  prove every group, size in sizes { size == used.count(row => group_of[row] == group) } by {
+    counts_split(group_of, used, removed, group)
+  }
 
   count = sizes.count(size => size > 0)
   var is_seen = List.filled(sizes.size, false), first_rows = List<Size>()
   first_rows.reserve_exact(count)
-  for row in used {
+  for at, row in used {
+    invariant is_seen.size == sizes.size and first_rows.size == is_seen.count(each => each)
+    invariant every first in first_rows { used.has(first) and is_seen[group_of[first]] }
+    invariant every each in used[..at] { is_seen[group_of[each]] }
+    invariant every group, seen in is_seen {
+      if seen {
+        sizes[group] > 0 and any first in first_rows { group_of[first] == group }
+      }
+    }
+
+    invariant every a in first_rows {
+      every b in first_rows {
+        if group_of[a] == group_of[b] { a == b }
+      }
+    }
+
     if not is_seen[group_of[row]] {
       is_seen[group_of[row]] = true
       first_rows.push(row)
+      proof all_seen(is_seen, sizes)
       if first_rows.size == count { break }
     }
   }
 
-  Groups { group_of, sizes, first_rows }
+  Groups { group_of, sizes, first_rows, rows: proof_only(used) }
 }
 
 // How many groups aren't empty.

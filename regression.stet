@@ -33,6 +33,10 @@ pub fn regress(
   clusterings: [Groups],
   max_sweeps: Int,
 ) -> Regression fails NotConverged {
+  proved require every each in clusterings {
+    each.group_of.size == layout.rows.size + layout.removed.size
+  }
+
   count = values.size - 1
   scaled = parallel.map(values, each => each.scaled(layout.rows, layout.removed))
   exponent = scaled[count].1

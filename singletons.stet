@@ -9,6 +9,21 @@ import ./memory { room_for }
 // Row numbers, each list in increasing order.
 pub data Selection { used: List<Size>, removed: List<Size> }
 
+// Whether each row is in just one of the two lists, and both are in increasing order.
+pub spec fn is_split(used: [Size], removed: [Size], row_count: Int) -> Bool {
+  used.size + removed.size == row_count
+    and are_rows(used, row_count)
+    and are_rows(removed, row_count)
+    and every row in 0..row_count { used.has(row) != removed.has(row) }
+}
+
+// Whether these are some of the rows, in increasing order.
+pub spec fn are_rows(rows: [Size], row_count: Int) -> Bool {
+  every at, row in rows {
+    row < row_count and every before in 0..at { rows[before] < row }
+  }
+}
+
 // Whether each of the rows shares each of its groups with another of them.
 pub spec fn none_alone(rows: [Size], groupings: [Grouping]) -> Bool {
   every grouping in groupings {
@@ -24,8 +39,7 @@ pub spec fn none_alone(rows: [Size], groupings: [Grouping]) -> Bool {
 pub fn remove(row_count: Size, groupings: [Grouping]) -> Selection {
   require not groupings.is_empty(), groupings.all(each => each.row_count() == row_count)
 
-  claim result.used.size + result.removed.size == row_count
-  claim every row in 0..row_count { result.used.has(row) != result.removed.has(row) }
+  claim is_split(result.used, result.removed, row_count)
   claim none_alone(result.used, groupings)
 
   // No row is removed that could have stayed.
@@ -44,6 +58,7 @@ pub fn remove(row_count: Size, groupings: [Grouping]) -> Selection {
 
   var used = room_for(row_count, Size(0)), removed = List<Size>()
   for row in 0..row_count {
+    invariant is_split(used, removed, row)
     invariant every each in used { each < row and is_used[each] }
     invariant every each in removed { each < row and not is_used[each] }
 

@@ -56,6 +56,10 @@ pub fn Estimator.standard_errors(
   spread: Spread,
   predictor_count: Size,
 ) -> List<F64?> {
+  proved require every each in clusterings {
+    each.group_of.size == layout.rows.size + layout.removed.size
+  }
+
   if @degrees_of_freedom == 0 { return List.filled(predictor_count, none) }
 
   // Each clustering's spread counts each row's own square, which has to be counted once.
@@ -87,6 +91,8 @@ fn add_overlaps(
   clusters: Groups,
   later: [Groups],
 ) {
+  proved require clusters.group_of.size == layout.rows.size + layout.removed.size
+
   for at, other in later {
     add_pairs(edit variances, sign, influences.overlap(clusters, other))
     if at + 1 == later.size { break }

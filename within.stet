@@ -18,7 +18,7 @@ import ./layout { Groups, Layout }
 import ./least_squares
 import ./memory { room_for }
 import ./regression { Regression }
-import ./singletons { Selection, none_alone }
+import ./singletons { Selection, is_split, none_alone }
 import ./variables { Values }
 
 // A regression to be fitted. It borrows the records, and a row is a record's position among them.
@@ -188,6 +188,7 @@ pub fn Model.fit(self, max_sweeps: Int = 10_000) -> Fit<K> fails FitError {
 
 fn Model.fit_rows(self, take rows: Selection, max_sweeps: Int) -> Fit<K>
     fails FitError | NotConverged {
+  proved require is_split(rows.used, rows.removed, @records.size)
   claim if succeeds {
     result.used_rows == (old rows).used and result.removed_rows == (old rows).removed
   }
