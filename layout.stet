@@ -111,11 +111,17 @@ pub fn Groups.new(grouping: Grouping, used: [Size], removed: [Size]) -> Groups {
   Groups { group_of, sizes, first_rows, rows: proof_only(used) }
 }
 
+// For each grouping, each row's group.
+pub spec fn Layout.ways(self) -> [[u32]] { @groupings.map(each => each.group_of) }
+
 // How many groups aren't empty.
 pub fn Groups.count(self) -> Size { @first_rows.size }
 
 // For each group, the label of its first row. An empty group gets 0.
 pub fn Groups.labels(self, label_of: fn(Size) -> u32) -> List<u32> {
+  claim result.size == @sizes.size
+  claim every row in @first_rows { result[@group_of[row]] == label_of(row) }
+
   var labels = List.filled(@sizes.size, u32(0))
   for row in @first_rows { labels[@group_of[row]] = label_of(row) }
   labels
