@@ -9,8 +9,8 @@ import random
 import ./columns { Columns, Effects, NotConverged }
 import ./connections { Connections, Sets }
 import ./forests { Forest }
-import ./grouping { Grouping, by_label }
-import ./layout { Layout }
+import ./grouping { Grouping, by_label, crossed }
+import ./layout { Groups, Layout }
 import ./others { Others }
 import ./sweeps { Sweeper }
 import ./variables { Variable }
@@ -21,6 +21,22 @@ const shift_count = 3
 // Shifts are about 1 in size, and are accurate to far better than this.
 const same_move = 1e-9
 
+// Whether each of a grouping's groups has a block, and no block has rows of two sets.
+pub spec fn stay_in_sets(blocks: [u32], groups: Groups, layout: Layout, sets: Sets) -> Bool {
+  blocks.size == groups.sizes.size and every a in groups.rows {
+    every b in groups.rows {
+      if blocks[groups.group_of[a]] == blocks[groups.group_of[b]] {
+        sets.number(layout, a) == sets.number(layout, b)
+      }
+    }
+  }
+}
+
+pub spec fn all_stay_in_sets(blocks: [List<u32>], layout: Layout, sets: Sets) -> Bool {
+  blocks.size == layout.groupings.size
+    and every at, groups in layout.groupings { stay_in_sets(blocks[at], groups, layout, sets) }
+}
+
 // For each group of each grouping, its block, within which effects may be compared. Blocks are
 // numbered in order of their first rows.
 pub fn blocks(
@@ -29,22 +45,39 @@ pub fn blocks(
   edit sweeper: Sweeper,
   max_sweeps: Int,
 ) -> List<List<u32>> fails NotConverged {
+  proved require connections.are_of(layout)
+  claim if succeeds { all_stay_in_sets(result, layout, connections.sets) }
+
   free = free_groupings(layout, sweeper.others, connections.sets.count)
   if free.size > 2 {
     shifts = random_shifts(layout, edit sweeper, max_sweeps)
+    proof connections.keep_groups_together(layout)
     return List.filled_by(
       layout.groupings.size,
       at => blocks_by_shifts(layout, at, connections.sets, shifts),
     )
   }
 
-  List.filled_by(layout.groupings.size, at => {
-    if free.size == 2 and free.has(at) {
-      connections.between(free[0], free[1]).of_groups(layout, at)
-    } else {
-      connections.sets.of_groups(layout, at)
-    }
-  })
+  List.filled_by(layout.groupings.size, at => blocks_by_sets(layout, at, connections, free))
+}
+
+fn blocks_by_sets(
+  layout: Layout,
+  grouping: Size,
+  connections: Connections,
+  free: [Size],
+) -> List<u32> {
+  proved require connections.are_of(layout), grouping < layout.groupings.size
+  claim stay_in_sets(result, layout.groupings[grouping], layout, connections.sets)
+
+  proof connections.keep_groups_together(layout)
+  if free.size == 2 and free.has(grouping) {
+    sets = connections.between(free[0], free[1])
+    proof connections.pair_divides_sets(layout, max(free[0], free[1]), min(free[0], free[1]))
+    sets.of_groups(layout, grouping)
+  } else {
+    connections.sets.of_groups(layout, grouping)
+  }
 }
 
 // If two rows differ in only one grouping, every shift moves their two groups alike, and those are
@@ -92,15 +125,33 @@ fn are_tied(layout: Layout, others: Others, way: Size, fixed: [Size], set_count:
 }
 
 fn blocks_by_shifts(layout: Layout, grouping: Size, sets: Sets, shifts: [Effects]) -> List<u32> {
+  proved require grouping < layout.groupings.size
+  proved require sets.keep_together(layout, layout.groupings[grouping].group_of)
+  claim stay_in_sets(result, layout.groupings[grouping], layout, sets)
+
   groups = layout.groupings[grouping]
   order = groups.first_rows.map(row => groups.group_of[row])
   var found = by_label(groups.first_rows.map(row => Size(sets.of_row(layout, row))))
   for shift in shifts {
+    invariant found.group_of.size == order.size and every a, one in groups.first_rows {
+      every b, other in groups.first_rows {
+        if found.group_of[a] == found.group_of[b] {
+          sets.number(layout, one) == sets.number(layout, other)
+        }
+      }
+    }
+
     found = divided(found, order.map(group => shift[grouping][group]))
   }
 
   var blocks = List.filled(groups.sizes.size, u32(0))
-  for at, group in order { blocks[group] = found.group_of[at] }
+  for at, group in order {
+    invariant blocks.size == groups.sizes.size
+    invariant every k in 0..at { blocks[order[k]] == found.group_of[k] }
+
+    blocks[group] = found.group_of[at]
+  }
+
   blocks
 }
 
@@ -135,14 +186,20 @@ fn random_shifts(layout: Layout, edit sweeper: Sweeper, max_sweeps: Int) -> List
 
 // Divides each block wherever there's a gap between its groups' moves.
 fn divided(blocks: Grouping, moves: [F64]) -> Grouping {
-  var order = List.filled_by(moves.size, group => group), labels = List.filled(moves.size, Size(0))
+  require moves.size == blocks.group_of.size
+  claim result.group_of.size == moves.size and every a in 0..moves.size {
+    every b in 0..moves.size {
+      if result.group_of[a] == result.group_of[b] { blocks.group_of[a] == blocks.group_of[b] }
+    }
+  }
+
+  var order = List.filled_by(moves.size, group => group)
+  var gaps_before = List.filled(moves.size, u32(0))
   order.sort_by(group => (blocks.group_of[group], moves[group]))
   for at in 1..order.size {
     (previous, group) = (order[at - 1], order[at])
-    is_apart = blocks.group_of[group] != blocks.group_of[previous]
-      or moves[group] - moves[previous] > same_move
-    labels[group] = labels[previous] + Int(is_apart)
+    gaps_before[group] = gaps_before[previous] + u32(moves[group] - moves[previous] > same_move)
   }
 
-  by_label(labels)
+  crossed(blocks.group_of, gaps_before)
 }

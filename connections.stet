@@ -124,6 +124,7 @@ fn connect_to_earlier(layout: Layout, a: Size) -> List<Sets> {
 
 pub fn Connections.between(self, a: Size, b: Size) -> read Sets {
   require a != b
+  claim max(a, b) < @pairs.size and identical(result, @pairs[max(a, b)][min(a, b)])
 
   @pairs[max(a, b)][min(a, b)]
 }

@@ -155,12 +155,23 @@ fn find_mismatch<T: Any, K: Key + Owned + Copy>(
 }
 
 // Groups rows by their labels, which are numbers.
-pub fn by_label(labels: [Size]) -> Grouping { by_key(labels, label => label).grouping }
+pub fn by_label(labels: [Size]) -> Grouping {
+  claim follows_keys(result.group_of, labels, label => label)
+
+  by_key(labels, label => label).grouping
+}
 
 pub fn Grouping.row_count(self) -> Size { @group_of.size }
 pub fn Grouping.group_count(self) -> Size { @sizes.size }
 
 // Takes each row's group in two groupings, and puts two rows together if both do.
 pub fn crossed(one: [u32], other: [u32]) -> Grouping {
+  require one.size == other.size
+  claim result.group_of.size == one.size and every a, first in result.group_of {
+    every b, second in result.group_of {
+      (first == second) == (one[a] == one[b] and other[a] == other[b])
+    }
+  }
+
   by_key(List.filled_by(one.size, row => (one[row], other[row])), pair => pair).grouping
 }

@@ -33,9 +33,9 @@ pub type Groups {
   claim every row in @rows {
     any first in @first_rows { @group_of[first] == @group_of[row] }
   }
-  claim every a in @first_rows {
-    every b in @first_rows {
-      if @group_of[a] == @group_of[b] { a == b }
+  claim every a, one in @first_rows {
+    every b, other in @first_rows {
+      if @group_of[one] == @group_of[other] { a == b }
     }
   }
 
@@ -94,9 +94,9 @@ pub fn Groups.new(grouping: Grouping, used: [Size], removed: [Size]) -> Groups {
       }
     }
 
-    invariant every a in first_rows {
-      every b in first_rows {
-        if group_of[a] == group_of[b] { a == b }
+    invariant every a, one in first_rows {
+      every b, other in first_rows {
+        if group_of[one] == group_of[other] { a == b }
       }
     }
 

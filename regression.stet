@@ -2,7 +2,7 @@
 
 import parallel
 import ./columns { Columns, Effects, NotConverged }
-import ./comparability
+import ./comparability { all_stay_in_sets }
 import ./connections { Connections }
 import ./influences { Influences }
 import ./layout { Groups, Layout }
@@ -33,9 +33,12 @@ pub fn regress(
   clusterings: [Groups],
   max_sweeps: Int,
 ) -> Regression fails NotConverged {
+  proved require connections.are_of(layout)
   proved require every each in clusterings {
     each.group_of.size == layout.rows.size + layout.removed.size
   }
+
+  claim if succeeds { all_stay_in_sets(result.blocks, layout, connections.sets) }
 
   count = values.size - 1
   scaled = parallel.map(values, each => each.scaled(layout.rows, layout.removed))
@@ -65,6 +68,9 @@ fn solve(
   take variables: List<Variable>,
   max_sweeps: Int,
 ) -> (Columns, Solution, List<List<u32>>) {
+  proved require connections.are_of(layout)
+  claim if succeeds { all_stay_in_sets(result.2, layout, connections.sets) }
+
   noises = variables[..variables.size - 1].map(variable => noise_level(variable))
   for at, noise in noises { variables[at].negligible = noise }
 

@@ -70,3 +70,29 @@ proof fn order_is_ignored(sets: Sets, layout: Layout, one: [[u32]], other: [[u32
   more_ways(layout.rows, one, other)
   more_ways(layout.rows, other, one)
 }
+
+pub proof fn Connections.keep_groups_together(self, layout: Layout) {
+  require @are_of(layout)
+  claim every groups in layout.groupings { @sets.keep_together(layout, groups.group_of) } by {
+    prove layout.ways().has(groups.group_of)
+  }
+}
+
+// The sets of two groupings lie inside the sets of them all.
+pub proof fn Connections.pair_divides_sets(self, layout: Layout, a: Size, b: Size) {
+  require @are_of(layout), b < a < layout.groupings.size
+
+  ways = layout.ways()
+  pair = @pairs[a][b]
+  claim pair.keep_together(layout, ways[a]) and pair.keep_together(layout, ways[b])
+  claim every one in layout.rows {
+    every other in layout.rows {
+      if pair.number(layout, one) == pair.number(layout, other) {
+        @sets.number(layout, one) == @sets.number(layout, other)
+      }
+    }
+  }
+
+  prove pair.follow(layout, [ways[a], ways[b]])
+  more_ways(layout.rows, [ways[a], ways[b]], ways)
+}
