@@ -130,7 +130,7 @@ fn blocks_by_shifts(layout: Layout, grouping: Size, sets: Sets, shifts: [Effects
   claim stay_in_sets(result, layout.groupings[grouping], layout, sets)
 
   groups = layout.groupings[grouping]
-  order = groups.first_rows.map(row => groups.group_of[row])
+  order = groups.in_order()
   var found = by_label(groups.first_rows.map(row => Size(sets.of_row(layout, row))))
   for shift in shifts {
     invariant found.group_of.size == order.size and every a, one in groups.first_rows {

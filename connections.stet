@@ -139,7 +139,7 @@ fn connect(layout: Layout, groupings: [Size]) -> Sets {
   base = groupings.min_by(at => layout.groupings[at].count()) else panic("there are groupings")
   groups = layout.groupings[base]
   var joined = Forest.new(groups.sizes.size), count = groups.count()
-  spec var heads = groups.first_rows.map(row => groups.group_of[row])
+  spec var heads = groups.in_order()
   for done, at in groupings {
     invariant joined.roots.size == groups.sizes.size
     invariant count == heads.size and are_heads(heads, joined.roots, groups)

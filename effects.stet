@@ -30,6 +30,16 @@ type Standings<K: Key + Owned + Copy> {
   groups: List<Standing>,
   order: List<u32>,  // The groups that have used rows, in order of first appearance.
 }
+  claim @keys.size == @groups.size and every number in @order { number < @groups.size }
+  claim every number, group in @groups {
+    (group.row_count > 0) == any each in @order { each == number }
+  }
+  // No block has groups of two sets.
+  claim every a in @order {
+    every b in @order {
+      if @groups[a].block == @groups[b].block { @groups[a].set == @groups[b].set }
+    }
+  }
 
 type Standing { set: u32 = 0, block: u32 = 0, row_count: Size = 0, effect: F64 = 0.0 }
 
@@ -47,16 +57,60 @@ pub fn Fit.compare(self, grouping: Str, a: K, b: K) -> F64 fails LookupError {
   first.effect - second.effect
 }
 
+// It's none unless a used row is in the group.
+spec fn Fit.set_number(self, grouping: Str, key: K) -> Int? {
+  standings = try @standings.get(grouping)
+  group = standings.groups[try standings.keys.position(key)]
+  if group.row_count > 0 { Int(group.set) } else { none }
+}
+
 // The position in `sets` of a group's connected set.
 pub fn Fit.set_of(self, grouping: Str, key: K) -> Size fails LookupError {
+  claim never panics
+  claim if @set_number(grouping, key) is some(set) { succeeds and result == set } else { fails }
+
   @standing(grouping, key).set
 }
 
 // All of a grouping's effects. Blocks and their groups are in order of first appearance.
 pub fn Fit.effects(self, grouping: Str) -> List<Block<K>> fails LookupError {
+  // A block has only groups of its own set, and each group that has a set is in a block.
+  claim if succeeds {
+    every block in result {
+      every group in block.groups { @set_of(grouping, group.key) == block.set }
+    }
+  }
+
+  claim every key: K {
+    if @set_of(grouping, key) returns _ {
+      succeeds and any block in result {
+        any group in block.groups { group.key == key }
+      }
+    }
+  }
+
   standings = @standings.get(grouping) else fail :unknown_grouping
   var blocks = List<Block<K>>()
-  for number in standings.order {
+  for at, number in standings.order {
+    invariant every place, block in blocks {
+      any each in standings.order {
+        standings.groups[each].block == place and standings.groups[each].set == block.set
+      }
+    }
+
+    invariant every block in blocks {
+      every group in block.groups {
+        standings.keys.position(group.key) is some(each)
+          and standings.groups[each].row_count > 0
+          and standings.groups[each].set == block.set
+      }
+    }
+
+    invariant every each in standings.order[..at] {
+      blocks.get(standings.groups[each].block) is some(block)
+        and any group in block.groups { group.key == standings.keys.key_at(each) }
+    }
+
     group = standings.groups[number]
     if group.block == blocks.size { blocks.push(Block { set: group.set, groups: [] }) }
     blocks[group.block].groups.push(GroupEffect {
@@ -76,23 +130,75 @@ fn Fit.standing(self, grouping: Str, key: K) -> Standing fails LookupError {
   standings.groups[number]
 }
 
+// Whether these are the standings of one of the layout's groupings, with its keys and its sets.
+spec fn Standings.are_of(
+  self,
+  groups: Groups,
+  labels: Labels<K>,
+  layout: Layout,
+  sets: Sets,
+) -> Bool {
+  identical(@keys, labels.keys) and every row in groups.rows {
+    @groups.get(groups.group_of[row]) is some(group)
+      and group.row_count > 0
+      and group.set == sets.number(layout, row)
+  }
+}
+
+// Whether each grouping has a name of its own, and a key for each of its groups.
+spec fn are_labels_of<K: Key + Owned + Copy>(labels: [Labels<K>], layout: Layout) -> Bool {
+  labels.size == layout.groupings.size and every at, each in labels {
+    each.keys.size == layout.groupings[at].sizes.size
+      and every before in 0..at { labels[before].name != each.name }
+  }
+}
+
 fn list_standings<K: Key + Owned + Copy>(
   layout: Layout,
   sets: Sets,
   labels: [Labels<K>],
   found: Regression,
 ) -> Map<Text, Standings<K>> fails FitError {
-  var standings = Map<Text, Standings<K>>()
-  for at, groups in layout.groupings {
-    set_of = sets.of_groups(layout, at)
-    standings[labels[at].name] = Standings {
-      keys: labels[at].keys,
-      groups: recover(groups, found.effects[at], found.blocks[at], set_of, found.effect_exponent),
-      order: groups.first_rows.map(row => groups.group_of[row]),
+  proved require are_labels_of(labels, layout), all_stay_in_sets(found.blocks, layout, sets)
+  proved require every groups in layout.groupings { sets.keep_together(layout, groups.group_of) }
+  claim if succeeds {
+    every at, groups in layout.groupings {
+      result.get(labels[at].name) is some(each) and each.are_of(groups, labels[at], layout, sets)
     }
   }
 
+  var standings = Map<Text, Standings<K>>()
+  for at, each in labels {
+    invariant every done in 0..at {
+      standings.get(labels[done].name) is some(listed)
+        and listed.are_of(layout.groupings[done], labels[done], layout, sets)
+    }
+
+    standings[each.name] = Standings.new(layout, at, sets, each, found)
+  }
+
   standings
+}
+
+fn Standings.new(
+  layout: Layout,
+  at: Size,
+  sets: Sets,
+  labels: Labels<K>,
+  found: Regression,
+) -> Standings<K> fails FitError {
+  proved require at < layout.groupings.size, labels.keys.size == layout.groupings[at].sizes.size
+  proved require all_stay_in_sets(found.blocks, layout, sets)
+  proved require sets.keep_together(layout, layout.groupings[at].group_of)
+  claim if succeeds { result.are_of(layout.groupings[at], labels, layout, sets) }
+
+  groups = layout.groupings[at]
+  set_of = sets.of_groups(layout, at)
+  Standings {
+    keys: labels.keys,
+    groups: recover(groups, found.effects[at], found.blocks[at], set_of, found.effect_exponent),
+    order: groups.in_order(),
+  }
 }
 
 // Centers the solver's effects on their blocks, which takes out all that was arbitrary in them.
@@ -104,6 +210,14 @@ fn recover(
   sets: [u32],
   exponent: Int,
 ) -> List<Standing> fails FitError {
+  require blocks.size == groups.sizes.size, sets.size == groups.sizes.size
+  claim if succeeds {
+    result.size == groups.sizes.size and every group, each in result {
+      each.row_count == groups.sizes[group]
+        and if each.row_count > 0 { each.set == sets[group] and each.block == blocks[group] }
+    }
+  }
+
   block_count = Int(blocks.max() else 0) + 1
   var totals = List.filled(block_count, 0.0), row_counts = List.filled(block_count, 0.0)
   for group, size in groups.sizes {

@@ -117,6 +117,16 @@ pub spec fn Layout.ways(self) -> [[u32]] { @groupings.map(each => each.group_of)
 // How many groups aren't empty.
 pub fn Groups.count(self) -> Size { @first_rows.size }
 
+// The groups that aren't empty, in order of their first rows.
+pub fn Groups.in_order(self) -> List<u32> {
+  claim result == @first_rows.map(row => @group_of[row])
+  claim every group, size in @sizes {
+    (size > 0) == any each in result { each == group }
+  }
+
+  @first_rows.map(row => @group_of[row])
+}
+
 // For each group, the label of its first row. An empty group gets 0.
 pub fn Groups.labels(self, label_of: fn(Size) -> u32) -> List<u32> {
   claim result.size == @sizes.size

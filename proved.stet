@@ -1,7 +1,7 @@
 // A generic function is only proved for the types that it's called with. These calls cover numbers
 // and text as keys.
 
-import ./within { Fit, Model }
+import ./within { Block, Fit, Model }
 
 pub data Record { outcome: F64, id: Int, name: Text }
 
@@ -18,6 +18,10 @@ pub fn compare_ids(fit: Fit<Int>, grouping: Str, a: Int, b: Int) -> F64 {
 pub fn compare_names(fit: Fit<Text>, grouping: Str, a: Text, b: Text) -> F64 {
   fit.compare(grouping, a, b)
 }
+
+pub fn effects_by_id(fit: Fit<Int>, grouping: Str) -> List<Block<Int>> { fit.effects(grouping) }
+
+pub fn effects_by_name(fit: Fit<Text>, grouping: Str) -> List<Block<Text>> { fit.effects(grouping) }
 
 pub fn model_by_id(records: [Record]) -> Model<Record, Int> {
   var model = Model<Record, Int>.new(records, record => record.outcome)

@@ -48,6 +48,9 @@ fn list_sets<K: Key + Owned + Copy>(
   labels: [Labels<K>],
   found: Regression,
 ) -> List<ConnectedSet<K>> fails FitError {
+  proved require every row in layout.rows { 0 <= sets.number(layout, row) < sets.count }
+  claim if succeeds { are_rows_by_set(result.map(set => set.rows), layout, sets) }
+
   var listed = List<ConnectedSet<K>>()
   for rows in take rows_by_set(layout, sets) {
     listed.push(ConnectedSet { rows, groups: [], baseline: 0.0 })
@@ -74,7 +77,16 @@ fn list_sets<K: Key + Owned + Copy>(
   listed
 }
 
+spec fn are_rows_by_set(lists: [List<Size>], layout: Layout, sets: Sets) -> Bool {
+  lists.size == sets.count and every set, rows in lists {
+    rows == layout.rows.filter(row => sets.number(layout, row) == set)
+  }
+}
+
 fn rows_by_set(layout: Layout, sets: Sets) -> List<List<Size>> {
+  proved require every row in layout.rows { 0 <= sets.number(layout, row) < sets.count }
+  claim are_rows_by_set(result, layout, sets)
+
   if sets.count == 1 {
     var all = room_for(layout.rows.size, Size(0))
     all.extend(layout.rows)
@@ -82,6 +94,13 @@ fn rows_by_set(layout: Layout, sets: Sets) -> List<List<Size>> {
   }
 
   var rows = List.filled(sets.count, List<Size>())
-  for row in layout.rows { rows[sets.of_row(layout, row)].push(row) }
+  for at, row in layout.rows {
+    invariant rows.size == sets.count and every set, each in rows {
+      each == layout.rows[..at].filter(earlier => sets.number(layout, earlier) == set)
+    }
+
+    rows[sets.of_row(layout, row)].push(row)
+  }
+
   rows
 }

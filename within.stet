@@ -12,7 +12,8 @@ part effects, results
 
 import parallel
 import ./columns { NotConverged }
-import ./connections { Connections, Sets }
+import ./comparability { all_stay_in_sets }
+import ./connections { Connections, Sets, are_connected }
 import ./grouping { Grouping, Keyed, Matched }
 import ./layout { Groups, Layout }
 import ./least_squares
@@ -177,6 +178,9 @@ pub fn Model.fit(self, max_sweeps: Int = 10_000) -> Fit<K> fails FitError {
     }
   }
 
+  // The sets are right, and each group is found in its own by its grouping's name and its key.
+  claim if succeeds { @has_its_sets(result) }
+
   // No predictor goes missing.
   claim if succeeds { accounts_for(@predictors, result.slopes, result.dropped) }
 
@@ -186,9 +190,25 @@ pub fn Model.fit(self, max_sweeps: Int = 10_000) -> Fit<K> fails FitError {
   @fit_rows(selection, max_sweeps) catch NotConverged(_) { fail :not_converged(max_sweeps) }
 }
 
+// Whether each used row is listed in one set, along with just the rows that are connected to it,
+// and `set_of` gives that set for each of the row's groups.
+spec fn Model.has_its_sets(self, fit: Fit<K>) -> Bool {
+  ways = @groupings.map(each => each.group_of)
+  every row in fit.used_rows {
+    row < @records.size and every at, labels in @labels {
+      fit.set_number(labels.name, @key_of(at, row)) is some(set)
+        and fit.sets.get(set) is some(listed)
+        and listed.rows
+          == fit.used_rows.filter(other => are_connected(row, other, fit.used_rows, ways))
+    }
+  }
+}
+
 fn Model.fit_rows(self, take rows: Selection, max_sweeps: Int) -> Fit<K>
     fails FitError | NotConverged {
   proved require is_split(rows.used, rows.removed, @records.size)
+  proved require @labels.all_distinct(each => each.name)
+  claim if succeeds { @has_its_sets(result) }
   claim if succeeds {
     result.used_rows == (old rows).used and result.removed_rows == (old rows).removed
   }
@@ -197,6 +217,8 @@ fn Model.fit_rows(self, take rows: Selection, max_sweeps: Int) -> Fit<K>
 
   layout = Layout.new(@groupings, rows.used, rows.removed)
   connected = Connections.new(layout)
+  proof connected.keep_groups_together(layout)
+  prove layout.ways() == @groupings.map(each => each.group_of)
   clusterings = @clusterings.map(each => match each {
     :same_as(at) => layout.groupings[at]
     :new(clusters) => Groups.new(clusters, rows.used, rows.removed)
@@ -263,6 +285,8 @@ fn Model.check_input(self) fails FitError {
 }
 
 fn check_names(names: [Text]) fails FitError {
+  claim succeeds == names.all_distinct(name => name)
+
   for at, name in names {
     if names[..at].has(name) { fail :duplicate_name(name) }
   }
