@@ -58,7 +58,7 @@ pub fn Fit.compare(self, grouping: Str, a: K, b: K) -> F64 fails LookupError {
 }
 
 // It's none unless a used row is in the group.
-spec fn Fit.set_number(self, grouping: Str, key: K) -> Int? {
+internal spec fn Fit.set_number(self, grouping: Str, key: K) -> Int? {
   standings = try @standings.get(grouping)
   group = standings.groups[try standings.keys.position(key)]
   if group.row_count > 0 { Int(group.set) } else { none }
@@ -138,11 +138,13 @@ spec fn Standings.are_of(
   layout: Layout,
   sets: Sets,
 ) -> Bool {
-  identical(@keys, labels.keys) and every row in groups.rows {
-    @groups.get(groups.group_of[row]) is some(group)
-      and group.row_count > 0
-      and group.set == sets.number(layout, row)
-  }
+  identical(@keys, labels.keys)
+    and @groups.map(each => each.row_count) == groups.sizes
+    and every row in groups.rows {
+      @groups.get(groups.group_of[row]) is some(group)
+        and group.row_count > 0
+        and group.set == sets.number(layout, row)
+    }
 }
 
 // Whether each grouping has a name of its own, and a key for each of its groups.

@@ -1,6 +1,7 @@
 // A generic function is only proved for the types that it's called with. These calls cover numbers
 // and text as keys.
 
+import ./connections { Island }
 import ./within { Block, Fit, Model }
 
 pub data Record { outcome: F64, id: Int, name: Text }
@@ -36,4 +37,42 @@ pub fn model_by_name(records: [Record]) -> Model<Record, Text> {
   model.add_grouping("name", record => record.name)
   model.cluster_by(record => record.id)
   model
+}
+
+pub data Sale { store: Int, product: Int, price: F64, units: F64 }
+
+fn model_of(sales: [Sale]) -> Model<Sale, Int> {
+  claim result.grouping_names() == ["store", "product"] and result.row_count() == sales.size
+  claim every row, sale in sales {
+    result.key_of(0, row) == sale.store and result.key_of(1, row) == sale.product
+  }
+
+  var model = Model<Sale, Int>.new(sales, sale => sale.units)
+  model.add_predictor("price", sale => sale.price)
+  model.add_grouping("store", sale => sale.store)
+  model.add_grouping("product", sale => sale.product)
+  model.cluster_by(sale => sale.store)
+  model
+}
+
+// If some stores sell only some products, which no other store sells, then none of those stores is
+// ever compared with one of the others. This is in terms of the records alone.
+pub fn compare_stores(sales: [Sale], a: Int, b: Int, stores: [Int], products: [Int]) -> F64 {
+  spec are_apart = stores.has(a)
+    and not stores.has(b)
+    and every sale in sales { stores.has(sale.store) == products.has(sale.product) }
+
+  claim if are_apart { fails }
+
+  model = model_of(sales)
+  fit = model.fit()
+  spec island = Island { rows: fit.used_rows.filter(row => stores.has(sales[row].store)) }
+  prove every row in fit.used_rows { island.rows.has(row) == stores.has(sales[row].store) }
+  prove if are_apart {
+    fit.set_number("store", a) is none or fit.set_number("store", a) != fit.set_number("store", b)
+  } by {
+    model.islands_stay_apart(fit, island, 0, a, b)
+  }
+
+  fit.compare("store", a, b)
 }

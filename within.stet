@@ -8,12 +8,12 @@
 
 pub module
 
-part effects, results
+part effects, results, proofs/within
 
 import parallel
 import ./columns { NotConverged }
 import ./comparability { all_stay_in_sets }
-import ./connections { Connections, Sets, are_connected }
+import ./connections { Connections, Island, Sets, are_connected, is_cut_off }
 import ./grouping { Grouping, Keyed, Matched }
 import ./layout { Groups, Layout }
 import ./least_squares
@@ -46,8 +46,11 @@ pub type Model<Record: Any, K: Key + Owned + Copy> {
   claim @labels.size == @groupings.size
     and every at, each in @labels { each.keys.size == @groupings[at].sizes.size }
 
+internal spec fn Model.grouping_names(self) -> [Text] { @labels.map(each => each.name) }
+internal spec fn Model.row_count(self) -> Int { @records.size }
+
 // The key that a row has in a grouping.
-spec fn Model.key_of(self, at: Int, row: Int) -> K {
+internal spec fn Model.key_of(self, at: Int, row: Int) -> K {
   require 0 <= at < @groupings.size, 0 <= row < @records.size
 
   @labels[at].keys.key_at(@groupings[at].group_of[row])
@@ -180,6 +183,7 @@ pub fn Model.fit(self, max_sweeps: Int = 10_000) -> Fit<K> fails FitError {
 
   // The sets are right, and each group is found in its own by its grouping's name and its key.
   claim if succeeds { @has_its_sets(result) }
+  claim if succeeds { @has_only_its_groups(result) }
 
   // No predictor goes missing.
   claim if succeeds { accounts_for(@predictors, result.slopes, result.dropped) }
@@ -192,7 +196,7 @@ pub fn Model.fit(self, max_sweeps: Int = 10_000) -> Fit<K> fails FitError {
 
 // Whether each used row is listed in one set, along with just the rows that are connected to it,
 // and `set_of` gives that set for each of the row's groups.
-spec fn Model.has_its_sets(self, fit: Fit<K>) -> Bool {
+internal spec fn Model.has_its_sets(self, fit: Fit<K>) -> Bool {
   ways = @groupings.map(each => each.group_of)
   every row in fit.used_rows {
     row < @records.size and every at, labels in @labels {
@@ -204,11 +208,22 @@ spec fn Model.has_its_sets(self, fit: Fit<K>) -> Bool {
   }
 }
 
+// Whether a key has a set only if a used row has that key.
+internal spec fn Model.has_only_its_groups(self, fit: Fit<K>) -> Bool {
+  every at, labels in @labels {
+    every key: K {
+      if fit.set_number(labels.name, key) is not none {
+        any row in fit.used_rows { row < @records.size and @key_of(at, row) == key }
+      }
+    }
+  }
+}
+
 fn Model.fit_rows(self, take rows: Selection, max_sweeps: Int) -> Fit<K>
     fails FitError | NotConverged {
   proved require is_split(rows.used, rows.removed, @records.size)
   proved require @labels.all_distinct(each => each.name)
-  claim if succeeds { @has_its_sets(result) }
+  claim if succeeds { @has_its_sets(result) and @has_only_its_groups(result) }
   claim if succeeds {
     result.used_rows == (old rows).used and result.removed_rows == (old rows).removed
   }
@@ -234,7 +249,8 @@ fn Model.fit_rows(self, take rows: Selection, max_sweeps: Int) -> Fit<K>
     () => list_sets(layout, connected.sets, @labels, found),
   )
 
-  Fit {
+  spec fitted = layout
+  fit = Fit {
     slopes,
     dropped,
     degrees_of_freedom: found.degrees_of_freedom,
@@ -244,6 +260,9 @@ fn Model.fit_rows(self, take rows: Selection, max_sweeps: Int) -> Fit<K>
     sets,
     standings,
   }
+
+  proof @lists_only_its_groups(fit, fitted, connected.sets)
+  fit
 }
 
 // Names each predictor's slope, in the user's units, or its reason for having none.
