@@ -80,6 +80,9 @@ pub fn Columns.replace(edit self, at: Size, multiples: [F64], edit sweeper: Swee
 // the rows are looked at again afterward. If a mean hasn't vanished, what's left is stored, and
 // swept as a variable of its own.
 fn Columns.demean(edit self, batch: Size, edit sweeper: Sweeper) fails NotConverged {
+  // It returns only after a look at the rows has found no mean left.
+  claim if succeeds { last Columns.open_lanes returned open and open.is_empty() }
+
   var steps_left = @max_steps, round = 0
   loop {
     is_swept = not @effects[batch].is_empty()

@@ -42,6 +42,8 @@ type Standings<K: Key + Owned + Copy> {
   }
 
 type Standing { set: u32 = 0, block: u32 = 0, row_count: Size = 0, effect: F64 = 0.0 }
+  // So the difference between two is finite.
+  claim @effect.abs() <= F64.max_value() / 2.0
 
 // How much higher the outcome is in group `a` than in group `b`, with all else equal.
 pub fn Fit.compare(self, grouping: Str, a: K, b: K) -> F64 fails LookupError {
@@ -78,6 +80,12 @@ pub fn Fit.effects(self, grouping: Str) -> List<Block<K>> fails LookupError {
   claim if succeeds {
     every block in result {
       every group in block.groups { @set_of(grouping, group.key) == block.set }
+    }
+  }
+
+  claim if succeeds {
+    every block in result {
+      every group in block.groups { group.effect.is_finite() }
     }
   }
 

@@ -39,6 +39,17 @@ pub data ConnectedSet<K: Key + Owned + Copy> {
 
 pub data Group<K: Key + Owned + Copy> { grouping: Text, key: K }
 
+// The effects are left to their own type.
+spec fn Fit.is_finite(self) -> Bool {
+  (every slope in @slopes { slope.is_finite() })
+    and (every residual in @residuals { residual.is_finite() })
+    and every set in @sets { set.baseline.is_finite() }
+}
+
+spec fn Slope.is_finite(self) -> Bool {
+  @estimate.is_finite() and if @standard_error is some(error) { error.is_finite() }
+}
+
 // Returns none if the predictor was dropped, or the model had none of that name.
 pub fn Fit.slope(self, name: Str) -> Slope? { @slopes.first_where(slope => slope.name == name) }
 
@@ -50,6 +61,9 @@ fn list_sets<K: Key + Owned + Copy>(
 ) -> List<ConnectedSet<K>> fails FitError {
   proved require every row in layout.rows { 0 <= sets.number(layout, row) < sets.count }
   claim if succeeds { are_rows_by_set(result.map(set => set.rows), layout, sets) }
+  claim if succeeds {
+    every set in result { set.baseline.is_finite() }
+  }
 
   var listed = List<ConnectedSet<K>>()
   for rows in take rows_by_set(layout, sets) {

@@ -188,6 +188,8 @@ pub fn Model.fit(self, max_sweeps: Int = 10_000) -> Fit<K> fails FitError {
   // No predictor goes missing.
   claim if succeeds { accounts_for(@predictors, result.slopes, result.dropped) }
 
+  claim if succeeds { result.is_finite() }
+
   @check_input()
   selection = singletons.remove(@records.size, @groupings)
   if selection.used.is_empty() { fail :no_rows_left }
@@ -229,6 +231,7 @@ fn Model.fit_rows(self, take rows: Selection, max_sweeps: Int) -> Fit<K>
   }
 
   claim if succeeds { accounts_for(@predictors, result.slopes, result.dropped) }
+  claim if succeeds { result.is_finite() }
 
   layout = Layout.new(@groupings, rows.used, rows.removed)
   connected = Connections.new(layout)
@@ -269,6 +272,9 @@ fn Model.fit_rows(self, take rows: Selection, max_sweeps: Int) -> Fit<K>
 fn sort_out(predictors: [Predictor], found: Regression) -> (List<Slope>, List<Dropped>)
     fails FitError {
   claim if succeeds { accounts_for(predictors, result.0, result.1) }
+  claim if succeeds {
+    every slope in result.0 { slope.is_finite() }
+  }
 
   var slopes = List<Slope>(), dropped = List<Dropped>()
   for at, predictor in predictors {
@@ -313,6 +319,8 @@ fn check_names(names: [Text]) fails FitError {
 
 // Every number in a Fit comes through here, apart from the residuals.
 fn unscale(value: F64, exponent: Int) -> F64 fails FitError {
+  claim if succeeds { result.is_finite() }
+
   unscaled = value.ldexp(exponent)
   if not unscaled.is_finite() { fail :overflow }
   unscaled
