@@ -59,8 +59,16 @@ fn list_sets<K: Key + Owned + Copy>(
   labels: [Labels<K>],
   found: Regression,
 ) -> List<ConnectedSet<K>> fails FitError {
+  proved require are_labels_of(labels, layout)
   proved require every row in layout.rows { 0 <= sets.number(layout, row) < sets.count }
   claim if succeeds { are_rows_by_set(result.map(set => set.rows), layout, sets) }
+  claim if succeeds { lists_only_its_groups(result, layout, sets, labels) }
+  claim if succeeds {
+    every at, groups in layout.groupings {
+      lists_groups_of(groups.first_rows, result, layout, sets, labels, at)
+    }
+  }
+
   claim if succeeds {
     every set in result { set.baseline.is_finite() }
   }
@@ -76,7 +84,21 @@ fn list_sets<K: Key + Owned + Copy>(
   }
 
   for at, groups in layout.groupings {
-    for row in groups.first_rows {
+    invariant are_rows_by_set(listed.map(set => set.rows), layout, sets)
+    invariant lists_only_its_groups(listed, layout, sets, labels)
+    invariant every done in 0..at {
+      lists_groups_of(layout.groupings[done].first_rows, listed, layout, sets, labels, done)
+    }
+
+    for place, row in groups.first_rows {
+      invariant are_rows_by_set(listed.map(set => set.rows), layout, sets)
+      invariant lists_only_its_groups(listed, layout, sets, labels)
+      invariant every done in 0..at {
+        lists_groups_of(layout.groupings[done].first_rows, listed, layout, sets, labels, done)
+      }
+
+      invariant lists_groups_of(groups.first_rows[..place], listed, layout, sets, labels, at)
+
       group = groups.group_of[row]
       edit set = listed[sets.of_row(layout, row)]
       set.groups.push(Group { grouping: labels[at].name, key: labels[at].keys.key_at(group) })

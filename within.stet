@@ -183,7 +183,7 @@ pub fn Model.fit(self, max_sweeps: Int = 10_000) -> Fit<K> fails FitError {
 
   // The sets are right, and each group is found in its own by its grouping's name and its key.
   claim if succeeds { @has_its_sets(result) }
-  claim if succeeds { @has_only_its_groups(result) }
+  claim if succeeds { @has_only_its_groups(result) and @lists_its_groups(result) }
 
   // No predictor goes missing.
   claim if succeeds { accounts_for(@predictors, result.slopes, result.dropped) }
@@ -221,11 +221,28 @@ internal spec fn Model.has_only_its_groups(self, fit: Fit<K>) -> Bool {
   }
 }
 
+// Whether each set lists just the groups for which `set_of` gives that set.
+spec fn Model.lists_its_groups(self, fit: Fit<K>) -> Bool {
+  (every number, set in fit.sets {
+    every group in set.groups { fit.set_number(group.grouping, group.key) == number }
+  })
+    and every at, labels in @labels {
+      every row in fit.used_rows {
+        row < @records.size and any set in fit.sets {
+          any group in set.groups {
+            group.grouping == labels.name and group.key == @key_of(at, row)
+          }
+        }
+      }
+    }
+}
+
 fn Model.fit_rows(self, take rows: Selection, max_sweeps: Int) -> Fit<K>
     fails FitError | NotConverged {
   proved require is_split(rows.used, rows.removed, @records.size)
   proved require @labels.all_distinct(each => each.name)
-  claim if succeeds { @has_its_sets(result) and @has_only_its_groups(result) }
+  claim if succeeds { @has_its_sets(result) }
+  claim if succeeds { @has_only_its_groups(result) and @lists_its_groups(result) }
   claim if succeeds {
     result.used_rows == (old rows).used and result.removed_rows == (old rows).removed
   }
@@ -264,7 +281,9 @@ fn Model.fit_rows(self, take rows: Selection, max_sweeps: Int) -> Fit<K>
     standings,
   }
 
-  proof @lists_only_its_groups(fit, fitted, connected.sets)
+  proof @finds_its_sets(fit, fitted, connected.sets)
+  proof @finds_only_its_groups(fit, fitted, connected.sets)
+  proof @lists_groups_in_their_sets(fit, fitted, connected.sets)
   fit
 }
 

@@ -2,14 +2,39 @@
 
 part of within
 
-proof fn Model.lists_only_its_groups(self, fit: Fit<K>, layout: Layout, sets: Sets) {
-  require fit.used_rows == layout.rows, layout.groupings.size == @groupings.size
-  require every at, groups in layout.groupings {
-    groups.group_of == @groupings[at].group_of
-      and fit.standings.get(@labels[at].name) is some(each)
-      and each.are_of(groups, @labels[at], layout, sets)
+spec fn Model.has_standings(self, fit: Fit<K>, layout: Layout, sets: Sets) -> Bool {
+  fit.used_rows == layout.rows
+    and layout.groupings.size == @groupings.size
+    and every at, groups in layout.groupings {
+      groups.group_of == @groupings[at].group_of
+        and fit.standings.get(@labels[at].name) is some(each)
+        and each.are_of(groups, @labels[at], layout, sets)
+    }
+}
+
+proof fn Model.finds_its_sets(self, fit: Fit<K>, layout: Layout, sets: Sets) {
+  ways = @groupings.map(each => each.group_of)
+
+  require @has_standings(fit, layout, sets), sets.follow(layout, ways)
+  require are_rows_by_set(fit.sets.map(set => set.rows), layout, sets)
+
+  claim @has_its_sets(fit)
+
+  // Each proved apart, since the search for both at once is long.
+  prove every row in fit.used_rows {
+    fit.sets[sets.number(layout, row)].rows
+      == fit.used_rows.filter(other => are_connected(row, other, fit.used_rows, ways))
   }
 
+  prove every at, labels in @labels {
+    every row in fit.used_rows {
+      fit.set_number(labels.name, @key_of(at, row)) == sets.number(layout, row)
+    }
+  }
+}
+
+proof fn Model.finds_only_its_groups(self, fit: Fit<K>, layout: Layout, sets: Sets) {
+  require @has_standings(fit, layout, sets)
   claim @has_only_its_groups(fit)
 
   prove every at, labels in @labels {
@@ -74,4 +99,57 @@ internal proof fn Model.islands_stay_apart(
     prove not are_connected(one, other, fit.used_rows, ways)
     prove are_connected(other, other, fit.used_rows, ways)
   }
+}
+
+// Whether this is the group that a row has in one grouping.
+spec fn Group.is_of(self, row: Int, layout: Layout, labels: [Labels<K>], at: Int) -> Bool {
+  groups = layout.groupings.get(at) else return false
+  own = labels.get(at) else return false
+  group = groups.group_of.get(row) else return false
+  group < own.keys.size and @grouping == own.name and @key == own.keys.key_at(group)
+}
+
+// Whether each of these rows has its group in one grouping listed in its set.
+spec fn lists_groups_of<K: Key + Owned + Copy>(
+  rows: [Size],
+  listed: [ConnectedSet<K>],
+  layout: Layout,
+  sets: Sets,
+  labels: [Labels<K>],
+  at: Int,
+) -> Bool {
+  every row in rows {
+    listed.get(sets.number(layout, row)) is some(set)
+      and any group in set.groups { group.is_of(row, layout, labels, at) }
+  }
+}
+
+spec fn lists_only_its_groups<K: Key + Owned + Copy>(
+  listed: [ConnectedSet<K>],
+  layout: Layout,
+  sets: Sets,
+  labels: [Labels<K>],
+) -> Bool {
+  every number, set in listed {
+    every group in set.groups {
+      any at in 0..labels.size {
+        any row in layout.rows {
+          sets.number(layout, row) == number and group.is_of(row, layout, labels, at)
+        }
+      }
+    }
+  }
+}
+
+proof fn Model.lists_groups_in_their_sets(self, fit: Fit<K>, layout: Layout, sets: Sets) {
+  require @has_standings(fit, layout, sets), lists_only_its_groups(fit.sets, layout, sets, @labels)
+  require every at, groups in layout.groupings {
+    lists_groups_of(groups.first_rows, fit.sets, layout, sets, @labels, at)
+  }
+
+  claim every number, set in fit.sets {
+    every group in set.groups { fit.set_number(group.grouping, group.key) == number }
+  }
+
+  claim @lists_its_groups(fit)
 }
