@@ -85,6 +85,8 @@ fn Columns.demean(edit self, batch: Size, edit sweeper: Sweeper) fails NotConver
 
   var steps_left = @max_steps, round = 0
   loop {
+    decreases (max(3 - round, 0), max(steps_left + 1, 0))
+
     is_swept = not @effects[batch].is_empty()
     var summary = @survey(batch, with_products: is_swept, is_exact: round >= 2)
     open = @open_lanes(batch, summary)

@@ -25,7 +25,11 @@ pub fn Neighborhoods.new(take first: Network) -> Neighborhoods {
 
   first_scales = scales_of(first)
   var network = first, scales = first_scales, levels = List<Level>(), budget = Int.max_value()
-  while not network.links.is_empty() {
+
+  // After the first level, node 0 has no links, so two nodes have none between them.
+  while not network.links.is_empty() and network.node_count() > 2 {
+    decreases network.starts.size
+
     (pair_of, pairs) = network.paired()
     (parent_of, parents) = pairs.paired()
     parent_scales = scales_of(parents)
@@ -80,8 +84,10 @@ pub inline fn Neighborhoods.propose(self, total_of: fn(Size) -> Lanes, use: fn(S
 }
 
 // Takes a step or two of conjugate gradients.
-// allow(may-not-terminate): each call has one level fewer, and each level is much smaller.
+// allow(deep-input): each level has about a quarter of the last one's nodes, or fewer.
 fn effects_for(levels: [Level], take totals: List<Lanes>) -> List<Lanes> {
+  decreases 2 * levels.size + 1
+
   var (effects, changes) = sweep(levels, totals)
   curvature = dot(effects, changes)
   length = ratio(dot(effects, totals), curvature)
@@ -110,6 +116,8 @@ fn ratio(above: Lanes, below: Lanes) -> Lanes {
 // Subtracts each node's mean in order, then the neighborhoods', and then each node's in reverse.
 // Returns the effects, and what they take out of the totals.
 simd fn sweep(levels: [Level], totals: [Lanes]) -> (List<Lanes>, List<Lanes>) {
+  decreases 2 * levels.size
+
   level = levels[0]
   var effects = copy totals
   for edge in level.edges { effects[edge.high] += effects[edge.low] * edge.weight }

@@ -39,6 +39,8 @@ fn Builder.end_node(edit self) {
 }
 
 fn joined(take parts: List<Network>) -> Network {
+  claim result.starts.size == 1 + (old parts).sum(part => part.starts.size - 1)
+
   var all = parts.remove(0)
   for part in parts {
     for start in part.starts[1..] { all.starts.push(all.links.size + start) }
@@ -50,16 +52,40 @@ fn joined(take parts: List<Network>) -> Network {
 
 // `work` is about how many links will be added.
 fn build(node_count: Size, work: Size, add_links: pure fn(Size, edit Builder)) -> Network {
-  count = part_bounds(work).size - 1
-  joined(parallel.filled_by(count, part => {
-    var builder = Builder.new(node_count)
-    for node in part * node_count / count..(part + 1) * node_count / count {
-      add_links(node, edit builder)
-      builder.end_node()
-    }
+  claim result.starts.size == node_count + 1
 
-    builder.network
-  }))
+  count = part_bounds(work).size - 1
+  bounds = List.filled_by(count + 1, part => Size(part * node_count / count))
+  parts = parallel.filled_by(
+    count,
+    part => build_part(node_count, bounds[part], bounds[part + 1], add_links),
+  )
+  prove every done in 0..=count {
+    parts[..done].sum(part => part.starts.size - 1) == bounds[done]
+  }
+
+  joined(parts)
+}
+
+// The links of the nodes in `first..end`.
+fn build_part(
+  node_count: Size,
+  first: Size,
+  end: Size,
+  add_links: fn(Size, edit Builder),
+) -> Network {
+  require first <= end
+  claim result.starts.size == 1 + end - first
+
+  var builder = Builder.new(node_count)
+  for node in first..end {
+    invariant builder.network.starts.size == 1 + node - first
+
+    add_links(node, edit builder)
+    builder.end_node()
+  }
+
+  builder.network
 }
 
 // Links each run to its groups in one way, by the number of rows that they share.
@@ -133,16 +159,22 @@ pub fn between_groups(parts: [Runs], way: Size, group_count: Size, keeps_runs: B
 // Pairs each node with a neighbor that it's strongly linked to, or else adds it to the pair of its
 // strongest. Returns each node's pair, and the network of the pairs. Pair 0 has the unlinked nodes.
 pub fn Network.paired(self) -> (List<Size>, Network) {
+  claim result.1.node_count() <= 1 + @node_count() / 2
+
   var pair_of = List.filled(@node_count(), Size(0)), count = 1
   for node in 0..@node_count() {
+    invariant 1 <= count and 2 * (count - 1) <= pair_of.count(pair => pair > 0)
+
     if pair_of[node] > 0 or @links_of(node).is_empty() { continue }
     var strongest = Link { to: node, weight: 0.0 }, free = strongest
     for link in @links_of(node) {
+      invariant free.to < pair_of.size and pair_of[free.to] == 0
+
       if link.weight > strongest.weight { strongest = link }
       if link.weight > free.weight and pair_of[link.to] == 0 { free = link }
     }
 
-    if free.weight >= strongest.weight / 2.0 {
+    if free.to != node and free.weight >= strongest.weight / 2.0 {
       (pair_of[node], pair_of[free.to]) = (count, count)
       count += 1
     } else {

@@ -1,6 +1,8 @@
 // A generic function is only proved for the types that it's called with. These calls cover numbers
 // and text as keys.
 
+must terminate
+
 import ./connections { Island }
 import ./within { Block, Fit, Model }
 

@@ -95,6 +95,7 @@ fn survivors(row_count: Size, groupings: [Grouping]) -> List<Bool> {
   }
 
   while alone.pop() is some(row) {
+    decreases (is_used.count(each => each), alone.size)
     invariant is_used.size == row_count and tallies.size == groupings.size
     invariant every i in 0..groupings.size { tallies[i].is_of(groupings[i], is_used) }
     invariant every i in 0..groupings.size { all_listed(groupings[i].group_of, is_used, alone) }

@@ -82,7 +82,7 @@ pub fn Estimator.standard_errors(
 
 // With several clusterings, a pair of rows that's related in two ways mustn't count twice. So the
 // clusterings' overlaps are subtracted and added in turn (Cameron, Gelbach and Miller, 2011).
-// allow(may-not-terminate): each call has fewer of the later clusterings.
+// allow(deep-input): it goes one deeper for each call of `cluster_by`.
 fn add_overlaps(
   edit variances: ByPredictor,
   sign: F64,
@@ -91,6 +91,7 @@ fn add_overlaps(
   clusters: Groups,
   later: [Groups],
 ) {
+  decreases later.size
   proved require clusters.group_of.size == layout.rows.size + layout.removed.size
 
   for at, other in later {

@@ -81,6 +81,8 @@ pub fn Sweeper.sweep(
   var search = Search.new(totals, summary.squares - explained, summary.largest, @others.parts.size)
   var next_look = 2, trial = search.start_trial()
   while search.steps < max_steps and search.take_means(@others, layout.rows.size) {
+    decreases max_steps - search.steps
+
     // Looking takes a while, so it's done less and less often.
     if @trusts_shortcuts and search.is_slow and search.steps >= next_look {
       if @add_shortcuts(layout, search.direction) { trial = search.start_trial() }
