@@ -88,6 +88,7 @@ pub spec fn Connections.are_of(self, layout: Layout) -> Bool {
 
 pub fn Connections.new(layout: Layout) -> Connections {
   require not layout.groupings.is_empty()
+  claim never panics
   claim result.are_of(layout)
 
   count = layout.groupings.size
@@ -113,6 +114,7 @@ pub fn Connections.new(layout: Layout) -> Connections {
 // The sets that a grouping makes with each one before it.
 fn connect_to_earlier(layout: Layout, a: Size) -> List<Sets> {
   proved require a < layout.groupings.size
+  claim never panics
   claim result.size == a
   claim every b, sets in result { sets.follow(layout, [layout.ways()[a], layout.ways()[b]]) } by {
     prove [a, Size(b)].map(at => layout.groupings[at].group_of)
@@ -134,6 +136,7 @@ pub fn Connections.between(self, a: Size, b: Size) -> read Sets {
 fn connect(layout: Layout, groupings: [Size]) -> Sets {
   proved require groupings.size >= 2, every at in groupings { at < layout.groupings.size }
   spec ways = groupings.map(at => layout.groupings[at].group_of)
+  claim never panics
   claim result.follow(layout, ways)
 
   base = groupings.min_by(at => layout.groupings[at].count()) else panic("there are groupings")
@@ -146,10 +149,11 @@ fn connect(layout: Layout, groupings: [Size]) -> Sets {
     invariant joins_only_connected(joined.roots, groups, ways)
     invariant every k in 0..done { joins_all(joined.roots, groups, ways[k]) }
 
-    if at == base or count == 1 { continue }
+    if at == base or count <= 1 { continue }
     other = layout.groupings[at]
     anchors = other.labels(row => groups.group_of[row])
     for place, row in layout.rows {
+      invariant count > 1
       invariant joined.roots.size == groups.sizes.size
       invariant count == heads.size and are_heads(heads, joined.roots, groups)
       invariant joins_only_connected(joined.roots, groups, ways)
@@ -175,6 +179,8 @@ fn connect(layout: Layout, groupings: [Size]) -> Sets {
 
 // Numbers the forest's sets in order of their first rows. Returns each group's, and the count.
 fn number_sets(edit joined: Forest, groups: Groups) -> (List<u32>, Size) {
+  proved require joined.roots.size == groups.sizes.size
+  claim never panics
   claim joined.roots == old joined.roots and result.0.size == groups.sizes.size
   claim every a in groups.rows {
     result.0[groups.group_of[a]] < result.1 and every b in groups.rows {
@@ -186,6 +192,8 @@ fn number_sets(edit joined: Forest, groups: Groups) -> (List<u32>, Size) {
   var numbers = Map<u32, ()>(), of_group = List.filled(groups.sizes.size, u32(0))
   for at, row in groups.first_rows {
     invariant joined.roots == old joined.roots and of_group.size == groups.sizes.size
+    invariant every each in numbers.keys() { each < groups.sizes.size }
+    invariant numbers.size <= at
     invariant every each in groups.first_rows[..at] {
       of_group[groups.group_of[each]] < numbers.size
         and numbers.key_at(of_group[groups.group_of[each]])

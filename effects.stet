@@ -47,6 +47,7 @@ type Standing { set: u32 = 0, block: u32 = 0, row_count: Size = 0, effect: F64 =
 
 // How much higher the outcome is in group `a` than in group `b`, with all else equal.
 pub fn Fit.compare(self, grouping: Str, a: K, b: K) -> F64 fails LookupError {
+  claim never panics
   claim if succeeds { @set_of(grouping, a) == @set_of(grouping, b) }
   claim if @set_of(grouping, a) returns one and @set_of(grouping, b) returns other {
     (fails :disconnected) == (one != other)

@@ -14,6 +14,7 @@ pub type Forest {
   claim every root in @roots { root < @roots.size and @roots[root] == root }
 
 pub fn Forest.new(count: Size) -> Forest {
+  require count <= 1 << 32
   claim result.roots.size == count and every group, root in result.roots { root == group }
 
   parents = List.filled_by(count, at => u32(at))
@@ -39,12 +40,15 @@ pub inline fn Forest.join(edit self, a: u32, b: u32) -> Bool {
 }
 
 pub fn Forest.root(edit self, group: u32) -> u32 {
+  require group < @parents.size
+  claim never panics
   claim @roots == old @roots and result == @roots[group]
   claim terminates
 
   var at = group
   while @parents[at] != at {
     decreases at
+    invariant at < @parents.size
 
     @parents[at] = @parents[@parents[at]]
     at = @parents[at]

@@ -7,12 +7,20 @@ import ./memory { room_for }
 const lookahead = 24
 
 // A Map has fewer than 2^32 keys, so a u32 can number any groups that it has told apart.
+pub const most_groups = 1 << 32
+
 pub type Grouping {
   pub readonly group_of: List<u32> = [],  // For each row, its group.
   pub readonly sizes: List<Size> = [],    // For each group, how many rows it has.
 }
+  claim @sizes.size <= most_groups
   claim every group in @group_of { group < @sizes.size }
   claim every group, size in @sizes { size == @group_of.count(each => each == group) }
+
+// A key's position in a Map, as a group.
+inline fn group_number(position: Int) -> u32 { u32.of(position) else too_many_groups() }
+
+pub fn too_many_groups() -> never { panic("a Map has fewer than 2^32 keys") }
 
 // A grouping, with its keys. A key's position in the Map is its group.
 pub data Keyed<K: Key + Owned + Copy> { grouping: Grouping, keys: Map<K, ()> }
@@ -39,6 +47,7 @@ fn number_the_rest<T: Any, K: Key + Owned + Copy>(
 ) {
   spec start = (old group_of).size
   claim if start <= items.size { group_of.size == items.size }
+  claim keys.size <= max((old keys).size, most_groups)
   claim keys.size >= (old keys).size and (old group_of).is_prefix_of(group_of)
   claim every at in 0..(old keys).size { keys.key_at(at) == (old keys).key_at(at) }
   claim every row in start..items.size {
@@ -55,11 +64,12 @@ fn number_the_rest<T: Any, K: Key + Owned + Copy>(
       (group, is_repeating) = (found, found == group)
     }
 
-    group_of.push(u32(group))
+    group_of.push(group_number(group))
   }
 }
 
 fn counted(take group_of: List<u32>, group_count: Size) -> Grouping {
+  proved require group_count <= most_groups
   claim result.group_of == old group_of and result.sizes.size == group_count
 
   var sizes = List.filled(group_count, Size(0))
@@ -133,7 +143,7 @@ fn find_mismatch<T: Any, K: Key + Owned + Copy>(
 ) -> (Size, u32)? {
   proved require expected.size == items.size, start <= items.size
   spec end = if result is some((row, _)) { Int(row) } else { items.size }
-  claim keys.size >= (old keys).size
+  claim (old keys).size <= keys.size <= max((old keys).size, most_groups)
   claim every at in 0..(old keys).size { keys.key_at(at) == (old keys).key_at(at) }
   claim if result is some((row, group)) {
     start <= row < items.size and group < keys.size and keys.key_at(group) == key_of(items[row])
@@ -147,7 +157,7 @@ fn find_mismatch<T: Any, K: Key + Owned + Copy>(
     items.prefetch(row + lookahead)
     key = key_of(items[row])
     if expected[row] < keys.size and key == keys.key_at(expected[row]) { continue }
-    group = u32(keys.position_or_insert(key, ()))
+    group = group_number(keys.position_or_insert(key, ()))
     if group != expected[row] { return (row, group) }
   }
 

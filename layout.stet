@@ -4,7 +4,7 @@
 part proofs/layout
 
 import parallel
-import ./grouping { Grouping }
+import ./grouping { Grouping, most_groups }
 import ./singletons { is_split }
 
 pub type Layout {
@@ -25,11 +25,12 @@ pub type Groups {
   pub readonly first_rows: List<Size>,  // One for each group that isn't empty, in increasing order.
   pub readonly rows: ProofOnly<List<Size>>,  // The used ones.
 }
+  claim @sizes.size <= most_groups
   claim every group in @group_of { group < @sizes.size }
   claim every row in @rows { row < @group_of.size }
   claim every group, size in @sizes { size == @rows.count(row => @group_of[row] == group) }
   // Each used row's group has one of `first_rows`, and just one.
-  claim every first in @first_rows { @rows.has(first) }
+  claim @first_rows.size <= @sizes.size and every first in @first_rows { @rows.has(first) }
   claim every row in @rows {
     any first in @first_rows { @group_of[first] == @group_of[row] }
   }
@@ -43,6 +44,7 @@ pub fn Layout.new(groupings: [Grouping], used: [Size], removed: [Size]) -> Layou
   from groupings, used, removed
   proved require is_split(used, removed, used.size + removed.size)
   proved require every each in groupings { each.group_of.size == used.size + removed.size }
+  claim never panics
   claim result.rows == used and result.removed == removed
   claim result.groupings.size == groupings.size and every at, groups in result.groupings {
     groups.group_of == groupings[at].group_of and groups.sizes.size == groupings[at].sizes.size
@@ -64,6 +66,7 @@ pub fn Layout.new(groupings: [Grouping], used: [Size], removed: [Size]) -> Layou
 pub fn Groups.new(grouping: Grouping, used: [Size], removed: [Size]) -> Groups {
   from grouping
   proved require is_split(used, removed, grouping.group_of.size)
+  claim never panics
   claim result.rows == used and result.group_of == grouping.group_of
   claim result.sizes.size == grouping.sizes.size
 

@@ -4,6 +4,7 @@
 must terminate
 
 import ./connections { Island }
+import ./grouping
 import ./within { Block, Fit, Model }
 
 pub data Record { outcome: F64, id: Int, name: Text }
@@ -27,6 +28,8 @@ pub fn effects_by_id(fit: Fit<Int>, grouping: Str) -> List<Block<Int>> { fit.eff
 pub fn effects_by_name(fit: Fit<Text>, grouping: Str) -> List<Block<Text>> { fit.effects(grouping) }
 
 pub fn model_by_id(records: [Record]) -> Model<Record, Int> {
+  claim never panics except [grouping.too_many_groups]
+
   var model = Model<Record, Int>.new(records, record => record.outcome)
   model.add_predictor("id", record => F64(record.id))
   model.add_grouping("id", record => record.id)
@@ -35,6 +38,8 @@ pub fn model_by_id(records: [Record]) -> Model<Record, Int> {
 }
 
 pub fn model_by_name(records: [Record]) -> Model<Record, Text> {
+  claim never panics except [grouping.too_many_groups]
+
   var model = Model<Record, Text>.new(records, record => record.outcome)
   model.add_grouping("name", record => record.name)
   model.cluster_by(record => record.id)

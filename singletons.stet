@@ -39,6 +39,7 @@ pub spec fn none_alone(rows: [Size], groupings: [Grouping]) -> Bool {
 pub fn remove(row_count: Size, groupings: [Grouping]) -> Selection {
   require not groupings.is_empty(), groupings.all(each => each.row_count() == row_count)
 
+  claim never panics except [too_many_rows]
   claim is_split(result.used, result.removed, row_count)
   claim none_alone(result.used, groupings)
 
@@ -142,12 +143,14 @@ fn Tally.new(grouping: Grouping, is_used: ProofOnly<List<Bool>>, edit alone: Lis
       if is_alone(grouping.group_of, is_used, each) { alone.has(each) }
     }
 
-    row_sums[group] += row
+    row_sums[group] = row_sums[group].checked_add(row) else too_many_rows()
     if grouping.sizes[group] == 1 { alone.push(row) }
   }
 
   Tally { counts: grouping.sizes.map(size => Int(size)), row_sums }
 }
+
+fn too_many_rows() -> never { panic("a model has fewer than 2^32 rows") }
 
 // Takes a row out of its group. If that leaves one row there, it's added to `alone`.
 fn Tally.remove(

@@ -319,6 +319,8 @@ spec fn accounts_for(predictors: [Predictor], slopes: [Slope], dropped: [Dropped
 }
 
 fn Model.check_input(self) fails FitError {
+  claim never panics
+
   if @groupings.is_empty() { fail :no_groupings }
   check_names(@predictors.map(each => each.name))
   check_names(@labels.map(each => each.name))
