@@ -26,7 +26,7 @@ pub type Columns {
   effects: List<ByGroup> = [],  // For each batch, what's been subtracted from its values.
   pub readonly largest: List<F64>,  // For each column, the size of the largest number left.
   pub readonly products: List<List<F64>>,  // For each two columns, their dot product.
-}
+} where largest.size == columns.size, products.size == columns.size
 
 // A column starts as its variable less `center`, and can be replaced by numbers of its own.
 type Column { variable: Variable, center: F64, replacement: Replacement? = none }
@@ -176,6 +176,8 @@ pub fn Columns.sum_by_row(self, multiples: [F64]) -> List<F64> {
 
 // The effects that were subtracted to leave a sum of multiples of the columns.
 pub fn Columns.effects_of(self, multiples: [F64]) -> Effects {
+  require multiples.size == @columns.size
+
   List.filled_by(@layout.groupings.size, grouping => {
     var sums = List.filled(@layout.groupings[grouping].sizes.size, 0.0)
     for batch, effects in @effects {

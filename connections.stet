@@ -87,7 +87,6 @@ pub spec fn Connections.are_of(self, layout: Layout) -> Bool {
 }
 
 pub fn Connections.new(layout: Layout) -> Connections {
-  require not layout.groupings.is_empty()
   claim never panics
   claim result.are_of(layout)
 

@@ -29,8 +29,8 @@ type Standings<K: Key + Owned + Copy> {
   keys: Frozen<Map<K, ()>>,
   groups: List<Standing>,
   order: List<u32>,  // The groups that have used rows, in order of first appearance.
-}
-  claim @keys.size == @groups.size and every number in @order { number < @groups.size }
+} where keys.size == groups.size
+  claim every number in @order { number < @groups.size }
   claim every number, group in @groups {
     (group.row_count > 0) == any each in @order { each == number }
   }

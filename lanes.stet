@@ -25,7 +25,11 @@ pub inline fn Lanes.or_larger(self, other: Lanes) -> Lanes {
 
 // The zeros are written out. A page that's read before it's written faults twice, and the second
 // fault interrupts every core.
-pub simd fn zeros(count: Size) -> List<Lanes> { List.filled_by(count, _ => zero) }
+pub simd fn zeros(count: Size) -> List<Lanes> {
+  claim result.size == count
+
+  List.filled_by(count, _ => zero)
+}
 
 pub simd fn dot(a: [Lanes], b: [Lanes]) -> Lanes {
   require a.size == b.size

@@ -12,7 +12,7 @@ pub type Layout {
   pub readonly removed: [Size],
   pub readonly used_bits: List<u64>,  // A bit for each row, which is set if it's used.
   pub readonly groupings: List<Groups>,
-}
+} where not groupings.is_empty()
   claim is_split(@rows, @removed, @rows.size + @removed.size)
   claim every groups in @groupings {
     groups.rows == @rows and groups.group_of.size == @rows.size + @removed.size
@@ -42,6 +42,7 @@ pub type Groups {
 
 pub fn Layout.new(groupings: [Grouping], used: [Size], removed: [Size]) -> Layout {
   from groupings, used, removed
+  require not groupings.is_empty()
   proved require is_split(used, removed, used.size + removed.size)
   proved require every each in groupings { each.group_of.size == used.size + removed.size }
   claim never panics

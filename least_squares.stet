@@ -77,6 +77,8 @@ fn try_to_keep(
   noises: [F64],
   edit sweeper: Sweeper,
 ) -> Reason? {
+  require at < noises.size < columns.count()
+
   if columns.largest[at] <= noises[at] { return :explained_by_groups }
   var sum = cleared(columns, at, unit(noises.size, at), basis)
 

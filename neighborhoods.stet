@@ -86,7 +86,9 @@ pub inline fn Neighborhoods.propose(self, total_of: fn(Size) -> Lanes, use: fn(S
 // Takes a step or two of conjugate gradients.
 // allow(deep-input): each level has about a quarter of the last one's nodes, or fewer.
 fn effects_for(levels: [Level], take totals: List<Lanes>) -> List<Lanes> {
+  require not levels.is_empty()
   decreases 2 * levels.size + 1
+  claim result.size == (old totals).size
 
   var (effects, changes) = sweep(levels, totals)
   curvature = dot(effects, changes)
@@ -116,7 +118,9 @@ fn ratio(above: Lanes, below: Lanes) -> Lanes {
 // Subtracts each node's mean in order, then the neighborhoods', and then each node's in reverse.
 // Returns the effects, and what they take out of the totals.
 simd fn sweep(levels: [Level], totals: [Lanes]) -> (List<Lanes>, List<Lanes>) {
+  require not levels.is_empty()
   decreases 2 * levels.size
+  claim result.0.size == totals.size and result.1.size == totals.size
 
   level = levels[0]
   var effects = copy totals

@@ -8,6 +8,7 @@ pub data Link { to: Size, weight: F64 }
 
 // A node's links start at `starts[node]`, and end where the next node's start.
 pub type Network { pub readonly starts: List<Size>, pub readonly links: List<Link> }
+  where not starts.is_empty()
 
 pub fn Network.node_count(self) -> Size { @starts.size - 1 }
 

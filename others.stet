@@ -20,6 +20,10 @@ pub type Others {
   set_of: List<Size>,
   set_shares: List<F64>,
 }
+  where starts.size == groupings.size + 1,
+    folded.size == parts.size,
+    shares.size == sizes.size,
+    set_of.size == sizes.size
 
 pub fn Others.new(layout: Layout, connections: Connections) -> Others {
   var groupings = List.filled_by(layout.groupings.size, at => Size(at))
@@ -55,7 +59,11 @@ pub fn Others.new(layout: Layout, connections: Connections) -> Others {
   }
 }
 
-pub fn Others.group_count(self, way: Size) -> Size { @starts[way + 1] - @starts[way] }
+pub fn Others.group_count(self, way: Size) -> Size {
+  require way < @groupings.size
+
+  @starts[way + 1] - @starts[way]
+}
 
 pub inline fn share_of(size: F64) -> F64 {
   if size == 0.0 { 0.0 } else { 1.0 / size }
@@ -85,6 +93,8 @@ simd fn subtract_means(
   edit lead: [Lanes],
   edit totals: [Lanes],
 ) -> Lanes {
+  require lead.size == runs.sizes.size, starts.size > runs.width
+
   var explained = zero, at = 0
   for run, size in runs.sizes {
     mean = lead[run] * share_of(F64(size))
@@ -191,6 +201,8 @@ pub fn Others.adjust_lead(self, edit lead: [Lanes], effects: [Lanes]) {
 }
 
 simd fn subtract_effects(runs: Runs, starts: [Size], effects: [Lanes], edit lead: [Lanes]) {
+  require lead.size == runs.sizes.size, starts.size > runs.width
+
   var at = 0
   for run, size in runs.sizes {
     members = runs.members[at..at + runs.width * size]
@@ -210,6 +222,8 @@ fn Others.bounds(self) -> List<Int> { [0] + @parts.map(part => part.first + part
 // With the lead's means out, a set's totals add up to zero. No effects can remove the rounding
 // error in that sum, and a sweep that tried would run wild, so it's taken out here.
 pub simd fn Others.drop_rounding(self, edit totals: [Lanes]) {
+  require totals.size == @sizes.size
+
   var sums = zeros(@set_shares.size)
   for group, set in @set_of { sums[set] += totals[group] }
   for set, share in @set_shares { sums[set] *= share }

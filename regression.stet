@@ -23,7 +23,7 @@ pub data Regression {
   effect_exponent: Int,
   residuals: List<F64>,  // These are already in the user's units, and may have overflowed.
   degrees_of_freedom: Size,
-}
+} where errors.size == verdicts.size, slope_exponents.size == verdicts.size
 
 // `values` has the predictors and then the outcome.
 pub fn regress(

@@ -23,6 +23,8 @@ pub fn sort(layout: Layout, lead: Groups, others: [[u32]]) -> List<Runs> {
 
 // Divides groups into ranges, and returns where each starts and then where the last one ends.
 pub fn ranges_of(sizes: [Size], row_count: Size) -> List<Int> {
+  claim result.size >= 2 and result.all(bound => 0 <= bound <= sizes.size)
+
   // Starting a run takes about as long as this many rows do.
   start_cost = 4
   count = part_count(row_count)
@@ -38,6 +40,8 @@ pub fn ranges_of(sizes: [Size], row_count: Size) -> List<Int> {
 }
 
 pub fn Runs.new(layout: Layout, lead: Groups, first: Size, end: Size, others: [[u32]]) -> Runs {
+  require first <= end <= lead.sizes.size
+
   sizes = lead.sizes[first..end]
   width = others.size
   var members = List.filled(width * sizes.sum(), u32(0)), next = starts_of(sizes)
@@ -59,6 +63,8 @@ pub fn Runs.new(layout: Layout, lead: Groups, first: Size, end: Size, others: [[
 
 // Where each run starts, counted in rows.
 pub fn starts_of(sizes: [Size]) -> List<Size> {
+  claim result.size == sizes.size
+
   var total = 0
   sizes.map(size => {
     total += size

@@ -4,6 +4,8 @@ part of columns
 
 // Works out what's left of a batch in some rows. A lane with no column gets 0.
 pub fn Columns.fill(self, batch: Size, rows: [Size], edit tile: [Lanes]) {
+  require batch * width < @columns.size, tile.size == rows.size
+
   columns = @columns.chunk_up_to(batch, width)
   var sources = [columns[0].variable.values; width], scales = zero, centers = zero
   for lane, column in columns {

@@ -153,6 +153,10 @@ type Search {
   changes: List<List<Lanes>>,     // The first is what `direction` does to the totals.
   curvature: Lanes = zero + 1.0,  // The sum of squares of what it does to the rows.
 }
+  where totals.size == effects.size,
+    means.size == effects.size,
+    direction.size == effects.size,
+    not changes.is_empty()
 
 fn Search.new(
   take totals: List<Lanes>,
@@ -195,6 +199,8 @@ fn Search.take_means(edit self, others: Others, row_count: Size) -> Bool {
 
 // Returns the size of the largest mean.
 simd fn divide(totals: [Lanes], shares: [F64], edit means: [Lanes]) -> Lanes {
+  require totals.size == shares.size, means.size == shares.size
+
   var largest = zero
   for group, share in shares {
     means[group] = totals[group] * share
@@ -240,6 +246,8 @@ simd fn aim_at(
   sizes: [F64],
   edit direction: [Lanes],
 ) -> Lanes {
+  require means.size == sizes.size, direction.size == sizes.size
+
   var squares = zero
   for group, size in sizes {
     direction[group] = share * means[group] + bend * direction[group]

@@ -15,6 +15,10 @@ pub fn part_count(row_count: Size) -> Size {
 
 // Where each part of the rows starts, and then where the last one ends.
 pub fn part_bounds(row_count: Size) -> List<Int> {
+  claim result.size >= 2
+    and every k in 1..result.size { 0 <= result[k - 1] <= result[k] <= row_count }
+  claim result.all(bound => 0 <= bound <= row_count)
+
   count = part_count(row_count)
   List.filled_by(count + 1, part => part * row_count / count)
 }
@@ -27,6 +31,7 @@ pub fn map_parts<T>(rows: [Size], work: pure fn([Size]) -> T) -> List<T> {
 // One part's total for each group. It has only the range of groups that the part's rows are in,
 // which is short if the rows are sorted.
 pub type Totals { first: Size, sums: List<Lanes>, errors: List<Lanes> }
+  where errors.is_empty() or errors.size == sums.size
 
 // `rows` are in increasing order. An exact sum keeps its own rounding error (Knuth's two-sum). In a
 // group of a million rows, a plain sum's error can be so large that the mean would never vanish.
@@ -77,6 +82,8 @@ pub simd fn Totals.add(edit self, group_of: [u32], rows: [Size], values: [Lanes]
 
 // Adds up the parts' totals.
 pub fn merged(groups: Groups, parts: [read Totals]) -> List<Lanes> {
+  claim result.size == groups.sizes.size
+
   var totals = zeros(groups.sizes.size)
   totals.parallel_chunks(4096, (start, edit chunk) => {
     for part in parts { add_overlap(edit chunk, part.first - start, part.sums) }
