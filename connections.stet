@@ -115,10 +115,7 @@ fn connect_to_earlier(layout: Layout, a: Size) -> List<Sets> {
   proved require a < layout.groupings.size
   claim never panics
   claim result.size == a
-  claim every b, sets in result { sets.follow(layout, [layout.ways()[a], layout.ways()[b]]) } by {
-    prove [a, Size(b)].map(at => layout.groupings[at].group_of)
-      == [layout.ways()[a], layout.ways()[b]]
-  }
+  claim every b, sets in result { sets.follow(layout, [layout.ways()[a], layout.ways()[b]]) }
 
   parallel.filled_by(a, b => connect(layout, [a, b]))
 }
@@ -191,8 +188,6 @@ fn number_sets(edit joined: Forest, groups: Groups) -> (List<u32>, Size) {
   var numbers = Map<u32, ()>(), of_group = List.filled(groups.sizes.size, u32(0))
   for at, row in groups.first_rows {
     invariant joined.roots == old joined.roots and of_group.size == groups.sizes.size
-    invariant every each in numbers.keys() { each < groups.sizes.size }
-    invariant numbers.size <= at
     invariant every each in groups.first_rows[..at] {
       of_group[groups.group_of[each]] < numbers.size
         and numbers.key_at(of_group[groups.group_of[each]])

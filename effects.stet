@@ -180,11 +180,6 @@ fn list_standings<K: Key + Owned + Copy>(
 
   var standings = Map<Text, Standings<K>>()
   for at, each in labels {
-    invariant every done in 0..at {
-      standings.get(labels[done].name) is some(listed)
-        and listed.are_of(layout.groupings[done], labels[done], layout, sets)
-    }
-
     standings[each.name] = Standings.new(layout, at, sets, each, found)
   }
 

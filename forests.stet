@@ -48,7 +48,6 @@ pub fn Forest.root(edit self, group: u32) -> u32 {
   var at = group
   while @parents[at] != at {
     decreases at
-    invariant at < @parents.size
 
     @parents[at] = @parents[@parents[at]]
     at = @parents[at]

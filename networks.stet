@@ -80,8 +80,6 @@ fn build_part(
 
   var builder = Builder.new(node_count)
   for node in first..end {
-    invariant builder.network.starts.size == 1 + node - first
-
     add_links(node, edit builder)
     builder.end_node()
   }

@@ -74,7 +74,6 @@ pub fn compare_stores(sales: [Sale], a: Int, b: Int, stores: [Int], products: [I
   model = model_of(sales)
   fit = model.fit()
   spec island = Island { rows: fit.used_rows.filter(row => stores.has(sales[row].store)) }
-  prove every row in fit.used_rows { island.rows.has(row) == stores.has(sales[row].store) }
   prove if are_apart {
     fit.set_number("store", a) is none or fit.set_number("store", a) != fit.set_number("store", b)
   } by {

@@ -253,7 +253,6 @@ fn Model.fit_rows(self, take rows: Selection, max_sweeps: Int) -> Fit<K>
   layout = Layout.new(@groupings, rows.used, rows.removed)
   connected = Connections.new(layout)
   proof connected.keep_groups_together(layout)
-  prove layout.ways() == @groupings.map(each => each.group_of)
   clusterings = @clusterings.map(each => match each {
     :same_as(at) => layout.groupings[at]
     :new(clusters) => Groups.new(clusters, rows.used, rows.removed)

@@ -66,16 +66,11 @@ pub proof fn more_ways(rows: [Size], fewer: [[u32]], more: [[u32]]) {
 proof fn order_is_ignored(sets: Sets, layout: Layout, one: [[u32]], other: [[u32]]) {
   require one.size == 2, other == [one[1], one[0]], sets.follow(layout, one)
   claim sets.follow(layout, other)
-
-  more_ways(layout.rows, one, other)
-  more_ways(layout.rows, other, one)
 }
 
 pub proof fn Connections.keep_groups_together(self, layout: Layout) {
   require @are_of(layout)
-  claim every groups in layout.groupings { @sets.keep_together(layout, groups.group_of) } by {
-    prove layout.ways().has(groups.group_of)
-  }
+  claim every groups in layout.groupings { @sets.keep_together(layout, groups.group_of) }
 }
 
 // The sets of two groupings lie inside the sets of them all.

@@ -20,16 +20,10 @@ proof fn Model.finds_its_sets(self, fit: Fit<K>, layout: Layout, sets: Sets) {
 
   claim @has_its_sets(fit)
 
-  // Each proved apart, since the search for both at once is long.
+  // Without this step the search is long, and fails for some types of key.
   prove every row in fit.used_rows {
     fit.sets[sets.number(layout, row)].rows
       == fit.used_rows.filter(other => are_connected(row, other, fit.used_rows, ways))
-  }
-
-  prove every at, labels in @labels {
-    every row in fit.used_rows {
-      fit.set_number(labels.name, @key_of(at, row)) == sets.number(layout, row)
-    }
   }
 }
 
@@ -47,9 +41,6 @@ proof fn Model.finds_only_its_groups(self, fit: Fit<K>, layout: Layout, sets: Se
     groups = layout.groupings[at]
     if labels.keys.position(key) is some(group) {
       prove if fit.set_number(labels.name, key) is not none { groups.sizes[group] > 0 }
-      prove if groups.sizes[group] > 0 {
-        any row in groups.rows { groups.group_of[row] == group }
-      }
     }
   }
 }
@@ -84,15 +75,7 @@ internal proof fn Model.islands_stay_apart(
     or fit.set_number(names[at], a) != fit.set_number(names[at], b)
 
   ways = @groupings.map(each => each.group_of)
-  prove is_cut_off(island, fit.used_rows, ways) by {
-    prove every way, group_of in ways {
-      every one in fit.used_rows {
-        every other in fit.used_rows {
-          if group_of.get(one) == group_of.get(other) { @key_of(way, one) == @key_of(way, other) }
-        }
-      }
-    }
-  }
+  prove is_cut_off(island, fit.used_rows, ways)
 
   if fit.used_rows.first_where(row => @key_of(at, row) == a) is some(one)
       and fit.used_rows.first_where(row => @key_of(at, row) == b) is some(other) {
