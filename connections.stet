@@ -138,6 +138,8 @@ fn connect(layout: Layout, groupings: [Size]) -> Sets {
   base = groupings.min_by(at => layout.groupings[at].count()) else panic("there are groupings")
   groups = layout.groupings[base]
   var joined = Forest.new(groups.sizes.size), count = groups.count()
+
+  // One root for each set that's left.
   spec var heads = groups.in_order()
   for done, at in groupings {
     invariant joined.roots.size == groups.sizes.size

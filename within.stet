@@ -182,12 +182,13 @@ pub fn Model.fit(self, max_sweeps: Int = 10_000) -> Fit<K> fails FitError {
   }
 
   // The sets are right, and each group is found in its own by its grouping's name and its key.
-  claim if succeeds { @has_its_sets(result) }
+  claim if succeeds { @has_its_sets(result) and result.lists_rows_once() }
   claim if succeeds { @has_only_its_groups(result) and @lists_its_groups(result) }
 
   // No predictor goes missing.
   claim if succeeds { accounts_for(@predictors, result.slopes, result.dropped) }
 
+  // No answer is infinite or NaN.
   claim if succeeds { result.is_finite() }
 
   @check_input()
@@ -206,6 +207,17 @@ internal spec fn Model.has_its_sets(self, fit: Fit<K>) -> Bool {
         and fit.sets.get(set) is some(listed)
         and listed.rows
           == fit.used_rows.filter(other => are_connected(row, other, fit.used_rows, ways))
+    }
+  }
+}
+
+// Whether the sets have only used rows, and no two have the same one.
+spec fn Fit.lists_rows_once(self) -> Bool {
+  every a, one in @sets {
+    every row in one.rows {
+      @used_rows.has(row) and every b, other in @sets {
+        if other.rows.has(row) { a == b }
+      }
     }
   }
 }
@@ -241,7 +253,7 @@ fn Model.fit_rows(self, take rows: Selection, max_sweeps: Int) -> Fit<K>
     fails FitError | NotConverged {
   proved require is_split(rows.used, rows.removed, @records.size)
   proved require @labels.all_distinct(each => each.name)
-  claim if succeeds { @has_its_sets(result) }
+  claim if succeeds { @has_its_sets(result) and result.lists_rows_once() }
   claim if succeeds { @has_only_its_groups(result) and @lists_its_groups(result) }
   claim if succeeds {
     result.used_rows == (old rows).used and result.removed_rows == (old rows).removed

@@ -19,6 +19,7 @@ proof fn Model.finds_its_sets(self, fit: Fit<K>, layout: Layout, sets: Sets) {
   require are_rows_by_set(fit.sets.map(set => set.rows), layout, sets)
 
   claim @has_its_sets(fit)
+  claim fit.lists_rows_once()
 
   // Without this step the search is long, and fails for some types of key.
   prove every row in fit.used_rows {

@@ -1,7 +1,6 @@
 // Fits models of odd shapes and sizes, to reach the guards that aren't proved. Any answer is right
 // if its parts add up to the outcome, and its residuals are at right angles to every column.
 
-import arrays
 import random
 import within { Fit, Model }
 import ./plain { Row }
@@ -70,7 +69,7 @@ fn draw_rows(edit rng: random.Rng) -> List<Row> {
   List.filled_by(count, row => Row {
     groups: keys[..width].map(each => if row < lone { -1 - row } else { each[row] }),
     predictors: numbers[..predictor_count].map(each => each[row]),
-    clusters: arrays.map([0, 1, 2, 3], way => keys[width + way][row]),
+    clusters: [keys[width][row], keys[width + 1][row], keys[width + 2][row], keys[width + 3][row]],
     outcome: numbers[predictor_count][row],
   })
 }
