@@ -39,7 +39,7 @@ pub spec fn all_stay_in_sets(blocks: [List<u32>], layout: Layout, sets: Sets) ->
 
 // For each group of each grouping, its block, within which effects may be compared. Blocks are
 // numbered in order of their first rows.
-pub fn blocks(
+internal fn blocks(
   layout: Layout,
   connections: Connections,
   edit sweeper: Sweeper,

@@ -96,7 +96,7 @@ pub spec fn follows_keys<T: Any, K: Key + Owned + Copy>(
 
 // Like `by_key`, for keys that are likely to give one of the `known` groupings again. For as long
 // as they do, each key is only compared with the one that's expected, and nothing is stored.
-pub fn match_by_key<T: Any, K: Key + Owned + Copy>(
+internal fn match_by_key<T: Any, K: Key + Owned + Copy>(
   items: [T],
   key_of: fn(T) -> K,
   known: [[u32]],

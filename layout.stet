@@ -40,7 +40,7 @@ pub type Groups {
     }
   }
 
-pub fn Layout.new(groupings: [Grouping], used: [Size], removed: [Size]) -> Layout {
+internal fn Layout.new(groupings: [Grouping], used: [Size], removed: [Size]) -> Layout {
   from groupings, used, removed
   require not groupings.is_empty()
   proved require is_split(used, removed, used.size + removed.size)
@@ -60,11 +60,11 @@ pub fn Layout.new(groupings: [Grouping], used: [Size], removed: [Size]) -> Layou
     used_bits,
     rows: used,
     removed,
-    groupings: parallel.map(groupings, each => Groups.new(each, used, removed)),
+    groupings: parallel.filled_by(groupings.size, at => Groups.new(groupings[at], used, removed)),
   }
 }
 
-pub fn Groups.new(grouping: Grouping, used: [Size], removed: [Size]) -> Groups {
+internal fn Groups.new(grouping: Grouping, used: [Size], removed: [Size]) -> Groups {
   from grouping
   proved require is_split(used, removed, grouping.group_of.size)
   claim never panics

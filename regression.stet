@@ -26,7 +26,7 @@ pub data Regression {
 } where errors.size == verdicts.size, slope_exponents.size == verdicts.size
 
 // `values` has the predictors and then the outcome.
-pub fn regress(
+internal fn regress(
   layout: Layout,
   connections: Connections,
   values: [read Values],

@@ -48,7 +48,7 @@ pub fn Estimator.new(
 
 // Returns one for each predictor. It's none where a number would claim a certainty that the data
 // doesn't give, as when only one cluster has any influence.
-pub fn Estimator.standard_errors(
+internal fn Estimator.standard_errors(
   self,
   layout: Layout,
   clusterings: [Groups],
