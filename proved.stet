@@ -1,5 +1,5 @@
 // A generic function is only proved for the types that it's called with. These calls cover numbers
-// and text as keys.
+// and text as keys, and the last one states the rule about disconnected sets from a user's side.
 
 must terminate
 
