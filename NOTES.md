@@ -33,7 +33,12 @@
 - A dropped predictor's influence stays in the group effects and in the other slopes.
 - A group whose rows were all removed has no effect, and asking for one fails as an unknown group.
 - A mean has vanished once it's about 1e-12 of the largest number left. In a group of a million
-  sorted rows, the rounding of its sum can hide a few times that.
+  sorted rows, the rounding of its sum can hide a few times that. A variable that's explained down
+  to about 1e-15 of its range isn't swept any further, and nor is a predictor that's dropped.
+- A few huge outcomes, such as 1e20 for missing data, can swamp the others. So a fit fails, and names
+  the row that's furthest out, if most of the outcome's different values lie within 1e-9 of its
+  range, and most residuals are within 1e-13 of that range or 1e-10 of the largest residual. That
+  takes in a perfect fit whose only outcomes are 0, 5e-17 and 0.1, which looks like 0, 1 and 2e15.
 - A clustered standard error is none if it would be under 1e-6 of the unclustered one, before the
   small-sample correction.
 - A fit that needs more than `max_sweeps`, which is 10,000 unless it's given, fails. The first

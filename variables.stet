@@ -67,3 +67,48 @@ pub fn Values.scaled(self, used: [Size], removed: [Size]) -> (Variable, Int) {
   scale = 1.0.ldexp(-exponent)
   (Variable { values: @all, scale, low: low * scale, high: high * scale }, exponent)
 }
+
+// A difference that's within this share of a number can't be told from that number's rounding.
+const rounding = 1e-13
+
+// The sweeps stop at about 1e-12 of the largest residual, so one that's within this share of it has
+// two digits at most.
+const unswept = 1e-10
+
+// Numbers that are all within this share of the range have few digits left in a fit.
+const crowded = 1e-9
+
+// A fit is only as exact as the outcome's largest numbers are. If most residuals are lost beside
+// those, then either the fit is perfect, or a few huge outcomes have swamped all the others. In the
+// second case, this returns the row that's furthest out.
+pub fn Values.swamping_row(self, used: [Size], removed: [Size], residuals: [F64]) -> Size? {
+  Variable { scale, low, high, .. } = @scaled(used, removed).0
+  range = high - low
+  (least, most) = bounds_of(residuals)
+  lost = max(rounding * range / scale, unswept * max(-least, most))
+  if 2 * residuals.count(residual => residual.abs() <= lost) <= residuals.size { return none }
+
+  // Equal numbers count once, since a code for missing data can be in most of the rows.
+  levels = levels_of(used.map(row => @all[row]))
+  half = levels.size / 2
+  if half == 0 { return none }
+  for at in half..levels.size {
+    if (levels[at] - levels[at - half]) * scale <= crowded * range {
+      return used.max_by(row => (@all[row] - levels[at]).abs())
+    }
+  }
+
+  none
+}
+
+// The numbers that differ by more than their own rounding, in increasing order.
+fn levels_of(take values: List<F64>) -> List<F64> {
+  values.sort_by(value => value)
+  var levels = List<F64>()
+  for value in values {
+    if levels.last() is some(last) and value - last <= rounding * value.abs() { continue }
+    levels.push(value)
+  }
+
+  levels
+}

@@ -80,6 +80,7 @@ pub type FitError =
   | no_rows_left
   | not_converged(Int)  // The limit on sweeps.
   | overflow
+  | outcome_too_large(Size)  // The row, whose rounding would swamp the other rows' outcomes.
 
 FitError is Shown {
   fn text(self) -> Text {
@@ -91,6 +92,7 @@ FitError is Shown {
       :no_rows_left => "no rows are left once those that are alone in a group are removed"
       :not_converged(limit) => "the group means hadn't vanished after max_sweeps = {limit}"
       :overflow => "an answer is too large for an F64, so rescale the outcome or a predictor"
+      :outcome_too_large(row) => "the outcome in row {row} is so large that it swamps the others"
     }
   }
 }
@@ -274,6 +276,10 @@ fn Model.fit_rows(self, take rows: Selection, max_sweeps: Int) -> Fit<K>
   values.push(@outcome)
   found = regression.regress(layout, connected, values, clusterings, max_sweeps)
   if found.residuals.any(residual => not residual.is_finite()) { fail :overflow }
+  if @outcome.swamping_row(rows.used, rows.removed, found.residuals) is some(row) {
+    fail :outcome_too_large(row)
+  }
+
   (slopes, dropped) = sort_out(@predictors, found)
   (standings, sets) = parallel.both_complete(
     () => list_standings(layout, connected.sets, @labels, found),

@@ -25,11 +25,41 @@ fn with_store_at(units: F64, sales: [Sale]) -> List<Sale> {
   sales.map(sale => if sale.store == 7 { Sale { ..sale, units } } else { sale })
 }
 
-test "a store whose outcomes are all 1e20 doesn't spoil the other stores' effects" {
+test "a store whose outcomes are all 1e20 is refused, with its first row" {
+  sales = with_store_at(each(1e20, -1e20), draw_sales(1))
+  first = try sales.find_where(sale => sale.store == 7)
+  expect fit_of(sales) fails :outcome_too_large(row) and row == first
+}
+
+test "it's refused even if most stores are like that, or the other outcomes are only 0 or 1" {
+  (huge_stores, levels) = each((15, 1000), (1, 2))
+  sales = draw_sales(1).map(sale => Sale {
+    ..sale,
+    units: if sale.store < huge_stores { 1e20 } else { F64(sale.product % levels) },
+  })
+
+  expect fit_of(sales) fails :outcome_too_large(row) and sales[row].units == 1e20
+}
+
+test "a huge outcome in a row that's removed does no harm" {
   sales = draw_sales(1)
-  expected = fit_of(with_store_at(0.0, sales)).compare("store", 19, 0)
-  fit = fit_of(with_store_at(1e20, sales)) catch _ { return }
-  expect fit.compare("store", 19, 0).is_near(expected, 1e-6)
+  lone = Sale { store: -1, product: 0, price: 0.0, units: 1e20 }
+  expect fit_of(sales + [lone]).slopes == fit_of(sales).slopes
+}
+
+test "a perfect fit isn't refused, nor are outcomes of all sizes" {
+  sales = draw_sales(1)
+  outcomes = each(
+    sales.map(_ => 5.0),
+    sales.map(sale => F64(sale.store % 2) * 1e20),
+    sales.map(sale => [0.3, 0.1 + 0.2, 0.7][sale.store % 3]),
+    sales.map(sale => F64(sale.store % 3) / 10.0 + F64(sale.product % 4) / 10.0 - 0.3),
+    sales.map(sale => F64(sale.store).exp() + 2.0 * sale.price),
+    sales.map(sale => (20.0 * sale.price).exp()),
+  )
+
+  fit = fit_of(List.filled_by(sales.size, row => Sale { ..sales[row], units: outcomes[row] }))
+  expect fit.slopes.size == 1
 }
 
 // Each of these is soaked up by one effect or one slope, or lies in a set of its own.
@@ -59,16 +89,19 @@ fn flagged_fit(sales: [Sale]) -> Fit<Int> {
 
 test "outcomes that have no bearing on an answer don't change it, or else the fit is refused" {
   (culprit, seed) = (each(Culprit.all), each(0..3))
-  units = each(1.0, -1.0) * 10.0.powi(each(3, 6, 9, 11, 12, 13, 14, 15, 16, 17, 20, 37, 300))
+  units = each(1.0, -1.0) * 10.0.powi(each(3, 6, 9, 10, 11, 12, 13, 14, 15, 16, 17, 20, 37, 300))
   sales = draw_sales(seed)
   expected = flagged_fit(with_huge(culprit, 0.0, sales))
-  fit = flagged_fit(with_huge(culprit, units, sales)) catch _ {
-    expect units.abs() > 1e12
+
+  // An outlier stays in the residuals, and a mean has vanished at 1e-12 of the largest of those.
+  (share, must_fit) = if culprit is :outlier_in_own_set { (1e-12, 1e9) } else { (1e-14, 1e12) }
+  fit = flagged_fit(with_huge(culprit, units, sales)) catch e {
+    expect e is :outcome_too_large(_) and units.abs() > must_fit
     return
   }
 
   // Rounding costs some digits, but never all of them.
-  error = min(1e-9 + 1e-14 * units.abs(), 0.02)
+  error = min(1e-9 + share * units.abs(), 0.02)
   expect fit.slopes[0].estimate.is_near(expected.slopes[0].estimate, error)
   expect fit.compare("store", 19, 0).is_near(expected.compare("store", 19, 0), error)
   for at in 0..sales.size {
