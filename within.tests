@@ -141,6 +141,17 @@ test "a predictor that varies in only one cluster has no standard error" {
   expect model.fit().slopes[0].standard_error is none
 }
 
+// The quay's effect and the slope fit its two rows exactly, whatever their outcomes are.
+test "a predictor that varies in only one pair of rows has no standard error" {
+  records = sales()[..8]
+  var model = Model<Sale, Text>.new(records, each => each.units)
+  model.add_predictor("price at the quay", each => F64(Int(each.store == "quay")) * each.price)
+  model.add_grouping("store", each => each.store)
+  if each(true, false) { model.cluster_by(each => each.store) }
+  slope = model.fit().slopes[0]
+  expect slope.estimate.is_near(-7.0, 1e-10) and slope.standard_error is none
+}
+
 test "a fit with no rows to spare has a slope, but no standard error" {
   slope = model_of(sales_in_two_towns()[10..]).fit().slopes[0]
   expect slope.estimate.is_near(-6.0, 1e-10) and slope.standard_error is none
