@@ -148,6 +148,30 @@ test "standard errors match, with up to four ways of clustering" {
   }
 }
 
+// Every outcome has noise in it, so no slope is certain, however few rows it rests on.
+test "a rare predictor has a standard error exactly if the sandwich doesn't come to nothing" {
+  seed = each(0..600)
+  is_clustered = each(false, true)
+  var rng = random.new(seed), rows = draw_rows(seed)
+  for edit row in rows {
+    row.predictors = [F64(row.groups[0] % 3) + F64(Int(rng.chance(0.05))), 0.0, 0.0, 0.0]
+  }
+
+  var model = model_of(rows)
+  if is_clustered { model.cluster_by(row => row.clusters[1]) }
+  fit = model.fit() catch :no_rows_left { return }
+  slope = fit.slope("x0") else return
+  if fit.degrees_of_freedom == 0 { return }
+
+  used = fit.used_rows.map(row => rows[row])
+  expected = regress(used)
+  variance = expected.variance(used, expected.terms.size - 1, (a, b) => {
+    a == b or (is_clustered and used[a].clusters[1] == used[b].clusters[1])
+  })
+
+  expect (slope.standard_error is none) == (variance < 1e-18)
+}
+
 test "exactly the differences that the data fixes are given, and they match" {
   rows = draw_rows(each(0..150))
   fit = model_of(rows).fit() catch :no_rows_left { return }
