@@ -41,6 +41,9 @@
   takes in a perfect fit whose only outcomes are 0, 5e-17 and 0.1, which looks like 0, 1 and 2e15.
 - A clustered standard error is none if it would be under 1e-6 of the unclustered one, before the
   small-sample correction.
+- A standard error is also none if the slope rests on rows that are fitted exactly, as when a
+  predictor varies in just one pair of rows. That's when their residuals are under 1e-8 of the whole
+  fit's. A fit that's perfect throughout can have errors of 0.
 - A fit that needs more than `max_sweeps`, which is 10,000 unless it's given, fails. The first
   sweep subtracts the groupings' means once, and each later one twice. A variable that's nearly
   explained is swept again, with a new allowance.

@@ -26,6 +26,8 @@ pub data Solution {
   verdicts: List<Verdict>,  // One for each predictor.
   residuals: List<F64>,
   weights: List<List<F64>>,  // For each predictor, how much each row counts toward its slope.
+  // For each predictor, the variance that its slope would have if every row had a typical residual.
+  typical_variances: List<F64>,
 }
 
 // A sum of multiples of the columns. `mix` says how much of each predictor it holds.
@@ -66,7 +68,12 @@ pub fn solve(edit columns: Columns, noises: [F64], edit sweeper: Sweeper) -> Sol
     multiples
   })
 
-  Solution { verdicts, residuals: residual.multiples, weights }
+  typical_square = residual.squares / F64(columns.row_count())
+  typical_variances = List.filled_by(reasons.size, at => {
+    typical_square * basis.sum(sum => sum.mix[at] * sum.mix[at] / sum.squares)
+  })
+
+  Solution { verdicts, residuals: residual.multiples, weights, typical_variances }
 }
 
 // Adds a predictor to the basis, or returns why it has nothing to add.

@@ -20,7 +20,8 @@ pub type Fit<K: Key + Owned + Copy> {
 }
 
 // The standard error is none if the data can't give one: there are no rows to spare, there's one
-// cluster, only one bears on the slope, or several clusterings give a negative variance.
+// cluster, only one bears on the slope, the rows that bear on it are fitted exactly though others
+// aren't, or several clusterings give a negative variance.
 pub data Slope { name: Text, estimate: F64, standard_error: F64? }
 
 pub data Dropped { name: Text, reason: DropReason }

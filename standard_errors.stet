@@ -9,6 +9,10 @@ import ./layout { Groups, Layout }
 // A variance this small beside that of unrelated rows means that the clusters' totals canceled.
 const canceled = 1e-12
 
+// A variance this small beside a typical one means that the slope's own rows were fitted exactly,
+// so that nothing in them shows how noisy they are.
+const fitted_exactly = 1e-16
+
 pub type Estimator {
   // For a t distribution. It's 0 if the data leaves nothing to estimate an error from.
   pub readonly degrees_of_freedom: Size,
@@ -54,12 +58,13 @@ internal fn Estimator.standard_errors(
   clusterings: [Groups],
   influences: Influences,
   spread: Spread,
-  predictor_count: Size,
+  typical_variances: [F64],
 ) -> List<F64?> {
   proved require every each in clusterings {
     each.group_of.size == layout.rows.size + layout.removed.size
   }
 
+  predictor_count = typical_variances.size
   if @degrees_of_freedom == 0 { return List.filled(predictor_count, none) }
 
   // Each clustering's spread counts each row's own square, which has to be counted once.
@@ -76,6 +81,7 @@ internal fn Estimator.standard_errors(
   List.filled_by(predictor_count, at => {
     variance = variances[at / width].of[at % width]
     unrelated = spread.of_rows[at / width].of[at % width]
+    if unrelated < fitted_exactly * typical_variances[at] { return none }
     if variance < canceled * unrelated { none } else { (@correction * variance).sqrt() }
   })
 }

@@ -169,7 +169,7 @@ test "a rare predictor has a standard error exactly if the sandwich doesn't come
     a == b or (is_clustered and used[a].clusters[1] == used[b].clusters[1])
   })
 
-  expect (slope.standard_error is none) == (variance < 1e-18)
+  expect (slope.standard_error is none) == (variance < 1e-12)
 }
 
 test "exactly the differences that the data fixes are given, and they match" {

@@ -105,6 +105,22 @@ test "clusters that nearly cancel give a standard error, until it's 1e-6 of the 
   expect (model.fit().slopes[0].standard_error is none) == (gap < 0.5e-6)
 }
 
+// The predictor varies only in store 0, and the fit's typical residual is 1.
+test "a slope has a standard error until its rows' residuals are 1e-8 of the whole fit's" {
+  (residual, unit) = (each(0.9e-8, 1.1e-8), each(1e-100, 3.0))
+  records = cells()
+  var model = by_store(records, cell => cell.across * [residual, 2.0.sqrt()][cell.store])
+  model.add_predictor("up", cell => unit * F64(1 - cell.store) * cell.up)
+  expect (model.fit().slopes[0].standard_error is none) == (residual < 1e-8)
+}
+
+test "a perfect fit has a standard error of 0" {
+  records = cells()
+  var model = by_store(records, cell => 2.0 * cell.up)
+  model.add_predictor("up", cell => cell.up)
+  expect model.fit().slopes[0].standard_error == 0.0
+}
+
 // Store 3 sets the range, and the other three stores' outcomes are spread over `gap`.
 test "outcomes within 1e-9 of the range are swamped if the residuals are within 1e-13 of it" {
   (gap, residual, is_swamped) =
