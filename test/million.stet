@@ -36,6 +36,7 @@ fn main() {
   fit_a_chain_of_stores(has_weeks: false)
   fit_a_chain_of_stores(has_weeks: true)
   fit_workers_who_seldom_move()
+  fit_workers_and_managers()
 }
 
 fn fit_well_linked_sales() {
@@ -118,4 +119,34 @@ fn fit_workers_who_seldom_move() {
   verify("blocks of firms", fit.sets.size == 1 and fit.effects("firm").size == 2)
   verify("firm effect", fit.compare("firm", "1000", "0").is_near(store_effect(1000), 1e-8))
   verify("year effect", fit.compare("year", "9", "0").is_near(9.0, 1e-9))
+}
+
+data Stint { worker: Int, firm: Int, manager: Int, year: Int, tenure: F64, pay: F64 }
+
+// Managers move to the next firm every eight years, so each two of three groupings are weakly
+// linked. The neighborhoods gain only slowly here, but sweeps without them take thousands.
+fn fit_workers_and_managers() {
+  var rng = random.new(4), stints = List<Stint>()
+  for worker in 0..200_000 {
+    var firm = rng.below(10_000)
+    first_year = rng.below(20)
+    for year in first_year..first_year + 5 {
+      if rng.chance(0.03) { firm = max(0, firm + rng.between(-5, 5)) }
+      (manager, tenure) = (firm + (year + firm * 7 % 11) / 8, F64(firm % 3) + rng.normal())
+      pay = F64(worker % 7 + manager % 5) + store_effect(firm) + 0.5 * tenure + rng.normal()
+      stints.push(Stint { worker, firm, manager, year, tenure, pay })
+    }
+  }
+
+  start = Clock.monotonic()
+  var model = Model<Stint, Int>.new(stints, stint => stint.pay)
+  model.add_predictor("tenure", stint => stint.tenure)
+  model.add_grouping("worker", stint => stint.worker)
+  model.add_grouping("firm", stint => stint.firm)
+  model.add_grouping("manager", stint => stint.manager)
+  model.add_grouping("year", stint => stint.year)
+  fit = model.fit(max_sweeps: 300)
+  Console.print("fitted the managers in {Clock.monotonic() - start}")
+
+  verify("slope beside managers", fit.slopes[0].estimate.is_near(0.5, 0.005))
 }
