@@ -42,3 +42,11 @@ test "workers, firms and managers take tens of sweeps" {
   wages = draw_wages(:managers, 0, reach: 5, mobility: 0.1)
   expect model_of(wages).fit(max_sweeps: 100) succeeds
 }
+
+// Without neighborhoods, the worst of these take over 600.
+test "no such model takes many hundreds of sweeps" {
+  set_time_limit(120s)
+  (reach, mobility) = each((2, 0.03), (5, 0.03), (20, 0.03), (5, 0.1))
+  wages = draw_wages(each(Teams.all), each(0..4), reach, mobility)
+  expect model_of(wages).fit(max_sweeps: 350) succeeds
+}
