@@ -25,9 +25,9 @@ const no_change = 1e-14
 const slow = 0.35
 
 // Shortcuts are given up unless they take the means down by this much in each trial of so many
-// steps.
-const trial_gain = 1e3
-const trial_steps = 30
+// steps. They can gain slowly, or stall for a while, and still save thousands of steps.
+const trial_gain = 10.0
+const trial_steps = 200
 
 // A number for each group of each grouping.
 pub type ByGroup = List<List<Lanes>>
