@@ -12,6 +12,21 @@
 - **How far may "repeatedly subtracts group means" be sped up?** We take it to allow steps that are
   bent by conjugate gradients, and subtracting the means of merged groups too. No system of equations
   is solved directly for the effects, and a fit ends only once the rows' group means have vanished.
+- **May a fit be slow, or fail, where three groupings are weakly linked only together?** A million
+  rows of pupils, teachers and years in schools along a line take over two minutes. With 5,000 ages,
+  years and birth years in a band of ten, the fit fails after half a minute. Curing that probably
+  means solving for the effects directly, which we take SPEC.md to rule out.
+- **How little may be left of a predictor that's "explained entirely"?** We say 1e-9 of its range. So
+  a price of 9999999999 throughout one store gets an ordinary price dropped as explained by the
+  groups, and the fourth power of a calendar year is dropped beside the first three. A lower limit
+  would keep those, but would also fit slopes to the rounding in more predictors.
+- **Should the free effects of three or more groupings be counted exactly?** We use a quick count
+  that can be too high. With all four three-way interactions of a 5 × 5 × 5 × 5 table, the errors
+  are 13% too large, and with 3 × 3 × 3 × 3 there are none, though 15 rows are to spare. An exact
+  count needs the rank of a matrix with a column for every group.
+- **Is it enough that very faint confounding goes unseen?** In a design built for it, where ages
+  double 30 times, `compare` answers for a few confounded groups. Those answers were within 1e-9 of
+  the planted ones. Refusing them all would need exact elimination.
 
 ## Rules that must always hold
 1. I get the slopes and residuals that I'd get by giving every group its own column.
@@ -28,13 +43,16 @@
 - If every row is removed, or there were none, the fit fails.
 - Clusters don't remove rows: a row may be alone in its cluster.
 - A predictor counts as explained if what's left of it is within 1e-9 of its range, or 1e-13 of its
-  largest value. So its units don't matter.
+  largest value. So its units don't matter. If it takes earlier predictors to explain it, their
+  limits are added, in proportion to how much of each it takes.
 - Of predictors that explain each other, the one added last is dropped.
 - A dropped predictor's influence stays in the group effects and in the other slopes.
 - A group whose rows were all removed has no effect, and asking for one fails as an unknown group.
 - A mean has vanished once it's about 1e-12 of the largest number left. In a group of a million
   sorted rows, the rounding of its sum can hide a few times that. A variable that's explained down
   to about 1e-15 of its range isn't swept any further, and nor is a predictor that's dropped.
+- That largest number may be in another set. Beside a residual of 1e9, the effects along a weakly
+  linked chain can be off by about 1e-4.
 - A few huge outcomes, such as 1e20 for missing data, can swamp the others. So a fit fails, and names
   the row that's furthest out, if most of the outcome's different values lie within 1e-9 of its
   range, and most residuals are within 1e-13 of that range or 1e-10 of the largest residual. That
