@@ -16,8 +16,8 @@
   rows of pupils, teachers and years in schools along a line take over two minutes. With 5,000 ages,
   years and birth years in a band of ten, the fit fails after half a minute. Curing that probably
   means solving for the effects directly, which we take SPEC.md to rule out.
-- **How little may be left of a predictor that's "explained entirely"?** We say 1e-9 of its range. So
-  a price of 9999999999 throughout one store gets an ordinary price dropped as explained by the
+- **How little may be left of a predictor that's "explained entirely"?** We say 1e-9 of its range.
+  So a price of 9999999999 throughout one store gets an ordinary price dropped as explained by the
   groups, and the fourth power of a calendar year is dropped beside the first three. A lower limit
   would keep those, but would also fit slopes to the rounding in more predictors.
 - **Should the free effects of three or more groupings be counted exactly?** We use a quick count
@@ -53,10 +53,11 @@
   to about 1e-15 of its range isn't swept any further, and nor is a predictor that's dropped.
 - That largest number may be in another set. Beside a residual of 1e9, the effects along a weakly
   linked chain can be off by about 1e-4.
-- A few huge outcomes, such as 1e20 for missing data, can swamp the others. So a fit fails, and names
-  the row that's furthest out, if most of the outcome's different values lie within 1e-9 of its
-  range, and most residuals are within 1e-13 of that range or 1e-10 of the largest residual. That
-  takes in a perfect fit whose only outcomes are 0, 5e-17 and 0.1, which looks like 0, 1 and 2e15.
+- A few huge outcomes, such as 1e20 for missing data, can swamp the others. So a fit fails, and
+  names the row that's furthest out, if most of the outcome's different values lie within 1e-9 of
+  its range, and most residuals are within 1e-13 of that range or 1e-10 of the largest residual.
+  That takes in a perfect fit whose only outcomes are 0, 5e-17 and 0.1, which looks like 0, 1 and
+  2e15.
 - A clustered standard error is none if it would be under 1e-6 of the unclustered one, before the
   small-sample correction.
 - A standard error is also none if the slope rests on rows that are fitted exactly, as when a
