@@ -1,32 +1,7 @@
 # Notes
 
 ## Open questions
-- **Is a connection enough to compare two effects?** With one or two groupings it is. With three or
-  more it isn't: if each store lies in one region, the data can't tell a region's effect from its
-  stores' effects, however well the products connect them. SPEC.md only rules out disconnected
-  sets. We refuse these confounded comparisons too.
-- **Are the groups of a model with one grouping disconnected?** No record has two of them, but the
-  data does fix every difference between their effects. We treat them as one set.
-- **Which small-sample correction?** SPEC.md names none. We use the usual one for absorbed effects,
-  which doesn't count a grouping whose groups each lie inside one cluster.
-- **How far may "repeatedly subtracts group means" be sped up?** We take it to allow steps that are
-  bent by conjugate gradients, and subtracting the means of merged groups too. No system of equations
-  is solved directly for the effects, and a fit ends only once the rows' group means have vanished.
-- **May a fit be slow, or fail, where three groupings are weakly linked only together?** A million
-  rows of pupils, teachers and years in schools along a line take over two minutes. With 5,000 ages,
-  years and birth years in a band of ten, the fit fails after half a minute. Curing that probably
-  means solving for the effects directly, which we take SPEC.md to rule out.
-- **How little may be left of a predictor that's "explained entirely"?** We say 1e-9 of its range.
-  So a price of 9999999999 throughout one store gets an ordinary price dropped as explained by the
-  groups, and the fourth power of a calendar year is dropped beside the first three. A lower limit
-  would keep those, but would also fit slopes to the rounding in more predictors.
-- **Should the free effects of three or more groupings be counted exactly?** We use a quick count
-  that can be too high. With all four three-way interactions of a 5 × 5 × 5 × 5 table, the errors
-  are 13% too large, and with 3 × 3 × 3 × 3 there are none, though 15 rows are to spare. An exact
-  count needs the rank of a matrix with a column for every group.
-- **Is it enough that very faint confounding goes unseen?** In a design built for it, where ages
-  double 30 times, `compare` answers for a few confounded groups. Those answers were within 1e-9 of
-  the planted ones. Refusing them all would need exact elimination.
+None.
 
 ## Rules that must always hold
 1. I get the slopes and residuals that I'd get by giving every group its own column.
@@ -42,9 +17,15 @@
 - A number that isn't finite is refused with its row, even if that row would have been removed.
 - If every row is removed, or there were none, the fit fails.
 - Clusters don't remove rows: a row may be alone in its cluster.
+- A model with one grouping has one set, since the data fixes every difference between its effects.
+- A connection isn't enough to compare two effects. A confounded comparison is refused too.
+- The small-sample correction and the quick count of free effects are those in README.md. The count
+  is never too low. With all four three-way interactions of a 5 × 5 × 5 × 5 table, it makes the
+  errors 13% too large, and with 3 × 3 × 3 × 3 there are none, though 15 rows are to spare.
 - A predictor counts as explained if what's left of it is within 1e-9 of its range, or 1e-13 of its
   largest value. So its units don't matter. If it takes earlier predictors to explain it, their
-  limits are added, in proportion to how much of each it takes.
+  limits are added, in proportion to how much of each it takes. The fourth power of a calendar year
+  may be dropped beside the first three.
 - Of predictors that explain each other, the one added last is dropped.
 - A dropped predictor's influence stays in the group effects and in the other slopes.
 - A group whose rows were all removed has no effect, and asking for one fails as an unknown group.
@@ -63,11 +44,14 @@
 - A standard error is also none if the slope rests on rows that are fitted exactly, as when a
   predictor varies in just one pair of rows. That's when their residuals are under 1e-8 of the whole
   fit's. A fit that's perfect throughout can have errors of 0.
+- The sweeps may bend their steps by conjugate gradients, and subtract the means of merged groups.
+  No system of equations is solved directly for the effects. So three groupings that are weakly
+  linked only together may be slow, or fail as not converged.
 - A fit that needs more than `max_sweeps`, which is 10,000 unless it's given, fails. The first
   sweep subtracts the groupings' means once, and each later one twice. A variable that's nearly
   explained is swept again, with a new allowance.
 - With three or more groupings, rows that differ in only one grouping usually settle which groups
   are confounded. Otherwise they're found numerically, from seeded random shifts of the effects
   that change no row. Two groups count as comparable if shifts of about 1 move them apart by at most
-  1e-9.
+  1e-9, so confounding that's fainter than that may go unseen.
 - The same records always give the same answer, on any number of cores.
