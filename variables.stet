@@ -42,6 +42,10 @@ pub fn Values.first_not_finite(self) -> Size? {
   if @are_finite { none } else { @all.find_where(value => not value.is_finite()) }
 }
 
+pub spec fn Values.is_beyond_a_million(self, row: Int) -> Bool {
+  @all.get(row) is some(value) and (value < -1_000_000.0 or value > 1_000_000.0)
+}
+
 // The variable is `scale` times `values`, which has a number for each row, used or not. In the used
 // rows it's between `low` and `high`, and small enough to square. Nobody needs what's left of it,
 // once that has a norm of `negligible`.

@@ -193,6 +193,9 @@ pub fn Model.fit(self, max_sweeps: Int = 10_000) -> Fit<K> fails FitError {
   // No answer is infinite or NaN.
   claim if succeeds { result.is_finite() }
 
+  // No number of a million or less is called too large.
+  claim if fails :outcome_too_large(row) { @outcome.is_beyond_a_million(row) }
+
   @check_input()
   selection = singletons.remove(@records.size, @groupings)
   if selection.used.is_empty() { fail :no_rows_left }
@@ -263,6 +266,7 @@ fn Model.fit_rows(self, take rows: Selection, max_sweeps: Int) -> Fit<K>
 
   claim if succeeds { accounts_for(@predictors, result.slopes, result.dropped) }
   claim if succeeds { result.is_finite() }
+  claim if fails FitError.outcome_too_large(row) { @outcome.is_beyond_a_million(row) }
 
   layout = Layout.new(@groupings, rows.used, rows.removed)
   connected = Connections.new(layout)

@@ -108,3 +108,21 @@ test "outcomes that have no bearing on an answer don't change it, or else the fi
     expect fit.residuals[at].is_near(expected.residuals[at], error)
   }
 }
+
+test "outcomes within a million get their slope, however little most of them differ" {
+  var rng = random.new(each(0..3))
+  (size, share) = (each(1e-100, 0.2, -1e3, 1e6, -1e6), each(1e-10, 1e-14, 1e-16, 1e-100))
+  sales = draw_sales(1).map(sale => Sale { ..sale, units: size * share * rng.normal() })
+  lone = Sale { store: -2, product: 0, price: 0.0, units: 1e20 }
+  culprit = each(Culprit.store, :product, :own_set, :outlier_in_own_set)
+  expected = flagged_fit(with_huge(culprit, 0.0, sales)).slopes[0].estimate
+  fit = flagged_fit(with_huge(culprit, size, sales) + [lone])
+  expect fit.slopes[0].estimate.is_near(expected, 1e-12 * size.abs())
+}
+
+test "if the outcome that's furthest out is a small one, a huge one is named instead" {
+  level = each(1e12, -1e12)
+  sales = draw_sales(1).map(sale => Sale { ..sale, units: level + F64(sale.store) })
+  mixed = with_store_at(each(0.0, 1e6, -1e6), sales)
+  expect fit_of(mixed) fails :outcome_too_large(row) and mixed[row].units.abs() > 1e6
+}
