@@ -11,6 +11,7 @@ None.
 5. I'm never given a comparison of effects from disconnected sets.
 6. My standard errors allow for the rows that I said are related.
 7. I'm never handed an unfinished or non-finite answer. The fit fails and says why.
+8. No number of a million or less in size is ever called too large beside the others.
 
 ## Other rules that a user would notice
 - A model needs at least one grouping. Two predictors can't share a name, and nor can two groupings.
@@ -34,11 +35,10 @@ None.
   to about 1e-15 of its range isn't swept any further, and nor is a predictor that's dropped.
 - That largest number may be in another set. Beside a residual of 1e9, the effects along a weakly
   linked chain can be off by about 1e-4.
-- A few huge outcomes, such as 1e20 for missing data, can swamp the others. So a fit fails, and
-  names the row that's furthest out, if most of the outcome's different values lie within 1e-9 of
-  its range, and most residuals are within 1e-13 of that range or 1e-10 of the largest residual.
-  That takes in a perfect fit whose only outcomes are 0, 5e-17 and 0.1, which looks like 0, 1 and
-  2e15.
+- A few huge outcomes, such as 1e20 for missing data, can swamp the others. So a fit with a used
+  outcome beyond a million fails if most of the outcome's different values lie within 1e-9 of its
+  range, and most residuals are within 1e-13 of that range or 1e-10 of the largest residual. Of the
+  rows beyond a million, it names the one that's furthest out.
 - A clustered standard error is none if it would be under 1e-6 of the unclustered one, before the
   small-sample correction.
 - A standard error is also none if the slope rests on rows that are fitted exactly, as when a

@@ -42,6 +42,10 @@ pub fn Values.first_not_finite(self) -> Size? {
   if @are_finite { none } else { @all.find_where(value => not value.is_finite()) }
 }
 
+// Only such a number is ever called too large. Ratios alone can't tell 0, 1 and 2e15 from 0, 0.2
+// and some rounding dust.
+pub fn is_huge(value: F64) -> Bool { value.abs() > 1e6 }
+
 pub spec fn Values.is_beyond_a_million(self, row: Int) -> Bool {
   @all.get(row) is some(value) and (value < -1_000_000.0 or value > 1_000_000.0)
 }
@@ -84,8 +88,10 @@ const crowded = 1e-9
 
 // A fit is only as exact as the outcome's largest numbers are. If most residuals are lost beside
 // those, then either the fit is perfect, or a few huge outcomes have swamped all the others. In the
-// second case, this returns the row that's furthest out.
+// second case, this returns the row with the huge outcome that's furthest out.
 pub fn Values.swamping_row(self, used: [Size], removed: [Size], residuals: [F64]) -> Size? {
+  claim if result is some(row) { used.has(row) and @is_beyond_a_million(row) }
+
   Variable { scale, low, high, .. } = @scaled(used, removed).0
   range = high - low
   (least, most) = bounds_of(residuals)
@@ -98,7 +104,7 @@ pub fn Values.swamping_row(self, used: [Size], removed: [Size], residuals: [F64]
   if half == 0 { return none }
   for at in half..levels.size {
     if (levels[at] - levels[at - half]) * scale <= crowded * range {
-      return used.max_by(row => (@all[row] - levels[at]).abs())
+      return used.filter(row => is_huge(@all[row])).max_by(row => (@all[row] - levels[at]).abs())
     }
   }
 

@@ -121,13 +121,16 @@ test "a perfect fit has a standard error of 0" {
   expect model.fit().slopes[0].standard_error == 0.0
 }
 
+// A power of two that's beyond a million, so that it changes no rounding.
+const huge = 1_048_576.0
+
 // Store 3 sets the range, and the other three stores' outcomes are spread over `gap`.
 test "outcomes within 1e-9 of the range are swamped if the residuals are within 1e-13 of it" {
   (gap, residual, is_swamped) =
     each((0.9e-9, 0.9e-13, true), (1.1e-9, 0.0, false), (0.9e-9, 1.1e-13, false))
   records = cells() + cells().map(cell => Cell { ..cell, store: cell.store + 2 })
   model = by_store(records, cell => {
-    if cell.store == 3 { 1.0 } else { F64(cell.store) * gap / 2.0 + residual * cell.up }
+    huge * if cell.store == 3 { 1.0 } else { F64(cell.store) * gap / 2.0 + residual * cell.up }
   })
 
   expect (model.fit().sets.size catch :outcome_too_large(12) { 0 }) == Int(not is_swamped)
@@ -137,7 +140,7 @@ test "they're also swamped if most residuals are within 1e-10 of the largest" {
   residual = each(0.9e-10, 1.1e-10)
   records = cells() + cells().map(cell => Cell { ..cell, store: cell.store + 2 })
   model = by_store(records, cell => {
-    if cell.store == 3 { cell.up } else { F64(cell.store) * 1e-10 + residual * cell.up }
+    huge * if cell.store == 3 { cell.up } else { F64(cell.store) * 1e-10 + residual * cell.up }
   })
 
   expect (model.fit().sets.size catch :outcome_too_large(_) { 0 }) == Int(residual > 1e-10)
