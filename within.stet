@@ -81,6 +81,8 @@ pub type FitError =
   | not_converged(Int)  // The limit on sweeps.
   | overflow
   | outcome_too_large(Size)  // The row, whose rounding would swamp the other rows' outcomes.
+  // The predictor and the row, whose size would get it or a later predictor wrongly dropped.
+  | predictor_too_large(Text, Size)
 
 FitError is Shown {
   fn text(self) -> Text {
@@ -93,6 +95,8 @@ FitError is Shown {
       :not_converged(limit) => "the group means hadn't vanished after max_sweeps = {limit}"
       :overflow => "an answer is too large for an F64, so rescale the outcome or a predictor"
       :outcome_too_large(row) => "the outcome in row {row} is so large that it swamps the others"
+      :predictor_too_large(name, row) =>
+        "the predictor \"{name}\" in row {row} is so large that it swamps the others"
     }
   }
 }
