@@ -1,0 +1,129 @@
+// A predictor can have a code for missing data throughout some groups. Their effects take it up, so
+// the right answers are those of the plain regression with 0 in its place.
+
+import random
+import within { Dropped, Fit, Model }
+import ./plain { Row, Term }
+
+// The groups are a store and a product. Only store 0 sells product 8, and it never sells product 7.
+// The predictors are a price and a promotion that goes with it.
+fn draw_rows(edit rng: random.Rng, is_list_price: Bool = false) -> List<Row> {
+  List.filled_by(120, row => {
+    (store, drawn) = (row % 6, rng.below(8))
+    product = if store == 0 and drawn == 7 { 8 } else { drawn }
+    price = F64(product % 5) + if is_list_price { 0.0 } else { F64(rng.below(4)) }
+    promo = F64(Int(price < 3.0 or rng.chance(0.2)))
+    outcome = F64(store + product % 3) - 2.0 * price + 3.0 * promo + rng.normal()
+    Row { groups: [store, product], predictors: [price, promo], clusters: [0; 4], outcome }
+  })
+}
+
+fn fit_of(rows: [Row], are_products_first: Bool = false) -> Fit<Int> {
+  var model = Model<Row, Int>.new(rows, row => row.outcome)
+  for at in 0..rows[0].predictors.size { model.add_predictor("x{at}", row => row.predictors[at]) }
+  for at in if are_products_first { [1, 0] } else { [0, 1] } {
+    model.add_grouping("g{at}", row => row.groups[at])
+  }
+
+  model.fit()
+}
+
+fn with_predictors(rows: [Row], predictors: fn(Row) -> List<F64>) -> List<Row> {
+  rows.map(row => Row { ..row, predictors: predictors(row) })
+}
+
+type Missing = store | product | most_stores | store_and_product
+
+// How many times the code the row holds, if its price is missing.
+fn Missing.share(self, row: Row) -> F64? {
+  (store, product) = (row.groups[0], row.groups[1])
+  match self {
+    :store if store == 0 => 1.0
+    :product if product == 2 => 1.0
+    :most_stores if store < 4 => [1.0, 1.0, -1.0, 1e-3][store]
+    :store_and_product if store == 0 or product == 7 => 1.0
+    else => none
+  }
+}
+
+const codes: List<F64> = [1e6, 2e6, 1e8, 1e9, 2e9, 3e9, 9999999999.0, 1e13, 1e16, 1e20, 1e308]
+
+test "a code gets no predictor dropped: the answers are right, or the fit says where to look" {
+  set_time_limit(120s)
+  var rng = random.new(each(0..2))
+  (missing, rows) = (each(Missing.all), draw_rows(edit rng, is_list_price: each(false, true)))
+  (level, unit) = each((0.0, 1.0), (0.0, 0.01), (5e6, 1e5))
+  zeroed = with_predictors(rows, row => {
+    [if missing.share(row) is none { row.predictors[0] } else { 0.0 }, row.predictors[1]]
+  })
+
+  terms = plain.group_terms(rows, [0, 1]) + [Term.predictor(0), Term.predictor(1)]
+  expected = plain.regress(zeroed, terms)
+  for code in codes + codes.map(code => -code) {
+    coded = with_predictors(rows, row => {
+      price = missing.share(row).map(share => share * code) else (level + unit * row.predictors[0])
+      [price, row.predictors[1]]
+    })
+
+    fit = fit_of(coded, are_products_first: rng.chance(0.5)) catch e {
+      expect e is :predictor_too_large("x0", row)
+        and missing.share(rows[row]) is some(share)
+        and (share * code).abs() > 1e6
+      continue
+    }
+
+    expect fit.dropped.is_empty()
+    expect (fit.slopes[0].estimate * unit).is_near(expected.coefficient(:predictor(0)), 1e-5)
+    expect fit.slopes[1].estimate.is_near(expected.coefficient(:predictor(1)), 1e-5)
+    for at, residual in expected.residuals { expect fit.residuals[at].is_near(residual, 1e-5) }
+  }
+}
+
+// These groups cross, so their effects can't take up the code, and the first predictor is kept.
+test "nor is a predictor dropped because an earlier one is missing in the same rows" {
+  var rng = random.new(each(0..3))
+  (code, is_flag) = (each(1e13, 1e20, -1e300), each(false, true))
+  rows = with_predictors(draw_rows(edit rng), row => {
+    is_missing = row.groups[0] == 1 or row.groups[1] == 2
+    values = if is_missing { [code, code] } else { row.predictors }
+    [values[0], if is_flag { F64(Int(is_missing)) } else { values[1] }]
+  })
+
+  expect fit_of(rows) fails :predictor_too_large(name, row)
+    and rows[row].predictors[Int(name == "x1")] == code
+}
+
+// Few rows, so that many groups have one value throughout by chance.
+test "a predictor that the groups explain is dropped, however large some of their parts are" {
+  var rng = random.new(each(0..200))
+  (stores, products) = (draw_parts(edit rng), draw_parts(edit rng))
+  is_sum = rng.chance(0.7)
+  scale = if is_sum { 1.0 } else { 10.0.powi(rng.below(290)) }
+  rows = List.filled_by(rng.between(8, 30), _ => {
+    (store, product) = (rng.below(6), rng.below(6))
+    area = scale * stores[store] + if is_sum { products[product] } else { 0.0 }
+    Row { groups: [store, product], predictors: [area], clusters: [0; 4], outcome: rng.normal() }
+  })
+
+  fit = fit_of(rows, are_products_first: rng.chance(0.5)) catch :no_rows_left { return }
+  expect fit.dropped == [Dropped { name: "x0", reason: :explained_by_groups }]
+}
+
+// The tenths round when they're added to the larger parts.
+fn draw_parts(edit rng: random.Rng) -> List<F64> {
+  huge = rng.choice([2e6, 1e7, -1e10, 1e14]) else panic("there are sizes")
+  List.filled_by(6, _ => if rng.chance(0.3) { huge } else { F64(rng.below(3)) / 10.0 })
+}
+
+test "one that earlier predictors explain is dropped, beside a code that does no harm" {
+  var rng = random.new(each(0..3))
+  missing = each(Missing.all)
+  rows = with_predictors(draw_rows(edit rng), row => {
+    price = missing.share(row).map(share => share * 1e7) else row.predictors[0]
+    promo = row.predictors[1]
+    [price, promo, 100.0 * price, price + promo, 1.0 - promo]
+  })
+
+  expect fit_of(rows).dropped
+    == ["x2", "x3", "x4"].map(name => Dropped { name, reason: :explained_by_predictors })
+}
