@@ -172,6 +172,7 @@ fn list_standings<K: Key + Owned + Copy>(
 ) -> Map<Text, Standings<K>> fails FitError {
   proved require are_labels_of(labels, layout), all_stay_in_sets(found.blocks, layout, sets)
   proved require every groups in layout.groupings { sets.keep_together(layout, groups.group_of) }
+  claim succeeds or fails :overflow
   claim if succeeds {
     every at, groups in layout.groupings {
       result.get(labels[at].name) is some(each) and each.are_of(groups, labels[at], layout, sets)
@@ -196,6 +197,7 @@ fn Standings.new(
   proved require at < layout.groupings.size, labels.keys.size == layout.groupings[at].sizes.size
   proved require all_stay_in_sets(found.blocks, layout, sets)
   proved require sets.keep_together(layout, layout.groupings[at].group_of)
+  claim succeeds or fails :overflow
   claim if succeeds { result.are_of(layout.groupings[at], labels, layout, sets) }
 
   groups = layout.groupings[at]
@@ -217,6 +219,7 @@ fn recover(
   exponent: Int,
 ) -> List<Standing> fails FitError {
   require blocks.size == groups.sizes.size, sets.size == groups.sizes.size
+  claim succeeds or fails :overflow
   claim if succeeds {
     result.size == groups.sizes.size and every group, each in result {
       each.row_count == groups.sizes[group]

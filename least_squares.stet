@@ -24,6 +24,9 @@ pub type Verdict = slope(F64) | dropped(Reason)
 // The residuals and weights are sums of multiples of the columns, and these are the multiples.
 pub data Solution {
   verdicts: List<Verdict>,  // One for each predictor.
+  // For each predictor that's dropped, those whose noise made up most of its limit. The rest have
+  // an empty list.
+  noise_sources: List<List<Size>>,
   residuals: List<F64>,
   weights: List<List<F64>>,  // For each predictor, how much each row counts toward its slope.
   // For each predictor, the variance that its slope would have if every row had a typical residual.
@@ -32,6 +35,8 @@ pub data Solution {
 
 // A sum of multiples of the columns. `mix` says how much of each predictor it holds.
 type Sum { multiples: List<F64>, mix: List<F64>, squares: F64 }
+
+type Drop { reason: Reason, noise_sources: List<Size> }
 
 pub fn noise_level(variable: Variable) -> F64 {
   (low, high) = (variable.low, variable.high)
@@ -44,9 +49,9 @@ pub fn solve(edit columns: Columns, noises: [F64], edit sweeper: Sweeper) -> Sol
   require columns.count() == noises.size + 1
 
   // The cleared predictors that were kept, which are at right angles.
-  var basis = List<Sum>(), reasons = List<Reason?>()
+  var basis = List<Sum>(), drops = List<Drop?>()
   for at in 0..noises.size {
-    reasons.push(try_to_keep(edit columns, at, edit basis, noises, edit sweeper))
+    drops.push(try_to_keep(edit columns, at, edit basis, noises, edit sweeper))
   }
 
   var residual = cleared(columns, noises.size, noises.map(_ => 0.0), basis)
@@ -55,11 +60,11 @@ pub fn solve(edit columns: Columns, noises: [F64], edit sweeper: Sweeper) -> Sol
     residual = cleared(columns, noises.size, residual.mix, basis)
   }
 
-  verdicts = List.filled_by(reasons.size, at => {
-    if reasons[at] is some(reason) { Verdict.dropped(reason) } else { :slope(-residual.mix[at]) }
+  verdicts = List.filled_by(drops.size, at => {
+    if drops[at] is some(drop) { Verdict.dropped(drop.reason) } else { :slope(-residual.mix[at]) }
   })
 
-  weights = List.filled_by(reasons.size, at => {
+  weights = List.filled_by(drops.size, at => {
     var multiples = List.filled(columns.count(), 0.0)
     for sum in basis {
       add_multiple(edit multiples, sum.mix[at] / sum.squares, sum.multiples)
@@ -69,11 +74,12 @@ pub fn solve(edit columns: Columns, noises: [F64], edit sweeper: Sweeper) -> Sol
   })
 
   typical_square = residual.squares / F64(columns.row_count())
-  typical_variances = List.filled_by(reasons.size, at => {
+  typical_variances = List.filled_by(drops.size, at => {
     typical_square * basis.sum(sum => sum.mix[at] * sum.mix[at] / sum.squares)
   })
 
-  Solution { verdicts, residuals: residual.multiples, weights, typical_variances }
+  noise_sources = drops.map(drop => copy (drop?.noise_sources else []))
+  Solution { verdicts, noise_sources, residuals: residual.multiples, weights, typical_variances }
 }
 
 // Adds a predictor to the basis, or returns why it has nothing to add.
@@ -83,17 +89,23 @@ fn try_to_keep(
   edit basis: List<Sum>,
   noises: [F64],
   edit sweeper: Sweeper,
-) -> Reason? {
+) -> Drop? {
   require at < noises.size < columns.count()
 
-  if columns.largest[at] <= noises[at] { return :explained_by_groups }
+  if columns.largest[at] <= noises[at] {
+    return Drop { reason: :explained_by_groups, noise_sources: [at] }
+  }
+
   var sum = cleared(columns, at, unit(noises.size, at), basis)
 
   // The largest number that's left is at least a typical one, so only a close call needs the rows.
   typical = (sum.squares / F64(columns.row_count())).sqrt()
   if sum.has_canceled(columns) or typical <= sum.noise(noises) {
     columns.replace(at, sum.multiples, edit sweeper)
-    if columns.largest[at] <= sum.noise(noises) { return :explained_by_predictors }
+    if columns.largest[at] <= sum.noise(noises) {
+      return Drop { reason: :explained_by_predictors, noise_sources: sum.noise_sources(noises) }
+    }
+
     sum = cleared(columns, at, sum.mix, basis)
   }
 
@@ -125,6 +137,13 @@ fn Sum.has_canceled(self, columns: Columns) -> Bool {
 // A sum inherits the noise of each predictor in it. A duration that's worked out from two
 // timestamps, say, is only as exact as they are.
 fn Sum.noise(self, noises: [F64]) -> F64 { dot(@mix.map(amount => amount.abs()), noises) }
+
+// The predictors that bring at least a tenth as much noise as the noisiest one does.
+fn Sum.noise_sources(self, noises: [F64]) -> List<Size> {
+  shares = List.filled_by(noises.size, at => @mix[at].abs() * noises[at])
+  most = shares.max() else panic("the sum has a predictor")
+  List.filled_by(shares.size, at => Size(at)).filter(at => shares[at] >= 0.1 * most)
+}
 
 fn unit(size: Size, at: Size) -> List<F64> { List.filled_by(size, other => F64(Int(other == at))) }
 

@@ -15,6 +15,7 @@ import ./variables { Values, Variable }
 pub data Regression {
   // One of each for each predictor.
   verdicts: List<Verdict>,
+  noise_sources: List<List<Size>>,
   errors: List<F64?>,
   slope_exponents: List<Int>,
   // One of each for each group of each grouping.
@@ -56,6 +57,7 @@ internal fn regress(
     slope_exponents: scaled[..count].map(each => exponent - each.1),
     effects: columns.effects_of(solution.residuals),
     verdicts: solution.verdicts,
+    noise_sources: solution.noise_sources,
     blocks,
     effect_exponent: exponent,
     residuals: spread.residuals,

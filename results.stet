@@ -62,6 +62,7 @@ fn list_sets<K: Key + Owned + Copy>(
 ) -> List<ConnectedSet<K>> fails FitError {
   proved require are_labels_of(labels, layout)
   proved require every row in layout.rows { 0 <= sets.number(layout, row) < sets.count }
+  claim succeeds or fails :overflow
   claim if succeeds { are_rows_by_set(result.map(set => set.rows), layout, sets) }
   claim if succeeds { lists_only_its_groups(result, layout, sets, labels) }
   claim if succeeds {

@@ -46,6 +46,9 @@ pub fn Values.first_not_finite(self) -> Size? {
 // and some rounding dust.
 pub fn is_huge(value: F64) -> Bool { value.abs() > 1e6 }
 
+// This includes the rows that aren't used.
+pub fn Values.has_huge(self) -> Bool { is_huge(@low) or is_huge(@high) }
+
 pub spec fn Values.is_beyond_a_million(self, row: Int) -> Bool {
   @all.get(row) is some(value) and (value < -1_000_000.0 or value > 1_000_000.0)
 }

@@ -14,6 +14,7 @@ import parallel
 import ./columns { NotConverged }
 import ./comparability { all_stay_in_sets }
 import ./connections { Connections, Island, Sets, are_connected, is_cut_off }
+import ./false_drops
 import ./grouping { Grouping, Keyed, Matched }
 import ./layout { Groups, Layout }
 import ./least_squares
@@ -199,11 +200,16 @@ pub fn Model.fit(self, max_sweeps: Int = 10_000) -> Fit<K> fails FitError {
 
   // No number of a million or less is called too large.
   claim if fails :outcome_too_large(row) { @outcome.is_beyond_a_million(row) }
+  claim if fails :predictor_too_large(name, row) { @has_beyond_a_million(name, row) }
 
   @check_input()
   selection = singletons.remove(@records.size, @groupings)
   if selection.used.is_empty() { fail :no_rows_left }
   @fit_rows(selection, max_sweeps) catch NotConverged(_) { fail :not_converged(max_sweeps) }
+}
+
+spec fn Model.has_beyond_a_million(self, name: Str, row: Int) -> Bool {
+  any each in @predictors { each.name == name and each.values.is_beyond_a_million(row) }
 }
 
 // Whether each used row is listed in one set, along with just the rows that are connected to it,
@@ -271,6 +277,7 @@ fn Model.fit_rows(self, take rows: Selection, max_sweeps: Int) -> Fit<K>
   claim if succeeds { accounts_for(@predictors, result.slopes, result.dropped) }
   claim if succeeds { result.is_finite() }
   claim if fails FitError.outcome_too_large(row) { @outcome.is_beyond_a_million(row) }
+  claim if fails FitError.predictor_too_large(name, row) { @has_beyond_a_million(name, row) }
 
   layout = Layout.new(@groupings, rows.used, rows.removed)
   connected = Connections.new(layout)
@@ -286,6 +293,10 @@ fn Model.fit_rows(self, take rows: Selection, max_sweeps: Int) -> Fit<K>
   if found.residuals.any(residual => not residual.is_finite()) { fail :overflow }
   if @outcome.swamping_row(rows.used, rows.removed, found.residuals) is some(row) {
     fail :outcome_too_large(row)
+  }
+
+  if false_drops.find_culprit(layout, values, found, max_sweeps) is some(culprit) {
+    fail :predictor_too_large(@predictors[culprit.predictor].name, culprit.row)
   }
 
   (slopes, dropped) = sort_out(@predictors, found)
@@ -315,6 +326,7 @@ fn Model.fit_rows(self, take rows: Selection, max_sweeps: Int) -> Fit<K>
 // Names each predictor's slope, in the user's units, or its reason for having none.
 fn sort_out(predictors: [Predictor], found: Regression) -> (List<Slope>, List<Dropped>)
     fails FitError {
+  claim succeeds or fails :overflow
   claim if succeeds { accounts_for(predictors, result.0, result.1) }
   claim if succeeds {
     every slope in result.0 { slope.is_finite() }

@@ -8,7 +8,7 @@ import ./plain { Row, Term }
 // The groups are a store and a product. Only store 0 sells product 8, and it never sells product 7.
 // The predictors are a price and a promotion that goes with it.
 fn draw_rows(edit rng: random.Rng, is_list_price: Bool = false) -> List<Row> {
-  List.filled_by(120, row => {
+  rows = List.filled_by(120, row => {
     (store, drawn) = (row % 6, rng.below(8))
     product = if store == 0 and drawn == 7 { 8 } else { drawn }
     price = F64(product % 5) + if is_list_price { 0.0 } else { F64(rng.below(4)) }
@@ -16,6 +16,8 @@ fn draw_rows(edit rng: random.Rng, is_list_price: Bool = false) -> List<Row> {
     outcome = F64(store + product % 3) - 2.0 * price + 3.0 * promo + rng.normal()
     Row { groups: [store, product], predictors: [price, promo], clusters: [0; 4], outcome }
   })
+
+  plain.informative_rows(rows).map(row => rows[row])
 }
 
 fn fit_of(rows: [Row], are_products_first: Bool = false) -> Fit<Int> {
@@ -59,6 +61,7 @@ test "a code gets no predictor dropped: the answers are right, or the fit says w
 
   terms = plain.group_terms(rows, [0, 1]) + [Term.predictor(0), Term.predictor(1)]
   expected = plain.regress(zeroed, terms)
+  is_explained = not expected.terms.has(:predictor(0))
   for code in codes + codes.map(code => -code) {
     coded = with_predictors(rows, row => {
       price = missing.share(row).map(share => share * code) else (level + unit * row.predictors[0])
@@ -66,15 +69,17 @@ test "a code gets no predictor dropped: the answers are right, or the fit says w
     })
 
     fit = fit_of(coded, are_products_first: rng.chance(0.5)) catch e {
+      expect not is_explained
       expect e is :predictor_too_large("x0", row)
         and missing.share(rows[row]) is some(share)
         and (share * code).abs() > 1e6
       continue
     }
 
-    expect fit.dropped.is_empty()
-    expect (fit.slopes[0].estimate * unit).is_near(expected.coefficient(:predictor(0)), 1e-5)
-    expect fit.slopes[1].estimate.is_near(expected.coefficient(:predictor(1)), 1e-5)
+    expect fit.dropped.map(each => each.name) == if is_explained { ["x0"] } else { [] }
+    slope = fit.slope("x0")?.estimate else 0.0
+    expect (slope * unit).is_near(expected.coefficient(:predictor(0)), 1e-5)
+    expect (try fit.slope("x1")).estimate.is_near(expected.coefficient(:predictor(1)), 1e-5)
     for at, residual in expected.residuals { expect fit.residuals[at].is_near(residual, 1e-5) }
   }
 }

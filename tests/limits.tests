@@ -50,6 +50,43 @@ test "the same limit holds for what the earlier predictors leave" {
   expect reasons == if is_dropped { [:explained_by_predictors] } else { [] }
 }
 
+// Stores 0 and 1 are ordinary, and store 2 has the code in rows 8 to 11.
+fn is_refused(code: F64, ordinary: fn(Cell) -> F64) -> Bool {
+  records = cells() + cells()[..4].map(cell => Cell { ..cell, store: 2 })
+  var model = by_store(records, cell => cell.up + cell.across)
+  model.add_predictor("x", cell => if cell.store == 2 { code } else { ordinary(cell) })
+  fit = model.fit() catch :predictor_too_large("x", 8) { return true }
+  expect fit.dropped.size == 1
+  false
+}
+
+test "a code is only refused beyond a million" {
+  (size, sign) = (each(1e6, 1_000_000.001), each(1.0, -1.0))
+  expect is_refused(sign * size, cell => 1e-4 * cell.up) == (size > 1e6)
+}
+
+test "beside a code, the limit on what's explained comes from the other values" {
+  (left, unit) = (each(0.9e-9, 1.1e-9), each(1e-3, 1e100))
+  expect is_refused(1e200, cell => unit * (F64(cell.store) + left * cell.up)) == (left > 1e-9)
+}
+
+test "other values that are all within 1e-13 of each other are taken for rounding" {
+  spread = each(0.9e-13, 1.1e-13)
+  expect is_refused(1e20, cell => spread / 2.0 * cell.up) == (spread > 1e-13)
+}
+
+test "a code has to be ten ranges away from the other values" {
+  (ranges, sign) = (each(9.9, 10.1), each(1.0, -1.0))
+  expect is_refused(
+    sign * (1.0 + ranges) * 1e9,
+    cell => sign * 1e9 * F64(cell.store) + 5.0 * cell.up,
+  ) == (ranges > 10.0)
+}
+
+test "a code is seen beside timestamps, which are huge too" {
+  expect is_refused(9999999999.0, cell => 1.8e9 + cell.up)
+}
+
 test "predictors that nearly explain each other keep their slopes' digits" {
   var rng = random.new(1)
   gap = each(1e-2, 1e-3, 1e-4, 1e-5)
