@@ -72,3 +72,10 @@ test "a code in the outcome is refused too" {
     sales(4.0).map(each => if each.store == "quay" { Sale { ..each, units: 1e20 } } else { each })
   expect fit_of(records) fails :outcome_too_large(6)
 }
+
+test "a code is refused though rounding or a subtraction has made its rows differ" {
+  var records = sales(each(9999999999.0, 1e20))
+  is_rounding = each(true, false)
+  records[6].price += if is_rounding { 1e-15 * records[6].price } else { 2.0 }
+  expect fit_of(records) fails :predictor_too_large("price", 6)
+}
