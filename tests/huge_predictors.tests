@@ -132,3 +132,42 @@ test "one that earlier predictors explain is dropped, beside a code that does no
   expect fit_of(rows).dropped
     == ["x2", "x3", "x4"].map(name => Dropped { name, reason: :explained_by_predictors })
 }
+
+// How a price that was worked out from a code can come to differ within its group.
+type Blur = averaged | less_a_price | in_both_groupings
+
+test "nor does a code whose rows differ get a predictor dropped" {
+  var rng = random.new(each(0..3))
+  (blur, drawn) = (each(Blur.all), draw_rows(edit rng))
+  for code in codes + codes.map(code => -code) {
+    rows = with_predictors(drawn, row => {
+      (price, count) = (row.predictors[0], Int(row.groups[0] == 1))
+      shares = F64(count + Int(blur is :in_both_groupings and row.groups[1] == 2))
+      blurred = match blur {
+        :averaged => code * (1.0 - price * F64.epsilon())
+        :less_a_price => code - price
+        :in_both_groupings => code / 2.0 * shares
+      }
+
+      [if shares > 0.0 { blurred } else { price }, row.predictors[1]]
+    })
+
+    fit = fit_of(rows) catch e {
+      expect e is :predictor_too_large("x0", row) and rows[row].predictors[0].abs() > 1e6
+      continue
+    }
+
+    expect fit.dropped.is_empty()
+  }
+}
+
+// There's no bad row to look for here, so the limit on what's explained stays as it is.
+test "a total that's rounded to cents is dropped, where stores come in all sizes" {
+  var rng = random.new(each(0..3))
+  rows = with_predictors(draw_rows(edit rng), row => {
+    (a, b) = (10.0.powi(row.groups[0] + 4) * (1.0 + 9.0 * rng.float()), rng.normal())
+    [a, 1e4 * b, ((a + 1e4 * b) * 100.0).round() / 100.0]
+  })
+
+  expect fit_of(rows).dropped == [Dropped { name: "x2", reason: :explained_by_predictors }]
+}
