@@ -12,8 +12,8 @@ None.
 6. My standard errors allow for the rows that I said are related.
 7. I'm never handed an unfinished or non-finite answer. The fit fails and says why.
 8. No number of a million or less in size is ever called too large beside the others.
-9. A value beyond a million throughout some groups never gets a predictor dropped that varies plainly
-   within the others. I get its right slope, or the fit fails and says where to look.
+9. A value beyond a million throughout some groups never gets a predictor dropped that varies
+   plainly within the others. I get its right slope, or the fit fails and says where to look.
 
 ## Other rules that a user would notice
 - A model needs at least one grouping. Two predictors can't share a name, and nor can two groupings.
@@ -29,8 +29,9 @@ None.
   largest value. So its units don't matter. If it takes earlier predictors to explain it, their
   limits are added, in proportion to how much of each it takes. The fourth power of a calendar year
   may be dropped beside the first three.
-- A drop is only checked for codes if the predictor that has them brought at least a tenth as much
-  to the limit as any other. The failure names that predictor, and the row of its largest code.
+- Huge numbers are only blamed for a drop if their predictor brought at least a tenth as much to the
+  limit as any other. The failure names the row of the largest. Checking takes up to two more fits,
+  each with its own `max_sweeps`. If the outcome is swamped too, that's the failure that's given.
 - Of predictors that explain each other, the one added last is dropped.
 - A dropped predictor's influence stays in the group effects and in the other slopes.
 - A group whose rows were all removed has no effect, and asking for one fails as an unknown group.

@@ -57,8 +57,16 @@ pub fn remove(row_count: Size, groupings: [Grouping]) -> Selection {
     all_rows(row_count, groupings)
   }
 
-  var used = room_for(row_count, Size(0)), removed = List<Size>()
-  for row in 0..row_count {
+  Selection.of(is_used)
+}
+
+pub fn Selection.of(is_used: [Bool]) -> Selection {
+  claim is_split(result.used, result.removed, is_used.size)
+  claim every row in result.used { is_used[row] }
+  claim every row in result.removed { not is_used[row] }
+
+  var used = room_for(is_used.size, Size(0)), removed = List<Size>()
+  for row in 0..is_used.size {
     invariant is_split(used, removed, row)
     invariant every each in used { each < row and is_used[each] }
     invariant every each in removed { each < row and not is_used[each] }

@@ -295,7 +295,7 @@ fn Model.fit_rows(self, take rows: Selection, max_sweeps: Int) -> Fit<K>
     fail :outcome_too_large(row)
   }
 
-  if false_drops.find_culprit(layout, values, found, max_sweeps) is some(culprit) {
+  if false_drops.find_culprit(@groupings, layout, values, found, max_sweeps) is some(culprit) {
     fail :predictor_too_large(@predictors[culprit.predictor].name, culprit.row)
   }
 

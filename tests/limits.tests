@@ -78,9 +78,20 @@ test "other values that are all within 1e-13 of each other are taken for roundin
 test "a code has to be ten ranges away from the other values" {
   (ranges, sign) = (each(9.9, 10.1), each(1.0, -1.0))
   expect is_refused(
-    sign * (1.0 + ranges) * 1e9,
-    cell => sign * 1e9 * F64(cell.store) + 5.0 * cell.up,
+    sign * (2.0 + ranges) * 1e9,
+    cell => sign * 1e9 * F64(cell.store + 1) + 5.0 * cell.up,
   ) == (ranges > 10.0)
+}
+
+test "huge numbers that differ are refused if they're all ten ranges from the others" {
+  ranges = each(9.9, 10.1)
+  records = cells() + cells()[..4].map(cell => Cell { ..cell, store: 2 })
+  var model = by_store(records, cell => cell.up + cell.across)
+  model.add_predictor(
+    "x",
+    cell => [0.0, 1e6 - 1.0, 1e6 * (1.0 + ranges)][cell.store] + 5e-3 * cell.up,
+  )
+  expect (model.fit().dropped.size catch :predictor_too_large("x", 8) { 0 }) == Int(ranges < 10.0)
 }
 
 test "a code is seen beside timestamps, which are huge too" {
