@@ -32,6 +32,7 @@ None.
 - Huge numbers are only blamed for a drop if their predictor brought at least a tenth as much to the
   limit as any other. The failure names the row of the largest. Checking takes up to two more fits,
   each with its own `max_sweeps`. If the outcome is swamped too, that's the failure that's given.
+- A code that gets nothing dropped is fitted as it is, and costs digits: about 1e-7 beside 1e9.
 - Of predictors that explain each other, the one added last is dropped.
 - A dropped predictor's influence stays in the group effects and in the other slopes.
 - A group whose rows were all removed has no effect, and asking for one fails as an unknown group.

@@ -33,6 +33,8 @@ fn verify(what: Str, holds: Bool) {
 
 fn main() {
   fit_well_linked_sales()
+  refuse_a_coded_price()
+  fit_discounts()
   fit_a_chain_of_stores(has_weeks: false)
   fit_a_chain_of_stores(has_weeks: true)
   fit_workers_who_seldom_move()
@@ -65,6 +67,36 @@ fn fit_well_linked_sales() {
     fit.slopes[1].standard_error is some(error) and error.is_near(0.0149, 0.001),
   )
   verify("store effect", fit.compare("store", 16, 0).is_near(store_effect(16), 0.5))
+}
+
+fn refuse_a_coded_price() {
+  sales = draw_sales(1_000_000)
+  var model = Model<Sale, Int>.new(sales, sale => sale.units)
+  model.add_predictor("price", sale => if sale.store == 7 { 9999999999.0 } else { sale.price })
+  model.add_predictor("promotion", sale => sale.is_promoted)
+  model.add_grouping("store", sale => sale.store)
+  model.add_grouping("product", sale => sale.product)
+  _ = model.fit() catch :predictor_too_large("price", row) {
+    verify("row with a code", sales[row].store == 7)
+    return
+  }
+
+  panic("the coded price wasn't refused")
+}
+
+// Most discounts are rounding dust, since few products are ever promoted.
+fn fit_discounts() {
+  sales = draw_sales(1_000_000).map(sale => {
+    is_promoted = if sale.product % 5 == 0 { sale.is_promoted } else { 0.0 }
+    share = 1.0 - is_promoted * F64(sale.store % 2 + 1) / 10.0
+    paid = share * sale.price * 3.0 / 10.0 / 0.3
+    Sale { ..sale, is_promoted, units: 1.0 - paid / sale.price }
+  })
+
+  var model = Model<Sale, Int>.new(sales, sale => sale.units)
+  model.add_predictor("promotion", sale => sale.is_promoted)
+  model.add_grouping("product", sale => sale.product)
+  verify("discount", model.fit().slopes[0].estimate.is_near(0.15, 0.002))
 }
 
 // Each store shares products only with its neighbors, so plain sweeps would take thousands.
