@@ -6,7 +6,8 @@ None.
 ## Rules that must always hold
 1. I get the slopes and residuals that I'd get by giving every group its own column.
 2. Each of my records is either used or removed, and never both.
-3. No used row is alone in a group, and no row is removed that could have stayed.
+3. No used row is alone in a group, and no row is removed that could have stayed. A record with a
+   count of 2 or more is never alone, and one with a weight or count of 0 can't stay.
 4. A predictor that the groups explain entirely is named and dropped, and gets no slope.
 5. I'm never given a comparison of effects from disconnected sets.
 6. My standard errors allow for the rows that I said are related.
@@ -14,10 +15,26 @@ None.
 8. No number of a million or less in size is ever called too large beside the others.
 9. A value beyond a million throughout some groups never gets a predictor dropped that varies
    plainly within the others. I get its right slope, or the fit fails and says where to look.
+10. A count of n gives me the slopes, errors, effects and sets that n copies would.
+11. A record with a weight or count of 0 has no bearing on any answer.
+12. However uneven the weights, I get the answers of a weighted regression with a column for every
+    group, or the fit fails and says why.
 
 ## Other rules that a user would notice
 - A model needs at least one grouping. Two predictors can't share a name, and nor can two groupings.
-- A number that isn't finite is refused with its row, even if that row would have been removed.
+- A number that isn't finite is refused with its row, even if that row would have been removed. Only
+  a record with a weight or count of 0 may have such an outcome or predictor.
+- A weight that's negative or not finite, or a negative count, is refused even beside a count or
+  weight of 0. The first row with either is named, and if it has both, its weight is.
+- Giving weights twice, or counts twice, makes the fit fail. So do used counts that add up to more
+  than 10^15, and a group's total weight that's too large for an F64.
+- Multiplying every weight by one positive number changes only the total weights.
+- A light row is still a row. It connects sets, and a predictor that varies only in light rows keeps
+  its slope. However heavy a row is, it's removed if it's alone, and it's one observation.
+- Used weights within a billion to one of each other are never refused as too uneven. A fit that's
+  refused for that names the first of its lightest used rows. Counts play no part in it.
+- Larger counts take no more time or memory. Weights from 1 to 1,000 take at most about three times
+  as long as none.
 - If every row is removed, or there were none, the fit fails.
 - Clusters don't remove rows: a row may be alone in its cluster.
 - A model with one grouping has one set, since the data fixes every difference between its effects.
