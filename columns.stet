@@ -25,7 +25,7 @@ pub type Columns {
   columns: List<Column>,
   effects: List<ByGroup> = [],  // For each batch, what's been subtracted from its values.
   pub readonly largest: List<F64>,  // For each column, the size of the largest number left.
-  pub readonly products: List<List<F64>>,  // For each two columns, their dot product.
+  pub readonly products: List<List<F64>>,  // For each two columns, their dot product by mass.
 } where largest.size == columns.size, products.size == columns.size
 
 // A column starts as its variable less `center`, and can be replaced by numbers of its own.
@@ -66,7 +66,7 @@ pub fn Columns.new(
 }
 
 pub fn Columns.count(self) -> Size { @columns.size }
-pub fn Columns.row_count(self) -> Size { @layout.rows.size }
+pub fn Columns.total_mass(self) -> F64 { @layout.masses.total }
 pub fn Columns.batch_count(self) -> Size { @effects.size }
 
 // Replaces a column with a sum of multiples of the columns, and demeans that afresh.

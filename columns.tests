@@ -1,6 +1,7 @@
 import random
 import ./connections { Connections }
 import ./tests/samples { Sample, labeled }
+import ./weighting { Weighting }
 
 // In each row, `rest` plus the effects of the row's groups makes the original number.
 data Split { rest: List<F64>, effects: Effects }
@@ -15,9 +16,15 @@ fn variable_of(values: [F64]) -> Variable {
   }
 }
 
-fn demeaned(values: [F64], labels: [List<Size>], max_sweeps: Int) -> Split {
+fn demeaned(
+  values: [F64],
+  labels: [List<Size>],
+  max_sweeps: Int,
+  take weights: List<F64>? = none,
+) -> Split {
   sample = Sample.new(labels)
-  layout = sample.layout()
+  var layout = sample.layout()
+  layout.weigh(Weighting { weights })
   var sweeper = Sweeper.new(layout, Connections.new(layout))
   columns = Columns.new(layout, [variable_of(values)], edit sweeper, max_sweeps)
   Split { rest: columns.sum_by_row([1.0]), effects: columns.effects_of([1.0]) }
@@ -31,6 +38,23 @@ fn ring(rows: Size) -> List<List<Size>> {
 test "one grouping takes one sweep" {
   split = demeaned([1.0, 3.0, 10.0, 20.0], [[0, 0, 1, 1]], 1)
   expect split.rest == [-1.0, 1.0, -5.0, 5.0] and split.effects == [[2.0, 15.0]]
+}
+
+test "a weighted mean is subtracted, whatever the weights' units" {
+  unit = 1.0.ldexp(each(-1074, 0, 1020))
+  weights = [3.0, 1.0, 1.0, 7.0].map(weight => unit * weight)
+  split = demeaned([1.0, 5.0, 10.0, 18.0], [[0, 0, 1, 1]], 1, weights)
+  expect split.rest == [-1.0, 3.0, -7.0, 1.0] and split.effects == [[2.0, 17.0]]
+}
+
+test "a weighted ring converges in few sweeps too" {
+  var rng = random.new(3)
+  weights = List.filled_by(1000, _ => 1.0 + 9.0 * rng.float())
+  values = List.filled_by(1000, row => if row == 0 { 1000.0 } else { 0.0 })
+  pull = 1000.0 / weights.sum(weight => 1.0 / weight)
+  for row, value in demeaned(values, ring(1000), 25, copy weights).rest {
+    expect (value * weights[row]).is_near(if row % 2 == 0 { pull } else { -pull }, 1e-8)
+  }
 }
 
 test "a ring converges in far fewer sweeps than it has groups" {
@@ -90,6 +114,18 @@ test "the means vanish, and the parts add up" (rows: List<([Label; 3], i16)>) {
     }
 
     expect total.is_near(F64(value), 1e-8)
+  }
+}
+
+test "weighted means vanish" (rows: List<([Label; 4], i16, u8)>) {
+  if rows.is_empty() { return }
+  labels = List.filled_by(each(1, 2, 3, 4), at => rows.map(row => Size(row.0[at])))
+  weights = rows.map(row => F64(row.2) + 1.0)
+  rest = demeaned(rows.map(row => F64(row.1)), labels, 100, copy weights).rest
+  for keys in labels {
+    var totals = [0.0; 6]
+    for row, key in keys { totals[key] += weights[row] * rest[row] }
+    expect totals.all(total => total.abs() <= 1e-7 * weights.sum())
   }
 }
 

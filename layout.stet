@@ -5,13 +5,16 @@ part proofs/layout
 
 import parallel
 import ./grouping { Grouping, most_groups }
+import ./masses { Masses }
 import ./singletons { is_split }
+import ./weighting { Weighting }
 
 pub type Layout {
   pub readonly rows: [Size],
   pub readonly removed: [Size],
   pub readonly used_bits: List<u64>,  // A bit for each row, which is set if it's used.
   pub readonly groupings: List<Groups>,
+  pub readonly masses: Masses,
 } where not groupings.is_empty()
   claim is_split(@rows, @removed, @rows.size + @removed.size)
   claim every groups in @groupings {
@@ -61,6 +64,22 @@ internal fn Layout.new(groupings: [Grouping], used: [Size], removed: [Size]) -> 
     rows: used,
     removed,
     groupings: parallel.filled_by(groupings.size, at => Groups.new(groupings[at], used, removed)),
+    masses: Masses.unweighted(used.size),
+  }
+}
+
+// Until this is called, each row has a mass of 1.
+pub fn Layout.weigh(edit self, weighting: Weighting) {
+  claim identical(self, Layout { ..old self, masses: @masses })
+
+  @masses = Masses.new(weighting, @groupings, @rows)
+}
+
+pub inline fn Layout.group_mass(self, grouping: Size, group: Size) -> F64 {
+  if @masses.are_given() {
+    @masses.of_groups[grouping][group]
+  } else {
+    F64(@groupings[grouping].sizes[group])
   }
 }
 

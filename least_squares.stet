@@ -73,7 +73,7 @@ pub fn solve(edit columns: Columns, noises: [F64], edit sweeper: Sweeper) -> Sol
     multiples
   })
 
-  typical_square = residual.squares / F64(columns.row_count())
+  typical_square = residual.squares / columns.total_mass()
   typical_variances = List.filled_by(drops.size, at => {
     typical_square * basis.sum(sum => sum.mix[at] * sum.mix[at] / sum.squares)
   })
@@ -99,7 +99,7 @@ fn try_to_keep(
   var sum = cleared(columns, at, unit(noises.size, at), basis)
 
   // The largest number that's left is at least a typical one, so only a close call needs the rows.
-  typical = (sum.squares / F64(columns.row_count())).sqrt()
+  typical = (sum.squares / columns.total_mass()).sqrt()
   if sum.has_canceled(columns) or typical <= sum.noise(noises) {
     columns.replace(at, sum.multiples, edit sweeper)
     if columns.largest[at] <= sum.noise(noises) {

@@ -87,12 +87,15 @@ fn build_part(
   builder.network
 }
 
-// Links each run to its groups in one way, by the number of rows that they share.
+// Links each run to its groups in one way, by the mass of the rows that they share.
 fn tally(parts: [Runs], way: Size, group_count: Size) -> Network {
   joined(parallel.map(parts, runs => {
     var builder = Builder.new(group_count), start = 0
     for size in runs.sizes {
-      for row in start..start + size { builder.link(runs.members[runs.width * row + way], 1.0) }
+      for row in start..start + size {
+        builder.link(runs.members[runs.width * row + way], runs.row_mass(row))
+      }
+
       builder.end_node()
       start += size
     }
@@ -125,6 +128,7 @@ pub fn between_groups(parts: [Runs], way: Size, group_count: Size, keeps_runs: B
   of_runs = tally(parts, way, group_count)
   of_groups = of_runs.reversed(group_count)
   sizes = parts.flat_map(runs => runs.sizes)
+  masses = parts.flat_map(runs => List.filled_by(runs.sizes.size, run => runs.run_mass(run)))
 
   var kept = List<Size>(), node_of = List.filled(sizes.size, Size(0))
   for run, size in sizes {
@@ -147,7 +151,7 @@ pub fn between_groups(parts: [Runs], way: Size, group_count: Size, keeps_runs: B
         continue
       }
 
-      share = weight / F64(sizes[run])
+      share = weight / masses[run]
       for link in of_runs.links_of(run) {
         if link.to != node { builder.link(link.to, share * link.weight) }
       }

@@ -12,7 +12,7 @@ pub type Others {
   pub readonly lead: Size,
   pub readonly groupings: List<Size>,  // Their positions in the layout.
   pub readonly starts: List<Size>,  // Where each one's groups start, and then where the last's end.
-  pub readonly sizes: List<F64>,  // For each group, how many rows it has,
+  pub readonly masses: List<F64>,  // For each group, its mass,
   pub readonly shares: List<F64>,  // and one over that, or 0 if it's empty.
   pub readonly parts: List<Runs>,
   folded: List<Folded?>,  // For each part.
@@ -22,26 +22,27 @@ pub type Others {
 }
   where starts.size == groupings.size + 1,
     folded.size == parts.size,
-    shares.size == sizes.size,
-    set_of.size == sizes.size
+    shares.size == masses.size,
+    set_of.size == masses.size
 
 pub fn Others.new(layout: Layout, connections: Connections) -> Others {
   var groupings = List.filled_by(layout.groupings.size, at => Size(at))
   groupings.sort_by(at => -layout.groupings[at].count())
   lead = groupings.remove(0)
-  var starts: List<Size> = [0], sizes = List<F64>(), set_of = List<Size>(), set_sizes = List<F64>()
+  var starts: List<Size> = [0], masses = List<F64>()
+  var set_of = List<Size>(), set_masses = List<F64>()
   for at in groupings {
     sets = connections.between(lead, at)
-    first_set = set_sizes.size
-    set_sizes.grow_by(sets.count, 0.0)
+    first_set = set_masses.size
+    set_masses.grow_by(sets.count, 0.0)
     for group, set in sets.of_groups(layout, at) {
-      size = F64(layout.groupings[at].sizes[group])
-      sizes.push(size)
+      mass = layout.group_mass(at, group)
+      masses.push(mass)
       set_of.push(first_set + set)
-      set_sizes[first_set + set] += size
+      set_masses[first_set + set] += mass
     }
 
-    starts.push(sizes.size)
+    starts.push(masses.size)
   }
 
   members = groupings.map(at => layout.groupings[at].group_of)
@@ -50,12 +51,12 @@ pub fn Others.new(layout: Layout, connections: Connections) -> Others {
     lead,
     groupings,
     starts,
-    shares: sizes.map(share_of),
-    sizes,
+    shares: masses.map(share_of),
+    masses,
     folded: parallel.map(parts, part => part.folded()),
     parts,
     set_of,
-    set_shares: set_sizes.map(share_of),
+    set_shares: set_masses.map(share_of),
   }
 }
 
@@ -73,7 +74,7 @@ pub inline fn share_of(size: F64) -> F64 {
 // how much of the sum of squares they explain.
 pub fn Others.take_lead_means(self, edit lead: [Lanes], edit totals: [Lanes]) -> Lanes {
   found = parallel.map_parts(edit lead, @bounds(), (part, edit means) => {
-    var changes = zeros(@sizes.size)
+    var changes = zeros(@masses.size)
     explained = subtract_means(@parts[part], @starts, edit means, edit changes)
     (explained, changes)
   })
@@ -95,18 +96,20 @@ simd fn subtract_means(
 ) -> Lanes {
   require lead.size == runs.sizes.size, starts.size > runs.width
 
-  var explained = zero, at = 0
+  var explained = zero, start = 0
   for run, size in runs.sizes {
-    mean = lead[run] * share_of(F64(size))
+    mean = lead[run] * share_of(runs.run_mass(run))
     explained += mean * lead[run]
     lead[run] = mean
-    members = runs.members[at..at + runs.width * size]
+    members = runs.members[runs.width * start..runs.width * (start + size)]
     for way in 0..runs.width {
       edit of_way = totals[starts[way]..]
-      for row in 0..size { of_way[members[runs.width * row + way]] -= mean }
+      for row in 0..size {
+        of_way[members[runs.width * row + way]] -= mean * runs.row_mass(start + row)
+      }
     }
 
-    at += members.size
+    start += size
   }
 
   explained
@@ -125,6 +128,8 @@ pub fn Others.find_totals(self, effects: [Lanes], edit totals: [List<Lanes>]) {
     if @folded[part] is some(folded) {
       add_totals(folded.movers, @starts, effects, edit sums)
       add_stayers_totals(folded, @starts[1..], effects, edit sums)
+    } else if not @parts[part].row_masses.is_empty() {
+      add_weighted_totals(@parts[part], @starts, effects, edit sums)
     } else {
       add_totals(@parts[part], @starts, effects, edit sums)
     }
@@ -181,6 +186,42 @@ inline fn add_totals_of_width(
   }
 }
 
+simd fn add_weighted_totals(runs: Runs, starts: [Size], effects: [Lanes], edit totals: [Lanes]) {
+  require totals.size == effects.size
+
+  match runs.width {
+    1 => add_weighted_totals_of_width(runs, 1, [0], effects, edit totals)
+    2 => add_weighted_totals_of_width(runs, 2, [0, starts[1]], effects, edit totals)
+    else => add_weighted_totals_of_width(runs, runs.width, starts, effects, edit totals)
+  }
+}
+
+inline fn add_weighted_totals_of_width(
+  runs: Runs,
+  width: Size,
+  starts: [Size],
+  effects: [Lanes],
+  edit totals: [Lanes],
+) {
+  var start = 0
+  for run, size in runs.sizes {
+    members = runs.members[width * start..width * (start + size)]
+    masses = runs.row_masses[start..start + size]
+    start += size
+
+    var sum = zero
+    for row, mass in masses {
+      sum += effects_of(members, row, width, starts, effects) * mass
+    }
+
+    mean = sum * share_of(runs.run_mass(run))
+    for row, mass in masses {
+      rest = (effects_of(members, row, width, starts, effects) - mean) * mass
+      for way in 0..width { totals[starts[way] + members[width * row + way]] += rest }
+    }
+  }
+}
+
 inline fn effects_of(
   members: [u32],
   row: Size,
@@ -203,17 +244,19 @@ pub fn Others.adjust_lead(self, edit lead: [Lanes], effects: [Lanes]) {
 simd fn subtract_effects(runs: Runs, starts: [Size], effects: [Lanes], edit lead: [Lanes]) {
   require lead.size == runs.sizes.size, starts.size > runs.width
 
-  var at = 0
+  var start = 0
   for run, size in runs.sizes {
-    members = runs.members[at..at + runs.width * size]
+    members = runs.members[runs.width * start..runs.width * (start + size)]
     var sum = zero
     for way in 0..runs.width {
       of_way = effects[starts[way]..]
-      for row in 0..size { sum += of_way[members[runs.width * row + way]] }
+      for row in 0..size {
+        sum += of_way[members[runs.width * row + way]] * runs.row_mass(start + row)
+      }
     }
 
-    lead[run] -= sum * share_of(F64(size))
-    at += members.size
+    lead[run] -= sum * share_of(runs.run_mass(run))
+    start += size
   }
 }
 
@@ -222,10 +265,10 @@ fn Others.bounds(self) -> List<Int> { [0] + @parts.map(part => part.first + part
 // With the lead's means out, a set's totals add up to zero. No effects can remove the rounding
 // error in that sum, and a sweep that tried would run wild, so it's taken out here.
 pub simd fn Others.drop_rounding(self, edit totals: [Lanes]) {
-  require totals.size == @sizes.size
+  require totals.size == @masses.size
 
   var sums = zeros(@set_shares.size)
   for group, set in @set_of { sums[set] += totals[group] }
   for set, share in @set_shares { sums[set] *= share }
-  for group, set in @set_of { totals[group] -= sums[set] * @sizes[group] }
+  for group, set in @set_of { totals[group] -= sums[set] * @masses[group] }
 }

@@ -11,13 +11,26 @@ pub type Runs {
   pub readonly sizes: List<Size>,   // For each run, how many rows it has.
   pub readonly width: Size,         // How many other groupings there are.
   pub readonly members: List<u32>,  // For each row, its group in each of those.
+  // The mass of each row and of each run. They're empty if each row's is 1.
+  pub readonly row_masses: List<F64> = [],
+  run_masses: List<F64> = [],
+}
+
+pub inline fn Runs.row_mass(self, at: Size) -> F64 {
+  if @row_masses.is_empty() { 1.0 } else { @row_masses[at] }
+}
+
+pub inline fn Runs.run_mass(self, run: Size) -> F64 {
+  if @run_masses.is_empty() { F64(@sizes[run]) } else { @run_masses[run] }
 }
 
 // Returns parts that have about the same number of rows.
 pub fn sort(layout: Layout, lead: Groups, others: [[u32]]) -> List<Runs> {
   bounds = ranges_of(lead.sizes, layout.rows.size)
   parallel.filled_by(bounds.size - 1, part => {
-    Runs.new(layout, lead, bounds[part], bounds[part + 1], others)
+    var runs = Runs.new(layout, lead, bounds[part], bounds[part + 1], others)
+    if layout.masses.are_given() { runs.weigh(layout, lead) }
+    runs
   })
 }
 
@@ -59,6 +72,21 @@ pub fn Runs.new(layout: Layout, lead: Groups, first: Size, end: Size, others: [[
   })
 
   Runs { first, sizes, width, members }
+}
+
+fn Runs.weigh(edit self, layout: Layout, lead: Groups) {
+  var of_rows = List.filled(@sizes.sum(), 0.0), of_runs = List.filled(@sizes.size, 0.0)
+  var next = starts_of(@sizes)
+  visit_rows(layout, lead.group_of, @first, @first + @sizes.size, found => {
+    for row in found {
+      (run, mass) = (lead.group_of[row] - @first, layout.masses.of_rows[row])
+      of_rows[next[run]] = mass
+      of_runs[run] += mass
+      next[run] += 1
+    }
+  })
+
+  (@row_masses, @run_masses) = (of_rows, of_runs)
 }
 
 // Where each run starts, counted in rows.
@@ -131,8 +159,11 @@ inline fn bits_in_range(groups: [u32], first: u32, span: u32) -> u32 {
 // stayers are then alike, and `stayers` has each just once. `counts` says how many it stands for.
 pub data Folded { movers: Runs, stayers: Runs, counts: List<F64> }
 
-// Returns none if too few rows are stayers' for it to be worth a copy.
+// Returns none if too few rows are stayers' for it to be worth a copy, or if the rows have masses,
+// since few stayers are then alike.
 pub fn Runs.folded(self) -> Folded? {
+  if not @row_masses.is_empty() { return none }
+
   var staying = 0
   @visit(members => {
     if is_stayer(members, @width) { staying += members.size }

@@ -90,33 +90,40 @@ fn Columns.survey_part(self, batch: Size, rows: [Size], partners: Size, is_exact
     products: zeros(partners * width),
   }
 
-  var tiles = zeros(2 * min(tile_size, rows.size))
+  masses = @layout.masses
+  size = min(tile_size, rows.size)
+  var tile = zeros(size), other_tile = zeros(size), weighted_tile = List<Lanes>()
   for some_rows in rows.chunks(tile_size) {
     count = some_rows.size
-    @fill(batch, some_rows, edit tiles[..count])
-    survey.measure(tiles[..count])
+    @fill(batch, some_rows, edit tile[..count])
+    if masses.are_given() {
+      weighted_tile.clear()
+      weighted_tile.extend(tile[..count])
+      masses.apply(some_rows, edit weighted_tile)
+    }
+
+    weighted = if masses.are_given() { weighted_tile[..] } else { tile[..count] }
+    survey.measure(tile[..count], weighted)
     for at, groups in @layout.groupings {
-      survey.totals[at].add(groups.group_of, some_rows, tiles[..count])
+      survey.totals[at].add(groups.group_of, some_rows, weighted)
     }
 
     for partner in 0..partners {
-      start = if partner == batch { 0 } else { count }
-      if partner != batch { @fill(partner, some_rows, edit tiles[count..2 * count]) }
-      add_products(
-        tiles[..count],
-        tiles[start..start + count],
-        edit survey.products.chunk(partner, width),
-      )
+      if partner != batch { @fill(partner, some_rows, edit other_tile[..count]) }
+      other = if partner == batch { tile[..count] } else { other_tile[..count] }
+      add_products(weighted, other, edit survey.products.chunk(partner, width))
     }
   }
 
   survey
 }
 
-simd fn Survey.measure(edit self, tile: [Lanes]) {
+simd fn Survey.measure(edit self, tile: [Lanes], weighted: [Lanes]) {
+  require weighted.size == tile.size
+
   var squares = zero, largest = @largest
-  for values in tile {
-    squares += values * values
+  for at, values in tile {
+    squares += values * weighted[at]
     largest = largest.or_larger(values)
   }
 

@@ -9,6 +9,7 @@
 import ./connections { Connections }
 import ./lanes { Lanes, add_multiple, dot, width, zero, zeros }
 import ./layout { Layout }
+import ./masses { Masses }
 import ./others { Others, share_of }
 import ./weak_links { Shortcut }
 
@@ -32,16 +33,15 @@ const trial_steps = 200
 // A number for each group of each grouping.
 pub type ByGroup = List<List<Lanes>>
 
-// What the sweeps need to know about the rows.
+// What the sweeps need to know about the rows. In the sums, each row is multiplied by its mass.
 pub data Summary { totals: ByGroup, squares: Lanes, largest: Lanes }
 
 // A NaN in a total is also in `squares`, so it's ignored here.
 pub simd fn Summary.largest_mean(self, layout: Layout) -> Lanes {
   var largest = zero
-  for at, groups in layout.groupings {
-    totals = @totals[at]
-    for group, size in groups.sizes {
-      largest = largest.or_larger(totals[group] * share_of(F64(size)))
+  for at, totals in @totals {
+    for group, total in totals {
+      largest = largest.or_larger(total * share_of(layout.group_mass(at, group)))
     }
   }
 
@@ -80,7 +80,7 @@ pub fn Sweeper.sweep(
 
   var search = Search.new(totals, summary.squares - explained, summary.largest, @others.parts.size)
   var next_look = 2, trial = search.start_trial()
-  while search.steps < max_steps and search.take_means(@others, layout.rows.size) {
+  while search.steps < max_steps and search.take_means(@others, layout.masses) {
     decreases max_steps - search.steps
 
     // Looking takes a while, so it's done less and less often.
@@ -178,13 +178,13 @@ fn Search.new(
 }
 
 // Closes the lanes that are done, and returns whether any is still open.
-fn Search.take_means(edit self, others: Others, row_count: Size) -> Bool {
+fn Search.take_means(edit self, others: Others, masses: Masses) -> Bool {
   others.drop_rounding(edit @totals)
   worst = divide(@totals, others.shares, edit @means)
   @is_slow = false
   for lane in 0..width {
     (mean, largest) = (worst.of[lane], @largest.of[lane])
-    typical = (max(@squares.of[lane], 0.0) / F64(row_count)).sqrt()
+    typical = (max(@squares.of[lane], 0.0) / masses.total).sqrt()
     is_slow = mean > slow * @best.of[lane]
     @best.of[lane] = min(@best.of[lane], mean)
 
@@ -214,7 +214,7 @@ fn Search.step(edit self, others: Others) {
   // The new direction mustn't undo the last.
   overlap = dot(@means, @changes[0])
   bend = @where_open(lane => -overlap.of[lane] / @curvature.of[lane])
-  size = aim_at(@means, @where_open(_ => 1.0), bend, others.sizes, edit @direction)
+  size = aim_at(@means, @where_open(_ => 1.0), bend, others.masses, edit @direction)
 
   others.find_totals(@direction, edit @changes)
   @curvature = dot(@direction, @changes[0])
@@ -238,20 +238,20 @@ fn Search.where_open(self, value_in: fn(Int) -> F64) -> Lanes {
   Lanes(lane => if @is_open[lane] { value_in(lane) } else { 0.0 })
 }
 
-// Returns the direction's sum of squares, in which each group counts once for each of its rows.
+// Returns the direction's sum of squares, in which each group counts by its mass.
 simd fn aim_at(
   means: [Lanes],
   share: Lanes,
   bend: Lanes,
-  sizes: [F64],
+  masses: [F64],
   edit direction: [Lanes],
 ) -> Lanes {
-  require means.size == sizes.size, direction.size == sizes.size
+  require means.size == masses.size, direction.size == masses.size
 
   var squares = zero
-  for group, size in sizes {
+  for group, mass in masses {
     direction[group] = share * means[group] + bend * direction[group]
-    squares += direction[group] * direction[group] * size
+    squares += direction[group] * direction[group] * mass
   }
 
   squares

@@ -22,7 +22,7 @@ const weak = 0.25
 // cancel in each row, so this returns the pairs that are to blame for that.
 pub fn find_pairs(others: Others, direction: [Lanes]) -> List<Pair> {
   // Neighborhoods number their nodes with u32s. More groups than that are swept without them.
-  if others.sizes.size + others.parts.sum(part => part.sizes.size) > u32.max_value() { return [] }
+  if others.masses.size + others.parts.sum(part => part.sizes.size) > u32.max_value() { return [] }
 
   var pairs = List<Pair>()
   for way in 0..others.groupings.size {
@@ -44,12 +44,15 @@ simd fn is_weak(others: Others, pair: Pair, direction: [Lanes]) -> Bool {
     var start = 0
     for run, size in part.sizes {
       members = part.members[part.width * start..part.width * (start + size)]
-      start += size
+      first = replace(edit start, start + size)
       if size == 0 or (part.sizes.size > 1000 and run % 13 != 0) { continue }
 
       var mean = zero
-      for row in 0..size { mean += own[members[part.width * row + pair.way]] }
-      mean /= F64(size)
+      for row in 0..size {
+        mean += own[members[part.width * row + pair.way]] * part.row_mass(first + row)
+      }
+
+      mean /= part.run_mass(run)
       for row in 0..size {
         effect = own[members[part.width * row + pair.way]]
         other = if pair.partner is some(way) {
@@ -58,8 +61,8 @@ simd fn is_weak(others: Others, pair: Pair, direction: [Lanes]) -> Bool {
           -mean
         }
 
-        apart += effect * effect + other * other
-        together += (effect + other) * (effect + other)
+        apart += (effect * effect + other * other) * part.row_mass(first + row)
+        together += (effect + other) * (effect + other) * part.row_mass(first + row)
       }
     }
   }

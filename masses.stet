@@ -1,0 +1,50 @@
+// A row's mass is its weight times its count, which is all that a mean needs to know of either.
+
+import parallel
+import ./lanes { Lanes }
+import ./layout { Groups }
+import ./memory
+import ./weighting { Weighting }
+
+// The masses of the used rows. They're measured in `unit`, which is a power of two that makes the
+// lightest weight from 1 to 2. So sums stay in range, however large or small the weights are.
+pub type Masses {
+  // These two are empty if no weights or counts were given. A row that isn't used has 0.
+  pub readonly of_rows: List<F64> = [],
+  pub readonly of_groups: List<List<F64>> = [],
+  pub readonly total: F64,
+  pub readonly unit: F64 = 1.0,
+}
+
+pub fn Masses.unweighted(row_count: Size) -> Masses { Masses { total: F64(row_count) } }
+
+pub fn Masses.new(weighting: Weighting, groupings: [Groups], used: [Size]) -> Masses {
+  if not weighting.is_given() { return Masses.unweighted(used.size) }
+
+  var least_weight = F64.infinity()
+  for row in used { least_weight = min(least_weight, weighting.weight(row)) }
+  unit = 1.0.ldexp(least_weight.frexp().1 - 1)
+
+  var of_rows = memory.ready(groupings[0].group_of.size, 0.0)
+  for row in used {
+    of_rows[row] = weighting.weight(row) / unit * F64(weighting.count(row))
+  }
+
+  of_groups = parallel.map(groupings, groups => {
+    var totals = List.filled(groups.sizes.size, 0.0)
+    for row, group in groups.group_of { totals[group] += of_rows[row] }
+    totals
+  })
+
+  Masses { total: of_groups[0].sum(), of_rows, of_groups, unit }
+}
+
+pub inline fn Masses.are_given(self) -> Bool { not @of_rows.is_empty() }
+
+// Multiplies each of these rows' values by its mass.
+pub simd fn Masses.apply(self, rows: [Size], edit tile: [Lanes]) {
+  require tile.size == rows.size
+
+  if not @are_given() { return }
+  for at, row in rows { tile[at] *= @of_rows[row] }
+}
