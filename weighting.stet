@@ -7,3 +7,21 @@ pub fn Weighting.is_given(self) -> Bool { @weights is not none or @counts is not
 
 pub inline fn Weighting.weight(self, row: Int) -> F64 { @weights?.get(row) else 1.0 }
 pub inline fn Weighting.count(self, row: Int) -> Int { @counts?.get(row) else 1 }
+
+// Such a record is as if it weren't there.
+pub inline fn Weighting.is_zero(self, row: Int) -> Bool { @weight(row) == 0.0 or @count(row) == 0 }
+
+pub fn Weighting.zero_rows(self, row_count: Size) -> List<Size> {
+  claim every row in result { row < row_count and @is_zero(row) }
+  claim every row in 0..row_count {
+    if @is_zero(row) { result.has(row) }
+  }
+
+  var rows = List<Size>()
+  if not @is_given() { return rows }
+  for row in 0..row_count {
+    if @is_zero(row) { rows.push(row) }
+  }
+
+  rows
+}

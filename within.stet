@@ -20,8 +20,9 @@ import ./layout { Groups, Layout }
 import ./least_squares
 import ./memory { room_for }
 import ./regression { Regression }
-import ./singletons { Selection, is_split, none_alone }
+import ./singletons { Selection, is_split, none_alone, none_zero }
 import ./variables { Values }
+import ./weighting { Weighting }
 
 // A regression to be fitted. It borrows the records, and a row is a record's position among them.
 // K is the type of the group keys. If they have several types, use Text or a variant.
@@ -32,6 +33,7 @@ pub type Model<Record: Any, K: Key + Owned + Copy> {
   groupings: List<Grouping> = [],
   labels: List<Labels<K>> = [],  // One for each grouping.
   clusterings: List<Matched> = [],
+  weighting: Weighting = Weighting {},
 }
   // Each variable, grouping and clustering has an item for each record.
   claim @outcome.all.size == @records.size
@@ -180,10 +182,12 @@ pub fn Model.fit(self, max_sweeps: Int = 10_000) -> Fit<K> fails FitError {
     every row in 0..@records.size { result.used_rows.has(row) != result.removed_rows.has(row) }
   }
 
-  // No used row is alone in a group, and no row is removed that could have stayed.
-  claim if succeeds { none_alone(result.used_rows, @groupings) }
+  // No used row is alone in a group or has a weight or count of 0, and no row is removed that could
+  // have stayed.
+  claim if succeeds { none_alone(result.used_rows, @groupings, @weighting) }
+  claim if succeeds { none_zero(result.used_rows, @weighting) }
   claim every rows: List<Size> {
-    if none_alone(rows, @groupings) and succeeds {
+    if none_alone(rows, @groupings, @weighting) and none_zero(rows, @weighting) and succeeds {
       every row in rows { result.used_rows.has(row) }
     }
   }
@@ -203,7 +207,7 @@ pub fn Model.fit(self, max_sweeps: Int = 10_000) -> Fit<K> fails FitError {
   claim if fails :predictor_too_large(name, row) { @has_beyond_a_million(name, row) }
 
   @check_input()
-  selection = singletons.remove(@records.size, @groupings)
+  selection = singletons.remove(@records.size, @groupings, @weighting)
   if selection.used.is_empty() { fail :no_rows_left }
   @fit_rows(selection, max_sweeps) catch NotConverged(_) { fail :not_converged(max_sweeps) }
 }

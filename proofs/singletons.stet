@@ -3,36 +3,54 @@
 
 part of singletons
 
-// Whether no other row that's left is in this row's group.
-spec fn is_alone(group_of: [u32], is_used: [Bool], row: Int) -> Bool {
-  0 <= row < group_of.size and group_of.size == is_used.size and every other in 0..group_of.size {
-    if is_used[other] and group_of[other] == group_of[row] { other == row }
-  }
+// Whether the row has no copy, and no other row that's left is in its group.
+spec fn is_alone(group_of: [u32], weighting: Weighting, is_used: [Bool], row: Int) -> Bool {
+  weighting.count(row) < 2
+    and 0 <= row < group_of.size
+    and group_of.size == is_used.size
+    and every other in 0..group_of.size {
+      if is_used[other] and group_of[other] == group_of[row] { other == row }
+    }
 }
 
 // Whether every lone row that's left is listed for removal.
-spec fn all_listed(group_of: [u32], is_used: [Bool], listed: [Size]) -> Bool {
+spec fn all_listed(group_of: [u32], weighting: Weighting, is_used: [Bool], listed: [Size]) -> Bool {
   every row in 0..is_used.size {
-    if is_used[row] and is_alone(group_of, is_used, row) { listed.has(row) }
+    if is_used[row] and is_alone(group_of, weighting, is_used, row) { listed.has(row) }
   }
 }
 
-// Whether every listed row is alone in some group.
-spec fn all_alone(groupings: [Grouping], is_used: [Bool], listed: [Size]) -> Bool {
+// Whether every listed row is zero, or alone in some group.
+spec fn all_must_go(
+  groupings: [Grouping],
+  weighting: Weighting,
+  is_used: [Bool],
+  listed: [Size],
+) -> Bool {
   every row in listed {
-    any each in groupings { is_alone(each.group_of, is_used, row) }
+    row < is_used.size
+      and (weighting.is_zero(row)
+        or any each in groupings { is_alone(each.group_of, weighting, is_used, row) })
   }
 }
 
-spec fn adds_lone_rows(group_of: [u32], is_used: [Bool], before: [Size], after: [Size]) -> Bool {
-  all_listed(group_of, is_used, after)
+spec fn adds_lone_rows(
+  group_of: [u32],
+  weighting: Weighting,
+  is_used: [Bool],
+  before: [Size],
+  after: [Size],
+) -> Bool {
+  all_listed(group_of, weighting, is_used, after)
     and (every row in before { after.has(row) })
-    and every row in after { before.has(row) or is_alone(group_of, is_used, row) }
+    and every row in after {
+      before.has(row) or is_alone(group_of, weighting, is_used, row)
+    }
 }
 
-spec fn keeps_all_it_can(groupings: [Grouping], is_used: [Bool]) -> Bool {
+spec fn keeps_all_it_can(groupings: [Grouping], weighting: Weighting, is_used: [Bool]) -> Bool {
   every rows: List<Size> {
-    if none_alone(rows, groupings) {
+    if none_alone(rows, groupings, weighting) and none_zero(rows, weighting) {
       every row in rows {
         if row < is_used.size { is_used[row] }
       }
@@ -41,10 +59,16 @@ spec fn keeps_all_it_can(groupings: [Grouping], is_used: [Bool]) -> Bool {
 }
 
 // A lone row can't be among rows that all have company, since that company would still be left.
-proof fn removal_is_needed(groupings: [Grouping], is_used: [Bool], row: Size) {
-  require keeps_all_it_can(groupings, is_used)
-  require any each in groupings { is_alone(each.group_of, is_used, row) }
-  claim keeps_all_it_can(groupings, is_used.with_item_at(row, false))
+proof fn removal_is_needed(
+  groupings: [Grouping],
+  weighting: Weighting,
+  is_used: [Bool],
+  row: Size,
+) {
+  require keeps_all_it_can(groupings, weighting, is_used)
+  require weighting.is_zero(row)
+    or any each in groupings { is_alone(each.group_of, weighting, is_used, row) }
+  claim keeps_all_it_can(groupings, weighting, is_used.with_item_at(row, false))
 }
 
 // These two go over a group's rows that are left, among the first `n`.
@@ -128,13 +152,13 @@ proof fn few_left(group_of: [u32], is_used: [Bool], group: Int, n: Int) {
 }
 
 // If no group has just one row, then every row has company.
-proof fn none_starts_alone(grouping: Grouping, is_used: [Bool]) {
+proof fn none_starts_alone(grouping: Grouping, weighting: Weighting, is_used: [Bool]) {
   require not grouping.sizes.has(1), is_used.size == grouping.group_of.size
   require every each in is_used { each }
 
   group_of = grouping.group_of
-  claim all_listed(group_of, is_used, [])
-  prove every row, group in group_of { not is_alone(group_of, is_used, row) } by {
+  claim all_listed(group_of, weighting, is_used, [])
+  prove every row, group in group_of { not is_alone(group_of, weighting, is_used, row) } by {
     all_are_left(group_of, is_used, group, is_used.size)
   }
 }
