@@ -50,7 +50,15 @@ internal fn blocks(
 
   free = free_groupings(layout, sweeper.others, connections.sets.count)
   if free.size > 2 {
-    shifts = random_shifts(layout, edit sweeper, max_sweeps)
+    // The shifts don't depend on the masses, which would only make them harder to find.
+    shifts = if layout.masses.are_given() {
+      unweighted = layout.unweighted()
+      var other_sweeper = Sweeper.new(unweighted, connections)
+      random_shifts(unweighted, edit other_sweeper, max_sweeps)
+    } else {
+      random_shifts(layout, edit sweeper, max_sweeps)
+    }
+
     proof connections.keep_groups_together(layout)
     return List.filled_by(
       layout.groupings.size,

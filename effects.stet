@@ -7,8 +7,14 @@ part of within
 // is a position in the fit's `sets`. With one or two groupings, a block spans its whole set.
 pub data Block<K: Key + Owned + Copy> { set: Size, groups: List<GroupEffect<K>> }
 
-// The effect is measured from its block's average, in which each row counts once.
-pub data GroupEffect<K: Key + Owned + Copy> { key: K, row_count: Size, effect: F64 }
+// `row_count` is the number of the group's used records, and `total_weight` is their sum of weight
+// times count. The effect is measured from its block's average, by those totals.
+pub data GroupEffect<K: Key + Owned + Copy> {
+  key: K,
+  row_count: Size,
+  total_weight: F64,
+  effect: F64,
+}
 
 // Why a fit can't say something about its groups.
 pub type LookupError = unknown_grouping | unknown_group | disconnected | confounded
@@ -41,7 +47,13 @@ type Standings<K: Key + Owned + Copy> {
     }
   }
 
-type Standing { set: u32 = 0, block: u32 = 0, row_count: Size = 0, effect: F64 = 0.0 }
+type Standing {
+  set: u32 = 0,
+  block: u32 = 0,
+  row_count: Size = 0,
+  total_weight: F64 = 0.0,
+  effect: F64 = 0.0,
+}
   // So the difference between two is finite.
   claim @effect.abs() <= F64.max_value() / 2.0
 
@@ -125,6 +137,7 @@ pub fn Fit.effects(self, grouping: Str) -> List<Block<K>> fails LookupError {
     blocks[group.block].groups.push(GroupEffect {
       key: standings.keys.key_at(number),
       row_count: group.row_count,
+      total_weight: group.total_weight,
       effect: group.effect,
     })
   }
@@ -204,7 +217,7 @@ fn Standings.new(
   set_of = sets.of_groups(layout, at)
   Standings {
     keys: labels.keys,
-    groups: recover(groups, found.effects[at], found.blocks[at], set_of, found.effect_exponent),
+    groups: recover(layout, at, found.effects[at], found.blocks[at], set_of, found.effect_exponent),
     order: groups.in_order(),
   }
 }
@@ -212,26 +225,30 @@ fn Standings.new(
 // Centers the solver's effects on their blocks, which takes out all that was arbitrary in them.
 // Each list has an item for each group.
 fn recover(
-  groups: Groups,
+  layout: Layout,
+  at: Size,
   effects: [F64],
   blocks: [u32],
   sets: [u32],
   exponent: Int,
 ) -> List<Standing> fails FitError {
-  require blocks.size == groups.sizes.size, sets.size == groups.sizes.size
+  require at < layout.groupings.size
+  require blocks.size == layout.groupings[at].sizes.size, sets.size == blocks.size
+  spec sizes = layout.groupings[at].sizes
   claim succeeds or fails :overflow
   claim if succeeds {
-    result.size == groups.sizes.size and every group, each in result {
-      each.row_count == groups.sizes[group]
+    result.size == sizes.size and every group, each in result {
+      each.row_count == sizes[group]
         and if each.row_count > 0 { each.set == sets[group] and each.block == blocks[group] }
     }
   }
 
+  groups = layout.groupings[at]
   block_count = Int(blocks.max() else 0) + 1
-  var totals = List.filled(block_count, 0.0), row_counts = List.filled(block_count, 0.0)
-  for group, size in groups.sizes {
-    totals[blocks[group]] += F64(size) * effects[group]
-    row_counts[blocks[group]] += F64(size)
+  var totals = List.filled(block_count, 0.0), masses = List.filled(block_count, 0.0)
+  for group, block in blocks {
+    totals[block] += layout.group_mass(at, group) * effects[group]
+    masses[block] += layout.group_mass(at, group)
   }
 
   List.filled_by(groups.sizes.size, group => {
@@ -239,7 +256,8 @@ fn recover(
     if row_count == 0 { return Standing {} }
 
     // Twice the effect has to be finite, so that no comparison overflows.
-    effect = unscale(effects[group] - totals[block] / row_counts[block], exponent + 1) / 2.0
-    Standing { set: sets[group], block, row_count, effect }
+    effect = unscale(effects[group] - totals[block] / masses[block], exponent + 1) / 2.0
+    total_weight = layout.group_mass(at, group) * layout.masses.unit
+    Standing { set: sets[group], block, row_count, total_weight, effect }
   })
 }

@@ -11,6 +11,7 @@ import ./least_squares { Verdict }
 import ./regression { Regression }
 import ./singletons { Selection }
 import ./variables { Values, is_huge }
+import ./weighting { Weighting }
 
 // A huge number stands out once it's this many ranges away from the ordinary ones. A nearer one
 // hardly changes the limit.
@@ -25,6 +26,7 @@ pub data Culprit { predictor: Size, row: Size }
 // `values` has the predictors and then the outcome, and `found` is their fit.
 internal fn find_culprit(
   groupings: [Grouping],
+  weighting: Weighting,
   layout: Layout,
   values: [read Values],
   found: Regression,
@@ -45,7 +47,8 @@ internal fn find_culprit(
     bounds = values[..values.size - 1].map(each => retry.ordinary(each, layout))
     verdicts = match retry {
       :swap_codes => with_codes_swapped(layout, values, bounds, max_sweeps)
-      :leave_out_rows => with_rows_left_out(groupings, layout, values, bounds, max_sweeps)
+      :leave_out_rows =>
+        with_rows_left_out(groupings, weighting, layout, values, bounds, max_sweeps)
     }
 
     for at, verdict in verdicts {
@@ -85,6 +88,7 @@ fn with_codes_swapped(
 // There are no verdicts if no rows are left.
 fn with_rows_left_out(
   groupings: [Grouping],
+  weighting: Weighting,
   layout: Layout,
   values: [read Values],
   bounds: [Ordinary?],
@@ -105,7 +109,9 @@ fn with_rows_left_out(
 
   rows = Selection.of(is_used)
   if rows.used.is_empty() { return [] }
-  verdicts_of(Layout.new(groupings, rows.used, rows.removed), values, max_sweeps)
+  var smaller = Layout.new(groupings, rows.used, rows.removed)
+  smaller.weigh(weighting)
+  verdicts_of(smaller, values, max_sweeps)
 }
 
 fn verdicts_of(layout: Layout, values: [read Values], max_sweeps: Int) -> List<Verdict>

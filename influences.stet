@@ -42,6 +42,12 @@ fn Influences.new_tile(self) -> Tile {
 }
 
 fn Influences.fill(self, rows: [Size], edit tile: Tile) {
+  @fill_pulls(rows, edit tile)
+  tile.apply_residuals(rows.size)
+}
+
+// Finds the residuals, and each row's pull: the influence that a residual of 1 would give it.
+fn Influences.fill_pulls(self, rows: [Size], edit tile: Tile) {
   count = rows.size
   for batch, edit rests in tile.rests { @columns.fill(batch, rows, edit rests[..count]) }
   for batch, edit answers in tile.influences {
@@ -56,7 +62,11 @@ fn Influences.fill(self, rows: [Size], edit tile: Tile) {
     tile.residuals[at] = answers.of[outcome % width]
   }
 
-  for edit answers in tile.influences { scale(edit answers[..count], tile.residuals[..count]) }
+  for edit answers in tile.influences { @layout.masses.apply(rows, edit answers[..count]) }
+}
+
+fn Tile.apply_residuals(edit self, count: Size) {
+  for edit pulls in @influences { scale(edit pulls[..count], @residuals[..count]) }
 }
 
 simd fn add_answers(rests: [Lanes], factors: [Lanes], edit answers: [Lanes]) {
@@ -75,8 +85,13 @@ simd fn scale(edit values: [Lanes], factors: [F64]) {
   for at, factor in factors { values[at] *= factor }
 }
 
-// The sums of the squares of the influences, and of each clustering's totals of them.
-pub data Spread { residuals: List<F64>, of_rows: ByPredictor, of_clusters: List<ByPredictor> }
+// The sums of the squares of the pulls, the influences and each clustering's totals of those.
+pub data Spread {
+  residuals: List<F64>,
+  of_pulls: ByPredictor,
+  of_rows: ByPredictor,
+  of_clusters: List<ByPredictor>,
+}
 
 // The residuals are multiplied by `unit`.
 pub fn Influences.spread(self, clusterings: [Groups], unit: F64) -> Spread {
@@ -85,10 +100,15 @@ pub fn Influences.spread(self, clusterings: [Groups], unit: F64) -> Spread {
   parts = parallel.map_parts(edit residuals, bounds, (part, edit of_part) => {
     rows = @layout.rows[bounds[part]..bounds[part + 1]]
     var totals = clusterings.map(clusters => @factors.map(_ => Totals.new(clusters, rows)))
-    var tile = @new_tile(), squares = zeros(@factors.size)
+    var tile = @new_tile(), squares = zeros(@factors.size), of_pulls = zeros(@factors.size)
     for start in 0..rows.size by tile_size {
       some_rows = rows[start..].first_items(tile_size)
-      @fill(some_rows, edit tile)
+      @fill_pulls(some_rows, edit tile)
+      for batch, all in tile.influences {
+        of_pulls[batch] += lanes.dot(all[..some_rows.size], all[..some_rows.size])
+      }
+
+      tile.apply_residuals(some_rows.size)
       for at, edit residual in of_part[start..start + some_rows.size] {
         residual = unit * tile.residuals[at]
       }
@@ -102,17 +122,21 @@ pub fn Influences.spread(self, clusterings: [Groups], unit: F64) -> Spread {
       }
     }
 
-    (squares, totals)
+    (squares, totals, of_pulls)
   })
 
-  var of_rows = zeros(@factors.size)
-  for (squares, _) in parts { lanes.add(edit of_rows, squares) }
+  var of_rows = zeros(@factors.size), of_pulls = zeros(@factors.size)
+  for part in parts {
+    lanes.add(edit of_rows, part.0)
+    lanes.add(edit of_pulls, part.2)
+  }
+
   of_clusters = List.filled_by(clusterings.size, way => List.filled_by(@factors.size, batch => {
     totals = tiles.merged(clusterings[way], parts.map(part => part.1[way][batch]))
     lanes.dot(totals, totals)
   }))
 
-  Spread { residuals, of_rows, of_clusters }
+  Spread { residuals, of_pulls, of_rows, of_clusters }
 }
 
 // A cell is the rows that share a cluster in both ways. Returns the sum of the products of the

@@ -75,6 +75,12 @@ pub fn Layout.weigh(edit self, weighting: Weighting) {
   @masses = Masses.new(weighting, @groupings, @rows)
 }
 
+pub fn Layout.unweighted(self) -> Layout {
+  from self
+
+  Layout { ..self, masses: Masses.unweighted(@rows.size) }
+}
+
 pub inline fn Layout.group_mass(self, grouping: Size, group: Size) -> F64 {
   if @masses.are_given() {
     @masses.of_groups[grouping][group]

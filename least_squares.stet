@@ -28,9 +28,9 @@ pub data Solution {
   // an empty list.
   noise_sources: List<List<Size>>,
   residuals: List<F64>,
-  weights: List<List<F64>>,  // For each predictor, how much each row counts toward its slope.
-  // For each predictor, the variance that its slope would have if every row had a typical residual.
-  typical_variances: List<F64>,
+  // For each predictor, how much each unit of a row's mass counts toward its slope.
+  weights: List<List<F64>>,
+  typical_square: F64,  // The average squared residual, by mass.
 }
 
 // A sum of multiples of the columns. `mix` says how much of each predictor it holds.
@@ -74,12 +74,8 @@ pub fn solve(edit columns: Columns, noises: [F64], edit sweeper: Sweeper) -> Sol
   })
 
   typical_square = residual.squares / columns.total_mass()
-  typical_variances = List.filled_by(drops.size, at => {
-    typical_square * basis.sum(sum => sum.mix[at] * sum.mix[at] / sum.squares)
-  })
-
   noise_sources = drops.map(drop => copy (drop?.noise_sources else []))
-  Solution { verdicts, noise_sources, residuals: residual.multiples, weights, typical_variances }
+  Solution { verdicts, noise_sources, residuals: residual.multiples, weights, typical_square }
 }
 
 // Adds a predictor to the basis, or returns why it has nothing to add.

@@ -41,6 +41,11 @@ pub fn Masses.new(weighting: Weighting, groupings: [Groups], used: [Size]) -> Ma
 
 pub inline fn Masses.are_given(self) -> Bool { not @of_rows.is_empty() }
 
+// Whether a group's total weight is too large for an F64, in the user's units.
+pub fn Masses.would_overflow(self) -> Bool {
+  @of_groups.any(masses => masses.any(mass => not (mass * @unit).is_finite()))
+}
+
 // Multiplies each of these rows' values by its mass.
 pub simd fn Masses.apply(self, rows: [Size], edit tile: [Lanes]) {
   require tile.size == rows.size

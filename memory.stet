@@ -20,3 +20,18 @@ pub fn room_for<T: Plain>(count: Size, zero: T) -> List<T> {
   items.clear()
   items
 }
+
+// Returns each record's value.
+pub fn read_each<Record: Any, T: Plain>(
+  records: [Record],
+  zero: T,
+  value_of: fn(Record) -> T,
+) -> List<T> {
+  claim result.size == records.size
+  claim every row, record in records { identical(result[row], value_of(record)) }
+
+  // This loop only waits for memory, and the shorter it is, the more records are fetched at once.
+  var all = ready(records.size, zero)
+  for row, edit value in all { value = value_of(records[row]) }
+  all
+}

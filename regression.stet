@@ -51,9 +51,7 @@ internal fn regress(
   influences = Influences.new(layout, columns, solution)
   spread = influences.spread(clusterings, 1.0.ldexp(exponent))
   Regression {
-    errors: estimator.standard_errors(
-      layout, clusterings, influences, spread, solution.typical_variances,
-    ),
+    errors: estimator.standard_errors(layout, clusterings, influences, spread, solution),
     slope_exponents: scaled[..count].map(each => exponent - each.1),
     effects: columns.effects_of(solution.residuals),
     verdicts: solution.verdicts,

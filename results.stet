@@ -8,8 +8,8 @@ pub type Fit<K: Key + Owned + Copy> {
   pub readonly dropped: List<Dropped>,
   // For the t distribution of a slope over its standard error.
   pub readonly degrees_of_freedom: Size,
-  // Each row is in one of these two, in increasing order. A row is removed if it's alone in a
-  // group, or comes to be as others are removed.
+  // Each row is in one of these two, in increasing order. A row is removed if its weight or count
+  // is 0, or it's alone in a group, or comes to be as others are removed.
   pub readonly used_rows: List<Size>,
   pub readonly removed_rows: List<Size>,
   // The outcome less its fitted value, for each of `used_rows`.
@@ -30,8 +30,8 @@ pub data Dropped { name: Text, reason: DropReason }
 pub type DropReason = least_squares.Reason
 
 // Groups that are linked to each other by shared rows, and to no others. Only used rows count.
-// The baseline is the set's average outcome, less what the slopes explain. It stands in for an
-// intercept, and isn't an effect of any one grouping.
+// The baseline is the set's average outcome, by weight times count, less what the slopes explain.
+// It stands in for an intercept, and isn't an effect of any one grouping.
 pub data ConnectedSet<K: Key + Owned + Copy> {
   rows: List<Size>,
   groups: List<Group<K>>,
@@ -85,6 +85,7 @@ fn list_sets<K: Key + Owned + Copy>(
     listed[0].groups.reserve_exact(layout.groupings.sum(each => each.count()))
   }
 
+  var set_masses = List.filled(sets.count, 0.0)
   for at, groups in layout.groupings {
     invariant are_rows_by_set(listed.map(set => set.rows), layout, sets)
     invariant lists_only_its_groups(listed, layout, sets, labels)
@@ -102,14 +103,16 @@ fn list_sets<K: Key + Owned + Copy>(
       invariant lists_groups_of(groups.first_rows[..place], listed, layout, sets, labels, at)
 
       group = groups.group_of[row]
-      edit set = listed[sets.of_row(layout, row)]
+      (number, mass) = (sets.of_row(layout, row), layout.group_mass(at, group))
+      edit set = listed[number]
       set.groups.push(Group { grouping: labels[at].name, key: labels[at].keys.key_at(group) })
-      set.baseline += F64(groups.sizes[group]) * found.effects[at][group]
+      set.baseline += mass * found.effects[at][group]
+      if at == 0 { set_masses[number] += mass }
     }
   }
 
-  for edit set in listed {
-    set.baseline = unscale(set.baseline / F64(set.rows.size), found.effect_exponent)
+  for number, edit set in listed {
+    set.baseline = unscale(set.baseline / set_masses[number], found.effect_exponent)
   }
 
   listed

@@ -5,6 +5,7 @@ import ./grouping
 import ./influences { ByPredictor, Influences, Spread }
 import ./lanes { Lanes, add_multiple, width }
 import ./layout { Groups, Layout }
+import ./least_squares { Solution }
 
 // A variance this small beside that of unrelated rows means that the clusters' totals canceled.
 const canceled = 1e-12
@@ -58,13 +59,13 @@ internal fn Estimator.standard_errors(
   clusterings: [Groups],
   influences: Influences,
   spread: Spread,
-  typical_variances: [F64],
+  solution: Solution,
 ) -> List<F64?> {
   proved require every each in clusterings {
     each.group_of.size == layout.rows.size + layout.removed.size
   }
 
-  predictor_count = typical_variances.size
+  predictor_count = solution.verdicts.size
   if @degrees_of_freedom == 0 { return List.filled(predictor_count, none) }
 
   // Each clustering's spread counts each row's own square, which has to be counted once.
@@ -81,7 +82,8 @@ internal fn Estimator.standard_errors(
   List.filled_by(predictor_count, at => {
     variance = variances[at / width].of[at % width]
     unrelated = spread.of_rows[at / width].of[at % width]
-    if unrelated < fitted_exactly * typical_variances[at] { return none }
+    typical = solution.typical_square * spread.of_pulls[at / width].of[at % width]
+    if unrelated < fitted_exactly * typical { return none }
     if variance < canceled * unrelated { none } else { (@correction * variance).sqrt() }
   })
 }

@@ -1,6 +1,7 @@
 // The outcome and the predictors, as they're read from the records.
 
 import ./memory
+import ./weighting { Weighting }
 
 // A number for each row. The bounds only mean something if the numbers are all finite.
 pub type Values { pub readonly all: List<F64>, low: F64, high: F64, are_finite: Bool }
@@ -9,10 +10,7 @@ pub fn Values.read<Record: Any>(records: [Record], value_of: fn(Record) -> F64) 
   claim result.all.size == records.size
   claim every row, record in records { identical(result.all[row], value_of(record)) }
 
-  // This loop only waits for memory, and the shorter it is, the more records are fetched at once.
-  var all = memory.ready(records.size, 0.0)
-  for row, edit value in all { value = value_of(records[row]) }
-
+  all = memory.read_each(records, 0.0, value_of)
   (low, high) = bounds_of(all)
   Values { all, low, high, are_finite: low.is_finite() and high.is_finite() }
 }
@@ -38,8 +36,14 @@ simd fn bounds_of(values: [F64]) -> (F64, F64) {
   (low + flaw, high + flaw)
 }
 
-pub fn Values.first_not_finite(self) -> Size? {
-  if @are_finite { none } else { @all.find_where(value => not value.is_finite()) }
+// A row with a weight or count of 0 may hold anything.
+pub fn Values.first_not_finite(self, weighting: Weighting) -> Size? {
+  if @are_finite { return none }
+  for row, value in @all {
+    if not (value.is_finite() or weighting.is_zero(row)) { return row }
+  }
+
+  none
 }
 
 // Only such a number is ever called too large. Ratios alone can't tell 0, 1 and 2e15 from 0, 0.2
@@ -47,7 +51,7 @@ pub fn Values.first_not_finite(self) -> Size? {
 pub fn is_huge(value: F64) -> Bool { value.abs() > 1e6 }
 
 // This includes the rows that aren't used.
-pub fn Values.has_huge(self) -> Bool { is_huge(@low) or is_huge(@high) }
+pub fn Values.has_huge(self) -> Bool { not @are_finite or is_huge(@low) or is_huge(@high) }
 
 pub spec fn Values.is_beyond_a_million(self, row: Int) -> Bool {
   @all.get(row) is some(value) and (value < -1_000_000.0 or value > 1_000_000.0)
@@ -64,7 +68,7 @@ pub fn Values.scaled(self, used: [Size], removed: [Size]) -> (Variable, Int) {
   from self
 
   var low = @low, high = @high
-  if removed.any(row => @all[row] == low or @all[row] == high) {
+  if not @are_finite or removed.any(row => @all[row] == low or @all[row] == high) {
     (low, high) = (@all[used[0]], @all[used[0]])
     for row in used {
       if not (low <= @all[row] <= high) {

@@ -18,7 +18,7 @@ import ./false_drops
 import ./grouping { Grouping, Keyed, Matched }
 import ./layout { Groups, Layout }
 import ./least_squares
-import ./memory { room_for }
+import ./memory { read_each, room_for }
 import ./regression { Regression }
 import ./singletons { Selection, is_split, none_alone, none_zero }
 import ./variables { Values }
@@ -34,6 +34,7 @@ pub type Model<Record: Any, K: Key + Owned + Copy> {
   labels: List<Labels<K>> = [],  // One for each grouping.
   clusterings: List<Matched> = [],
   weighting: Weighting = Weighting {},
+  has_weights_twice: Bool = false,
 }
   // Each variable, grouping and clustering has an item for each record.
   claim @outcome.all.size == @records.size
@@ -86,6 +87,10 @@ pub type FitError =
   | outcome_too_large(Size)  // The row, whose rounding would swamp the other rows' outcomes.
   // The predictor and the row, whose size would get it or a later predictor wrongly dropped.
   | predictor_too_large(Text, Size)
+  | weights_given_twice
+  | weight_not_finite(Size)  // The row.
+  | weight_negative(Size)    // The row.
+  | total_weight_overflow
 
 FitError is Shown {
   fn text(self) -> Text {
@@ -100,6 +105,10 @@ FitError is Shown {
       :outcome_too_large(row) => "the outcome in row {row} is so large that it swamps the others"
       :predictor_too_large(name, row) =>
         "the predictor \"{name}\" in row {row} is so large that it swamps the others"
+      :weights_given_twice => "the weights were given twice"
+      :weight_not_finite(row) => "the weight isn't finite in row {row}"
+      :weight_negative(row) => "the weight is negative in row {row}"
+      :total_weight_overflow => "a total weight is too large for an F64, so rescale the weights"
     }
   }
 }
@@ -112,6 +121,9 @@ pub fn Model.new(records: [Record], outcome: fn(Record) -> F64) -> Model<Record,
   claim result.predictors.is_empty()
     and result.groupings.is_empty()
     and result.clusterings.is_empty()
+  claim every row: Int {
+    result.weighting.weight(row) == 1.0 and result.weighting.count(row) == 1
+  }
 
   Model { records, outcome: Values.read(records, outcome) }
 }
@@ -166,6 +178,22 @@ pub fn Model.cluster_by<Record: Any, K: Key + Owned + Copy, C: Key + Owned + Cop
 
   known = @groupings.map(each => each.group_of[..])
   @clusterings.push(grouping.match_by_key(@records, key, known))
+}
+
+// Says how much each record matters, as for an average of many sales or an answer to a survey. A
+// weight is any finite number from 0 up, and a record whose weight is 0 is as if it weren't there.
+pub fn Model.weight_by(edit self, weight: fn(Record) -> F64) {
+  claim every row, record in @records { identical(@weighting.weight(row), weight(record)) }
+  claim @has_weights_twice == ((old @weighting).weights is not none)
+  claim identical(@weighting.counts, (old @weighting).counts)
+  claim identical(self, Model {
+    ..old self,
+    weighting: @weighting,
+    has_weights_twice: @has_weights_twice,
+  })
+
+  @has_weights_twice = @weighting.weights is not none
+  @weighting.weights = read_each(@records, 0.0, weight)
 }
 
 // Fits the model. A sweep subtracts each grouping's means from the variables. Tens of sweeps are
@@ -283,7 +311,10 @@ fn Model.fit_rows(self, take rows: Selection, max_sweeps: Int) -> Fit<K>
   claim if fails FitError.outcome_too_large(row) { @outcome.is_beyond_a_million(row) }
   claim if fails FitError.predictor_too_large(name, row) { @has_beyond_a_million(name, row) }
 
-  layout = Layout.new(@groupings, rows.used, rows.removed)
+  var layout = Layout.new(@groupings, rows.used, rows.removed)
+  layout.weigh(@weighting)
+  if layout.masses.would_overflow() { fail :total_weight_overflow }
+
   connected = Connections.new(layout)
   proof connected.keep_groups_together(layout)
   clusterings = @clusterings.map(each => match each {
@@ -299,7 +330,8 @@ fn Model.fit_rows(self, take rows: Selection, max_sweeps: Int) -> Fit<K>
     fail :outcome_too_large(row)
   }
 
-  if false_drops.find_culprit(@groupings, layout, values, found, max_sweeps) is some(culprit) {
+  if false_drops.find_culprit(@groupings, @weighting, layout, values, found, max_sweeps)
+      is some(culprit) {
     fail :predictor_too_large(@predictors[culprit.predictor].name, culprit.row)
   }
 
@@ -365,9 +397,21 @@ fn Model.check_input(self) fails FitError {
   if @groupings.is_empty() { fail :no_groupings }
   check_names(@predictors.map(each => each.name))
   check_names(@labels.map(each => each.name))
-  if @outcome.first_not_finite() is some(row) { fail :outcome_not_finite(row) }
+  @check_weighting()
+  if @outcome.first_not_finite(@weighting) is some(row) { fail :outcome_not_finite(row) }
   for each in @predictors {
-    if each.values.first_not_finite() is some(row) { fail :predictor_not_finite(each.name, row) }
+    if each.values.first_not_finite(@weighting) is some(row) {
+      fail :predictor_not_finite(each.name, row)
+    }
+  }
+}
+
+fn Model.check_weighting(self) fails FitError {
+  if @has_weights_twice { fail :weights_given_twice }
+  if not @weighting.is_given() { return }
+  for row in 0..@records.size {
+    if not @weighting.weight(row).is_finite() { fail :weight_not_finite(row) }
+    if @weighting.weight(row) < 0.0 { fail :weight_negative(row) }
   }
 }
 
