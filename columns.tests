@@ -23,8 +23,8 @@ fn demeaned(
   take weights: List<F64>? = none,
 ) -> Split {
   sample = Sample.new(labels)
-  var layout = sample.layout()
-  layout.weigh(Weighting { weights })
+  weighting = Weighting { weights }
+  layout = sample.layout().weighted(weighting)
   var sweeper = Sweeper.new(layout, Connections.new(layout))
   columns = Columns.new(layout, [variable_of(values)], edit sweeper, max_sweeps)
   Split { rest: columns.sum_by_row([1.0]), effects: columns.effects_of([1.0]) }

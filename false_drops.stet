@@ -109,8 +109,7 @@ fn with_rows_left_out(
 
   rows = Selection.of(is_used)
   if rows.used.is_empty() { return [] }
-  var smaller = Layout.new(groupings, rows.used, rows.removed)
-  smaller.weigh(weighting)
+  smaller = Layout.new(groupings, rows.used, rows.removed).weighted(weighting)
   verdicts_of(smaller, values, max_sweeps)
 }
 

@@ -85,27 +85,36 @@ simd fn scale(edit values: [Lanes], factors: [F64]) {
   for at, factor in factors { values[at] *= factor }
 }
 
-// The sums of the squares of the pulls, the influences and each clustering's totals of those.
 pub data Spread {
   residuals: List<F64>,
-  of_pulls: ByPredictor,
-  of_rows: ByPredictor,
-  of_clusters: List<ByPredictor>,
+  squares: List<Squares>,          // For each batch.
+  of_clusters: List<ByPredictor>,  // The sums of the squares of each clustering's total influences.
+}
+
+// Sums of the squares of the rows' influences, of their copies' influences, and of those copies'
+// pulls. A row's influence is that of all its copies together.
+pub data Squares { of_rows: Lanes = zero, of_copies: Lanes = zero, of_pulls: Lanes = zero }
+
+fn Squares.add(edit self, other: Squares) {
+  @of_rows += other.of_rows
+  @of_copies += other.of_copies
+  @of_pulls += other.of_pulls
 }
 
 // The residuals are multiplied by `unit`.
 pub fn Influences.spread(self, clusterings: [Groups], unit: F64) -> Spread {
+  masses = @layout.masses
   var residuals = List.filled(@layout.rows.size, 0.0)
   bounds = tiles.part_bounds(residuals.size)
   parts = parallel.map_parts(edit residuals, bounds, (part, edit of_part) => {
     rows = @layout.rows[bounds[part]..bounds[part + 1]]
     var totals = clusterings.map(clusters => @factors.map(_ => Totals.new(clusters, rows)))
-    var tile = @new_tile(), squares = zeros(@factors.size), of_pulls = zeros(@factors.size)
+    var tile = @new_tile(), squares = @factors.map(_ => Squares {})
     for start in 0..rows.size by tile_size {
       some_rows = rows[start..].first_items(tile_size)
       @fill_pulls(some_rows, edit tile)
       for batch, all in tile.influences {
-        of_pulls[batch] += lanes.dot(all[..some_rows.size], all[..some_rows.size])
+        squares[batch].of_pulls += masses.squares_of_copies(some_rows, all[..some_rows.size])
       }
 
       tile.apply_residuals(some_rows.size)
@@ -115,20 +124,20 @@ pub fn Influences.spread(self, clusterings: [Groups], unit: F64) -> Spread {
 
       for batch, all in tile.influences {
         influences = all[..some_rows.size]
-        squares[batch] += lanes.dot(influences, influences)
+        squares[batch].of_rows += lanes.dot(influences, influences)
+        squares[batch].of_copies += masses.squares_of_copies(some_rows, influences)
         for way, clusters in clusterings {
           totals[way][batch].add(clusters.group_of, some_rows, influences)
         }
       }
     }
 
-    (squares, totals, of_pulls)
+    (squares, totals)
   })
 
-  var of_rows = zeros(@factors.size), of_pulls = zeros(@factors.size)
-  for part in parts {
-    lanes.add(edit of_rows, part.0)
-    lanes.add(edit of_pulls, part.2)
+  var squares = @factors.map(_ => Squares {})
+  for (of_part, _) in parts {
+    for batch, each in of_part { squares[batch].add(each) }
   }
 
   of_clusters = List.filled_by(clusterings.size, way => List.filled_by(@factors.size, batch => {
@@ -136,7 +145,7 @@ pub fn Influences.spread(self, clusterings: [Groups], unit: F64) -> Spread {
     lanes.dot(totals, totals)
   }))
 
-  Spread { residuals, of_pulls, of_rows, of_clusters }
+  Spread { residuals, squares, of_clusters }
 }
 
 // A cell is the rows that share a cluster in both ways. Returns the sum of the products of the

@@ -68,11 +68,13 @@ internal fn Layout.new(groupings: [Grouping], used: [Size], removed: [Size]) -> 
   }
 }
 
-// Until this is called, each row has a mass of 1.
-pub fn Layout.weigh(edit self, weighting: Weighting) {
-  claim identical(self, Layout { ..old self, masses: @masses })
+// In a new layout, each row has a mass of 1.
+pub fn Layout.weighted(take self, weighting: Weighting) -> Layout {
+  from self, weighting
+  claim identical(result, Layout { ..old self, masses: result.masses })
 
-  @masses = Masses.new(weighting, @groupings, @rows)
+  masses = Masses.new(weighting, @groupings, @rows)
+  Layout { ..self, masses }
 }
 
 pub fn Layout.unweighted(self) -> Layout {

@@ -1,7 +1,7 @@
 // A row's mass is its weight times its count, which is all that a mean needs to know of either.
 
 import parallel
-import ./lanes { Lanes }
+import ./lanes { Lanes, zero }
 import ./layout { Groups }
 import ./memory
 import ./weighting { Weighting }
@@ -14,11 +14,17 @@ pub type Masses {
   pub readonly of_groups: List<List<F64>> = [],
   pub readonly total: F64,
   pub readonly unit: F64 = 1.0,
+  pub readonly observation_count: Size,
+  counts: [Int] = [],  // For each row, if they were given.
 }
 
-pub fn Masses.unweighted(row_count: Size) -> Masses { Masses { total: F64(row_count) } }
+pub fn Masses.unweighted(row_count: Size) -> Masses {
+  Masses { total: F64(row_count), observation_count: row_count }
+}
 
 pub fn Masses.new(weighting: Weighting, groupings: [Groups], used: [Size]) -> Masses {
+  from weighting
+
   if not weighting.is_given() { return Masses.unweighted(used.size) }
 
   var least_weight = F64.infinity()
@@ -36,7 +42,14 @@ pub fn Masses.new(weighting: Weighting, groupings: [Groups], used: [Size]) -> Ma
     totals
   })
 
-  Masses { total: of_groups[0].sum(), of_rows, of_groups, unit }
+  Masses {
+    total: of_groups[0].sum(),
+    of_rows,
+    of_groups,
+    unit,
+    observation_count: used.sum(row => weighting.count(row)),
+    counts: if weighting.counts is some(all) { all[..] } else { [] },
+  }
 }
 
 pub inline fn Masses.are_given(self) -> Bool { not @of_rows.is_empty() }
@@ -52,4 +65,14 @@ pub simd fn Masses.apply(self, rows: [Size], edit tile: [Lanes]) {
 
   if not @are_given() { return }
   for at, row in rows { tile[at] *= @of_rows[row] }
+}
+
+// Shares each row's value equally among its copies, and returns the sum of their squares.
+pub simd fn Masses.squares_of_copies(self, rows: [Size], tile: [Lanes]) -> Lanes {
+  require tile.size == rows.size
+
+  if @counts.is_empty() { return lanes.dot(tile, tile) }
+  var squares = zero
+  for at, row in rows { squares += tile[at] * tile[at] * (1.0 / F64(@counts[row])) }
+  squares
 }

@@ -7,7 +7,7 @@ import ./connections { Island }
 import ./grouping
 import ./within { Block, Fit, Model }
 
-pub data Record { outcome: F64, id: Int, name: Text, weight: F64 }
+pub data Record { outcome: F64, id: Int, name: Text, weight: F64, count: Int }
 
 pub fn fit_by_id(model: Model<Record, Int>, max_sweeps: Int) -> Fit<Int> { model.fit(max_sweeps) }
 
@@ -35,6 +35,7 @@ pub fn model_by_id(records: [Record]) -> Model<Record, Int> {
   model.add_grouping("id", record => record.id)
   model.cluster_by(record => record.name)
   model.weight_by(record => record.weight)
+  model.count_by(record => record.count)
   model
 }
 

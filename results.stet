@@ -8,6 +8,8 @@ pub type Fit<K: Key + Owned + Copy> {
   pub readonly dropped: List<Dropped>,
   // For the t distribution of a slope over its standard error.
   pub readonly degrees_of_freedom: Size,
+  // The sum of the used records' counts.
+  pub readonly observation_count: Size,
   // Each row is in one of these two, in increasing order. A row is removed if its weight or count
   // is 0, or it's alone in a group, or comes to be as others are removed.
   pub readonly used_rows: List<Size>,

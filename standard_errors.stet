@@ -10,6 +10,10 @@ import ./least_squares { Solution }
 // A variance this small beside that of unrelated rows means that the clusters' totals canceled.
 const canceled = 1e-12
 
+// With large counts, rounding can leave more than that. It leaves up to this share of the variance
+// that makes each row a cluster, or up to `canceled` where several clusterings' are subtracted.
+const rounding = 1e-20
+
 // A variance this small beside a typical one means that the slope's own rows were fitted exactly,
 // so that nothing in them shows how noisy they are.
 const fitted_exactly = 1e-16
@@ -26,7 +30,7 @@ pub fn Estimator.new(
   clusterings: [Groups],
   slope_count: Size,
 ) -> Estimator {
-  rows = layout.rows.size
+  rows = layout.masses.observation_count
   groupings = List.filled_by(layout.groupings.size, at => Size(at))
   effects = connections.count_effects(layout, groupings)
   spare_rows = rows - slope_count - effects
@@ -69,21 +73,31 @@ internal fn Estimator.standard_errors(
   if @degrees_of_freedom == 0 { return List.filled(predictor_count, none) }
 
   // Each clustering's spread counts each row's own square, which has to be counted once.
-  var variances = copy (spread.of_clusters.first() else spread.of_rows)
+  of_rows = spread.squares.map(each => each.of_rows)
+  var variances = copy (spread.of_clusters.first() else spread.squares.map(each => each.of_copies))
   for way, clusters in clusterings {
     if way > 0 {
       add_pairs(edit variances, 1.0, spread.of_clusters[way])
-      add_pairs(edit variances, -1.0, spread.of_rows)
+      add_pairs(edit variances, -1.0, of_rows)
     }
 
     add_overlaps(edit variances, -1.0, layout, influences, clusters, clusterings[way + 1..])
   }
 
+  lost = match clusterings.size {
+    0 => 0.0
+    1 => rounding
+    else => canceled
+  }
+
   List.filled_by(predictor_count, at => {
-    variance = variances[at / width].of[at % width]
-    unrelated = spread.of_rows[at / width].of[at % width]
-    typical = solution.typical_square * spread.of_pulls[at / width].of[at % width]
-    if unrelated < fitted_exactly * typical { return none }
+    (squares, lane) = (spread.squares[at / width], at % width)
+    (variance, unrelated) = (variances[at / width].of[lane], squares.of_copies.of[lane])
+    typical = solution.typical_square * squares.of_pulls.of[lane]
+    if unrelated < fitted_exactly * typical or variance < lost * squares.of_rows.of[lane] {
+      return none
+    }
+
     if variance < canceled * unrelated { none } else { (@correction * variance).sqrt() }
   })
 }

@@ -96,14 +96,20 @@ const crowded = 1e-9
 // A fit is only as exact as the outcome's largest numbers are. If most residuals are lost beside
 // those, then either the fit is perfect, or a few huge outcomes have swamped all the others. In the
 // second case, this returns the row with the huge outcome that's furthest out.
-pub fn Values.swamping_row(self, used: [Size], removed: [Size], residuals: [F64]) -> Size? {
+pub fn Values.swamping_row(
+  self,
+  used: [Size],
+  removed: [Size],
+  weighting: Weighting,
+  residuals: [F64],
+) -> Size? {
   claim if result is some(row) { used.has(row) and @is_beyond_a_million(row) }
 
   Variable { scale, low, high, .. } = @scaled(used, removed).0
   range = high - low
   (least, most) = bounds_of(residuals)
   lost = max(rounding * range / scale, unswept * max(-least, most))
-  if 2 * residuals.count(residual => residual.abs() <= lost) <= residuals.size { return none }
+  if not is_mostly_within(lost, residuals, used, weighting) { return none }
 
   // Equal numbers count once, since a code for missing data can be in most of the rows.
   levels = levels_of(used.map(row => @all[row]))
@@ -116,6 +122,20 @@ pub fn Values.swamping_row(self, used: [Size], removed: [Size], residuals: [F64]
   }
 
   none
+}
+
+// Each copy of a record has a residual, however light it is.
+fn is_mostly_within(limit: F64, residuals: [F64], used: [Size], weighting: Weighting) -> Bool {
+  if weighting.counts is none {
+    return 2 * residuals.count(residual => residual.abs() <= limit) > residuals.size
+  }
+
+  var lead = 0
+  for at, row in used {
+    lead += if residuals[at].abs() <= limit { weighting.count(row) } else { -weighting.count(row) }
+  }
+
+  lead > 0
 }
 
 // The numbers that differ by more than their own rounding, in increasing order.

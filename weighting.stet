@@ -1,5 +1,8 @@
 // The records' weights and counts, as they were given.
 
+// Sums up to this are exact in an F64.
+const most_observations = 1_000_000_000_000_000
+
 // Each list has an item for each record. If one wasn't given, its items are all 1.
 pub data Weighting { weights: List<F64>? = none, counts: List<Int>? = none }
 
@@ -24,4 +27,20 @@ pub fn Weighting.zero_rows(self, row_count: Size) -> List<Size> {
   }
 
   rows
+}
+
+// Returns the sum of these rows' counts, or none if that's too many.
+pub fn Weighting.count_all(self, rows: [Size]) -> Size? {
+  claim if result is some(total) { total == rows.sum(row => @count(row)) }
+
+  if @counts is none { return rows.size }
+  var total: Size = 0
+  for at, row in rows {
+    invariant total == rows[..at].sum(each => @count(each))
+
+    if @count(row) > most_observations - total { return none }
+    total += @count(row)
+  }
+
+  total
 }

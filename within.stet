@@ -35,6 +35,7 @@ pub type Model<Record: Any, K: Key + Owned + Copy> {
   clusterings: List<Matched> = [],
   weighting: Weighting = Weighting {},
   has_weights_twice: Bool = false,
+  has_counts_twice: Bool = false,
 }
   // Each variable, grouping and clustering has an item for each record.
   claim @outcome.all.size == @records.size
@@ -91,6 +92,9 @@ pub type FitError =
   | weight_not_finite(Size)  // The row.
   | weight_negative(Size)    // The row.
   | total_weight_overflow
+  | counts_given_twice
+  | count_negative(Size)  // The row.
+  | too_many_observations
 
 FitError is Shown {
   fn text(self) -> Text {
@@ -109,6 +113,9 @@ FitError is Shown {
       :weight_not_finite(row) => "the weight isn't finite in row {row}"
       :weight_negative(row) => "the weight is negative in row {row}"
       :total_weight_overflow => "a total weight is too large for an F64, so rescale the weights"
+      :counts_given_twice => "the counts were given twice"
+      :count_negative(row) => "the count is negative in row {row}"
+      :too_many_observations => "the counts of the used rows add up to more than 10^15"
     }
   }
 }
@@ -196,6 +203,22 @@ pub fn Model.weight_by(edit self, weight: fn(Record) -> F64) {
   @weighting.weights = read_each(@records, 0.0, weight)
 }
 
+// Says how many identical records each one stands for. The answers are those of writing out the
+// copies, but each record is still listed once. A count is any whole number from 0 up.
+pub fn Model.count_by(edit self, count: fn(Record) -> Int) {
+  claim every row, record in @records { @weighting.count(row) == count(record) }
+  claim @has_counts_twice == ((old @weighting).counts is not none)
+  claim identical(@weighting.weights, (old @weighting).weights)
+  claim identical(self, Model {
+    ..old self,
+    weighting: @weighting,
+    has_counts_twice: @has_counts_twice,
+  })
+
+  @has_counts_twice = @weighting.counts is not none
+  @weighting.counts = read_each(@records, 0, count)
+}
+
 // Fits the model. A sweep subtracts each grouping's means from the variables. Tens of sweeps are
 // usually enough, but three groupings that are weakly linked only together can need thousands.
 pub fn Model.fit(self, max_sweeps: Int = 10_000) -> Fit<K> fails FitError {
@@ -218,6 +241,10 @@ pub fn Model.fit(self, max_sweeps: Int = 10_000) -> Fit<K> fails FitError {
     if none_alone(rows, @groupings, @weighting) and none_zero(rows, @weighting) and succeeds {
       every row in rows { result.used_rows.has(row) }
     }
+  }
+
+  claim if succeeds {
+    result.observation_count == result.used_rows.sum(row => @weighting.count(row))
   }
 
   // The sets are right, and each group is found in its own by its grouping's name and its key.
@@ -306,13 +333,17 @@ fn Model.fit_rows(self, take rows: Selection, max_sweeps: Int) -> Fit<K>
     result.used_rows == (old rows).used and result.removed_rows == (old rows).removed
   }
 
+  claim if succeeds {
+    result.observation_count == (old rows).used.sum(row => @weighting.count(row))
+  }
+
   claim if succeeds { accounts_for(@predictors, result.slopes, result.dropped) }
   claim if succeeds { result.is_finite() }
   claim if fails FitError.outcome_too_large(row) { @outcome.is_beyond_a_million(row) }
   claim if fails FitError.predictor_too_large(name, row) { @has_beyond_a_million(name, row) }
 
-  var layout = Layout.new(@groupings, rows.used, rows.removed)
-  layout.weigh(@weighting)
+  observation_count = @weighting.count_all(rows.used) else fail :too_many_observations
+  layout = Layout.new(@groupings, rows.used, rows.removed).weighted(@weighting)
   if layout.masses.would_overflow() { fail :total_weight_overflow }
 
   connected = Connections.new(layout)
@@ -326,7 +357,7 @@ fn Model.fit_rows(self, take rows: Selection, max_sweeps: Int) -> Fit<K>
   values.push(@outcome)
   found = regression.regress(layout, connected, values, clusterings, max_sweeps)
   if found.residuals.any(residual => not residual.is_finite()) { fail :overflow }
-  if @outcome.swamping_row(rows.used, rows.removed, found.residuals) is some(row) {
+  if @outcome.swamping_row(rows.used, rows.removed, @weighting, found.residuals) is some(row) {
     fail :outcome_too_large(row)
   }
 
@@ -346,6 +377,7 @@ fn Model.fit_rows(self, take rows: Selection, max_sweeps: Int) -> Fit<K>
     slopes,
     dropped,
     degrees_of_freedom: found.degrees_of_freedom,
+    observation_count,
     used_rows: rows.used,
     removed_rows: rows.removed,
     residuals: found.residuals,
@@ -408,10 +440,12 @@ fn Model.check_input(self) fails FitError {
 
 fn Model.check_weighting(self) fails FitError {
   if @has_weights_twice { fail :weights_given_twice }
+  if @has_counts_twice { fail :counts_given_twice }
   if not @weighting.is_given() { return }
   for row in 0..@records.size {
     if not @weighting.weight(row).is_finite() { fail :weight_not_finite(row) }
     if @weighting.weight(row) < 0.0 { fail :weight_negative(row) }
+    if @weighting.count(row) < 0 { fail :count_negative(row) }
   }
 }
 

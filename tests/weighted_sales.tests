@@ -37,6 +37,13 @@ fn weighted(records: [Sale], factor: F64 = 1.0, is_clustered: Bool = false) -> F
   model.fit()
 }
 
+fn counted(records: [Sale], factor: Int = 1, is_clustered: Bool = false) -> Fit<Text> {
+  var model = model_of(records)
+  model.count_by(each => factor * (each.n.to_int() else panic("it's a small whole number")))
+  if is_clustered { model.cluster_by(each => each.store) }
+  model.fit()
+}
+
 // The slope, its error and the degrees of freedom.
 fn summary(fit: Fit<Text>, places: Size = 5) -> Text {
   error = fit.slopes[0].standard_error else panic("there are rows to spare")
@@ -47,6 +54,7 @@ test "weights of any size give the same answers, but for their totals" {
   factor = each(1.0, 1e-200, 1e200, 5e-324, 1e307)
   fit = weighted(sales(), factor)
   expect fit.removed_rows == [8] and summary(fit) == "-5.8917 0.17406 3"
+  expect fit.observation_count == 8
   expect fit.residuals[1].to_fixed(4) == "0.7315" and fit.sets[0].baseline.to_fixed(4) == "44.7292"
 
   // These are from exact fractions. The ticket has -7.8036 for the last.
@@ -141,4 +149,93 @@ test "a store whose outcomes are all 1e20 is refused with weights too" {
   records =
     sales().map(each => if each.store == "quay" { Sale { ..each, units: 1e20 } } else { each })
   expect weighted(records) fails :outcome_too_large(6)
+}
+
+test "each copy is an observation, but each record is listed once" {
+  fit = counted(sales())
+  expect fit.removed_rows.is_empty() and fit.residuals.size == 9 and fit.observation_count == 20
+  expect summary(fit) == "-5.8917 0.11940 14" and fit.sets[0].baseline.to_fixed(4) == "47.3033"
+
+  figs = fit.effects("product")[0].groups[2]
+  expect figs.effect.to_fixed(4) == "13.5750" and figs.row_count == 1 and figs.total_weight == 5.0
+  expect summary(counted(sales(), is_clustered: true)) == "-5.8917 0.16660 2"
+}
+
+test "counts can be in the trillions" {
+  fit = counted(sales(), 1_000_000_000_000)
+  expect summary(fit, places: 12) == "-5.8917 0.000000099898 19999999999994"
+}
+
+test "a record can have both a weight and a count" {
+  records = sales()
+  var model = model_of(records)
+  model.weight_by(each => each.n)
+  model.count_by(_ => 2)
+  fit = model.fit()
+  expect fit.removed_rows.is_empty() and fit.observation_count == 18
+  expect summary(fit, places: 6) == "-5.8917 0.092309 12"
+
+  quay = fit.effects("store")[0].groups[2]
+  expect quay.row_count == 3 and quay.total_weight == 16.0
+}
+
+test "a record with a count of 0 may hold anything" {
+  fit = counted(with_no_jam_at_the_quay(each(F64.nan(), F64.infinity(), 1e300)))
+  expect fit.removed_rows == [7] and summary(fit) == "-5.8243 0.18653 13"
+}
+
+test "a negative count is refused, with its first row" {
+  var records = sales()
+  (records[2].n, records[8].n) = (-1.0, -1.0)
+  expect counted(records) fails e
+    and e == :count_negative(2)
+    and "{e}" == "the count is negative in row 2"
+}
+
+// A change is a row, its weight and its count. The other rows have 1 for both.
+fn fit_with(changes: [(Int, F64, Int)]) -> Fit<Text> {
+  records = sales()
+  rows = List.filled_by(
+    records.size,
+    row => changes.first_where(each => each.0 == row) else (row, 1.0, 1),
+  )
+  var model = Model<(Int, F64, Int), Text>.new(rows, row => records[row.0].units)
+  model.add_grouping("store", row => records[row.0].store)
+  model.weight_by(row => row.1)
+  model.count_by(row => row.2)
+  model.fit()
+}
+
+test "the first row with a bad weight or count is named, even if its other one is 0" {
+  expect fit_with([(2, 0.0, -1), (5, -1.0, 0)]) fails :count_negative(2)
+  expect fit_with([(2, F64.nan(), 0), (5, 0.0, -1)]) fails :weight_not_finite(2)
+  expect fit_with([(2, -1.0, -1)]) fails :weight_negative(2)
+}
+
+test "the used counts can add up to 10^15, and no more" {
+  (most, huge) = (1_000_000_000_000_000, Int.max_value())
+  expect fit_with([(0, 1.0, most - 7), (1, 0.0, huge)]).observation_count == most
+  expect fit_with([(0, 1.0, most - 7)]) fails :too_many_observations
+  expect fit_with([(0, 1.0, huge), (1, 1.0, huge)]) fails :too_many_observations
+  expect counted(sales(), most / 10) fails e
+    and "{e}" == "the counts of the used rows add up to more than 10^15"
+}
+
+test "counts can't be given twice" {
+  records = sales()
+  var model = model_of(records)
+  for _ in 0..2 { model.count_by(_ => 1) }
+  expect model.fit() fails e and e == :counts_given_twice and "{e}" == "the counts were given twice"
+}
+
+test "the copies of a slope's only cluster give it no standard error, however many they are" {
+  records = sales()
+  var model = Model<Sale, Text>.new(records, each => each.units / 7.0)
+  model.add_predictor("price at the mill", each => F64(Int(each.store == "mill")) * each.price)
+  model.add_grouping("store", each => each.store)
+  count = each(1, 999_999, 77_777_777_777_777)
+  model.count_by(_ => count)
+  model.cluster_by(each => each.store)
+  if each(false, true) { model.cluster_by(each => each.store == "quay") }
+  expect model.fit().slopes[0].standard_error is none
 }
