@@ -3,7 +3,7 @@
 import math
 import random
 import within { Group, Model }
-import ./plain { Row, Term }
+import ./plain { Row, Term, counted_effects, is_inside_clusters }
 
 // Sparse enough that lone rows, disconnected sets and confounded groups are all common.
 fn draw_rows(seed: Int) -> List<Row> {
@@ -86,27 +86,6 @@ test "connected sets match" {
       expect term is :group(at, key) and set.groups.has(Group { grouping: "g{at}", key })
     }
   }
-}
-
-// The count that README.md describes, by trying every order: each grouping adds what it would add
-// to the best single one before it.
-fn counted_effects(rows: [Row], groupings: [Int]) -> Int {
-  if groupings.size <= 2 { return plain.rank(rows, groupings) }
-  counts = groupings.flat_map(last => {
-    others = groupings.filter(other => other != last)
-    before = counted_effects(rows, others)
-    others.map(other => before + plain.rank(rows, [other, last]) - plain.rank(rows, [other]))
-  })
-
-  counts.min() else panic("there are groupings")
-}
-
-fn is_inside_clusters(rows: [Row], grouping: Int, way: Int) -> Bool {
-  rows.all(
-    a => rows.all(
-      b => a.groups[grouping] != b.groups[grouping] or a.clusters[way] == b.clusters[way]
-    )
-  )
 }
 
 test "standard errors match, with up to four ways of clustering" {

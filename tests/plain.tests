@@ -132,6 +132,27 @@ pub fn rank(rows: [Row], groupings: [Int]) -> Int {
   regress(rows, group_terms(rows, groupings)).terms.size
 }
 
+// The count that README.md describes, by trying every order: each grouping adds what it would add
+// to the best single one before it.
+pub fn counted_effects(rows: [Row], groupings: [Int]) -> Int {
+  if groupings.size <= 2 { return rank(rows, groupings) }
+  counts = groupings.flat_map(last => {
+    others = groupings.filter(other => other != last)
+    before = counted_effects(rows, others)
+    others.map(other => before + rank(rows, [other, last]) - rank(rows, [other]))
+  })
+
+  counts.min() else panic("there are groupings")
+}
+
+pub fn is_inside_clusters(rows: [Row], grouping: Int, way: Int) -> Bool {
+  rows.all(
+    a => rows.all(
+      b => a.groups[grouping] != b.groups[grouping] or a.clusters[way] == b.clusters[way]
+    )
+  )
+}
+
 fn total(rows: [Row], value: fn(Row) -> F64) -> F64 {
   var sum = 0.0
   for row in rows { sum += value(row) }
