@@ -1,7 +1,7 @@
 // The variables of a fit, less what the groups explain. What's left of a row is worked out from the
 // model's own number whenever it's needed, which is faster than storing it as well as smaller.
 
-part surveys
+part surveys, wide_rows
 
 import parallel
 import ./lanes { Lanes, width, zero, zeros }
@@ -9,9 +9,13 @@ import ./layout { Layout }
 import ./sweeps { ByGroup, Summary, Sweeper }
 import ./tiles { Totals, tile_size }
 import ./variables { Variable }
+import ./wide { Wide }
 
 // A mean has vanished once it's this small beside the largest number that's left.
 const tolerance = 1e-12
+
+// With uneven masses, effects that are this many times the size of their variable aren't trusted.
+const most_drift = 1e8
 
 pub data NotConverged {}
 
@@ -20,10 +24,11 @@ pub type Effects = List<List<F64>>
 
 // Columns are numbered in the order that they're given. A batch is eight that share their lanes.
 pub type Columns {
-  layout: read Layout,
+  pub readonly layout: read Layout,
   max_steps: Int,
   columns: List<Column>,
   effects: List<ByGroup> = [],  // For each batch, what's been subtracted from its values.
+  low_effects: List<ByGroup> = [],  // Their low parts, if the masses are uneven.
   pub readonly largest: List<F64>,  // For each column, the size of the largest number left.
   pub readonly products: List<List<F64>>,  // For each two columns, their dot product by mass.
 } where largest.size == columns.size, products.size == columns.size
@@ -31,8 +36,9 @@ pub type Columns {
 // A column starts as its variable less `center`, and can be replaced by numbers of its own.
 type Column { variable: Variable, center: F64, replacement: Replacement? = none }
 
-// `effects` are what had been subtracted to leave these values.
-type Replacement { values: List<F64>, effects: Effects }
+// `effects` are what had been subtracted to leave these values. `lows` are the values' low parts,
+// if the masses are uneven.
+type Replacement { values: List<F64>, lows: List<F64>, effects: Effects }
 
 // Subtracts group means from each variable until they vanish.
 pub fn Columns.new(
@@ -59,14 +65,27 @@ pub fn Columns.new(
 
   for batch in 0..count.ceil_div(width) {
     columns.effects.push([])
+    columns.low_effects.push([])
     columns.demean(batch, edit sweeper)
   }
 
+  if layout.masses.are_uneven() and columns.have_drifted() { fail NotConverged {} }
   columns
 }
 
+// The look at the rows can't see effects that cancel, but once they're rounded, they have few
+// digits.
+fn Columns.have_drifted(self) -> Bool {
+  for at, Column { variable, .. } in @columns {
+    limit = most_drift * max(variable.low.abs(), variable.high.abs())
+    effects = @effects_of(List.filled_by(@count(), other => F64(Int(other == at))))
+    if effects.flatten().any(effect => effect.abs() > limit) { return true }
+  }
+
+  false
+}
+
 pub fn Columns.count(self) -> Size { @columns.size }
-pub fn Columns.total_mass(self) -> F64 { @layout.masses.total }
 pub fn Columns.batch_count(self) -> Size { @effects.size }
 
 // Replaces a column with a sum of multiples of the columns, and demeans that afresh.
@@ -93,7 +112,8 @@ fn Columns.demean(edit self, batch: Size, edit sweeper: Sweeper) fails NotConver
     if is_swept and open.is_empty() { return }
     if steps_left < 0 { fail NotConverged {} }
 
-    if round > 0 {
+    // Wide numbers leave room for a few rounds before anything has to be stored.
+    if round > 2 or (round > 0 and not @layout.masses.are_uneven()) {
       for lane in open {
         at = batch * width + lane
         @store(at, List.filled_by(@count(), other => F64(Int(other == at))))
@@ -126,7 +146,7 @@ fn Columns.open_lanes(self, batch: Size, summary: Summary) -> List<Size> {
     // If the groups explain everything, the means shrink no faster than the rest does. Then we stop
     // when only rounding error is left. `Values.swamping_row` checks that it's no more than that.
     is_gone = largest <= 4.0 * F64.epsilon() * (variable.high - variable.low)
-      or squares.sqrt() <= variable.negligible
+      or (squares / @layout.masses.lightest).sqrt() <= variable.negligible
     if not (squares.is_finite() and (is_gone or worst.of[lane] <= tolerance * largest)) {
       open.push(lane)
     }
@@ -136,18 +156,35 @@ fn Columns.open_lanes(self, batch: Size, summary: Summary) -> List<Size> {
 }
 
 fn Columns.add_effects(edit self, batch: Size, take effects: ByGroup) {
+  is_wide = @layout.masses.are_uneven()
   if @effects[batch].is_empty() {
+    if is_wide { @low_effects[batch] = effects.map(each => zeros(each.size)) }
     @effects[batch] = effects
+  } else if is_wide {
+    for at, each in effects {
+      add_wide(edit @effects[batch][at], edit @low_effects[batch][at], each)
+    }
   } else {
     for at, each in effects { lanes.add(edit @effects[batch][at], each) }
   }
 }
 
 fn Columns.store(edit self, at: Size, multiples: [F64]) {
-  replacement = Replacement { values: @sum_by_row(multiples), effects: @effects_of(multiples) }
+  (values, lows) = if @layout.masses.are_uneven() {
+    @wide_sum_by_row(multiples)
+  } else {
+    (@sum_by_row(multiples), List<F64>())
+  }
+
+  replacement = Replacement { values, lows, effects: @effects_of(multiples) }
   @columns[at].replacement = replacement
-  for edit by_group in @effects[at / width] {
-    for edit effect in by_group { effect.of[at % width] = 0.0 }
+  clear_lane(edit @effects[at / width], at % width)
+  clear_lane(edit @low_effects[at / width], at % width)
+}
+
+fn clear_lane(edit effects: ByGroup, lane: Size) {
+  for edit by_group in effects {
+    for edit effect in by_group { effect.of[lane] = 0.0 }
   }
 }
 

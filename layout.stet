@@ -83,6 +83,14 @@ pub fn Layout.unweighted(self) -> Layout {
   Layout { ..self, masses: Masses.unweighted(@rows.size) }
 }
 
+// What a group's total is divided by, to tell whether its mean has vanished. Where the masses are
+// uneven, the total has to be small beside a light row's share of it, as far as wide numbers reach.
+pub inline fn Layout.yardstick(self, grouping: Size, group: Size) -> F64 {
+  mass = @group_mass(grouping, group)
+  if not @masses.are_uneven() { return mass }
+  max(F64(@groupings[grouping].sizes[group]) * @masses.lightest, 1e-17 * mass)
+}
+
 pub inline fn Layout.group_mass(self, grouping: Size, group: Size) -> F64 {
   if @masses.are_given() {
     @masses.of_groups[grouping][group]

@@ -55,7 +55,8 @@ pub fn solve(edit columns: Columns, noises: [F64], edit sweeper: Sweeper) -> Sol
   }
 
   var residual = cleared(columns, noises.size, noises.map(_ => 0.0), basis)
-  if residual.has_canceled(columns) {
+  for _ in 0..most_clearings(columns) {
+    if not residual.has_canceled(columns) { break }
     columns.replace(noises.size, residual.multiples, edit sweeper)
     residual = cleared(columns, noises.size, residual.mix, basis)
   }
@@ -73,7 +74,7 @@ pub fn solve(edit columns: Columns, noises: [F64], edit sweeper: Sweeper) -> Sol
     multiples
   })
 
-  typical_square = residual.squares / columns.total_mass()
+  typical_square = residual.squares / columns.layout.masses.total
   noise_sources = drops.map(drop => copy (drop?.noise_sources else []))
   Solution { verdicts, noise_sources, residuals: residual.multiples, weights, typical_square }
 }
@@ -95,8 +96,9 @@ fn try_to_keep(
   var sum = cleared(columns, at, unit(noises.size, at), basis)
 
   // The largest number that's left is at least a typical one, so only a close call needs the rows.
-  typical = (sum.squares / columns.total_mass()).sqrt()
-  if sum.has_canceled(columns) or typical <= sum.noise(noises) {
+  typical = (sum.squares / columns.layout.masses.total).sqrt()
+  for done in 0..most_clearings(columns) {
+    if not (sum.has_canceled(columns) or (done == 0 and typical <= sum.noise(noises))) { break }
     columns.replace(at, sum.multiples, edit sweeper)
     if columns.largest[at] <= sum.noise(noises) {
       return Drop { reason: :explained_by_predictors, noise_sources: sum.noise_sources(noises) }
@@ -107,6 +109,12 @@ fn try_to_keep(
 
   basis.push(sum)
   none
+}
+
+// How often a column may be replaced by what's left of it. With uneven masses, the heavy rows'
+// rounding can leave the light rows far from clear after the first time.
+fn most_clearings(columns: Columns) -> Int {
+  if columns.layout.masses.are_uneven() { 3 } else { 1 }
 }
 
 // Takes out of a column all that the basis explains. `mix` is the column's.

@@ -6,6 +6,9 @@ import ./layout { Groups }
 import ./memory
 import ./weighting { Weighting }
 
+// Masses that are further apart than this are uneven. Up to here, they can cost three digits.
+const most_even = 1024.0
+
 // The masses of the used rows. They're measured in `unit`, which is a power of two that makes the
 // lightest weight from 1 to 2. So sums stay in range, however large or small the weights are.
 pub type Masses {
@@ -13,6 +16,8 @@ pub type Masses {
   pub readonly of_rows: List<F64> = [],
   pub readonly of_groups: List<List<F64>> = [],
   pub readonly total: F64,
+  pub readonly lightest: F64 = 1.0,
+  heaviest: F64 = 1.0,
   pub readonly unit: F64 = 1.0,
   pub readonly observation_count: Size,
   counts: [Int] = [],  // For each row, if they were given.
@@ -32,8 +37,10 @@ pub fn Masses.new(weighting: Weighting, groupings: [Groups], used: [Size]) -> Ma
   unit = 1.0.ldexp(least_weight.frexp().1 - 1)
 
   var of_rows = memory.ready(groupings[0].group_of.size, 0.0)
+  var lightest = F64.infinity(), heaviest = 0.0
   for row in used {
-    of_rows[row] = weighting.weight(row) / unit * F64(weighting.count(row))
+    mass = weighting.weight(row) / unit * F64(weighting.count(row))
+    (of_rows[row], lightest, heaviest) = (mass, min(lightest, mass), max(heaviest, mass))
   }
 
   of_groups = parallel.map(groupings, groups => {
@@ -46,6 +53,8 @@ pub fn Masses.new(weighting: Weighting, groupings: [Groups], used: [Size]) -> Ma
     total: of_groups[0].sum(),
     of_rows,
     of_groups,
+    lightest,
+    heaviest,
     unit,
     observation_count: used.sum(row => weighting.count(row)),
     counts: if weighting.counts is some(all) { all[..] } else { [] },
@@ -53,6 +62,8 @@ pub fn Masses.new(weighting: Weighting, groupings: [Groups], used: [Size]) -> Ma
 }
 
 pub inline fn Masses.are_given(self) -> Bool { not @of_rows.is_empty() }
+
+pub inline fn Masses.are_uneven(self) -> Bool { @heaviest > most_even * @lightest }
 
 // Whether a group's total weight is too large for an F64, in the user's units.
 pub fn Masses.would_overflow(self) -> Bool {

@@ -3,7 +3,7 @@
 // Subtracting the means of each level in turn carries the news the whole way at once (aggregation
 // multigrid).
 
-import ./lanes { Lanes, add_multiple, dot, zeros }
+import ./lanes { Lanes, add_multiple, dot, zero, zeros }
 import ./networks { Link, Network }
 import ./others { share_of }
 
@@ -16,11 +16,14 @@ type Level {
   // For each node, its neighborhood in the next level, and the change of scale.
   parents: List<Link>,
   takes_two_steps: Bool,
+  scales: List<F64>?,  // They're only kept if the rows have masses.
 }
 
 type Edge { low: u32, high: u32, weight: F64 }
 
-pub fn Neighborhoods.new(take first: Network) -> Neighborhoods {
+// A level's nodes are pairs of pairs of the last level's. But if the rows have masses, only a light
+// row may link two heavy pairs, and no level would move one against the other. Then they're pairs.
+pub fn Neighborhoods.new(take first: Network, has_masses: Bool = false) -> Neighborhoods {
   require first.node_count() <= u32.max_value()
 
   first_scales = scales_of(first)
@@ -31,7 +34,12 @@ pub fn Neighborhoods.new(take first: Network) -> Neighborhoods {
     decreases network.starts.size
 
     (pair_of, pairs) = network.paired()
-    (parent_of, parents) = pairs.paired()
+    (parent_of, parents) = if has_masses {
+      (List.filled_by(pairs.node_count(), pair => Size(pair)), pairs)
+    } else {
+      pairs.paired()
+    }
+
     parent_scales = scales_of(parents)
 
     // A second step doubles the work of all the later levels, so it waits until they're small.
@@ -46,6 +54,7 @@ pub fn Neighborhoods.new(take first: Network) -> Neighborhoods {
         Link { to, weight: parent_scales[to] * share_of(scales[node]) }
       }),
       takes_two_steps,
+      scales: if has_masses { copy scales } else { none },
     })
 
     (network, scales) = (parents, parent_scales)
@@ -84,7 +93,7 @@ pub inline fn Neighborhoods.propose(self, total_of: fn(Size) -> Lanes, use: fn(S
 }
 
 // Takes a step or two of conjugate gradients.
-// allow(deep-input): each level has about a quarter of the last one's nodes, or fewer.
+// allow(deep-input): each level has about half of the last one's nodes, or fewer.
 fn effects_for(levels: [Level], take totals: List<Lanes>) -> List<Lanes> {
   require not levels.is_empty()
   decreases 2 * levels.size + 1
@@ -141,6 +150,21 @@ simd fn sweep(levels: [Level], totals: [Lanes]) -> (List<Lanes>, List<Lanes>) {
   var changes = take scratch
   changes.copy_from(effects)
   for edge in reverse level.edges { effects[edge.low] += effects[edge.high] * edge.weight }
-  for edge in level.edges { changes[edge.high] -= effects[edge.low] * edge.weight }
+  if level.scales is some(scales) {
+    find_changes(level.edges, scales, effects, edit changes)
+  } else {
+    for edge in level.edges { changes[edge.high] -= effects[edge.low] * edge.weight }
+  }
+
   (effects, changes)
+}
+
+// This takes each link's difference first, so that a heavy link's rounding can't hide a light one.
+simd fn find_changes(edges: [Edge], scales: [F64], effects: [Lanes], edit changes: [Lanes]) {
+  changes.fill(zero)
+  for Edge { low, high, weight } in edges {
+    flow = (effects[low] * scales[low] - effects[high] * scales[high]) * weight
+    changes[low] += flow * (1.0 / scales[high])
+    changes[high] -= flow * (1.0 / scales[low])
+  }
 }

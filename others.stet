@@ -209,14 +209,18 @@ inline fn add_weighted_totals_of_width(
     masses = runs.row_masses[start..start + size]
     start += size
 
+    if size == 0 { continue }
+
+    // The heaviest row is close to the mean. Measuring from it keeps the digits of that difference.
+    origin = effects_of(members, runs.heaviest[run], width, starts, effects)
     var sum = zero
     for row, mass in masses {
-      sum += effects_of(members, row, width, starts, effects) * mass
+      sum += (effects_of(members, row, width, starts, effects) - origin) * mass
     }
 
     mean = sum * share_of(runs.run_mass(run))
     for row, mass in masses {
-      rest = (effects_of(members, row, width, starts, effects) - mean) * mass
+      rest = (effects_of(members, row, width, starts, effects) - origin - mean) * mass
       for way in 0..width { totals[starts[way] + members[width * row + way]] += rest }
     }
   }
@@ -271,4 +275,13 @@ pub simd fn Others.drop_rounding(self, edit totals: [Lanes]) {
   for group, set in @set_of { sums[set] += totals[group] }
   for set, share in @set_shares { sums[set] *= share }
   for group, set in @set_of { totals[group] -= sums[set] * @masses[group] }
+}
+
+// Takes out each set's average effect, which the lead's effects would only have to cancel.
+pub simd fn Others.center(self, edit effects: [Lanes]) {
+  require effects.size == @masses.size
+
+  var sums = zeros(@set_shares.size)
+  for group, set in @set_of { sums[set] += effects[group] * @masses[group] }
+  for group, set in @set_of { effects[group] -= sums[set] * @set_shares[set] }
 }

@@ -14,6 +14,7 @@ pub type Runs {
   // The mass of each row and of each run. They're empty if each row's is 1.
   pub readonly row_masses: List<F64> = [],
   run_masses: List<F64> = [],
+  pub readonly heaviest: List<Size> = [],  // For each run, that row's position in it.
 }
 
 pub inline fn Runs.row_mass(self, at: Size) -> F64 {
@@ -84,6 +85,10 @@ fn Runs.weigh(edit self, layout: Layout, lead: Groups) {
       of_runs[run] += mass
       next[run] += 1
     }
+  })
+
+  @heaviest = List.filled_by(@sizes.size, run => {
+    of_rows[next[run] - @sizes[run]..next[run]].find_max_by(mass => mass) else 0
   })
 
   (@row_masses, @run_masses) = (of_rows, of_runs)

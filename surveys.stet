@@ -6,6 +6,7 @@ part of columns
 pub fn Columns.fill(self, batch: Size, rows: [Size], edit tile: [Lanes]) {
   require batch * width < @columns.size, tile.size == rows.size
 
+  if @layout.masses.are_uneven() { return round_tile(@wide_tile(batch, rows), edit tile) }
   columns = @columns.chunk_up_to(batch, width)
   var sources = [columns[0].variable.values; width], scales = zero, centers = zero
   for lane, column in columns {
@@ -78,24 +79,37 @@ fn Columns.survey(edit self, batch: Size, with_products: Bool, is_exact: Bool) -
   }
 
   totals = List.filled_by(@layout.groupings.size, at => {
-    tiles.merged(@layout.groupings[at], parts.map(part => part.totals[at]))
+    groups = @layout.groupings[at]
+    of_parts: List<read Totals> = parts.map(part => part.totals[at])
+    if @layout.masses.are_uneven() {
+      tiles.merged_wide(groups, of_parts)
+    } else {
+      tiles.merged(groups, of_parts)
+    }
   })
 
   Summary { totals, squares, largest }
 }
 
 fn Columns.survey_part(self, batch: Size, rows: [Size], partners: Size, is_exact: Bool) -> Survey {
+  masses = @layout.masses
   var survey = Survey {
-    totals: @layout.groupings.map(groups => Totals.new(groups, rows, is_exact)),
+    totals: @layout.groupings.map(
+      groups => Totals.new(groups, rows, is_exact or masses.are_uneven())
+    ),
     products: zeros(partners * width),
   }
 
-  masses = @layout.masses
   size = min(tile_size, rows.size)
   var tile = zeros(size), other_tile = zeros(size), weighted_tile = List<Lanes>()
   for some_rows in rows.chunks(tile_size) {
     count = some_rows.size
-    @fill(batch, some_rows, edit tile[..count])
+    if masses.are_uneven() {
+      survey.add_wide_totals(@layout, some_rows, @wide_tile(batch, some_rows), edit tile[..count])
+    } else {
+      @fill(batch, some_rows, edit tile[..count])
+    }
+
     if masses.are_given() {
       weighted_tile.clear()
       weighted_tile.extend(tile[..count])
@@ -104,8 +118,10 @@ fn Columns.survey_part(self, batch: Size, rows: [Size], partners: Size, is_exact
 
     weighted = if masses.are_given() { weighted_tile[..] } else { tile[..count] }
     survey.measure(tile[..count], weighted)
-    for at, groups in @layout.groupings {
-      survey.totals[at].add(groups.group_of, some_rows, weighted)
+    if not masses.are_uneven() {
+      for at, groups in @layout.groupings {
+        survey.totals[at].add(groups.group_of, some_rows, weighted)
+      }
     }
 
     for partner in 0..partners {

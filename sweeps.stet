@@ -11,6 +11,7 @@ import ./lanes { Lanes, add_multiple, dot, width, zero, zeros }
 import ./layout { Layout }
 import ./masses { Masses }
 import ./others { Others, share_of }
+import ./uneven { Uneven }
 import ./weak_links { Shortcut }
 
 // The sweeps go on until each mean is this small beside a typical number that's left,
@@ -21,6 +22,7 @@ const rounding = 2e-15
 
 // A direction that changes the rows this little, in squares, is only rounding error.
 const no_change = 1e-14
+const no_wide_change = 1e-30  // With uneven masses.
 
 // A step that leaves more than this share of the largest mean is slow.
 const slow = 0.35
@@ -41,7 +43,7 @@ pub simd fn Summary.largest_mean(self, layout: Layout) -> Lanes {
   var largest = zero
   for at, totals in @totals {
     for group, total in totals {
-      largest = largest.or_larger(total * share_of(layout.group_mass(at, group)))
+      largest = largest.or_larger(total * share_of(layout.yardstick(at, group)))
     }
   }
 
@@ -79,6 +81,11 @@ pub fn Sweeper.sweep(
   explained = @others.take_lead_means(edit by_group[@others.lead], edit totals)
 
   var search = Search.new(totals, summary.squares - explained, summary.largest, @others.parts.size)
+  if layout.masses.are_uneven() {
+    (search.uneven, search.best) =
+      (Uneven.new(layout, @others, explained), Lanes(_ => F64.infinity()))
+  }
+
   var next_look = 2, trial = search.start_trial()
   while search.steps < max_steps and search.take_means(@others, layout.masses) {
     decreases max_steps - search.steps
@@ -102,9 +109,12 @@ pub fn Sweeper.sweep(
 
     if search.steps > 0 {
       weak_links.propose(@shortcuts, @others, search.totals, edit search.means)
+
+      // A shortcut can blow up rounding into a huge shift of a whole set, which would cost digits.
+      if search.uneven is not none { @others.center(edit search.means) }
     }
 
-    search.step(@others)
+    search.step(@others, has_shortcuts: not @shortcuts.is_empty())
   }
 
   @others.adjust_lead(edit by_group[@others.lead], search.effects)
@@ -152,6 +162,7 @@ type Search {
   direction: List<Lanes>,
   changes: List<List<Lanes>>,     // The first is what `direction` does to the totals.
   curvature: Lanes = zero + 1.0,  // The sum of squares of what it does to the rows.
+  uneven: Uneven? = none,
 }
   where totals.size == effects.size,
     means.size == effects.size,
@@ -180,7 +191,10 @@ fn Search.new(
 // Closes the lanes that are done, and returns whether any is still open.
 fn Search.take_means(edit self, others: Others, masses: Masses) -> Bool {
   others.drop_rounding(edit @totals)
-  worst = divide(@totals, others.shares, edit @means)
+  var worst = divide(@totals, others.shares, edit @means)
+  if @uneven is some(uneven) { worst = uneven.largest_mean(@totals) }
+  left = if @uneven is none { zero } else { dot(@totals, @means) }
+
   @is_slow = false
   for lane in 0..width {
     (mean, largest) = (worst.of[lane], @largest.of[lane])
@@ -188,9 +202,15 @@ fn Search.take_means(edit self, others: Others, masses: Masses) -> Bool {
     is_slow = mean > slow * @best.of[lane]
     @best.of[lane] = min(@best.of[lane], mean)
 
-    // Means that were nearly gone only grow again if the steps are chasing rounding error.
-    is_lost = @best.of[lane] < 1e-10 * largest and mean > 1e3 * @best.of[lane]
-    if is_lost or mean <= max(aim * typical, rounding * largest) { @is_open[lane] = false }
+    is_lost = if @uneven is some(uneven) {
+      left.of[lane] <= uneven.noise(lane)
+    } else {
+      // Means that were nearly gone only grow again if the steps are chasing rounding error.
+      mean <= rounding * largest
+        or (@best.of[lane] < 1e-10 * largest and mean > 1e3 * @best.of[lane])
+    }
+
+    if is_lost or mean <= aim * typical { @is_open[lane] = false }
     if @is_open[lane] and is_slow { @is_slow = true }
   }
 
@@ -210,23 +230,36 @@ simd fn divide(totals: [Lanes], shares: [F64], edit means: [Lanes]) -> Lanes {
   largest
 }
 
-fn Search.step(edit self, others: Others) {
+fn Search.step(edit self, others: Others, has_shortcuts: Bool) {
   // The new direction mustn't undo the last.
   overlap = dot(@means, @changes[0])
-  bend = @where_open(lane => -overlap.of[lane] / @curvature.of[lane])
+  var bend = @where_open(lane => -overlap.of[lane] / @curvature.of[lane])
+  var known_slope: Lanes? = none
+
+  // With uneven masses, the rounding in that can stall the search for good. The ratio of two slopes
+  // comes to the same and doesn't (Fletcher and Reeves), but it can't allow for shortcuts.
+  if edit @uneven is some(uneven) and not has_shortcuts {
+    (last, next) = (uneven.slope, dot(@means, @totals))
+    bend = Lanes(lane => if bend.of[lane] == 0.0 { 0.0 } else { next.of[lane] / last.of[lane] })
+    (uneven.slope, known_slope) = (next, next)
+  }
+
   size = aim_at(@means, @where_open(_ => 1.0), bend, others.masses, edit @direction)
 
   others.find_totals(@direction, edit @changes)
   @curvature = dot(@direction, @changes[0])
-  slope = dot(@direction, @totals)
+  slope = known_slope else dot(@direction, @totals)
+  least = if @uneven is none { no_change } else { no_wide_change }
   for lane in 0..width {
-    if not (@curvature.of[lane] > no_change * size.of[lane]) { @is_open[lane] = false }
+    if not (@curvature.of[lane] > least * size.of[lane]) { @is_open[lane] = false }
   }
 
   length = @where_open(lane => if @steps > 0 { slope.of[lane] / @curvature.of[lane] } else { 1.0 })
   add_multiple(edit @effects, length, @direction)
   add_multiple(edit @totals, -length, @changes[0])
-  @squares -= length * (slope * 2.0 - length * @curvature)
+  gain = length * (slope * 2.0 - length * @curvature)
+  @squares -= gain
+  if edit @uneven is some(uneven) { uneven.gained += gain }
   if @steps == 0 { @forget_direction() }
   @steps += 1
 }

@@ -4,6 +4,7 @@
 import parallel
 import ./lanes { Lanes, zero, zeros }
 import ./layout { Groups }
+import ./wide { Wide }
 
 pub const tile_size = 512
 
@@ -98,4 +99,33 @@ fn add_overlap(edit totals: [Lanes], offset: Int, sums: [Lanes]) {
   if start < end {
     lanes.add(edit totals[start..end], sums[start - offset..end - offset])
   }
+}
+
+// The totals have to be exact ones.
+pub simd fn Totals.add_wide(edit self, group_of: [u32], rows: [Size], values: [Wide]) {
+  require values.size == rows.size
+
+  for at, row in rows {
+    group = group_of[row] - @first
+    sum = Wide { high: @sums[group], low: @errors[group] }.plus(values[at])
+    (@sums[group], @errors[group]) = (sum.high, sum.low)
+  }
+}
+
+// Like `merged`, but it doesn't round until all the parts are added.
+pub simd fn merged_wide(groups: Groups, parts: [read Totals]) -> List<Lanes> {
+  var totals = zeros(groups.sizes.size)
+  for group, edit total in totals {
+    var sum = Wide {}
+    for part in parts {
+      at = group - part.first
+      if 0 <= at < part.sums.size {
+        sum = sum.plus(Wide { high: part.sums[at], low: part.errors[at] })
+      }
+    }
+
+    total = sum.high
+  }
+
+  totals
 }

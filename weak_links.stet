@@ -80,7 +80,7 @@ pub fn Shortcut.new(layout: Layout, others: Others, pair: Pair) -> Shortcut {
     networks.between_groups(others.parts, pair.way, count, keeps_runs: false)
   }
 
-  Shortcut { pair, neighborhoods: Neighborhoods.new(network) }
+  Shortcut { pair, neighborhoods: Neighborhoods.new(network, layout.masses.are_given()) }
 }
 
 // Replaces the means of the groupings that have shortcuts with the effects that those propose.

@@ -12,9 +12,9 @@ type Pattern = most | few | all_sizes | islands
 // the first explains but for the light rows, and one that the others explain.
 fn draw_records(seed: Int, most_weight: F64, most_count: F64) -> List<Record> {
   var rng = random.new(seed)
-  spans = List.filled_by(rng.between(1, 3), _ => rng.between(1, 3))
+  spans = List.filled_by(rng.between(1, 4), _ => rng.between(1, 3 + seed % 3))
   pattern = rng.choice(Pattern.all) else panic("there are patterns")
-  List.filled_by(rng.between(8, 40), _ => {
+  List.filled_by(rng.between(8, 40 + 20 * (seed % 3)), _ => {
     (island, is_link) = (rng.below(2), rng.chance(0.1))
     var groups = spans.map(span => 10 * island + rng.below(span))
     if is_link { groups[0] = 10 * (1 - island) + rng.below(spans[0]) }
@@ -58,24 +58,24 @@ fn groupings_of(records: [Record]) -> List<Int> {
   List.filled_by(records[0].row.groups.size, at => at)
 }
 
-fn is_close(found: F64, expected: F64) -> Bool {
-  found.is_near(expected, 1e-9 * (1.0 + expected.abs()))
+fn is_close(found: F64, expected: F64, tolerance: F64 = 1e-9) -> Bool {
+  found.is_near(expected, tolerance * (1.0 + expected.abs()))
 }
 
-fn expect_exact_answers(records: [Record], ways: [Int]) {
+fn expect_exact_answers(records: [Record], ways: [Int], tolerance: F64 = 1e-9) {
   fit = fit_of(records, ways) catch :no_rows_left { return }
   used = fit.used_rows.map(row => records[row])
   groupings = groupings_of(records)
   terms = plain.group_terms(used.map(each => each.row), groupings)
   expected = exact.regress(used, terms + List.filled_by(4, at => Term.predictor(at)))
-  for at, residual in fit.residuals { expect is_close(residual, expected.residual(at)) }
+  for at, residual in fit.residuals { expect is_close(residual, expected.residual(at), tolerance) }
   for at in groupings {
     for block in fit.effects("g{at}") {
       first = block.groups[0].key
       for group in block.groups {
         difference =
           expected.coefficient(:group(at, group.key)) - expected.coefficient(:group(at, first))
-        expect is_close(fit.compare("g{at}", group.key, first), difference)
+        expect is_close(fit.compare("g{at}", group.key, first), difference, tolerance)
       }
     }
   }
@@ -86,12 +86,14 @@ fn expect_exact_answers(records: [Record], ways: [Int]) {
   for column, term in expected.terms {
     :predictor(at) = term else continue
     slope = fit.slope("x{at}") else panic("it isn't explained")
-    expect is_close(slope.estimate, expected.coefficient(term))
+    expect is_close(slope.estimate, expected.coefficient(term), tolerance)
 
     (variance, unrelated) =
       (expected.variance(used, column, ways), expected.variance(used, column, []))
     if slope.standard_error is some(error) {
-      expect error.is_near((correction * variance).sqrt(), 1e-12 + 1e-6 * error)
+      expected_error = (correction * variance).sqrt()
+      expect is_close(error, expected_error, tolerance)
+      if tolerance <= 1e-9 { expect error.is_near(expected_error, 1e-12 + 1e-6 * error) }
     } else {
       expect fit.degrees_of_freedom == 0 or variance <= 1e-12 * unrelated or unrelated < 1e-16
     }
@@ -119,6 +121,21 @@ test "the answers are exact, with weights and counts of up to 1,000" {
   seed = each(0..60)
   (most_weight, most_count) = each((1e3, 1.0), (1.0, 1e3), (30.0, 30.0))
   expect_exact_answers(draw_records(seed, most_weight, most_count), [0, 1][..seed % 3])
+}
+
+test "they're exact with weights of up to a billion, or counts in the trillions" {
+  set_time_limit(120s)
+  seed = each(0..100)
+  (most_weight, most_count) = each((1e4, 1.0), (1e9, 1.0), (1.0, 1e13), (1e9, 1e6))
+  expect_exact_answers(draw_records(seed, most_weight, most_count), [0, 1][..seed % 3])
+}
+
+// In the last four, a predictor has to be cleared more than once, or it gets a slope of 1e20.
+test "with both of those at once, four digits are left" {
+  set_time_limit(120s)
+  seed = each(0..54)
+  records = draw_records(if seed < 50 { seed } else { [315, 379, 451, 488][seed - 50] }, 1e9, 1e13)
+  expect_exact_answers(records, [], tolerance: 1e-4)
 }
 
 // Every number that a fit gives, but for those that are about single records.

@@ -108,8 +108,8 @@ fn linked_by(weight: F64) -> List<Sale> {
   ]
 }
 
-test "a row connects two sets, unless its weight is 0" {
-  fit = weighted(linked_by(1.0))
+test "a row connects two sets however light it is, unless its weight is 0" {
+  fit = weighted(linked_by(each(1.0, 1e-8)))
   expect fit.sets.size == 1 and summary(fit) == "-5.6918 0.14020 4"
   expect fit.compare("store", "quay", "mill").to_fixed(4) == "-5.7435"
 
