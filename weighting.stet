@@ -3,6 +3,10 @@
 // Sums up to this are exact in an F64.
 const most_observations = 1_000_000_000_000_000
 
+// Weights may be a billion to one, and this leaves room for their rounding. With the largest counts
+// as well, that's as uneven as wide numbers can fit.
+const most_uneven = 2e9
+
 // Each list has an item for each record. If one wasn't given, its items are all 1.
 pub data Weighting { weights: List<F64>? = none, counts: List<Int>? = none }
 
@@ -43,4 +47,16 @@ pub fn Weighting.count_all(self, rows: [Size]) -> Size? {
   }
 
   total
+}
+
+// If these rows' weights are too uneven, returns the first of the lightest.
+pub fn Weighting.too_light_row(self, rows: [Size]) -> Size? {
+  claim if result is some(row) {
+    rows.has(row) and any other in rows { @weight(other) / @weight(row) > most_uneven }
+  }
+
+  if @weights is none { return none }
+  lightest = try rows.min_by(row => @weight(row))
+  heaviest = try rows.max_by(row => @weight(row))
+  if @weight(heaviest) / @weight(lightest) > most_uneven { lightest } else { none }
 }

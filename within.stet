@@ -91,6 +91,7 @@ pub type FitError =
   | weights_given_twice
   | weight_not_finite(Size)  // The row.
   | weight_negative(Size)    // The row.
+  | weight_too_light(Size)   // The lightest used row.
   | total_weight_overflow
   | counts_given_twice
   | count_negative(Size)  // The row.
@@ -112,6 +113,7 @@ FitError is Shown {
       :weights_given_twice => "the weights were given twice"
       :weight_not_finite(row) => "the weight isn't finite in row {row}"
       :weight_negative(row) => "the weight is negative in row {row}"
+      :weight_too_light(row) => "the weight in row {row} is too light beside the heaviest"
       :total_weight_overflow => "a total weight is too large for an F64, so rescale the weights"
       :counts_given_twice => "the counts were given twice"
       :count_negative(row) => "the count is negative in row {row}"
@@ -261,6 +263,9 @@ pub fn Model.fit(self, max_sweeps: Int = 10_000) -> Fit<K> fails FitError {
   claim if fails :outcome_too_large(row) { @outcome.is_beyond_a_million(row) }
   claim if fails :predictor_too_large(name, row) { @has_beyond_a_million(name, row) }
 
+  // Weights within a billion to one are never called too uneven.
+  claim if fails :weight_too_light(row) { @is_dwarfed(row) }
+
   @check_input()
   selection = singletons.remove(@records.size, @groupings, @weighting)
   if selection.used.is_empty() { fail :no_rows_left }
@@ -269,6 +274,12 @@ pub fn Model.fit(self, max_sweeps: Int = 10_000) -> Fit<K> fails FitError {
 
 spec fn Model.has_beyond_a_million(self, name: Str, row: Int) -> Bool {
   any each in @predictors { each.name == name and each.values.is_beyond_a_million(row) }
+}
+
+spec fn Model.is_dwarfed(self, row: Int) -> Bool {
+  any other in 0..@records.size {
+    @weighting.weight(other) / @weighting.weight(row) > 1_000_000_000.0
+  }
 }
 
 // Whether each used row is listed in one set, along with just the rows that are connected to it,
@@ -339,10 +350,13 @@ fn Model.fit_rows(self, take rows: Selection, max_sweeps: Int) -> Fit<K>
 
   claim if succeeds { accounts_for(@predictors, result.slopes, result.dropped) }
   claim if succeeds { result.is_finite() }
+  claim if fails FitError.weight_too_light(row) { @is_dwarfed(row) }
   claim if fails FitError.outcome_too_large(row) { @outcome.is_beyond_a_million(row) }
   claim if fails FitError.predictor_too_large(name, row) { @has_beyond_a_million(name, row) }
 
   observation_count = @weighting.count_all(rows.used) else fail :too_many_observations
+  if @weighting.too_light_row(rows.used) is some(row) { fail :weight_too_light(row) }
+
   layout = Layout.new(@groupings, rows.used, rows.removed).weighted(@weighting)
   if layout.masses.would_overflow() { fail :total_weight_overflow }
 

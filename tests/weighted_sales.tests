@@ -239,3 +239,18 @@ test "the copies of a slope's only cluster give it no standard error, however ma
   if each(false, true) { model.cluster_by(each => each.store == "quay") }
   expect model.fit().slopes[0].standard_error is none
 }
+
+test "used weights can be two billion to one, and beyond that the lightest is named" {
+  expect fit_with([(1, 1e-9, 1), (4, 2.0, 1)]) succeeds
+  (light, heavy) = each((0.99e-9, 2.0), (5e-324, 1.0), (1e-300, 1e300))
+  expect fit_with([(1, 2.0 * light, 1), (2, light, 9), (4, heavy, 1), (5, light, 1)]) fails e
+    and e == :weight_too_light(2)
+    and "{e}" == "the weight in row 2 is too light beside the heaviest"
+}
+
+test "a row that's removed is never too light or too heavy" {
+  var records = sales()
+  records[8].n = each(1e-300, 1e308)
+  expect summary(weighted(records)) == "-5.8917 0.17406 3"
+  expect fit_with([(1, each(1e-300, 1e300), 0)]).removed_rows == [1]
+}
