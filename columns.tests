@@ -57,6 +57,14 @@ test "a weighted ring converges in few sweeps too" {
   }
 }
 
+// Without longer steps for the groups that those rows weigh down, this takes over 10.
+test "a few heavy rows don't take many more sweeps" {
+  var rng = random.new(4)
+  labels = [400, 30].map(span => labeled(8000, _ => rng.below(span)))
+  weights = List.filled_by(8000, _ => if rng.chance(0.004) { 1000.0 } else { 1.0 })
+  expect demeaned(weights.map(_ => rng.normal()), labels, 8, copy weights) succeeds
+}
+
 test "a ring converges in far fewer sweeps than it has groups" {
   // All that a ring's groups can't explain is a pattern of alternating signs.
   values = List.filled_by(1000, row => if row == 0 { 1000.0 } else { 0.0 })

@@ -8,6 +8,9 @@ import ./lanes { Lanes, zero, zeros }
 import ./layout { Layout }
 import ./runs { Folded, Runs }
 
+// A longer step would blow up the rounding in a group's total.
+const most_boost = 1024.0
+
 pub type Others {
   pub readonly lead: Size,
   pub readonly groupings: List<Size>,  // Their positions in the layout.
@@ -19,6 +22,7 @@ pub type Others {
   // For each group, the set that its grouping and the lead alone would give it.
   set_of: List<Size>,
   set_shares: List<F64>,
+  boosts: List<F64>,  // For each group, if the rows have masses.
 }
   where starts.size == groupings.size + 1,
     folded.size == parts.size,
@@ -52,12 +56,47 @@ pub fn Others.new(layout: Layout, connections: Connections) -> Others {
     groupings,
     starts,
     shares: masses.map(share_of),
+    boosts: if layout.masses.are_given() { boosts_of(masses, parts, starts) } else { [] },
     masses,
     folded: parallel.map(parts, part => part.folded()),
     parts,
     set_of,
     set_shares: set_masses.map(share_of),
   }
+}
+
+// A heavy row can make up most of both its group and its run. The run's mean then takes back most
+// of what the group's does, and the group needs a step that's so many times as long.
+fn boosts_of(masses: [F64], parts: [Runs], starts: [Size]) -> List<F64> {
+  of_parts = parallel.map(parts, runs => {
+    var kept = List.filled(masses.size, 0.0), in_run = List.filled(masses.size, 0.0), start = 0
+    for run, size in runs.sizes {
+      share = share_of(runs.run_mass(run))
+      for way in 0..runs.width {
+        for row in start..start + size {
+          in_run[starts[way] + runs.members[runs.width * row + way]] += runs.row_mass(row)
+        }
+
+        for row in start..start + size {
+          group = starts[way] + runs.members[runs.width * row + way]
+          mass = replace(edit in_run[group], 0.0)
+          kept[group] += mass * (1.0 - mass * share)
+        }
+      }
+
+      start += size
+    }
+
+    kept
+  })
+
+  List.filled_by(masses.size, group => {
+    1.0 / max(of_parts.sum(kept => kept[group]) * share_of(masses[group]), 1.0 / most_boost)
+  })
+}
+
+pub simd fn Others.boost(self, edit means: [Lanes]) {
+  for group, boost in @boosts { means[group] *= boost }
 }
 
 pub fn Others.group_count(self, way: Size) -> Size {

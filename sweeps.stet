@@ -108,6 +108,7 @@ pub fn Sweeper.sweep(
     }
 
     if search.steps > 0 {
+      @others.boost(edit search.means)
       weak_links.propose(@shortcuts, @others, search.totals, edit search.means)
 
       // A shortcut can blow up rounding into a huge shift of a whole set, which would cost digits.

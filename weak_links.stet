@@ -36,7 +36,8 @@ pub fn find_pairs(others: Others, direction: [Lanes]) -> List<Pair> {
   pairs.filter(pair => is_weak(others, pair, direction))
 }
 
-// A sample of the runs is enough to tell.
+// A sample of the runs is enough to tell. Masses are left out, or a few heavy rows could call for
+// neighborhoods that take far longer than they save.
 simd fn is_weak(others: Others, pair: Pair, direction: [Lanes]) -> Bool {
   own = direction[others.starts[pair.way]..others.starts[pair.way + 1]]
   var apart = zero, together = zero
@@ -44,15 +45,12 @@ simd fn is_weak(others: Others, pair: Pair, direction: [Lanes]) -> Bool {
     var start = 0
     for run, size in part.sizes {
       members = part.members[part.width * start..part.width * (start + size)]
-      first = replace(edit start, start + size)
+      start += size
       if size == 0 or (part.sizes.size > 1000 and run % 13 != 0) { continue }
 
       var mean = zero
-      for row in 0..size {
-        mean += own[members[part.width * row + pair.way]] * part.row_mass(first + row)
-      }
-
-      mean /= part.run_mass(run)
+      for row in 0..size { mean += own[members[part.width * row + pair.way]] }
+      mean /= F64(size)
       for row in 0..size {
         effect = own[members[part.width * row + pair.way]]
         other = if pair.partner is some(way) {
@@ -61,8 +59,8 @@ simd fn is_weak(others: Others, pair: Pair, direction: [Lanes]) -> Bool {
           -mean
         }
 
-        apart += (effect * effect + other * other) * part.row_mass(first + row)
-        together += (effect + other) * (effect + other) * part.row_mass(first + row)
+        apart += effect * effect + other * other
+        together += (effect + other) * (effect + other)
       }
     }
   }

@@ -1,7 +1,8 @@
 // Times three fits of a million made-up records, from building the model to listing its effects.
 //
-//     stet build bench/main.stet -o tmp/bench && tmp/bench [LOAD…]
+//     stet build bench/main.stet -o tmp/bench && tmp/bench [--weighted] [LOAD…]
 //
+// With --weighted, the records have weights from 1 to 1,000.
 // The times go to standard error, so that the answers of two builds can be compared.
 
 import random
@@ -22,7 +23,9 @@ data Sale { store: Text, product: Text, week: Text, predictors: [F64; 6], units:
 data Wage { worker: Text, firm: Text, year: Text, predictors: [F64; 4], pay: F64 }
 
 fn main() {
-  named = Env.args().map(arg => Load.from_name(arg) else panic("there's no such load"))
+  named = Env.args()
+    .filter(arg => arg != "--weighted")
+    .map(arg => Load.from_name(arg) else panic("there's no such load"))
   for load in if named.is_empty() { Load.all.filter(each => each.is_default) } else { named } {
     match load {
       :skewed => fit_skewed_sales()
@@ -94,6 +97,7 @@ fn fit_wages() {
   model.add_grouping("firm", wage => wage.firm)
   model.add_grouping("year", wage => wage.year)
   model.cluster_by(wage => wage.firm)
+  if is_weighted() { model.weight_by(wage => weight_from(wage.pay)) }
   finish("wages", model, ["worker", "firm", "year"], start)
 }
 
@@ -136,6 +140,11 @@ fn skewed(edit rng: random.Rng, count: Int) -> Int {
   F64(count + 1).pow(rng.float()).to_int_clamped(1, count) - 1
 }
 
+fn is_weighted() -> Bool { Env.args().any(arg => arg == "--weighted") }
+
+// The outcome's last bits are as good as random. Most weights are small, as a survey's are.
+fn weight_from(outcome: F64) -> F64 { 1.0 + 999.0 * (F64(outcome.bits() % 1024) / 1023.0).powi(4) }
+
 fn week_of(row: Int) -> Int { row * week_count / row_count }
 
 fn draw_sale(edit rng: random.Rng, store: Int, product: Int, week: Int) -> Sale {
@@ -163,6 +172,7 @@ fn model_of(sales: [Sale]) -> Model<Sale, Text> {
   model.add_grouping("store", sale => sale.store)
   model.add_grouping("product", sale => sale.product)
   model.add_grouping("week", sale => sale.week)
+  if is_weighted() { model.weight_by(sale => weight_from(sale.units)) }
   model
 }
 
