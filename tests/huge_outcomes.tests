@@ -2,6 +2,7 @@
 
 import random
 import within { Fit, Model }
+import ./weightings { Weighting }
 
 data Sale { store: Int, product: Int, price: F64, units: F64 }
 
@@ -77,13 +78,14 @@ fn with_huge(culprit: Culprit, units: F64, sales: [Sale]) -> List<Sale> {
 }
 
 // The flag is for the rows after those that were drawn.
-fn flagged_fit(sales: [Sale]) -> Fit<Int> {
+fn flagged_fit(sales: [Sale], weighting: Weighting = :plain) -> Fit<Int> {
   rows = List.filled_by(sales.size, row => row)
   var model = Model<Int, Int>.new(rows, row => sales[row].units)
   model.add_predictor("price", row => sales[row].price)
   model.add_predictor("flag", row => F64(Int(row >= 600)))
   model.add_grouping("store", row => sales[row].store)
   model.add_grouping("product", row => sales[row].product)
+  weighting.add_to(edit model)
   model.fit()
 }
 
@@ -109,6 +111,25 @@ test "outcomes that have no bearing on an answer don't change it, or else the fi
   }
 }
 
+test "with weights or counts too, they don't change it, or else the fit is refused" {
+  set_time_limit(120s)
+  (culprit, weighting) = (each(Culprit.all), each(Weighting.all[1..]))
+  units = 10.0.powi(each(6, 9, 11, 12, 13, 14, 15, 16, 20, 300))
+  sales = draw_sales(1)
+  expected = flagged_fit(with_huge(culprit, 0.0, sales), weighting)
+  fit = flagged_fit(with_huge(culprit, units, sales), weighting) catch e {
+    expect e is :outcome_too_large(_) and units > 1e9
+    return
+  }
+
+  error = min(1e-9 + 1e-12 * units, 0.02)
+  expect fit.slopes[0].estimate.is_near(expected.slopes[0].estimate, error)
+  expect fit.compare("store", 19, 0).is_near(expected.compare("store", 19, 0), error)
+  for at in 0..sales.size {
+    expect fit.residuals[at].is_near(expected.residuals[at], error)
+  }
+}
+
 test "outcomes within a million get their slope, however little most of them differ" {
   var rng = random.new(each(0..3))
   (size, share) = (each(1e-100, 0.2, -1e3, 1e6, -1e6), each(1e-10, 1e-14, 1e-16, 1e-100))
@@ -125,4 +146,25 @@ test "if the outcome that's furthest out is a small one, a huge one is named ins
   sales = draw_sales(1).map(sale => Sale { ..sale, units: level + F64(sale.store) })
   mixed = with_store_at(each(0.0, 1e6, -1e6), sales)
   expect fit_of(mixed) fails :outcome_too_large(row) and mixed[row].units.abs() > 1e6
+}
+
+// Most records have a huge residual, but most copies are the ordinary ones that those swamp.
+test "the check counts copies, so it refuses just what they would get refused" {
+  count = each(1, 2, 3)
+  huge = List.filled_by(900, row => Sale {
+    store: -1,
+    product: -1,
+    price: 0.0,
+    units: [1e20, -1e20][row % 2],
+  })
+
+  records = draw_sales(1) + huge
+  var model = Model<Sale, Int>.new(records, sale => sale.units)
+  model.add_predictor("price", sale => sale.price)
+  model.add_grouping("store", sale => sale.store)
+  model.add_grouping("product", sale => sale.product)
+  model.count_by(sale => if sale.store < 0 { 1 } else { count })
+  copies = List.filled(count, draw_sales(1)).flatten() + huge
+  expect (model.fit() fails :outcome_too_large(_)) == (count > 1)
+  expect (fit_of(copies) fails :outcome_too_large(_)) == (count > 1)
 }

@@ -4,6 +4,7 @@
 import random
 import within { Dropped, Fit, Model }
 import ./plain { Row, Term }
+import ./weightings { Weighting }
 
 // The groups are a store and a product. Only store 0 sells product 8, and it never sells product 7.
 // The predictors are a price and a promotion that goes with it.
@@ -81,6 +82,51 @@ test "a code gets no predictor dropped: the answers are right, or the fit says w
     expect (slope * unit).is_near(expected.coefficient(:predictor(0)), 1e-5)
     expect (try fit.slope("x1")).estimate.is_near(expected.coefficient(:predictor(1)), 1e-5)
     for at, residual in expected.residuals { expect fit.residuals[at].is_near(residual, 1e-5) }
+  }
+}
+
+// The last record has a weight of 0, and a NaN that mustn't hide the codes.
+fn weighted_fit_of(rows: [Row], weighting: Weighting) -> Fit<Int> {
+  all = rows + [Row { ..rows[0], predictors: [F64.nan(), 0.0] }]
+  numbers = List.filled_by(all.size, row => row)
+  var model = Model<Int, Int>.new(numbers, row => all[row].outcome)
+  for at in 0..2 {
+    model.add_predictor("x{at}", row => all[row].predictors[at])
+    model.add_grouping("g{at}", row => all[row].groups[at])
+  }
+
+  model.weight_by(row => if row < rows.size { weighting.weight(row) } else { 0.0 })
+  model.count_by(row => weighting.count(row))
+  model.fit()
+}
+
+test "nor does a code get one dropped beside weights or counts" {
+  set_time_limit(120s)
+  var rng = random.new(0)
+  (missing, weighting, rows) = (each(Missing.all), each(Weighting.all), draw_rows(edit rng))
+  blur = each(0.0, F64.epsilon())
+  expected = weighted_fit_of(
+    with_predictors(rows, row => {
+      [if missing.share(row) is none { row.predictors[0] } else { 0.0 }, row.predictors[1]]
+    }),
+    weighting,
+  )
+
+  for code in codes {
+    coded = with_predictors(rows, row => {
+      blurred = code * (1.0 - row.predictors[0] * blur)
+      [missing.share(row).map(share => share * blurred) else row.predictors[0], row.predictors[1]]
+    })
+
+    fit = weighted_fit_of(coded, weighting) catch e {
+      expect e is :predictor_too_large("x0", row) and coded[row].predictors[0].abs() > 1e6
+      continue
+    }
+
+    expect fit.dropped.is_empty()
+    for at, slope in fit.slopes {
+      expect slope.estimate.is_near(expected.slopes[at].estimate, 1e-5)
+    }
   }
 }
 

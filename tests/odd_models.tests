@@ -5,6 +5,7 @@ import random
 import within { Fit, Model }
 import ./plain { Row }
 import ./plain_sweeps
+import ./weightings { Weighting }
 
 type Keys =
   | constant
@@ -74,15 +75,17 @@ fn draw_rows(edit rng: random.Rng) -> List<Row> {
   })
 }
 
-fn expect_a_solution(rows: [Row], fit: Fit<Int>) {
+// `weight_of` gives a row's weight, which is at most 1.
+fn expect_a_solution(rows: [Row], fit: Fit<Int>, weight_of: fn(Int) -> F64) {
   used = fit.used_rows.map(row => rows[row])
+  weighted = List.filled_by(used.size, at => weight_of(fit.used_rows[at]) * fit.residuals[at])
   var rests = List.filled_by(used.size, at => used[at].outcome - fit.residuals[at]), size = 1.0
   for at in 0..rows[0].predictors.size {
     values = used.map(row => row.predictors[at])
     slope = fit.slope("x{at}")?.estimate else 0.0
     size += slope.abs() * (values.map(value => value.abs()).max() else panic("there are rows"))
     for row, value in values { rests[row] -= slope * value }
-    product = List.filled_by(used.size, row => values[row] * fit.residuals[row]).sum()
+    product = List.filled_by(used.size, row => values[row] * weighted[row]).sum()
     expect product.abs() < 1e-9 * F64(used.size)
   }
 
@@ -98,7 +101,7 @@ fn expect_a_solution(rows: [Row], fit: Fit<Int>) {
       (block, effect) = effects[record.groups[at]]
       cells[row].push(block)
       rests[row] -= effect
-      totals.get_or_insert(record.groups[at], 0.0) += fit.residuals[row]
+      totals.get_or_insert(record.groups[at], 0.0) += weighted[row]
     }
 
     expect totals.size == effects.size and totals.all((_, total) => total.abs() < 1e-7)
@@ -125,6 +128,30 @@ test "a model of any shape is fitted" {
   } else {
     fit = model.fit(max_sweeps: if rng.chance(0.5) { 10_000 } else { Int.max_value() })
     expect fit.used_rows == informative
-    expect_a_solution(rows, fit)
+    expect_a_solution(rows, fit, _ => 1.0)
   }
+}
+
+test "so is one with weights or counts" {
+  set_time_limit(120s)
+  seed = each(0..60)
+  var rng = random.new(seed)
+  (rows, weighting) = (draw_rows(edit rng), Weighting.all[1 + seed % 3])
+  numbers = List.filled_by(rows.size, row => row)
+  var model = Model<Int, Int>.new(numbers, row => rows[row].outcome)
+  for at in 0..rows[0].predictors.size {
+    model.add_predictor("x{at}", row => rows[row].predictors[at])
+  }
+
+  for at in 0..rows[0].groups.size { model.add_grouping("g{at}", row => rows[row].groups[at]) }
+  for way in 0..rng.below(5) { model.cluster_by(row => rows[row].clusters[way]) }
+  weighting.add_to(edit model)
+
+  fit = model.fit() catch :no_rows_left {
+    expect plain_sweeps.informative_rows(rows).is_empty()
+    return
+  }
+
+  most = weighting.most_weight * weighting.most_count
+  expect_a_solution(rows, fit, row => weighting.weight(row) * F64(weighting.count(row)) / most)
 }
