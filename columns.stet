@@ -15,7 +15,7 @@ import ./wide { Wide }
 const tolerance = 1e-12
 
 // With uneven masses, effects that are this many times the size of their variable aren't trusted.
-const most_drift = 1e8
+const most_drift = 1e3
 
 pub data NotConverged {}
 
@@ -54,11 +54,7 @@ pub fn Columns.new(
     layout,
     // A sweep goes through the groupings and back, which is two steps. The first is a plain one.
     max_steps: max_sweeps.saturating_mul(2) - 1,
-    // Numbers that are far from zero are moved to it, which leaves more digits for their effects.
-    columns: variables.map(variable => Column {
-      variable,
-      center: 0.0.clamp(variable.low, variable.high),
-    }),
+    columns: variables.map(variable => Column { variable, center: variable.center() }),
     largest: List.filled(count, 0.0),
     products: List.filled(count, List.filled(count, 0.0)),
   }
@@ -69,13 +65,13 @@ pub fn Columns.new(
     columns.demean(batch, edit sweeper)
   }
 
-  if layout.masses.are_uneven() and columns.have_drifted() { fail NotConverged {} }
   columns
 }
 
-// The look at the rows can't see effects that cancel, but once they're rounded, they have few
-// digits.
-fn Columns.have_drifted(self) -> Bool {
+// With uneven masses, the sweeps can add huge shifts that change no row. The rows are none the
+// worse in wide numbers, but the effects have few digits left once they're rounded.
+pub fn Columns.have_drifted(self) -> Bool {
+  if not @layout.masses.are_uneven() { return false }
   for at, Column { variable, .. } in @columns {
     limit = most_drift * max(variable.low.abs(), variable.high.abs())
     effects = @effects_of(List.filled_by(@count(), other => F64(Int(other == at))))

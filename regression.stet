@@ -44,16 +44,30 @@ internal fn regress(
   count = values.size - 1
   scaled = parallel.map(values, each => each.scaled(layout.rows, layout.removed))
   exponent = scaled[count].1
-  (columns, solution, blocks) = solve(layout, connections, scaled.map(each => each.0), max_sweeps)
+  variables = scaled.map(each => each.0)
+  (columns, solution, blocks) = solve(layout, connections, variables, max_sweeps)
 
   slope_count = solution.verdicts.count(verdict => verdict is :slope(_))
   estimator = Estimator.new(layout, connections, clusterings, slope_count)
   influences = Influences.new(layout, columns, solution)
   spread = influences.spread(clusterings, 1.0.ldexp(exponent))
+  effects = if columns.have_drifted() {
+    find_effects(
+      layout.unweighted(),
+      connections,
+      variables,
+      solution.verdicts,
+      columns.sum_by_row(solution.residuals),
+      max_sweeps,
+    )
+  } else {
+    columns.effects_of(solution.residuals)
+  }
+
   Regression {
     errors: estimator.standard_errors(layout, clusterings, influences, spread, solution),
     slope_exponents: scaled[..count].map(each => exponent - each.1),
-    effects: columns.effects_of(solution.residuals),
+    effects,
     verdicts: solution.verdicts,
     noise_sources: solution.noise_sources,
     blocks,
@@ -81,4 +95,33 @@ fn solve(
   var columns = Columns.new(layout, variables, edit sweeper, max_sweeps)
   solution = least_squares.solve(edit columns, noises, edit sweeper)
   (columns, solution, blocks)
+}
+
+// Finds the effects afresh. They're all that's left of the outcome once the slopes' share and the
+// residuals are taken out, so it takes no masses to tell them apart.
+fn find_effects(
+  layout: Layout,
+  connections: Connections,
+  variables: [Variable],
+  verdicts: [Verdict],
+  residuals: [F64],
+  max_sweeps: Int,
+) -> Effects {
+  factors = verdicts.map(verdict => if verdict is :slope(slope) { -slope } else { 0.0 }) + [1.0]
+  var sums = residuals.map(residual => -residual), offset = 0.0
+  for at, variable in variables {
+    center = variable.center()
+    offset += factors[at] * center
+    for row in layout.rows {
+      sums[row] += factors[at] * (variable.values[row] * variable.scale - center)
+    }
+  }
+
+  values = Values.read(sums, sum => sum)
+  (variable, exponent) = values.scaled(layout.rows, layout.removed)
+  var sweeper = Sweeper.new(layout, connections)
+  var effects =
+    Columns.new(layout, [variable], edit sweeper, max_sweeps).effects_of([1.0.ldexp(exponent)])
+  for edit effect in effects[0] { effect += offset }
+  effects
 }

@@ -62,6 +62,10 @@ pub spec fn Values.is_beyond_a_million(self, row: Int) -> Bool {
 // once that has a norm of `negligible`.
 pub data Variable { values: [F64], scale: F64, low: F64, high: F64, negligible: F64 = 0.0 }
 
+// Numbers that are far from zero are moved to it by this much, which leaves more digits for their
+// effects.
+pub fn Variable.center(self) -> F64 { 0.0.clamp(@low, @high) }
+
 // Scales the used rows by 2^-exponent, so that they're below 2 in size. That keeps their squares in
 // range whatever the units are. Returns the exponent too.
 pub fn Values.scaled(self, used: [Size], removed: [Size]) -> (Variable, Int) {

@@ -134,7 +134,9 @@ test "a model of any shape is fitted" {
 
 test "so is one with weights or counts" {
   set_time_limit(120s)
-  seed = each(0..60)
+
+  // In the last two, the sweeps shift confounded effects by over 1e8.
+  seed = each(List.filled_by(60, at => at) + [556, 751])
   var rng = random.new(seed)
   (rows, weighting) = (draw_rows(edit rng), Weighting.all[1 + seed % 3])
   numbers = List.filled_by(rows.size, row => row)
