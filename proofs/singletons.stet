@@ -65,7 +65,7 @@ proof fn removal_is_needed(
   is_used: [Bool],
   row: Size,
 ) {
-  require keeps_all_it_can(groupings, weighting, is_used)
+  require keeps_all_it_can(groupings, weighting, is_used), row < is_used.size
   require weighting.is_zero(row)
     or any each in groupings { is_alone(each.group_of, weighting, is_used, row) }
   claim keeps_all_it_can(groupings, weighting, is_used.with_item_at(row, false))
