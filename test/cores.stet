@@ -7,9 +7,9 @@ import random
 import within { Model }
 
 // Each takes another path through the work that's divided among cores.
-type Shape = well_linked | chain | stayers | islands | confounded
+type Shape = well_linked | chain | stayers | islands | confounded | weighted | uneven
 
-data Row { groups: [Int; 3], clusters: [Int; 3], predictors: List<F64>, outcome: F64 }
+data Row { groups: [Int; 3], clusters: [Int; 3], predictors: List<F64>, outcome: F64, weight: F64? }
 
 const row_count = 50_000
 const predictor_count = 10
@@ -29,8 +29,8 @@ fn main() {
 fn draw_groups(edit rng: random.Rng, shape: Shape, row: Int) -> [Int; 3] {
   store = rng.below(6_000)
   match shape {
-    :well_linked => [store, rng.below(1 << rng.below(17)), row / 3_000]
-    :chain => [store, 2 * store + rng.below(8), rng.below(12)]
+    :well_linked | :weighted => [store, rng.below(1 << rng.below(17)), row / 3_000]
+    :chain | :uneven => [store, 2 * store + rng.below(8), rng.below(12)]
     :stayers => [row / 6, (row / 6 + Int(rng.chance(0.03)) * rng.below(9)) % 6_000, row % 6]
     :islands => [store, store % 7 + 7 * rng.below(900), store % 7 + 7 * rng.below(5)]
     :confounded => [store % 60, store / 60, store % 60 + store / 60]
@@ -47,7 +47,13 @@ fn draw_rows(shape: Shape) -> List<Row> {
     predictors[2] = predictors[0] + predictors[1] + 1e-4 * rng.normal()
     predictors[9] = effects
     outcome = effects + predictors.sum() + rng.normal()
-    Row { groups, clusters: [groups[1], row % 40, rng.below(500)], predictors, outcome }
+    weight: F64? = match shape {
+      :weighted => F64(rng.below(1000))
+      :uneven => 1e9.pow(rng.float())
+      else => none
+    }
+
+    Row { groups, clusters: [groups[1], row % 40, rng.below(500)], predictors, outcome, weight }
   })
 }
 
@@ -58,6 +64,10 @@ fn answers(rows: [Row]) -> List<u64> {
   for at in 0..3 {
     model.add_grouping("g{at}", row => row.groups[at])
     model.cluster_by(row => row.clusters[at])
+  }
+
+  if rows[0].weight is not none {
+    model.weight_by(row => row.weight else panic("every row has one"))
   }
 
   fit = model.fit()
@@ -77,7 +87,7 @@ fn answers(rows: [Row]) -> List<u64> {
     for block in fit.effects("g{at}") {
       counts.extend([block.set, block.groups.size])
       for group in block.groups {
-        numbers.push(group.effect)
+        numbers.extend([group.effect, group.total_weight])
         counts.extend([group.key, group.row_count])
       }
     }

@@ -39,6 +39,10 @@ fn main() {
   fit_a_chain_of_stores(has_weeks: true)
   fit_workers_who_seldom_move()
   fit_workers_and_managers()
+  fit_averages()
+  for (weight, count) in [(1e3, 1), (1e9, 1), (1.0, 999_999_999), (1e9, 999_999_999)] {
+    fit_lightly_linked_regions(weight, count)
+  }
 }
 
 fn fit_well_linked_sales() {
@@ -181,4 +185,66 @@ fn fit_workers_and_managers() {
   Console.print("fitted the managers in {Clock.monotonic() - start}")
 
   verify("slope beside managers", fit.slopes[0].estimate.is_near(0.5, 0.005))
+}
+
+// Each record is the average of 1 to 1,000 sales, or of none.
+fn fit_averages() {
+  var rng = random.new(5)
+  averages = draw_sales(1_000_000).map(sale => {
+    size = F64(Int(sale.week != 7)) * 1000.0.pow(rng.float()).round()
+    noise = rng.normal() * size.sqrt() / size
+    (Sale { ..sale, units: store_effect(sale.store) - 2.0 * sale.price + noise }, size)
+  })
+
+  start = Clock.monotonic()
+  var model = Model<(Sale, F64), Int>.new(averages, each => each.0.units)
+  model.add_predictor("price", each => each.0.price)
+  model.add_grouping("store", each => each.0.store)
+  model.add_grouping("product", each => each.0.product)
+  model.add_grouping("week", each => each.0.week)
+  model.weight_by(each => each.1)
+  fit = model.fit(max_sweeps: 20)
+  Console.print("fitted the averages in {Clock.monotonic() - start}")
+
+  verify("weeks with sales", fit.effects("week")[0].groups.size == week_count - 1)
+  verify("weighted slope", fit.slopes[0].estimate.is_near(-2.0, 0.0004))
+
+  // That's one over the root of the 140 million sales. Without weights it would be 0.0004.
+  verify(
+    "weighted error",
+    fit.slopes[0].standard_error is some(error) and error.is_near(0.000085, 0.000005),
+  )
+}
+
+data Order { store: Int, product: Int, price: F64, is_light: Bool }
+
+// Three pairs of stores share products only in light rows. The rows are sorted, and the regions are
+// confounded with the stores, so the rounding of long sums could shift their effects.
+fn fit_lightly_linked_regions(weight: F64, count: Int) {
+  var rng = random.new(6), orders = List<Order>()
+  for at in 0..500_000 {
+    (store, is_light) = (at * 6 / 500_000, at % 1000 == 0)
+    product = if is_light { rng.below(9) } else { store / 2 * 3 + rng.below(3) }
+    orders.push(Order { store, product, price: F64(rng.below(7)), is_light })
+  }
+
+  // Each order has two rows, whose residuals cancel.
+  rows = List.filled_by(2 * orders.size, row => row)
+  start = Clock.monotonic()
+  var model = Model<Int, Int>.new(rows, row => {
+    Order { store, product, price, .. } = orders[row / 2]
+    store_effect(store) + F64(product) - 2.0 * price + F64((row / 2 % 5) * (row % 2 * 2 - 1))
+  })
+
+  model.add_predictor("price", row => orders[row / 2].price)
+  model.add_grouping("store", row => orders[row / 2].store)
+  model.add_grouping("product", row => orders[row / 2].product)
+  model.add_grouping("region", row => orders[row / 2].store / 3)
+  model.weight_by(row => if orders[row / 2].is_light { 1.0 } else { weight })
+  model.count_by(row => if orders[row / 2].is_light { 1 } else { count })
+  fit = model.fit()
+  Console.print("fitted {fit.observation_count} observations in {Clock.monotonic() - start}")
+
+  verify("slope beside light rows", fit.slopes[0].estimate.is_near(-2.0, 1e-9))
+  verify("effect across light rows", fit.compare("store", 2, 0).is_near(store_effect(2), 1e-6))
 }
