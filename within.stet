@@ -245,8 +245,13 @@ pub fn Model.fit(self, max_sweeps: Int = 10_000) -> Fit<K> fails FitError {
     }
   }
 
+  // The observations are the used rows' copies, and no bad weight or count gets through.
   claim if succeeds {
     result.observation_count == result.used_rows.sum(row => @weighting.count(row))
+  }
+
+  claim if succeeds {
+    result.observation_count <= 1_000_000_000_000_000 and @has_good_weighting()
   }
 
   // The sets are right, and each group is found in its own by its grouping's name and its key.
@@ -346,6 +351,7 @@ fn Model.fit_rows(self, take rows: Selection, max_sweeps: Int) -> Fit<K>
 
   claim if succeeds {
     result.observation_count == (old rows).used.sum(row => @weighting.count(row))
+      and result.observation_count <= 1_000_000_000_000_000
   }
 
   claim if succeeds { accounts_for(@predictors, result.slopes, result.dropped) }
@@ -452,7 +458,15 @@ fn Model.check_input(self) fails FitError {
   }
 }
 
+spec fn Model.has_good_weighting(self) -> Bool {
+  not @has_weights_twice and not @has_counts_twice and every row in 0..@records.size {
+    0.0 <= @weighting.weight(row) < F64.infinity() and @weighting.count(row) >= 0
+  }
+}
+
 fn Model.check_weighting(self) fails FitError {
+  claim succeeds == @has_good_weighting()
+
   if @has_weights_twice { fail :weights_given_twice }
   if @has_counts_twice { fail :counts_given_twice }
   if not @weighting.is_given() { return }

@@ -254,3 +254,15 @@ test "a row that's removed is never too light or too heavy" {
   expect summary(weighted(records)) == "-5.8917 0.17406 3"
   expect fit_with([(1, each(1e-300, 1e300), 0)]).removed_rows == [1]
 }
+
+// The quay's effect and the slope fit its two rows exactly, whatever their outcomes are.
+test "a slope that rests on one pair of rows has no standard error, however light or heavy" {
+  records = sales()[..8]
+  var model = Model<Sale, Text>.new(records, each => each.units / 7.0)
+  model.add_predictor("price at the quay", each => F64(Int(each.store == "quay")) * each.price)
+  model.add_grouping("store", each => each.store)
+  factor = each(1e-8, 1e-2, 1.0, 1e2, 1e8)
+  model.weight_by(each => each.n * if each.store == "quay" { factor } else { 1.0 })
+  slope = model.fit().slopes[0]
+  expect slope.estimate.is_near(-1.0, 1e-12) and slope.standard_error is none
+}
