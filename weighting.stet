@@ -35,7 +35,9 @@ pub fn Weighting.zero_rows(self, row_count: Size) -> List<Size> {
 
 // Returns the sum of these rows' counts, or none if that's too many.
 pub fn Weighting.count_all(self, rows: [Size]) -> Size? {
-  claim if result is some(total) { total == rows.sum(row => @count(row)) }
+  claim if result is some(total) {
+    total == rows.sum(row => @count(row)) and total <= most_observations
+  }
 
   if @counts is none { return rows.size }
   var total: Size = 0

@@ -274,7 +274,11 @@ pub fn Model.fit(self, max_sweeps: Int = 10_000) -> Fit<K> fails FitError {
   @check_input()
   selection = singletons.remove(@records.size, @groupings, @weighting)
   if selection.used.is_empty() { fail :no_rows_left }
-  @fit_rows(selection, max_sweeps) catch NotConverged(_) { fail :not_converged(max_sweeps) }
+  observation_count = @weighting.count_all(selection.used) else fail :too_many_observations
+  if @weighting.too_light_row(selection.used) is some(row) { fail :weight_too_light(row) }
+  @fit_rows(selection, observation_count, max_sweeps) catch NotConverged(_) {
+    fail :not_converged(max_sweeps)
+  }
 }
 
 spec fn Model.has_beyond_a_million(self, name: Str, row: Int) -> Bool {
@@ -339,7 +343,7 @@ spec fn Model.lists_its_groups(self, fit: Fit<K>) -> Bool {
     }
 }
 
-fn Model.fit_rows(self, take rows: Selection, max_sweeps: Int) -> Fit<K>
+fn Model.fit_rows(self, take rows: Selection, observation_count: Size, max_sweeps: Int) -> Fit<K>
     fails FitError | NotConverged {
   proved require is_split(rows.used, rows.removed, @records.size)
   proved require @labels.all_distinct(each => each.name)
@@ -349,19 +353,12 @@ fn Model.fit_rows(self, take rows: Selection, max_sweeps: Int) -> Fit<K>
     result.used_rows == (old rows).used and result.removed_rows == (old rows).removed
   }
 
-  claim if succeeds {
-    result.observation_count == (old rows).used.sum(row => @weighting.count(row))
-      and result.observation_count <= 1_000_000_000_000_000
-  }
-
+  claim if succeeds { result.observation_count == observation_count }
   claim if succeeds { accounts_for(@predictors, result.slopes, result.dropped) }
   claim if succeeds { result.is_finite() }
-  claim if fails FitError.weight_too_light(row) { @is_dwarfed(row) }
+  claim never fails FitError.weight_too_light(_)
   claim if fails FitError.outcome_too_large(row) { @outcome.is_beyond_a_million(row) }
   claim if fails FitError.predictor_too_large(name, row) { @has_beyond_a_million(name, row) }
-
-  observation_count = @weighting.count_all(rows.used) else fail :too_many_observations
-  if @weighting.too_light_row(rows.used) is some(row) { fail :weight_too_light(row) }
 
   layout = Layout.new(@groupings, rows.used, rows.removed).weighted(@weighting)
   if layout.masses.would_overflow() { fail :total_weight_overflow }
