@@ -89,6 +89,14 @@ fn expect_a_solution(rows: [Row], fit: Fit<Int>, weight_of: fn(Int) -> F64) {
     expect product.abs() < 1e-9 * F64(used.size)
   }
 
+  // A baseline is its set's weighted average of what the slopes leave.
+  rest_of = Map.of_pairs(List.filled_by(used.size, at => (fit.used_rows[at], rests[at])))
+  for set in fit.sets {
+    average =
+      set.rows.sum(row => weight_of(row) * rest_of[row]) / set.rows.sum(row => weight_of(row))
+    expect set.baseline.is_near(average, 1e-10 * (size + 100.0))
+  }
+
   // What the slopes and the effects leave is the same throughout a cell of blocks.
   var cells = used.map(_ => List<Int>())
   for at in 0..rows[0].groups.size {
