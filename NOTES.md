@@ -1,7 +1,12 @@
 # Notes
 
 ## Open questions
-None.
+- Is it all right that counts which are over 1,024 to 1 apart take about 1.5 times as long, and 20
+  MB more for a million rows? The ticket for weights says that larger counts take no more time or
+  memory. Multiplying them all changes nothing, but without the extra work a count of 1 is lost
+  beside a count of 1e13, so rule 10 was put first.
+- That ticket's case 1 gives quay an effect of -7.8036. Exact fractions give -7.8035474, which is
+  what the fit gives. Was that rounded twice?
 
 ## Rules that must always hold
 1. I get the slopes and residuals that I'd get by giving every group its own column.
@@ -33,8 +38,8 @@ None.
   its slope. However heavy a row is, it's removed if it's alone, and it's one observation.
 - Used weights within a billion to one of each other are never refused as too uneven. A fit that's
   refused for that names the first of its lightest used rows. Counts play no part in it.
-- Larger counts take no more time or memory. Weights from 1 to 1,000 take at most about three times
-  as long as none.
+- Multiplying the counts takes no more time or memory. Weights from 1 to 1,000 take at most about
+  three times as long as none.
 - If every row is removed, or there were none, the fit fails.
 - Clusters don't remove rows: a row may be alone in its cluster.
 - A model with one grouping has one set, since the data fixes every difference between its effects.
@@ -56,23 +61,27 @@ None.
 - A mean has vanished once it's about 1e-12 of the largest number left. In a group of a million
   sorted rows, the rounding of its sum can hide a few times that. A variable that's explained down
   to about 1e-15 of its range isn't swept any further, and nor is a predictor that's dropped.
+- Means go by weight times count. Where those are over 1,024 to 1, a group's total has to be as
+  small as if all its rows were the lightest, down to a mean of 1e-29 of the largest number left.
 - That largest number may be in another set. Beside a residual of 1e9, the effects along a weakly
   linked chain can be off by about 1e-4.
 - A few huge outcomes, such as 1e20 for missing data, can swamp the others. So a fit with a used
   outcome beyond a million fails if most of the outcome's different values lie within 1e-9 of its
   range, and most residuals are within 1e-13 of that range or 1e-10 of the largest residual. Of the
-  rows beyond a million, it names the one that's furthest out.
+  rows beyond a million, it names the one that's furthest out. Each copy's residual counts once,
+  whatever its weight.
 - A clustered standard error is none if it would be under 1e-6 of the unclustered one, before the
-  small-sample correction.
+  small-sample correction. With large counts, it's also none where rounding would hide it: under
+  1e-10 of the error with a cluster for each record, or 1e-6 of that with several clusterings.
 - A standard error is also none if the slope rests on rows that are fitted exactly, as when a
   predictor varies in just one pair of rows. That's when their residuals are under 1e-8 of the whole
-  fit's. A fit that's perfect throughout can have errors of 0.
+  fit's, by weight times count. A fit that's perfect throughout can have errors of 0 or none.
 - The sweeps may bend their steps by conjugate gradients, and subtract the means of merged groups.
   No system of equations is solved directly for the effects. So three groupings that are weakly
   linked only together may be slow, or fail as not converged.
 - A fit that needs more than `max_sweeps`, which is 10,000 unless it's given, fails. The first
   sweep subtracts the groupings' means once, and each later one twice. A variable that's nearly
-  explained is swept again, with a new allowance.
+  explained is swept again, with a new allowance, and so is one with very uneven weights or counts.
 - With three or more groupings, rows that differ in only one grouping usually settle which groups
   are confounded. Otherwise they're found numerically, from seeded random shifts of the effects
   that change no row. Two groups count as comparable if shifts of about 1 move them apart by at most
