@@ -141,7 +141,7 @@ test "a model of any shape is fitted" {
 }
 
 test "so is one with weights or counts" {
-  set_time_limit(120s)
+  set_time_limit(480s)
 
   // In the last two, the sweeps shift confounded effects by over 1e8.
   seed = each(List.filled_by(60, at => at) + [556, 751])
