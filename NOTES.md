@@ -1,12 +1,11 @@
 # Notes
 
 ## Open questions
-- Is it all right that counts which are over 1,024 to 1 apart take about 1.5 times as long, and 20
-  MB more for a million rows? The ticket for weights says that larger counts take no more time or
-  memory. Multiplying them all changes nothing, but without the extra work a count of 1 is lost
-  beside a count of 1e13, so rule 10 was put first.
-- That ticket's case 1 gives quay an effect of -7.8036. Exact fractions give -7.8035474, which is
-  what the fit gives. Was that rounded twice?
+- Is it all right that a prediction shares the limit of `compare`, and can't see confounding that's
+  fainter than 1e-9? It takes three or more groupings, and records so sparse that changing such a
+  prediction by 1 would move other effects by a billion. The number is then that of one regression
+  with a column for every group, but others fit as well. Ruling it out takes exact elimination,
+  which would make large fits much slower.
 
 ## Rules that must always hold
 1. I get the slopes and residuals that I'd get by giving every group its own column.
@@ -24,6 +23,8 @@
 11. A record with a weight or count of 0 has no bearing on any answer.
 12. However uneven the weights, I get the answers of a weighted regression with a column for every
     group, or the fit fails and says why.
+13. A used record's own keys and values predict its outcome less its residual, up to rounding.
+14. Any prediction that I'm given is that of a regression with a column for every group.
 
 ## Other rules that a user would notice
 - A model needs at least one grouping. Two predictors can't share a name, and nor can two groupings.
@@ -39,7 +40,7 @@
 - Used weights within a billion to one of each other are never refused as too uneven. A fit that's
   refused for that names the first of its lightest used rows. Counts play no part in it.
 - Multiplying the counts takes no more time or memory. Weights from 1 to 1,000 take at most about
-  three times as long as none.
+  three times as long as none. Very uneven counts may take more time and memory than even ones.
 - If every row is removed, or there were none, the fit fails.
 - Clusters don't remove rows: a row may be alone in its cluster.
 - A model with one grouping has one set, since the data fixes every difference between its effects.
@@ -86,4 +87,11 @@
   are confounded. Otherwise they're found numerically, from seeded random shifts of the effects
   that change no row. Two groups count as comparable if shifts of about 1 move them apart by at most
   1e-9, so confounding that's fainter than that may go unseen.
+- A prediction is refused if the records don't fix it: its groups are in different sets, or are
+  confounded, as with a store and a region that it isn't in. So is one that's too large for an F64.
+- A prediction's time doesn't grow with the number of records or groups, and the order of its keys
+  and values changes no bit of it.
+- A dropped predictor's value is ignored, but its name still can't be given twice.
+- If a prediction has several faults, an unknown or repeated name is given first, then a missing or
+  unknown key, and then a missing or non-finite value. Those all come before the other refusals.
 - The same records always give the same answer, on any number of cores.

@@ -57,7 +57,7 @@ test "weights of any size give the same answers, but for their totals" {
   expect fit.observation_count == 8
   expect fit.residuals[1].to_fixed(4) == "0.7315" and fit.sets[0].baseline.to_fixed(4) == "44.7292"
 
-  // These are from exact fractions. The ticket has -7.8036 for the last.
+  // These are from exact fractions.
   stores = fit.effects("store")[0].groups
   expect stores.map(each => each.effect.to_fixed(7)) == ["-2.5105810", "6.4123547", "-7.8035474"]
   expect stores.map(each => each.row_count) == [3, 3, 2]
