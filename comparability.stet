@@ -1,9 +1,10 @@
-// Works out which effects may be compared.
+// Works out which effects may be compared, and which may be added up.
 //
 // Many choices of effects fit equally well: add 5 to each store in a connected set and take 5 from
 // each product, and no row changes. A difference between two effects only means something if every
 // such shift moves both alike. With two groupings that's so exactly within a connected set. With
-// more there can be other shifts, such as between a region and its stores.
+// more there can be other shifts, such as between a region and its stores. Likewise, a sum of one
+// effect from each grouping only means something if no such shift changes it.
 
 import random
 import ./columns { Columns, Effects, NotConverged }
@@ -37,16 +38,34 @@ pub spec fn all_stay_in_sets(blocks: [List<u32>], layout: Layout, sets: Sets) ->
     and every at, groups in layout.groupings { stay_in_sets(blocks[at], groups, layout, sets) }
 }
 
-// For each group of each grouping, its block, within which effects may be compared. Blocks are
-// numbered in order of their first rows.
-internal fn blocks(
+pub data Comparability {
+  // For each group of each grouping, its block, within which effects may be compared. Blocks are
+  // numbered in order of their first rows.
+  blocks: List<List<u32>>,
+  shifts: Shifts,
+}
+
+// Enough shifts to show which sums of effects are confounded within a connected set. Usually none
+// is, and there are no shifts.
+pub type Shifts { all: List<Effects> }
+
+// Takes one group from each grouping, all in the same set.
+pub fn Shifts.change_sum_of(self, groups: [Size]) -> Bool {
+  @all.any(shift => {
+    var change = 0.0
+    for at, group in groups { change += shift[at][group] }
+    change.abs() > same_move
+  })
+}
+
+internal fn Comparability.new(
   layout: Layout,
   connections: Connections,
   edit sweeper: Sweeper,
   max_sweeps: Int,
-) -> List<List<u32>> fails NotConverged {
+) -> Comparability fails NotConverged {
   proved require connections.are_of(layout)
-  claim if succeeds { all_stay_in_sets(result, layout, connections.sets) }
+  claim if succeeds { all_stay_in_sets(result.blocks, layout, connections.sets) }
 
   free = free_groupings(layout, sweeper.others, connections.sets.count)
   if free.size > 2 {
@@ -60,13 +79,33 @@ internal fn blocks(
     }
 
     proof connections.keep_groups_together(layout)
-    return List.filled_by(
+    blocks = List.filled_by(
       layout.groupings.size,
       at => blocks_by_shifts(layout, at, connections.sets, shifts),
     )
+
+    return Comparability { blocks, shifts: Shifts { all: shifts } }
   }
 
-  List.filled_by(layout.groupings.size, at => blocks_by_sets(layout, at, connections, free))
+  blocks =
+    List.filled_by(layout.groupings.size, at => blocks_by_sets(layout, at, connections, free))
+  shifts = shifts_by_sets(connections, free, blocks)
+  Comparability { blocks, shifts }
+}
+
+// Two free groupings can trade a different amount in each block that they share. The block's number
+// will do, and has no rounding.
+fn shifts_by_sets(connections: Connections, free: [Size], blocks: [List<u32>]) -> Shifts {
+  if free.size < 2 or connections.between(free[0], free[1]).count == connections.sets.count {
+    return Shifts { all: [] }
+  }
+
+  shift = List.filled_by(blocks.size, at => {
+    sign = F64(Int(at == free[0]) - Int(at == free[1]))
+    blocks[at].map(block => sign * F64(block))
+  })
+
+  Shifts { all: [shift] }
 }
 
 fn blocks_by_sets(

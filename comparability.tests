@@ -1,13 +1,15 @@
 import ./connections { Connections }
 import ./tests/samples { Sample, labeled }
 
-fn blocks_of(labels: [List<Size>]) -> List<List<u32>> {
+fn comparability_of(labels: [List<Size>]) -> Comparability {
   sample = Sample.new(labels)
   layout = sample.layout()
   connections = Connections.new(layout)
   var sweeper = Sweeper.new(layout, connections)
-  blocks(layout, connections, edit sweeper, 10_000)
+  Comparability.new(layout, connections, edit sweeper, 10_000)
 }
+
+fn blocks_of(labels: [List<Size>]) -> List<List<u32>> { comparability_of(labels).blocks }
 
 test "with two groupings, the blocks are the connected sets" {
   expect blocks_of([[0, 1, 2, 2], [0, 0, 1, 2]]) == [[0, 0, 1], [0, 1, 1]]
@@ -41,7 +43,7 @@ test "ties give the blocks that random shifts do" (rows: List<[Label; 4]>) {
   connections = Connections.new(layout)
   var sweeper = Sweeper.new(layout, connections)
   shifts = random_shifts(layout, edit sweeper, 10_000)
-  for at, found in blocks(layout, connections, edit sweeper, 10_000) {
+  for at, found in Comparability.new(layout, connections, edit sweeper, 10_000).blocks {
     expect found == blocks_by_shifts(layout, at, connections.sets, shifts)
   }
 }
@@ -94,4 +96,26 @@ test "no two of a great many confounded groups are comparable by chance" {
   var sweeper = Sweeper.new(layout, connections)
   shifts = random_shifts(layout, edit sweeper, 10_000)
   expect Set.of(blocks_by_shifts(layout, 0, connections.sets, shifts)).size == count
+}
+
+test "a store's effect may only be added to its own region's" {
+  groupings = [labeled(8, row => row / 2), labeled(8, row => row / 4), labeled(8, row => row % 2)]
+  (store, region, product) = (Size(each(0..4)), Size(each(0..2)), Size(each(0..2)))
+  shifts = comparability_of(groupings).shifts
+  expect shifts.change_sum_of([store, region, product]) == (region != store / 2)
+}
+
+// No row has an age of 2 in year 2, and no two groups of a grouping are comparable.
+test "an age and a year may only be added to their own birth year" {
+  rows = labeled(16, row => row).filter(row => row != 10)
+  ages = rows.map(row => Size(row / 4))
+  years = rows.map(row => Size(row % 4))
+  shifts = comparability_of([ages, years, rows.map(row => Size(row / 4 + row % 4))]).shifts
+  (age, year, sum) = (Size(each(0..4)), Size(each(0..4)), Size(each(0..7)))
+  expect shifts.change_sum_of([age, year, sum]) == (sum != age + year)
+}
+
+test "a sum that a shift changes only slightly is still confounded" {
+  shifts = comparability_of(doubling_ages(each(1..=27))).shifts
+  expect shifts.change_sum_of([1, 1, 1]) and not shifts.change_sum_of([1, 1, 2])
 }

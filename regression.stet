@@ -2,7 +2,7 @@
 
 import parallel
 import ./columns { Columns, Effects, NotConverged }
-import ./comparability { all_stay_in_sets }
+import ./comparability { Comparability, Shifts, all_stay_in_sets }
 import ./connections { Connections }
 import ./influences { Influences }
 import ./layout { Groups, Layout }
@@ -22,6 +22,7 @@ pub data Regression {
   effects: Effects,
   blocks: List<List<u32>>,
   effect_exponent: Int,
+  shifts: Shifts,
   residuals: List<F64>,  // These are already in the user's units, and may have overflowed.
   degrees_of_freedom: Size,
 } where errors.size == verdicts.size, slope_exponents.size == verdicts.size
@@ -45,7 +46,7 @@ internal fn regress(
   scaled = parallel.map(values, each => each.scaled(layout.rows, layout.removed))
   exponent = scaled[count].1
   variables = scaled.map(each => each.0)
-  (columns, solution, blocks) = solve(layout, connections, variables, max_sweeps)
+  (columns, solution, comparable) = solve(layout, connections, variables, max_sweeps)
 
   slope_count = solution.verdicts.count(verdict => verdict is :slope(_))
   estimator = Estimator.new(layout, connections, clusterings, slope_count)
@@ -70,7 +71,8 @@ internal fn regress(
     effects,
     verdicts: solution.verdicts,
     noise_sources: solution.noise_sources,
-    blocks,
+    blocks: comparable.blocks,
+    shifts: comparable.shifts,
     effect_exponent: exponent,
     residuals: spread.residuals,
     degrees_of_freedom: estimator.degrees_of_freedom,
@@ -83,18 +85,18 @@ fn solve(
   connections: Connections,
   take variables: List<Variable>,
   max_sweeps: Int,
-) -> (Columns, Solution, List<List<u32>>) {
+) -> (Columns, Solution, Comparability) {
   proved require connections.are_of(layout)
-  claim if succeeds { all_stay_in_sets(result.2, layout, connections.sets) }
+  claim if succeeds { all_stay_in_sets(result.2.blocks, layout, connections.sets) }
 
   noises = variables[..variables.size - 1].map(variable => noise_level(variable))
   for at, noise in noises { variables[at].negligible = noise }
 
   var sweeper = Sweeper.new(layout, connections)
-  blocks = comparability.blocks(layout, connections, edit sweeper, max_sweeps)
+  comparable = Comparability.new(layout, connections, edit sweeper, max_sweeps)
   var columns = Columns.new(layout, variables, edit sweeper, max_sweeps)
   solution = least_squares.solve(edit columns, noises, edit sweeper)
-  (columns, solution, blocks)
+  (columns, solution, comparable)
 }
 
 // Finds the effects afresh. They're all that's left of the outcome once the slopes' share and the
