@@ -36,9 +36,9 @@ pub type Columns {
 // A column starts as its variable less `center`, and can be replaced by numbers of its own.
 type Column { variable: Variable, center: F64, replacement: Replacement? = none }
 
-// `effects` are what had been subtracted to leave these values. `lows` are the values' low parts,
-// if the masses are uneven.
-type Replacement { values: List<F64>, lows: List<F64>, effects: Effects }
+// `effects` are what had been subtracted to leave these values, and `centered` are the first
+// grouping's without the centers. `lows` are the values' low parts, if the masses are uneven.
+type Replacement { values: List<F64>, lows: List<F64>, effects: Effects, centered: List<F64> }
 
 // Subtracts group means from each variable until they vanish.
 pub fn Columns.new(
@@ -172,8 +172,8 @@ fn Columns.store(edit self, at: Size, multiples: [F64]) {
     (@sum_by_row(multiples), List<F64>())
   }
 
-  replacement = Replacement { values, lows, effects: @effects_of(multiples) }
-  @columns[at].replacement = replacement
+  (effects, centered) = (@effects_of(multiples), @centered_effects_of(multiples))
+  @columns[at].replacement = Replacement { values, lows, effects, centered }
   clear_lane(edit @effects[at / width], at % width)
   clear_lane(edit @low_effects[at / width], at % width)
 }
@@ -212,14 +212,7 @@ pub fn Columns.effects_of(self, multiples: [F64]) -> Effects {
   require multiples.size == @columns.size
 
   List.filled_by(@layout.groupings.size, grouping => {
-    var sums = List.filled(@layout.groupings[grouping].sizes.size, 0.0)
-    for batch, effects in @effects {
-      factors = multiples.chunk_up_to(batch, width)
-      for group, effect in effects[grouping] {
-        sums[group] = add_lanes(sums[group], factors, effect)
-      }
-    }
-
+    var sums = @swept_effects_of(multiples, grouping)
     for at, column in @columns {
       if multiples[at] == 0.0 { continue }
       if column.replacement is some(stored) {
@@ -231,6 +224,32 @@ pub fn Columns.effects_of(self, multiples: [F64]) -> Effects {
 
     sums
   })
+}
+
+// The first grouping's effects take in the variables' centers, which can cost them digits. These
+// are its effects without those.
+pub fn Columns.centered_effects_of(self, multiples: [F64]) -> List<F64> {
+  require multiples.size == @columns.size
+
+  var sums = @swept_effects_of(multiples, 0)
+  for at, column in @columns {
+    if multiples[at] != 0.0 and column.replacement is some(stored) {
+      for group, effect in stored.centered { sums[group] += multiples[at] * effect }
+    }
+  }
+
+  sums
+}
+
+// What the sweeps have subtracted in one grouping, since each column was last stored.
+fn Columns.swept_effects_of(self, multiples: [F64], grouping: Size) -> List<F64> {
+  var sums = List.filled(@layout.groupings[grouping].sizes.size, 0.0)
+  for batch, effects in @effects {
+    factors = multiples.chunk_up_to(batch, width)
+    for group, effect in effects[grouping] { sums[group] = add_lanes(sums[group], factors, effect) }
+  }
+
+  sums
 }
 
 inline fn add_lanes(start: F64, factors: [F64], values: Lanes) -> F64 {

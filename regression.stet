@@ -4,6 +4,7 @@ import parallel
 import ./columns { Columns, Effects, NotConverged }
 import ./comparability { Comparability, Shifts, all_stay_in_sets }
 import ./connections { Connections }
+import ./formula { Formula, Term }
 import ./influences { Influences }
 import ./layout { Groups, Layout }
 import ./least_squares { Solution, Verdict, noise_level }
@@ -23,6 +24,7 @@ pub data Regression {
   blocks: List<List<u32>>,
   effect_exponent: Int,
   shifts: Shifts,
+  formula: Formula,
   residuals: List<F64>,  // These are already in the user's units, and may have overflowed.
   degrees_of_freedom: Size,
 } where errors.size == verdicts.size, slope_exponents.size == verdicts.size
@@ -52,7 +54,7 @@ internal fn regress(
   estimator = Estimator.new(layout, connections, clusterings, slope_count)
   influences = Influences.new(layout, columns, solution)
   spread = influences.spread(clusterings, 1.0.ldexp(exponent))
-  effects = if columns.have_drifted() {
+  (effects, centered) = if columns.have_drifted() {
     find_effects(
       layout.unweighted(),
       connections,
@@ -62,7 +64,14 @@ internal fn regress(
       max_sweeps,
     )
   } else {
-    columns.effects_of(solution.residuals)
+    (columns.effects_of(solution.residuals), columns.centered_effects_of(solution.residuals))
+  }
+
+  formula = Formula {
+    center: variables[count].center(),
+    effects: [centered] + effects[1..],
+    terms: terms_of(solution.verdicts, scaled),
+    exponent,
   }
 
   Regression {
@@ -73,10 +82,22 @@ internal fn regress(
     noise_sources: solution.noise_sources,
     blocks: comparable.blocks,
     shifts: comparable.shifts,
+    formula,
     effect_exponent: exponent,
     residuals: spread.residuals,
     degrees_of_freedom: estimator.degrees_of_freedom,
   }
+}
+
+// `scaled` has each variable and its exponent.
+fn terms_of(verdicts: [Verdict], scaled: [(Variable, Int)]) -> List<Term> {
+  var terms = List<Term>()
+  for at, verdict in verdicts {
+    :slope(slope) = verdict else continue
+    terms.push(Term { slope, center: scaled[at].0.center(), exponent: scaled[at].1 })
+  }
+
+  terms
 }
 
 // Does all that needs sweeps, so that their sorted rows are freed before the errors are found.
@@ -100,7 +121,8 @@ fn solve(
 }
 
 // Finds the effects afresh. They're all that's left of the outcome once the slopes' share and the
-// residuals are taken out, so it takes no masses to tell them apart.
+// residuals are taken out, so it takes no masses to tell them apart. It also returns the first
+// grouping's effects without the variables' centers.
 fn find_effects(
   layout: Layout,
   connections: Connections,
@@ -108,7 +130,7 @@ fn find_effects(
   verdicts: [Verdict],
   residuals: [F64],
   max_sweeps: Int,
-) -> Effects {
+) -> (Effects, List<F64>) {
   factors = verdicts.map(verdict => if verdict is :slope(slope) { -slope } else { 0.0 }) + [1.0]
   var sums = residuals.map(residual => -residual), offset = 0.0
   for at, variable in variables {
@@ -124,6 +146,7 @@ fn find_effects(
   var sweeper = Sweeper.new(layout, connections)
   var effects =
     Columns.new(layout, [variable], edit sweeper, max_sweeps).effects_of([1.0.ldexp(exponent)])
+  centered = effects[0]
   for edit effect in effects[0] { effect += offset }
-  effects
+  (effects, centered)
 }
