@@ -147,9 +147,14 @@ pub fn Fit.effects(self, grouping: Str) -> List<Block<K>> fails LookupError {
 
 fn Fit.standing(self, grouping: Str, key: K) -> Standing fails LookupError {
   standings = @standings.get(grouping) else fail :unknown_grouping
-  number = standings.keys.position(key) else fail :unknown_group
-  if standings.groups[number].row_count == 0 { fail :unknown_group }
+  number = standings.used_group(key) else fail :unknown_group
   standings.groups[number]
+}
+
+// It's none unless a used row has the key.
+fn Standings.used_group(self, key: K) -> Size? {
+  number = try @keys.position(key)
+  if @groups[number].row_count > 0 { number } else { none }
 }
 
 // Whether these are the standings of one of the layout's groupings, with its keys and its sets.

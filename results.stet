@@ -18,7 +18,9 @@ pub type Fit<K: Key + Owned + Copy> {
   pub readonly residuals: List<F64>,
   // In order of their first rows. A model with one grouping has one set.
   pub readonly sets: List<ConnectedSet<K>>,
-  standings: Map<Text, Standings<K>>,  // By grouping.
+  standings: Map<Text, Standings<K>>,  // By grouping, in the order that they were added.
+  shifts: Shifts,
+  formula: Formula,
 }
 
 // The standard error is none if the data can't give one: there are no rows to spare, there's one

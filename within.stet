@@ -8,13 +8,14 @@
 
 pub module
 
-part effects, results, proofs/within
+part effects, predictions, results, proofs/within
 
 import parallel
 import ./columns { NotConverged }
-import ./comparability { all_stay_in_sets }
+import ./comparability { Shifts, all_stay_in_sets }
 import ./connections { Connections, Island, Sets, are_connected, is_cut_off }
 import ./false_drops
+import ./formula { Formula }
 import ./grouping { Grouping, Keyed, Matched }
 import ./layout { Groups, Layout }
 import ./least_squares
@@ -400,6 +401,8 @@ fn Model.fit_rows(self, take rows: Selection, observation_count: Size, max_sweep
     residuals: found.residuals,
     sets,
     standings,
+    shifts: found.shifts,
+    formula: found.formula,
   }
 
   proof @finds_its_sets(fit, fitted, connected.sets)
