@@ -4,6 +4,8 @@ import random
 import within { Fit, Model }
 import ./exact { Record }
 import ./plain { Row, Term, counted_effects, is_inside_clusters }
+import ./plain_shifts { Shifts }
+import ./predicting { predict }
 
 // Which rows are heavy. With `islands`, only the rows that link two islands are light.
 type Pattern = most | few | all_sizes | islands
@@ -80,6 +82,7 @@ fn expect_exact_answers(records: [Record], ways: [Int], tolerance: F64 = 1e-9) {
     }
   }
 
+  expect_exact_predictions(fit, used.map(each => each.row), expected, tolerance)
   expect fit.slopes.size == expected.terms.count(term => term is :predictor(_))
   (freedom, correction) = correction_of(used, ways, fit.slopes.size)
   expect fit.degrees_of_freedom == freedom
@@ -96,6 +99,36 @@ fn expect_exact_answers(records: [Record], ways: [Int], tolerance: F64 = 1e-9) {
       if tolerance <= 1e-9 { expect error.is_near(expected_error, 1e-12 + 1e-6 * error) }
     } else {
       expect fit.degrees_of_freedom == 0 or variance <= 1e-12 * unrelated or unrelated < 1e-16
+    }
+  }
+}
+
+// Tries each used row, and as many that mix their keys and have values beyond theirs.
+fn expect_exact_predictions(
+  fit: Fit<Int>,
+  used: [Row],
+  expected: exact.Regression,
+  tolerance: F64,
+) {
+  shifts = Shifts.new(used.map(row => row.groups))
+  var rng = random.new(used.size)
+  for own in used {
+    mixed = Row {
+      ..own,
+      groups: List.filled_by(own.groups.size, at => used[rng.below(used.size)].groups[at]),
+      predictors: own.predictors.map(_ => F64(rng.between(-40, 40))),
+    }
+
+    for row in [own, mixed] {
+      if shifts.leave_alone(row.groups) {
+        expect is_close(
+          predict(fit, row.groups, row.predictors),
+          expected.prediction(row),
+          tolerance,
+        )
+      } else {
+        expect predict(fit, row.groups, row.predictors) fails :disconnected | :confounded
+      }
     }
   }
 }

@@ -1,8 +1,9 @@
-// Compares the blocks with those of exact arithmetic, where the groups are barely linked.
+// Compares the blocks and the refusals with exact arithmetic, where the groups are barely linked.
 
 import random
 import within { Model }
-import ./plain_shifts
+import ./plain_shifts { Shifts }
+import ./predicting { predict }
 
 type Shape = sparse | banded | ages | paired_ages
 
@@ -28,17 +29,40 @@ test "the blocks match" {
   rows = draw_rows(each(Shape.all), each(0..40))
   var model = Model<List<Int>, Int>.new(rows, _ => 0.0)
   for at in 0..rows[0].size { model.add_grouping("g{at}", row => row[at]) }
-  fit = model.fit()
-
-  var numbers = Map<(Int, Int), Int>()
-  numbered = rows.map(row => {
-    List.filled_by(row.size, at => numbers.get_or_insert((at, row[at]), numbers.size))
-  })
-
-  shifts = [1, 2].map(seed => plain_shifts.random_shift(numbered, numbers.size, seed))
+  (fit, shifts) = (model.fit(), Shifts.new(rows))
   for at in 0..rows[0].size {
     keys = Set.of(rows.map(row => row[at])).keys()
-    expected = keys.group_by(key => shifts.map(shift => shift[numbers[(at, key)]])).values()
+    expected = keys.group_by(key => shifts.moves(at, key)).values()
     expect fit.effects("g{at}").map(block => block.groups.map(group => group.key)) == expected
+  }
+}
+
+fn planted(keys: [Int]) -> F64 { F64(keys.sum(key => key * key % 11)) }
+
+// Keys that are near a row's are the likeliest to be only just fixed.
+test "a prediction is given exactly if the rows fix it" {
+  set_time_limit(120s)
+  seed = each(0..25)
+  rows = draw_rows(each(Shape.all), seed)
+  var model = Model<List<Int>, Int>.new(rows, row => planted(row))
+  for at in 0..rows[0].size { model.add_grouping("g{at}", row => row[at]) }
+  (fit, shifts) = (model.fit(), Shifts.new(rows))
+
+  known = List.filled_by(rows[0].size, at => Set.of(rows.map(row => row[at])))
+  var rng = random.new(seed)
+  for row in rows {
+    expect predict(fit, row, []).is_near(planted(row), 1e-9)
+    keys = List.filled_by(row.size, at => {
+      near = row[at] + rng.between(-2, 2)
+      if known[at].has(near) { near } else { row[at] }
+    })
+
+    if shifts.leave_alone(keys) {
+      expect predict(fit, keys, []).is_near(planted(keys), 1e-7)
+    } else if Set.of(List.filled_by(keys.size, at => fit.set_of("g{at}", keys[at]))).size > 1 {
+      expect predict(fit, keys, []) fails :disconnected
+    } else {
+      expect predict(fit, keys, []) fails :confounded
+    }
   }
 }

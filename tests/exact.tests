@@ -56,6 +56,10 @@ pub fn Regression.coefficient(self, term: Term) -> F64 {
 
 pub fn Regression.residual(self, at: Int) -> F64 { ratio(@residuals[at], @determinant) }
 
+pub fn Regression.prediction(self, row: Row) -> F64 {
+  ratio(dot(@coefficients, values_of(@terms, row)), @determinant)
+}
+
 // The variance of one coefficient, with no correction: a sum over each pair of related copies. With
 // no ways of clustering, a copy is related only to itself.
 pub fn Regression.variance(self, records: [Record], column: Int, ways: [Int]) -> F64 {

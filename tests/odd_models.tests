@@ -5,6 +5,7 @@ import random
 import within { Fit, Model }
 import ./plain { Row }
 import ./plain_sweeps
+import ./predicting { predict }
 import ./weightings { Weighting }
 
 type Keys =
@@ -87,6 +88,12 @@ fn expect_a_solution(rows: [Row], fit: Fit<Int>, weight_of: fn(Int) -> F64) {
     for row, value in values { rests[row] -= slope * value }
     product = List.filled_by(used.size, row => values[row] * weighted[row]).sum()
     expect product.abs() < 1e-9 * F64(used.size)
+  }
+
+  // Up to 200 of the rows have to predict what's been fitted to them.
+  for at in 0..used.size by used.size.ceil_div(200) {
+    prediction = predict(fit, used[at].groups, used[at].predictors)
+    expect prediction.is_near(used[at].outcome - fit.residuals[at], 1e-10 * (size + 100.0))
   }
 
   // A baseline is its set's weighted average of what the slopes leave.
