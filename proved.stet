@@ -1,5 +1,5 @@
 // A generic function is only proved for the types that it's called with. These calls cover numbers
-// and text as keys, and the last one states the rule about disconnected sets from a user's side.
+// and text as keys, and the last two state the rule about disconnected sets from a user's side.
 
 must terminate
 
@@ -21,6 +21,14 @@ pub fn compare_ids(fit: Fit<Int>, grouping: Str, a: Int, b: Int) -> F64 {
 
 pub fn compare_names(fit: Fit<Text>, grouping: Str, a: Text, b: Text) -> F64 {
   fit.compare(grouping, a, b)
+}
+
+pub fn predict_by_id(fit: Fit<Int>, keys: [(Str, Int)], values: [(Str, F64)]) -> F64 {
+  fit.predict(keys, values)
+}
+
+pub fn predict_by_name(fit: Fit<Text>, keys: [(Str, Text)], values: [(Str, F64)]) -> F64 {
+  fit.predict(keys, values)
 }
 
 pub fn effects_by_id(fit: Fit<Int>, grouping: Str) -> List<Block<Int>> { fit.effects(grouping) }
@@ -79,8 +87,32 @@ pub fn compare_stores(sales: [Sale], a: Int, b: Int, stores: [Int], products: [I
   prove if are_apart {
     fit.set_number("store", a) is none or fit.set_number("store", a) != fit.set_number("store", b)
   } by {
-    model.islands_stay_apart(fit, island, 0, a, b)
+    model.islands_stay_apart(fit, island, 0, a, 0, b)
   }
 
   fit.compare("store", a, b)
+}
+
+// Nor is one of those stores ever predicted to sell one of the other products, or the reverse.
+pub fn predict_sale(sales: [Sale], sale: Sale, stores: [Int], products: [Int]) -> F64 {
+  spec are_apart = stores.has(sale.store) != products.has(sale.product)
+    and every each in sales { stores.has(each.store) == products.has(each.product) }
+
+  claim if are_apart { fails }
+
+  model = model_of(sales)
+  fit = model.fit()
+  spec island = Island { rows: fit.used_rows.filter(row => stores.has(sales[row].store)) }
+  prove if are_apart {
+    fit.set_number("store", sale.store) is none
+      or fit.set_number("store", sale.store) != fit.set_number("product", sale.product)
+  } by {
+    if stores.has(sale.store) {
+      model.islands_stay_apart(fit, island, 0, sale.store, 1, sale.product)
+    } else {
+      model.islands_stay_apart(fit, island, 1, sale.product, 0, sale.store)
+    }
+  }
+
+  fit.predict([("store", sale.store), ("product", sale.product)], [("price", sale.price)])
 }

@@ -8,7 +8,7 @@
 
 pub module
 
-part effects, predictions, results, proofs/within
+part effects, predictions, results, proofs/predictions, proofs/within
 
 import parallel
 import ./columns { NotConverged }

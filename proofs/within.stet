@@ -51,13 +51,15 @@ internal proof fn Model.islands_stay_apart(
   self,
   fit: Fit<K>,
   island: Island,
-  at: Size,
+  at_a: Size,
   a: K,
+  at_b: Size,
   b: K,
 ) {
   names = @grouping_names()
 
-  require @has_its_sets(fit), @has_only_its_groups(fit), at < names.size, names.size >= 2
+  require @has_its_sets(fit), @has_only_its_groups(fit), names.size >= 2
+  require at_a < names.size, at_b < names.size
   require every way in 0..names.size {
     every one in fit.used_rows {
       every other in fit.used_rows {
@@ -69,17 +71,17 @@ internal proof fn Model.islands_stay_apart(
   }
 
   require every row in fit.used_rows {
-    if island.rows.has(row) { @key_of(at, row) != b } else { @key_of(at, row) != a }
+    if island.rows.has(row) { @key_of(at_b, row) != b } else { @key_of(at_a, row) != a }
   }
 
-  claim fit.set_number(names[at], a) is none
-    or fit.set_number(names[at], a) != fit.set_number(names[at], b)
+  claim fit.set_number(names[at_a], a) is none
+    or fit.set_number(names[at_a], a) != fit.set_number(names[at_b], b)
 
   ways = @groupings.map(each => each.group_of)
   prove is_cut_off(island, fit.used_rows, ways)
 
-  if fit.used_rows.first_where(row => @key_of(at, row) == a) is some(one)
-      and fit.used_rows.first_where(row => @key_of(at, row) == b) is some(other) {
+  if fit.used_rows.first_where(row => @key_of(at_a, row) == a) is some(one)
+      and fit.used_rows.first_where(row => @key_of(at_b, row) == b) is some(other) {
     prove not are_connected(one, other, fit.used_rows, ways)
     prove are_connected(other, other, fit.used_rows, ways)
   }
