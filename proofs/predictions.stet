@@ -35,6 +35,7 @@ proof fn Fit.reads_every_key(self, keys: [(Str, K)], groups: [Size]) {
 
   claim @share_a_set(groups) == @has_in_one_set(keys)
 
+  // A name is given only once, so each key is the one that was read for its grouping.
   prove every each in keys {
     @standings.position(each.0) is some(at)
       and @set_number(each.0, each.1) == Int(@set_at(at, groups[at]))
