@@ -16,7 +16,8 @@ sed -n '/^```stet$/,/^```$/p' "$package/README.md" | grep -v '^```' > src/main.s
 stet release
 test "$(out/main)" = 'price: -5.89
 removed rows: [8]
-park less mill: 8.74'
+park less mill: 8.74
+tea in the park at 3.5: 31.24'
 
 # Then a program that relies on one of the package's claims, with keys of its own type.
 cat > src/main.stet <<'PROGRAM'
@@ -37,8 +38,11 @@ fn fit_sales(sales: [Sale]) -> Fit<Key> {
 
 fn main() {
   sales = List.filled_by(40, at => Sale { store: at % 4, product: "{at % 5}", units: F64(at % 4) })
-  Console.print(fit_sales(sales).compare("store", :store(3), :store(1)).to_fixed(2))
+  fit = fit_sales(sales)
+  Console.print(fit.compare("store", :store(3), :store(1)).to_fixed(2))
+  Console.print(fit.predict([("product", :product("4")), ("store", :store(3))]).to_fixed(2))
 }
 PROGRAM
 stet release
-test "$(out/main)" = 2.00
+test "$(out/main)" = '2.00
+3.00'
