@@ -41,7 +41,8 @@ fn predict_sales(has_regions: Bool) {
   fit = model.fit()
   if fit.used_rows.size < 999_000 or fit.slopes.size != 6 { panic("too little was fitted") }
 
-  start = Clock.monotonic()
+  // Other scripts share the machine, so it's the fastest 10,000 predictions that are timed.
+  var start = Clock.monotonic(), fastest = 1h
   for at, row in fit.used_rows {
     sale = sales[row]
     var keys: List<(Str, Text)> = [
@@ -52,10 +53,12 @@ fn predict_sales(has_regions: Bool) {
     if has_regions { keys.push(("region's week", region_week_of(sale))) }
     prediction = fit.predict(keys, List.filled_by(6, each => (names[each], sale.predictors[each])))
     if not prediction.is_near(sale.units - fit.residuals[at], 1e-6) { panic("row {row} is wrong") }
+    if at % 10_000 == 9_999 {
+      now = Clock.monotonic()
+      (fastest, start) = (min(fastest, now - start), now)
+    }
   }
 
-  // It takes a small part of this, and would take far longer if a prediction read every group.
-  time = Clock.monotonic() - start
-  Console.print("predicted {fit.used_rows.size} rows in {time}")
-  if time > 10s { panic("the predictions were slow") }
+  Console.print("predicted {fit.used_rows.size} rows, at best a million in {fastest * 100}")
+  if fastest * 100 > 5s { panic("the predictions were slow") }
 }
