@@ -1,0 +1,91 @@
+// Fits that should take about as long as each other have to, and have to give the planted slopes.
+
+import random
+import within { Fit, Model }
+
+data Sale { buyer: Int, seller: Int, predictors: List<F64>, units: F64 }
+
+// README.md says about three times as long, and this leaves room for a busy machine.
+const about_three = 4
+
+fn main() { fit_scattered_sales_with_a_chain() }
+
+fn verify(what: Str, holds: Bool) {
+  if not holds { panic("wrong {what}") }
+}
+
+// Other scripts share the machine, so a fit gets several tries.
+fn verify_time(what: Str, limit: Int, usual: fn() -> Duration, tested: fn() -> Duration) {
+  for _ in 0..6 {
+    (expected, taken) = (usual(), tested())
+    Console.print("{what}: {taken.ms()} ms beside {expected.ms()}")
+    if taken <= expected * limit { return }
+  }
+
+  panic("{what} took over {limit} times as long as it should")
+}
+
+fn timed(model: Model<Sale, Int>, check: fn(Fit<Int>)) -> Duration {
+  start = Clock.monotonic()
+  fit = model.fit() catch e { panic("{e}") }
+  taken = Clock.monotonic() - start
+  check(fit)
+  taken
+}
+
+fn model_of(sales: [Sale]) -> Model<Sale, Int> {
+  var model = Model<Sale, Int>.new(sales, sale => sale.units)
+  for at in 0..sales[0].predictors.size {
+    model.add_predictor("x{at}", sale => sale.predictors[at])
+  }
+
+  model.add_grouping("buyer", sale => sale.buyer)
+  model.add_grouping("seller", sale => sale.seller)
+  model
+}
+
+// The first predictor is the price.
+fn draw_sales(traders: [(Int, Int)], predictor_count: Size = 1) -> List<Sale> {
+  var rng = random.new(traders.size)
+  traders.map(((buyer, seller)) => {
+    predictors = List.filled_by(predictor_count, _ => rng.normal())
+    units = F64(buyer % 11 + seller % 11) - 2.0 * predictors[0] + rng.normal()
+    Sale { buyer, seller, predictors, units }
+  })
+}
+
+fn time_sales(sales: [Sale], error: F64) -> Duration {
+  timed(model_of(sales), fit => verify("price slope", fit.slopes[0].estimate.is_near(-2.0, error)))
+}
+
+fn scattered(count: Size, span: Int) -> List<(Int, Int)> {
+  var rng = random.new(1)
+  List.filled_by(count, _ => (rng.below(span), rng.below(span)))
+}
+
+// Each buyer has `each` sales, with the next `reach` sellers.
+fn chain(count: Size, first: Int, each: Int = 10, reach: Int = 4) -> List<(Int, Int)> {
+  var rng = random.new(2)
+  List.filled_by(count, at => (first + at / each, first + at / each + rng.below(reach)))
+}
+
+fn verify_together(what: Str, one: [Sale], other: [Sale], error: F64) {
+  both = one + other
+  verify_time(
+    what,
+    about_three,
+    () => time_sales(one, error) + time_sales(other, 0.2),
+    () => time_sales(both, error),
+  )
+}
+
+fn fit_scattered_sales_with_a_chain() {
+  for (length, predictor_count) in [(100_000, 1), (100_000, 20), (1_000, 1)] {
+    verify_together(
+      "a chain of {length} with {predictor_count.with_noun("predictor", "predictors")}",
+      draw_sales(scattered(900_000, 200_000), predictor_count),
+      draw_sales(chain(length, 199_990), predictor_count),
+      error: 0.01,
+    )
+  }
+}
