@@ -8,7 +8,10 @@ data Sale { buyer: Int, seller: Int, predictors: List<F64>, units: F64 }
 // README.md says about three times as long, and this leaves room for a busy machine.
 const about_three = 4
 
-fn main() { fit_scattered_sales_with_a_chain() }
+fn main() {
+  fit_scattered_sales_with_a_chain()
+  fit_mixtures()
+}
 
 fn verify(what: Str, holds: Bool) {
   if not holds { panic("wrong {what}") }
@@ -87,5 +90,44 @@ fn fit_scattered_sales_with_a_chain() {
       draw_sales(chain(length, 199_990), predictor_count),
       error: 0.01,
     )
+  }
+}
+
+// In `repeated`, each two traders have five sales. In `skewed`, a few traders have most of them.
+// `towns` are linked only to the next, by one sale each.
+type Market = sparse | dense | repeated | skewed | towns
+
+fn draw_market(market: Market, count: Size) -> List<(Int, Int)> {
+  var rng = random.new(3)
+  span = count / 5
+  match market {
+    :sparse => scattered(count, span)
+    :dense => scattered(count, span / 4)
+    :repeated => List.filled(5, scattered(count / 5, span / 5)).flatten()
+    :skewed => List.filled_by(count, _ => (skewed(edit rng, span), skewed(edit rng, span)))
+    :towns => List.filled_by(count, at => {
+      town = at % 4 * span / 4
+      (
+        town + rng.below(span / 4),
+        if at < 3 { town + span / 4 } else { town + rng.below(span / 4) },
+      )
+    })
+  }
+}
+
+fn skewed(edit rng: random.Rng, count: Int) -> Int {
+  F64(count + 1).pow(rng.float()).to_int_clamped(1, count) - 1
+}
+
+// Each market is beside a chain of any length and width, which may or may not be linked to it.
+fn fit_mixtures() {
+  var rng = random.new(4)
+  for market in Market.all {
+    sales = draw_sales(draw_market(market, 300_000))
+    for first in [0, 1_000_000] {
+      (length, reach) = (rng.between(1_000, 30_000), rng.between(2, 10))
+      links = chain(length, 1_000_000, 3 * reach, reach) + List.filled(3, (1_000_000, first))
+      verify_together("{market.name} with a chain of {length}", sales, draw_sales(links), 0.02)
+    }
   }
 }
