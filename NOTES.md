@@ -41,6 +41,7 @@
   refused for that names the first of its lightest used rows. Counts play no part in it.
 - Multiplying the counts takes no more time or memory. Weights from 1 to 1,000 take at most about
   three times as long as none. Very uneven counts may take more time and memory than even ones.
+- Two files that each fit quickly take at most about three times as long together as apart.
 - If every row is removed, or there were none, the fit fails.
 - Clusters don't remove rows: a row may be alone in its cluster.
 - A model with one grouping has one set, since the data fixes every difference between its effects.

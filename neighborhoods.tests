@@ -8,7 +8,9 @@ fn network_of(links: [(Size, Size)]) -> Network {
     Sample.new([labeled(2 * links.size, row => row / 2), links.flat_map(link => [link.0, link.1])])
   layout = sample.layout()
   parts = runs.sort(layout, layout.groupings[0], [layout.groupings[1].group_of])
-  networks.between_groups(parts, 0, layout.groupings[1].count(), keeps_runs: false)
+  count = layout.groupings[1].count()
+  of_runs = networks.tally(parts, 0, count, group => group)
+  networks.between_groups(parts, of_runs, count, keeps_runs: false)
 }
 
 fn proposed(neighborhoods: Neighborhoods, totals: [F64]) -> List<F64> {

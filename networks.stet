@@ -87,13 +87,13 @@ fn build_part(
   builder.network
 }
 
-// Links each run to its groups in one way, by the mass of the rows that they share.
-fn tally(parts: [Runs], way: Size, group_count: Size) -> Network {
+// Links each run to the nodes of its groups in one way, by the mass of the rows that they share.
+pub fn tally(parts: [Runs], way: Size, node_count: Size, node_of: pure fn(u32) -> u32) -> Network {
   joined(parallel.map(parts, runs => {
-    var builder = Builder.new(group_count), start = 0
+    var builder = Builder.new(node_count), start = 0
     for size in runs.sizes {
       for row in start..start + size {
-        builder.link(runs.members[runs.width * row + way], runs.row_mass(row))
+        builder.link(node_of(runs.members[runs.width * row + way]), runs.row_mass(row))
       }
 
       builder.end_node()
@@ -104,7 +104,7 @@ fn tally(parts: [Runs], way: Size, group_count: Size) -> Network {
   }))
 }
 
-fn Network.reversed(self, target_count: Size) -> Network {
+pub fn Network.reversed(self, target_count: Size) -> Network {
   var counts = List.filled(target_count + 1, Size(0))
   for link in @links { counts[link.to] += 1 }
   starts = runs.starts_of(counts)
@@ -122,10 +122,15 @@ fn Network.reversed(self, target_count: Size) -> Network {
 // A run links every two of its groups, unless that would take more links than this for each row.
 const most_links_per_row = 8
 
-// The first nodes are the groups of one way. A run that has too many of them to link directly gets
-// a node of its own after those, which comes to the same. With `keeps_runs`, every run does.
-pub fn between_groups(parts: [Runs], way: Size, group_count: Size, keeps_runs: Bool) -> Network {
-  of_runs = tally(parts, way, group_count)
+// The first nodes are the groups that `of_runs` tallies. A run that has too many of them to link
+// directly gets a node of its own after those, which comes to the same. With `keeps_runs`, each
+// does.
+pub fn between_groups(
+  parts: [Runs],
+  of_runs: Network,
+  group_count: Size,
+  keeps_runs: Bool,
+) -> Network {
   of_groups = of_runs.reversed(group_count)
   sizes = parts.flat_map(runs => runs.sizes)
   masses = parts.flat_map(runs => List.filled_by(runs.sizes.size, run => runs.run_mass(run)))

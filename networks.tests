@@ -5,7 +5,8 @@ fn network_of(labels: [List<Size>], keeps_runs: Bool) -> Network {
   sample = Sample.new(labels)
   layout = sample.layout()
   parts = runs.sort(layout, layout.groupings[0], [layout.groupings[1].group_of])
-  between_groups(parts, 0, layout.groupings[1].count(), keeps_runs)
+  count = layout.groupings[1].count()
+  between_groups(parts, tally(parts, 0, count, group => group), count, keeps_runs)
 }
 
 fn Network.listed(self) -> List<List<(Size, F64)>> {

@@ -1,16 +1,18 @@
 // Finds the two groupings whose weak links are slowing the sweeps, and gives them neighborhoods.
 
+import ./crowds { Crowds }
 import ./lanes { Lanes, zero }
 import ./layout { Layout }
 import ./neighborhoods { Neighborhoods }
-import ./networks
+import ./networks { between_groups, tally }
 import ./others { Others }
 import ./runs
 
 // A way is a position among the other groupings. A partner of none is the lead.
 pub data Pair { way: Size, partner: Size? }
 
-pub type Shortcut { pub readonly pair: Pair, neighborhoods: Neighborhoods }
+// If there are crowds, the neighborhoods are of their nodes.
+pub type Shortcut { pub readonly pair: Pair, neighborhoods: Neighborhoods, crowds: Crowds? = none }
 
 // Conjugate gradients take at most a step for each group, so this many are no trouble.
 const few_groups = 32
@@ -69,16 +71,24 @@ simd fn is_weak(others: Others, pair: Pair, direction: [Lanes]) -> Bool {
 }
 
 pub fn Shortcut.new(layout: Layout, others: Others, pair: Pair) -> Shortcut {
-  count = others.group_count(pair.way)
-  network = if pair.partner is some(way) {
+  (count, has_masses) = (others.group_count(pair.way), layout.masses.are_given())
+  if pair.partner is some(way) {
     group_of = layout.groupings[others.groupings[pair.way]].group_of
     parts = runs.sort(layout, layout.groupings[others.groupings[way]], [group_of])
-    networks.between_groups(parts, 0, count, keeps_runs: true)
-  } else {
-    networks.between_groups(others.parts, pair.way, count, keeps_runs: false)
+    network = between_groups(parts, tally(parts, 0, count, group => group), count, keeps_runs: true)
+    return Shortcut { pair, neighborhoods: Neighborhoods.new(network, has_masses) }
   }
 
-  Shortcut { pair, neighborhoods: Neighborhoods.new(network, layout.masses.are_given()) }
+  of_runs = tally(others.parts, pair.way, count, group => group)
+  crowds = Crowds.find(of_runs, count) else {
+    network = between_groups(others.parts, of_runs, count, keeps_runs: false)
+    return Shortcut { pair, neighborhoods: Neighborhoods.new(network, has_masses) }
+  }
+
+  // A crowd's links are far heavier than a group's, just as if the rows had masses.
+  to_nodes = tally(others.parts, pair.way, crowds.node_count, group => crowds.node_of[group])
+  network = between_groups(others.parts, to_nodes, crowds.node_count, keeps_runs: false)
+  Shortcut { pair, neighborhoods: Neighborhoods.new(network, has_masses: true), crowds }
 }
 
 // Replaces the means of the groupings that have shortcuts with the effects that those propose.
@@ -88,9 +98,14 @@ pub simd fn propose(shortcuts: [Shortcut], others: Others, totals: [Lanes], edit
     if pair.partner is some(way) { means[others.starts[way]..others.starts[way + 1]].fill(zero) }
   }
 
-  for Shortcut { pair, neighborhoods } in shortcuts {
-    // The nodes after the way's own are its partner's, whose effects cancel and so change sign.
+  for Shortcut { pair, neighborhoods, crowds } in shortcuts {
     (start, count) = (others.starts[pair.way], others.group_count(pair.way))
+    if crowds is some(found) {
+      found.propose(neighborhoods, totals[start..start + count], edit means[start..start + count])
+      continue
+    }
+
+    // The nodes after the way's own are its partner's, whose effects cancel and so change sign.
     offset = pair.partner.map(way => others.starts[way] - count)
     neighborhoods.propose(
       node => {
