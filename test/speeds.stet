@@ -3,14 +3,16 @@
 import random
 import within { Fit, Model }
 
-data Sale { buyer: Int, seller: Int, predictors: List<F64>, units: F64 }
+data Sale { buyer: Int, seller: Int, predictors: List<F64>, units: F64, weight: F64? = none }
 
 // README.md says about three times as long, and this leaves room for a busy machine.
 const about_three = 4
+const about_twenty = 20
 
 fn main() {
   fit_scattered_sales_with_a_chain()
   fit_mixtures()
+  fit_weighted_sales()
 }
 
 fn verify(what: Str, holds: Bool) {
@@ -44,6 +46,10 @@ fn model_of(sales: [Sale]) -> Model<Sale, Int> {
 
   model.add_grouping("buyer", sale => sale.buyer)
   model.add_grouping("seller", sale => sale.seller)
+  if sales[0].weight is not none {
+    model.weight_by(sale => sale.weight else panic("every sale has one"))
+  }
+
   model
 }
 
@@ -130,4 +136,33 @@ fn fit_mixtures() {
       verify_together("{market.name} with a chain of {length}", sales, draw_sales(links), 0.02)
     }
   }
+}
+
+// A share of the sales weigh `heavy`. With none, the weights are spread over all sizes up to that.
+fn verify_weighted(what: Str, sales: [Sale], heavy: F64, share: F64?) {
+  var rng = random.new(5)
+  weighted = sales.map(sale => {
+    power = if share is some(chance) { F64(Int(rng.chance(chance))) } else { rng.float() }
+    Sale { ..sale, weight: heavy.pow(power) }
+  })
+
+  // Very uneven weights can leave the slope to a few of the rows, so it's only as good as its
+  // error.
+  verify_time(
+    "{what} with weights of {heavy} on {share.map(each => "{each}") else "some"} of them",
+    if heavy <= 1e3 { about_three } else { about_twenty },
+    () => time_sales(sales, 0.02),
+    () => timed(model_of(weighted), fit => {
+      slope = fit.slopes[0]
+      error = if heavy <= 1e3 { 0.02 } else { 5.0 * (slope.standard_error else 0.0) }
+      verify("weighted slope", slope.estimate.is_near(-2.0, error))
+    }),
+  )
+}
+
+fn fit_weighted_sales() {
+  sales = draw_sales(scattered(1_000_000, 200_000))
+  for heavy in [1e3, 1e6, 1e9] { verify_weighted("a million sales", sales, heavy, 0.2) }
+  verify_weighted("a million sales", sales, 1e6, none)
+  verify_weighted("100,000 sales", draw_sales(scattered(100_000, 20_000)), 1e9, 0.2)
 }
