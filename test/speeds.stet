@@ -13,6 +13,7 @@ fn main() {
   fit_scattered_sales_with_a_chain()
   fit_mixtures()
   fit_weighted_sales()
+  fit_weighted_markets()
 }
 
 fn verify(what: Str, holds: Bool) {
@@ -165,4 +166,15 @@ fn fit_weighted_sales() {
   for heavy in [1e3, 1e6, 1e9] { verify_weighted("a million sales", sales, heavy, 0.2) }
   verify_weighted("a million sales", sales, 1e6, none)
   verify_weighted("100,000 sales", draw_sales(scattered(100_000, 20_000)), 1e9, 0.2)
+}
+
+fn fit_weighted_markets() {
+  var rng = random.new(6)
+  for market in Market.all {
+    sales = draw_sales(draw_market(market, 300_000))
+    for heavy in [1e3, 1e9] {
+      verify_weighted(market.name, sales, heavy, F64(rng.between(1, 20)) / 100.0)
+      verify_weighted(market.name, sales, heavy, none)
+    }
+  }
 }
