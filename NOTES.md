@@ -40,7 +40,8 @@
 - Used weights within a billion to one of each other are never refused as too uneven. A fit that's
   refused for that names the first of its lightest used rows. Counts play no part in it.
 - Multiplying the counts takes no more time or memory. Weights from 1 to 1,000 take at most about
-  three times as long as none. Very uneven counts may take more time and memory than even ones.
+  three times as long as none, and with two groupings, weights up to a billion take at most about
+  twenty. Very uneven counts may take more time and memory than even ones.
 - Two files that each fit quickly take at most about three times as long together as apart.
 - If every row is removed, or there were none, the fit fails.
 - Clusters don't remove rows: a row may be alone in its cluster.
@@ -78,9 +79,9 @@
 - A standard error is also none if the slope rests on rows that are fitted exactly, as when a
   predictor varies in just one pair of rows. That's when their residuals are under 1e-8 of the whole
   fit's, by weight times count. A fit that's perfect throughout can have errors of 0 or none.
-- The sweeps may bend their steps by conjugate gradients, and subtract the means of merged groups.
-  No system of equations is solved directly for the effects. So three groupings that are weakly
-  linked only together may be slow, or fail as not converged.
+- The sweeps may bend their steps by conjugate gradients, and subtract the means of merged groups,
+  or of trees of groups that heavy rows tie together. The model's equations are never solved
+  directly. So three groupings that are weakly linked only together may be slow, or not converge.
 - A fit that needs more than `max_sweeps`, which is 10,000 unless it's given, fails. The first
   sweep subtracts the groupings' means once, and each later one twice. A variable that's nearly
   explained is swept again, with a new allowance, and so is one with very uneven weights or counts.

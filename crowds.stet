@@ -3,11 +3,13 @@
 // which takes far longer than it saves. So each crowd is merged into one node before they're made.
 
 import math { pi }
+import parallel
 import random
 import ./lanes { Lanes, add_multiple, zero, zeros }
 import ./neighborhoods { Neighborhoods }
 import ./networks { Network }
 import ./others { share_of }
+import ./trees { Trees }
 
 // Crowds are found by giving the groups random effects from 0 to 1, and taking this many steps to
 // undo them. That leaves under 1/1,000 of any pattern that a plain step takes this share of.
@@ -24,37 +26,59 @@ const smallest_crowd = 32
 // How many groups a walk has to find, to show what they're like.
 const reach = 256
 
+// Neighborhoods are costly where each group leads to this many new ones.
+const costly_fan = 4
+
 // Crowds that hold less than this share of the groups aren't worth the steps that they'd add.
 const least_share = 0.05
 
 pub type Crowds {
   pub readonly node_of: List<u32>,  // For each group. Only the rest of its crowd has the same one.
   pub readonly node_count: Size,
-  shares: List<F64>,  // They're 0 for a group that has a node to itself.
+  step: Step,
 }
 
+// How a step turns the groups' totals into effects. With no masses, it takes a share of each.
+type Step = shares(List<F64>) | trees(Trees)
+
 // Each run's groups, and each group's runs.
-type Graph { of_runs: read Network, of_groups: Network }
+pub type Graph { of_runs: read Network, of_groups: Network }
 
-// `of_runs` links each run to its groups.
-pub fn Crowds.find(of_runs: Network, group_count: Size) -> Crowds? {
+// Returns none unless some of the groups are so well linked that neighborhoods would be costly.
+pub fn Graph.if_crowded(of_runs: Network, group_count: Size, has_masses: Bool) -> Graph? {
+  from of_runs
+
+  // With no masses, neighborhoods have half as many levels, and so are worth it for longer.
+  fan = if has_masses { costly_fan } else { 2 * costly_fan }
   graph = Graph { of_runs, of_groups: of_runs.reversed(group_count) }
-  if not graph.fans_out(fan: 8, admits: _ => true) { return none }
+  if graph.fans_out(fan, _ => true) { graph } else { none }
+}
 
-  var shares = shares_of(of_runs, group_count)
-  effects = graph.slow_effects(shares)
+pub fn Crowds.find(graph: Graph, has_masses: Bool) -> Crowds? {
+  (of_runs, group_count) = (graph.of_runs, graph.of_groups.node_count())
+  var step: Step = if has_masses {
+    :trees(Trees.new(of_runs, group_count))
+  } else {
+    :shares(shares_of(of_runs, group_count))
+  }
+
+  effects = graph.slow_effects(step)
   var node_of = List<u32>(), sizes = List<Size>()
   for gap in gaps {
     (node_of, sizes) = graph.gather(effects, gap)
-    if not graph.fans_out(fan: 4, admits: group => sizes[node_of[group]] == 1) { break }
+    if not graph.fans_out(costly_fan, group => sizes[node_of[group]] == 1) { break }
   }
 
   if F64(group_count - sizes.size) < least_share * F64(group_count) { return none }
-  for group, node in node_of {
-    if sizes[node] == 1 { shares[group] = 0.0 }
+
+  // The neighborhoods do all that's needed for a group that has a node to itself.
+  if edit step is :shares(shares) {
+    for group, node in node_of {
+      if sizes[node] == 1 { shares[group] = 0.0 }
+    }
   }
 
-  Crowds { node_of, node_count: sizes.size, shares }
+  Crowds { node_of, node_count: sizes.size, step }
 }
 
 // For each group, one over the mass that its runs' means don't take back.
@@ -75,9 +99,20 @@ fn shares_of(of_runs: Network, group_count: Size) -> List<F64> {
 pub simd fn Crowds.propose(self, between: Neighborhoods, totals: [Lanes], edit effects: [Lanes]) {
   require totals.size == @node_of.size, effects.size == @node_of.size
 
-  moves = @moves_of_nodes(between, totals)
-  for group, node in @node_of {
-    effects[group] += totals[group] * @shares[group] + moves[node]
+  match @step {
+    :shares(shares) => {
+      moves = @moves_of_nodes(between, totals)
+      for group, node in @node_of {
+        effects[group] += totals[group] * shares[group] + moves[node]
+      }
+    }
+
+    // A tree has to move all of its groups, so their nodes only go half of the way.
+    :trees(trees) => {
+      (means, moves) =
+        parallel.both_complete(() => trees.means_of(totals), () => @moves_of_nodes(between, totals))
+      for group, node in @node_of { effects[group] += means[group] + moves[node] * 0.5 }
+    }
   }
 }
 
@@ -170,18 +205,22 @@ inline fn Walk.explore(
 }
 
 // What the steps leave of random effects. Their lengths are Chebyshev's, from the shortest up.
-fn Graph.slow_effects(self, shares: [F64]) -> List<Lanes> {
+fn Graph.slow_effects(self, step: Step) -> List<Lanes> {
   var rng = random.new(0)
   var effects = List.filled_by(@of_groups.node_count(), _ => Lanes(_ => rng.float()))
   var means = zeros(@of_runs.node_count()), totals = zeros(effects.size)
-  for step in 0..step_count {
+  for done in 0..step_count {
     means.parallel_chunks(4096, (first, edit chunk) => @find_means(first, effects, edit chunk))
     totals.parallel_chunks(4096, (first, edit chunk) => {
       @find_totals(first, effects, means, edit chunk)
     })
 
-    for group, share in shares { totals[group] *= share }
-    angle = pi * (F64(step) + 0.5) / F64(step_count)
+    match step {
+      :shares(shares) => for group, share in shares { totals[group] *= share }
+      :trees(trees) => totals = trees.means_of(totals)
+    }
+
+    angle = pi * (F64(done) + 0.5) / F64(step_count)
     gain = least_gain + (most_gain - least_gain) * (1.0 + angle.cos()) / 2.0
     add_multiple(edit effects, Lanes(_ => -1.0 / gain), totals)
   }

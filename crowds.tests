@@ -7,7 +7,9 @@ fn nodes_of(buyers: [Size], sellers: [Size]) -> List<u32>? {
   layout = sample.layout()
   groups = layout.groupings[1]
   parts = runs.sort(layout, layout.groupings[0], [groups.group_of])
-  crowds = try Crowds.find(networks.tally(parts, 0, groups.count(), group => group), groups.count())
+  of_runs = networks.tally(parts, 0, groups.count(), group => group)
+  has_masses = each(false, true)
+  crowds = try Crowds.find(try Graph.if_crowded(of_runs, groups.count(), has_masses), has_masses)
   groups.group_of.map(group => crowds.node_of[group])
 }
 

@@ -22,7 +22,7 @@ pub type Others {
   // For each group, the set that its grouping and the lead alone would give it.
   set_of: List<Size>,
   set_shares: List<F64>,
-  boosts: List<F64>,  // For each group, if the rows have masses.
+  pub readonly boosts: List<F64>,  // For each group, if the rows have masses.
 }
   where starts.size == groupings.size + 1,
     folded.size == parts.size,

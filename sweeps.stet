@@ -32,6 +32,9 @@ const slow = 0.35
 const trial_gain = 10.0
 const trial_steps = 200
 
+// Trees that are on their own get only this many.
+const tree_trial_steps = 10
+
 // A number for each group of each grouping.
 pub type ByGroup = List<List<Lanes>>
 
@@ -86,13 +89,22 @@ pub fn Sweeper.sweep(
       (Uneven.new(layout, @others, explained), Lanes(_ => F64.infinity()))
   }
 
-  var next_look = 2, trial = search.start_trial()
+  var next_look = 2, trial = search.start_trial(@shortcuts)
   while search.steps < max_steps and search.take_means(@others, layout.masses) {
     decreases max_steps - search.steps
 
     // Looking takes a while, so it's done less and less often.
     if @trusts_shortcuts and search.is_slow and search.steps >= next_look {
-      if @add_shortcuts(layout, search.direction) { trial = search.start_trial() }
+      if weak_links.add_shortcuts(
+        edit @shortcuts,
+        layout,
+        @others,
+        search.direction,
+        search.steps,
+      ) {
+        trial = search.start_trial(@shortcuts)
+      }
+
       next_look = 2 * search.steps
     }
 
@@ -100,11 +112,11 @@ pub fn Sweeper.sweep(
     // learning, since what they propose isn't quite in proportion to the means.
     if not @shortcuts.is_empty() and search.steps >= trial.end {
       if not search.has_passed(trial) {
-        (@shortcuts, @trusts_shortcuts) = ([], false)
+        @replace_shortcuts(layout)
         search.forget_direction()
       }
 
-      trial = search.start_trial()
+      trial = search.start_trial(@shortcuts)
     }
 
     if search.steps > 0 {
@@ -126,23 +138,21 @@ pub fn Sweeper.sweep(
   (by_group, search.steps)
 }
 
-// Returns whether it found any.
-fn Sweeper.add_shortcuts(edit self, layout: Layout, direction: [Lanes]) -> Bool {
-  before = @shortcuts.size
-  for pair in weak_links.find_pairs(@others, direction) {
-    if not @shortcuts.any(each => each.pair == pair) {
-      @shortcuts.push(Shortcut.new(layout, @others, pair))
-    }
+// Trees get neighborhoods, and those are given up.
+fn Sweeper.replace_shortcuts(edit self, layout: Layout) {
+  if @shortcuts.any(each => each.has_only_trees()) {
+    for edit each in @shortcuts { each.add_neighborhoods(layout, @others) }
+  } else {
+    (@shortcuts, @trusts_shortcuts) = ([], false)
   }
-
-  @shortcuts.size > before
 }
 
 // By the step `end`, each lane's largest mean has to have reached its `goal`.
 type Trial { end: Int, goal: Lanes }
 
-fn Search.start_trial(self) -> Trial {
-  Trial { end: @steps + trial_steps, goal: @best / trial_gain }
+fn Search.start_trial(self, shortcuts: [Shortcut]) -> Trial {
+  steps = if shortcuts.any(each => each.has_only_trees()) { tree_trial_steps } else { trial_steps }
+  Trial { end: @steps + steps, goal: @best / trial_gain }
 }
 
 fn Search.has_passed(self, trial: Trial) -> Bool {

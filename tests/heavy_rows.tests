@@ -3,7 +3,7 @@
 import random
 import within { Model }
 
-data Sale { buyer: Int, seller: Int, units: F64, weight: F64 }
+data Sale { buyer: Int, seller: Int, noise: F64, weight: F64 }
 
 // In each, a trader has about five sales. A `mixture` is half scattered and half a chain.
 type Market = scattered | chain | map | mixture
@@ -31,12 +31,23 @@ test "weights of up to a billion never take over 60 sweeps" {
   sales = List.filled_by(sale_count, _ => {
     (buyer, seller) = draw_traders(edit rng, market)
     power = if share == 1.0 { rng.float() } else { F64(Int(rng.chance(share))) }
-    Sale { buyer, seller, units: F64(buyer % 11) + rng.normal(), weight: heavy.pow(power) }
+    Sale { buyer, seller, noise: rng.normal(), weight: heavy.pow(power) }
   })
 
-  var model = Model<Sale, Int>.new(sales, sale => sale.units)
+  // Each sale has a twin with the opposite noise, so the right answers are known.
+  twins = sales + sales.map(sale => Sale { ..sale, noise: -sale.noise })
+  var model =
+    Model<Sale, Int>.new(twins, sale => { F64(sale.buyer % 11 + sale.seller % 7) + sale.noise })
+
   model.add_grouping("buyer", sale => sale.buyer)
   model.add_grouping("seller", sale => sale.seller)
   model.weight_by(sale => sale.weight)
-  expect model.fit(max_sweeps: 60) succeeds
+  fit = model.fit(max_sweeps: 60)
+  for at, residual in fit.residuals { expect residual.is_near(twins[at].noise, 1e-7) }
+  for block in fit.effects("buyer") {
+    first = block.groups[0]
+    for group in block.groups {
+      expect (group.effect - first.effect).is_near(F64(group.key % 11 - first.key % 11), 1e-7)
+    }
+  }
 }
