@@ -15,6 +15,7 @@ fn main() {
   fit_mixtures()
   fit_weighted_sales()
   fit_weighted_markets()
+  fit_temperatures()
 }
 
 fn verify(what: Str, holds: Bool) {
@@ -174,5 +175,53 @@ fn fit_weighted_markets() {
       verify_weighted(market.name, sales, heavy, F64(rng.between(1, 20)) / 100.0)
       verify_weighted(market.name, sales, heavy, none)
     }
+  }
+}
+
+// Each sale has a level, which `predictor` turns into each of the numbers. It's also given those so
+// far.
+fn draw_readings(
+  count: Size,
+  predictor_count: Size,
+  is_weighted: Bool,
+  predictor: fn(edit random.Rng, F64, [F64]) -> F64,
+) -> List<Sale> {
+  var rng = random.new(7)
+  List.filled_by(count, _ => {
+    (buyer, seller, level) = (rng.below(count / 200), rng.below(count / 50), rng.normal())
+    var predictors = List<F64>()
+    predictors.reserve_exact(predictor_count)
+    for _ in 0..predictor_count { predictors.push(predictor(edit rng, level, predictors)) }
+    effects = F64(buyer % 11 + seller % 7)
+    units = effects + predictors[0] - 2.0 * predictors[predictor_count - 1] + rng.normal()
+    weight: F64? = if is_weighted { F64(1 + (7 * buyer + seller) % 5_000) } else { none }
+    Sale { buyer, seller, predictors, units, weight }
+  })
+}
+
+fn time_readings(sales: [Sale], error: F64) -> Duration {
+  timed(sales, fit => {
+    verify("drops", fit.dropped.is_empty())
+    verify("first slope", fit.slopes[0].estimate.is_near(1.0, error))
+    verify("last slope", fit.slopes[fit.slopes.size - 1].estimate.is_near(-2.0, error))
+  })
+}
+
+fn time_temperatures(spread: F64, is_weighted: Bool) -> Duration {
+  sales = draw_readings(1_000_000, 100, is_weighted, (edit rng, level, _) => {
+    level + spread * rng.normal()
+  })
+
+  time_readings(sales, 0.15)
+}
+
+fn fit_temperatures() {
+  for is_weighted in [false, true] {
+    verify_time(
+      if is_weighted { "weighted temperatures" } else { "temperatures" },
+      about_three,
+      () => time_temperatures(1.0, is_weighted),
+      () => time_temperatures(0.05, is_weighted),
+    )
   }
 }
