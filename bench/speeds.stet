@@ -16,6 +16,7 @@ fn main() {
   fit_weighted_sales()
   fit_weighted_markets()
   fit_temperatures()
+  fit_correlated_predictors()
 }
 
 fn verify(what: Str, holds: Bool) {
@@ -223,5 +224,32 @@ fn fit_temperatures() {
       () => time_temperatures(1.0, is_weighted),
       () => time_temperatures(0.05, is_weighted),
     )
+  }
+}
+
+// Each predictor is near the level, the last predictor, or the one a few places before it.
+type Likeness = level | last | cycle
+
+fn fit_correlated_predictors() {
+  var rng = random.new(8)
+  for is_weighted in [false, true] {
+    loose = draw_readings(100_000, 64, is_weighted, (edit each, _, _) => each.normal())
+    for likeness in Likeness.all {
+      (spread, period) = (0.05 * 1e-3.pow(rng.float()), rng.between(2, 24))
+      close = draw_readings(100_000, 64, is_weighted, (edit each, level, earlier) => {
+        spread * each.normal() + match likeness {
+          :level => level
+          :last => earlier.last() else level
+          :cycle => earlier.get(earlier.size - period) else each.normal()
+        }
+      })
+
+      verify_time(
+        "predictors within {spread.to_fixed(5)} of the {likeness.name}",
+        about_three,
+        () => time_readings(loose, 0.03),
+        () => time_readings(close, 0.03 / spread),
+      )
+    }
   }
 }
