@@ -43,6 +43,7 @@
   three times as long as none, and with two groupings, weights up to a billion take at most about
   twenty. Very uneven counts may take more time and memory than even ones.
 - Two files that each fit quickly take at most about three times as long together as apart.
+- Closely correlated predictors take at most about three times as long as loose ones.
 - If every row is removed, or there were none, the fit fails.
 - Clusters don't remove rows: a row may be alone in its cluster.
 - A model with one grouping has one set, since the data fixes every difference between its effects.

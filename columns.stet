@@ -1,7 +1,7 @@
 // The variables of a fit, less what the groups explain. What's left of a row is worked out from the
 // model's own number whenever it's needed, which is faster than storing it as well as smaller.
 
-part surveys, wide_rows
+part sums, surveys, wide_rows
 
 import parallel
 import ./lanes { Lanes, width, zero, zeros }
@@ -37,8 +37,11 @@ pub type Columns {
 type Column { variable: Variable, center: F64, replacement: Replacement? = none }
 
 // `effects` are what had been subtracted to leave these values, and `centered` are the first
-// grouping's without the centers. `lows` are the values' low parts, if the masses are uneven.
-type Replacement { values: List<F64>, lows: List<F64>, effects: Effects, centered: List<F64> }
+// grouping's without the centers.
+type Replacement { by_row: ByRow, effects: Effects, centered: List<F64> }
+
+// The column `at` becomes a sum of multiples of the columns, as the changes before this leave them.
+pub data Change { at: Size, multiples: List<F64> }
 
 // Subtracts group means from each variable until they vanish.
 pub fn Columns.new(
@@ -62,7 +65,7 @@ pub fn Columns.new(
   for batch in 0..count.ceil_div(width) {
     columns.effects.push([])
     columns.low_effects.push([])
-    columns.demean(batch, edit sweeper)
+    columns.demean(batch, pending: [], is_fresh: true, edit sweeper)
   }
 
   columns
@@ -74,7 +77,7 @@ pub fn Columns.have_drifted(self) -> Bool {
   if not @layout.masses.are_uneven() { return false }
   for at, Column { variable, .. } in @columns {
     limit = most_drift * max(variable.low.abs(), variable.high.abs())
-    effects = @effects_of(List.filled_by(@count(), other => F64(Int(other == at))))
+    effects = @effects_of(@only(at))
     if effects.flatten().any(effect => effect.abs() > limit) { return true }
   }
 
@@ -84,36 +87,49 @@ pub fn Columns.have_drifted(self) -> Bool {
 pub fn Columns.count(self) -> Size { @columns.size }
 pub fn Columns.batch_count(self) -> Size { @effects.size }
 
-// Replaces a column with a sum of multiples of the columns, and demeans that afresh.
-pub fn Columns.replace(edit self, at: Size, multiples: [F64], edit sweeper: Sweeper)
-    fails NotConverged {
-  @store(at, multiples)
-  @demean(at / width, edit sweeper)
+// The multiples that make up just one column.
+pub fn Columns.only(self, at: Size) -> List<F64> {
+  List.filled_by(@count(), other => F64(Int(other == at)))
+}
+
+// Replaces some columns, and demeans them afresh. The changes are in order of their columns.
+pub fn Columns.replace(edit self, changes: [Change], edit sweeper: Sweeper) fails NotConverged {
+  @store(changes)
+  batches = Set.of(changes.map(change => Size(change.at / width))).keys()
+  for done, batch in batches {
+    @demean(batch, pending: batches[done + 1..], is_fresh: batches.size > 1, edit sweeper)
+  }
 }
 
 // The sweeps only see totals, whose rounding is large beside a column that they nearly explain. So
 // the rows are looked at again afterward. If a mean hasn't vanished, what's left is stored, and
 // swept as a variable of its own.
-fn Columns.demean(edit self, batch: Size, edit sweeper: Sweeper) fails NotConverged {
+//
+// A look also finds the batch's products with every batch but the `pending` ones, which will find
+// their own. That's most of its time, so a batch that `is_fresh` is swept once before that's tried.
+fn Columns.demean(edit self, batch: Size, pending: [Size], is_fresh: Bool, edit sweeper: Sweeper)
+    fails NotConverged {
   // It returns only after a look at the rows has found no mean left.
   claim if succeeds { last Columns.open_lanes returned open and open.is_empty() }
 
+  others = List.filled_by(@batch_count(), each => Size(each)).filter(each => not pending.has(each))
   var steps_left = @max_steps, round = 0
   loop {
     decreases (max(3 - round, 0), max(steps_left + 1, 0))
 
     is_swept = not @effects[batch].is_empty()
-    var summary = @survey(batch, with_products: is_swept, is_exact: round >= 2)
+    may_be_done = round > 0 or not is_fresh
+    var summary = @survey(batch, if may_be_done { others[..] } else { [] }, is_exact: round >= 2)
     open = @open_lanes(batch, summary)
-    if is_swept and open.is_empty() { return }
+    if may_be_done and open.is_empty() { return }
     if steps_left < 0 { fail NotConverged {} }
 
     // Wide numbers leave room for a few rounds before anything has to be stored.
     if round > 2 or (round > 0 and not @layout.masses.are_uneven()) {
-      for lane in open {
-        at = batch * width + lane
-        @store(at, List.filled_by(@count(), other => F64(Int(other == at))))
-      }
+      @store(open.map(lane => Change {
+        at: batch * width + lane,
+        multiples: @only(batch * width + lane),
+      }))
     }
 
     if is_swept { summary.keep_only(Lanes(lane => F64(Int(open.has(lane))))) }
@@ -165,46 +181,21 @@ fn Columns.add_effects(edit self, batch: Size, take effects: ByGroup) {
   }
 }
 
-fn Columns.store(edit self, at: Size, multiples: [F64]) {
-  (values, lows) = if @layout.masses.are_uneven() {
-    @wide_sum_by_row(multiples)
-  } else {
-    (@sum_by_row(multiples), List<F64>())
+fn Columns.store(edit self, changes: [Change]) {
+  var sums = @sums_by_row(changes)
+  for number, Change { at, multiples } in changes {
+    (effects, centered) = (@effects_of(multiples), @centered_effects_of(multiples))
+    by_row = replace(edit sums[number], ByRow {})
+    @columns[at].replacement = Replacement { by_row, effects, centered }
+    clear_lane(edit @effects[at / width], at % width)
+    clear_lane(edit @low_effects[at / width], at % width)
   }
-
-  (effects, centered) = (@effects_of(multiples), @centered_effects_of(multiples))
-  @columns[at].replacement = Replacement { values, lows, effects, centered }
-  clear_lane(edit @effects[at / width], at % width)
-  clear_lane(edit @low_effects[at / width], at % width)
 }
 
 fn clear_lane(edit effects: ByGroup, lane: Size) {
   for edit by_group in effects {
     for edit effect in by_group { effect.of[lane] = 0.0 }
   }
-}
-
-// A sum of multiples of the columns, for each row. A row that isn't used gets 0.
-pub fn Columns.sum_by_row(self, multiples: [F64]) -> List<F64> {
-  (rows, row_count) = (@layout.rows, @layout.groupings[0].group_of.size)
-  bounds = tiles.part_bounds(rows.size)
-  starts = bounds.map(at => Int(rows.get(at) else row_count))
-  var sums = List.filled(row_count, 0.0)
-  parallel.parts(edit sums, starts, (part, edit of_part) => {
-    var tile = zeros(tile_size)
-    for some_rows in rows[bounds[part]..bounds[part + 1]].chunks(tile_size) {
-      for batch in 0..@batch_count() {
-        factors = multiples.chunk_up_to(batch, width)
-        if factors.all(factor => factor == 0.0) { continue }
-        @fill(batch, some_rows, edit tile[..some_rows.size])
-        for at, row in some_rows {
-          of_part[row - starts[part]] = add_lanes(of_part[row - starts[part]], factors, tile[at])
-        }
-      }
-    }
-  })
-
-  sums
 }
 
 // The effects that were subtracted to leave a sum of multiples of the columns.
@@ -246,6 +237,7 @@ fn Columns.swept_effects_of(self, multiples: [F64], grouping: Size) -> List<F64>
   var sums = List.filled(@layout.groupings[grouping].sizes.size, 0.0)
   for batch, effects in @effects {
     factors = multiples.chunk_up_to(batch, width)
+    if factors.all(factor => factor == 0.0) { continue }
     for group, effect in effects[grouping] { sums[group] = add_lanes(sums[group], factors, effect) }
   }
 

@@ -145,13 +145,37 @@ test "a replaced column has its products with those of every batch" {
   var sweeper = Sweeper.new(layout, Connections.new(layout))
   var columns = Columns.new(layout, values.map(each => variable_of(each)), edit sweeper, 100)
   before = copy columns.products
-  columns.replace(
-    1,
-    List.filled_by(11, at => if at == 1 or at == 9 { 2.0 } else { 0.0 }),
-    edit sweeper,
-  )
+  multiples = List.filled_by(11, at => if at == 1 or at == 9 { 2.0 } else { 0.0 })
+  columns.replace([Change { at: 1, multiples }], edit sweeper)
   for other in [0, 10] {
     expect columns.products[other][1].is_near(2.0 * (before[1][other] + before[9][other]), 1e-12)
+  }
+}
+
+test "each of several changes sees those before it, and all the products follow" {
+  var rng = random.new(5)
+  heavy = each(1.0, 1e4)
+  sample = Sample.new([labeled(40, row => row / 5), labeled(40, row => row % 3)])
+  weighting = Weighting { weights: List.filled_by(40, _ => heavy.pow(rng.float())) }
+  layout = sample.layout().weighted(weighting)
+  values = List.filled_by(26, _ => List.filled_by(40, _ => rng.normal()))
+  var sweeper = Sweeper.new(layout, Connections.new(layout))
+  var columns = Columns.new(layout, values.map(each => variable_of(each)), edit sweeper, 100)
+  var expected = List.filled_by(26, at => columns.sum_by_row(columns.only(at)))
+  var changes = List<Change>()
+  for (at, other) in [(1, 0), (3, 1), (17, 3)] {
+    var multiples = columns.only(at)
+    multiples[other] = -2.0
+    changes.push(Change { at, multiples })
+    for row in 0..40 { expected[at][row] -= 2.0 * expected[other][row] }
+  }
+
+  columns.replace(changes, edit sweeper)
+  for a, one in expected {
+    for b, other in expected {
+      product = List.filled_by(40, row => one[row] * other[row] * layout.masses.of_rows[row]).sum()
+      expect columns.products[a][b].is_near(product, 1e-10 * layout.masses.total)
+    }
   }
 }
 

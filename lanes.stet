@@ -1,6 +1,6 @@
 // Eight variables side by side, one in each lane of a vector. Finding a row's groups costs more
 // than the arithmetic does, so a pass over the rows takes about as long for eight variables as for
-// one. No arithmetic mixes the lanes.
+// one. No sweep mixes the lanes.
 
 pub const width = 8
 
@@ -17,6 +17,11 @@ pub inline fn Lanes.new(value_in: fn(Int) -> F64) -> Lanes {
 }
 
 pub inline fn Lanes.times(self, other: Lanes) -> Lanes { Lanes(lane => @of[lane] * other.of[lane]) }
+
+// Adding them in pairs is quicker than in turn.
+pub inline fn Lanes.sum(self) -> F64 {
+  ((@of[0] + @of[4]) + (@of[2] + @of[6])) + ((@of[1] + @of[5]) + (@of[3] + @of[7]))
+}
 
 // In each lane, the larger of this number and the size of the other. A NaN in `other` is ignored.
 pub inline fn Lanes.or_larger(self, other: Lanes) -> Lanes {

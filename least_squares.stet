@@ -4,7 +4,7 @@
 // it's dropped. Clearing the outcome in the same way leaves the residuals. The columns' dot
 // products are usually enough to do that, so the rows aren't read.
 
-import ./columns { Columns, NotConverged }
+import ./columns { Change, Columns, NotConverged }
 import ./sweeps { Sweeper }
 import ./variables { Variable }
 
@@ -15,6 +15,9 @@ const noise_in_size = 1e-13
 
 // Dot products are trusted until the squares of a sum's terms are this many times its own.
 const most_cancellation = 256.0
+
+// Up to this, they still have a few digits, which is enough to plan by.
+const most_to_plan_by = 1e10
 
 // Why a predictor has no slope. The second means the groups and the earlier predictors together.
 pub type Reason = explained_by_groups | explained_by_predictors
@@ -50,14 +53,17 @@ pub fn solve(edit columns: Columns, noises: [F64], edit sweeper: Sweeper) -> Sol
 
   // The cleared predictors that were kept, which are at right angles.
   var basis = List<Sum>(), drops = List<Drop?>()
+
+  // How much of each predictor is in each one's column.
+  var mixes = List.filled_by(noises.size, at => unit(noises.size, at))
   for at in 0..noises.size {
-    drops.push(try_to_keep(edit columns, at, edit basis, noises, edit sweeper))
+    drops.push(try_to_keep(edit columns, at, edit basis, edit mixes, noises, edit sweeper))
   }
 
   var residual = cleared(columns, noises.size, noises.map(_ => 0.0), basis)
   for _ in 0..most_clearings(columns) {
-    if not residual.has_canceled(columns) { break }
-    columns.replace(noises.size, residual.multiples, edit sweeper)
+    if not residual.cancels(columns, most_cancellation) { break }
+    columns.replace([Change { at: noises.size, multiples: residual.multiples }], edit sweeper)
     residual = cleared(columns, noises.size, residual.mix, basis)
   }
 
@@ -84,31 +90,83 @@ fn try_to_keep(
   edit columns: Columns,
   at: Size,
   edit basis: List<Sum>,
+  edit mixes: [List<F64>],
   noises: [F64],
   edit sweeper: Sweeper,
 ) -> Drop? {
   require at < noises.size < columns.count()
 
-  if columns.largest[at] <= noises[at] {
-    return Drop { reason: :explained_by_groups, noise_sources: [at] }
-  }
-
-  var sum = cleared(columns, at, unit(noises.size, at), basis)
+  if drop_of(columns, at, mixes[at], noises) is some(drop) { return drop }
+  var sum = cleared(columns, at, mixes[at], basis)
 
   // The largest number that's left is at least a typical one, so only a close call needs the rows.
-  typical = (sum.squares / columns.layout.masses.total).sqrt()
+  is_close_call = sum.typical(columns) <= noise_of(sum.mix, noises)
   for done in 0..most_clearings(columns) {
-    if not (sum.has_canceled(columns) or (done == 0 and typical <= sum.noise(noises))) { break }
-    columns.replace(at, sum.multiples, edit sweeper)
-    if columns.largest[at] <= sum.noise(noises) {
-      return Drop { reason: :explained_by_predictors, noise_sources: sum.noise_sources(noises) }
+    if not (sum.cancels(columns, most_cancellation) or (done == 0 and is_close_call)) { break }
+    changes = plan_changes(columns, at, basis, mixes, noises)
+    for change in changes {
+      var mix = List.filled(noises.size, 0.0)
+      for other, of_other in mixes { add_multiple(edit mix, change.multiples[other], of_other) }
+      mixes[change.at] = mix
     }
 
-    sum = cleared(columns, at, sum.mix, basis)
+    columns.replace(changes, edit sweeper)
+    if drop_of(columns, at, mixes[at], noises) is some(drop) { return drop }
+    sum = cleared(columns, at, mixes[at], basis)
   }
 
   basis.push(sum)
   none
+}
+
+// It's none unless all that's left in a predictor's column is noise. `mix` is the column's.
+fn drop_of(columns: Columns, at: Size, mix: [F64], noises: [F64]) -> Drop? {
+  if not (columns.largest[at] <= noise_of(mix, noises)) { return none }
+  if mix == unit(mix.size, at) {
+    return Drop { reason: :explained_by_groups, noise_sources: [at] }
+  }
+
+  Drop { reason: :explained_by_predictors, noise_sources: noisiest(mix, noises) }
+}
+
+// Replacing a column takes a pass over them all. So along with the predictor `first`, this clears
+// each later one that would need it too.
+fn plan_changes(
+  columns: Columns,
+  first: Size,
+  basis: [Sum],
+  mixes: [List<F64>],
+  noises: [F64],
+) -> List<Change> {
+  var planned = copy basis, is_sure = true, changes = List<Change>()
+  for at in first..noises.size {
+    if drop_of(columns, at, mixes[at], noises) is not none { continue }
+    sum = cleared(columns, at, mixes[at], planned)
+    if at == first or sum.cancels(columns, most_cancellation) {
+      changes.push(Change { at, multiples: sum.multiples })
+    }
+
+    // No column may take in a predictor that's then dropped, and one doubt puts the rest in doubt.
+    is_sure = is_sure
+      and not sum.cancels(columns, most_to_plan_by)
+      and sum.typical(columns) > 2.0 * noise_of(sum.mix, noises)
+    if is_sure { planned.push(sum) }
+  }
+
+  List.filled_by(changes.size, done => after(changes[done], changes[..done]))
+}
+
+// The same sum, of the columns that the earlier changes leave. Those are smaller, and so is its
+// rounding. All of these changes are of the columns as they are now.
+fn after(change: Change, earlier: [Change]) -> Change {
+  var multiples = copy change.multiples
+  for other in reverse earlier {
+    factor = multiples[other.at]
+    add_multiple(edit multiples, -factor, other.multiples)
+    multiples[other.at] = factor
+  }
+
+  Change { at: change.at, multiples }
 }
 
 // How often a column may be replaced by what's left of it. With uneven masses, the heavy rows'
@@ -130,21 +188,24 @@ fn cleared(columns: Columns, at: Size, take mix: List<F64>, basis: [Sum]) -> Sum
   Sum { multiples, mix, squares }
 }
 
-// If so, the errors of the earlier steps are large beside what's left, and it has to be worked out
-// row by row, and demeaned and cleared again.
-fn Sum.has_canceled(self, columns: Columns) -> Bool {
+// Whether the squares of its terms are over `most` times its own. If that's `most_cancellation`,
+// the errors of the earlier steps are large beside what's left, and it has to be worked out row by
+// row, and demeaned and cleared again.
+fn Sum.cancels(self, columns: Columns, most: F64) -> Bool {
   var of_terms = 0.0
   for at, multiple in @multiples { of_terms += multiple * multiple * columns.products[at][at] }
-  of_terms > most_cancellation * @squares
+  of_terms > most * @squares
 }
+
+fn Sum.typical(self, columns: Columns) -> F64 { (@squares / columns.layout.masses.total).sqrt() }
 
 // A sum inherits the noise of each predictor in it. A duration that's worked out from two
 // timestamps, say, is only as exact as they are.
-fn Sum.noise(self, noises: [F64]) -> F64 { dot(@mix.map(amount => amount.abs()), noises) }
+fn noise_of(mix: [F64], noises: [F64]) -> F64 { dot(mix.map(amount => amount.abs()), noises) }
 
 // The predictors that bring at least a tenth as much noise as the noisiest one does.
-fn Sum.noise_sources(self, noises: [F64]) -> List<Size> {
-  shares = List.filled_by(noises.size, at => @mix[at].abs() * noises[at])
+fn noisiest(mix: [F64], noises: [F64]) -> List<Size> {
+  shares = List.filled_by(noises.size, at => mix[at].abs() * noises[at])
   most = shares.max() else panic("the sum has a predictor")
   List.filled_by(shares.size, at => Size(at)).filter(at => shares[at] >= 0.1 * most)
 }

@@ -11,7 +11,7 @@ pub fn Columns.fill(self, batch: Size, rows: [Size], edit tile: [Lanes]) {
   var sources = [columns[0].variable.values; width], scales = zero, centers = zero
   for lane, column in columns {
     if column.replacement is some(stored) {
-      (sources[lane], scales.of[lane]) = (stored.values[..], 1.0)
+      (sources[lane], scales.of[lane]) = (stored.by_row.values[..], 1.0)
     } else {
       (sources[lane], scales.of[lane]) = (column.variable.values, column.variable.scale)
       centers.of[lane] = column.center
@@ -50,7 +50,7 @@ simd fn subtract(effects: [Lanes], group_of: [u32], rows: [Size], edit tile: [La
   for at, row in rows { tile[at] -= effects[group_of[row]] }
 }
 
-// What one part of the rows adds up to. `products` has a vector for each column.
+// What one part of the rows adds up to. `products` has a vector for each partner's column.
 type Survey {
   totals: List<Totals>,
   squares: Lanes = zero,
@@ -58,12 +58,11 @@ type Survey {
   products: List<Lanes>,
 }
 
-// Sums up a batch, and notes its largest numbers, and if asked its products with all the columns.
-fn Columns.survey(edit self, batch: Size, with_products: Bool, is_exact: Bool) -> Summary {
-  partners = if with_products { @batch_count() } else { 0 }
+// Sums up a batch, and notes its largest numbers, and its products with the `partners` batches.
+fn Columns.survey(edit self, batch: Size, partners: [Size], is_exact: Bool) -> Summary {
   parts = tiles.map_parts(@layout.rows, rows => @survey_part(batch, rows, partners, is_exact))
 
-  var squares = zero, largest = zero, products = zeros(partners * width)
+  var squares = zero, largest = zero, products = zeros(partners.size * width)
   for part in parts {
     squares += part.squares
     largest = largest.or_larger(part.largest)
@@ -72,7 +71,9 @@ fn Columns.survey(edit self, batch: Size, with_products: Bool, is_exact: Bool) -
 
   for at in batch * width..min(batch * width + width, @count()) {
     @largest[at] = largest.of[at % width]
-    for other, product in products.first_items(@count()) {
+    for place, product in products {
+      other = partners[place / width] * width + place % width
+      if other >= @count() { continue }
       @products[at][other] = product.of[at % width]
       @products[other][at] = product.of[at % width]
     }
@@ -91,13 +92,19 @@ fn Columns.survey(edit self, batch: Size, with_products: Bool, is_exact: Bool) -
   Summary { totals, squares, largest }
 }
 
-fn Columns.survey_part(self, batch: Size, rows: [Size], partners: Size, is_exact: Bool) -> Survey {
+fn Columns.survey_part(
+  self,
+  batch: Size,
+  rows: [Size],
+  partners: [Size],
+  is_exact: Bool,
+) -> Survey {
   masses = @layout.masses
   var survey = Survey {
     totals: @layout.groupings.map(
       groups => Totals.new(groups, rows, is_exact or masses.are_uneven())
     ),
-    products: zeros(partners * width),
+    products: zeros(partners.size * width),
   }
 
   size = min(tile_size, rows.size)
@@ -124,10 +131,10 @@ fn Columns.survey_part(self, batch: Size, rows: [Size], partners: Size, is_exact
       }
     }
 
-    for partner in 0..partners {
+    for place, partner in partners {
       if partner != batch { @fill(partner, some_rows, edit other_tile[..count]) }
       other = if partner == batch { tile[..count] } else { other_tile[..count] }
-      add_products(weighted, other, edit survey.products.chunk(partner, width))
+      add_products(weighted, other, edit survey.products.chunk(place, width))
     }
   }
 

@@ -18,12 +18,22 @@ pub inline fn Wide.plus(self, other: Wide) -> Wide {
   Wide.sum(highs.high, highs.low + (@low + other.low))
 }
 
-pub inline fn Wide.times(self, factor: F64) -> Wide {
-  high = @high * factor
-  Wide.sum(high, Lanes(lane => @high.of[lane].mul_add(factor, -high.of[lane])) + @low * factor)
+pub inline fn Wide.times(self, factors: Lanes) -> Wide {
+  high = @high * factors
+  error = Lanes(lane => @high.of[lane].mul_add(factors.of[lane], -high.of[lane]))
+  Wide.sum(high, error + @low * factors)
 }
 
-// Has one lane's number in every lane.
-pub inline fn Wide.only(self, lane: Int) -> Wide {
-  Wide { high: Lanes(_ => @high.of[lane]), low: Lanes(_ => @low.of[lane]) }
+// Has the sum of all the lanes in each.
+pub inline fn Wide.total(self) -> Wide {
+  halves = @plus(@swapped(4))
+  quarters = halves.plus(halves.swapped(2))
+  quarters.plus(quarters.swapped(1))
+}
+
+inline fn Wide.swapped(self, distance: Int) -> Wide {
+  Wide {
+    high: Lanes(lane => @high.of[lane ^ distance]),
+    low: Lanes(lane => @low.of[lane ^ distance]),
+  }
 }

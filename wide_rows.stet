@@ -8,7 +8,8 @@ fn Columns.wide_tile(self, batch: Size, rows: [Size]) -> List<Wide> {
   for lane, column in @columns.chunk_up_to(batch, width) {
     if column.replacement is some(stored) {
       for at, row in rows {
-        (tile[at].high.of[lane], tile[at].low.of[lane]) = (stored.values[row], stored.lows[row])
+        (tile[at].high.of[lane], tile[at].low.of[lane]) =
+          (stored.by_row.values[row], stored.by_row.lows[row])
       }
     } else {
       Variable { values, scale, .. } = column.variable
@@ -65,7 +66,7 @@ fn Survey.add_wide_totals(
 simd fn weigh_wide(masses: [F64], rows: [Size], edit tile: [Wide]) {
   require tile.size == rows.size
 
-  for at, row in rows { tile[at] = tile[at].times(masses[row]) }
+  for at, row in rows { tile[at] = tile[at].times(Lanes(_ => masses[row])) }
 }
 
 simd fn add_wide(edit highs: [Lanes], edit lows: [Lanes], other: [Lanes]) {
@@ -77,36 +78,32 @@ simd fn add_wide(edit highs: [Lanes], edit lows: [Lanes], other: [Lanes]) {
   }
 }
 
-// Like `sum_by_row`. Returns the high parts and the low parts.
-fn Columns.wide_sum_by_row(self, multiples: [F64]) -> (List<F64>, List<F64>) {
-  parts = tiles.map_parts(@layout.rows, rows => {
-    var sums = List<(Size, F64, F64)>()
-    for some_rows in rows.chunks(tile_size) {
-      var tile = List.filled(some_rows.size, Wide {})
-      for batch in 0..@batch_count() {
-        add_wide_lanes(edit tile, multiples.chunk_up_to(batch, width), @wide_tile(batch, some_rows))
-      }
-
-      for at, row in some_rows { sums.push((row, tile[at].high.of[0], tile[at].low.of[0])) }
-    }
-
-    sums
+// Like `sums`.
+simd fn Columns.wide_sums(self, changes: [Change], is_needed: [Bool], rows: [Size]) -> List<ByRow> {
+  var rests = List.filled_by(is_needed.size, batch => {
+    if is_needed[batch] { @wide_tile(batch, rows) } else { [] }
   })
 
-  row_count = @layout.groupings[0].group_of.size
-  var highs = List.filled(row_count, 0.0), lows = List.filled(row_count, 0.0)
-  for sums in parts {
-    for (row, high, low) in sums { (highs[row], lows[row]) = (high, low) }
+  var sums = List<ByRow>(), terms = List.filled(rows.size, Wide {})
+  for change in changes {
+    terms.fill(Wide {})
+    for batch, tile in rests {
+      factors = factors_of(change, batch)
+      if factors == zero { continue }
+      for at, rest in tile { terms[at] = terms[at].plus(rest.times(factors)) }
+    }
+
+    lane = change.at % width
+    for at, edit rest in rests[change.at / width] {
+      terms[at] = terms[at].total()
+      (rest.high.of[lane], rest.low.of[lane]) = (terms[at].high.of[0], terms[at].low.of[0])
+    }
+
+    sums.push(ByRow {
+      values: terms.map(sum => sum.high.of[0]),
+      lows: terms.map(sum => sum.low.of[0]),
+    })
   }
 
-  (highs, lows)
-}
-
-simd fn add_wide_lanes(edit sums: [Wide], factors: [F64], tile: [Wide]) {
-  require sums.size == tile.size
-
-  for lane, factor in factors {
-    if factor == 0.0 { continue }
-    for at, values in tile { sums[at] = sums[at].plus(values.only(lane).times(factor)) }
-  }
+  sums
 }
