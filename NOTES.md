@@ -1,11 +1,7 @@
 # Notes
 
 ## Open questions
-- Is it all right that a prediction shares the limit of `compare`, and can't see confounding that's
-  fainter than 1e-9? It takes three or more groupings, and records so sparse that changing such a
-  prediction by 1 would move other effects by a billion. The number is then that of one regression
-  with a column for every group, but others fit as well. Ruling it out takes exact elimination,
-  which would make large fits much slower.
+None.
 
 ## Rules that must always hold
 1. I get the slopes and residuals that I'd get by giving every group its own column.
@@ -24,7 +20,11 @@
 12. However uneven the weights, I get the answers of a weighted regression with a column for every
     group, or the fit fails and says why.
 13. A used record's own keys and values predict its outcome less its residual, up to rounding.
-14. Any prediction that I'm given is that of a regression with a column for every group.
+14. Any prediction that I'm given is that of a regression with a column for every group, but for
+    confounding that's fainter than 1e-9.
+15. A huge outcome never changes a comparison, prediction or residual that doesn't depend on it,
+    beyond the limit that README.md gives. I get the right one, or the fit fails and says where to
+    look.
 
 ## Other rules that a user would notice
 - A model needs at least one grouping. Two predictors can't share a name, and nor can two groupings.
@@ -67,8 +67,12 @@
   to about 1e-15 of its range isn't swept any further, and nor is a predictor that's dropped.
 - Means go by weight times count. Where those are over 1,024 to 1, a group's total has to be as
   small as if all its rows were the lightest, down to a mean of 1e-29 of the largest number left.
-- That largest number may be in another set. Beside a residual of 1e9, the effects along a weakly
-  linked chain can be off by about 1e-4.
+- An outcome's ordinary differences are those between rows of one group. If its range is over 1,024
+  times their size, or 128 times with weights or counts, the residuals' means also have to be 1e-12
+  of that size, as if all rows were the lightest. That takes a second allowance of sweeps.
+- Those differences count as larger if only a share of the rows have them: 100 times as large for
+  one row in 100. A large fit looks at one row in 16, so it can miss a few hundred ordinary rows
+  among a million huge ones.
 - A few huge outcomes, such as 1e20 for missing data, can swamp the others. So a fit with a used
   outcome beyond a million fails if most of the outcome's different values lie within 1e-9 of its
   range, and most residuals are within 1e-13 of that range or 1e-10 of the largest residual. Of the
@@ -89,7 +93,7 @@
 - With three or more groupings, rows that differ in only one grouping usually settle which groups
   are confounded. Otherwise they're found numerically, from seeded random shifts of the effects
   that change no row. Two groups count as comparable if shifts of about 1 move them apart by at most
-  1e-9, so confounding that's fainter than that may go unseen.
+  1e-9, so confounding that's fainter than that may go unseen. A prediction has the same limit.
 - A prediction is refused if the records don't fix it: its groups are in different sets, or are
   confounded, as with a store and a region that it isn't in. So is one that's too large for an F64.
 - A prediction's time doesn't grow with the number of records or groups, and the order of its keys

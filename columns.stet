@@ -6,7 +6,7 @@ part sums, surveys, wide_rows
 import parallel
 import ./lanes { Lanes, width, zero, zeros }
 import ./layout { Layout }
-import ./sweeps { ByGroup, Summary, Sweeper }
+import ./sweeps { ByGroup, Summary, Sweeper, no_limits }
 import ./tiles { Totals, tile_size }
 import ./variables { Variable }
 import ./wide { Wide }
@@ -14,7 +14,10 @@ import ./wide { Wide }
 // A mean has vanished once it's this small beside the largest number that's left.
 const tolerance = 1e-12
 
-// With uneven masses, effects that are this many times the size of their variable aren't trusted.
+// Wide numbers can take a mean down to this share of the largest number that's left.
+const wide_reach = 1e-29
+
+// With wide numbers, effects that are this many times the size of their variable aren't trusted.
 const most_drift = 1e3
 
 pub data NotConverged {}
@@ -28,12 +31,13 @@ pub type Columns {
   max_steps: Int,
   columns: List<Column>,
   effects: List<ByGroup> = [],  // For each batch, what's been subtracted from its values.
-  low_effects: List<ByGroup> = [],  // Their low parts, if the masses are uneven.
+  low_effects: List<ByGroup> = [],  // Their low parts, if the batch is wide.
   pub readonly largest: List<F64>,  // For each column, the size of the largest number left.
   pub readonly products: List<List<F64>>,  // For each two columns, their dot product by mass.
 } where largest.size == columns.size, products.size == columns.size
 
-// A column starts as its variable less `center`, and can be replaced by numbers of its own.
+// A column starts as its variable less `center`, and can be replaced by numbers of its own. Only
+// then are its means taken down as far as its variable's detail calls for.
 type Column { variable: Variable, center: F64, replacement: Replacement? = none }
 
 // `effects` are what had been subtracted to leave these values, and `centered` are the first
@@ -71,11 +75,11 @@ pub fn Columns.new(
   columns
 }
 
-// With uneven masses, the sweeps can add huge shifts that change no row. The rows are none the
+// With wide numbers, the sweeps can add huge shifts that change no row. The rows are none the
 // worse in wide numbers, but the effects have few digits left once they're rounded.
 pub fn Columns.have_drifted(self) -> Bool {
-  if not @layout.masses.are_uneven() { return false }
   for at, Column { variable, .. } in @columns {
+    if not @is_wide(at / width) { continue }
     limit = most_drift * max(variable.low.abs(), variable.high.abs())
     effects = @effects_of(@only(at))
     if effects.flatten().any(effect => effect.abs() > limit) { return true }
@@ -86,6 +90,21 @@ pub fn Columns.have_drifted(self) -> Bool {
 
 pub fn Columns.count(self) -> Size { @columns.size }
 pub fn Columns.batch_count(self) -> Size { @effects.size }
+
+// Whether a column has to be replaced before it's as exact as its variable needs.
+pub fn Columns.lacks_detail(self, at: Size) -> Bool {
+  @columns[at].variable.detail is not none and @columns[at].replacement is none
+}
+
+fn Column.detail(self) -> F64? {
+  if @replacement is none { none } else { @variable.detail }
+}
+
+// Whether a batch's totals are worked out in wide numbers.
+fn Columns.is_wide(self, batch: Size) -> Bool {
+  @layout.masses.are_uneven()
+    or @columns.chunk_up_to(batch, width).any(column => column.detail() is not none)
+}
 
 // The multiples that make up just one column.
 pub fn Columns.only(self, at: Size) -> List<F64> {
@@ -125,7 +144,7 @@ fn Columns.demean(edit self, batch: Size, pending: [Size], is_fresh: Bool, edit 
     if steps_left < 0 { fail NotConverged {} }
 
     // Wide numbers leave room for a few rounds before anything has to be stored.
-    if round > 2 or (round > 0 and not @layout.masses.are_uneven()) {
+    if round > 2 or (round > 0 and not @is_wide(batch)) {
       @store(open.map(lane => Change {
         at: batch * width + lane,
         multiples: @only(batch * width + lane),
@@ -159,7 +178,8 @@ fn Columns.open_lanes(self, batch: Size, summary: Summary) -> List<Size> {
     // when only rounding error is left. `Values.swamping_row` checks that it's no more than that.
     is_gone = largest <= 4.0 * F64.epsilon() * (variable.high - variable.low)
       or (squares / @layout.masses.lightest).sqrt() <= variable.negligible
-    if not (squares.is_finite() and (is_gone or worst.of[lane] <= tolerance * largest)) {
+    has_vanished = is_gone or worst.of[lane] <= tolerance * largest
+    if not (squares.is_finite() and has_vanished and worst.of[lane] <= summary.limits.of[lane]) {
       open.push(lane)
     }
   }
@@ -167,12 +187,26 @@ fn Columns.open_lanes(self, batch: Size, summary: Summary) -> List<Size> {
   open
 }
 
+// The largest mean that a column's detail allows. A light row may be all that links two heavy
+// groups, and only with uneven masses does a group's yardstick already allow for that.
+fn Columns.limit_of(self, at: Size, largest: F64) -> F64 {
+  (column, masses) = (@columns[at], @layout.masses)
+  detail = column.detail() else return F64.infinity()
+  wanted = tolerance * detail / if masses.are_uneven() { 1.0 } else { masses.unevenness() }
+
+  // If the groups explain everything, what's left has no size of its own to stop at.
+  size = max(largest, F64.epsilon() * (column.variable.high - column.variable.low))
+  max(wanted, wide_reach * size * masses.unevenness().clamp(1e3, 1e17))
+}
+
 fn Columns.add_effects(edit self, batch: Size, take effects: ByGroup) {
-  is_wide = @layout.masses.are_uneven()
   if @effects[batch].is_empty() {
-    if is_wide { @low_effects[batch] = effects.map(each => zeros(each.size)) }
     @effects[batch] = effects
-  } else if is_wide {
+  } else if @is_wide(batch) {
+    if @low_effects[batch].is_empty() {
+      @low_effects[batch] = effects.map(each => zeros(each.size))
+    }
+
     for at, each in effects {
       add_wide(edit @effects[batch][at], edit @low_effects[batch][at], each)
     }

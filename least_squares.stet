@@ -62,7 +62,7 @@ pub fn solve(edit columns: Columns, noises: [F64], edit sweeper: Sweeper) -> Sol
 
   var residual = cleared(columns, noises.size, noises.map(_ => 0.0), basis)
   for _ in 0..most_clearings(columns) {
-    if not residual.cancels(columns, most_cancellation) { break }
+    if not residual.needs_rows(columns, noises.size) { break }
     columns.replace([Change { at: noises.size, multiples: residual.multiples }], edit sweeper)
     residual = cleared(columns, noises.size, residual.mix, basis)
   }
@@ -102,7 +102,7 @@ fn try_to_keep(
   // The largest number that's left is at least a typical one, so only a close call needs the rows.
   is_close_call = sum.typical(columns) <= noise_of(sum.mix, noises)
   for done in 0..most_clearings(columns) {
-    if not (sum.cancels(columns, most_cancellation) or (done == 0 and is_close_call)) { break }
+    if not (sum.needs_rows(columns, at) or (done == 0 and is_close_call)) { break }
     changes = plan_changes(columns, at, basis, mixes, noises)
     for change in changes {
       var mix = List.filled(noises.size, 0.0)
@@ -142,7 +142,7 @@ fn plan_changes(
   for at in first..noises.size {
     if drop_of(columns, at, mixes[at], noises) is not none { continue }
     sum = cleared(columns, at, mixes[at], planned)
-    if at == first or sum.cancels(columns, most_cancellation) {
+    if at == first or sum.needs_rows(columns, at) {
       changes.push(Change { at, multiples: sum.multiples })
     }
 
@@ -188,9 +188,13 @@ fn cleared(columns: Columns, at: Size, take mix: List<F64>, basis: [Sum]) -> Sum
   Sum { multiples, mix, squares }
 }
 
-// Whether the squares of its terms are over `most` times its own. If that's `most_cancellation`,
-// the errors of the earlier steps are large beside what's left, and it has to be worked out row by
-// row, and demeaned and cleared again.
+// If so, the errors of the earlier steps are large beside what matters of a column's sum, and it
+// has to be worked out row by row, and demeaned and cleared again.
+fn Sum.needs_rows(self, columns: Columns, at: Size) -> Bool {
+  @cancels(columns, most_cancellation) or columns.lacks_detail(at)
+}
+
+// Whether the squares of its terms are over `most` times its own.
 fn Sum.cancels(self, columns: Columns, most: F64) -> Bool {
   var of_terms = 0.0
   for at, multiple in @multiples { of_terms += multiple * multiple * columns.products[at][at] }

@@ -65,6 +65,8 @@ pub inline fn Masses.are_given(self) -> Bool { not @of_rows.is_empty() }
 
 pub inline fn Masses.are_uneven(self) -> Bool { @heaviest > most_even * @lightest }
 
+pub fn Masses.unevenness(self) -> F64 { @heaviest / @lightest }
+
 // Whether a group's total weight is too large for an F64, in the user's units.
 pub fn Masses.would_overflow(self) -> Bool {
   @of_groups.any(masses => masses.any(mass => not (mass * @unit).is_finite()))

@@ -1,9 +1,10 @@
 // All of a fit's arithmetic, in which groups and predictors are only numbers.
 
 import parallel
-import ./columns { Columns, Effects, NotConverged }
+import ./columns { Change, Columns, Effects, NotConverged }
 import ./comparability { Comparability, Shifts, all_stay_in_sets }
 import ./connections { Connections }
+import ./details
 import ./formula { Formula, Term }
 import ./influences { Influences }
 import ./layout { Groups, Layout }
@@ -47,7 +48,8 @@ internal fn regress(
   count = values.size - 1
   scaled = parallel.map(values, each => each.scaled(layout.rows, layout.removed))
   exponent = scaled[count].1
-  variables = scaled.map(each => each.0)
+  var variables = scaled.map(each => each.0)
+  variables[count].detail = details.detail_of(variables[count], layout)
   (columns, solution, comparable) = solve(layout, connections, variables, max_sweeps)
 
   slope_count = solution.verdicts.count(verdict => verdict is :slope(_))
@@ -142,10 +144,15 @@ fn find_effects(
   }
 
   values = Values.read(sums, sum => sum)
-  (variable, exponent) = values.scaled(layout.rows, layout.removed)
+  var (variable, exponent) = values.scaled(layout.rows, layout.removed)
+  variable.detail = variables[verdicts.size].detail.map(detail => detail * variable.scale)
   var sweeper = Sweeper.new(layout, connections)
-  var effects =
-    Columns.new(layout, [variable], edit sweeper, max_sweeps).effects_of([1.0.ldexp(exponent)])
+  var columns = Columns.new(layout, [variable], edit sweeper, max_sweeps)
+  if columns.lacks_detail(0) {
+    columns.replace([Change { at: 0, multiples: [1.0] }], edit sweeper)
+  }
+
+  var effects = columns.effects_of([1.0.ldexp(exponent)])
   centered = effects[0]
   for edit effect in effects[0] { effect += offset }
   (effects, centered)

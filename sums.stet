@@ -2,7 +2,7 @@
 
 part of columns
 
-// A number for each row, or 0 if it isn't used. `lows` are the low parts, if the masses are uneven.
+// A number for each row, or 0 if it isn't used. `lows` are the low parts, if they're wide.
 type ByRow { values: List<F64> = [], lows: List<F64> = [] }
 
 // The cores share out this many rows at a time, so that their sums needn't all be kept twice.
@@ -16,6 +16,7 @@ pub fn Columns.sum_by_row(self, multiples: [F64]) -> List<F64> {
 // Returns what each change would leave in its column.
 fn Columns.sums_by_row(self, changes: [Change]) -> List<ByRow> {
   is_wide = @layout.masses.are_uneven()
+    or changes.any(change => @columns[change.at].variable.detail is not none)
   row_count = @layout.groupings[0].group_of.size
   var sums = changes.map(_ => ByRow {
     values: List.filled(row_count, 0.0),

@@ -69,8 +69,10 @@ fn Columns.survey(edit self, batch: Size, partners: [Size], is_exact: Bool) -> S
     lanes.add(edit products, part.products)
   }
 
+  var limits = no_limits
   for at in batch * width..min(batch * width + width, @count()) {
     @largest[at] = largest.of[at % width]
+    limits.of[at % width] = @limit_of(at, @largest[at])
     for place, product in products {
       other = partners[place / width] * width + place % width
       if other >= @count() { continue }
@@ -82,14 +84,14 @@ fn Columns.survey(edit self, batch: Size, partners: [Size], is_exact: Bool) -> S
   totals = List.filled_by(@layout.groupings.size, at => {
     groups = @layout.groupings[at]
     of_parts: List<read Totals> = parts.map(part => part.totals[at])
-    if @layout.masses.are_uneven() {
+    if @is_wide(batch) {
       tiles.merged_wide(groups, of_parts)
     } else {
       tiles.merged(groups, of_parts)
     }
   })
 
-  Summary { totals, squares, largest }
+  Summary { totals, squares, largest, limits, is_wide: @is_wide(batch) }
 }
 
 fn Columns.survey_part(
@@ -99,11 +101,9 @@ fn Columns.survey_part(
   partners: [Size],
   is_exact: Bool,
 ) -> Survey {
-  masses = @layout.masses
+  (masses, is_wide) = (@layout.masses, @is_wide(batch))
   var survey = Survey {
-    totals: @layout.groupings.map(
-      groups => Totals.new(groups, rows, is_exact or masses.are_uneven())
-    ),
+    totals: @layout.groupings.map(groups => Totals.new(groups, rows, is_exact or is_wide)),
     products: zeros(partners.size * width),
   }
 
@@ -111,7 +111,7 @@ fn Columns.survey_part(
   var tile = zeros(size), other_tile = zeros(size), weighted_tile = List<Lanes>()
   for some_rows in rows.chunks(tile_size) {
     count = some_rows.size
-    if masses.are_uneven() {
+    if is_wide {
       survey.add_wide_totals(@layout, some_rows, @wide_tile(batch, some_rows), edit tile[..count])
     } else {
       @fill(batch, some_rows, edit tile[..count])
@@ -125,7 +125,7 @@ fn Columns.survey_part(
 
     weighted = if masses.are_given() { weighted_tile[..] } else { tile[..count] }
     survey.measure(tile[..count], weighted)
-    if not masses.are_uneven() {
+    if not is_wide {
       for at, groups in @layout.groupings {
         survey.totals[at].add(groups.group_of, some_rows, weighted)
       }

@@ -22,7 +22,7 @@ const rounding = 2e-15
 
 // A direction that changes the rows this little, in squares, is only rounding error.
 const no_change = 1e-14
-const no_wide_change = 1e-30  // With uneven masses.
+const no_wide_change = 1e-30  // With wide totals.
 
 // A step that leaves more than this share of the largest mean is slow.
 const slow = 0.35
@@ -39,7 +39,15 @@ const tree_trial_steps = 10
 pub type ByGroup = List<List<Lanes>>
 
 // What the sweeps need to know about the rows. In the sums, each row is multiplied by its mass.
-pub data Summary { totals: ByGroup, squares: Lanes, largest: Lanes }
+pub data Summary {
+  totals: ByGroup,
+  squares: Lanes,
+  largest: Lanes,
+  limits: Lanes = no_limits,  // The means have to get below these too, however large the rows are.
+  is_wide: Bool = false,      // Whether the totals were added up in wide numbers.
+}
+
+pub const no_limits = Lanes { of: [F64.infinity(); width] }
 
 // A NaN in a total is also in `squares`, so it's ignored here.
 pub simd fn Summary.largest_mean(self, layout: Layout) -> Lanes {
@@ -84,7 +92,8 @@ pub fn Sweeper.sweep(
   explained = @others.take_lead_means(edit by_group[@others.lead], edit totals)
 
   var search = Search.new(totals, summary.squares - explained, summary.largest, @others.parts.size)
-  if layout.masses.are_uneven() {
+  search.limits = summary.limits
+  if summary.is_wide {
     (search.uneven, search.best) =
       (Uneven.new(layout, @others, explained), Lanes(_ => F64.infinity()))
   }
@@ -166,6 +175,7 @@ type Search {
   totals: List<Lanes>,  // Of what's left of the rows.
   squares: Lanes,       // Likewise.
   largest: Lanes,       // At the start.
+  limits: Lanes = no_limits,
   is_open: [Bool; width] = [true; width],
   means: List<Lanes>,
   best: Lanes,            // The smallest that the largest mean has been.
@@ -221,7 +231,7 @@ fn Search.take_means(edit self, others: Others, masses: Masses) -> Bool {
         or (@best.of[lane] < 1e-10 * largest and mean > 1e3 * @best.of[lane])
     }
 
-    if is_lost or mean <= aim * typical { @is_open[lane] = false }
+    if is_lost or mean <= min(aim * typical, @limits.of[lane] / 2.0) { @is_open[lane] = false }
     if @is_open[lane] and is_slow { @is_slow = true }
   }
 

@@ -1,4 +1,4 @@
-// What the sweeps keep track of if the masses are uneven.
+// What the sweeps keep track of if the totals are wide, as they are if the masses are uneven.
 //
 // Where only light rows link heavy groups, the totals that show a wrong effect can be smaller than
 // the rounding of the others. So the sweeps stop when they've reached that rounding, and start

@@ -59,8 +59,16 @@ pub spec fn Values.is_beyond_a_million(self, row: Int) -> Bool {
 
 // The variable is `scale` times `values`, which has a number for each row, used or not. In the used
 // rows it's between `low` and `high`, and small enough to square. Nobody needs what's left of it,
-// once that has a norm of `negligible`.
-pub data Variable { values: [F64], scale: F64, low: F64, high: F64, negligible: F64 = 0.0 }
+// once that has a norm of `negligible`. If it has a `detail`, differences of that size matter too,
+// however large its other numbers are.
+pub data Variable {
+  values: [F64],
+  scale: F64,
+  low: F64,
+  high: F64,
+  negligible: F64 = 0.0,
+  detail: F64? = none,
+}
 
 // Numbers that are far from zero are moved to it by this much, which leaves more digits for their
 // effects.
@@ -88,11 +96,10 @@ pub fn Values.scaled(self, used: [Size], removed: [Size]) -> (Variable, Int) {
 }
 
 // A difference that's within this share of a number can't be told from that number's rounding.
-const rounding = 1e-13
+pub const rounding = 1e-13
 
-// The sweeps stop at about 1e-12 of the largest residual, so one that's within this share of it has
-// two digits at most.
-const unswept = 1e-10
+// A residual that's within this share of the largest is dwarfed by it.
+const dwarfed = 1e-10
 
 // Numbers that are all within this share of the range have few digits left in a fit.
 const crowded = 1e-9
@@ -112,7 +119,7 @@ pub fn Values.swamping_row(
   Variable { scale, low, high, .. } = @scaled(used, removed).0
   range = high - low
   (least, most) = bounds_of(residuals)
-  lost = max(rounding * range / scale, unswept * max(-least, most))
+  lost = max(rounding * range / scale, dwarfed * max(-least, most))
   if not is_mostly_within(lost, residuals, used, weighting) { return none }
 
   // Equal numbers count once, since a code for missing data can be in most of the rows.

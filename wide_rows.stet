@@ -1,4 +1,5 @@
-// What's left of the rows, worked out in wide numbers. It's only used if the masses are uneven.
+// What's left of the rows, worked out in wide numbers. It's only used if the masses are uneven, or
+// a variable has detail.
 
 part of columns
 
@@ -7,10 +8,10 @@ fn Columns.wide_tile(self, batch: Size, rows: [Size]) -> List<Wide> {
   var tile = List.filled(rows.size, Wide {}), centers = zero
   for lane, column in @columns.chunk_up_to(batch, width) {
     if column.replacement is some(stored) {
-      for at, row in rows {
-        (tile[at].high.of[lane], tile[at].low.of[lane]) =
-          (stored.by_row.values[row], stored.by_row.lows[row])
-      }
+      ByRow { values, lows } = stored.by_row
+      for at, row in rows { tile[at].high.of[lane] = values[row] }
+      if lows.is_empty() { continue }
+      for at, row in rows { tile[at].low.of[lane] = lows[row] }
     } else {
       Variable { values, scale, .. } = column.variable
       for at, row in rows { tile[at].high.of[lane] = values[row] * scale }
@@ -20,7 +21,8 @@ fn Columns.wide_tile(self, batch: Size, rows: [Size]) -> List<Wide> {
 
   subtract_centers(centers, edit tile)
   for at, effects in @effects[batch] {
-    subtract_wide(effects, @low_effects[batch][at], @layout.groupings[at].group_of, rows, edit tile)
+    lows = @low_effects[batch].get(at) else []
+    subtract_wide(effects, lows, @layout.groupings[at].group_of, rows, edit tile)
   }
 
   tile
@@ -40,7 +42,9 @@ simd fn subtract_wide(
   require tile.size == rows.size
 
   for at, row in rows {
-    tile[at] = tile[at].plus(Wide { high: -highs[group_of[row]], low: -lows[group_of[row]] })
+    group = group_of[row]
+    low = if lows.is_empty() { zero } else { lows[group] }
+    tile[at] = tile[at].plus(Wide { high: -highs[group], low: -low })
   }
 }
 
@@ -59,7 +63,7 @@ fn Survey.add_wide_totals(
   edit tile: [Lanes],
 ) {
   round_tile(wide, edit tile)
-  weigh_wide(layout.masses.of_rows, rows, edit wide)
+  if layout.masses.are_given() { weigh_wide(layout.masses.of_rows, rows, edit wide) }
   for at, groups in layout.groupings { @totals[at].add_wide(groups.group_of, rows, wide) }
 }
 

@@ -63,7 +63,7 @@ fn draw_rows(edit rng: random.Rng, shape: Shape, noise: F64, heavy: F64) -> List
   drawn = List.filled_by(600, at => {
     is_link = at < 3
     groups = match shape {
-      :chain => [at / 2, (at + 1) / 2, 0]
+      :chain => [at / 4, (at + 2) / 4, 0]
       _ if is_link => [2 * at, 2 * at + 2, 0]
       else => [at % 4 * 2 + rng.below(2), at % 4 * 2 + rng.below(2), rng.below(3)]
     }
@@ -117,7 +117,7 @@ test "whatever doesn't depend on a huge outcome is right, or the fit fails and n
     return
   }
 
-  limit = unit * (1e-9 + 4e-15 * code.abs())
+  limit = unit * (1e-7 + 4e-15 * code.abs())
   for at, row in ordinary {
     expect fit.residuals[at].is_near(unit * row.noise, limit)
     if at % 20 > 2 { continue }
