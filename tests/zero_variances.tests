@@ -1,8 +1,9 @@
 // Rounding must never be given as a standard error.
 
+import random
 import within { Fit, Model }
 import ./exact { Record }
-import ./plain { Row }
+import ./plain { Row, Term }
 
 fn fit_of(records: [Record], ways: [Int]) -> Fit<Int> {
   var model = Model<Record, Int>.new(records, each => each.row.outcome)
@@ -58,4 +59,64 @@ test "nor do two that cancel to just under the limit, though they do just over i
   slope = fit_of(sales, [0, 1]).slopes[0]
   expect slope.estimate.is_near(7.634615, 1e-6)
   expect (slope.standard_error is none) == (heavy == 1e9)
+}
+
+// So few rows often cancel exactly. Some groups, or an earlier predictor, add a large number to
+// each variable, which changes no variance but makes for more rounding.
+fn draw_records(edit rng: random.Rng) -> List<Record> {
+  (width, predictor_count) = (rng.between(1, 2), rng.between(1, 3))
+  [in_predictors, in_outcome, of_first] = List.filled_by(3, _ => {
+    if rng.chance(0.5) { 0.0 } else { 1e7.pow(rng.float()).round() }
+  }) else panic("there are three")
+
+  (most_weight, most_count) = [(1.0, 1.0), (1e3, 1.0), (1e9, 1.0), (1.0, 1e3)][rng.below(4)]
+  List.filled_by(width + predictor_count + rng.between(2, 5), _ => {
+    groups = List.filled_by(width, _ => rng.below(2))
+    var predictors = List.filled_by(predictor_count, _ => F64(rng.below(2)))
+    predictors[predictor_count - 1] += of_first * predictors[0] * F64(Int(predictor_count > 1))
+    predictors[0] += if of_first == 0.0 { in_predictors * F64(groups.sum()) } else { 0.0 }
+    outcome = F64(rng.below(4)) + in_outcome * (F64(groups[0]) + predictors[0] % 2.0)
+    row = Row {
+      groups,
+      predictors,
+      clusters: [rng.below(2), rng.below(3), rng.below(3), 0],
+      outcome,
+    }
+
+    (weight, count) = (most_weight.pow(F64(rng.below(4)) / 3.0), most_count.pow(F64(rng.below(2))))
+    Record { row, weight: weight.round(), count: count.to_int() else panic("it's whole") }
+  })
+}
+
+test "a variance of exactly 0 gives no error, and one that's over the limits gives the right one" {
+  set_time_limit(120s)
+  var rng = random.new(each(0..20)), zeros = 0
+  for _ in 0..300 {
+    (records, ways) = (draw_records(edit rng), [0, 1, 2][..rng.between(1, 3)])
+    fit = fit_of(records, ways) catch :no_rows_left | :outcome_too_large(_) { continue }
+    used = fit.used_rows.map(row => records[row])
+    groupings = List.filled_by(used[0].row.groups.size, at => at)
+    predictors = List.filled_by(used[0].row.predictors.size, at => Term.predictor(at))
+    expected =
+      exact.regress(used, plain.group_terms(used.map(each => each.row), groupings) + predictors)
+    is_perfect = List.filled_by(used.size, at => expected.residual(at)).all(each => each == 0.0)
+    if is_perfect or fit.degrees_of_freedom == 0 { continue }
+
+    for column, term in expected.terms {
+      :predictor(at) = term else continue
+      error = (try fit.slope("x{at}")).standard_error
+      variance = expected.variance(used, column, ways)
+      zeros += Int(variance == 0.0)
+      if variance <= 0.0 { expect error is none }
+
+      // The small-sample correction is from 1 to twice the number of rows.
+      if error is some(given) {
+        expect 0.999 < given * given / variance < 2.0 * F64(used.size)
+      } else if used.all(each => each.count == 1 and each.weight <= 1e3) {
+        expect variance <= 1.1e-12 * expected.variance(used, column, [])
+      }
+    }
+  }
+
+  expect zeros > 0
 }
