@@ -25,6 +25,8 @@ None.
 15. A huge outcome never changes a comparison, prediction or residual that doesn't depend on it,
     beyond the limit that README.md gives. I get the right one, or the fit fails and says where to
     look.
+16. I'm never given a standard error for a clustered variance that's exactly 0, unless the whole fit
+    is perfect.
 
 ## Other rules that a user would notice
 - A model needs at least one grouping. Two predictors can't share a name, and nor can two groupings.
@@ -83,7 +85,13 @@ None.
   1e-10 of the error with a cluster for each record, or 1e-6 of that with several clusterings.
 - A standard error is also none if the slope rests on rows that are fitted exactly, as when a
   predictor varies in just one pair of rows. That's when their residuals are under 1e-8 of the whole
-  fit's, by weight times count. A fit that's perfect throughout can have errors of 0 or none.
+  fit's, by weight times count.
+- If rounding could account for an error, as when it's under about 1/500 of the unclustered one, the
+  model is fitted again in wide numbers, with its own `max_sweeps`. With several clusterings, the
+  variance then has to clear its limit by what's left of that rounding, which is about 1e-16 of the
+  unclustered one for each row.
+- A fit is perfect if every residual is within 1e-14 of the ranges of the outcome and of each slope's
+  share, added up. Its errors can be 0, rounding or none.
 - The sweeps may bend their steps by conjugate gradients, and subtract the means of merged groups,
   or of trees of groups that heavy rows tie together. The model's equations are never solved
   directly. So three groupings that are weakly linked only together may be slow, or not converge.

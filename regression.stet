@@ -13,6 +13,9 @@ import ./standard_errors { Estimator }
 import ./sweeps { Sweeper }
 import ./variables { Values, Variable }
 
+// A fit is perfect if its residuals are within this share of what was subtracted to leave them.
+const perfect = 1e-14
+
 // A number is in the user's units once it's multiplied by 2 to the power of its exponent.
 pub data Regression {
   // One of each for each predictor.
@@ -28,6 +31,7 @@ pub data Regression {
   formula: Formula,
   residuals: List<F64>,  // These are already in the user's units, and may have overflowed.
   degrees_of_freedom: Size,
+  has_doubtful_errors: Bool,
 } where errors.size == verdicts.size, slope_exponents.size == verdicts.size
 
 // `values` has the predictors and then the outcome.
@@ -45,17 +49,49 @@ internal fn regress(
 
   claim if succeeds { all_stay_in_sets(result.blocks, layout, connections.sets) }
 
+  found = attempt(layout, connections, values, clusterings, max_sweeps, is_exact: false)
+  if not found.has_doubtful_errors { return found }
+  attempt(layout, connections, values, clusterings, max_sweeps, is_exact: true)
+}
+
+// An exact attempt sweeps every variable as far as wide numbers reach.
+fn attempt(
+  layout: Layout,
+  connections: Connections,
+  values: [read Values],
+  clusterings: [Groups],
+  max_sweeps: Int,
+  is_exact: Bool,
+) -> Regression fails NotConverged {
+  proved require connections.are_of(layout)
+  proved require every each in clusterings {
+    each.group_of.size == layout.rows.size + layout.removed.size
+  }
+
+  claim if succeeds { all_stay_in_sets(result.blocks, layout, connections.sets) }
+
   count = values.size - 1
   scaled = parallel.map(values, each => each.scaled(layout.rows, layout.removed))
   exponent = scaled[count].1
   var variables = scaled.map(each => each.0)
-  variables[count].detail = details.detail_of(variables[count], layout)
+  if is_exact {
+    for edit variable in variables { variable.detail = 0.0 }
+  } else {
+    variables[count].detail = details.detail_of(variables[count], layout)
+  }
+
   (columns, solution, comparable) = solve(layout, connections, variables, max_sweeps)
 
   slope_count = solution.verdicts.count(verdict => verdict is :slope(_))
   estimator = Estimator.new(layout, connections, clusterings, slope_count)
   influences = Influences.new(layout, columns, solution)
   spread = influences.spread(clusterings, 1.0.ldexp(exponent))
+  subtracted = size_of_terms(variables, solution.verdicts)
+  estimates =
+    estimator.standard_errors(layout, clusterings, influences, spread, solution, subtracted)
+  has_doubtful_errors = estimates.in_doubt
+    and spread.residuals.any(residual => residual.abs() > (perfect * subtracted).ldexp(exponent))
+
   (effects, centered) = if columns.have_drifted() {
     find_effects(
       layout.unweighted(),
@@ -77,7 +113,7 @@ internal fn regress(
   }
 
   Regression {
-    errors: estimator.standard_errors(layout, clusterings, influences, spread, solution),
+    errors: estimates.errors,
     slope_exponents: scaled[..count].map(each => exponent - each.1),
     effects,
     verdicts: solution.verdicts,
@@ -88,7 +124,23 @@ internal fn regress(
     effect_exponent: exponent,
     residuals: spread.residuals,
     degrees_of_freedom: estimator.degrees_of_freedom,
+    has_doubtful_errors,
   }
+}
+
+// The outcome's range, and that of each slope's share of it.
+fn size_of_terms(variables: [Variable], verdicts: [Verdict]) -> F64 {
+  var size = 0.0
+  for at, factor in factors_of(verdicts) {
+    size += factor.abs() * (variables[at].high - variables[at].low)
+  }
+
+  size
+}
+
+// How much of each variable is in the outcome less the slopes' share.
+fn factors_of(verdicts: [Verdict]) -> List<F64> {
+  verdicts.map(verdict => if verdict is :slope(slope) { -slope } else { 0.0 }) + [1.0]
 }
 
 // `scaled` has each variable and its exponent.
@@ -133,7 +185,7 @@ fn find_effects(
   residuals: [F64],
   max_sweeps: Int,
 ) -> (Effects, List<F64>) {
-  factors = verdicts.map(verdict => if verdict is :slope(slope) { -slope } else { 0.0 }) + [1.0]
+  factors = factors_of(verdicts)
   var sums = residuals.map(residual => -residual), offset = 0.0
   for at, variable in variables {
     center = variable.center()

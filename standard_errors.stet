@@ -18,6 +18,17 @@ const rounding = 1e-20
 // so that nothing in them shows how noisy they are.
 const fitted_exactly = 1e-16
 
+// A plain fit's influences are far closer than this share of a typical one.
+const plain_noise = 1e-6
+
+// They also have the rounding of what was subtracted to leave the residuals, up to this share of
+// it.
+const subtracted_noise = 1e-13
+
+// `errors` has one for each predictor. If they're `in_doubt`, one may be only rounding, and it
+// takes an exact fit to tell.
+pub data Estimates { errors: List<F64?>, in_doubt: Bool = false }
+
 pub type Estimator {
   // For a t distribution. It's 0 if the data leaves nothing to estimate an error from.
   pub readonly degrees_of_freedom: Size,
@@ -55,8 +66,9 @@ pub fn Estimator.new(
   }
 }
 
-// Returns one for each predictor. It's none where a number would claim a certainty that the data
-// doesn't give, as when only one cluster has any influence.
+// An error is none where a number would claim a certainty that the data
+// doesn't give, as when only one cluster has any influence. `subtracted` is about the most that
+// was taken from a row to leave its residual.
 internal fn Estimator.standard_errors(
   self,
   layout: Layout,
@@ -64,13 +76,16 @@ internal fn Estimator.standard_errors(
   influences: Influences,
   spread: Spread,
   solution: Solution,
-) -> List<F64?> {
+  subtracted: F64,
+) -> Estimates {
   proved require every each in clusterings {
     each.group_of.size == layout.rows.size + layout.removed.size
   }
 
   predictor_count = solution.verdicts.size
-  if @degrees_of_freedom == 0 { return List.filled(predictor_count, none) }
+  if @degrees_of_freedom == 0 {
+    return Estimates { errors: List.filled(predictor_count, none) }
+  }
 
   // Each clustering's spread counts each row's own square, which has to be counted once.
   of_rows = spread.squares.map(each => each.of_rows)
@@ -84,22 +99,67 @@ internal fn Estimator.standard_errors(
     add_overlaps(edit variances, -1.0, layout, influences, clusters, clusterings[way + 1..])
   }
 
-  lost = match clusterings.size {
+  var estimates = Estimates { errors: [] }
+  for at in 0..predictor_count {
+    (squares, lane) = (spread.squares[at / width], at % width)
+    variance = Variance {
+      value: variances[at / width].of[lane],
+      of_clusters: spread.of_clusters.map(each => each[at / width].of[lane]),
+      of_rows: squares.of_rows.of[lane],
+      unrelated: squares.of_copies.of[lane],
+      of_pulls: squares.of_pulls.of[lane],
+      typical: solution.typical_square * squares.of_pulls.of[lane],
+      loud: max(solution.typical_square, spread.average_square) * squares.of_pulls.of[lane],
+    }
+
+    if variance.is_lost(layout.rows.size) {
+      estimates.errors.push(none)
+    } else {
+      estimates.errors.push((@correction * variance.value).sqrt())
+      if variance.may_be_noise(subtracted) { estimates.in_doubt = true }
+    }
+  }
+
+  estimates
+}
+
+// One slope's variance, and what it would be in other cases.
+type Variance {
+  value: F64,
+  of_clusters: List<F64>,  // With each clustering alone.
+  of_rows: F64,            // With a cluster for each row.
+  unrelated: F64,          // With no clusters, like the rest of these.
+  of_pulls: F64,           // With residuals of 1.
+  typical: F64,            // With residuals that are typical by mass.
+  loud: F64,               // Or by row, if those are larger. Rounding goes by this.
+}
+
+// About how large the sums were that made it.
+fn Variance.gross(self) -> F64 {
+  if @of_clusters.is_empty() { @unrelated } else { @of_clusters.sum() + @of_rows }
+}
+
+fn Variance.is_lost(self, row_count: Size) -> Bool {
+  lost = match @of_clusters.size {
     0 => 0.0
     1 => rounding
     else => canceled
   }
 
-  List.filled_by(predictor_count, at => {
-    (squares, lane) = (spread.squares[at / width], at % width)
-    (variance, unrelated) = (variances[at / width].of[lane], squares.of_copies.of[lane])
-    typical = solution.typical_square * squares.of_pulls.of[lane]
-    if unrelated < fitted_exactly * typical or variance < lost * squares.of_rows.of[lane] {
-      return none
-    }
+  if @unrelated < fitted_exactly * @typical or @value < lost * @of_rows { return true }
+  if @of_clusters.size < 2 or @unrelated == 0.0 { return @value < canceled * @unrelated }
 
-    if variance < canceled * unrelated { none } else { (@correction * variance).sqrt() }
-  })
+  // What's subtracted keeps all of its rounding, even in an exact fit.
+  share = F64.epsilon() * (F64(row_count) / 4.0 + 8.0 * (1.0 + @loud / @unrelated).sqrt())
+  @value < canceled * @unrelated + share * @gross()
+}
+
+// Whether errors in a plain fit's influences could account for all of it.
+fn Variance.may_be_noise(self, subtracted: F64) -> Bool {
+  squares =
+    plain_noise.powi(2) * (@unrelated + @loud) + (subtracted_noise * subtracted).powi(2) * @of_pulls
+  share = (squares / @unrelated).sqrt()
+  @value < share * (2.0 + share) * @gross()
 }
 
 // With several clusterings, a pair of rows that's related in two ways mustn't count twice. So the
