@@ -88,8 +88,9 @@ None.
   fit's, by weight times count.
 - If rounding could account for an error, as when it's under about 1/500 of the unclustered one, the
   model is fitted again in wide numbers, with its own `max_sweeps`. With several clusterings, the
-  variance then has to clear its limit by what's left of that rounding, which is about 1e-16 of the
-  unclustered one for each row.
+  variance then has to clear its limit by what's left of that rounding. That's about 1e-16 of the
+  unclustered one for each row, and more where the slope's own rows have far smaller residuals than
+  the rest.
 - A fit is perfect if every residual is within 1e-14 of the ranges of the outcome and of each slope's
   share, added up. Its errors can be 0, rounding or none.
 - The sweeps may bend their steps by conjugate gradients, and subtract the means of merged groups,

@@ -87,8 +87,7 @@ simd fn scale(edit values: [Lanes], factors: [F64]) {
 
 pub data Spread {
   residuals: List<F64>,
-  average_square: F64,  // Of a row's residual, whatever its mass, and not multiplied by the unit.
-  squares: List<Squares>,  // For each batch.
+  squares: List<Squares>,          // For each batch.
   of_clusters: List<ByPredictor>,  // The sums of the squares of each clustering's total influences.
 }
 
@@ -110,7 +109,7 @@ pub fn Influences.spread(self, clusterings: [Groups], unit: F64) -> Spread {
   parts = parallel.map_parts(edit residuals, bounds, (part, edit of_part) => {
     rows = @layout.rows[bounds[part]..bounds[part + 1]]
     var totals = clusterings.map(clusters => @factors.map(_ => Totals.new(clusters, rows)))
-    var tile = @new_tile(), squares = @factors.map(_ => Squares {}), of_residuals = 0.0
+    var tile = @new_tile(), squares = @factors.map(_ => Squares {})
     for start in 0..rows.size by tile_size {
       some_rows = rows[start..].first_items(tile_size)
       @fill_pulls(some_rows, edit tile)
@@ -121,7 +120,6 @@ pub fn Influences.spread(self, clusterings: [Groups], unit: F64) -> Spread {
       tile.apply_residuals(some_rows.size)
       for at, edit residual in of_part[start..start + some_rows.size] {
         residual = unit * tile.residuals[at]
-        of_residuals += tile.residuals[at] * tile.residuals[at]
       }
 
       for batch, all in tile.influences {
@@ -134,11 +132,11 @@ pub fn Influences.spread(self, clusterings: [Groups], unit: F64) -> Spread {
       }
     }
 
-    (squares, totals, of_residuals)
+    (squares, totals)
   })
 
   var squares = @factors.map(_ => Squares {})
-  for (of_part, _, _) in parts {
+  for (of_part, _) in parts {
     for batch, each in of_part { squares[batch].add(each) }
   }
 
@@ -147,8 +145,7 @@ pub fn Influences.spread(self, clusterings: [Groups], unit: F64) -> Spread {
     lanes.dot(totals, totals)
   }))
 
-  average_square = parts.sum(part => part.2) / F64(residuals.size)
-  Spread { residuals, average_square, squares, of_clusters }
+  Spread { residuals, squares, of_clusters }
 }
 
 // A cell is the rows that share a cluster in both ways. Returns the sum of the products of the

@@ -33,6 +33,8 @@ pub data Solution {
   residuals: List<F64>,
   // For each predictor, how much each unit of a row's mass counts toward its slope.
   weights: List<List<F64>>,
+  // For each predictor, the sum of squares of those by mass.
+  weight_squares: List<F64>,
   typical_square: F64,  // The average squared residual, by mass.
 }
 
@@ -80,9 +82,18 @@ pub fn solve(edit columns: Columns, noises: [F64], edit sweeper: Sweeper) -> Sol
     multiples
   })
 
+  weight_squares =
+    List.filled_by(drops.size, at => basis.sum(sum => sum.mix[at] * sum.mix[at] / sum.squares))
   typical_square = residual.squares / columns.layout.masses.total
   noise_sources = drops.map(drop => copy (drop?.noise_sources else []))
-  Solution { verdicts, noise_sources, residuals: residual.multiples, weights, typical_square }
+  Solution {
+    verdicts,
+    noise_sources,
+    residuals: residual.multiples,
+    weights,
+    weight_squares,
+    typical_square,
+  }
 }
 
 // Adds a predictor to the basis, or returns why it has nothing to add.

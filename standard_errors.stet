@@ -18,11 +18,10 @@ const rounding = 1e-20
 // so that nothing in them shows how noisy they are.
 const fitted_exactly = 1e-16
 
-// A plain fit's influences are far closer than this share of a typical one.
+// A plain fit's influences are right to well within this share of a typical one.
 const plain_noise = 1e-6
 
-// They also have the rounding of what was subtracted to leave the residuals, up to this share of
-// it.
+// Its residuals are right to within this share of what was subtracted to leave them.
 const subtracted_noise = 1e-13
 
 // `errors` has one for each predictor. If they're `in_doubt`, one may be only rounding, and it
@@ -109,14 +108,14 @@ internal fn Estimator.standard_errors(
       unrelated: squares.of_copies.of[lane],
       of_pulls: squares.of_pulls.of[lane],
       typical: solution.typical_square * squares.of_pulls.of[lane],
-      loud: max(solution.typical_square, spread.average_square) * squares.of_pulls.of[lane],
+      most: solution.typical_square * layout.masses.total * solution.weight_squares[at],
     }
 
     if variance.is_lost(layout.rows.size) {
       estimates.errors.push(none)
     } else {
       estimates.errors.push((@correction * variance.value).sqrt())
-      if variance.may_be_noise(subtracted) { estimates.in_doubt = true }
+      if variance.may_be_noise(layout.rows.size, subtracted) { estimates.in_doubt = true }
     }
   }
 
@@ -128,10 +127,10 @@ type Variance {
   value: F64,
   of_clusters: List<F64>,  // With each clustering alone.
   of_rows: F64,            // With a cluster for each row.
-  unrelated: F64,          // With no clusters, like the rest of these.
-  of_pulls: F64,           // With residuals of 1.
-  typical: F64,            // With residuals that are typical by mass.
-  loud: F64,               // Or by row, if those are larger. Rounding goes by this.
+  unrelated: F64,          // With no clusters,
+  of_pulls: F64,           // and then with residuals of 1,
+  typical: F64,            // or with typical ones.
+  most: F64,               // The most that these residuals could give, in any rows.
 }
 
 // About how large the sums were that made it.
@@ -147,18 +146,17 @@ fn Variance.is_lost(self, row_count: Size) -> Bool {
   }
 
   if @unrelated < fitted_exactly * @typical or @value < lost * @of_rows { return true }
-  if @of_clusters.size < 2 or @unrelated == 0.0 { return @value < canceled * @unrelated }
 
-  // What's subtracted keeps all of its rounding, even in an exact fit.
-  share = F64.epsilon() * (F64(row_count) / 4.0 + 8.0 * (1.0 + @loud / @unrelated).sqrt())
-  @value < canceled * @unrelated + share * @gross()
+  // A difference keeps the rounding of its sums and of their influences, even in an exact fit.
+  sums = F64(row_count) / 4.0 * @gross() + 4.0 * @gross().sqrt() * @most.sqrt()
+  @value < canceled * @unrelated + if @of_clusters.size > 1 { F64.epsilon() * sums } else { 0.0 }
 }
 
 // Whether errors in a plain fit's influences could account for all of it.
-fn Variance.may_be_noise(self, subtracted: F64) -> Bool {
-  squares =
-    plain_noise.powi(2) * (@unrelated + @loud) + (subtracted_noise * subtracted).powi(2) * @of_pulls
-  share = (squares / @unrelated).sqrt()
+fn Variance.may_be_noise(self, row_count: Size, subtracted: F64) -> Bool {
+  of_sweeps = plain_noise.powi(2) * (1.0 + @most / F64(row_count) / @of_rows)
+  of_subtracting = (subtracted_noise * subtracted).powi(2) * @of_pulls / @unrelated
+  share = (of_sweeps + of_subtracting).sqrt()
   @value < share * (2.0 + share) * @gross()
 }
 
