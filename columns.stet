@@ -75,8 +75,8 @@ pub fn Columns.new(
   columns
 }
 
-// With wide numbers, the sweeps can add huge shifts that change no row. The rows are none the
-// worse in wide numbers, but the effects have few digits left once they're rounded.
+// Wide sweeps can add huge shifts to the effects that change no row. Those do the rows no harm, but
+// the effects have few digits left once they're rounded.
 pub fn Columns.have_drifted(self) -> Bool {
   for at, Column { variable, .. } in @columns {
     if not @is_wide(at / width) { continue }

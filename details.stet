@@ -9,7 +9,7 @@ import ./variables { Variable, rounding }
 
 // Up to here, the largest numbers cost less than a fit in wide numbers is worth. Masses make weak
 // links weaker, so they leave less room.
-const most_crowding = 1024.0
+const most_bunching = 1024.0
 const most_with_masses = 128.0
 
 // Fewer small differences than this may be chance.
@@ -28,17 +28,17 @@ pub fn detail_of(variable: Variable, layout: Layout) -> F64? {
   range = variable.high - variable.low
   if layout.groupings.size == 1 or range == 0.0 { return none }
 
-  crowdings = parallel.map(layout.groupings, groups => {
+  bunchings = parallel.map(layout.groupings, groups => {
     var counts = count_differences(variable, groups, layout.rows, sampled)
     if counts.sum() < enough {
       counts = count_differences(variable, groups, layout.rows, tile_size)
     }
 
-    crowding_of(counts, range)
+    bunching_of(counts, range)
   })
 
-  most = crowdings.max() else panic("there are groupings")
-  limit = if layout.masses.are_given() { most_with_masses } else { most_crowding }
+  most = bunchings.max() else panic("there are groupings")
+  limit = if layout.masses.are_given() { most_with_masses } else { most_bunching }
   if most > limit { range / most } else { none }
 }
 
@@ -61,7 +61,7 @@ fn count_differences(variable: Variable, groups: Groups, rows: [Size], most: Siz
 
 // How many times as common small differences are as if they were spread evenly over the range. So
 // even a few ordinary rows show up among many huge ones.
-fn crowding_of(counts: [Int], range: F64) -> F64 {
+fn bunching_of(counts: [Int], range: F64) -> F64 {
   total = counts.sum()
   var most = 0.0, smaller = 0
   for exponent, count in counts {

@@ -188,7 +188,7 @@ fn most_clearings(columns: Columns) -> Int {
 
 // Takes out of a column all that the basis explains. `mix` is the column's.
 fn cleared(columns: Columns, at: Size, take mix: List<F64>, basis: [Sum]) -> Sum {
-  var multiples = unit(columns.count(), at)
+  var multiples = columns.only(at)
   for other in basis {
     factor = -dot(columns.products[at], other.multiples) / other.squares
     add_multiple(edit multiples, factor, other.multiples)
