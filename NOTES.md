@@ -73,8 +73,7 @@ None.
   times their size, or 128 times with weights or counts, the residuals' means also have to be 1e-12
   of that size, as if all rows were the lightest. That takes a second allowance of sweeps.
 - Those differences count as larger if only a share of the rows have them: 100 times as large for
-  one row in 100. A large fit looks at one row in 16, so it can miss a few hundred ordinary rows
-  among a million huge ones.
+  one row in 100. If the range is 1,000 or less, a large fit looks for them in only one row in 16.
 - A few huge outcomes, such as 1e20 for missing data, can swamp the others. So a fit with a used
   outcome beyond a million fails if most of the outcome's different values lie within 1e-9 of its
   range, and most residuals are within 1e-13 of that range or 1e-10 of the largest residual. Of the

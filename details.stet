@@ -15,9 +15,11 @@ const most_with_masses = 128.0
 // Fewer small differences than this may be chance.
 const few = 8
 
-// This many rows of each tile will do, if they have enough differences.
+// This many rows of each tile will do, if they have enough differences. That can miss a few hundred
+// rows, so it's only for a range that's too small to do those much harm.
 const sampled = 32
 const enough = 10_000
+const widest_sampled = 1e3
 
 // The exponents that an F64 can have.
 const exponent_count = 2048
@@ -29,12 +31,12 @@ pub fn detail_of(variable: Variable, layout: Layout) -> F64? {
   if layout.groupings.size == 1 or range == 0.0 { return none }
 
   bunchings = parallel.map(layout.groupings, groups => {
-    var counts = count_differences(variable, groups, layout.rows, sampled)
-    if counts.sum() < enough {
-      counts = count_differences(variable, groups, layout.rows, tile_size)
+    if range / variable.scale <= widest_sampled {
+      counts = count_differences(variable, groups, layout.rows, sampled)
+      if counts.sum() >= enough { return bunching_of(counts, range) }
     }
 
-    bunching_of(counts, range)
+    bunching_of(count_differences(variable, groups, layout.rows, tile_size), range)
   })
 
   most = bunchings.max() else panic("there are groupings")

@@ -22,9 +22,20 @@ test "differences are detail once the range is over 1,024 times their size" {
   expect detail_in(values, grouping_count: 1) is none
 }
 
-test "a sample of the rows shows it, even if nearly all of them are huge" {
+test "a sample of the rows shows it, even if nearly all of them are far larger" {
   var rng = random.new(1)
   values =
     List.filled_by(300_000, row => if row < 3_000 { F64(row % 2) } else { 1e6 * rng.float() })
-  expect 50.0 < (try detail_in(values)) < 200.0
+  unit = each(1.0, 1.0.ldexp(-20))
+  expect 50.0 < (try detail_in(values.map(value => unit * value))) / unit < 200.0
+}
+
+test "beside large outcomes, no ordinary rows are missed, wherever they lie" {
+  var rng = random.new(1)
+  (first, size) = (each(0, 100, 299_900), each(2e3, 1e10))
+  values = List.filled_by(300_000, row => {
+    if first <= row < first + 100 { 1e-4 * F64(row % 2) } else { size * rng.float() }
+  })
+
+  expect (try detail_in(values)) < 1.0
 }
