@@ -1,35 +1,12 @@
-data Sale { store: Text, product: Text, price: F64, units: F64 }
-
-fn sale(store: Str, product: Str, price: F64, units: F64) -> Sale {
-  Sale { store, product, price, units }
-}
+import ./tests/sales { Sale, model_of, nine_sales, sale }
 
 // Row 9 is the only sale of figs, and without it row 8 is the only sale at the pier.
-fn sales() -> List<Sale> {
-  [
-    sale("mill", "tea", 2.0, 31.0),
-    sale("mill", "tea", 3.0, 26.0),
-    sale("mill", "jam", 5.0, 12.0),
-    sale("park", "tea", 2.0, 40.0),
-    sale("park", "jam", 4.0, 27.0),
-    sale("park", "jam", 6.0, 15.0),
-    sale("quay", "tea", 4.0, 14.0),
-    sale("quay", "jam", 5.0, 7.0),
-    sale("pier", "tea", 3.0, 50.0),
-    sale("pier", "figs", 9.0, 2.0),
-  ]
-}
-
-fn model_of(records: [Sale]) -> Model<Sale, Text> {
-  var model = Model<Sale, Text>.new(records, each => each.units)
-  model.add_predictor("price", each => each.price)
-  model.add_grouping("store", each => each.store)
-  model.add_grouping("product", each => each.product)
-  model
+fn ten_sales() -> List<Sale> {
+  nine_sales()[..8] + [sale("pier", "tea", 3.0, 50.0), sale("pier", "figs", 9.0, 2.0)]
 }
 
 test "lone rows are removed, and have no say in the slope" {
-  var records = sales()
+  var records = ten_sales()
   records[9].price = each(9.0, 1e300)
   fit = model_of(records).fit()
   expect fit.used_rows == [0, 1, 2, 3, 4, 5, 6, 7] and fit.removed_rows == [8, 9]
@@ -37,7 +14,7 @@ test "lone rows are removed, and have no say in the slope" {
 }
 
 test "dropped predictors are named, and don't change the other slopes" {
-  records = sales()
+  records = ten_sales()
   var model = model_of(records)
   model.add_predictor("floor area", each => if each.store == "mill" { 80.5 } else { 120.1 })
   model.add_predictor("price in cents", each => each.price * 100.0)
@@ -52,22 +29,22 @@ test "dropped predictors are named, and don't change the other slopes" {
 }
 
 test "the units don't matter, however large or small" {
-  plain = model_of(sales()).fit().slopes[0]
+  plain = model_of(ten_sales()).fit().slopes[0]
   factor = each(1e-300, 1e300)
   records =
-    sales().map(each => Sale { ..each, price: each.price * factor, units: each.units * factor })
+    ten_sales().map(each => Sale { ..each, price: each.price * factor, units: each.units * factor })
   expect model_of(records).fit().slopes[0].estimate.is_near(plain.estimate, 1e-10)
 }
 
 test "a slope that's too large for an F64 is refused" {
   records =
-    sales().map(each => Sale { ..each, price: each.price / 1e300, units: each.units * 1e300 })
+    ten_sales().map(each => Sale { ..each, price: each.price / 1e300, units: each.units * 1e300 })
   expect model_of(records).fit() fails :overflow
 }
 
 test "a number that isn't finite is refused, with its row" {
   bad = each(F64.nan(), F64.infinity(), -F64.infinity())
-  var records = sales()
+  var records = ten_sales()
   records[9].price = bad
   expect model_of(records).fit() fails :predictor_not_finite("price", 9)
   records[2].units = bad
@@ -75,7 +52,7 @@ test "a number that isn't finite is refused, with its row" {
 }
 
 test "a model needs a grouping, distinct names and some rows" {
-  records = sales()
+  records = ten_sales()
   expect Model<Sale, Text>.new(records, each => each.units).fit() fails :no_groupings
   expect model_of(records[8..each(8, 9, 10)]).fit() fails :no_rows_left
 
@@ -87,12 +64,12 @@ test "a model needs a grouping, distinct names and some rows" {
 }
 
 test "an unfinished fit is refused" {
-  expect model_of(sales()).fit(max_sweeps: 1) fails :not_converged(1)
+  expect model_of(ten_sales()).fit(max_sweeps: 1) fails :not_converged(1)
 }
 
 // Two more stores share two products with each other, and none with the rest.
 fn sales_in_two_towns() -> List<Sale> {
-  sales() + [
+  ten_sales() + [
     sale("hill", "oats", 1.0, 70.0),
     sale("hill", "rice", 2.0, 61.0),
     sale("vale", "oats", 2.0, 55.0),
@@ -118,7 +95,7 @@ fn clustered_slope(records: [Sale]) -> Slope {
 }
 
 test "copies of the same sales don't make a clustered slope more certain" {
-  once = sales()[..8]
+  once = ten_sales()[..8]
   copies = List.filled(100, copy once).flatten()
 
   // Only the small-sample correction differs: (rows - 1) / (rows - 3).
@@ -127,7 +104,7 @@ test "copies of the same sales don't make a clustered slope more certain" {
 }
 
 test "a predictor that varies in only one cluster has no standard error" {
-  records = sales()
+  records = ten_sales()
   var model = Model<Sale, Text>.new(records, each => each.units)
   model.add_predictor("price at the mill", each => if each.store == "mill" {
     each.price
@@ -143,7 +120,7 @@ test "a predictor that varies in only one cluster has no standard error" {
 
 // The quay's effect and the slope fit its two rows exactly, whatever their outcomes are.
 test "a predictor that varies in only one pair of rows has no standard error" {
-  records = sales()[..8]
+  records = ten_sales()[..8]
   var model = Model<Sale, Text>.new(records, each => each.units)
   model.add_predictor("price at the quay", each => F64(Int(each.store == "quay")) * each.price)
   model.add_grouping("store", each => each.store)
@@ -168,14 +145,14 @@ test "groups are compared only within a connected set" {
 }
 
 test "a removed or unknown group has no effect" {
-  fit = model_of(sales()).fit()
+  fit = model_of(ten_sales()).fit()
   expect fit.compare("store", "mill", each("pier", "tea")) fails :unknown_group
   expect fit.compare("shop", "mill", "park") fails :unknown_grouping
   expect fit.effects("shop") fails :unknown_grouping
 }
 
 test "stores in different regions are connected, but confounded" {
-  records = sales()
+  records = ten_sales()
   var model = model_of(records)
   model.add_grouping("region", each => if each.store == "quay" { "coast" } else { "inland" })
   fit = model.fit()
@@ -204,19 +181,19 @@ test "baseline, slopes, effects and residual add up to the outcome" {
 }
 
 test "effects whose difference would overflow are refused" {
-  records =
-    sales().map(each => Sale { ..each, units: if each.store == "mill" { 1e308 } else { -1e308 } })
+  records = ten_sales()
+    .map(each => Sale { ..each, units: if each.store == "mill" { 1e308 } else { -1e308 } })
   expect model_of(records).fit() fails :overflow
 }
 
 test "groups are listed in order of their first used rows" {
-  records = [sale("quay", "figs", 9.0, 2.0)] + sales()[..8]
+  records = [sale("quay", "figs", 9.0, 2.0)] + ten_sales()[..8]
   fit = model_of(records).fit()
   expect fit.effects("store")[0].groups.map(group => group.key) == ["mill", "park", "quay"]
   expect fit.sets[0].groups.map(group => group.key) == ["mill", "park", "quay", "tea", "jam"]
 }
 
 test "a fit outlives its model, and can be made on another core" {
-  fits = parallel.filled_by(2, _ => model_of(sales()).fit())
+  fits = parallel.filled_by(2, _ => model_of(ten_sales()).fit())
   expect fits[0].compare("store", "park", "mill") == fits[1].compare("store", "park", "mill")
 }

@@ -1,41 +1,14 @@
-// Predictions from nine sales, each of which has a number `n` to use as its weight or its count.
+// Predictions from nine sales.
 
 import within { Fit, Model }
-
-data Sale { store: Text, product: Text, day: Text, price: F64, units: F64, n: Int }
-
-fn sale(store: Str, product: Str, day: Str, price: F64, units: F64, n: Int) -> Sale {
-  Sale { store, product, day, price, units, n }
-}
-
-fn sales() -> List<Sale> {
-  [
-    sale("mill", "tea", "mon", 2.0, 31.0, 3),
-    sale("mill", "tea", "sat", 3.0, 26.0, 1),
-    sale("mill", "jam", "mon", 5.0, 12.0, 2),
-    sale("park", "tea", "sat", 2.0, 40.0, 1),
-    sale("park", "jam", "mon", 4.0, 27.0, 4),
-    sale("park", "jam", "sat", 6.0, 15.0, 1),
-    sale("quay", "tea", "sat", 4.0, 14.0, 2),
-    sale("quay", "jam", "mon", 5.0, 7.0, 1),
-    sale("quay", "figs", "mon", 9.0, 2.0, 5),
-  ]
-}
-
-fn model_of(records: [Sale]) -> Model<Sale, Text> {
-  var model = Model<Sale, Text>.new(records, each => each.units)
-  model.add_predictor("price", each => each.price)
-  model.add_grouping("store", each => each.store)
-  model.add_grouping("product", each => each.product)
-  model
-}
+import ./sales { Sale, model_of, nine_sales, sale }
 
 fn units(fit: Fit<Text>, store: Text, product: Text, price: F64) -> Text {
   fit.predict([("store", store), ("product", product)], [("price", price)]).to_fixed(6)
 }
 
 test "a record is predicted whether or not it was fitted, and its keys may be in any order" {
-  fit = model_of(sales()).fit()
+  fit = model_of(nine_sales()).fit()
   expect units(fit, "mill", "tea", 2.0) == "31.327869"
   expect fit.residuals[0].to_fixed(6) == "-0.327869"
   expect units(fit, "park", "tea", 3.5) == "31.237705"
@@ -45,27 +18,27 @@ test "a record is predicted whether or not it was fitted, and its keys may be in
 }
 
 test "with counts, figs are predicted for a store that never sold them" {
-  records = sales()
+  records = nine_sales()
   var model = model_of(records)
-  model.count_by(each => each.n)
+  model.count_by(each => each.count())
   fit = model.fit()
   expect units(fit, "park", "figs", 8.0) == "22.107645"
   expect units(fit, "quay", "figs", 9.0) == "2.000000"
 }
 
 test "with weights, figs have no used row" {
-  records = sales()
+  records = nine_sales()
   var model = model_of(records)
-  model.weight_by(each => F64(each.n))
+  model.weight_by(each => each.n)
   fit = model.fit()
   expect units(fit, "park", "tea", 3.5) == "31.245566"
   expect units(fit, "quay", "figs", 9.0) fails :unknown_group("product")
 }
 
 fn with_regions_and_areas() -> Fit<Text> {
-  records = sales()
+  records = nine_sales()
   var model = model_of(records)
-  model.add_grouping("region", each => if each.store == "quay" { "south" } else { "north" })
+  model.add_grouping("region", each => each.region())
   model.add_predictor("area", each => match each.store {
     "mill" => 100.0
     "park" => 250.0
@@ -101,15 +74,15 @@ test "a store isn't predicted in a region that it isn't in" {
 }
 
 test "a store isn't predicted to sell a product of another set" {
-  ferry = [sale("ferry", "cod", "mon", 3.0, 9.0, 1), sale("ferry", "cod", "sat", 3.0, 5.0, 1)]
-  fit = model_of(sales() + ferry).fit()
+  ferry = [sale("ferry", "cod", 3.0, 9.0), sale("ferry", "cod", 3.0, 5.0)]
+  fit = model_of(nine_sales() + ferry).fit()
   expect units(fit, "ferry", "cod", 3.0) == "7.000000"
   expect units(fit, "park", "cod", 3.0) fails :disconnected
   expect units(fit, "ferry", "tea", 3.0) fails :disconnected
 }
 
 test "three groupings' keys needn't have appeared together" {
-  records = sales()
+  records = nine_sales()
   var model = model_of(records)
   model.add_grouping("day", each => each.day)
   (store, product, day, expected) = each(("park", "tea", "mon", 26.0), ("mill", "jam", "sat", 20.0))
@@ -118,7 +91,7 @@ test "three groupings' keys needn't have appeared together" {
 }
 
 test "with one grouping and no predictors, a prediction is its group's mean" {
-  records = sales()
+  records = nine_sales()
   var model = Model<Sale, Text>.new(records, each => each.units)
   model.add_grouping("store", each => each.store)
   fit = model.fit()
@@ -127,7 +100,7 @@ test "with one grouping and no predictors, a prediction is its group's mean" {
 }
 
 test "a bad key is refused, with the grouping's name" {
-  fit = model_of(sales()).fit()
+  fit = model_of(nine_sales()).fit()
   price: List<(Str, F64)> = [("price", 2.0)]
   expect units(fit, "dock", "tea", 2.0) fails :unknown_group("store")
   expect fit.predict([("store", "mill")], price) fails :missing_key("product")
@@ -143,7 +116,7 @@ test "a bad key is refused, with the grouping's name" {
 }
 
 test "a bad value is refused, with the predictor's name" {
-  fit = model_of(sales()).fit()
+  fit = model_of(nine_sales()).fit()
   keys: List<(Str, Text)> = [("store", "mill"), ("product", "tea")]
   expect fit.predict(keys) fails :missing_value("price")
   expect fit.predict(keys, [
@@ -155,7 +128,7 @@ test "a bad value is refused, with the predictor's name" {
 }
 
 test "a grouping and a predictor may share a name" {
-  records = sales()
+  records = nine_sales()
   var model = Model<Sale, Text>.new(records, each => each.units)
   model.add_predictor("store", each => each.price)
   model.add_grouping("store", each => each.store)
@@ -165,10 +138,10 @@ test "a grouping and a predictor may share a name" {
 }
 
 test "a prediction that's too large for an F64 is refused" {
-  expect units(model_of(sales()).fit(), "mill", "tea", each(1e308, -1e308)) fails :overflow
+  expect units(model_of(nine_sales()).fit(), "mill", "tea", each(1e308, -1e308)) fails :overflow
 }
 
 test "a failure's message has the name" {
-  message = units(model_of(sales()).fit(), "dock", "tea", 2.0) catch why { "{why}" }
+  message = units(model_of(nine_sales()).fit(), "dock", "tea", 2.0) catch why { "{why}" }
   expect message == "no used row has that key in the grouping \"store\""
 }

@@ -1,34 +1,7 @@
-// Nine sales, each of which has a number `n` to use as its weight or its count.
+// Weights and counts, on nine sales.
 
 import within { Fit, Model }
-
-data Sale { store: Text, product: Text, price: F64, units: F64, n: F64 }
-
-fn sale(store: Str, product: Str, price: F64, units: F64, n: F64) -> Sale {
-  Sale { store, product, price, units, n }
-}
-
-fn sales() -> List<Sale> {
-  [
-    sale("mill", "tea", 2.0, 31.0, 3.0),
-    sale("mill", "tea", 3.0, 26.0, 1.0),
-    sale("mill", "jam", 5.0, 12.0, 2.0),
-    sale("park", "tea", 2.0, 40.0, 1.0),
-    sale("park", "jam", 4.0, 27.0, 4.0),
-    sale("park", "jam", 6.0, 15.0, 1.0),
-    sale("quay", "tea", 4.0, 14.0, 2.0),
-    sale("quay", "jam", 5.0, 7.0, 1.0),
-    sale("quay", "figs", 9.0, 2.0, 5.0),
-  ]
-}
-
-fn model_of(records: [Sale]) -> Model<Sale, Text> {
-  var model = Model<Sale, Text>.new(records, each => each.units)
-  model.add_predictor("price", each => each.price)
-  model.add_grouping("store", each => each.store)
-  model.add_grouping("product", each => each.product)
-  model
-}
+import ./sales { Sale, model_of, nine_sales, sale }
 
 fn weighted(records: [Sale], factor: F64 = 1.0, is_clustered: Bool = false) -> Fit<Text> {
   var model = model_of(records)
@@ -39,7 +12,7 @@ fn weighted(records: [Sale], factor: F64 = 1.0, is_clustered: Bool = false) -> F
 
 fn counted(records: [Sale], factor: Int = 1, is_clustered: Bool = false) -> Fit<Text> {
   var model = model_of(records)
-  model.count_by(each => factor * (each.n.to_int() else panic("it's a small whole number")))
+  model.count_by(each => factor * each.count())
   if is_clustered { model.cluster_by(each => each.store) }
   model.fit()
 }
@@ -52,7 +25,7 @@ fn summary(fit: Fit<Text>, places: Size = 5) -> Text {
 
 test "weights of any size give the same answers, but for their totals" {
   factor = each(1.0, 1e-200, 1e200, 5e-324, 1e307)
-  fit = weighted(sales(), factor)
+  fit = weighted(nine_sales(), factor)
   expect fit.removed_rows == [8] and summary(fit) == "-5.8917 0.17406 3"
   expect fit.observation_count == 8
   expect fit.residuals[1].to_fixed(4) == "0.7315" and fit.sets[0].baseline.to_fixed(4) == "44.7292"
@@ -65,20 +38,20 @@ test "weights of any size give the same answers, but for their totals" {
     expect (stores[at].total_weight / factor).is_near(total, 1e-14)
   }
 
-  expect summary(weighted(sales(), factor, is_clustered: true)) == "-5.8917 0.18090 2"
+  expect summary(weighted(nine_sales(), factor, is_clustered: true)) == "-5.8917 0.18090 2"
 }
 
 test "with no weights, each record weighs 1" {
-  fit = model_of(sales()).fit()
+  fit = model_of(nine_sales()).fit()
   expect fit.effects("store")[0].groups.map(each => each.total_weight) == [3.0, 3.0, 2.0]
 }
 
 test "a total weight that's too large for an F64 is refused" {
-  expect weighted(sales(), 3e307) fails :total_weight_overflow
+  expect weighted(nine_sales(), 3e307) fails :total_weight_overflow
 }
 
 fn with_no_jam_at_the_quay(number: F64) -> List<Sale> {
-  var records = sales()
+  var records = nine_sales()
   records[7] = sale("quay", "jam", number, number, 0.0)
   records
 }
@@ -100,7 +73,7 @@ test "elsewhere, a number that isn't finite is still refused" {
 
 // Only the last row connects the quay to the other stores.
 fn linked_by(weight: F64) -> List<Sale> {
-  sales()[..6] + [
+  nine_sales()[..6] + [
     sale("quay", "figs", 9.0, 2.0, 5.0),
     sale("quay", "figs", 8.0, 6.0, 1.0),
     sale("quay", "figs", 6.0, 19.0, 2.0),
@@ -121,7 +94,7 @@ test "a row connects two sets however light it is, unless its weight is 0" {
 }
 
 test "a bad weight is refused, even in a row that would have been removed" {
-  var records = sales()
+  var records = nine_sales()
   records[8].n = -1.0
   expect weighted(records) fails e
     and e == :weight_negative(8)
@@ -134,10 +107,12 @@ test "a bad weight is refused, even in a row that would have been removed" {
   expect weighted(records) fails :weight_negative(3)
 }
 
-test "if every weight is 0, no rows are left" { expect weighted(sales(), 0.0) fails :no_rows_left }
+test "if every weight is 0, no rows are left" {
+  expect weighted(nine_sales(), 0.0) fails :no_rows_left
+}
 
 test "weights can't be given twice" {
-  records = sales()
+  records = nine_sales()
   var model = model_of(records)
   for _ in 0..each(2, 3) { model.weight_by(each => each.n) }
   expect model.fit() fails e
@@ -147,27 +122,27 @@ test "weights can't be given twice" {
 
 test "a store whose outcomes are all 1e20 is refused with weights too" {
   records =
-    sales().map(each => if each.store == "quay" { Sale { ..each, units: 1e20 } } else { each })
+    nine_sales().map(each => if each.store == "quay" { Sale { ..each, units: 1e20 } } else { each })
   expect weighted(records) fails :outcome_too_large(6)
 }
 
 test "each copy is an observation, but each record is listed once" {
-  fit = counted(sales())
+  fit = counted(nine_sales())
   expect fit.removed_rows.is_empty() and fit.residuals.size == 9 and fit.observation_count == 20
   expect summary(fit) == "-5.8917 0.11940 14" and fit.sets[0].baseline.to_fixed(4) == "47.3033"
 
   figs = fit.effects("product")[0].groups[2]
   expect figs.effect.to_fixed(4) == "13.5750" and figs.row_count == 1 and figs.total_weight == 5.0
-  expect summary(counted(sales(), is_clustered: true)) == "-5.8917 0.16660 2"
+  expect summary(counted(nine_sales(), is_clustered: true)) == "-5.8917 0.16660 2"
 }
 
 test "counts can be in the trillions" {
-  fit = counted(sales(), 1_000_000_000_000)
+  fit = counted(nine_sales(), 1_000_000_000_000)
   expect summary(fit, places: 12) == "-5.8917 0.000000099898 19999999999994"
 }
 
 test "a record can have both a weight and a count" {
-  records = sales()
+  records = nine_sales()
   var model = model_of(records)
   model.weight_by(each => each.n)
   model.count_by(_ => 2)
@@ -185,7 +160,7 @@ test "a record with a count of 0 may hold anything" {
 }
 
 test "a negative count is refused, with its first row" {
-  var records = sales()
+  var records = nine_sales()
   (records[2].n, records[8].n) = (-1.0, -1.0)
   expect counted(records) fails e
     and e == :count_negative(2)
@@ -194,7 +169,7 @@ test "a negative count is refused, with its first row" {
 
 // A change is a row, its weight and its count. The other rows have 1 for both.
 fn fit_with(changes: [(Int, F64, Int)]) -> Fit<Text> {
-  records = sales()
+  records = nine_sales()
   rows = List.filled_by(
     records.size,
     row => changes.first_where(each => each.0 == row) else (row, 1.0, 1),
@@ -217,19 +192,19 @@ test "the used counts can add up to 10^15, and no more" {
   expect fit_with([(0, 1.0, most - 7), (1, 0.0, huge)]).observation_count == most
   expect fit_with([(0, 1.0, most - 7)]) fails :too_many_observations
   expect fit_with([(0, 1.0, huge), (1, 1.0, huge)]) fails :too_many_observations
-  expect counted(sales(), most / 10) fails e
+  expect counted(nine_sales(), most / 10) fails e
     and "{e}" == "the counts of the used rows add up to more than 10^15"
 }
 
 test "counts can't be given twice" {
-  records = sales()
+  records = nine_sales()
   var model = model_of(records)
   for _ in 0..2 { model.count_by(_ => 1) }
   expect model.fit() fails e and e == :counts_given_twice and "{e}" == "the counts were given twice"
 }
 
 test "the copies of a slope's only cluster give it no standard error, however many they are" {
-  records = sales()
+  records = nine_sales()
   var model = Model<Sale, Text>.new(records, each => each.units / 7.0)
   model.add_predictor("price at the mill", each => F64(Int(each.store == "mill")) * each.price)
   model.add_grouping("store", each => each.store)
@@ -249,7 +224,7 @@ test "used weights can be two billion to one, and beyond that the lightest is na
 }
 
 test "a row that's removed is never too light or too heavy" {
-  var records = sales()
+  var records = nine_sales()
   records[8].n = each(1e-300, 1e308)
   expect summary(weighted(records)) == "-5.8917 0.17406 3"
   expect fit_with([(1, each(1e-300, 1e300), 0)]).removed_rows == [1]
@@ -257,7 +232,7 @@ test "a row that's removed is never too light or too heavy" {
 
 // The quay's effect and the slope fit its two rows exactly, whatever their outcomes are.
 test "a slope that rests on one pair of rows has no standard error, however light or heavy" {
-  records = sales()[..8]
+  records = nine_sales()[..8]
   var model = Model<Sale, Text>.new(records, each => each.units / 7.0)
   model.add_predictor("price at the quay", each => F64(Int(each.store == "quay")) * each.price)
   model.add_grouping("store", each => each.store)
