@@ -197,3 +197,53 @@ test "a fit outlives its model, and can be made on another core" {
   fits = parallel.filled_by(2, _ => model_of(ten_sales()).fit())
   expect fits[0].compare("store", "park", "mill") == fits[1].compare("store", "park", "mill")
 }
+
+fn has_slope(fit: Fit<Text>, error: Str, degrees_of_freedom: Size) -> Bool {
+  slope = fit.slopes[0]
+  slope.estimate.to_fixed(6) == "-5.885246"
+    and slope.standard_error?.to_fixed(6) == error
+    and fit.degrees_of_freedom == degrees_of_freedom
+}
+
+test "a model can be added to after a fit" {
+  records = nine_sales()
+  var model = model_of(records)
+  first = model.fit()
+  expect has_slope(first, "0.164326", 3)
+  model.cluster_by(each => each.store)
+  expect has_slope(model.fit(), "0.187599", 2)
+  expect has_slope(first, "0.164326", 3)
+}
+
+test "an earlier fit doesn't see a later grouping" {
+  records = nine_sales()
+  var model = model_of(records)
+  first = model.fit()
+  model.add_grouping("region", each => each.region())
+  second = model.fit()
+  expect second.compare("store", "quay", "mill") fails e
+    and e == :confounded
+    and "{e}" == "the two groups' difference can't be told apart from other groupings' effects"
+  expect first.compare("store", "quay", "mill").to_fixed(6) == "-5.393443"
+  expect first.set_of("region", "north") fails e
+    and "{e}" == "the model has no grouping of that name"
+}
+
+test "a row may be alone in its cluster" {
+  records = nine_sales()
+  var model = model_of(records)
+  model.cluster_by(each => (each.store, each.product, each.day))
+  fit = model.fit()
+  expect fit.removed_rows == [8] and has_slope(fit, "0.164326", 7)
+}
+
+test "of a fit's faults, a repeated name comes first, then a weight, and then the outcome" {
+  var records = nine_sales().map(each => Sale { ..each, n: 1.0 })
+  (records[0].units, records[5].n) = (F64.nan(), -1.0)
+  var model = model_of(records)
+  expect model.fit() fails e and "{e}" == "the outcome isn't finite in row 0"
+  model.weight_by(each => each.n)
+  expect model.fit() fails e and "{e}" == "the weight is negative in row 5"
+  model.add_predictor("price", each => each.price)
+  expect model.fit() fails e and "{e}" == "the name \"price\" was added twice"
+}

@@ -9,24 +9,33 @@ import within { Model }
 // Each takes another path through the work that's divided among cores.
 type Shape = well_linked | chain | stayers | islands | confounded | weighted | uneven
 
-data Row { groups: [Int; 3], clusters: [Int; 3], predictors: List<F64>, outcome: F64, weight: F64? }
+data Row {
+  groups: List<Int>,
+  clusters: List<Int>,
+  predictors: List<F64>,
+  outcome: F64,
+  weight: F64?,
+}
 
 const row_count = 50_000
 const predictor_count = 10
 
 fn main() {
-  records = Shape.all.map(draw_rows)
-  expected = records.map(rows => answers(rows))
-  if parallel.map(records, rows => answers(rows)) != expected { panic("fits made at once differ") }
+  var cases: List<(Text, List<Row>)> = Shape.all.map(shape => ("{shape.name}", draw_rows(shape)))
+  cases.push(("a coded market", draw_coded_market(is_weighted: false)))
+  cases.push(("a weighted coded market", draw_coded_market(is_weighted: true)))
+
+  expected = cases.map(each => answers(each.1))
+  if parallel.map(cases, each => answers(each.1)) != expected { panic("fits made at once differ") }
   for count in [3, 2, 1] {
     cores.at_most(count)
-    for at, shape in Shape.all {
-      if answers(records[at]) != expected[at] { panic("{shape.name} differs on {count} cores") }
+    for at, (name, rows) in cases {
+      if answers(rows) != expected[at] { panic("{name} differs on {count} cores") }
     }
   }
 }
 
-fn draw_groups(edit rng: random.Rng, shape: Shape, row: Int) -> [Int; 3] {
+fn draw_groups(edit rng: random.Rng, shape: Shape, row: Int) -> List<Int> {
   store = rng.below(6_000)
   match shape {
     :well_linked | :weighted => [store, rng.below(1 << rng.below(17)), row / 3_000]
@@ -57,15 +66,42 @@ fn draw_rows(shape: Shape) -> List<Row> {
   })
 }
 
+// Scattered sales and a chain, beside two traders of their own who have a code for missing data.
+fn draw_coded_market(is_weighted: Bool) -> List<Row> {
+  var rng = random.new(8)
+  var rows = List.filled_by(row_count, row => {
+    buyer = if row < 45_000 { rng.below(9_000) } else { 8_990 + (row - 45_000) / 10 }
+    seller = if row < 45_000 { rng.below(9_000) } else { buyer + rng.below(4) }
+    price = rng.normal()
+    outcome = F64(buyer % 11 + seller % 11) - 2.0 * price + rng.normal()
+    Row { groups: [buyer, seller], clusters: [], predictors: [price], outcome, weight: none }
+  })
+
+  for outcome in [20.0, 9999999999.0] {
+    rows.push(Row {
+      groups: [20_000, 20_000],
+      clusters: [],
+      predictors: [0.0],
+      outcome,
+      weight: none,
+    })
+  }
+
+  if is_weighted {
+    for edit row in rows {
+      row.weight = if rng.chance(0.2) { 1000.0 } else { 1.0 }
+    }
+  }
+
+  rows
+}
+
 // The bits of every number that a fit gives.
 fn answers(rows: [Row]) -> List<u64> {
   var model = Model<Row, Int>.new(rows, row => row.outcome)
-  for at in 0..predictor_count { model.add_predictor("x{at}", row => row.predictors[at]) }
-  for at in 0..3 {
-    model.add_grouping("g{at}", row => row.groups[at])
-    model.cluster_by(row => row.clusters[at])
-  }
-
+  for at in 0..rows[0].predictors.size { model.add_predictor("x{at}", row => row.predictors[at]) }
+  for at in 0..rows[0].groups.size { model.add_grouping("g{at}", row => row.groups[at]) }
+  for at in 0..rows[0].clusters.size { model.cluster_by(row => row.clusters[at]) }
   if rows[0].weight is not none {
     model.weight_by(row => row.weight else panic("every row has one"))
   }
@@ -83,7 +119,7 @@ fn answers(rows: [Row]) -> List<u64> {
     for group in set.groups { counts.push(group.key) }
   }
 
-  for at in 0..3 {
+  for at in 0..rows[0].groups.size {
     for block in fit.effects("g{at}") {
       counts.extend([block.set, block.groups.size])
       for group in block.groups {

@@ -1,6 +1,7 @@
 // The quay's prices are missing, and each of its rows has a code instead.
 
 import within { Dropped, Fit, Model }
+import ./sales as nine
 
 data Sale { store: Text, product: Text, price: F64, promo: F64, units: F64 }
 
@@ -78,4 +79,14 @@ test "a code is refused though rounding or a subtraction has made its rows diffe
   is_rounding = each(true, false)
   records[6].price += if is_rounding { 1e-15 * records[6].price } else { 2.0 }
   expect fit_of(records) fails :predictor_too_large("price", 6)
+}
+
+test "with a code in both the price and the outcome, it's the outcome that's named" {
+  var records = nine.nine_sales()
+  for row in 6..9 { records[row].price = 1e20 }
+  expect nine.model_of(records).fit() fails e
+    and "{e}" == "the predictor \"price\" in row 6 is so large that it swamps the others"
+  for row in 6..9 { records[row].units = 1e20 }
+  expect nine.model_of(records).fit() fails e
+    and "{e}" == "the outcome in row 6 is so large that it swamps the others"
 }

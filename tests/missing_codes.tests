@@ -4,13 +4,14 @@ import random
 import within { Fit, Model }
 import ./predicting { predict }
 
-data Sale { store: Text, product: Text, units: F64, weight: F64 = 1.0 }
+data Sale { store: Text, product: Text, units: F64, weight: F64 = 1.0, count: Int = 1 }
 
 fn fit_of(sales: [Sale]) -> Fit<Text> {
   var model = Model<Sale, Text>.new(sales, sale => sale.units)
   model.add_grouping("store", sale => sale.store)
   model.add_grouping("product", sale => sale.product)
   if sales[0].weight != 1.0 { model.weight_by(sale => sale.weight) }
+  if sales[0].count != 1 { model.count_by(sale => sale.count) }
   model.fit()
 }
 
@@ -36,6 +37,22 @@ test "a code in one store doesn't erase the difference between two others" {
   expect fit.compare("store", "mill", "park").is_near(link - 20.0, 1e-6)
   expect fit.predict([("store", "mill"), ("product", "jam")]).is_near(link, 1e-6)
   expect fit.residuals[count].is_near(0.0, 1e-6)
+}
+
+test "nor does it where counts stand for the many rows" {
+  fit = fit_of([
+    Sale { store: "mill", product: "tea", units: 19.0, count: 250_000 },
+    Sale { store: "mill", product: "tea", units: 21.0, count: 250_000 },
+    Sale { store: "park", product: "jam", units: 19.0, count: 250_000 },
+    Sale { store: "park", product: "jam", units: 21.0, count: 250_000 },
+    Sale { store: "mill", product: "jam", units: 23.0 },
+    Sale { store: "quay", product: "figs", units: 20.0 },
+    Sale { store: "quay", product: "figs", units: 9999999999.0 },
+  ])
+
+  expect fit.observation_count == 1_000_003 and fit.sets.size == 2
+  expect fit.compare("store", "mill", "park").is_near(3.0, 1e-6)
+  expect fit.predict([("store", "mill"), ("product", "jam")]).is_near(23.0, 1e-6)
 }
 
 test "nor does it bend a long chain of stores" {

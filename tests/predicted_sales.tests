@@ -73,9 +73,12 @@ test "a store isn't predicted in a region that it isn't in" {
   expect with_regions_and_areas().predict(keys, [("price", 4.0)]) fails :confounded
 }
 
+fn with_the_ferry() -> Fit<Text> {
+  model_of(nine_sales() + [sale("ferry", "cod", 3.0, 9.0), sale("ferry", "cod", 3.0, 5.0)]).fit()
+}
+
 test "a store isn't predicted to sell a product of another set" {
-  ferry = [sale("ferry", "cod", 3.0, 9.0), sale("ferry", "cod", 3.0, 5.0)]
-  fit = model_of(nine_sales() + ferry).fit()
+  fit = with_the_ferry()
   expect units(fit, "ferry", "cod", 3.0) == "7.000000"
   expect units(fit, "park", "cod", 3.0) fails :disconnected
   expect units(fit, "ferry", "tea", 3.0) fails :disconnected
@@ -144,4 +147,16 @@ test "a prediction that's too large for an F64 is refused" {
 test "a failure's message has the name" {
   message = units(model_of(nine_sales()).fit(), "dock", "tea", 2.0) catch why { "{why}" }
   expect message == "no used row has that key in the grouping \"store\""
+}
+
+test "of a prediction's faults, a name comes first, then a key, then a value, and then its sets" {
+  fit = with_the_ferry()
+  expect fit.predict([("store", "dock")], [("cost", 1.0)]) fails e
+    and "{e}" == "the model has no predictor \"cost\""
+  expect fit.predict([("store", "dock"), ("product", "tea")]) fails e
+    and "{e}" == "no used row has that key in the grouping \"store\""
+  expect units(fit, "park", "cod", F64.nan()) fails e
+    and "{e}" == "the value of the predictor \"price\" isn't finite"
+  expect units(fit, "park", "cod", 1e308) fails e
+    and "{e}" == "no chain of shared rows connects the groups"
 }
