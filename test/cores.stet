@@ -5,6 +5,7 @@ import cores
 import parallel
 import random
 import within { Model }
+import ../testing/numbered { add_groupings, add_predictors }
 
 // Each takes another path through the work that's divided among cores.
 type Shape = well_linked | chain | stayers | islands | confounded | weighted | uneven
@@ -99,8 +100,8 @@ fn draw_coded_market(is_weighted: Bool) -> List<Row> {
 // The bits of every number that a fit gives.
 fn answers(rows: [Row]) -> List<u64> {
   var model = Model<Row, Int>.new(rows, row => row.outcome)
-  for at in 0..rows[0].predictors.size { model.add_predictor("x{at}", row => row.predictors[at]) }
-  for at in 0..rows[0].groups.size { model.add_grouping("g{at}", row => row.groups[at]) }
+  add_predictors(edit model, rows[0].predictors.size, (row, at) => row.predictors[at])
+  add_groupings(edit model, rows[0].groups.size, (row, at) => row.groups[at])
   for at in 0..rows[0].clusters.size { model.cluster_by(row => row.clusters[at]) }
   if rows[0].weight is not none {
     model.weight_by(row => row.weight else panic("every row has one"))

@@ -1,11 +1,12 @@
 // Compares weighted fits with exact arithmetic, and counts with their copies, on small random data.
 
 import random
-import within { Fit, Model }
+import within { Fit }
+import ../testing/numbered { predict }
 import ./exact { Record }
 import ./plain { Row, Term, counted_effects, is_inside_clusters }
 import ./plain_shifts { Shifts }
-import ./predicting { predict }
+import ./row_models { model_of_records }
 
 // Which rows are heavy. With `islands`, only the rows that link two islands are light.
 type Pattern = most | few | all_sizes | islands
@@ -44,13 +45,7 @@ fn draw_records(seed: Int, most_weight: F64, most_count: F64) -> List<Record> {
 }
 
 fn fit_of(records: [Record], ways: [Int], has_counts: Bool = true) -> Fit<Int> {
-  var model = Model<Record, Int>.new(records, each => each.row.outcome)
-  for at in 0..4 {
-    model.add_predictor("x{at}", each => each.row.predictors[at])
-  }
-
-  for at in groupings_of(records) { model.add_grouping("g{at}", each => each.row.groups[at]) }
-  for way in ways { model.cluster_by(each => each.row.clusters[way]) }
+  var model = model_of_records(records, ways)
   model.weight_by(each => each.weight)
   if has_counts { model.count_by(each => each.count) }
   model.fit()

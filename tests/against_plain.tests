@@ -3,6 +3,7 @@
 import math
 import random
 import within { Group, Model }
+import ../testing/numbered { add_groupings, add_predictors }
 import ./plain { Row, Term, counted_effects, is_inside_clusters }
 
 // Sparse enough that lone rows, disconnected sets and confounded groups are all common.
@@ -25,10 +26,11 @@ fn draw_rows(seed: Int) -> List<Row> {
   })
 }
 
+// There may be no rows.
 fn model_of(rows: [Row]) -> Model<Row, Int> {
   var model = Model<Row, Int>.new(rows, row => row.outcome)
-  for at in 0..4 { model.add_predictor("x{at}", row => row.predictors[at]) }
-  for at in groupings_of(rows) { model.add_grouping("g{at}", row => row.groups[at]) }
+  add_predictors(edit model, 4, (row, at) => row.predictors[at])
+  add_groupings(edit model, groupings_of(rows).size, (row, at) => row.groups[at])
   model
 }
 

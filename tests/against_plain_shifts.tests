@@ -2,8 +2,8 @@
 
 import random
 import within { Model }
+import ../testing/numbered { add_groupings, predict }
 import ./plain_shifts { Shifts }
-import ./predicting { predict }
 
 type Shape = sparse | banded | ages | paired_ages
 
@@ -28,7 +28,7 @@ test "the blocks match" {
   set_time_limit(120s)
   rows = draw_rows(each(Shape.all), each(0..40))
   var model = Model<List<Int>, Int>.new(rows, _ => 0.0)
-  for at in 0..rows[0].size { model.add_grouping("g{at}", row => row[at]) }
+  add_groupings(edit model, rows[0].size, (row, at) => row[at])
   (fit, shifts) = (model.fit(), Shifts.new(rows))
   for at in 0..rows[0].size {
     keys = Set.of(rows.map(row => row[at])).keys()
@@ -45,7 +45,7 @@ test "a prediction is given exactly if the rows fix it" {
   seed = each(0..25)
   rows = draw_rows(each(Shape.all), seed)
   var model = Model<List<Int>, Int>.new(rows, row => planted(row))
-  for at in 0..rows[0].size { model.add_grouping("g{at}", row => row[at]) }
+  add_groupings(edit model, rows[0].size, (row, at) => row[at])
   (fit, shifts) = (model.fit(), Shifts.new(rows))
 
   known = List.filled_by(rows[0].size, at => Set.of(rows.map(row => row[at])))

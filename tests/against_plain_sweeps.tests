@@ -2,9 +2,9 @@
 // and linked weakly enough to take many sweeps.
 
 import random
-import within { Fit, Model }
 import ./plain { Row, Term }
 import ./plain_sweeps { Groups }
+import ./row_models { model_of_rows }
 
 type Shape = skewed | line | wide_line | wages | regions | line_beside_customers
 
@@ -40,16 +40,8 @@ fn draw_rows(shape: Shape, predictor_count: Size) -> List<Row> {
   rows
 }
 
-fn fit_of(rows: [Row], ways: Size = 2) -> Fit<Int> {
-  var model = Model<Row, Int>.new(rows, row => row.outcome)
-  for at in 0..rows[0].predictors.size { model.add_predictor("x{at}", row => row.predictors[at]) }
-  for at in 0..rows[0].groups.size { model.add_grouping("g{at}", row => row.groups[at]) }
-  for way in 0..ways { model.cluster_by(row => row.clusters[way]) }
-  model.fit()
-}
-
 fn expect_a_match(rows: [Row], ways: Size = 2) {
-  fit = fit_of(rows, ways)
+  fit = model_of_rows(rows, ways).fit()
   expect fit.used_rows == plain_sweeps.informative_rows(rows)
 
   used = fit.used_rows.map(row => rows[row])
@@ -115,12 +107,12 @@ test "they match with one, three and four ways of clustering" {
 }
 
 test "groups that many links connect are all comparable" {
-  fit = fit_of(draw_rows(each(:skewed, :line, :line_beside_customers), 1))
+  fit = model_of_rows(draw_rows(each(:skewed, :line, :line_beside_customers), 1), ways: 2).fit()
   expect fit.sets.size == 1 and ["g0", "g1", "g2"].all(name => fit.effects(name).size == 1)
 }
 
 test "stores are comparable only within their region" {
-  fit = fit_of(draw_rows(:regions, 1))
+  fit = model_of_rows(draw_rows(:regions, 1), ways: 2).fit()
   expect fit.effects("g1").map(block => block.groups.size).sorted() == [30, 30, 30, 30, 30]
 }
 

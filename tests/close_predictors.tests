@@ -1,9 +1,9 @@
 // Many predictors that nearly explain each other, beside exact arithmetic.
 
 import random
-import within { Model }
 import ./exact { Record }
 import ./plain { Row, Term }
+import ./row_models { model_of_records }
 
 const predictor_count = 18
 
@@ -37,12 +37,7 @@ test "each keeps as many digits as its own rounding allows, and the same ones ar
   set_time_limit(120s)
   (size, most_weight) = (each(100, 10_000, 1_000_000), each(1.0, 1e4))
   records = draw_records(each(0..6), size, most_weight)
-  var model = Model<Record, Int>.new(records, each => each.row.outcome)
-  for at in 0..predictor_count {
-    model.add_predictor("x{at}", each => each.row.predictors[at])
-  }
-
-  for at in 0..2 { model.add_grouping("g{at}", each => each.row.groups[at]) }
+  var model = model_of_records(records)
   model.weight_by(each => each.weight)
   fit = model.fit()
 

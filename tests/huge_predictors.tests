@@ -3,6 +3,7 @@
 
 import random
 import within { Dropped, Fit, Model }
+import ../testing/numbered { add_groupings, add_predictors }
 import ./plain { Row, Term }
 import ./weightings { Weighting }
 
@@ -23,11 +24,12 @@ fn draw_rows(edit rng: random.Rng, is_list_price: Bool = false) -> List<Row> {
 
 fn fit_of(rows: [Row], are_products_first: Bool = false) -> Fit<Int> {
   var model = Model<Row, Int>.new(rows, row => row.outcome)
-  for at in 0..rows[0].predictors.size { model.add_predictor("x{at}", row => row.predictors[at]) }
-  for at in if are_products_first { [1, 0] } else { [0, 1] } {
-    model.add_grouping("g{at}", row => row.groups[at])
-  }
-
+  add_predictors(edit model, rows[0].predictors.size, (row, at) => row.predictors[at])
+  add_groupings(
+    edit model,
+    2,
+    (row, at) => row.groups[if are_products_first { 1 - at } else { at }],
+  )
   model.fit()
 }
 
@@ -90,11 +92,8 @@ fn weighted_fit_of(rows: [Row], weighting: Weighting) -> Fit<Int> {
   all = rows + [Row { ..rows[0], predictors: [F64.nan(), 0.0] }]
   numbers = List.filled_by(all.size, row => row)
   var model = Model<Int, Int>.new(numbers, row => all[row].outcome)
-  for at in 0..2 {
-    model.add_predictor("x{at}", row => all[row].predictors[at])
-    model.add_grouping("g{at}", row => all[row].groups[at])
-  }
-
+  add_predictors(edit model, 2, (row, at) => all[row].predictors[at])
+  add_groupings(edit model, 2, (row, at) => all[row].groups[at])
   model.weight_by(row => if row < rows.size { weighting.weight(row) } else { 0.0 })
   model.count_by(row => weighting.count(row))
   model.fit()

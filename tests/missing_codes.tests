@@ -2,7 +2,7 @@
 
 import random
 import within { Fit, Model }
-import ./predicting { predict }
+import ../testing/numbered { add_groupings, predict }
 
 data Sale { store: Text, product: Text, units: F64, weight: F64 = 1.0, count: Int = 1 }
 
@@ -127,7 +127,7 @@ test "whatever doesn't depend on a huge outcome is right, or the fit fails and n
   model.add_predictor("x0", row => rows[row].price)
   model.add_predictor("x1", row => F64(Int(rows[row].is_flagged)))
   width = if shape is :weeks { 3 } else { 2 }
-  for at in 0..width { model.add_grouping("g{at}", row => rows[row].groups[at]) }
+  add_groupings(edit model, width, (row, at) => rows[row].groups[at])
   if heavy > 1.0 { model.weight_by(row => rows[row].weight) }
   fit = model.fit() catch e {
     expect e is :outcome_too_large(row) and row >= ordinary.size and outcomes[row].abs() > 1e6

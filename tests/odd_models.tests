@@ -3,9 +3,10 @@
 
 import random
 import within { Fit, Model }
+import ../testing/numbered { add_groupings, add_predictors, predict }
 import ./plain { Row }
 import ./plain_sweeps
-import ./predicting { predict }
+import ./row_models { model_of_rows }
 import ./weightings { Weighting }
 
 type Keys =
@@ -132,11 +133,7 @@ test "a model of any shape is fitted" {
   set_time_limit(120s)
   var rng = random.new(each(0..150))
   rows = draw_rows(edit rng)
-  var model = Model<Row, Int>.new(rows, row => row.outcome)
-  for at in 0..rows[0].predictors.size { model.add_predictor("x{at}", row => row.predictors[at]) }
-  for at in 0..rows[0].groups.size { model.add_grouping("g{at}", row => row.groups[at]) }
-  for way in 0..rng.below(5) { model.cluster_by(row => row.clusters[way]) }
-
+  model = model_of_rows(rows, ways: rng.below(5))
   informative = plain_sweeps.informative_rows(rows)
   if informative.is_empty() {
     expect model.fit() fails :no_rows_left
@@ -156,11 +153,8 @@ test "so is one with weights or counts" {
   (rows, weighting) = (draw_rows(edit rng), Weighting.all[1 + seed % 3])
   numbers = List.filled_by(rows.size, row => row)
   var model = Model<Int, Int>.new(numbers, row => rows[row].outcome)
-  for at in 0..rows[0].predictors.size {
-    model.add_predictor("x{at}", row => rows[row].predictors[at])
-  }
-
-  for at in 0..rows[0].groups.size { model.add_grouping("g{at}", row => rows[row].groups[at]) }
+  add_predictors(edit model, rows[0].predictors.size, (row, at) => rows[row].predictors[at])
+  add_groupings(edit model, rows[0].groups.size, (row, at) => rows[row].groups[at])
   for way in 0..rng.below(5) { model.cluster_by(row => rows[row].clusters[way]) }
   weighting.add_to(edit model)
 

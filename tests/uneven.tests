@@ -2,6 +2,7 @@
 
 import random
 import within { Model }
+import ../testing/numbered { add_groupings }
 
 data Sale { groups: [Int; 3], price: F64, rebate: F64, residual: F64, weight: F64, count: Int }
 
@@ -72,7 +73,7 @@ test "the planted answers come back, however the light rows lie" {
 
   model.add_predictor("price", sale => sale.price)
   model.add_predictor("rebate", sale => sale.rebate)
-  for at in 0..3 { model.add_grouping("g{at}", sale => sale.groups[at]) }
+  add_groupings(edit model, 3, (sale, at) => sale.groups[at])
   model.weight_by(sale => sale.weight)
   model.count_by(sale => sale.count)
   fit = model.fit(max_sweeps: 300)

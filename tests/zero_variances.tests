@@ -1,21 +1,13 @@
 // Rounding must never be given as a standard error.
 
 import random
-import within { Fit, Model }
+import within { Fit }
 import ./exact { Record }
 import ./plain { Row, Term }
+import ./row_models { model_of_records }
 
 fn fit_of(records: [Record], ways: [Int]) -> Fit<Int> {
-  var model = Model<Record, Int>.new(records, each => each.row.outcome)
-  for at in 0..records[0].row.predictors.size {
-    model.add_predictor("x{at}", each => each.row.predictors[at])
-  }
-
-  for at in 0..records[0].row.groups.size {
-    model.add_grouping("g{at}", each => each.row.groups[at])
-  }
-
-  for way in ways { model.cluster_by(each => each.row.clusters[way]) }
+  var model = model_of_records(records, ways)
   if records.any(each => each.weight != 1.0) { model.weight_by(each => each.weight) }
   if records.any(each => each.count != 1) { model.count_by(each => each.count) }
   model.fit()
