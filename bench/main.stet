@@ -7,6 +7,7 @@
 
 import random
 import within { Model }
+import ../testing/draws { skewed }
 
 const row_count = 1_000_000
 const week_count = 104
@@ -133,11 +134,6 @@ fn fit_an_unusual_model() {
   model.add_predictor("name size", sale => F64(sale.store.size))
   model.add_grouping("region", sale => sale.store.last_bytes(1))
   finish("unusual", model, ["store", "product", "week", "region"], start)
-}
-
-// Zipf's law: a number's chance is in proportion to 1 / (number + 1).
-fn skewed(edit rng: random.Rng, count: Int) -> Int {
-  F64(count + 1).pow(rng.float()).to_int_clamped(1, count) - 1
 }
 
 fn is_weighted() -> Bool { Env.args().any(arg => arg == "--weighted") }

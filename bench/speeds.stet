@@ -3,6 +3,8 @@
 
 import random
 import within { Fit, Model }
+import ../testing/checks { verify }
+import ../testing/draws { skewed }
 
 data Sale { buyer: Int, seller: Int, predictors: List<F64>, units: F64, weight: F64? = none }
 
@@ -17,10 +19,6 @@ fn main() {
   fit_weighted_markets()
   fit_temperatures()
   fit_correlated_predictors()
-}
-
-fn verify(what: Str, holds: Bool) {
-  if not holds { panic("wrong {what}") }
 }
 
 // Other scripts share the machine, so a fit gets several tries.
@@ -124,10 +122,6 @@ fn draw_market(market: Market, count: Size) -> List<(Int, Int)> {
       )
     })
   }
-}
-
-fn skewed(edit rng: random.Rng, count: Int) -> Int {
-  F64(count + 1).pow(rng.float()).to_int_clamped(1, count) - 1
 }
 
 // Each market is beside a chain of any length and width, which may or may not be linked to it.

@@ -3,12 +3,9 @@
 
 import random
 import within { Model }
+import ../testing/checks { verify }
 
 fn store_effect(store: Int) -> F64 { F64(store % 17) }
-
-fn verify(what: Str, holds: Bool) {
-  if not holds { panic("wrong {what}") }
-}
 
 fn main() {
   for (weight, count) in [(1e3, 1), (1e9, 1), (1.0, 999_999_999), (1e9, 999_999_999)] {

@@ -2,6 +2,7 @@
 
 import random
 import within { Model }
+import ../testing/checks { verify }
 
 const store_count = 5_000
 const product_count = 20_000
@@ -25,10 +26,6 @@ fn draw_sales(count: Size) -> List<Sale> {
     units = effects - 2.0 * price + lift * is_promoted + rng.normal()
     Sale { store, product, week, price, is_promoted, units }
   })
-}
-
-fn verify(what: Str, holds: Bool) {
-  if not holds { panic("wrong {what}") }
 }
 
 fn main() {
