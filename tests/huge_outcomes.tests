@@ -1,7 +1,9 @@
-// A few outcomes can be far larger than the rest, as when a file has 1e20 where data is missing.
+// Tests in which a few outcomes are far larger than the rest, as when a file has 1e20 where data is
+// missing. Those whose groups are only weakly linked are in huge_outcomes_with_weak_links.tests.
 
 import random
 import within { Fit, Model }
+import ./sales as written
 import ./weightings { Weighting }
 
 data Sale { store: Int, product: Int, price: F64, units: F64 }
@@ -30,6 +32,14 @@ test "a store whose outcomes are all 1e20 is refused, with its first row" {
   sales = with_store_at(each(1e20, -1e20), draw_sales(1))
   first = try sales.find_where(sale => sale.store == 7)
   expect fit_of(sales) fails :outcome_too_large(row) and row == first
+}
+
+test "a code in the outcome is refused too" {
+  var records = written.promoted_sales(4.0)
+  for row in 6..10 { records[row].units = 1e20 }
+  var model = written.model_of(records)
+  model.add_predictor("promo", each => each.promo)
+  expect model.fit() fails :outcome_too_large(6)
 }
 
 test "it's refused even if most stores are like that, or the other outcomes are only 0 or 1" {
@@ -167,4 +177,42 @@ test "the check counts copies, so it refuses just what they would get refused" {
   copies = List.filled(count, draw_sales(1)).flatten() + huge
   expect (model.fit() fails :outcome_too_large(_)) == (count > 1)
   expect (fit_of(copies) fails :outcome_too_large(_)) == (count > 1)
+}
+
+data Offer { product: Text, holiday: F64, discount: F64 }
+
+fn offer(product: Str, holiday: F64, discount: F64) -> Offer {
+  Offer { product, holiday, discount }
+}
+
+// An outcome that's worked out by subtraction has rounding dust where it should be 0.
+fn fit_discounts(factor: F64) -> Fit<Text> {
+  offers = [
+    offer("tea", 0.0, 0.0),
+    offer("tea", 0.0, 1.1e-16),
+    offer("jam", 0.0, 0.0),
+    offer("jam", 0.0, 2.2e-16),
+    offer("figs", 0.0, 0.0),
+    offer("figs", 0.0, 0.0),
+    offer("rice", 0.0, 0.0),
+    offer("rice", 1.0, 0.1),
+    offer("rice", 1.0, 0.2),
+  ]
+
+  var model = Model<Offer, Text>.new(offers, each => factor * each.discount)
+  model.add_predictor("holiday", each => each.holiday)
+  model.add_grouping("product", each => each.product)
+  model.fit()
+}
+
+test "discounts with dust are fitted, up to exactly a million" {
+  factor = each(1.0, 5e6, -5e6)
+  fit = fit_discounts(factor)
+  expect (fit.slopes[0].estimate / factor).is_near(0.15, 1e-12)
+  expect ((try fit.slopes[0].standard_error) / factor.abs()).is_near(0.053033, 1e-6)
+  expect fit.degrees_of_freedom == 4
+}
+
+test "beyond a million, they can't be told from small outcomes that are swamped" {
+  expect fit_discounts(each(5.000001e6, 1e7, -1e7)) fails :outcome_too_large(8)
 }

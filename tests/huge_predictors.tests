@@ -1,3 +1,5 @@
+// Tests in which a predictor has huge numbers, which mustn't get it or a later one dropped.
+//
 // A predictor can have a code for missing data throughout some groups. Their effects take it up, so
 // the right answers are those of the plain regression with 0 in its place.
 
@@ -5,7 +7,69 @@ import random
 import within { Dropped, Fit, Model }
 import ../testing/numbered { add_groupings, add_predictors }
 import ./plain { Row, Term }
+import ./sales { Sale, model_of, nine_sales, promoted_sales }
 import ./weightings { Weighting }
+
+// `area` has a number for each row, or is empty to leave that predictor out.
+fn fit_promoted(records: [Sale], area: [F64] = []) -> Fit<Text> {
+  rows = List.filled_by(records.size, row => row)
+  var model = Model<Int, Text>.new(rows, row => records[row].units)
+  model.add_predictor("price", row => records[row].price)
+  model.add_predictor("promo", row => records[row].promo)
+  if not area.is_empty() { model.add_predictor("area", row => area[row]) }
+  model.add_grouping("store", row => records[row].store)
+  model.add_grouping("product", row => records[row].product)
+  model.fit()
+}
+
+fn expect_the_right_answer(fit: Fit<Text>) {
+  listed = fit.slopes.map(slope => {
+    error = slope.standard_error else panic("there are rows to spare")
+    "{slope.name}: {slope.estimate.to_fixed(4)}, error {error.to_fixed(4)}"
+  })
+
+  expect listed == ["price: -4.1045, error 0.4087", "promo: 3.9552, error 0.9333"]
+  expect fit.degrees_of_freedom == 4
+}
+
+test "a code that would get the price dropped is refused, with its first row" {
+  expect fit_promoted(promoted_sales(each(9999999999.0, 1e20, -1e20))) fails e
+    and e == :predictor_too_large("price", 6)
+    and "{e}" == "the predictor \"price\" in row 6 is so large that it swamps the others"
+}
+
+test "a code that does no harm gives the right answer" {
+  expect_the_right_answer(fit_promoted(promoted_sales(each(4.0, 1e6, -1e6, 99999999.0))))
+}
+
+test "an area that the stores explain is dropped, whether it's huge or has dust" {
+  area: List<F64> = each(
+    [2.0, 2.0, 2.0, 3.0, 3.0, 3.0, 1e20, 1e20, 1e20, 1e20],
+    [0.0, 1.1e-16, 0.0, 2.2e-16, 0.0, 0.0, 0.1, 0.1, 0.1, 0.1],
+    [0.0, 1.1e-16, 0.0, 2.2e-16, 0.0, 0.0, 1e20, 1e20, 1e20, 1e20],
+  )
+
+  fit = fit_promoted(promoted_sales(4.0), area)
+  expect_the_right_answer(fit)
+  expect fit.dropped == [Dropped { name: "area", reason: :explained_by_groups }]
+}
+
+test "a code is refused though rounding or a subtraction has made its rows differ" {
+  var records = promoted_sales(each(9999999999.0, 1e20))
+  is_rounding = each(true, false)
+  records[6].price += if is_rounding { 1e-15 * records[6].price } else { 2.0 }
+  expect fit_promoted(records) fails :predictor_too_large("price", 6)
+}
+
+test "with a code in both the price and the outcome, it's the outcome that's named" {
+  var records = nine_sales()
+  for row in 6..9 { records[row].price = 1e20 }
+  expect model_of(records).fit() fails e
+    and "{e}" == "the predictor \"price\" in row 6 is so large that it swamps the others"
+  for row in 6..9 { records[row].units = 1e20 }
+  expect model_of(records).fit() fails e
+    and "{e}" == "the outcome in row 6 is so large that it swamps the others"
+}
 
 // The groups are a store and a product. Only store 0 sells product 8, and it never sells product 7.
 // The predictors are a price and a promotion that goes with it.

@@ -10,6 +10,7 @@ pub data Sale {
   units: F64,
   n: F64 = 1.0,
   day: Text = "mon",
+  promo: F64 = 0.0,
 }
 
 pub fn sale(
@@ -35,6 +36,22 @@ pub fn nine_sales() -> List<Sale> {
     sale("quay", "tea", 4.0, 14.0, n: 2.0, day: "sat"),
     sale("quay", "jam", 5.0, 7.0, n: 1.0, day: "mon"),
     sale("quay", "figs", 9.0, 2.0, n: 5.0, day: "mon"),
+  ]
+}
+
+// The quay's prices are missing, and each of its rows has a code instead.
+pub fn promoted_sales(code: F64) -> List<Sale> {
+  [
+    Sale { store: "mill", product: "tea", price: 2.0, promo: 1.0, units: 35.0 },
+    Sale { store: "mill", product: "tea", price: 3.0, promo: 0.0, units: 26.0 },
+    Sale { store: "mill", product: "jam", price: 5.0, promo: 0.0, units: 12.0 },
+    Sale { store: "park", product: "tea", price: 2.0, promo: 1.0, units: 43.0 },
+    Sale { store: "park", product: "jam", price: 4.0, promo: 1.0, units: 29.0 },
+    Sale { store: "park", product: "jam", price: 6.0, promo: 0.0, units: 15.0 },
+    Sale { store: "quay", product: "tea", price: code, promo: 0.0, units: 14.0 },
+    Sale { store: "quay", product: "tea", price: code, promo: 1.0, units: 18.0 },
+    Sale { store: "quay", product: "jam", price: code, promo: 0.0, units: 7.0 },
+    Sale { store: "quay", product: "jam", price: code, promo: 1.0, units: 9.0 },
   ]
 }
 

@@ -1,4 +1,5 @@
-// A huge outcome mustn't hide a difference that only a few rows show.
+// Tests in which a few outcomes are huge, and a few rows are all that link some groups. The first
+// mustn't hide the differences that the second show.
 
 import random
 import within { Fit, Model }
