@@ -4,7 +4,7 @@
 import random
 import within { Fit, Model }
 import ./sales as written
-import ./weightings { Weighting }
+import ./weight_schemes { WeightScheme }
 
 data Sale { store: Int, product: Int, price: F64, units: F64 }
 
@@ -88,14 +88,14 @@ fn with_huge(culprit: Culprit, units: F64, sales: [Sale]) -> List<Sale> {
 }
 
 // The flag is for the rows after those that were drawn.
-fn flagged_fit(sales: [Sale], weighting: Weighting = :plain) -> Fit<Int> {
+fn flagged_fit(sales: [Sale], scheme: WeightScheme = :plain) -> Fit<Int> {
   rows = List.filled_by(sales.size, row => row)
   var model = Model<Int, Int>.new(rows, row => sales[row].units)
   model.add_predictor("price", row => sales[row].price)
   model.add_predictor("flag", row => F64(Int(row >= 600)))
   model.add_grouping("store", row => sales[row].store)
   model.add_grouping("product", row => sales[row].product)
-  weighting.add_to(edit model)
+  scheme.add_to(edit model)
   model.fit()
 }
 
@@ -123,11 +123,11 @@ test "outcomes that have no bearing on an answer don't change it, or else the fi
 
 test "with weights or counts too, they don't change it, or else the fit is refused" {
   set_time_limit(120s)
-  (culprit, weighting) = (each(Culprit.all), each(Weighting.all[1..]))
+  (culprit, scheme) = (each(Culprit.all), each(WeightScheme.all[1..]))
   units = 10.0.powi(each(6, 9, 11, 12, 13, 14, 15, 16, 20, 300))
   sales = draw_sales(1)
-  expected = flagged_fit(with_huge(culprit, 0.0, sales), weighting)
-  fit = flagged_fit(with_huge(culprit, units, sales), weighting) catch e {
+  expected = flagged_fit(with_huge(culprit, 0.0, sales), scheme)
+  fit = flagged_fit(with_huge(culprit, units, sales), scheme) catch e {
     expect e is :outcome_too_large(_) and units > 1e9
     return
   }

@@ -8,7 +8,7 @@ import within { Dropped, Fit, Model }
 import ../testing/numbered { add_groupings, add_predictors }
 import ./plain { Row, Term }
 import ./sales { Sale, model_of, nine_sales, promoted_sales }
-import ./weightings { Weighting }
+import ./weight_schemes { WeightScheme }
 
 // `area` has a number for each row, or is empty to leave that predictor out.
 fn fit_promoted(records: [Sale], area: [F64] = []) -> Fit<Text> {
@@ -152,27 +152,27 @@ test "a code gets no predictor dropped: the answers are right, or the fit says w
 }
 
 // The last record has a weight of 0, and a NaN that mustn't hide the codes.
-fn weighted_fit_of(rows: [Row], weighting: Weighting) -> Fit<Int> {
+fn weighted_fit_of(rows: [Row], scheme: WeightScheme) -> Fit<Int> {
   all = rows + [Row { ..rows[0], predictors: [F64.nan(), 0.0] }]
   numbers = List.filled_by(all.size, row => row)
   var model = Model<Int, Int>.new(numbers, row => all[row].outcome)
   add_predictors(edit model, 2, (row, at) => all[row].predictors[at])
   add_groupings(edit model, 2, (row, at) => all[row].groups[at])
-  model.weight_by(row => if row < rows.size { weighting.weight(row) } else { 0.0 })
-  model.count_by(row => weighting.count(row))
+  model.weight_by(row => if row < rows.size { scheme.weight(row) } else { 0.0 })
+  model.count_by(row => scheme.count(row))
   model.fit()
 }
 
 test "nor does a code get one dropped beside weights or counts" {
   set_time_limit(120s)
   var rng = random.new(0)
-  (missing, weighting, rows) = (each(Missing.all), each(Weighting.all), draw_rows(edit rng))
+  (missing, scheme, rows) = (each(Missing.all), each(WeightScheme.all), draw_rows(edit rng))
   blur = each(0.0, F64.epsilon())
   expected = weighted_fit_of(
     with_predictors(rows, row => {
       [if missing.share(row) is none { row.predictors[0] } else { 0.0 }, row.predictors[1]]
     }),
-    weighting,
+    scheme,
   )
 
   for code in codes {
@@ -181,7 +181,7 @@ test "nor does a code get one dropped beside weights or counts" {
       [missing.share(row).map(share => share * blurred) else row.predictors[0], row.predictors[1]]
     })
 
-    fit = weighted_fit_of(coded, weighting) catch e {
+    fit = weighted_fit_of(coded, scheme) catch e {
       expect e is :predictor_too_large("x0", row) and coded[row].predictors[0].abs() > 1e6
       continue
     }

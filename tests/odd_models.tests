@@ -7,7 +7,7 @@ import ../testing/numbered { add_groupings, add_predictors, predict }
 import ./plain { Row }
 import ./plain_sweeps
 import ./row_models { model_of_rows }
-import ./weightings { Weighting }
+import ./weight_schemes { WeightScheme }
 
 type Keys =
   | constant
@@ -150,19 +150,19 @@ test "so is one with weights or counts" {
   // In the last two, the sweeps shift confounded effects by over 1e8.
   seed = each(List.filled_by(60, at => at) + [556, 751])
   var rng = random.new(seed)
-  (rows, weighting) = (draw_rows(edit rng), Weighting.all[1 + seed % 3])
+  (rows, scheme) = (draw_rows(edit rng), WeightScheme.all[1 + seed % 3])
   numbers = List.filled_by(rows.size, row => row)
   var model = Model<Int, Int>.new(numbers, row => rows[row].outcome)
   add_predictors(edit model, rows[0].predictors.size, (row, at) => rows[row].predictors[at])
   add_groupings(edit model, rows[0].groups.size, (row, at) => rows[row].groups[at])
   for way in 0..rng.below(5) { model.cluster_by(row => rows[row].clusters[way]) }
-  weighting.add_to(edit model)
+  scheme.add_to(edit model)
 
   fit = model.fit() catch :no_rows_left {
     expect plain_sweeps.informative_rows(rows).is_empty()
     return
   }
 
-  most = weighting.most_weight * weighting.most_count
-  expect_a_solution(rows, fit, row => weighting.weight(row) * F64(weighting.count(row)) / most)
+  most = scheme.most_weight * scheme.most_count
+  expect_a_solution(rows, fit, row => scheme.weight(row) * F64(scheme.count(row)) / most)
 }
