@@ -1,7 +1,7 @@
 // The variables of a fit, less what the groups explain. What's left of a row is worked out from the
 // model's own number whenever it's needed, which is faster than storing it as well as smaller.
 
-part sums, surveys, wide_rows
+part precision, sums, surveys, wide_rows
 
 import parallel
 import ./lanes { Lanes, width, zero, zeros }
@@ -13,12 +13,6 @@ import ./wide { Wide }
 
 // A mean has vanished once it's this small beside the largest number that's left.
 const tolerance = 1e-12
-
-// Wide numbers can take a mean down to this share of the largest number that's left.
-const wide_reach = 1e-29
-
-// With wide numbers, effects that are this many times the size of their variable aren't trusted.
-const most_drift = 1e3
 
 pub data NotConverged {}
 
@@ -36,8 +30,7 @@ pub type Columns {
   pub readonly products: List<List<F64>>,  // For each two columns, their dot product by mass.
 } where largest.size == columns.size, products.size == columns.size
 
-// A column starts as its variable less `center`, and can be replaced by numbers of its own. Only
-// then are its means taken down as far as its variable's detail calls for.
+// A column starts as its variable less `center`, and can be replaced by numbers of its own.
 type Column { variable: Variable, center: F64, replacement: Replacement? = none }
 
 // `effects` are what had been subtracted to leave these values, and `centered` are the first
@@ -75,36 +68,8 @@ pub fn Columns.new(
   columns
 }
 
-// Wide sweeps can add huge shifts to the effects that change no row. Those do the rows no harm, but
-// the effects have few digits left once they're rounded.
-pub fn Columns.have_drifted(self) -> Bool {
-  for at, Column { variable, .. } in @columns {
-    if not @is_wide(at / width) { continue }
-    limit = most_drift * max(variable.low.abs(), variable.high.abs())
-    effects = @effects_of(@only(at))
-    if effects.flatten().any(effect => effect.abs() > limit) { return true }
-  }
-
-  false
-}
-
 pub fn Columns.count(self) -> Size { @columns.size }
 pub fn Columns.batch_count(self) -> Size { @effects.size }
-
-// Whether a column has to be replaced before it's as exact as its variable needs.
-pub fn Columns.lacks_detail(self, at: Size) -> Bool {
-  @columns[at].variable.detail is not none and @columns[at].replacement is none
-}
-
-fn Column.detail(self) -> F64? {
-  if @replacement is none { none } else { @variable.detail }
-}
-
-// Whether a batch's totals are worked out in wide numbers.
-fn Columns.is_wide(self, batch: Size) -> Bool {
-  @layout.masses.are_uneven()
-    or @columns.chunk_up_to(batch, width).any(column => column.detail() is not none)
-}
 
 // The multiples that make up just one column.
 pub fn Columns.only(self, at: Size) -> List<F64> {
@@ -138,13 +103,14 @@ fn Columns.demean(edit self, batch: Size, pending: [Size], is_fresh: Bool, edit 
 
     is_swept = not @effects[batch].is_empty()
     may_be_done = round > 0 or not is_fresh
-    var summary = @survey(batch, if may_be_done { others[..] } else { [] }, is_exact: round >= 2)
+    var summary =
+      @survey(batch, if may_be_done { others[..] } else { [] }, keeps_errors: round >= 2)
     open = @open_lanes(batch, summary)
     if may_be_done and open.is_empty() { return }
     if steps_left < 0 { fail NotConverged {} }
 
     // Wide numbers leave room for a few rounds before anything has to be stored.
-    if round > 2 or (round > 0 and not @is_wide(batch)) {
+    if round > 2 or (round > 0 and not @sweeps_wide(batch)) {
       @store(open.map(lane => Change {
         at: batch * width + lane,
         multiples: @only(batch * width + lane),
@@ -187,22 +153,10 @@ fn Columns.open_lanes(self, batch: Size, summary: Summary) -> List<Size> {
   open
 }
 
-// The largest mean that a column's detail allows. A light row may be all that links two heavy
-// groups, and only with uneven masses does a group's yardstick already allow for that.
-fn Columns.limit_of(self, at: Size, largest: F64) -> F64 {
-  (column, masses) = (@columns[at], @layout.masses)
-  detail = column.detail() else return F64.infinity()
-  wanted = tolerance * detail / if masses.are_uneven() { 1.0 } else { masses.unevenness() }
-
-  // If the groups explain everything, what's left has no size of its own to stop at.
-  size = max(largest, F64.epsilon() * (column.variable.high - column.variable.low))
-  max(wanted, wide_reach * size * masses.unevenness().clamp(1e3, 1e17))
-}
-
 fn Columns.add_effects(edit self, batch: Size, take effects: ByGroup) {
   if @effects[batch].is_empty() {
     @effects[batch] = effects
-  } else if @is_wide(batch) {
+  } else if @sweeps_wide(batch) {
     if @low_effects[batch].is_empty() {
       @low_effects[batch] = effects.map(each => zeros(each.size))
     }

@@ -1,6 +1,9 @@
 // A mean has usually vanished once it's tiny beside the largest number that's left. But a weak link
 // can turn a tiny mean into a large error in the effects, and if the largest number is a code for
 // missing data, that error can be as large as all the differences that matter. This finds those.
+//
+// An outcome's ordinary differences are those between rows of one group. They count as larger if
+// only a share of the rows have them: 100 times as large for one row in 100.
 
 import parallel
 import ./layout { Groups, Layout }

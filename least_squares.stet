@@ -202,7 +202,7 @@ fn cleared(columns: Columns, at: Size, take mix: List<F64>, basis: [Sum]) -> Sum
 // If so, the errors of the earlier steps are large beside what matters of a column's sum, and it
 // has to be worked out row by row, and demeaned and cleared again.
 fn Sum.needs_rows(self, columns: Columns, at: Size) -> Bool {
-  @cancels(columns, most_cancellation) or columns.lacks_detail(at)
+  @cancels(columns, most_cancellation) or columns.needs_refining(at)
 }
 
 // Whether the squares of its terms are over `most` times its own.

@@ -49,19 +49,19 @@ internal fn regress(
 
   claim if succeeds { all_stay_in_sets(result.blocks, layout, connections.sets) }
 
-  found = attempt(layout, connections, values, clusterings, max_sweeps, is_exact: false)
+  found = attempt(layout, connections, values, clusterings, max_sweeps, wants_every_digit: false)
   if not found.has_doubtful_errors { return found }
-  attempt(layout, connections, values, clusterings, max_sweeps, is_exact: true)
+  attempt(layout, connections, values, clusterings, max_sweeps, wants_every_digit: true)
 }
 
-// An exact attempt sweeps every variable as far as wide numbers reach.
+// If it `wants_every_digit`, it sweeps every variable as far as wide numbers reach.
 fn attempt(
   layout: Layout,
   connections: Connections,
   values: [read Values],
   clusterings: [Groups],
   max_sweeps: Int,
-  is_exact: Bool,
+  wants_every_digit: Bool,
 ) -> Regression fails NotConverged {
   proved require connections.are_of(layout)
   proved require every each in clusterings {
@@ -74,10 +74,10 @@ fn attempt(
   scaled = parallel.map(values, each => each.scaled(layout.rows, layout.removed))
   exponent = scaled[count].1
   var variables = scaled.map(each => each.0)
-  if is_exact {
-    for edit variable in variables { variable.detail = 0.0 }
-  } else {
-    variables[count].detail = details.detail_of(variables[count], layout)
+  if wants_every_digit {
+    for edit variable in variables { variable.accuracy = :every_digit }
+  } else if details.detail_of(variables[count], layout) is some(detail) {
+    variables[count].accuracy = :to_detail(detail)
   }
 
   (columns, solution, comparable) = solve(layout, connections, variables, max_sweeps)
@@ -197,10 +197,10 @@ fn find_effects(
 
   values = Values.read(sums, sum => sum)
   var (variable, exponent) = values.scaled(layout.rows, layout.removed)
-  variable.detail = variables[verdicts.size].detail.map(detail => detail * variable.scale)
+  variable.accuracy = variables[verdicts.size].accuracy.scaled(variable.scale)
   var sweeper = Sweeper.new(layout, connections)
   var columns = Columns.new(layout, [variable], edit sweeper, max_sweeps)
-  if columns.lacks_detail(0) {
+  if columns.needs_refining(0) {
     columns.replace([Change { at: 0, multiples: [1.0] }], edit sweeper)
   }
 

@@ -8,6 +8,7 @@ type ByRow { values: List<F64> = [], lows: List<F64> = [] }
 // The cores share out this many rows at a time, so that their sums needn't all be kept twice.
 const block_size = 32 * tile_size
 
+// It's worked out as it would be to replace the first column, and is wide only if that would be.
 pub fn Columns.sum_by_row(self, multiples: [F64]) -> List<F64> {
   var sums = @sums_by_row([Change { at: 0, multiples }])
   take sums.remove(0).values
@@ -15,8 +16,7 @@ pub fn Columns.sum_by_row(self, multiples: [F64]) -> List<F64> {
 
 // Returns what each change would leave in its column.
 fn Columns.sums_by_row(self, changes: [Change]) -> List<ByRow> {
-  is_wide = @layout.masses.are_uneven()
-    or changes.any(change => @columns[change.at].variable.detail is not none)
+  is_wide = changes.any(change => @stores_wide(change.at))
   row_count = @layout.groupings[0].group_of.size
   var sums = changes.map(_ => ByRow {
     values: List.filled(row_count, 0.0),

@@ -6,7 +6,7 @@ part of columns
 pub fn Columns.fill(self, batch: Size, rows: [Size], edit tile: [Lanes]) {
   require batch * width < @columns.size, tile.size == rows.size
 
-  if @layout.masses.are_uneven() { return round_tile(@wide_tile(batch, rows), edit tile) }
+  if @fills_wide() { return round_tile(@wide_tile(batch, rows), edit tile) }
   columns = @columns.chunk_up_to(batch, width)
   var sources = [columns[0].variable.values; width], scales = zero, centers = zero
   for lane, column in columns {
@@ -59,8 +59,9 @@ type Survey {
 }
 
 // Sums up a batch, and notes its largest numbers, and its products with the `partners` batches.
-fn Columns.survey(edit self, batch: Size, partners: [Size], is_exact: Bool) -> Summary {
-  parts = tiles.map_parts(@layout.rows, rows => @survey_part(batch, rows, partners, is_exact))
+// If it `keeps_errors`, so do the groups' totals, as wide ones always do.
+fn Columns.survey(edit self, batch: Size, partners: [Size], keeps_errors: Bool) -> Summary {
+  parts = tiles.map_parts(@layout.rows, rows => @survey_part(batch, rows, partners, keeps_errors))
 
   var squares = zero, largest = zero, products = zeros(partners.size * width)
   for part in parts {
@@ -84,14 +85,14 @@ fn Columns.survey(edit self, batch: Size, partners: [Size], is_exact: Bool) -> S
   totals = List.filled_by(@layout.groupings.size, at => {
     groups = @layout.groupings[at]
     of_parts: List<read Totals> = parts.map(part => part.totals[at])
-    if @is_wide(batch) {
+    if @sweeps_wide(batch) {
       tiles.merged_wide(groups, of_parts)
     } else {
       tiles.merged(groups, of_parts)
     }
   })
 
-  Summary { totals, squares, largest, limits, is_wide: @is_wide(batch) }
+  Summary { totals, squares, largest, limits, is_wide: @sweeps_wide(batch) }
 }
 
 fn Columns.survey_part(
@@ -99,11 +100,11 @@ fn Columns.survey_part(
   batch: Size,
   rows: [Size],
   partners: [Size],
-  is_exact: Bool,
+  keeps_errors: Bool,
 ) -> Survey {
-  (masses, is_wide) = (@layout.masses, @is_wide(batch))
+  (masses, is_wide) = (@layout.masses, @sweeps_wide(batch))
   var survey = Survey {
-    totals: @layout.groupings.map(groups => Totals.new(groups, rows, is_exact or is_wide)),
+    totals: @layout.groupings.map(groups => Totals.new(groups, rows, keeps_errors or is_wide)),
     products: zeros(partners.size * width),
   }
 

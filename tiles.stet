@@ -34,14 +34,15 @@ pub fn map_parts<T>(rows: [Size], work: pure fn([Size]) -> T) -> List<T> {
 pub type Totals { first: Size, sums: List<Lanes>, errors: List<Lanes> }
   where errors.is_empty() or errors.size == sums.size
 
-// `rows` are in increasing order. An exact sum keeps its own rounding error (Knuth's two-sum). In a
-// group of a million rows, a plain sum's error can be so large that the mean would never vanish.
-pub fn Totals.new(groups: Groups, rows: [Size], is_exact: Bool = false) -> Totals {
+// `rows` are in increasing order. If it `keeps_errors`, each sum has its rounding error beside it
+// (Knuth's two-sum). In a group of a million rows, a plain sum's error can be so large that the
+// mean would never vanish.
+pub fn Totals.new(groups: Groups, rows: [Size], keeps_errors: Bool = false) -> Totals {
   require not rows.is_empty()
 
   (first, last) = range_of(groups.group_of[rows[0]..=rows[rows.size - 1]])
   count = last - first + 1
-  Totals { first, sums: zeros(count), errors: zeros(if is_exact { count } else { 0 }) }
+  Totals { first, sums: zeros(count), errors: zeros(if keeps_errors { count } else { 0 }) }
 }
 
 simd fn range_of(groups: [u32]) -> (Size, Size) {
@@ -101,7 +102,7 @@ fn add_overlap(edit totals: [Lanes], offset: Int, sums: [Lanes]) {
   }
 }
 
-// The totals have to be exact ones.
+// The totals have to keep their errors, which become the low parts.
 pub simd fn Totals.add_wide(edit self, group_of: [u32], rows: [Size], values: [Wide]) {
   require values.size == rows.size
 

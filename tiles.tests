@@ -1,11 +1,11 @@
 import ./tests/samples { Sample, labeled }
 
-fn totals_of(labels: [Size], is_exact: Bool, value_at: pure fn(Size) -> F64) -> List<F64> {
+fn totals_of(labels: [Size], keeps_errors: Bool, value_at: pure fn(Size) -> F64) -> List<F64> {
   sample = Sample.new([copy labels])
   layout = sample.layout()
   groups = layout.groupings[0]
   parts = map_parts(layout.rows, rows => {
-    var totals = Totals.new(groups, rows, is_exact)
+    var totals = Totals.new(groups, rows, keeps_errors)
     totals.add(groups.group_of, rows, rows.map(row => Lanes(_ => value_at(row))))
     totals
   })

@@ -59,15 +59,25 @@ pub spec fn Values.is_beyond_a_million(self, row: Int) -> Bool {
 
 // The variable is `scale` times `values`, which has a number for each row, used or not. In the used
 // rows it's between `low` and `high`, and small enough to square. Nobody needs what's left of it,
-// once that has a norm of `negligible`. If it has a `detail`, differences of that size matter too,
-// however large its other numbers are.
+// once that has a norm of `negligible`.
 pub data Variable {
   values: [F64],
   scale: F64,
   low: F64,
   high: F64,
   negligible: F64 = 0.0,
-  detail: F64? = none,
+  accuracy: Accuracy = :ordinary,
+}
+
+// How small a variable's group means have to get.
+pub type Accuracy =
+  | ordinary        // Tiny beside the largest number that's left.
+  | to_detail(F64)  // Also tiny beside differences of this size, however large the other numbers.
+  | every_digit     // As small as wide numbers can make them.
+
+// The same accuracy, for numbers that are multiplied by `scale`.
+pub fn Accuracy.scaled(self, scale: F64) -> Accuracy {
+  if self is :to_detail(detail) { :to_detail(detail * scale) } else { self }
 }
 
 // Numbers that are far from zero are moved to it by this much, which leaves more digits for their

@@ -1,5 +1,5 @@
-// Numbers with about 32 digits, for masses that are very uneven. A light row's share of a group's
-// total can be far smaller than the rounding of the heavy rows' shares in an F64.
+// Numbers with about 32 digits, for sums in which a term that matters can be far smaller than the
+// rounding of the others in an F64. precision.stet says when they're used.
 
 import ./lanes { Lanes, zero }
 

@@ -1,5 +1,4 @@
-// What's left of the rows, worked out in wide numbers. It's only used if the masses are uneven, or
-// a variable has detail.
+// What's left of the rows, worked out in wide numbers. precision.stet says when.
 
 part of columns
 
