@@ -86,31 +86,57 @@ pub fn Columns.replace(edit self, changes: [Change], edit sweeper: Sweeper) fail
 }
 
 // The sweeps only see totals, whose rounding is large beside a column that they nearly explain. So
-// the rows are looked at again afterward. If a mean hasn't vanished, what's left is stored, and
-// swept as a variable of its own.
+// demeaning goes in rounds, each of which looks at the rows, and then sweeps any mean that's left.
 //
-// A look also finds the batch's products with every batch but the `pending` ones, which will find
-// their own. That's most of its time, so a batch that `is_fresh` is swept once before that's tried.
+// Each round takes more care than the last. One that `keeps_errors` adds up its totals with their
+// rounding errors. One that `stores` first stores what's left of a column, and sweeps that as a
+// variable of its own. Wide numbers leave room for more rounds before that's needed.
+table Round | keeps_errors: Bool | stores: Bool | stores_if_wide: Bool {
+  first     | false              | false        | false
+  second    | false              | true         | false
+  third     | true               | true         | false
+  later     | true               | true         | true
+}
+
+table Round.next(self) -> Round {
+  :first           => :second
+  :second          => :third
+  :third or :later => :later
+}
+
+// How much of the allowance of steps a round uses up, if it took `steps`. Rounding can call for
+// three rounds, and each gets the whole allowance. Later ones share what the third left, and always
+// use some, so that they end.
+fn Round.cost(self, steps: Int) -> Int {
+  match self {
+    :first | :second => 0
+    :third => max(steps, 0)
+    :later => max(steps, 1)
+  }
+}
+
+// A look at the rows also finds the batch's products with every batch but the `pending` ones, which
+// will find their own. That's most of its time, so a batch that `is_fresh` is swept once before
+// that's tried.
 fn Columns.demean(edit self, batch: Size, pending: [Size], is_fresh: Bool, edit sweeper: Sweeper)
     fails NotConverged {
   // It returns only after a look at the rows has found no mean left.
   claim if succeeds { last Columns.open_lanes returned open and open.is_empty() }
 
   others = List.filled_by(@batch_count(), each => Size(each)).filter(each => not pending.has(each))
-  var steps_left = @max_steps, round = 0
+  var steps_left = @max_steps, round = Round.first
   loop {
-    decreases (max(3 - round, 0), max(steps_left + 1, 0))
+    decreases (Int(Round.later) - Int(round), max(steps_left + 1, 0))
 
     is_swept = not @effects[batch].is_empty()
-    may_be_done = round > 0 or not is_fresh
-    var summary =
-      @survey(batch, if may_be_done { others[..] } else { [] }, keeps_errors: round >= 2)
+    may_be_done = not (is_fresh and round is :first)
+    var summary = @survey(batch, if may_be_done { others[..] } else { [] }, round.keeps_errors)
     open = @open_lanes(batch, summary)
     if may_be_done and open.is_empty() { return }
     if steps_left < 0 { fail NotConverged {} }
 
-    // Wide numbers leave room for a few rounds before anything has to be stored.
-    if round > 2 or (round > 0 and not @sweeps_wide(batch)) {
+    stores = if @sweeps_wide(batch) { round.stores_if_wide } else { round.stores }
+    if stores {
       @store(open.map(lane => Change {
         at: batch * width + lane,
         multiples: @only(batch * width + lane),
@@ -121,14 +147,9 @@ fn Columns.demean(edit self, batch: Size, pending: [Size], is_fresh: Bool, edit 
     (effects, steps) = sweeper.sweep(@layout, summary, steps_left)
     @add_effects(batch, effects)
 
-    // Rounding can call for three rounds, and each gets all the steps. Any more have to share them.
-    if steps == steps_left {
-      steps_left = -1
-    } else if round >= 2 {
-      steps_left -= max(steps, Int(round >= 3))
-    }
-
-    round += 1
+    // A sweep that took all of its steps is the last, though the rows get one more look.
+    steps_left = if steps == steps_left { -1 } else { steps_left - round.cost(steps) }
+    round = round.next()
   }
 }
 
