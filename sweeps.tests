@@ -1,4 +1,5 @@
 import random
+import ./lanes { dot, zeros }
 import ./tests/samples { Sample, labeled }
 
 fn summary_of(layout: Layout, values: [Lanes]) -> Summary {
