@@ -9,15 +9,7 @@ import ./layout { Layout }
 import ./others { Others, share_of }
 import ./search { Rules, Search }
 import ./search_rules { PlainRules, WideRules }
-import ./weak_links { Shortcut }
-
-// Shortcuts are given up unless they take the means down by this much in each trial of so many
-// steps. They can gain slowly, or stall for a while, and still save thousands of steps.
-const trial_gain = 10.0
-const trial_steps = 200
-
-// Trees that are on their own get only this many.
-const tree_trial_steps = 10
+import ./shortcuts { Shortcuts }
 
 // A number for each group of each grouping.
 pub type ByGroup = List<List<Lanes>>
@@ -52,14 +44,10 @@ pub simd fn Summary.keep_only(edit self, mask: Lanes) {
   }
 }
 
-pub type Sweeper {
-  pub readonly others: Others,
-  shortcuts: List<Shortcut> = [],
-  trusts_shortcuts: Bool = true,
-}
+pub type Sweeper { pub readonly others: Others, shortcuts: Shortcuts }
 
 pub fn Sweeper.new(layout: Layout, connections: Connections) -> Sweeper {
-  Sweeper { others: Others.new(layout, connections) }
+  Sweeper { others: Others.new(layout, connections), shortcuts: Shortcuts.new() }
 }
 
 // Returns the effects that were subtracted, and how many steps that took. A step subtracts the
@@ -90,6 +78,7 @@ pub fn Sweeper.sweep(
   (by_group, search.steps)
 }
 
+// Takes steps until the search has no open lane, or has had `max_steps`.
 fn Sweeper.run<R: Rules>(
   edit self,
   layout: Layout,
@@ -98,59 +87,19 @@ fn Sweeper.run<R: Rules>(
   max_steps: Int,
 ) {
   search.best = rules.first_best()
-  var next_look = 2, trial = Trial.new(search, @shortcuts)
+  @shortcuts.start(search)
   while search.steps < max_steps and search.take_means(@others, layout.masses, rules) {
     decreases max_steps - search.steps
 
-    // Looking takes a while, so it's done less and less often.
-    if @trusts_shortcuts and search.is_slow and search.steps >= next_look {
-      if weak_links.add_shortcuts(
-        edit @shortcuts,
-        layout,
-        @others,
-        search.direction,
-        search.steps,
-      ) {
-        trial = Trial.new(search, @shortcuts)
-      }
+    @shortcuts.review(layout, @others, edit search)
 
-      next_look = 2 * search.steps
-    }
-
-    // Where three groupings are to blame together, shortcuts only keep conjugate gradients from
-    // learning, since what they propose isn't quite in proportion to the means.
-    if not @shortcuts.is_empty() and search.steps >= trial.end {
-      if not search.has_reached(trial.goal) {
-        @replace_shortcuts(layout)
-        search.forget_direction()
-      }
-
-      trial = Trial.new(search, @shortcuts)
-    }
-
+    // The first step is a plain one, which is all that balanced groupings need.
     if search.steps > 0 {
       @others.boost(edit search.means)
-      weak_links.propose(@shortcuts, @others, search.totals, edit search.means)
+      @shortcuts.propose(@others, search.totals, edit search.means)
       rules.steady(@others, edit search.means)
     }
 
-    search.step(@others, edit rules, has_shortcuts: not @shortcuts.is_empty())
+    search.step(@others, edit rules, has_shortcuts: @shortcuts.are_in_use())
   }
-}
-
-// Trees get neighborhoods, and those are given up.
-fn Sweeper.replace_shortcuts(edit self, layout: Layout) {
-  if @shortcuts.any(each => each.has_only_trees()) {
-    for edit each in @shortcuts { each.add_neighborhoods(layout, @others) }
-  } else {
-    (@shortcuts, @trusts_shortcuts) = ([], false)
-  }
-}
-
-// By the step `end`, each lane's largest mean has to have reached its `goal`.
-type Trial { end: Int, goal: Lanes }
-
-fn Trial.new(search: Search, shortcuts: [Shortcut]) -> Trial {
-  steps = if shortcuts.any(each => each.has_only_trees()) { tree_trial_steps } else { trial_steps }
-  Trial { end: search.steps + steps, goal: search.best / trial_gain }
 }
