@@ -162,7 +162,7 @@ fn Columns.open_lanes(self, batch: Size, summary: Summary) -> List<Size> {
     squares = summary.squares.of[lane]
 
     // If the groups explain everything, the means shrink no faster than the rest does. Then we stop
-    // when only rounding error is left. `Values.swamping_row` checks that it's no more than that.
+    // when only rounding error is left. swamping.stet checks that it's no more than that.
     is_gone = largest <= 4.0 * F64.epsilon() * (variable.high - variable.low)
       or (squares / @layout.masses.lightest).sqrt() <= variable.negligible
     has_vanished = is_gone or worst.of[lane] <= tolerance * largest

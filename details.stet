@@ -8,7 +8,7 @@
 import parallel
 import ./layout { Groups, Layout }
 import ./tiles { tile_size }
-import ./variables { Variable, rounding }
+import ./variables { Variable, own_rounding }
 
 // Up to here, the largest numbers cost less than a fit in wide numbers is worth. Masses make weak
 // links weaker, so they leave less room.
@@ -57,7 +57,7 @@ fn count_differences(variable: Variable, groups: Groups, rows: [Size], most: Siz
     for row in tile.first_items(most) {
       value = values[row] * scale
       difference = (value - replace(edit lasts[groups.group_of[row]], value)).abs()
-      counts[difference.bits() >> 52] += Int(difference > rounding * value.abs())
+      counts[difference.bits() >> 52] += Int(difference > own_rounding * value.abs())
     }
   }
 

@@ -12,7 +12,7 @@ const canceled = 1e-12
 
 // With large counts, rounding can leave more than that. It leaves up to this share of the variance
 // that makes each row a cluster, or up to `canceled` where several clusterings' are subtracted.
-const rounding = 1e-20
+const canceled_with_counts = 1e-20
 
 // A variance this small beside a typical one means that the slope's own rows were fitted exactly,
 // so that nothing in them shows how noisy they are.
@@ -141,7 +141,7 @@ fn Variance.gross(self) -> F64 {
 fn Variance.is_lost(self, row_count: Size) -> Bool {
   lost = match @of_clusters.size {
     0 => 0.0
-    1 => rounding
+    1 => canceled_with_counts
     else => canceled
   }
 

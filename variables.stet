@@ -16,7 +16,7 @@ pub fn Values.read<Record: Any>(records: [Record], value_of: fn(Record) -> F64) 
 }
 
 // Both are NaN if any value isn't finite.
-simd fn bounds_of(values: [F64]) -> (F64, F64) {
+pub simd fn bounds_of(values: [F64]) -> (F64, F64) {
   var lows = [F64.infinity(); 16], highs = [-F64.infinity(); 16], flaws = [0.0; 16]
   whole = values.size / 16 * 16
   for start in 0..whole by 16 {
@@ -106,67 +106,4 @@ pub fn Values.scaled(self, used: [Size], removed: [Size]) -> (Variable, Int) {
 }
 
 // A difference that's within this share of a number can't be told from that number's rounding.
-pub const rounding = 1e-13
-
-// A residual that's within this share of the largest is dwarfed by it.
-const dwarfed = 1e-10
-
-// Numbers that are all within this share of the range have few digits left in a fit.
-const crowded = 1e-9
-
-// A fit is only as exact as the outcome's largest numbers are. If most residuals are lost beside
-// those, then either the fit is perfect, or a few huge outcomes have swamped all the others. In the
-// second case, this returns the row with the huge outcome that's furthest out.
-pub fn Values.swamping_row(
-  self,
-  used: [Size],
-  removed: [Size],
-  weighting: Weighting,
-  residuals: [F64],
-) -> Size? {
-  claim if result is some(row) { used.has(row) and @is_beyond_a_million(row) }
-
-  Variable { scale, low, high, .. } = @scaled(used, removed).0
-  range = high - low
-  (least, most) = bounds_of(residuals)
-  lost = max(rounding * range / scale, dwarfed * max(-least, most))
-  if not is_mostly_within(lost, residuals, used, weighting) { return none }
-
-  // Equal numbers count once, since a code for missing data can be in most of the rows.
-  levels = levels_of(used.map(row => @all[row]))
-  half = levels.size / 2
-  if half == 0 { return none }
-  for at in half..levels.size {
-    if (levels[at] - levels[at - half]) * scale <= crowded * range {
-      return used.filter(row => is_huge(@all[row])).max_by(row => (@all[row] - levels[at]).abs())
-    }
-  }
-
-  none
-}
-
-// Each copy of a record has a residual, however light it is.
-fn is_mostly_within(limit: F64, residuals: [F64], used: [Size], weighting: Weighting) -> Bool {
-  if weighting.counts is none {
-    return 2 * residuals.count(residual => residual.abs() <= limit) > residuals.size
-  }
-
-  var lead = 0
-  for at, row in used {
-    lead += if residuals[at].abs() <= limit { weighting.count(row) } else { -weighting.count(row) }
-  }
-
-  lead > 0
-}
-
-// The numbers that differ by more than their own rounding, in increasing order.
-fn levels_of(take values: List<F64>) -> List<F64> {
-  values.sort_by(value => value)
-  var levels = List<F64>()
-  for value in values {
-    if levels.last() is some(last) and value - last <= rounding * value.abs() { continue }
-    levels.push(value)
-  }
-
-  levels
-}
+pub const own_rounding = 1e-13

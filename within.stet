@@ -22,6 +22,7 @@ import ./least_squares
 import ./memory { read_each, room_for }
 import ./regression { Regression }
 import ./singletons { Selection, is_split, none_alone, none_zero }
+import ./swamping
 import ./variables { Values }
 import ./weighting { Weighting }
 
@@ -375,7 +376,8 @@ fn Model.fit_rows(self, take rows: Selection, observation_count: Size, max_sweep
   values.push(@outcome)
   found = regression.regress(layout, connected, values, clusterings, max_sweeps)
   if found.residuals.any(residual => not residual.is_finite()) { fail :overflow }
-  if @outcome.swamping_row(rows.used, rows.removed, @weighting, found.residuals) is some(row) {
+  if swamping.find_row(@outcome, rows.used, rows.removed, @weighting, found.residuals)
+      is some(row) {
     fail :outcome_too_large(row)
   }
 
