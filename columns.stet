@@ -6,6 +6,7 @@ part precision, sums, surveys, wide_rows
 import parallel
 import ./lanes { Lanes, width, zero, zeros }
 import ./layout { Layout }
+import ./subtracted { Subtracted }
 import ./sweeps { ByGroup, Summary, Sweeper, no_limits }
 import ./tiles { Totals, tile_size }
 import ./variables { Variable }
@@ -15,9 +16,6 @@ import ./wide { Wide }
 const tolerance = 1e-12
 
 pub data NotConverged {}
-
-// A number for each group of each grouping.
-pub type Effects = List<List<F64>>
 
 // Columns are numbered in the order that they're given. A batch is eight that share their lanes.
 pub type Columns {
@@ -33,9 +31,8 @@ pub type Columns {
 // A column starts as its variable less `center`, and can be replaced by numbers of its own.
 type Column { variable: Variable, center: F64, replacement: Replacement? = none }
 
-// `effects` are what had been subtracted to leave these values, and `centered` are the first
-// grouping's without the centers.
-type Replacement { by_row: ByRow, effects: Effects, centered: List<F64> }
+// A column's own numbers, and what had been subtracted to leave them.
+type Replacement { by_row: ByRow, subtracted: Subtracted }
 
 // The column `at` becomes a sum of multiples of the columns, as the changes before this leave them.
 pub data Change { at: Size, multiples: List<F64> }
@@ -193,9 +190,9 @@ fn Columns.add_effects(edit self, batch: Size, take effects: ByGroup) {
 fn Columns.store(edit self, changes: [Change]) {
   var sums = @sums_by_row(changes)
   for number, Change { at, multiples } in changes {
-    (effects, centered) = (@effects_of(multiples), @centered_effects_of(multiples))
+    subtracted = @subtracted_from(multiples)
     by_row = replace(edit sums[number], ByRow {})
-    @columns[at].replacement = Replacement { by_row, effects, centered }
+    @columns[at].replacement = Replacement { by_row, subtracted }
     clear_lane(edit @effects[at / width], at % width)
     clear_lane(edit @low_effects[at / width], at % width)
   }
@@ -207,38 +204,22 @@ fn clear_lane(edit effects: ByGroup, lane: Size) {
   }
 }
 
-// The effects that were subtracted to leave a sum of multiples of the columns.
-pub fn Columns.effects_of(self, multiples: [F64]) -> Effects {
+// What was subtracted to leave a sum of multiples of the columns.
+pub fn Columns.subtracted_from(self, multiples: [F64]) -> Subtracted {
   require multiples.size == @columns.size
 
-  List.filled_by(@layout.groupings.size, grouping => {
-    var sums = @swept_effects_of(multiples, grouping)
-    for at, column in @columns {
-      if multiples[at] == 0.0 { continue }
-      if column.replacement is some(stored) {
-        for group, effect in stored.effects[grouping] { sums[group] += multiples[at] * effect }
-      } else if grouping == 0 and column.center != 0.0 {
-        for edit sum in sums { sum += multiples[at] * column.center }
-      }
-    }
-
-    sums
-  })
-}
-
-// The first grouping's effects take in the variables' centers, which can cost them digits. These
-// are its effects without those.
-pub fn Columns.centered_effects_of(self, multiples: [F64]) -> List<F64> {
-  require multiples.size == @columns.size
-
-  var sums = @swept_effects_of(multiples, 0)
+  swept = List.filled_by(@layout.groupings.size, at => @swept_effects_of(multiples, at))
+  var sum = Subtracted.new(swept)
   for at, column in @columns {
-    if multiples[at] != 0.0 and column.replacement is some(stored) {
-      for group, effect in stored.centered { sums[group] += multiples[at] * effect }
+    if multiples[at] == 0.0 { continue }
+    if column.replacement is some(stored) {
+      sum.add_multiple(multiples[at], stored.subtracted)
+    } else if column.center != 0.0 {
+      sum.add_center(multiples[at] * column.center)
     }
   }
 
-  sums
+  sum
 }
 
 // What the sweeps have subtracted in one grouping, since each column was last stored.

@@ -1,5 +1,6 @@
 import random
 import ./connections { Connections }
+import ./subtracted { Effects }
 import ./tests/samples { Sample, labeled }
 import ./weighting { Weighting }
 
@@ -27,7 +28,7 @@ fn demeaned(
   layout = sample.layout().weighted(weighting)
   var sweeper = Sweeper.new(layout, Connections.new(layout))
   columns = Columns.new(layout, [variable_of(values)], edit sweeper, max_sweeps)
-  Split { rest: columns.sum_by_row([1.0]), effects: columns.effects_of([1.0]) }
+  Split { rest: columns.sum_by_row([1.0]), effects: columns.subtracted_from([1.0]).effects }
 }
 
 // Stores and products alternate around a ring, which is the worst case for plain sweeps.

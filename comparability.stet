@@ -7,12 +7,13 @@
 // effect from each grouping only means something if no such shift changes it.
 
 import random
-import ./columns { Columns, Effects, NotConverged }
+import ./columns { Columns, NotConverged }
 import ./connections { Connections, Sets }
 import ./forests { Forest }
 import ./grouping { Grouping, by_label, crossed }
 import ./layout { Groups, Layout }
 import ./others { Others }
+import ./subtracted { Effects }
 import ./sweeps { Sweeper }
 import ./variables { Variable }
 
@@ -221,9 +222,7 @@ fn random_shifts(layout: Layout, edit sweeper: Sweeper, max_sweeps: Int) -> List
   variables = sums.map(values => Variable { values, scale: 1.0, low: 0.0, high })
   columns = Columns.new(layout, variables, edit sweeper, max_sweeps)
   for number, edit shift in shifts {
-    for at, recovered in columns.effects_of(
-      List.filled_by(shift_count, k => F64(Int(k == number)))
-    ) {
+    for at, recovered in columns.subtracted_from(columns.only(number)).effects {
       for group, effect in recovered { shift[at][group] -= effect }
     }
   }

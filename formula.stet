@@ -3,7 +3,7 @@
 // It keeps the solver's own numbers, since those in the user's units can have lost digits. A slope
 // may have underflowed, and an effect may be mostly there to cancel a predictor that's far from 0.
 
-import ./columns { Effects }
+import ./subtracted { Effects }
 
 // The outcome's center and the effects are in units of 2^exponent. The effects are those of the
 // variables less their centers.

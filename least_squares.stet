@@ -38,6 +38,11 @@ pub data Solution {
   typical_square: F64,  // The average squared residual, by mass.
 }
 
+// How much of each variable is in the outcome less the slopes' share.
+pub fn Solution.factors(self) -> List<F64> {
+  @verdicts.map(verdict => if verdict is :slope(slope) { -slope } else { 0.0 }) + [1.0]
+}
+
 // A sum of multiples of the columns. `mix` says how much of each predictor it holds.
 type Sum { multiples: List<F64>, mix: List<F64>, squares: F64 }
 

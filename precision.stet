@@ -65,8 +65,8 @@ pub fn Columns.have_drifted(self) -> Bool {
   for at, Column { variable, .. } in @columns {
     if not @sweeps_wide(at / width) { continue }
     limit = most_drift * max(variable.low.abs(), variable.high.abs())
-    effects = @effects_of(@only(at))
-    if effects.flatten().any(effect => effect.abs() > limit) { return true }
+    effects = @subtracted_from(@only(at)).effects
+    if effects.any(each => each.any(effect => effect.abs() > limit)) { return true }
   }
 
   false

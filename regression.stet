@@ -1,7 +1,7 @@
 // All of a fit's arithmetic, in which groups and predictors are only numbers.
 
 import parallel
-import ./columns { Change, Columns, Effects, NotConverged }
+import ./columns { Columns, NotConverged }
 import ./comparability { Comparability, Shifts, all_stay_in_sets }
 import ./connections { Connections }
 import ./details
@@ -9,7 +9,9 @@ import ./formula { Formula, Term }
 import ./influences { Influences }
 import ./layout { Groups, Layout }
 import ./least_squares { Solution, Verdict, noise_level }
+import ./recovery
 import ./standard_errors { Estimator }
+import ./subtracted { Effects }
 import ./sweeps { Sweeper }
 import ./variables { Values, Variable }
 
@@ -86,28 +88,16 @@ fn attempt(
   estimator = Estimator.new(layout, connections, clusterings, slope_count)
   influences = Influences.new(layout, columns, solution)
   spread = influences.spread(clusterings, 1.0.ldexp(exponent))
-  subtracted = size_of_terms(variables, solution.verdicts)
+  subtracted = size_of_terms(variables, solution)
   estimates =
     estimator.standard_errors(layout, clusterings, influences, spread, solution, subtracted)
   has_doubtful_errors = estimates.in_doubt
     and spread.residuals.any(residual => residual.abs() > (perfect * subtracted).ldexp(exponent))
 
-  (effects, centered) = if columns.have_drifted() {
-    find_effects(
-      layout.unweighted(),
-      connections,
-      variables,
-      solution.verdicts,
-      columns.sum_by_row(solution.residuals),
-      max_sweeps,
-    )
-  } else {
-    (columns.effects_of(solution.residuals), columns.centered_effects_of(solution.residuals))
-  }
-
+  recovered = recovery.find_effects(connections, variables, columns, solution, max_sweeps)
   formula = Formula {
     center: variables[count].center(),
-    effects: [centered] + effects[1..],
+    effects: recovered.without_centers(),
     terms: terms_of(solution.verdicts, scaled),
     exponent,
   }
@@ -115,7 +105,7 @@ fn attempt(
   Regression {
     errors: estimates.errors,
     slope_exponents: scaled[..count].map(each => exponent - each.1),
-    effects,
+    effects: recovered.effects,
     verdicts: solution.verdicts,
     noise_sources: solution.noise_sources,
     blocks: comparable.blocks,
@@ -129,18 +119,13 @@ fn attempt(
 }
 
 // The outcome's range, and that of each slope's share of it.
-fn size_of_terms(variables: [Variable], verdicts: [Verdict]) -> F64 {
+fn size_of_terms(variables: [Variable], solution: Solution) -> F64 {
   var size = 0.0
-  for at, factor in factors_of(verdicts) {
+  for at, factor in solution.factors() {
     size += factor.abs() * (variables[at].high - variables[at].low)
   }
 
   size
-}
-
-// How much of each variable is in the outcome less the slopes' share.
-fn factors_of(verdicts: [Verdict]) -> List<F64> {
-  verdicts.map(verdict => if verdict is :slope(slope) { -slope } else { 0.0 }) + [1.0]
 }
 
 // `scaled` has each variable and its exponent.
@@ -172,40 +157,4 @@ fn solve(
   var columns = Columns.new(layout, variables, edit sweeper, max_sweeps)
   solution = least_squares.solve(edit columns, noises, edit sweeper)
   (columns, solution, comparable)
-}
-
-// Finds the effects afresh. They're all that's left of the outcome once the slopes' share and the
-// residuals are taken out, so it takes no masses to tell them apart. It also returns the first
-// grouping's effects without the variables' centers.
-fn find_effects(
-  layout: Layout,
-  connections: Connections,
-  variables: [Variable],
-  verdicts: [Verdict],
-  residuals: [F64],
-  max_sweeps: Int,
-) -> (Effects, List<F64>) {
-  factors = factors_of(verdicts)
-  var sums = residuals.map(residual => -residual), offset = 0.0
-  for at, variable in variables {
-    center = variable.center()
-    offset += factors[at] * center
-    for row in layout.rows {
-      sums[row] += factors[at] * (variable.values[row] * variable.scale - center)
-    }
-  }
-
-  values = Values.read(sums, sum => sum)
-  var (variable, exponent) = values.scaled(layout.rows, layout.removed)
-  variable.accuracy = variables[verdicts.size].accuracy.scaled(variable.scale)
-  var sweeper = Sweeper.new(layout, connections)
-  var columns = Columns.new(layout, [variable], edit sweeper, max_sweeps)
-  if columns.needs_refining(0) {
-    columns.replace([Change { at: 0, multiples: [1.0] }], edit sweeper)
-  }
-
-  var effects = columns.effects_of([1.0.ldexp(exponent)])
-  centered = effects[0]
-  for edit effect in effects[0] { effect += offset }
-  (effects, centered)
 }
