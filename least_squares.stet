@@ -39,8 +39,8 @@ pub data Solution {
 }
 
 // How much of each variable is in the outcome less the slopes' share.
-pub fn Solution.factors(self) -> List<F64> {
-  @verdicts.map(verdict => if verdict is :slope(slope) { -slope } else { 0.0 }) + [1.0]
+pub fn factors_of(verdicts: [Verdict]) -> List<F64> {
+  verdicts.map(verdict => if verdict is :slope(slope) { -slope } else { 0.0 }) + [1.0]
 }
 
 // A sum of multiples of the columns. `mix` says how much of each predictor it holds.

@@ -4,7 +4,7 @@
 import ./columns { Change, Columns, NotConverged }
 import ./connections { Connections }
 import ./layout { Layout }
-import ./least_squares { Solution }
+import ./least_squares { Solution, factors_of }
 import ./subtracted { Effects, Subtracted }
 import ./sweeps { Sweeper }
 import ./variables { Accuracy, Values, Variable }
@@ -24,7 +24,7 @@ pub fn find_effects(
   layout = columns.layout.unweighted()
   var sums = columns.sum_by_row(solution.residuals), center = 0.0
   for edit sum in sums { sum = -sum }
-  for at, factor in solution.factors() {
+  for at, factor in factors_of(solution.verdicts) {
     (variable, own_center) = (variables[at], variables[at].center())
     center += factor * own_center
     for row in layout.rows {
@@ -47,13 +47,14 @@ fn effects_in(
   max_sweeps: Int,
 ) -> Effects fails NotConverged {
   values = Values.read(sums, sum => sum)
-  var (variable, exponent) = values.scaled(layout.rows, layout.removed)
+  var variable = values.scaled(layout.rows, layout.removed)
   variable.accuracy = accuracy.scaled(variable.scale)
+  unit = 1.0.ldexp(variable.exponent)
   var sweeper = Sweeper.new(layout, connections)
   var columns = Columns.new(layout, [variable], edit sweeper, max_sweeps)
   if columns.needs_refining(0) {
     columns.replace([Change { at: 0, multiples: [1.0] }], edit sweeper)
   }
 
-  columns.subtracted_from([1.0.ldexp(exponent)]).effects
+  columns.subtracted_from([unit]).effects
 }

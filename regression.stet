@@ -5,18 +5,16 @@ import ./columns { Columns, NotConverged }
 import ./comparability { Comparability, Shifts, all_stay_in_sets }
 import ./connections { Connections }
 import ./details
-import ./formula { Formula, Term }
-import ./influences { Influences }
+import ./doubts
+import ./formula { Formula }
 import ./layout { Groups, Layout }
 import ./least_squares { Solution, Verdict, noise_level }
 import ./recovery
-import ./standard_errors { Estimator }
+import ./standard_errors
 import ./subtracted { Effects }
 import ./sweeps { Sweeper }
 import ./variables { Values, Variable }
-
-// A fit is perfect if its residuals are within this share of what was subtracted to leave them.
-const perfect = 1e-14
+import ./variances { Variance }
 
 // A number is in the user's units once it's multiplied by 2 to the power of its exponent.
 pub data Regression {
@@ -33,7 +31,6 @@ pub data Regression {
   formula: Formula,
   residuals: List<F64>,  // These are already in the user's units, and may have overflowed.
   degrees_of_freedom: Size,
-  has_doubtful_errors: Bool,
 } where errors.size == verdicts.size, slope_exponents.size == verdicts.size
 
 // `values` has the predictors and then the outcome.
@@ -51,92 +48,58 @@ internal fn regress(
 
   claim if succeeds { all_stay_in_sets(result.blocks, layout, connections.sets) }
 
-  found = attempt(layout, connections, values, clusterings, max_sweeps, wants_every_digit: false)
-  if not found.has_doubtful_errors { return found }
-  attempt(layout, connections, values, clusterings, max_sweeps, wants_every_digit: true)
+  var variables = parallel.map(values, each => each.scaled(layout.rows, layout.removed))
+  outcome = variables.size - 1
+  if details.detail_of(variables[outcome], layout) is some(detail) {
+    variables[outcome].accuracy = :to_detail(detail)
+  }
+
+  (found, variances) = attempt(layout, connections, variables, clusterings, max_sweeps)
+  if not doubts.call_for_a_second_fit(variances, found.residuals, variables, found.verdicts) {
+    return found
+  }
+
+  for edit variable in variables { variable.accuracy = :every_digit }
+  attempt(layout, connections, variables, clusterings, max_sweeps).0
 }
 
-// If it `wants_every_digit`, it sweeps every variable as far as wide numbers reach.
+// Fits the variables to the accuracy that each asks for. It also returns the errors' variances.
 fn attempt(
   layout: Layout,
   connections: Connections,
-  values: [read Values],
+  variables: [Variable],
   clusterings: [Groups],
   max_sweeps: Int,
-  wants_every_digit: Bool,
-) -> Regression fails NotConverged {
+) -> (Regression, List<Variance>) fails NotConverged {
   proved require connections.are_of(layout)
   proved require every each in clusterings {
     each.group_of.size == layout.rows.size + layout.removed.size
   }
 
-  claim if succeeds { all_stay_in_sets(result.blocks, layout, connections.sets) }
+  claim if succeeds { all_stay_in_sets(result.0.blocks, layout, connections.sets) }
 
-  count = values.size - 1
-  scaled = parallel.map(values, each => each.scaled(layout.rows, layout.removed))
-  exponent = scaled[count].1
-  var variables = scaled.map(each => each.0)
-  if wants_every_digit {
-    for edit variable in variables { variable.accuracy = :every_digit }
-  } else if details.detail_of(variables[count], layout) is some(detail) {
-    variables[count].accuracy = :to_detail(detail)
-  }
-
+  (predictors, outcome) = (variables[..variables.size - 1], variables[variables.size - 1])
   (columns, solution, comparable) = solve(layout, connections, variables, max_sweeps)
-
-  slope_count = solution.verdicts.count(verdict => verdict is :slope(_))
-  estimator = Estimator.new(layout, connections, clusterings, slope_count)
-  influences = Influences.new(layout, columns, solution)
-  spread = influences.spread(clusterings, 1.0.ldexp(exponent))
-  subtracted = size_of_terms(variables, solution)
-  estimates =
-    estimator.standard_errors(layout, clusterings, influences, spread, solution, subtracted)
-  has_doubtful_errors = estimates.in_doubt
-    and spread.residuals.any(residual => residual.abs() > (perfect * subtracted).ldexp(exponent))
-
+  unit = 1.0.ldexp(outcome.exponent)
+  estimates = standard_errors.estimate(layout, connections, clusterings, columns, solution, unit)
   recovered = recovery.find_effects(connections, variables, columns, solution, max_sweeps)
-  formula = Formula {
-    center: variables[count].center(),
-    effects: recovered.without_centers(),
-    terms: terms_of(solution.verdicts, scaled),
-    exponent,
-  }
+  formula = Formula.new(variables, solution.verdicts, recovered)
 
-  Regression {
-    errors: estimates.errors,
-    slope_exponents: scaled[..count].map(each => exponent - each.1),
-    effects: recovered.effects,
+  found = Regression {
     verdicts: solution.verdicts,
     noise_sources: solution.noise_sources,
+    errors: estimates.errors,
+    slope_exponents: predictors.map(each => outcome.exponent - each.exponent),
+    effects: recovered.effects,
     blocks: comparable.blocks,
+    effect_exponent: outcome.exponent,
     shifts: comparable.shifts,
     formula,
-    effect_exponent: exponent,
-    residuals: spread.residuals,
-    degrees_of_freedom: estimator.degrees_of_freedom,
-    has_doubtful_errors,
-  }
-}
-
-// The outcome's range, and that of each slope's share of it.
-fn size_of_terms(variables: [Variable], solution: Solution) -> F64 {
-  var size = 0.0
-  for at, factor in solution.factors() {
-    size += factor.abs() * (variables[at].high - variables[at].low)
+    residuals: estimates.residuals,
+    degrees_of_freedom: estimates.degrees_of_freedom,
   }
 
-  size
-}
-
-// `scaled` has each variable and its exponent.
-fn terms_of(verdicts: [Verdict], scaled: [(Variable, Int)]) -> List<Term> {
-  var terms = List<Term>()
-  for at, verdict in verdicts {
-    :slope(slope) = verdict else continue
-    terms.push(Term { slope, center: scaled[at].0.center(), exponent: scaled[at].1 })
-  }
-
-  terms
+  (found, estimates.variances)
 }
 
 // Does all that needs sweeps, so that their sorted rows are freed before the errors are found.

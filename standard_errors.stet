@@ -1,40 +1,60 @@
 // Standard errors by the sandwich formula, which lets rows in a cluster be related in any way.
 
+import ./columns { Columns }
 import ./connections { Connections }
 import ./grouping
 import ./influences { ByPredictor, Influences, Spread }
 import ./lanes { Lanes, add_multiple, width }
 import ./layout { Groups, Layout }
 import ./least_squares { Solution }
+import ./variances { Variance }
 
-// A variance this small beside that of unrelated rows means that the clusters' totals canceled.
-const canceled = 1e-12
+pub data Estimates {
+  errors: List<F64?>,         // One for each predictor.
+  variances: List<Variance>,  // One for each error that isn't none.
+  degrees_of_freedom: Size,
+  residuals: List<F64>,  // They're found along the way, and are multiplied by `unit`.
+}
 
-// With large counts, rounding can leave more than that. It leaves up to this share of the variance
-// that makes each row a cluster, or up to `canceled` where several clusterings' are subtracted.
-const canceled_with_counts = 1e-20
+// An error is none where a number would claim a certainty that the data doesn't give, as when only
+// one cluster has any influence.
+internal fn estimate(
+  layout: Layout,
+  connections: Connections,
+  clusterings: [Groups],
+  columns: Columns,
+  solution: Solution,
+  unit: F64,
+) -> Estimates {
+  proved require every each in clusterings {
+    each.group_of.size == layout.rows.size + layout.removed.size
+  }
 
-// A variance this small beside a typical one means that the slope's own rows were fitted exactly,
-// so that nothing in them shows how noisy they are.
-const fitted_exactly = 1e-16
+  slope_count = solution.verdicts.count(verdict => verdict is :slope(_))
+  Estimator { degrees_of_freedom, correction } =
+    Estimator.new(layout, connections, clusterings, slope_count)
+  influences = Influences.new(layout, columns, solution)
+  spread = influences.spread(clusterings, unit)
 
-// A plain fit's influences are right to well within this share of a typical one.
-const plain_noise = 1e-6
+  var errors: List<F64?> = List.filled(solution.verdicts.size, none), variances = List<Variance>()
+  if degrees_of_freedom > 0 {
+    for at, variance in variances_of(layout, clusterings, influences, spread, solution) {
+      if variance.is_lost(layout.rows.size) { continue }
+      errors[at] = (correction * variance.value).sqrt()
+      variances.push(variance)
+    }
+  }
 
-// Its residuals are right to within this share of what was subtracted to leave them.
-const subtracted_noise = 1e-13
+  Estimates { errors, variances, degrees_of_freedom, residuals: spread.residuals }
+}
 
-// `errors` has one for each predictor. If they're `in_doubt`, one may be only rounding, and it
-// takes an exact fit to tell.
-pub data Estimates { errors: List<F64?>, in_doubt: Bool = false }
-
-pub type Estimator {
+type Estimator {
   // For a t distribution. It's 0 if the data leaves nothing to estimate an error from.
-  pub readonly degrees_of_freedom: Size,
+  degrees_of_freedom: Size,
   correction: F64,  // For a small sample.
 }
 
-pub fn Estimator.new(
+fn Estimator.new(
   layout: Layout,
   connections: Connections,
   clusterings: [Groups],
@@ -65,25 +85,16 @@ pub fn Estimator.new(
   }
 }
 
-// An error is none where a number would claim a certainty that the data
-// doesn't give, as when only one cluster has any influence. `subtracted` is about the most that
-// was taken from a row to leave its residual.
-internal fn Estimator.standard_errors(
-  self,
+// One for each predictor, before the correction.
+fn variances_of(
   layout: Layout,
   clusterings: [Groups],
   influences: Influences,
   spread: Spread,
   solution: Solution,
-  subtracted: F64,
-) -> Estimates {
+) -> List<Variance> {
   proved require every each in clusterings {
     each.group_of.size == layout.rows.size + layout.removed.size
-  }
-
-  predictor_count = solution.verdicts.size
-  if @degrees_of_freedom == 0 {
-    return Estimates { errors: List.filled(predictor_count, none) }
   }
 
   // Each clustering's spread counts each row's own square, which has to be counted once.
@@ -98,10 +109,9 @@ internal fn Estimator.standard_errors(
     add_overlaps(edit variances, -1.0, layout, influences, clusters, clusterings[way + 1..])
   }
 
-  var estimates = Estimates { errors: [] }
-  for at in 0..predictor_count {
+  List.filled_by(solution.verdicts.size, at => {
     (squares, lane) = (spread.squares[at / width], at % width)
-    variance = Variance {
+    Variance {
       value: variances[at / width].of[lane],
       of_clusters: spread.of_clusters.map(each => each[at / width].of[lane]),
       of_rows: squares.of_rows.of[lane],
@@ -110,54 +120,7 @@ internal fn Estimator.standard_errors(
       typical: solution.typical_square * squares.of_pulls.of[lane],
       most: solution.typical_square * layout.masses.total * solution.weight_squares[at],
     }
-
-    if variance.is_lost(layout.rows.size) {
-      estimates.errors.push(none)
-    } else {
-      estimates.errors.push((@correction * variance.value).sqrt())
-      if variance.may_be_noise(layout.rows.size, subtracted) { estimates.in_doubt = true }
-    }
-  }
-
-  estimates
-}
-
-// One slope's variance, and what it would be in other cases.
-type Variance {
-  value: F64,
-  of_clusters: List<F64>,  // With each clustering alone.
-  of_rows: F64,            // With a cluster for each row.
-  unrelated: F64,          // With no clusters,
-  of_pulls: F64,           // and then with residuals of 1,
-  typical: F64,            // or with typical ones.
-  most: F64,               // The most that these residuals could give, in any rows.
-}
-
-// About how large the sums were that made it.
-fn Variance.gross(self) -> F64 {
-  if @of_clusters.is_empty() { @unrelated } else { @of_clusters.sum() + @of_rows }
-}
-
-fn Variance.is_lost(self, row_count: Size) -> Bool {
-  lost = match @of_clusters.size {
-    0 => 0.0
-    1 => canceled_with_counts
-    else => canceled
-  }
-
-  if @unrelated < fitted_exactly * @typical or @value < lost * @of_rows { return true }
-
-  // A difference keeps the rounding of its sums and of their influences, even in an exact fit.
-  sums = F64(row_count) / 4.0 * @gross() + 4.0 * @gross().sqrt() * @most.sqrt()
-  @value < canceled * @unrelated + if @of_clusters.size > 1 { F64.epsilon() * sums } else { 0.0 }
-}
-
-// Whether errors in a plain fit's influences could account for all of it.
-fn Variance.may_be_noise(self, row_count: Size, subtracted: F64) -> Bool {
-  of_sweeps = plain_noise.powi(2) * (1.0 + @most / F64(row_count) / @of_rows)
-  of_subtracting = (subtracted_noise * subtracted).powi(2) * @of_pulls / @unrelated
-  share = (of_sweeps + of_subtracting).sqrt()
-  @value < share * (2.0 + share) * @gross()
+  })
 }
 
 // With several clusterings, a pair of rows that's related in two ways mustn't count twice. So the

@@ -21,7 +21,7 @@ pub fn find_row(
 ) -> Size? {
   claim if result is some(row) { used.has(row) and outcome.is_beyond_a_million(row) }
 
-  Variable { scale, low, high, .. } = outcome.scaled(used, removed).0
+  Variable { scale, low, high, .. } = outcome.scaled(used, removed)
   range = high - low
   (least, most) = bounds_of(residuals)
   lost = max(own_rounding * range / scale, dwarfed * max(-least, most))

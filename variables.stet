@@ -63,6 +63,7 @@ pub spec fn Values.is_beyond_a_million(self, row: Int) -> Bool {
 pub data Variable {
   values: [F64],
   scale: F64,
+  exponent: Int = 0,  // `scale` is 2^-exponent.
   low: F64,
   high: F64,
   negligible: F64 = 0.0,
@@ -85,8 +86,8 @@ pub fn Accuracy.scaled(self, scale: F64) -> Accuracy {
 pub fn Variable.center(self) -> F64 { 0.0.clamp(@low, @high) }
 
 // Scales the used rows by 2^-exponent, so that they're below 2 in size. That keeps their squares in
-// range whatever the units are. Returns the exponent too.
-pub fn Values.scaled(self, used: [Size], removed: [Size]) -> (Variable, Int) {
+// range whatever the units are.
+pub fn Values.scaled(self, used: [Size], removed: [Size]) -> Variable {
   from self
 
   var low = @low, high = @high
@@ -102,7 +103,7 @@ pub fn Values.scaled(self, used: [Size], removed: [Size]) -> (Variable, Int) {
   // Both 2^exponent and its inverse have to be F64s.
   exponent = max(low.abs(), high.abs()).frexp().1.clamp(-1022, 1023)
   scale = 1.0.ldexp(-exponent)
-  (Variable { values: @all, scale, low: low * scale, high: high * scale }, exponent)
+  Variable { values: @all, scale, exponent, low: low * scale, high: high * scale }
 }
 
 // A difference that's within this share of a number can't be told from that number's rounding.
