@@ -151,21 +151,19 @@ fn are_tied(layout: Layout, others: Others, way: Size, fixed: [Size], set_count:
   var tied = Forest.new(others.group_count(way))
   var count = layout.groupings[others.groupings[way]].count()
   for runs in others.parts {
-    var last_seen = List.filled(layout.groupings[others.groupings[key]].sizes.size, -1), start = 0
-    for size in runs.sizes {
-      for at in start..start + size {
-        row = runs.members.chunk(at, runs.width)
-        before = replace(edit last_seen[row[key]], at)
-        if before < start { continue }
-        earlier = runs.members.chunk(before, runs.width)
-        if fixed.all(other => row[other] == earlier[other]) and tied.join(row[way], earlier[way]) {
+    var last_seen = List.filled(others.group_count(key), -1)
+    for number in 0..runs.count() {
+      run = runs.run(number)
+      for row in 0..run.size {
+        before = replace(edit last_seen[run.member(row, key)], run.start + row) - run.start
+        if before < 0 { continue }
+        if fixed.all(each => run.member(row, each) == run.member(before, each))
+            and tied.join(run.member(row, way), run.member(before, way)) {
           count -= 1
         }
 
         if count == set_count { return true }
       }
-
-      start += size
     }
   }
 

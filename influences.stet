@@ -167,7 +167,7 @@ pub fn Influences.overlap(self, one: Groups, other: Groups) -> ByPredictor {
 fn Influences.overlap_in(self, lead: Groups, other: Groups, first: Size, end: Size) -> ByPredictor {
   sorted = Runs.new(@layout, lead, first, end, [other.group_of])
   (cell_of, cell_count) = number_cells(sorted, other.sizes.size)
-  var next = runs.starts_of(sorted.sizes), totals = @factors.map(_ => zeros(cell_count))
+  var next = sorted.first_places(), totals = @factors.map(_ => zeros(cell_count))
   var products = zeros(@factors.size), tile = @new_tile()
   var rows = [Size(0); tile_size], cells = [u32(0); tile_size], count = 0
   runs.visit_rows(@layout, lead.group_of, first, end, found => {
@@ -192,14 +192,16 @@ const alone: u32 = 0
 
 // Returns the cell of each row of the runs, and how many numbers were given out.
 fn number_cells(sorted: Runs, cluster_count: Size) -> (List<u32>, Size) {
-  var cell_of = List.filled(sorted.members.size, alone), cell_count = 1, start = 0
+  var cell_of = List.filled(sorted.row_count(), alone), cell_count = 1
 
   // For each cluster, where it last appeared.
   var last_seen = List.filled(cluster_count, -1)
-  for size in sorted.sizes {
-    for at in start..start + size {
-      before = replace(edit last_seen[sorted.members[at]], at)
-      if before < start { continue }
+  for number in 0..sorted.count() {
+    run = sorted.run(number)
+    for row, cluster in run.members {
+      at = run.start + row
+      before = replace(edit last_seen[cluster], at)
+      if before < run.start { continue }
       if cell_of[before] == alone {
         cell_of[before] = u32(cell_count)
         cell_count += 1
@@ -207,8 +209,6 @@ fn number_cells(sorted: Runs, cluster_count: Size) -> (List<u32>, Size) {
 
       cell_of[at] = cell_of[before]
     }
-
-    start += size
   }
 
   (cell_of, cell_count)

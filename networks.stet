@@ -87,17 +87,23 @@ fn build_part(
   builder.network
 }
 
-// Links each run to the nodes of its groups in one way, by the mass of the rows that they share.
-pub fn tally(parts: [Runs], way: Size, node_count: Size, node_of: pure fn(u32) -> u32) -> Network {
+// Links each run to the nodes of its groups in one of the other groupings, by the mass of the rows
+// that they share.
+pub fn tally(
+  parts: [Runs],
+  other: Size,
+  node_count: Size,
+  node_of: pure fn(u32) -> u32,
+) -> Network {
   joined(parallel.map(parts, runs => {
-    var builder = Builder.new(node_count), start = 0
-    for size in runs.sizes {
-      for row in start..start + size {
-        builder.link(node_of(runs.members[runs.width * row + way]), runs.row_mass(row))
+    var builder = Builder.new(node_count)
+    for number in 0..runs.count() {
+      run = runs.run(number)
+      for row in 0..run.size {
+        builder.link(node_of(run.member(row, other)), run.row_mass(row))
       }
 
       builder.end_node()
-      start += size
     }
 
     builder.network
@@ -105,7 +111,7 @@ pub fn tally(parts: [Runs], way: Size, node_count: Size, node_of: pure fn(u32) -
 }
 
 pub fn Network.reversed(self, target_count: Size) -> Network {
-  var counts = List.filled(target_count + 1, Size(0))
+  var counts = List.filled(target_count, Size(0))
   for link in @links { counts[link.to] += 1 }
   starts = runs.starts_of(counts)
   var next = copy starts, links = List.filled(@links.size, Link { to: 0, weight: 0.0 })
@@ -132,8 +138,8 @@ pub fn between_groups(
   keeps_runs: Bool,
 ) -> Network {
   of_groups = of_runs.reversed(group_count)
-  sizes = parts.flat_map(runs => runs.sizes)
-  masses = parts.flat_map(runs => List.filled_by(runs.sizes.size, run => runs.run_mass(run)))
+  sizes = parts.flat_map(runs => List.filled_by(runs.count(), run => runs.size_of(run)))
+  masses = parts.flat_map(runs => List.filled_by(runs.count(), run => runs.mass_of(run)))
 
   var kept = List<Size>(), node_of = List.filled(sizes.size, Size(0))
   for run, size in sizes {

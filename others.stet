@@ -6,7 +6,7 @@ import parallel
 import ./connections { Connections }
 import ./lanes { Lanes, zero, zeros }
 import ./layout { Layout }
-import ./runs { Folded, Runs }
+import ./runs { Folded, Run, Runs }
 
 // A longer step would blow up the rounding in a group's total.
 const most_boost = 1024.0
@@ -69,22 +69,17 @@ pub fn Others.new(layout: Layout, connections: Connections) -> Others {
 // of what the group's does, and the group needs a step that's so many times as long.
 fn boosts_of(masses: [F64], parts: [Runs], starts: [Size]) -> List<F64> {
   of_parts = parallel.map(parts, runs => {
-    var kept = List.filled(masses.size, 0.0), in_run = List.filled(masses.size, 0.0), start = 0
-    for run, size in runs.sizes {
-      share = share_of(runs.run_mass(run))
-      for way in 0..runs.width {
-        for row in start..start + size {
-          in_run[starts[way] + runs.members[runs.width * row + way]] += runs.row_mass(row)
-        }
-
-        for row in start..start + size {
-          group = starts[way] + runs.members[runs.width * row + way]
+    var kept = List.filled(masses.size, 0.0), in_run = List.filled(masses.size, 0.0)
+    for number in 0..runs.count() {
+      (run, share) = (runs.run(number), share_of(runs.mass_of(number)))
+      for way in 0..run.width {
+        for row, mass in run.row_masses { in_run[starts[way] + run.member(row, way)] += mass }
+        for row in 0..run.size {
+          group = starts[way] + run.member(row, way)
           mass = replace(edit in_run[group], 0.0)
           kept[group] += mass * (1.0 - mass * share)
         }
       }
-
-      start += size
     }
 
     kept
@@ -133,22 +128,18 @@ simd fn subtract_means(
   edit lead: [Lanes],
   edit totals: [Lanes],
 ) -> Lanes {
-  require lead.size == runs.sizes.size, starts.size > runs.width
+  require lead.size == runs.count(), starts.size > runs.width
 
-  var explained = zero, start = 0
-  for run, size in runs.sizes {
-    mean = lead[run] * share_of(runs.run_mass(run))
-    explained += mean * lead[run]
-    lead[run] = mean
-    members = runs.members[runs.width * start..runs.width * (start + size)]
-    for way in 0..runs.width {
+  var explained = zero
+  for number in 0..runs.count() {
+    run = runs.run(number)
+    mean = lead[number] * share_of(runs.mass_of(number))
+    explained += mean * lead[number]
+    lead[number] = mean
+    for way in 0..run.width {
       edit of_way = totals[starts[way]..]
-      for row in 0..size {
-        of_way[members[runs.width * row + way]] -= mean * runs.row_mass(start + row)
-      }
+      for row in 0..run.size { of_way[run.member(row, way)] -= mean * run.row_mass(row) }
     }
-
-    start += size
   }
 
   explained
@@ -167,7 +158,7 @@ pub fn Others.find_totals(self, effects: [Lanes], edit totals: [List<Lanes>]) {
     if @folded[part] is some(folded) {
       add_totals(folded.movers, @starts, effects, edit sums)
       add_stayers_totals(folded, @starts[1..], effects, edit sums)
-    } else if not @parts[part].row_masses.is_empty() {
+    } else if @parts[part].have_masses() {
       add_weighted_totals(@parts[part], @starts, effects, edit sums)
     } else {
       add_totals(@parts[part], @starts, effects, edit sums)
@@ -198,7 +189,7 @@ simd fn add_stayers_totals(folded: Folded, starts: [Size], effects: [Lanes], edi
     starts,
     effects,
     edit totals,
-    (run, rest) => rest * folded.counts[run],
+    (number, rest) => rest * folded.counts[number],
   )
 }
 
@@ -210,17 +201,14 @@ inline fn add_totals_of_width(
   edit totals: [Lanes],
   weighted: fn(Size, Lanes) -> Lanes,
 ) {
-  var at = 0
-  for run, size in runs.sizes {
-    members = runs.members[at..at + width * size]
-    at += members.size
-
+  for number in 0..runs.count() {
+    run = runs.run_of_width(number, width)
     var sum = zero
-    for row in 0..size { sum += effects_of(members, row, width, starts, effects) }
-    mean = sum * share_of(F64(size))
-    for row in 0..size {
-      rest = weighted(run, effects_of(members, row, width, starts, effects) - mean)
-      for way in 0..width { totals[starts[way] + members[width * row + way]] += rest }
+    for row in 0..run.size { sum += effects_of(run, row, starts, effects) }
+    mean = sum * share_of(F64(run.size))
+    for row in 0..run.size {
+      rest = weighted(number, effects_of(run, row, starts, effects) - mean)
+      for way in 0..width { totals[starts[way] + run.member(row, way)] += rest }
     }
   }
 }
@@ -242,38 +230,29 @@ inline fn add_weighted_totals_of_width(
   effects: [Lanes],
   edit totals: [Lanes],
 ) {
-  var start = 0
-  for run, size in runs.sizes {
-    members = runs.members[width * start..width * (start + size)]
-    masses = runs.row_masses[start..start + size]
-    start += size
-
-    if size == 0 { continue }
+  for number in 0..runs.count() {
+    run = runs.run_of_width(number, width)
+    if run.size == 0 { continue }
 
     // The heaviest row is close to the mean. Measuring from it keeps the digits of that difference.
-    origin = effects_of(members, runs.heaviest[run], width, starts, effects)
+    origin = effects_of(run, runs.heaviest[number], starts, effects)
     var sum = zero
-    for row, mass in masses {
-      sum += (effects_of(members, row, width, starts, effects) - origin) * mass
+    for row, mass in run.row_masses {
+      sum += (effects_of(run, row, starts, effects) - origin) * mass
     }
 
-    mean = sum * share_of(runs.run_mass(run))
-    for row, mass in masses {
-      rest = (effects_of(members, row, width, starts, effects) - origin - mean) * mass
-      for way in 0..width { totals[starts[way] + members[width * row + way]] += rest }
+    mean = sum * share_of(runs.mass_of(number))
+    for row, mass in run.row_masses {
+      rest = (effects_of(run, row, starts, effects) - origin - mean) * mass
+      for way in 0..width { totals[starts[way] + run.member(row, way)] += rest }
     }
   }
 }
 
-inline fn effects_of(
-  members: [u32],
-  row: Size,
-  width: Size,
-  starts: [Size],
-  effects: [Lanes],
-) -> Lanes {
-  var sum = effects[starts[0] + members[width * row]]
-  for way in 1..width { sum += effects[starts[way] + members[width * row + way]] }
+// What the effects add to one row.
+inline fn effects_of(run: Run, row: Size, starts: [Size], effects: [Lanes]) -> Lanes {
+  var sum = effects[starts[0] + run.member(row, 0)]
+  for way in 1..run.width { sum += effects[starts[way] + run.member(row, way)] }
   sum
 }
 
@@ -285,25 +264,21 @@ pub fn Others.adjust_lead(self, edit lead: [Lanes], effects: [Lanes]) {
 }
 
 simd fn subtract_effects(runs: Runs, starts: [Size], effects: [Lanes], edit lead: [Lanes]) {
-  require lead.size == runs.sizes.size, starts.size > runs.width
+  require lead.size == runs.count(), starts.size > runs.width
 
-  var start = 0
-  for run, size in runs.sizes {
-    members = runs.members[runs.width * start..runs.width * (start + size)]
+  for number in 0..runs.count() {
+    run = runs.run(number)
     var sum = zero
-    for way in 0..runs.width {
+    for way in 0..run.width {
       of_way = effects[starts[way]..]
-      for row in 0..size {
-        sum += of_way[members[runs.width * row + way]] * runs.row_mass(start + row)
-      }
+      for row in 0..run.size { sum += of_way[run.member(row, way)] * run.row_mass(row) }
     }
 
-    lead[run] -= sum * share_of(runs.run_mass(run))
-    start += size
+    lead[number] -= sum * share_of(runs.mass_of(number))
   }
 }
 
-fn Others.bounds(self) -> List<Int> { [0] + @parts.map(part => part.first + part.sizes.size) }
+fn Others.bounds(self) -> List<Int> { [0] + @parts.map(part => part.first + part.count()) }
 
 // With the lead's means out, a set's totals add up to zero. No effects can remove the rounding
 // error in that sum, and a sweep that tried would run wild, so it's taken out here.

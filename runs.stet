@@ -8,22 +8,53 @@ import ./tiles { part_count }
 // The runs of a range of the lead's groups, from `first` on. Within a run, rows keep their order.
 pub type Runs {
   pub readonly first: Size,
-  pub readonly sizes: List<Size>,   // For each run, how many rows it has.
-  pub readonly width: Size,         // How many other groupings there are.
-  pub readonly members: List<u32>,  // For each row, its group in each of those.
+  starts: List<Size>,        // Where each run's rows start, and then where the last one's end.
+  pub readonly width: Size,  // How many other groupings there are.
+  members: List<u32>,        // For each row, its group in each of those.
   // The mass of each row and of each run. They're empty if each row's is 1.
-  pub readonly row_masses: List<F64> = [],
+  row_masses: List<F64> = [],
   run_masses: List<F64> = [],
   pub readonly heaviest: List<Size> = [],  // For each run, that row's position in it.
+} where not starts.is_empty()
+
+// One of the runs. Its rows are numbered from 0, and `start` is how many the earlier runs have.
+pub data Run { start: Size, size: Size, width: Size, members: [u32], row_masses: [F64] }
+
+pub inline fn Runs.count(self) -> Size { @starts.size - 1 }
+
+pub inline fn Runs.row_count(self) -> Size { @starts[@count()] }
+
+pub inline fn Runs.have_masses(self) -> Bool { not @row_masses.is_empty() }
+
+pub inline fn Runs.size_of(self, number: Size) -> Size { @starts[number + 1] - @starts[number] }
+
+pub inline fn Runs.mass_of(self, number: Size) -> F64 {
+  if @run_masses.is_empty() { F64(@size_of(number)) } else { @run_masses[number] }
 }
 
-pub inline fn Runs.row_mass(self, at: Size) -> F64 {
-  if @row_masses.is_empty() { 1.0 } else { @row_masses[at] }
+pub inline fn Runs.run(self, number: Size) -> Run { @run_of_width(number, @width) }
+
+// `width` has to be the runs' own. A loop that passes a constant is compiled for just that width.
+pub inline fn Runs.run_of_width(self, number: Size, width: Size) -> Run {
+  (start, size) = (@starts[number], @size_of(number))
+  Run {
+    start,
+    size,
+    width,
+    members: @members[width * start..width * (start + size)],
+    row_masses: if @have_masses() { @row_masses[start..start + size] } else { [] },
+  }
 }
 
-pub inline fn Runs.run_mass(self, run: Size) -> F64 {
-  if @run_masses.is_empty() { F64(@sizes[run]) } else { @run_masses[run] }
+// A row's group in one of the other groupings.
+pub inline fn Run.member(self, row: Size, other: Size) -> u32 { @members[@width * row + other] }
+
+pub inline fn Run.row_mass(self, row: Size) -> F64 {
+  if @row_masses.is_empty() { 1.0 } else { @row_masses[row] }
 }
+
+// For each run, the place of its first row. Counting those up deals the rows out in order.
+pub fn Runs.first_places(self) -> List<Size> { copy @starts[..@count()] }
 
 // Returns parts that have about the same number of rows.
 pub fn sort(layout: Layout, lead: Groups, others: [[u32]]) -> List<Runs> {
@@ -56,9 +87,8 @@ pub fn ranges_of(sizes: [Size], row_count: Size) -> List<Int> {
 pub fn Runs.new(layout: Layout, lead: Groups, first: Size, end: Size, others: [[u32]]) -> Runs {
   require first <= end <= lead.sizes.size
 
-  sizes = lead.sizes[first..end]
-  width = others.size
-  var members = List.filled(width * sizes.sum(), u32(0)), next = starts_of(sizes)
+  (starts, width) = (starts_of(lead.sizes[first..end]), others.size)
+  var members = List.filled(width * starts[end - first], u32(0)), next = copy starts
   var places = [Size(0); batch_size]
   visit_rows(layout, lead.group_of, first, end, found => {
     for at, row in found {
@@ -67,18 +97,18 @@ pub fn Runs.new(layout: Layout, lead: Groups, first: Size, end: Size, others: [[
       next[run] += 1
     }
 
-    for way, group_of in others {
-      for at, row in found { members[places[at] + way] = group_of[row] }
+    for other, group_of in others {
+      for at, row in found { members[places[at] + other] = group_of[row] }
     }
   })
 
-  Runs { first, sizes, width, members }
+  Runs { first, starts, width, members }
 }
 
 fn Runs.weigh(edit self, layout: Layout, lead: Groups) {
-  var of_rows = List.filled(@sizes.sum(), 0.0), of_runs = List.filled(@sizes.size, 0.0)
-  var next = starts_of(@sizes)
-  visit_rows(layout, lead.group_of, @first, @first + @sizes.size, found => {
+  var of_rows = List.filled(@row_count(), 0.0), of_runs = List.filled(@count(), 0.0)
+  var next = @first_places()
+  visit_rows(layout, lead.group_of, @first, @first + @count(), found => {
     for row in found {
       (run, mass) = (lead.group_of[row] - @first, layout.masses.of_rows[row])
       of_rows[next[run]] = mass
@@ -87,22 +117,20 @@ fn Runs.weigh(edit self, layout: Layout, lead: Groups) {
     }
   })
 
-  @heaviest = List.filled_by(@sizes.size, run => {
-    of_rows[next[run] - @sizes[run]..next[run]].find_max_by(mass => mass) else 0
+  @heaviest = List.filled_by(@count(), run => {
+    of_rows[@starts[run]..@starts[run + 1]].find_max_by(mass => mass) else 0
   })
 
   (@row_masses, @run_masses) = (of_rows, of_runs)
 }
 
-// Where each run starts, counted in rows.
+// Where each of these runs starts, counted in rows, and then where the last one ends.
 pub fn starts_of(sizes: [Size]) -> List<Size> {
-  claim result.size == sizes.size
+  claim result.size == sizes.size + 1
 
-  var total = 0
-  sizes.map(size => {
-    total += size
-    Size(total - size)
-  })
+  var starts = List.filled(sizes.size + 1, Size(0))
+  for at, size in sizes { starts[at + 1] = starts[at] + size }
+  starts
 }
 
 const batch_size = 512
@@ -167,51 +195,44 @@ pub data Folded { movers: Runs, stayers: Runs, counts: List<F64> }
 // Returns none if too few rows are stayers' for it to be worth a copy, or if the rows have masses,
 // since few stayers are then alike.
 pub fn Runs.folded(self) -> Folded? {
-  if not @row_masses.is_empty() { return none }
+  if @have_masses() { return none }
 
   var staying = 0
-  @visit(members => {
-    if is_stayer(members, @width) { staying += members.size }
-  })
+  for number in 0..@count() {
+    run = @run(number)
+    if run.is_stayer() { staying += run.members.size }
+  }
 
   if 3 * staying <= @members.size { return none }
 
-  var movers = Runs { first: 0, sizes: [], width: @width, members: [] }
+  var movers = Runs { first: 0, starts: [0], width: @width, members: [] }
   var counts = Map<List<u32>, F64>(), pattern = List<u32>()
   movers.members.reserve_exact(@members.size - staying)
-  @visit(members => {
-    if not is_stayer(members, @width) {
-      movers.sizes.push(members.size / @width)
-      movers.members.extend(members)
-    } else if @width > 1 {
+  for number in 0..@count() {
+    run = @run(number)
+    if not run.is_stayer() {
+      movers.starts.push(movers.row_count() + run.size)
+      movers.members.extend(run.members)
+    } else if @width > 1 and run.size > 0 {
       pattern.clear()
-      for at in 0..members.size by @width {
-        for way in 1..@width { pattern.push(members[at + way]) }
+      for row in 0..run.size {
+        for other in 1..@width { pattern.push(run.member(row, other)) }
       }
 
       counts.get_or_insert(pattern, 0.0) += 1.0
     }
-  })
+  }
 
   patterns = counts.keys()
-  sizes = patterns.map(each => Size(each.size / (@width - 1)))
-  stayers = Runs { first: 0, sizes, width: @width - 1, members: patterns.flatten() }
+  starts = starts_of(patterns.map(each => Size(each.size / (@width - 1))))
+  stayers = Runs { first: 0, starts, width: @width - 1, members: patterns.flatten() }
   Folded { movers, stayers, counts: counts.values() }
 }
 
-// Passes the members of each run that has any.
-inline fn Runs.visit(self, visit: fn([u32])) {
-  var at = 0
-  for size in @sizes {
-    members = @members[at..at + @width * size]
-    if not members.is_empty() { visit(members) }
-    at += members.size
-  }
-}
-
-inline fn is_stayer(members: [u32], width: Size) -> Bool {
-  for at in width..members.size by width {
-    if members[at] != members[0] { return false }
+inline fn Run.is_stayer(self) -> Bool {
+  if @width == 0 { return true }
+  for row in 1..@size {
+    if @member(row, 0) != @member(0, 0) { return false }
   }
 
   true

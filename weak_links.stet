@@ -22,7 +22,7 @@ const weak_at_first = 0.55
 // The pairs that could have a shortcut.
 pub fn pairs_of(others: Others) -> List<Pair> {
   // Neighborhoods number their nodes with u32s. More groups than that are swept without them.
-  if others.masses.size + others.parts.sum(part => part.sizes.size) > u32.max_value() { return [] }
+  if others.masses.size + others.parts.sum(part => part.count()) > u32.max_value() { return [] }
 
   var pairs = List<Pair>()
   for way in 0..others.groupings.size {
@@ -40,20 +40,19 @@ pub fn pairs_of(others: Others) -> List<Pair> {
 pub simd fn is_weak(others: Others, pair: Pair, direction: [Lanes]) -> Bool {
   own = direction[others.starts[pair.way]..others.starts[pair.way + 1]]
   var apart = zero, together = zero
-  for part in others.parts {
-    var start = 0
-    for run, size in part.sizes {
-      members = part.members[part.width * start..part.width * (start + size)]
-      start += size
-      if size == 0 or (part.sizes.size > 1000 and run % 13 != 0) { continue }
+  for runs in others.parts {
+    stride = if runs.count() > 1000 { 13 } else { 1 }
+    for number in 0..runs.count() by stride {
+      run = runs.run(number)
+      if run.size == 0 { continue }
 
       var mean = zero
-      for row in 0..size { mean += own[members[part.width * row + pair.way]] }
-      mean /= F64(size)
-      for row in 0..size {
-        effect = own[members[part.width * row + pair.way]]
+      for row in 0..run.size { mean += own[run.member(row, pair.way)] }
+      mean /= F64(run.size)
+      for row in 0..run.size {
+        effect = own[run.member(row, pair.way)]
         other = if pair.partner is some(way) {
-          direction[others.starts[way] + members[part.width * row + way]]
+          direction[others.starts[way] + run.member(row, way)]
         } else {
           -mean
         }
@@ -85,20 +84,16 @@ pub fn is_weak_by_mass(others: Others, pair: Pair, direction: [Lanes], steps: In
 
 // The sum of squares by mass of these effects, once the runs' means are out.
 simd fn squares_left(runs: Runs, way: Size, effects: [Lanes]) -> F64 {
-  var squares = zero, start = 0
-  for run, size in runs.sizes {
+  var squares = zero
+  for number in 0..runs.count() {
+    run = runs.run(number)
     var sum = zero
-    for row in start..start + size {
-      sum += effects[runs.members[runs.width * row + way]] * runs.row_masses[row]
+    for row, mass in run.row_masses { sum += effects[run.member(row, way)] * mass }
+    mean = sum * share_of(runs.mass_of(number))
+    for row, mass in run.row_masses {
+      rest = effects[run.member(row, way)] - mean
+      squares += rest * rest * mass
     }
-
-    mean = sum * share_of(runs.run_mass(run))
-    for row in start..start + size {
-      rest = effects[runs.members[runs.width * row + way]] - mean
-      squares += rest * rest * runs.row_masses[row]
-    }
-
-    start += size
   }
 
   squares.of.sum()
