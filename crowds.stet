@@ -5,10 +5,9 @@
 import math { pi }
 import parallel
 import random
-import ./lanes { Lanes, add_multiple, zero, zeros }
+import ./lanes { Lanes, add_multiple, share_of, zero, zeros }
 import ./neighborhoods { Neighborhoods }
 import ./networks { Network }
-import ./others { share_of }
 import ./trees { Trees }
 
 // Crowds are found by giving the groups random effects from 0 to 1, and taking this many steps to

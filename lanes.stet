@@ -28,6 +28,12 @@ pub inline fn Lanes.or_larger(self, other: Lanes) -> Lanes {
   Lanes(lane => if other.of[lane].abs() > @of[lane] { other.of[lane].abs() } else { @of[lane] })
 }
 
+// What to multiply a total by to get its mean, which is quicker than dividing each lane. An empty
+// group's mean is 0.
+pub inline fn share_of(size: F64) -> F64 {
+  if size == 0.0 { 0.0 } else { 1.0 / size }
+}
+
 // The zeros are written out. A page that's read before it's written faults twice, and the second
 // fault interrupts every core.
 pub simd fn zeros(count: Size) -> List<Lanes> {

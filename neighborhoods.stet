@@ -3,9 +3,8 @@
 // Subtracting the means of each level in turn carries the news the whole way at once (aggregation
 // multigrid).
 
-import ./lanes { Lanes, add_multiple, dot, zero, zeros }
+import ./lanes { Lanes, add_multiple, dot, share_of, zero, zeros }
 import ./networks { Link, Network }
-import ./others { share_of }
 
 // `scales` are the first level's.
 pub type Neighborhoods { levels: List<Level>, scales: List<F64> }

@@ -4,7 +4,7 @@
 
 import parallel
 import ./connections { Connections }
-import ./lanes { Lanes, zero, zeros }
+import ./lanes { Lanes, share_of, zero, zeros }
 import ./layout { Layout }
 import ./runs { Folded, Run, Runs }
 
@@ -98,10 +98,6 @@ pub fn Others.group_count(self, way: Size) -> Size {
   require way < @groupings.size
 
   @starts[way + 1] - @starts[way]
-}
-
-pub inline fn share_of(size: F64) -> F64 {
-  if size == 0.0 { 0.0 } else { 1.0 / size }
 }
 
 // Turns the lead's totals into its means, and takes those out of the other groups' totals. Returns

@@ -1,9 +1,9 @@
 // All that differs between a search from plain totals and one from wide totals. Both work in F64s,
 // but each has to allow for rounding in its own way.
 
-import ./lanes { Lanes, dot, width, zero }
+import ./lanes { Lanes, dot, share_of, width, zero }
 import ./layout { Layout }
-import ./others { Others, share_of }
+import ./others { Others }
 import ./search { Rules, Search, Turn }
 
 // A plain mean is lost in rounding once it's this share of the largest number at the start.

@@ -4,9 +4,9 @@
 // variables. So the sweeps start from the totals, and never read a variable themselves.
 
 import ./connections { Connections }
-import ./lanes { Lanes, width, zero }
+import ./lanes { Lanes, share_of, width, zero }
 import ./layout { Layout }
-import ./others { Others, share_of }
+import ./others { Others }
 import ./search { Rules, Search }
 import ./search_rules { PlainRules, WideRules }
 import ./shortcuts { Shortcuts }

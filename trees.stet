@@ -3,9 +3,8 @@
 // tree of the heaviest links, and takes its share of the means of the branches that it's in.
 
 import ./forests { Forest }
-import ./lanes { Lanes, zero }
+import ./lanes { Lanes, share_of, zero }
 import ./networks { Network }
-import ./others { share_of }
 
 // The first nodes are the groups, and the rest are runs.
 pub type Trees {

@@ -2,8 +2,8 @@
 // direction if its effects nearly cancel in each row, so these look for a pair whose effects do.
 
 import parallel
-import ./lanes { Lanes, zero }
-import ./others { Others, share_of }
+import ./lanes { Lanes, share_of, zero }
+import ./others { Others }
 import ./runs { Runs }
 
 // A way is a position among the other groupings. A partner of none is the lead.
