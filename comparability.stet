@@ -132,24 +132,25 @@ fn blocks_by_sets(
 // tied. A grouping whose groups are tied throughout each set has no part in any other shift. This
 // leaves such groupings out, which usually leaves two, and then no shifts have to be tried.
 fn free_groupings(layout: Layout, others: Others, set_count: Size) -> List<Size> {
-  var ways = List.filled_by(others.groupings.size, way => Size(way)).reversed()
-  while ways.size > 1 {
-    tied = ways.find_where(way => {
-      are_tied(layout, others, way, ways.filter(other => other != way), set_count)
+  var left = List.filled_by(others.groupings.size, other => Size(other)).reversed()
+  while left.size > 1 {
+    tied = left.find_where(other => {
+      are_tied(layout, others, other, left.filter(each => each != other), set_count)
     }) else break
 
-    _ = ways.remove(tied)
+    _ = left.remove(tied)
   }
 
-  [others.lead] + ways.map(way => others.groupings[way])
+  [others.lead] + left.map(other => others.groupings[other])
 }
 
-// A way is a position among the other groupings. This compares each row with the last in its run
-// that shared its group in the last of the `fixed` ways, so it may miss ties, but it can't add any.
-fn are_tied(layout: Layout, others: Others, way: Size, fixed: [Size], set_count: Size) -> Bool {
+// `other` and `fixed` are positions among the other groupings. This compares each row with the last
+// in its run that shared its group in the last of `fixed`, so it may miss ties, but it can't add
+// any.
+fn are_tied(layout: Layout, others: Others, other: Size, fixed: [Size], set_count: Size) -> Bool {
   key = fixed[fixed.size - 1]
-  var tied = Forest.new(others.group_count(way))
-  var count = layout.groupings[others.groupings[way]].count()
+  var tied = Forest.new(others.group_count(other))
+  var count = layout.groupings[others.groupings[other]].count()
   for runs in others.parts {
     var last_seen = List.filled(others.group_count(key), -1)
     for number in 0..runs.count() {
@@ -158,7 +159,7 @@ fn are_tied(layout: Layout, others: Others, way: Size, fixed: [Size], set_count:
         before = replace(edit last_seen[run.member(row, key)], run.start + row) - run.start
         if before < 0 { continue }
         if fixed.all(each => run.member(row, each) == run.member(before, each))
-            and tied.join(run.member(row, way), run.member(before, way)) {
+            and tied.join(run.member(row, other), run.member(before, other)) {
           count -= 1
         }
 

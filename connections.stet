@@ -9,10 +9,10 @@ import ./layout { Groups, Layout }
 
 pub spec data Island { rows: List<Int> }
 
-// Whether none of the rows on the island shares a group with one that's off it. Each of the `ways`
-// has every row's group in one grouping.
-pub spec fn is_cut_off(island: Island, rows: [Size], ways: [[u32]]) -> Bool {
-  every group_of in ways {
+// Whether none of the rows on the island shares a group with one that's off it. Each of the
+// `memberships` has every row's group in one grouping.
+pub spec fn is_cut_off(island: Island, rows: [Size], memberships: [[u32]]) -> Bool {
+  every group_of in memberships {
     every a in rows {
       every b in rows {
         if group_of.get(a) == group_of.get(b) { island.rows.has(a) == island.rows.has(b) }
@@ -23,9 +23,9 @@ pub spec fn is_cut_off(island: Island, rows: [Size], ways: [[u32]]) -> Bool {
 
 // Two rows are connected unless one of them can be cut off without the other. With one grouping
 // there's no other to trade effects with, so its groups all share one scale.
-pub spec fn are_connected(a: Int, b: Int, rows: [Size], ways: [[u32]]) -> Bool {
-  ways.size == 1 or every island: Island {
-    if is_cut_off(island, rows, ways) { island.rows.has(a) == island.rows.has(b) }
+pub spec fn are_connected(a: Int, b: Int, rows: [Size], memberships: [[u32]]) -> Bool {
+  memberships.size == 1 or every island: Island {
+    if is_cut_off(island, rows, memberships) { island.rows.has(a) == island.rows.has(b) }
   }
 }
 
@@ -40,11 +40,11 @@ pub spec fn Sets.number(self, layout: Layout, row: Int) -> Int {
   set
 }
 
-// Whether two used rows are in the same set exactly if these ways connect them.
-pub spec fn Sets.follow(self, layout: Layout, ways: [[u32]]) -> Bool {
+// Whether two used rows are in the same set exactly if these groupings connect them.
+pub spec fn Sets.follow(self, layout: Layout, memberships: [[u32]]) -> Bool {
   every a in layout.rows {
     0 <= @number(layout, a) < @count and every b in layout.rows {
-      (@number(layout, a) == @number(layout, b)) == are_connected(a, b, layout.rows, ways)
+      (@number(layout, a) == @number(layout, b)) == are_connected(a, b, layout.rows, memberships)
     }
   }
 }
@@ -80,10 +80,13 @@ pub fn Sets.of_groups(self, layout: Layout, grouping: Size) -> List<u32> {
 pub type Connections { pub readonly sets: Sets, pairs: List<List<Sets>> }
 
 pub spec fn Connections.are_of(self, layout: Layout) -> Bool {
-  ways = layout.ways()
-  @sets.follow(layout, ways) and @pairs.size == ways.size and every a, earlier in @pairs {
-    earlier.size == a and every b, sets in earlier { sets.follow(layout, [ways[a], ways[b]]) }
-  }
+  memberships = layout.memberships()
+  @sets.follow(layout, memberships)
+    and @pairs.size == memberships.size
+    and every a, earlier in @pairs {
+      earlier.size == a
+        and every b, sets in earlier { sets.follow(layout, [memberships[a], memberships[b]]) }
+    }
 }
 
 pub fn Connections.new(layout: Layout) -> Connections {
@@ -98,15 +101,16 @@ pub fn Connections.new(layout: Layout) -> Connections {
     else => connect(layout, List.filled_by(count, at => Size(at)))
   }
 
-  spec ways = layout.ways()
-  prove if count == 1 { sets.follow(layout, ways) }
-  prove if count == 2 { sets.follow(layout, ways) } by {
-    prove sets.follow(layout, [ways[1], ways[0]])
-    order_is_ignored(sets, layout, [ways[1], ways[0]], ways)
+  spec memberships = layout.memberships()
+  prove if count == 1 { sets.follow(layout, memberships) }
+  prove if count == 2 { sets.follow(layout, memberships) } by {
+    prove sets.follow(layout, [memberships[1], memberships[0]])
+    order_is_ignored(sets, layout, [memberships[1], memberships[0]], memberships)
   }
 
-  prove List.filled_by(count, at => Size(at)).map(at => layout.groupings[at].group_of) == ways
-  prove if count > 2 { sets.follow(layout, ways) }
+  prove List.filled_by(count, at => Size(at)).map(at => layout.groupings[at].group_of)
+    == memberships
+  prove if count > 2 { sets.follow(layout, memberships) }
   Connections { sets, pairs }
 }
 
@@ -115,7 +119,9 @@ fn connect_to_earlier(layout: Layout, a: Size) -> List<Sets> {
   proved require a < layout.groupings.size
   claim never panics
   claim result.size == a
-  claim every b, sets in result { sets.follow(layout, [layout.ways()[a], layout.ways()[b]]) }
+  claim every b, sets in result {
+    sets.follow(layout, [layout.memberships()[a], layout.memberships()[b]])
+  }
 
   parallel.filled_by(a, b => connect(layout, [a, b]))
 }
@@ -131,9 +137,9 @@ pub fn Connections.between(self, a: Size, b: Size) -> read Sets {
 // Most data soon joins them all, and then the other rows don't have to be read.
 fn connect(layout: Layout, groupings: [Size]) -> Sets {
   proved require groupings.size >= 2, every at in groupings { at < layout.groupings.size }
-  spec ways = groupings.map(at => layout.groupings[at].group_of)
+  spec memberships = groupings.map(at => layout.groupings[at].group_of)
   claim never panics
-  claim result.follow(layout, ways)
+  claim result.follow(layout, memberships)
 
   base = groupings.min_by(at => layout.groupings[at].count()) else panic("there are groupings")
   groups = layout.groupings[base]
@@ -144,8 +150,8 @@ fn connect(layout: Layout, groupings: [Size]) -> Sets {
   for done, at in groupings {
     invariant joined.roots.size == groups.sizes.size
     invariant count == heads.size and are_heads(heads, joined.roots, groups)
-    invariant joins_only_connected(joined.roots, groups, ways)
-    invariant every k in 0..done { joins_all(joined.roots, groups, ways[k]) }
+    invariant joins_only_connected(joined.roots, groups, memberships)
+    invariant every k in 0..done { joins_all(joined.roots, groups, memberships[k]) }
 
     if at == base or count <= 1 { continue }
     other = layout.groupings[at]
@@ -154,8 +160,8 @@ fn connect(layout: Layout, groupings: [Size]) -> Sets {
       invariant count > 1
       invariant joined.roots.size == groups.sizes.size
       invariant count == heads.size and are_heads(heads, joined.roots, groups)
-      invariant joins_only_connected(joined.roots, groups, ways)
-      invariant every k in 0..done { joins_all(joined.roots, groups, ways[k]) }
+      invariant joins_only_connected(joined.roots, groups, memberships)
+      invariant every k in 0..done { joins_all(joined.roots, groups, memberships[k]) }
       invariant every each in layout.rows[..place] {
         joined.roots[anchors[other.group_of[each]]] == joined.roots[groups.group_of[each]]
       }
@@ -171,7 +177,7 @@ fn connect(layout: Layout, groupings: [Size]) -> Sets {
   }
 
   (of_group, set_count) = number_sets(edit joined, groups)
-  proof roots_are_sets(joined.roots, groups, ways)
+  proof roots_are_sets(joined.roots, groups, memberships)
   Sets { count: set_count, base, of_group }
 }
 

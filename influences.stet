@@ -126,8 +126,8 @@ pub fn Influences.spread(self, clusterings: [Groups], unit: F64) -> Spread {
         influences = all[..some_rows.size]
         squares[batch].of_rows += lanes.dot(influences, influences)
         squares[batch].of_copies += masses.squares_of_copies(some_rows, influences)
-        for way, clusters in clusterings {
-          totals[way][batch].add(clusters.group_of, some_rows, influences)
+        for clustering, clusters in clusterings {
+          totals[clustering][batch].add(clusters.group_of, some_rows, influences)
         }
       }
     }
@@ -140,16 +140,20 @@ pub fn Influences.spread(self, clusterings: [Groups], unit: F64) -> Spread {
     for batch, each in of_part { squares[batch].add(each) }
   }
 
-  of_clusters = List.filled_by(clusterings.size, way => List.filled_by(@factors.size, batch => {
-    totals = tiles.merged(clusterings[way], parts.map(part => part.1[way][batch]))
-    lanes.dot(totals, totals)
-  }))
+  of_clusters = List.filled_by(
+    clusterings.size,
+    clustering => List.filled_by(@factors.size, batch => {
+      totals = tiles.merged(clusterings[clustering], parts.map(part => part.1[clustering][batch]))
+      lanes.dot(totals, totals)
+    }),
+  )
 
   Spread { residuals, squares, of_clusters }
 }
 
-// A cell is the rows that share a cluster in both ways. Returns the sum of the products of the
-// influences of each two different rows in a cell. A row that's alone in its cell isn't even read.
+// A cell is the rows that share a cluster in both clusterings. Returns the sum of the products of
+// the influences of each two different rows in a cell. A row that's alone in its cell isn't even
+// read.
 pub fn Influences.overlap(self, one: Groups, other: Groups) -> ByPredictor {
   both: [read Groups; 2] = [one, other]
   lead = Int(one.count() < other.count())

@@ -151,7 +151,7 @@ internal fn Groups.new(grouping: Grouping, used: [Size], removed: [Size]) -> Gro
 }
 
 // For each grouping, each row's group.
-pub spec fn Layout.ways(self) -> [[u32]] { @groupings.map(each => each.group_of) }
+pub spec fn Layout.memberships(self) -> [[u32]] { @groupings.map(each => each.group_of) }
 
 // How many groups aren't empty.
 pub fn Groups.count(self) -> Size { @first_rows.size }

@@ -1,6 +1,7 @@
 // The grouping with the most groups is the lead. Its means are subtracted again whenever another
 // grouping's are, so they're always zero, and a sweep has to keep track only of the other groups.
 // Those are numbered in one sequence here, a grouping at a time, from the largest down.
+// A number that's called `other` is a grouping's position in that order, and not in the layout.
 
 import parallel
 import ./connections { Connections }
@@ -72,10 +73,10 @@ fn boosts_of(masses: [F64], parts: [Runs], starts: [Size]) -> List<F64> {
     var kept = List.filled(masses.size, 0.0), in_run = List.filled(masses.size, 0.0)
     for number in 0..runs.count() {
       (run, share) = (runs.run(number), share_of(runs.mass_of(number)))
-      for way in 0..run.width {
-        for row, mass in run.row_masses { in_run[starts[way] + run.member(row, way)] += mass }
+      for other in 0..run.width {
+        for row, mass in run.row_masses { in_run[starts[other] + run.member(row, other)] += mass }
         for row in 0..run.size {
-          group = starts[way] + run.member(row, way)
+          group = starts[other] + run.member(row, other)
           mass = replace(edit in_run[group], 0.0)
           kept[group] += mass * (1.0 - mass * share)
         }
@@ -94,10 +95,15 @@ pub simd fn Others.boost(self, edit means: [Lanes]) {
   for group, boost in @boosts { means[group] *= boost }
 }
 
-pub fn Others.group_count(self, way: Size) -> Size {
-  require way < @groupings.size
+pub fn Others.group_count(self, other: Size) -> Size {
+  require other < @groupings.size
 
-  @starts[way + 1] - @starts[way]
+  @starts[other + 1] - @starts[other]
+}
+
+// Takes an item for each of the other groups, and returns those of one grouping.
+pub inline fn slice_of<T>(items: [T], others: Others, other: Size) -> edit [T] {
+  items[others.starts[other]..others.starts[other + 1]]
 }
 
 // Turns the lead's totals into its means, and takes those out of the other groups' totals. Returns
@@ -132,9 +138,9 @@ simd fn subtract_means(
     mean = lead[number] * share_of(runs.mass_of(number))
     explained += mean * lead[number]
     lead[number] = mean
-    for way in 0..run.width {
-      edit of_way = totals[starts[way]..]
-      for row in 0..run.size { of_way[run.member(row, way)] -= mean * run.row_mass(row) }
+    for other in 0..run.width {
+      edit of_other = totals[starts[other]..]
+      for row in 0..run.size { of_other[run.member(row, other)] -= mean * run.row_mass(row) }
     }
   }
 
@@ -204,7 +210,7 @@ inline fn add_totals_of_width(
     mean = sum * share_of(F64(run.size))
     for row in 0..run.size {
       rest = weighted(number, effects_of(run, row, starts, effects) - mean)
-      for way in 0..width { totals[starts[way] + run.member(row, way)] += rest }
+      for other in 0..width { totals[starts[other] + run.member(row, other)] += rest }
     }
   }
 }
@@ -240,7 +246,7 @@ inline fn add_weighted_totals_of_width(
     mean = sum * share_of(runs.mass_of(number))
     for row, mass in run.row_masses {
       rest = (effects_of(run, row, starts, effects) - origin - mean) * mass
-      for way in 0..width { totals[starts[way] + run.member(row, way)] += rest }
+      for other in 0..width { totals[starts[other] + run.member(row, other)] += rest }
     }
   }
 }
@@ -248,7 +254,7 @@ inline fn add_weighted_totals_of_width(
 // What the effects add to one row.
 inline fn effects_of(run: Run, row: Size, starts: [Size], effects: [Lanes]) -> Lanes {
   var sum = effects[starts[0] + run.member(row, 0)]
-  for way in 1..run.width { sum += effects[starts[way] + run.member(row, way)] }
+  for other in 1..run.width { sum += effects[starts[other] + run.member(row, other)] }
   sum
 }
 
@@ -265,9 +271,9 @@ simd fn subtract_effects(runs: Runs, starts: [Size], effects: [Lanes], edit lead
   for number in 0..runs.count() {
     run = runs.run(number)
     var sum = zero
-    for way in 0..run.width {
-      of_way = effects[starts[way]..]
-      for row in 0..run.size { sum += of_way[run.member(row, way)] * run.row_mass(row) }
+    for other in 0..run.width {
+      of_other = effects[starts[other]..]
+      for row in 0..run.size { sum += of_other[run.member(row, other)] * run.row_mass(row) }
     }
 
     lead[number] -= sum * share_of(runs.mass_of(number))

@@ -17,7 +17,7 @@ import ./lanes { Lanes, zero }
 import ./layout { Layout }
 import ./neighborhoods { Neighborhoods }
 import ./networks { Network, between_groups, tally }
-import ./others { Others }
+import ./others { Others, slice_of }
 import ./runs
 import ./search { Search }
 import ./trees { Trees }
@@ -131,24 +131,25 @@ fn Shortcuts.fail_trial(edit self, layout: Layout, others: Others) {
 
 fn Shortcut.new(layout: Layout, others: Others, pair: Pair, cause: Cause) -> Shortcut {
   means = match pair.partner {
-    some(partner) => means_with_partner(layout, others, pair.way, partner)
-    none => means_with_lead(others, pair.way, layout.masses.are_given(), cause)
+    some(partner) => means_with_partner(layout, others, pair.other, partner)
+    none => means_with_lead(others, pair.other, layout.masses.are_given(), cause)
   }
 
   Shortcut { pair, means }
 }
 
 // The rows are sorted again, so that the partner's groups are the runs.
-fn means_with_partner(layout: Layout, others: Others, way: Size, partner: Size) -> Means {
-  (count, group_of) = (others.group_count(way), layout.groupings[others.groupings[way]].group_of)
+fn means_with_partner(layout: Layout, others: Others, other: Size, partner: Size) -> Means {
+  (count, group_of) =
+    (others.group_count(other), layout.groupings[others.groupings[other]].group_of)
   parts = runs.sort(layout, layout.groupings[others.groupings[partner]], [group_of])
   network = between_groups(parts, tally(parts, 0, count, group => group), count, keeps_runs: true)
   :neighborhoods(Neighborhoods.new(network, layout.masses.are_given()))
 }
 
-fn means_with_lead(others: Others, way: Size, has_masses: Bool, cause: Cause) -> Means {
-  count = others.group_count(way)
-  of_runs = tally(others.parts, way, count, group => group)
+fn means_with_lead(others: Others, other: Size, has_masses: Bool, cause: Cause) -> Means {
+  count = others.group_count(other)
+  of_runs = tally(others.parts, other, count, group => group)
   match take choose_kind(of_runs, count, has_masses, cause) {
     :neighborhoods => {
       network = between_groups(others.parts, of_runs, count, keeps_runs: false)
@@ -157,7 +158,7 @@ fn means_with_lead(others: Others, way: Size, has_masses: Bool, cause: Cause) ->
 
     // A crowd's links are far heavier than a group's, just as if the rows had masses.
     :crowds(crowds) => {
-      to_nodes = tally(others.parts, way, crowds.node_count, group => crowds.node_of[group])
+      to_nodes = tally(others.parts, other, crowds.node_count, group => crowds.node_of[group])
       network = between_groups(others.parts, to_nodes, crowds.node_count, keeps_runs: false)
       :crowds(crowds, Neighborhoods.new(network, has_masses: true))
     }
@@ -180,17 +181,17 @@ fn choose_kind(of_runs: Network, group_count: Size, has_masses: Bool, cause: Cau
 // Replaces the means of the groupings that have shortcuts with the effects that those propose.
 pub simd fn Shortcuts.propose(self, others: Others, totals: [Lanes], edit means: [Lanes]) {
   for Shortcut { pair, .. } in @all {
-    means[others.starts[pair.way]..others.starts[pair.way + 1]].fill(zero)
-    if pair.partner is some(way) { means[others.starts[way]..others.starts[way + 1]].fill(zero) }
+    slice_of(edit means, others, pair.other).fill(zero)
+    if pair.partner is some(partner) { slice_of(edit means, others, partner).fill(zero) }
   }
 
-  for shortcut in @all {
-    (start, end) = (others.starts[shortcut.pair.way], others.starts[shortcut.pair.way + 1])
-    match shortcut.means {
-      :neighborhoods(all) => add_neighborhoods_means(all, shortcut.pair, others, totals, edit means)
+  for Shortcut { pair, means: kind } in @all {
+    own = slice_of(totals, others, pair.other)
+    match kind {
+      :neighborhoods(all) => add_neighborhoods_means(all, pair, others, totals, edit means)
       :crowds(crowds, between) =>
-        crowds.propose(between, totals[start..end], edit means[start..end])
-      :trees(trees) => lanes.add(edit means[start..end], trees.means_of(totals[start..end]))
+        crowds.propose(between, own, edit slice_of(edit means, others, pair.other))
+      :trees(trees) => lanes.add(edit slice_of(edit means, others, pair.other), trees.means_of(own))
     }
   }
 }
@@ -202,9 +203,9 @@ simd fn add_neighborhoods_means(
   totals: [Lanes],
   edit means: [Lanes],
 ) {
-  // The nodes after the way's own are its partner's, whose effects cancel and so change sign.
-  (start, count) = (others.starts[pair.way], others.group_count(pair.way))
-  offset = pair.partner.map(way => others.starts[way] - count)
+  // The nodes after the grouping's own are its partner's, whose effects cancel and so change sign.
+  (start, count) = (others.starts[pair.other], others.group_count(pair.other))
+  offset = pair.partner.map(partner => others.starts[partner] - count)
   neighborhoods.propose(
     node => {
       if node < count {

@@ -100,13 +100,13 @@ fn variances_of(
   // Each clustering's spread counts each row's own square, which has to be counted once.
   of_rows = spread.squares.map(each => each.of_rows)
   var variances = copy (spread.of_clusters.first() else spread.squares.map(each => each.of_copies))
-  for way, clusters in clusterings {
-    if way > 0 {
-      add_pairs(edit variances, 1.0, spread.of_clusters[way])
+  for at, clusters in clusterings {
+    if at > 0 {
+      add_pairs(edit variances, 1.0, spread.of_clusters[at])
       add_pairs(edit variances, -1.0, of_rows)
     }
 
-    add_overlaps(edit variances, -1.0, layout, influences, clusters, clusterings[way + 1..])
+    add_overlaps(edit variances, -1.0, layout, influences, clusters, clusterings[at + 1..])
   }
 
   List.filled_by(solution.verdicts.size, at => {

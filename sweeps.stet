@@ -6,7 +6,7 @@
 import ./connections { Connections }
 import ./lanes { Lanes, share_of, width, zero }
 import ./layout { Layout }
-import ./others { Others }
+import ./others { Others, slice_of }
 import ./search { Rules, Search }
 import ./search_rules { PlainRules, WideRules }
 import ./shortcuts { Shortcuts }
@@ -71,8 +71,8 @@ pub fn Sweeper.sweep(
   }
 
   @others.adjust_lead(edit by_group[@others.lead], search.effects)
-  for way, at in @others.groupings {
-    by_group[at].copy_from(search.effects[@others.starts[way]..@others.starts[way + 1]])
+  for other, at in @others.groupings {
+    by_group[at].copy_from(slice_of(search.effects, @others, other))
   }
 
   (by_group, search.steps)

@@ -3,11 +3,11 @@
 
 import parallel
 import ./lanes { Lanes, share_of, zero }
-import ./others { Others }
+import ./others { Others, slice_of }
 import ./runs { Runs }
 
-// A way is a position among the other groupings. A partner of none is the lead.
-pub data Pair { way: Size, partner: Size? }
+// Both are positions among the other groupings. A partner of none is the lead.
+pub data Pair { other: Size, partner: Size? }
 
 // Conjugate gradients take at most a step for each group, so this many are no trouble.
 const few_groups = 32
@@ -25,11 +25,11 @@ pub fn pairs_of(others: Others) -> List<Pair> {
   if others.masses.size + others.parts.sum(part => part.count()) > u32.max_value() { return [] }
 
   var pairs = List<Pair>()
-  for way in 0..others.groupings.size {
-    if others.group_count(way) <= few_groups { continue }
-    pairs.push(Pair { way, partner: none })
-    for partner in 0..way {
-      if others.group_count(partner) > few_groups { pairs.push(Pair { way, partner }) }
+  for other in 0..others.groupings.size {
+    if others.group_count(other) <= few_groups { continue }
+    pairs.push(Pair { other, partner: none })
+    for partner in 0..other {
+      if others.group_count(partner) > few_groups { pairs.push(Pair { other, partner }) }
     }
   }
 
@@ -38,7 +38,7 @@ pub fn pairs_of(others: Others) -> List<Pair> {
 
 // This leaves out the masses, so a sample of the runs is enough to tell.
 pub simd fn is_weak(others: Others, pair: Pair, direction: [Lanes]) -> Bool {
-  own = direction[others.starts[pair.way]..others.starts[pair.way + 1]]
+  own = slice_of(direction, others, pair.other)
   var apart = zero, together = zero
   for runs in others.parts {
     stride = if runs.count() > 1000 { 13 } else { 1 }
@@ -47,18 +47,18 @@ pub simd fn is_weak(others: Others, pair: Pair, direction: [Lanes]) -> Bool {
       if run.size == 0 { continue }
 
       var mean = zero
-      for row in 0..run.size { mean += own[run.member(row, pair.way)] }
+      for row in 0..run.size { mean += own[run.member(row, pair.other)] }
       mean /= F64(run.size)
       for row in 0..run.size {
-        effect = own[run.member(row, pair.way)]
-        other = if pair.partner is some(way) {
-          direction[others.starts[way] + run.member(row, way)]
+        effect = own[run.member(row, pair.other)]
+        counterpart = if pair.partner is some(partner) {
+          direction[others.starts[partner] + run.member(row, partner)]
         } else {
           -mean
         }
 
-        apart += effect * effect + other * other
-        together += (effect + other) * (effect + other)
+        apart += effect * effect + counterpart * counterpart
+        together += (effect + counterpart) * (effect + counterpart)
       }
     }
   }
@@ -71,27 +71,27 @@ pub simd fn is_weak(others: Others, pair: Pair, direction: [Lanes]) -> Bool {
 pub fn is_weak_by_mass(others: Others, pair: Pair, direction: [Lanes], steps: Int) -> Bool {
   if pair.partner is not none or others.boosts.is_empty() { return false }
 
-  way = pair.way
-  (start, end) = (others.starts[way], others.starts[way + 1])
+  own = slice_of(direction, others, pair.other)
+  masses = slice_of(others.masses, others, pair.other)
   var apart = zero
-  for group in start..end {
-    apart += direction[group] * direction[group] * (others.masses[group] / others.boosts[group])
+  for group, boost in slice_of(others.boosts, others, pair.other) {
+    apart += own[group] * own[group] * (masses[group] / boost)
   }
 
-  together = parallel.map(others.parts, part => squares_left(part, way, direction[start..end]))
+  together = parallel.map(others.parts, part => squares_left(part, pair.other, own))
   together.sum() < apart.of.sum() * if steps < early_steps { weak_at_first } else { weak }
 }
 
 // The sum of squares by mass of these effects, once the runs' means are out.
-simd fn squares_left(runs: Runs, way: Size, effects: [Lanes]) -> F64 {
+simd fn squares_left(runs: Runs, other: Size, effects: [Lanes]) -> F64 {
   var squares = zero
   for number in 0..runs.count() {
     run = runs.run(number)
     var sum = zero
-    for row, mass in run.row_masses { sum += effects[run.member(row, way)] * mass }
+    for row, mass in run.row_masses { sum += effects[run.member(row, other)] * mass }
     mean = sum * share_of(runs.mass_of(number))
     for row, mass in run.row_masses {
-      rest = effects[run.member(row, way)] - mean
+      rest = effects[run.member(row, other)] - mean
       squares += rest * rest * mass
     }
   }

@@ -64,10 +64,10 @@ internal spec fn Model.key_of(self, at: Int, row: Int) -> K {
 }
 
 // Each row's cluster in one of the clusterings.
-spec fn Model.clusters(self, way: Int) -> [u32] {
-  require 0 <= way < @clusterings.size
+spec fn Model.clusters(self, clustering: Int) -> [u32] {
+  require 0 <= clustering < @clusterings.size
 
-  match @clusterings[way] {
+  match @clusterings[clustering] {
     :same_as(at) => @groupings[at].group_of
     :new(clusters) => clusters.group_of
   }
@@ -177,11 +177,11 @@ pub fn Model.cluster_by<Record: Any, K: Key + Owned + Copy, C: Key + Owned + Cop
   edit self,
   key: fn(Record) -> C,
 ) {
-  spec way = (old @clusterings).size
-  claim @clusterings.size == way + 1 and identical(@clusterings[..way], old @clusterings)
+  spec added = (old @clusterings).size
+  claim @clusterings.size == added + 1 and identical(@clusterings[..added], old @clusterings)
   claim every a, one in @records {
     every b, other in @records {
-      (@clusters(way)[a] == @clusters(way)[b]) == (key(one) == key(other))
+      (@clusters(added)[a] == @clusters(added)[b]) == (key(one) == key(other))
     }
   }
 
@@ -296,13 +296,13 @@ spec fn Model.is_dwarfed(self, row: Int) -> Bool {
 // Whether each used row is listed in one set, along with just the rows that are connected to it,
 // and `set_of` gives that set for each of the row's groups.
 internal spec fn Model.has_its_sets(self, fit: Fit<K>) -> Bool {
-  ways = @groupings.map(each => each.group_of)
+  memberships = @groupings.map(each => each.group_of)
   every row in fit.used_rows {
     row < @records.size and every at, labels in @labels {
       fit.set_number(labels.name, @key_of(at, row)) is some(set)
         and fit.sets.get(set) is some(listed)
         and listed.rows
-          == fit.used_rows.filter(other => are_connected(row, other, fit.used_rows, ways))
+          == fit.used_rows.filter(other => are_connected(row, other, fit.used_rows, memberships))
     }
   }
 }

@@ -20,15 +20,15 @@ spec fn are_heads(heads: [u32], roots: [u32], groups: Groups) -> Bool {
   }
 }
 
-spec fn joins_only_connected(roots: [u32], groups: Groups, ways: [[u32]]) -> Bool {
+spec fn joins_only_connected(roots: [u32], groups: Groups, memberships: [[u32]]) -> Bool {
   every a in groups.rows {
     every b in groups.rows {
-      if are_joined(roots, groups, a, b) { are_connected(a, b, groups.rows, ways) }
+      if are_joined(roots, groups, a, b) { are_connected(a, b, groups.rows, memberships) }
     }
   }
 }
 
-// Whether it joins each two rows that share a group in this way.
+// Whether it joins each two rows that share a group in this grouping.
 spec fn joins_all(roots: [u32], groups: Groups, group_of: [u32]) -> Bool {
   every a in groups.rows {
     every b in groups.rows {
@@ -38,23 +38,24 @@ spec fn joins_all(roots: [u32], groups: Groups, group_of: [u32]) -> Bool {
 }
 
 // The rows that have one root are an island, so no other row is connected to them.
-proof fn roots_are_sets(roots: [u32], groups: Groups, ways: [[u32]]) {
-  require ways.size >= 2, every group_of in ways { joins_all(roots, groups, group_of) }
+proof fn roots_are_sets(roots: [u32], groups: Groups, memberships: [[u32]]) {
+  require memberships.size >= 2,
+    every group_of in memberships { joins_all(roots, groups, group_of) }
   claim every a in groups.rows {
     every b in groups.rows {
-      if are_connected(a, b, groups.rows, ways) { are_joined(roots, groups, a, b) }
+      if are_connected(a, b, groups.rows, memberships) { are_joined(roots, groups, a, b) }
     }
   } by {
     prove is_cut_off(
       Island { rows: groups.rows.filter(row => are_joined(roots, groups, a, row)) },
       groups.rows,
-      ways,
+      memberships,
     )
   }
 }
 
 // More groupings can only connect more rows.
-pub proof fn more_ways(rows: [Size], fewer: [[u32]], more: [[u32]]) {
+pub proof fn more_groupings(rows: [Size], fewer: [[u32]], more: [[u32]]) {
   require fewer.size != 1, every group_of in fewer { more.has(group_of) }
   claim every a in rows {
     every b in rows {
@@ -77,9 +78,9 @@ pub proof fn Connections.keep_groups_together(self, layout: Layout) {
 pub proof fn Connections.pair_divides_sets(self, layout: Layout, a: Size, b: Size) {
   require @are_of(layout), b < a < layout.groupings.size
 
-  ways = layout.ways()
+  memberships = layout.memberships()
   pair = @pairs[a][b]
-  claim pair.keep_together(layout, ways[a]) and pair.keep_together(layout, ways[b])
+  claim pair.keep_together(layout, memberships[a]) and pair.keep_together(layout, memberships[b])
   claim every one in layout.rows {
     every other in layout.rows {
       if pair.number(layout, one) == pair.number(layout, other) {
@@ -88,6 +89,6 @@ pub proof fn Connections.pair_divides_sets(self, layout: Layout, a: Size, b: Siz
     }
   }
 
-  prove pair.follow(layout, [ways[a], ways[b]])
-  more_ways(layout.rows, [ways[a], ways[b]], ways)
+  prove pair.follow(layout, [memberships[a], memberships[b]])
+  more_groupings(layout.rows, [memberships[a], memberships[b]], memberships)
 }

@@ -13,9 +13,9 @@ spec fn Model.has_standings(self, fit: Fit<K>, layout: Layout, sets: Sets) -> Bo
 }
 
 proof fn Model.finds_its_sets(self, fit: Fit<K>, layout: Layout, sets: Sets) {
-  ways = @groupings.map(each => each.group_of)
+  memberships = @groupings.map(each => each.group_of)
 
-  require @has_standings(fit, layout, sets), sets.follow(layout, ways)
+  require @has_standings(fit, layout, sets), sets.follow(layout, memberships)
   require are_rows_by_set(fit.sets.map(set => set.rows), layout, sets)
 
   claim @has_its_sets(fit)
@@ -24,7 +24,7 @@ proof fn Model.finds_its_sets(self, fit: Fit<K>, layout: Layout, sets: Sets) {
   // Without this step the search is long, and fails for some types of key.
   prove every row in fit.used_rows {
     fit.sets[sets.number(layout, row)].rows
-      == fit.used_rows.filter(other => are_connected(row, other, fit.used_rows, ways))
+      == fit.used_rows.filter(other => are_connected(row, other, fit.used_rows, memberships))
   }
 }
 
@@ -60,10 +60,10 @@ internal proof fn Model.islands_stay_apart(
 
   require @has_its_sets(fit), @has_only_its_groups(fit), names.size >= 2
   require at_a < names.size, at_b < names.size
-  require every way in 0..names.size {
+  require every grouping in 0..names.size {
     every one in fit.used_rows {
       every other in fit.used_rows {
-        if @key_of(way, one) == @key_of(way, other) {
+        if @key_of(grouping, one) == @key_of(grouping, other) {
           island.rows.has(one) == island.rows.has(other)
         }
       }
@@ -77,13 +77,13 @@ internal proof fn Model.islands_stay_apart(
   claim fit.set_number(names[at_a], a) is none
     or fit.set_number(names[at_a], a) != fit.set_number(names[at_b], b)
 
-  ways = @groupings.map(each => each.group_of)
-  prove is_cut_off(island, fit.used_rows, ways)
+  memberships = @groupings.map(each => each.group_of)
+  prove is_cut_off(island, fit.used_rows, memberships)
 
   if fit.used_rows.first_where(row => @key_of(at_a, row) == a) is some(one)
       and fit.used_rows.first_where(row => @key_of(at_b, row) == b) is some(other) {
-    prove not are_connected(one, other, fit.used_rows, ways)
-    prove are_connected(other, other, fit.used_rows, ways)
+    prove not are_connected(one, other, fit.used_rows, memberships)
+    prove are_connected(other, other, fit.used_rows, memberships)
   }
 }
 
