@@ -12,7 +12,8 @@ import ./tiles { Totals, tile_size }
 import ./variables { Variable }
 import ./wide { Wide }
 
-// A mean has vanished once it's this small beside the largest number that's left.
+// A mean has vanished once it's this small beside the largest number that's left. In a group of a
+// million sorted rows, the rounding of its sum can hide a few times that.
 const tolerance = 1e-12
 
 pub data NotConverged {}
@@ -160,6 +161,7 @@ fn Columns.open_lanes(self, batch: Size, summary: Summary) -> List<Size> {
 
     // If the groups explain everything, the means shrink no faster than the rest does. Then we stop
     // when only rounding error is left. swamping.stet checks that it's no more than that.
+    // Nor is a predictor swept any further once so little is left that it'll be dropped.
     is_gone = largest <= 4.0 * F64.epsilon() * (variable.high - variable.low)
       or (squares / @layout.masses.lightest).sqrt() <= variable.negligible
     has_vanished = is_gone or worst.of[lane] <= tolerance * largest

@@ -42,7 +42,8 @@ fn most_subtracted(variables: [Variable], verdicts: [Verdict]) -> F64 {
 }
 
 // Whether errors in the influences could account for all of a variance. If each is off by `share`,
-// their squares are off by (1 + share)^2 - 1.
+// their squares are off by (1 + share)^2 - 1. That usually puts an error in doubt if it's under
+// about 1/500 of the unclustered one.
 fn may_be_noise(variance: Variance, row_count: Size, subtracted: F64) -> Bool {
   Variance { value, of_rows, unrelated, of_pulls, most, .. } = variance
   of_sweeps = sweeping_noise.powi(2) * (1.0 + most / F64(row_count) / of_rows)

@@ -2,6 +2,9 @@
 //
 // What's subtracted from the rows changes the groups' totals in a way that doesn't depend on the
 // variables. So the sweeps start from the totals, and never read a variable themselves.
+//
+// They may bend their steps (search.stet) and subtract the means of merged groups (shortcuts.stet),
+// but they never solve the model's equations directly.
 
 import ./connections { Connections }
 import ./lanes { Lanes, share_of, width, zero }

@@ -1,4 +1,4 @@
-// Cases just inside and just outside each limit that NOTES.md gives.
+// Cases just inside and just outside each limit that README.md or NOTES.md gives.
 
 import random
 import within { Fit, Model }
