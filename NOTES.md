@@ -4,9 +4,9 @@
 None.
 
 ## Rules that must always hold
-1. However uneven the weights, I get the slopes, residuals and predictions of a weighted regression
-   with a column for every group, but for the limits in README.md. So a used record's own keys and
-   values predict its outcome less its residual, up to rounding.
+1. However uneven the weights, any slope, residual or prediction that I'm given is that of a
+   weighted regression with a column for every group, but for confounding that's fainter than 1e-9.
+   So a used record's own keys and values predict its outcome less its residual, up to rounding.
 2. I'm never handed an unfinished or non-finite answer. The fit fails and says why.
 3. Each of my records is either used or removed, and never both. No used row is alone in a group,
    and no row is removed that could have stayed. A record with a count of 2 or more is never alone.
